@@ -1,0 +1,15 @@
+# Notes
+
+## Open questions
+- **What is "the highest free row"?** It's taken literally, as the first row with any cell that no notice covers. So if a masthead leaves a sliver beside it, a story that can't start in the sliver can't lead, and is held over with the reason `cannot_lead`. If none can, the page stays empty. Covering the sliver with a notice cures that. Should such a sliver be passed over instead?
+- **Is "avoiding side-by-side headlines" a rule or a preference?** It's a rule here, even where that holds a story over, and the caller can turn it off.
+- **Is one more story worth more than the optional parts of better ones?** Here it is, so a page that's offered far too many stories runs them all at about their shortest.
+
+## Rules that must always hold
+1. Nothing is printed over another story or a notice, or off the page.
+2. The most important story on the page starts at the highest free row.
+3. Only paragraphs that I marked optional are trimmed, and the last goes first. A story is continued only if I allowed it.
+4. No paragraph goes missing: each is placed, trimmed, continued or held over, and every placed line has a place in its story's block.
+5. Two headlines never run side by side, unless I allowed it.
+6. A story isn't held over if it would fit where a hole or a less important story is.
+7. The holes are exactly the space that's left.
