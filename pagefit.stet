@@ -4,6 +4,7 @@ pub module
 
 import ./src/page as pages
 import ./src/rect as rects
+import ./src/shape
 import ./src/story as story_types
 
 pub type Rect = rects.Rect
@@ -14,3 +15,6 @@ pub type Span = story_types.Span
 pub type Picture = story_types.Picture
 pub type Fate = story_types.Fate
 pub type StoryFault = story_types.StoryFault
+pub type Placement = shape.Placement
+pub type PlacedPicture = shape.PlacedPicture
+pub type TextColumn = shape.TextColumn

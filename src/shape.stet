@@ -1,0 +1,155 @@
+// The shapes that a story can take, and where its parts go inside one.
+//
+// The headline runs across the top of the block. A picture hangs below it at the right, and the
+// text runs in columns from the left, below the picture where it has to.
+import ./page { Page }
+import ./rect { Rect }
+import ./story { Picture, Span, Story }
+
+// One way to run a story. `span` and `picture` are positions in the story's lists.
+pub data Shape {
+  span: Int,
+  picture: Int?,
+  paragraphs: Int,
+  columns: Int,
+  rows: Int,
+  headline_rows: Int,
+  // The cells that the headline, picture and text cover. The rest of the block is blank.
+  inked_cells: Int,
+}
+
+pub fn Shape.area(self) -> Int { @columns * @rows }
+
+// A story's block and all that's in it. Every rectangle is in the page's coordinates.
+pub data Placement {
+  // These are positions in the list of stories, and in that story's spans.
+  story: Int,
+  span: Int,
+  block: Rect,
+  headline: Rect,
+  picture: PlacedPicture?,
+  // In reading order. A column that would be empty is left out.
+  text_columns: List<TextColumn>,
+  // The line for "Continued on page 2", if the story is continued.
+  jump_line: Rect?,
+}
+
+// `option` is a position in the story's pictures.
+pub data PlacedPicture { option: Int, rect: Rect }
+
+// Holds `rect.rows` lines of the story's text, from `first_line` on, counting from 0.
+pub data TextColumn { rect: Rect, first_line: Int }
+
+// The part of a block below its headline. The picture takes the top `picture_rows` of each text
+// column from `first_covered` on.
+data Body { text_columns: Int, first_covered: Int, picture_rows: Int }
+
+fn Body.new(span: Span, picture: Picture?) -> Body {
+  text_columns = span.columns / span.text_width
+  covered = (picture?.columns else 0).ceil_div(span.text_width)
+  Body { text_columns, first_covered: text_columns - covered, picture_rows: picture?.rows else 0 }
+}
+
+// How many lines fit in the top `rows` of the body.
+fn Body.capacity(self, rows: Int) -> Int {
+  @first_covered * rows + (@text_columns - @first_covered) * max(rows - @picture_rows, 0)
+}
+
+// The fewest rows that hold this many lines.
+fn Body.rows_for(self, lines: Int) -> Int {
+  beside_picture = @first_covered * @picture_rows
+  if lines <= beside_picture { return lines.ceil_div(@first_covered) }
+  @picture_rows + (lines - beside_picture).ceil_div(@text_columns)
+}
+
+// Returns each shape of the story that's no larger than the page. Of those that differ only in
+// their paragraphs and not in their depth, only the one with the most is worth having.
+pub fn shapes_of(story: Story, page: Page) -> List<Shape> {
+  var shapes = List<Shape>()
+  for index, span in story.spans {
+    if span.columns > page.columns { continue }
+    for option, picture in story.pictures {
+      if picture.columns <= span.columns { shapes.append(depths_of(story, index, option, page)) }
+    }
+
+    if not story.needs_picture { shapes.append(depths_of(story, index, none, page)) }
+  }
+
+  shapes
+}
+
+// Returns the shapes that have a given span and picture, from the shallowest.
+fn depths_of(story: Story, index: Int, option: Int?, page: Page) -> List<Shape> {
+  span = story.spans[index]
+  picture = option.map(at => story.pictures[at])
+  body = Body(span, picture)
+  picture_cells = (picture?.columns else 0) * body.picture_rows
+
+  var shapes = List<Shape>(), text_lines = 0
+  for paragraphs in 1..=story.paragraph_count() {
+    text_lines += span.paragraph_lines[paragraphs - 1]
+    if not story.may_stop_after(paragraphs) { continue }
+    lines = text_lines + Int(story.is_continued_after(paragraphs))
+    rows = span.headline_rows + max(body.rows_for(lines), body.picture_rows)
+    if rows > page.rows { break }
+    if shapes.last()?.rows == rows { _ = shapes.pop() }
+    shapes.push(Shape {
+      span: index,
+      picture: option,
+      paragraphs,
+      columns: span.columns,
+      rows,
+      headline_rows: span.headline_rows,
+      inked_cells: span.headline_rows * span.columns + picture_cells + lines * span.text_width,
+    })
+  }
+
+  shapes
+}
+
+// Lays out the story at position `rank` inside a block that has the shape's size.
+pub fn typeset(story: Story, rank: Int, shape: Shape, block: Rect) -> Placement {
+  span = story.spans[shape.span]
+  body = Body(span, shape.picture.map(at => story.pictures[at]))
+  body_row = block.row + span.headline_rows
+  is_continued = story.is_continued_after(shape.paragraphs)
+  lines = span.paragraph_lines[..shape.paragraphs].sum() + Int(is_continued)
+  var text_columns = flow(body, lines, block.column, body_row, span.text_width)
+  jump_line = if is_continued { some(take_last_line(edit text_columns)) } else { none }
+  picture = shape.picture.map(option => {
+    Picture { columns, rows } = story.pictures[option]
+    PlacedPicture {
+      option,
+      rect: Rect { column: block.right() - columns, row: body_row, columns, rows },
+    }
+  })
+
+  headline = Rect { ..block, rows: span.headline_rows }
+  Placement { story: rank, span: shape.span, block, headline, picture, text_columns, jump_line }
+}
+
+// Shares lines among the text columns so that they end level. If the last row isn't full, it's
+// filled from the left.
+fn flow(body: Body, lines: Int, left: Int, top: Int, text_width: Int) -> List<TextColumn> {
+  full_rows = body.rows_for(lines) - 1
+  in_last_row = lines - body.capacity(full_rows)
+
+  var text_columns = List<TextColumn>(), first_line = 0
+  for index in 0..body.text_columns {
+    start = if index < body.first_covered { 0 } else { body.picture_rows }
+    rows = full_rows + Int(index < in_last_row) - start
+    if rows <= 0 { break }
+    rect = Rect { column: left + index * text_width, row: top + start, columns: text_width, rows }
+    text_columns.push(TextColumn { rect, first_line })
+    first_line += rows
+  }
+
+  text_columns
+}
+
+fn take_last_line(edit text_columns: List<TextColumn>) -> Rect {
+  var last = text_columns.pop() else panic("a placed story has at least one line")
+  last.rect.rows -= 1
+  if last.rect.rows > 0 { text_columns.push(last) }
+  Rect { ..last.rect, row: last.rect.bottom(), rows: 1 }
+}

@@ -1,0 +1,69 @@
+const small_page = Page { columns: 4, rows: 12 }
+
+fn span_of(columns: Int, take paragraph_lines: List<Int>) -> Span {
+  Span { columns, headline_rows: 1, paragraph_lines }
+}
+
+fn sizes(story: Story) -> List<(Int, Int, Int)> {
+  shapes_of(story, small_page).map(shape => (shape.columns, shape.rows, shape.paragraphs))
+}
+
+// Draws the story's first shape, with each line of text as its number.
+fn drawn(story: Story) -> List<Text> {
+  shape = shapes_of(story, small_page)[0]
+  placed =
+    typeset(story, 0, shape, Rect { column: 1, row: 2, columns: shape.columns, rows: shape.rows })
+  List.filled_by(shape.rows, row => {
+    List.filled_by(shape.columns, column => cell(placed, column + 1, row + 2)).join("")
+  })
+}
+
+fn cell(placed: Placement, column: Int, row: Int) -> Text {
+  if placed.text_columns.first_where(text => text.rect.has_cell(column, row)) is some(text) {
+    return "{text.first_line + row - text.rect.row}"
+  }
+
+  if placed.picture is some(picture) and picture.rect.has_cell(column, row) { return "P" }
+  if placed.jump_line is some(line) and line.has_cell(column, row) { return ">" }
+  if placed.headline.has_cell(column, row) { "H" } else { "." }
+}
+
+test "a wider block is shallower, and one that's larger than the page is left out" {
+  spans: List<Span> = [1, 2, 3, 5].map(columns => span_of(columns, [7, 5]))
+  expect sizes(Story { spans }) == [(2, 7, 2), (3, 5, 2)]
+}
+
+test "a paragraph isn't cut unless that saves a row" {
+  story = Story { spans: [span_of(3, [3, 1, 1, 2])], optional_paragraphs: 3 }
+  expect sizes(story) == [(3, 2, 1), (3, 3, 3), (3, 4, 4)]
+}
+
+test "a picture that's needed rules out the spans that are too narrow for it" {
+  spans: List<Span> = [span_of(1, [4]), span_of(2, [4])]
+  story = Story { spans, pictures: [Picture { columns: 2, rows: 3 }] }
+  expect sizes(story) == [(1, 5, 1), (2, 6, 1), (2, 3, 1)]
+  expect sizes(Story { ..story, needs_picture: true }) == [(2, 6, 1)]
+}
+
+test "text columns end level, and empty ones are left out" {
+  expect drawn(Story { spans: [span_of(4, [5])] }) == ["HHHH", "0234", "1..."]
+  expect drawn(Story { spans: [span_of(4, [2])] }) == ["HHHH", "01.."]
+}
+
+test "text runs beside a picture, and then below it" {
+  pictures: List<Picture> = [Picture { columns: 2, rows: 3 }]
+  expect drawn(Story { spans: [span_of(3, [2])], pictures }) == ["HHH", "0PP", "1PP", ".PP"]
+  expect drawn(Story { spans: [span_of(3, [8])], pictures })
+    == ["HHH", "0PP", "1PP", "2PP", "357", "46."]
+}
+
+test "a wide text column starts below a picture that covers any of it" {
+  span = Span { ..span_of(4, [4]), text_width: 2 }
+  expect drawn(Story { spans: [span], pictures: [Picture { columns: 1, rows: 2 }] })
+    == ["HHHH", "00.P", "11.P", "2233"]
+}
+
+test "a jump line follows the last line that's placed" {
+  expect drawn(Story { spans: [span_of(2, [3, 9])], continue_after: 1 }) == ["HH", "02", "1>"]
+  expect drawn(Story { spans: [span_of(2, [1, 9])], continue_after: 1 }) == ["HH", "0>"]
+}
