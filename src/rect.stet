@@ -17,3 +17,16 @@ pub fn Rect.area(self) -> Int { @columns * @rows }
 pub fn Rect.has_cell(self, column: Int, row: Int) -> Bool {
   @column <= column < @right() and @row <= row < @bottom()
 }
+
+pub fn Rect.overlaps(self, other: Rect) -> Bool {
+  @column < other.right() and other.column < @right() and @shares_rows(other)
+}
+
+// Whether the two touch along part of a side, and not just at a corner.
+pub fn Rect.is_beside(self, other: Rect) -> Bool {
+  (@right() == other.column or other.right() == @column) and @shares_rows(other)
+}
+
+fn Rect.shares_rows(self, other: Rect) -> Bool {
+  max(@row, other.row) < min(@bottom(), other.bottom())
+}
