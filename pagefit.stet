@@ -2,19 +2,54 @@
 
 pub module
 
+import ./src/board { Board }
+import ./src/layout as layouts
 import ./src/page as pages
 import ./src/rect as rects
-import ./src/shape
+import ./src/search
+import ./src/shape as shapes
 import ./src/story as story_types
 
+// What goes in.
 pub type Rect = rects.Rect
 pub type Page = pages.Page
-pub type PageFault = pages.PageFault
 pub type Story = story_types.Story
 pub type Span = story_types.Span
 pub type Picture = story_types.Picture
+
+pub data Options { allow_side_by_side_headlines: Bool = false }
+
+// What comes out.
+pub type Layout = layouts.Layout
+pub type Placement = shapes.Placement
+pub type PlacedPicture = shapes.PlacedPicture
+pub type TextColumn = shapes.TextColumn
+pub type HeldOver = layouts.HeldOver
+pub type HoldReason = layouts.HoldReason
 pub type Fate = story_types.Fate
+
+// Input that makes no sense. A story that merely doesn't fit is held over instead.
+pub type InputError = bad_page(PageFault) | bad_story(Int, StoryFault)
+pub type PageFault = pages.PageFault
 pub type StoryFault = story_types.StoryFault
-pub type Placement = shape.Placement
-pub type PlacedPicture = shape.PlacedPicture
-pub type TextColumn = shape.TextColumn
+
+InputError is Shown {
+  fn text(self) -> Text {
+    match self {
+      :bad_page(fault) => "the page isn't valid: {fault}"
+      :bad_story(index, fault) => "story {index} isn't valid: {fault.advice}"
+    }
+  }
+}
+
+// Lays out one page. The stories are in order of rank, with the most important first. The same
+// arguments always give the same layout.
+pub fn fit(page: Page, stories: [Story], options: Options = Options {}) -> Layout fails InputError {
+  if page.fault() is some(fault) { fail :bad_page(fault) }
+  for index, story in stories {
+    if story.fault() is some(fault) { fail :bad_story(index, fault) }
+  }
+
+  board = Board(page, stories, not options.allow_side_by_side_headlines)
+  layouts.describe(board, search.choose_blocks(board))
+}

@@ -80,3 +80,17 @@ pub fn Board.next_column(self, others: [Block], column: Int) -> Int {
 
   next
 }
+
+// Whether a story fits anywhere on the page when only the notices are there.
+pub fn Board.fits_alone(self, story: Int) -> Bool {
+  var column = 0
+  while column < @page.columns {
+    if @shapes[story].any(shape => @page.holds(@highest_block([], story, shape, column).rect())) {
+      return true
+    }
+
+    column = @next_column([], column)
+  }
+
+  false
+}

@@ -15,7 +15,7 @@ PageFault is Shown {
   }
 }
 
-internal fn Page.fault(self) -> PageFault? {
+pub fn Page.fault(self) -> PageFault? {
   if not (1 <= @columns <= max_measure and 1 <= @rows <= max_measure) { return :bad_size }
   :bad_notice(try @notices.find_where(notice => not @holds(notice)))
 }

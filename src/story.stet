@@ -44,7 +44,7 @@ pub table StoryFault      | advice: Str {
   bad_continue_after      | "continue_after must be at least 1"
 }
 
-internal fn Story.fault(self) -> StoryFault? {
+pub fn Story.fault(self) -> StoryFault? {
   if @spans.is_empty() { return :no_spans }
   count = @paragraph_count()
   if count == 0 { return :no_paragraphs }

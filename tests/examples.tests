@@ -1,0 +1,65 @@
+import pagefit { HeldOver, InputError, Layout, Options, Page, Rect, Story, fit }
+import ./helpers { at, story_of }
+
+const small = Page { columns: 2, rows: 10 }
+
+fn blocks(layout: Layout) -> List<Rect> { layout.placements.map(placed => placed.block) }
+
+test "a page with no stories is one hole" {
+  expect fit(small, [])
+    == Layout { placements: [], held_over: [], holes: [at(0, 0, 2, 10)], paragraphs: [] }
+}
+
+test "stories fill the page from below the masthead, in order of rank" {
+  page = Page { ..small, notices: [at(0, 0, 2, 2)] }
+  layout = fit(page, [story_of([2], [4]), story_of([2], [3])])
+  expect blocks(layout) == [at(0, 2, 2, 3), at(0, 5, 2, 3)]
+  expect layout.holes == [at(0, 8, 2, 2)]
+}
+
+test "a story narrows to get past a notice" {
+  page = Page { ..small, notices: [at(0, 3, 1, 7)] }
+  expect blocks(fit(page, [story_of([1, 2], [8])])) == [at(1, 0, 1, 9)]
+}
+
+test "only as much is trimmed as has to be" {
+  layout = fit(small, [Story { ..story_of([1], [5, 3, 3, 1]), optional_paragraphs: 3 }])
+  expect layout.paragraphs == [[:placed, :placed, :trimmed, :trimmed]]
+}
+
+test "a story that's too long is continued if it may be, and otherwise held over" {
+  long = Story { ..story_of([1], [5, 3, 3, 1]), optional_paragraphs: 1 }
+  layout = fit(small, [long, Story { ..long, continue_after: 1 }])
+  expect layout.paragraphs[0].all(fate => fate == :held_over)
+  expect layout.paragraphs[1] == [:placed, :placed, :continued, :continued]
+  expect layout.held_over == [HeldOver { story: 0, reason: :too_large }]
+  expect layout.placements[0].jump_line == at(0, 9, 1, 1)
+}
+
+test "headlines run side by side only if that's allowed" {
+  stories = [story_of([1], [9]), story_of([1], [9])]
+  expect fit(small, stories).held_over == [HeldOver { story: 1, reason: :no_room }]
+  expect blocks(fit(small, stories, Options { allow_side_by_side_headlines: true }))
+    == [at(0, 0, 1, 10), at(1, 0, 1, 10)]
+}
+
+test "a story that can't start at the highest free row doesn't lead" {
+  page = Page { ..small, notices: [at(0, 0, 1, 3)] }
+  layout = fit(page, [story_of([2], [4]), story_of([1], [2]), story_of([2], [4])])
+  expect layout.held_over == [HeldOver { story: 0, reason: :cannot_lead }]
+  expect blocks(layout) == [at(1, 0, 1, 3), at(0, 3, 2, 3)]
+}
+
+test "a page that's all notice holds everything over" {
+  layout = fit(Page { ..small, notices: [at(0, 0, 2, 10)] }, [story_of([1], [1])])
+  expect layout.held_over == [HeldOver { story: 0, reason: :too_large }] and layout.holes == []
+}
+
+test "input that makes no sense is refused, with a message that says where" {
+  expect fit(Page { columns: 0, rows: 1 }, []) fails :bad_page(:bad_size)
+  expect fit(small, [story_of([1], [1]), story_of([1], [0])]) fails :bad_story(1, :bad_paragraph)
+  expect "{InputError.bad_page(:bad_notice(2))}"
+    == "the page isn't valid: notice 2 is empty or isn't wholly on the page"
+
+  expect "{InputError.bad_story(1, :no_spans)}" == "story 1 isn't valid: it needs at least one span"
+}
