@@ -1,4 +1,5 @@
-import pagefit { Rect, Span, Story }
+import pagefit { Page, Picture, Rect, Span, Story }
+import random { Rng }
 
 pub fn at(column: Int, row: Int, columns: Int, rows: Int) -> Rect {
   Rect { column, row, columns, rows }
@@ -7,4 +8,41 @@ pub fn at(column: Int, row: Int, columns: Int, rows: Int) -> Rect {
 // A story with a headline of one row, whose text is the same length at each of its spans.
 pub fn story_of(widths: [Int], lines: [Int]) -> Story {
   Story { spans: widths.map(columns => Span { columns, headline_rows: 1, paragraph_lines: lines }) }
+}
+
+// A page no larger than the given size, with up to three notices anywhere on it.
+pub fn random_page(edit rng: Rng, max_columns: Int, max_rows: Int) -> Page {
+  var page = Page { columns: 1 + rng.below(max_columns), rows: max_rows - rng.below(max_rows / 2) }
+  for _ in 0..rng.below(4) {
+    columns = 1 + rng.below(page.columns)
+    rows = 1 + rng.below(page.rows / 3)
+    column = rng.below(page.columns - columns + 1)
+    page.notices.push(at(column, rng.below(page.rows - rows + 1), columns, rows))
+  }
+
+  page
+}
+
+// A short story that may use any feature, and may be too wide for the page.
+pub fn random_story(edit rng: Rng, page: Page) -> Story {
+  paragraphs = 1 + rng.below(4)
+  var story = Story { spans: [], optional_paragraphs: rng.below(paragraphs + 1) }
+  for _ in 0..=rng.below(3) {
+    columns = 1 + rng.below(page.columns + 1)
+    text_width = 1 + rng.below(columns)
+    story.spans.push(Span {
+      columns,
+      headline_rows: rng.below(3),
+      paragraph_lines: List.filled_by(paragraphs, _ => 1 + rng.below(5)),
+      text_width: if columns % text_width == 0 { text_width } else { 1 },
+    })
+  }
+
+  for _ in 0..rng.below(3) {
+    story.pictures.push(Picture { columns: 1 + rng.below(3), rows: 1 + rng.below(4) })
+  }
+
+  story.needs_picture = not story.pictures.is_empty() and rng.below(4) == 0
+  if rng.below(3) == 0 { story.continue_after = 1 + rng.below(3) }
+  story
 }

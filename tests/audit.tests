@@ -1,0 +1,126 @@
+// Checks a finished layout against the rules in NOTES.md.
+import pagefit { Fate, HoldReason, Layout, Page, Placement, Rect, Story }
+import ./helpers { at }
+import ./model { Spot, can_add, cells, covers, depth, is_clear, is_free, spots }
+
+pub fn audit(page: Page, stories: [Story], layout: Layout, allows_side_by_side: Bool) {
+  expect layout.paragraphs.size == stories.size
+  var earlier = List<Spot>(), held = 0
+  for rank, story in stories {
+    fates = layout.paragraphs[rank]
+    expect fates.size == story.spans[0].paragraph_lines.size
+    if layout.placements.get(earlier.size) is some(placed) and placed.story == rank {
+      expect can_add(page, earlier, spot_of(placed), allows_side_by_side)
+      audit_fates(story, fates)
+      audit_inside(story, placed, fates)
+      earlier.push(spot_of(placed))
+    } else {
+      expect fates.all(fate => fate == :held_over) and layout.held_over[held].story == rank
+      audit_held(page, story, earlier, layout.held_over[held].reason, allows_side_by_side)
+      held += 1
+    }
+  }
+
+  expect layout.placements.size == earlier.size and layout.held_over.size == held
+  audit_holes(page, layout)
+  for placed in layout.placements {
+    audit_no_waste(page, stories[placed.story], layout, placed, allows_side_by_side)
+  }
+}
+
+fn spot_of(placed: Placement) -> Spot {
+  Spot { block: placed.block, headline_rows: placed.headline.rows }
+}
+
+fn audit_fates(story: Story, fates: [Fate]) {
+  kept = fates.count(fate => fate == :placed)
+  rest = fates[kept..]
+  expect kept >= 1
+  if rest.size <= story.optional_paragraphs {
+    expect rest.all(fate => fate == :trimmed)
+  } else {
+    expect rest.all(fate => fate == :continued)
+    expect story.continue_after is some(fewest) and kept >= fewest
+  }
+}
+
+// The parts have the sizes that were asked for, stay in the block and don't share a cell.
+fn audit_inside(story: Story, placed: Placement, fates: [Fate]) {
+  span = story.spans[placed.span]
+  kept = fates.count(fate => fate == :placed)
+  picture = placed.picture.map(used => story.pictures[used.option])
+  expect depth(story, span, picture, kept) == placed.block.rows
+  expect placed.headline
+    == at(placed.block.column, placed.block.row, span.columns, span.headline_rows)
+  expect placed.block.columns == span.columns
+  expect (placed.jump_line is not none) == fates.has(:continued)
+
+  var parts: List<Rect> = [placed.headline], lines = 0
+  for text in placed.text_columns {
+    expect text.first_line == lines and text.rect.columns == span.text_width and text.rect.rows > 0
+    lines += text.rect.rows
+    parts.push(text.rect)
+  }
+
+  expect lines == span.paragraph_lines[..kept].sum()
+  if placed.jump_line is some(line) { parts.push(line) }
+  if placed.picture is some(used) {
+    expect used.rect.columns == picture?.columns and used.rect.rows == picture?.rows
+    parts.push(used.rect)
+  }
+
+  inked = parts.flat_map(part => cells(part))
+  expect Set.of(inked).size == inked.size
+  expect inked.all(((column, row)) => covers(placed.block, column, row))
+}
+
+fn audit_held(
+  page: Page,
+  story: Story,
+  earlier: [Spot],
+  reason: HoldReason,
+  allows_side_by_side: Bool,
+) {
+  possible = spots(page, story)
+  expect not possible.any(spot => can_add(page, earlier, spot, allows_side_by_side))
+  expect (reason == :too_large) == not possible.any(spot => is_clear(page, [], spot, true))
+  if reason != :too_large { expect (reason == :cannot_lead) == earlier.is_empty() }
+}
+
+fn audit_holes(page: Page, layout: Layout) {
+  var left = 0
+  for (column, row) in cells(at(0, 0, page.columns, page.rows)) {
+    is_left = is_free(page, column, row)
+      and not layout.placements.any(placed => covers(placed.block, column, row))
+
+    expect layout.holes.count(hole => covers(hole, column, row)) == Int(is_left)
+    left += Int(is_left)
+  }
+
+  expect layout.holes.sum(hole => hole.columns * hole.rows) == left
+  expect layout.holes.map(hole => (hole.row, hole.column)).is_sorted()
+}
+
+// No block could move straight up, or take another paragraph by growing down.
+fn audit_no_waste(
+  page: Page,
+  story: Story,
+  layout: Layout,
+  placed: Placement,
+  allows_side_by_side: Bool,
+) {
+  others = layout.placements.filter(other => other.story != placed.story).map(spot_of)
+  spot = spot_of(placed)
+  for row in 0..placed.block.row {
+    higher = Spot { ..spot, block: Rect { ..spot.block, row } }
+    expect not is_clear(page, others, higher, allows_side_by_side)
+  }
+
+  fates = layout.paragraphs[placed.story]
+  picture = placed.picture.map(used => story.pictures[used.option])
+  for paragraphs in fates.count(fate => fate == :placed) + 1..=fates.size {
+    rows = depth(story, story.spans[placed.span], picture, paragraphs) else continue
+    deeper = Spot { ..spot, block: Rect { ..spot.block, rows } }
+    expect not is_clear(page, others, deeper, allows_side_by_side)
+  }
+}
