@@ -1,0 +1,64 @@
+// A layout in a form that's easy to vary: an order of stories, with a shape for each. Each block in
+// turn goes as high as it can, so any plan gives blocks that don't overlap, though they may run off
+// the bottom of the page.
+import random { Rng }
+import ./board { Block, Board }
+import ./shape { Shape }
+
+// With no column, the block goes in whichever one lets it start highest.
+pub data Pick { story: Int, shape: Shape, column: Int? = none }
+
+// Returns a plan for blocks that are on the page. Its first pick is the lead story.
+pub fn plan_of(board: Board, blocks: [Block]) -> List<Pick> {
+  lead = blocks.min_by(block => block.story)?.story
+  in_order = blocks.sorted_by(block => (block.story != lead, block.row, block.column))
+  List.filled_by(in_order.size, at => {
+    Block { story, shape, column, .. } = in_order[at]
+    loose = Pick { story, shape }
+    if place(board, in_order[..at], loose).column == column {
+      loose
+    } else {
+      Pick { ..loose, column }
+    }
+  })
+}
+
+// Returns the block for a pick that follows some others.
+pub fn place(board: Board, earlier: [Block], pick: Pick) -> Block {
+  last_column = board.page.columns - pick.shape.columns
+  if pick.column is some(column) {
+    return board.highest_block(earlier, pick.story, pick.shape, min(column, last_column))
+  }
+
+  var best = board.highest_block(earlier, pick.story, pick.shape, 0)
+  var column = board.next_column(earlier, 0)
+  while column <= last_column and best.row > board.top_row {
+    block = board.highest_block(earlier, pick.story, pick.shape, column)
+    if block.row < best.row { best = block }
+    column = board.next_column(earlier, column)
+  }
+
+  best
+}
+
+// Makes one random change, choosing among `shapes` for each story. The lead story stays first.
+pub fn vary(edit plan: List<Pick>, shapes: [List<Shape>], page_columns: Int, edit rng: Rng) {
+  at = rng.below(plan.size)
+  options = shapes[plan[at].story]
+  match rng.below(if at == 0 { 5 } else { 8 }) {
+    0 | 1 => plan[at].shape = options[rng.below(options.size)]
+
+    // The next shape in the list usually has a paragraph more or less.
+    2 => if options.find(plan[at].shape) is some(index) {
+      plan[at].shape =
+        options[(index + (if rng.chance(0.5) { 1 } else { -1 })).floor_mod(options.size)]
+    }
+    3 => plan[at].column = rng.below(page_columns - plan[at].shape.columns + 1)
+    4 => plan[at].column = none
+    5 => plan.swap(at, 1 + rng.below(plan.size - 1))
+    else => {
+      moved = plan.remove(at)
+      plan.insert(1 + rng.below(plan.size), Pick { ..moved, column: none })
+    }
+  }
+}
