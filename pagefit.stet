@@ -7,6 +7,7 @@ import ./src/layout as layouts
 import ./src/page as pages
 import ./src/rect as rects
 import ./src/search
+import ./src/settle { settle }
 import ./src/shape as shapes
 import ./src/story as story_types
 
@@ -51,5 +52,5 @@ pub fn fit(page: Page, stories: [Story], options: Options = Options {}) -> Layou
   }
 
   board = Board(page, stories, not options.allow_side_by_side_headlines)
-  layouts.describe(board, search.choose_blocks(board))
+  layouts.describe(board, settle(board, search.choose_blocks(board)))
 }
