@@ -18,7 +18,12 @@ pub type Story = story_types.Story
 pub type Span = story_types.Span
 pub type Picture = story_types.Picture
 
-pub data Options { allow_side_by_side_headlines: Bool = false }
+pub data Options {
+  // The most steps that the search may take. A step lays one block in a trial layout. With 0, each
+  // story just takes the best block that the more important ones have left.
+  budget: Int = 1_000_000,
+  allow_side_by_side_headlines: Bool = false,
+}
 
 // What comes out.
 pub type Layout = layouts.Layout
@@ -30,7 +35,7 @@ pub type HoldReason = layouts.HoldReason
 pub type Fate = story_types.Fate
 
 // Input that makes no sense. A story that merely doesn't fit is held over instead.
-pub type InputError = bad_page(PageFault) | bad_story(Int, StoryFault)
+pub type InputError = bad_page(PageFault) | bad_story(Int, StoryFault) | negative_budget
 pub type PageFault = pages.PageFault
 pub type StoryFault = story_types.StoryFault
 
@@ -39,6 +44,7 @@ InputError is Shown {
     match self {
       :bad_page(fault) => "the page isn't valid: {fault}"
       :bad_story(index, fault) => "story {index} isn't valid: {fault.advice}"
+      :negative_budget => "the budget can't be negative"
     }
   }
 }
@@ -46,11 +52,13 @@ InputError is Shown {
 // Lays out one page. The stories are in order of rank, with the most important first. The same
 // arguments always give the same layout.
 pub fn fit(page: Page, stories: [Story], options: Options = Options {}) -> Layout fails InputError {
+  if options.budget < 0 { fail :negative_budget }
   if page.fault() is some(fault) { fail :bad_page(fault) }
   for index, story in stories {
     if story.fault() is some(fault) { fail :bad_story(index, fault) }
   }
 
   board = Board(page, stories, not options.allow_side_by_side_headlines)
-  layouts.describe(board, settle(board, search.choose_blocks(board)))
+  proposal = search.propose(board, options.budget)
+  layouts.describe(board, settle(board, proposal.blocks), proposal.steps)
 }

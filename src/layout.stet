@@ -12,6 +12,8 @@ pub data Layout {
   holes: List<Rect>,
   // `paragraphs[s][p]` is what became of paragraph p of story s.
   paragraphs: List<List<Fate>>,
+  // How much of the budget was spent.
+  steps: Int,
 }
 
 // `story` is a position in the list of stories.
@@ -26,7 +28,7 @@ pub type HoldReason =
   | no_room
 
 // `blocks` is in order of rank.
-pub fn describe(board: Board, blocks: [Block]) -> Layout {
+pub fn describe(board: Board, blocks: [Block], steps: Int) -> Layout {
   var placements = List<Placement>(), held_over = List<HeldOver>(), paragraphs = List<List<Fate>>()
   for rank, story in board.stories {
     if blocks.get(placements.size) is some(block) and block.story == rank {
@@ -43,7 +45,7 @@ pub fn describe(board: Board, blocks: [Block]) -> Layout {
   }
 
   holes = board.page.holes(blocks.map(block => block.rect()))
-  Layout { placements, held_over, holes, paragraphs }
+  Layout { placements, held_over, holes, paragraphs, steps }
 }
 
 fn hold_reason(board: Board, story: Int, would_lead: Bool) -> HoldReason {

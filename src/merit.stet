@@ -21,18 +21,19 @@ pub fn merit(board: Board, block: Block) -> F64 {
   shape = block.shape
   columns = F64(board.page.columns)
   rows = F64(board.page.rows)
+  importance = 1.0 / F64(block.story + 1)
 
   middle = F64(block.row) + F64(shape.rows) / 2.0
   fill = F64(shape.inked_cells) / (columns * rows) * (1.0 - middle / rows / 2.0)
 
   prominence = height_weight * (1.0 - F64(block.row) / rows)
     + (if shape.picture is none { 0.0 } else { picture_weight })
-    + (width_weight * F64(shape.columns) - left_weight * F64(block.column)) / columns
+    + width_weight * F64(shape.columns) / columns
+    - left_weight * importance * F64(block.column) / columns
 
   cuts = paragraph_cost * F64(story.paragraph_count() - shape.paragraphs)
     + (if story.is_continued_after(shape.paragraphs) { jump_cost } else { 0.0 })
 
-  importance = 1.0 / F64(block.story + 1)
   fill_weight * fill + importance * prominence - (1.0 + importance) * cuts
 }
 

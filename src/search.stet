@@ -1,13 +1,111 @@
-// Chooses the stories for a page, and a block for each.
+// Chooses the stories for a page, and proposes a block for each.
+import random { Rng }
 import ./board { Block, Board }
-import ./merit { best_block }
+import ./merit { best_block, merit }
+import ./plan { Pick, plan_of }
+import ./shape { Shape }
+import ./walk { Schedule, walk }
 
-// Gives each story in turn the best block that the more important ones have left.
-pub fn choose_blocks(board: Board) -> List<Block> {
-  var blocks = List<Block>()
-  for story in 0..board.stories.size {
-    if best_block(board, blocks, story) is some(block) { blocks.push(block) }
+pub data Proposal { blocks: List<Block>, steps: Int }
+
+// Each walk starts from the best layout so far, so that one which strays doesn't waste the budget.
+const walks = 4
+
+type Search { board: read Board, rng: Rng, steps: Int = 0 }
+
+// Spends up to half of the budget on choosing the stories, and the rest on arranging them well.
+pub fn propose(board: Board, budget: Int) -> Proposal {
+  var search = Search { board, rng: random.new(0) }
+  var blocks = search.choose_stories(budget / 2)
+
+  // A story that's alone already has its best block.
+  if blocks.size > 1 {
+    for left in reverse 1..=walks {
+      blocks = search.polish(blocks, (budget - search.steps) / left)
+    }
+  }
+
+  Proposal { blocks, steps: search.steps }
+}
+
+// Takes the stories in order of rank. One that doesn't fit as things stand gets a share of the
+// budget, to look for another arrangement of those already chosen that has room for it.
+fn Search.choose_stories(edit self, budget: Int) -> List<Block> {
+  board = @board
+  tightest = board.shapes.map(shapes => shallowest_at_each_span(shapes))
+  var blocks = List<Block>(), spare_cells = board.page.holes([]).sum(hole => hole.area())
+  for story, shapes in tightest {
+    smallest = shapes.min_by(shape => shape.area()) else continue
+    if smallest.area() > spare_cells { continue }
+    if best_block(board, blocks, story) is some(block) {
+      blocks.push(block)
+    } else {
+      if blocks.is_empty() or not board.fits_alone(story) { continue }
+      start = plan_of(board, blocks) + [Pick { story, shape: smallest }]
+      blocks = @squeeze(tightest, start, (budget - @steps) / 4) else continue
+    }
+
+    spare_cells -= smallest.area()
   }
 
   blocks
+}
+
+fn shallowest_at_each_span(shapes: [Shape]) -> List<Shape> {
+  var found = shapes.sorted_by(shape => (shape.span, shape.rows))
+  found.dedup_by(shape => shape.span)
+  found
+}
+
+// Looks for a way to get all of a plan's stories onto the page.
+fn Search.squeeze(edit self, shapes: [List<Shape>], start: [Pick], steps: Int) -> List<Block>? {
+  board = @board
+  var found: List<Block>? = none
+
+  // On a short page, even one row is a large share, and the walk has to be able to climb that.
+  hot = max(0.01, 1.0 / F64(board.page.rows))
+  schedule = Schedule { steps, hot, cold: hot / 5.0 }
+  @steps += walk(board, shapes, start, schedule, edit @rng, blocks => {
+    excess = overflow(board, blocks)
+    if excess > 0.0 { return excess }
+    found = copy blocks
+    none
+  })
+
+  found
+}
+
+// Returns the best layout of the same stories that a walk from this one comes across. The walk may
+// pass through layouts that overflow, since on a full page there's seldom another way between two.
+fn Search.polish(edit self, start: [Block], steps: Int) -> List<Block> {
+  board = @board
+  var best = copy start, best_merit = total_merit(board, start)
+  schedule = Schedule { steps, hot: 0.5, cold: 0.05 }
+
+  // A paragraph that hangs off the page has to cost more than cutting it would.
+  overflow_cost = 40.0 + F64(start.sum(block => board.stories[block.story].paragraph_count()))
+  @steps += walk(board, board.shapes, plan_of(board, start), schedule, edit @rng, blocks => {
+    score = total_merit(board, blocks)
+    excess = overflow(board, blocks)
+    if excess == 0.0 and score > best_merit { (best, best_merit) = (copy blocks, score) }
+    overflow_cost * excess - score
+  })
+
+  best
+}
+
+fn total_merit(board: Board, blocks: [Block]) -> F64 {
+  var total = 0.0
+  for block in blocks { total += merit(board, block) }
+  total
+}
+
+// The area that hangs off the bottom, as a share of the page's.
+fn overflow(board: Board, blocks: [Block]) -> F64 {
+  var cells = 0.0
+  for block in blocks {
+    cells += F64(max(block.rect().bottom() - board.page.rows, 0)) * F64(block.shape.columns)
+  }
+
+  cells / F64(board.page.columns * board.page.rows)
 }

@@ -8,7 +8,7 @@ import ./merit { best_block, merit }
 pub fn settle(board: Board, proposal: [Block]) -> List<Block> {
   var blocks = copy proposal
   loop {
-    next = seat_by_rank(board, improve_each(board, blocks))
+    next = seat_by_rank(board, improve_each(board, copy blocks))
     if next == blocks { return next }
     blocks = next
   }

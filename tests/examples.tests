@@ -7,7 +7,7 @@ fn blocks(layout: Layout) -> List<Rect> { layout.placements.map(placed => placed
 
 test "a page with no stories is one hole" {
   expect fit(small, [])
-    == Layout { placements: [], held_over: [], holes: [at(0, 0, 2, 10)], paragraphs: [] }
+    == Layout { placements: [], held_over: [], holes: [at(0, 0, 2, 10)], paragraphs: [], steps: 0 }
 }
 
 test "stories fill the page from below the masthead, in order of rank" {
@@ -56,10 +56,29 @@ test "a page that's all notice holds everything over" {
 }
 
 test "input that makes no sense is refused, with a message that says where" {
+  expect fit(small, [], Options { budget: -1 }) fails :negative_budget
   expect fit(Page { columns: 0, rows: 1 }, []) fails :bad_page(:bad_size)
   expect fit(small, [story_of([1], [1]), story_of([1], [0])]) fails :bad_story(1, :bad_paragraph)
   expect "{InputError.bad_page(:bad_notice(2))}"
     == "the page isn't valid: notice 2 is empty or isn't wholly on the page"
 
   expect "{InputError.bad_story(1, :no_spans)}" == "story 1 isn't valid: it needs at least one span"
+}
+
+test "the lead is trimmed to make room for another story, if there's a budget to find that" {
+  stories = [Story { ..story_of([2], [6, 4, 6]), optional_paragraphs: 2 }, story_of([2], [6])]
+  expect fit(small, stories).paragraphs == [[:placed, :placed, :trimmed], [:placed]]
+  expect fit(small, stories, Options { budget: 0 }).paragraphs
+    == [[:placed, :placed, :placed], [:held_over]]
+}
+
+test "the lead trades width for depth to make room for another story" {
+  page = Page { columns: 3, rows: 10 }
+  layout = fit(page, [story_of([2, 3], [18]), story_of([1], [8])])
+  expect blocks(layout) == [at(0, 0, 2, 10), at(2, 1, 1, 9)]
+}
+
+test "a story isn't held over for two less important ones that would fill the page better" {
+  stories = [story_of([2], [2]), story_of([2], [10]), story_of([2], [6]), story_of([2], [6])]
+  expect fit(small, stories).held_over.map(held => held.story) == [2, 3]
 }

@@ -1,0 +1,46 @@
+// How good the search is. Nothing guarantees these results, so the seeds are fixed.
+import pagefit { Options, Page, Story, fit }
+import random
+import ./helpers { random_page, random_story }
+import ./model { Spot, can_add, spots }
+
+// Whether each remaining story can be given one of its spots.
+fn can_place(page: Page, placed: [Spot], remaining: [List<Spot>]) -> Bool {
+  choices = remaining.first() else return true
+  choices.any(
+    spot => can_add(page, placed, spot, false) and can_place(page, placed + [spot], remaining[1..])
+  )
+}
+
+// Tries every layout, to find the stories that should run: each one that can be fitted in with the
+// more important ones that do.
+fn best_choice(page: Page, stories: [Story]) -> List<Int> {
+  var chosen = List<Int>()
+  for story in 0..stories.size {
+    if can_place(page, [], (chosen + [story]).map(each => spots(page, stories[each]))) {
+      chosen.push(story)
+    }
+  }
+
+  chosen
+}
+
+test "on small pages, it runs the same stories as trying every layout does" {
+  set_time_limit(120s)
+  for seed in 0..300 {
+    var rng = random.new(seed)
+    page = random_page(edit rng, 4, 12)
+    stories = List.filled_by(5, _ => random_story(edit rng, page))
+    layout = fit(page, stories, Options { budget: 40_000 })
+    expect (seed, layout.placements.map(placed => placed.story))
+      == (seed, best_choice(page, stories))
+  }
+}
+
+test "the same input gives the same layout" {
+  var rng = random.new(each(0..5))
+  page = random_page(edit rng, 6, 40)
+  stories = List.filled_by(12, _ => random_story(edit rng, page))
+  expect fit(page, stories, Options { budget: 5_000 })
+    == fit(page, stories, Options { budget: 5_000 })
+}
