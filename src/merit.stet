@@ -10,7 +10,7 @@ const fill_weight = 2.0
 const height_weight = 1.0
 const picture_weight = 1.5
 const width_weight = 0.2
-const left_weight = 0.02
+const left_weight = 0.1
 
 // These are for any story, and are up to twice as much for an important one.
 const paragraph_cost = 0.15
