@@ -6,6 +6,7 @@ import ./src/board { Board }
 import ./src/layout as layouts
 import ./src/page as pages
 import ./src/rect as rects
+import ./src/rules
 import ./src/search
 import ./src/settle { settle }
 import ./src/shape as shapes
@@ -52,6 +53,35 @@ InputError is Shown {
 // Lays out one page. The stories are in order of rank, with the most important first. The same
 // arguments always give the same layout.
 pub fn fit(page: Page, stories: [Story], options: Options = Options {}) -> Layout fails InputError {
+  // Only input that makes no sense is refused.
+  claim fails
+    == (options.budget < 0
+      or page.fault() is not none
+      or stories.any(story => story.fault() is not none))
+
+  // No block is off the page or over a notice.
+  claim if succeeds {
+    every placed in result.placements { rules.is_in_free_space(page, placed.block) }
+  }
+
+  // Placements are in order of rank, no two overlap, and their headlines are kept apart.
+  claim if succeeds {
+    every i, later in result.placements {
+      every earlier in result.placements[..i] {
+        earlier.story < later.story
+          and rules.share_no_cell(earlier.block, later.block)
+          and (options.allow_side_by_side_headlines
+            or rules.never_side_by_side(earlier.headline, later.headline))
+      }
+    }
+  }
+
+  // So the first is the top-ranked one, and its own cells are free. No row above it has a free
+  // cell.
+  claim if succeeds and result.placements.first() is some(lead) {
+    rules.has_no_free_cell_above(page, lead.block.row)
+  }
+
   if options.budget < 0 { fail :negative_budget }
   if page.fault() is some(fault) { fail :bad_page(fault) }
   for index, story in stories {

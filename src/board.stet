@@ -1,6 +1,7 @@
 // Where a story's block may go, given the notices and the other blocks.
 import ./page { Page }
 import ./rect { Rect }
+import ./rules { has_no_free_cell_above, is_in_free_space, never_side_by_side, share_no_cell }
 import ./shape { Shape, shapes_of }
 import ./story { Story }
 
@@ -22,14 +23,20 @@ pub type Board {
   pub readonly top_row: Int,
   pub readonly keeps_headlines_apart: Bool,
 }
+  claim has_no_free_cell_above(@page, @top_row)
 
 pub fn Board.new(page: Page, stories: [Story], keeps_headlines_apart: Bool) -> Board {
+  claim result.page == page and result.stories == stories
+  claim result.keeps_headlines_apart == keeps_headlines_apart
+
   shapes = stories.map(story => shapes_of(story, page))
   Board { page, stories, shapes, top_row: page.highest_free_row(), keeps_headlines_apart }
 }
 
 // Whether a block may join the others. Every block in a finished layout has passed this test.
 pub fn Board.allows(self, others: [Block], block: Block) -> Bool {
+  claim if result { @may_join(others, block) }
+
   @stories[block.story].may_stop_after(block.shape.paragraphs)
     and @page.holds(block.rect())
     and (block.row == @top_row or others.any(other => other.story < block.story))
@@ -40,6 +47,8 @@ pub fn Board.allows(self, others: [Block], block: Block) -> Bool {
 // Returns the block at the highest row of a column where nothing is in its way. It may hang off the
 // bottom of the page.
 pub fn Board.highest_block(self, others: [Block], story: Int, shape: Shape, column: Int) -> Block {
+  claim result.story == story
+
   var block = Block { story, shape, column, row: @top_row }
   loop {
     start = block.row
@@ -93,4 +102,29 @@ pub fn Board.fits_alone(self, story: Int) -> Bool {
   }
 
   false
+}
+
+// What `allows` guarantees.
+pub spec fn Board.may_join(self, others: [Block], block: Block) -> Bool {
+  @is_sound_alone(block)
+    and (others.size > 0 or block.row == @top_row)
+    and every other in others { @are_sound_together(other, block) }
+}
+
+// What holds of a finished page's blocks.
+pub spec fn Board.is_sound(self, blocks: [Block]) -> Bool {
+  (blocks.size == 0 or blocks[0].row == @top_row)
+    and (every block in blocks { @is_sound_alone(block) })
+    and every i in 0..blocks.size {
+      every j in 0..i {
+        blocks[j].story < blocks[i].story and @are_sound_together(blocks[j], blocks[i])
+      }
+    }
+}
+
+spec fn Board.is_sound_alone(self, block: Block) -> Bool { is_in_free_space(@page, block.rect()) }
+
+spec fn Board.are_sound_together(self, a: Block, b: Block) -> Bool {
+  share_no_cell(a.rect(), b.rect())
+    and if @keeps_headlines_apart { never_side_by_side(a.headline(), b.headline()) }
 }

@@ -29,8 +29,12 @@ pub type HoldReason =
 
 // `blocks` is in order of rank.
 pub fn describe(board: Board, blocks: [Block], steps: Int) -> Layout {
+  claim are_placements_of(result.placements, blocks)
+
   var placements = List<Placement>(), held_over = List<HeldOver>(), paragraphs = List<List<Fate>>()
   for rank, story in board.stories {
+    invariant are_placements_of(placements, blocks)
+
     if blocks.get(placements.size) is some(block) and block.story == rank {
       placements.push(typeset(story, rank, block.shape, block.rect()))
       paragraphs.push(story.fates(block.shape.paragraphs))
@@ -55,5 +59,13 @@ fn hold_reason(board: Board, story: Int, would_lead: Bool) -> HoldReason {
     :cannot_lead
   } else {
     :no_room
+  }
+}
+
+spec fn are_placements_of(placements: [Placement], blocks: [Block]) -> Bool {
+  placements.size <= blocks.size and every at, placed in placements {
+    placed.story == blocks[at].story
+      and placed.block == blocks[at].rect()
+      and placed.headline == blocks[at].headline()
   }
 }

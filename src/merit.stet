@@ -40,6 +40,8 @@ pub fn merit(board: Board, block: Block) -> F64 {
 // Returns the best block for a story that leaves the others where they are, or none if it doesn't
 // fit in any shape.
 pub fn best_block(board: Board, others: [Block], story: Int) -> Block? {
+  claim if result is some(block) { block.story == story and board.may_join(others, block) }
+
   var best: Block? = none, best_merit = -F64.infinity(), column = 0
   while column < board.page.columns {
     for shape in board.shapes[story] {

@@ -1,5 +1,6 @@
 // The page, its fixed notices, and the space that's free around them.
 import ./rect { Rect, max_measure }
+import ./rules { has_no_free_cell_above, is_under_notice }
 
 // Notices may overlap each other, which is how to make one that isn't a rectangle.
 pub data Page { columns: Int, rows: Int, notices: List<Rect> = [] }
@@ -30,10 +31,18 @@ internal fn Page.holds(self, rect: Rect) -> Bool {
 
 // Returns the first row with a cell that no notice covers, or the page's depth if there's none.
 internal fn Page.highest_free_row(self) -> Int {
+  claim has_no_free_cell_above(self, result)
+
   var row = 0
   while row < @rows {
+    invariant has_no_free_cell_above(self, row)
+
     var column = 0, covered_until = @rows
     while column < @columns {
+      invariant every down in row..covered_until {
+        every across in 0..column { is_under_notice(self, across, down) }
+      }
+
       notice = @notices.first_where(each => each.has_cell(column, row)) else return row
       covered_until = min(covered_until, notice.bottom())
       column = notice.right()

@@ -6,6 +6,8 @@ import ./merit { best_block, merit }
 // Returns the blocks in order of rank. The loop ends because a round that changes anything either
 // places a more important story than any that it removes, or raises the merit of the same ones.
 pub fn settle(board: Board, proposal: [Block]) -> List<Block> {
+  claim board.is_sound(result)
+
   var blocks = copy proposal
   loop {
     next = seat_by_rank(board, improve_each(board, copy blocks))
@@ -34,8 +36,12 @@ fn improve_each(board: Board, take blocks: List<Block>) -> List<Block> {
 // Builds the page again from the most important story down. A story keeps its proposed block if
 // that's allowed, and otherwise takes any room, even if a less important story wanted it.
 fn seat_by_rank(board: Board, proposal: [Block]) -> List<Block> {
+  claim board.is_sound(result)
+
   var seated = List<Block>()
   for story in 0..board.stories.size {
+    invariant board.is_sound(seated) and every block in seated { block.story < story }
+
     if proposal.first_where(each => each.story == story) is some(block)
         and board.allows(seated, block) {
       seated.push(block)

@@ -16,7 +16,7 @@ pub data Shape {
   headline_rows: Int,
   // The cells that the headline, picture and text cover. The rest of the block is blank.
   inked_cells: Int,
-}
+} where 0 <= headline_rows <= rows
 
 pub fn Shape.area(self) -> Int { @columns * @rows }
 
@@ -109,6 +109,9 @@ fn depths_of(story: Story, index: Int, option: Int?, page: Page) -> List<Shape> 
 
 // Lays out the story at position `rank` inside a block that has the shape's size.
 pub fn typeset(story: Story, rank: Int, shape: Shape, block: Rect) -> Placement {
+  claim result.story == rank and result.block == block
+  claim result.headline == Rect { ..block, rows: shape.headline_rows }
+
   span = story.spans[shape.span]
   body = Body(span, shape.picture.map(at => story.pictures[at]))
   body_row = block.row + span.headline_rows
@@ -124,7 +127,7 @@ pub fn typeset(story: Story, rank: Int, shape: Shape, block: Rect) -> Placement 
     }
   })
 
-  headline = Rect { ..block, rows: span.headline_rows }
+  headline = Rect { ..block, rows: shape.headline_rows }
   Placement { story: rank, span: shape.span, block, headline, picture, text_columns, jump_line }
 }
 
