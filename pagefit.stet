@@ -82,6 +82,11 @@ pub fn fit(page: Page, stories: [Story], options: Options = Options {}) -> Layou
     rules.has_no_free_cell_above(page, lead.block.row)
   }
 
+  // Every paragraph is accounted for, and none is cut unless its editor allowed that.
+  claim if succeeds {
+    layouts.accounts_for(stories, result.placements, result.held_over, result.paragraphs)
+  }
+
   if options.budget < 0 { fail :negative_budget }
   if page.fault() is some(fault) { fail :bad_page(fault) }
   for index, story in stories {

@@ -122,7 +122,11 @@ pub spec fn Board.is_sound(self, blocks: [Block]) -> Bool {
     }
 }
 
-spec fn Board.is_sound_alone(self, block: Block) -> Bool { is_in_free_space(@page, block.rect()) }
+spec fn Board.is_sound_alone(self, block: Block) -> Bool {
+  0 <= block.story < @stories.size
+    and @stories[block.story].may_stop_after(block.shape.paragraphs)
+    and is_in_free_space(@page, block.rect())
+}
 
 spec fn Board.are_sound_together(self, a: Block, b: Block) -> Bool {
   share_no_cell(a.rect(), b.rect())

@@ -1,8 +1,9 @@
 // The finished page, as a caller sees it.
 import ./board { Block, Board }
 import ./rect { Rect }
+import ./rules { is_fairly_cut, is_held_over, is_running }
 import ./shape { Placement, typeset }
-import ./story { Fate }
+import ./story { Fate, Story }
 
 pub data Layout {
   // Both are in order of rank, and each story is in just one of them.
@@ -27,13 +28,15 @@ pub type HoldReason =
   // The search found no way to fit it in with the more important stories.
   | no_room
 
-// `blocks` is in order of rank.
 pub fn describe(board: Board, blocks: [Block], steps: Int) -> Layout {
+  proved require board.is_sound(blocks)
   claim are_placements_of(result.placements, blocks)
+  claim accounts_for(board.stories, result.placements, result.held_over, result.paragraphs)
 
   var placements = List<Placement>(), held_over = List<HeldOver>(), paragraphs = List<List<Fate>>()
   for rank, story in board.stories {
     invariant are_placements_of(placements, blocks)
+    invariant accounts_for(board.stories[..rank], placements, held_over, paragraphs)
 
     if blocks.get(placements.size) is some(block) and block.story == rank {
       placements.push(typeset(story, rank, block.shape, block.rect()))
@@ -68,4 +71,26 @@ spec fn are_placements_of(placements: [Placement], blocks: [Block]) -> Bool {
       and placed.block == blocks[at].rect()
       and placed.headline == blocks[at].headline()
   }
+}
+
+// Each story is listed once, as placed or as held over, and its paragraphs' fates agree with that.
+pub spec fn accounts_for(
+  stories: [Story],
+  placements: [Placement],
+  held_over: [HeldOver],
+  paragraphs: [List<Fate>],
+) -> Bool {
+  paragraphs.size == stories.size
+    and placements.size + held_over.size == stories.size
+    and (every placed in placements {
+      0 <= placed.story < stories.size and is_running(paragraphs[placed.story])
+    })
+    and (every held in held_over {
+      0 <= held.story < stories.size and is_held_over(paragraphs[held.story])
+    })
+    and every rank, story in stories {
+      is_fairly_cut(story, paragraphs[rank])
+        and ((any placed in placements { placed.story == rank })
+          or any held in held_over { held.story == rank })
+    }
 }

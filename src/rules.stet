@@ -2,6 +2,7 @@
 // and call none of the code that they judge.
 import ./page { Page }
 import ./rect { Rect }
+import ./story { Fate, Story }
 
 pub spec fn covers(rect: Rect, column: Int, row: Int) -> Bool {
   rect.column <= column < rect.column + rect.columns and rect.row <= row < rect.row + rect.rows
@@ -38,4 +39,24 @@ pub spec fn has_no_free_cell_above(page: Page, limit: Int) -> Bool {
   every row in 0..limit {
     every column in 0..page.columns { is_under_notice(page, column, row) }
   }
+}
+
+// Each paragraph has one fate. Only optional ones are trimmed, only from the end and never the
+// first, and nothing is continued sooner than the editor allowed.
+pub spec fn is_fairly_cut(story: Story, fates: [Fate]) -> Bool {
+  fates.size == story.spans[0].paragraph_lines.size and every at, fate in fates {
+    (if fate == :trimmed { at > 0 and at >= fates.size - story.optional_paragraphs })
+      and (if fate == :continued { story.continue_after is some(fewest) and at >= fewest })
+      and if fate != :placed {
+        every later in at..fates.size { fates[later] == fate }
+      }
+  }
+}
+
+pub spec fn is_running(fates: [Fate]) -> Bool {
+  fates.size > 0 and fates[0] == :placed and every fate in fates { fate != :held_over }
+}
+
+pub spec fn is_held_over(fates: [Fate]) -> Bool {
+  every fate in fates { fate == :held_over }
 }

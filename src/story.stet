@@ -1,5 +1,6 @@
 // A story as its editor measured it, and the ways in which it may be cut.
 import ./rect { max_measure }
+import ./rules { is_fairly_cut, is_held_over, is_running }
 
 pub data Story {
   // The widths that it may run at. Each measures the same paragraphs.
@@ -91,6 +92,9 @@ internal fn Story.may_stop_after(self, kept: Int) -> Bool {
 // Returns each paragraph's fate if the first `kept` are placed. A continued story takes its
 // optional paragraphs with it, since the next page may have room for them.
 internal fn Story.fates(self, kept: Int) -> List<Fate> {
+  claim if kept == 0 { is_fairly_cut(self, result) and is_held_over(result) }
+  claim if @may_stop_after(kept) { is_fairly_cut(self, result) and is_running(result) }
+
   rest: Fate = if kept == 0 {
     :held_over
   } else if @is_continued_after(kept) {
