@@ -13,3 +13,14 @@
 5. Two headlines never run side by side, unless I allowed it.
 6. A story isn't held over if it would fit where a hole or a less important story is.
 7. The holes are exactly the space that's left.
+
+## Other rules
+- Two headlines are side by side if their blocks touch and the headlines share a row. A column between them, even an empty one, keeps them apart.
+- Stories are cut only between paragraphs, and a story's first paragraph is never trimmed, even if it's marked optional.
+- A story is continued only if a paragraph that isn't optional is left over. Its optional paragraphs then go with it, and none is trimmed.
+- The "continued on" line takes one line of a text column, after the last line of text.
+- Text columns end level. If the last row isn't full, it's filled from the left.
+- Blank space inside a block, such as below a short column, isn't a hole.
+- A picture may be narrower than its block. A text column that it covers any of starts below it.
+- A span that's wider than the page, or a picture that's wider than a span, is passed over and isn't an error.
+- Notices may overlap each other, but have to be wholly on the page.
