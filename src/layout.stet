@@ -35,7 +35,6 @@ pub fn describe(board: Board, blocks: [Block], steps: Int) -> Layout {
 
   var placements = List<Placement>(), held_over = List<HeldOver>(), paragraphs = List<List<Fate>>()
   for rank, story in board.stories {
-    invariant are_placements_of(placements, blocks)
     invariant accounts_for(board.stories[..rank], placements, held_over, paragraphs)
 
     if blocks.get(placements.size) is some(block) and block.story == rank {

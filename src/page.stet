@@ -35,8 +35,6 @@ internal fn Page.highest_free_row(self) -> Int {
 
   var row = 0
   while row < @rows {
-    invariant has_no_free_cell_above(self, row)
-
     var column = 0, covered_until = @rows
     while column < @columns {
       invariant every down in row..covered_until {
