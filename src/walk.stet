@@ -9,9 +9,9 @@ import ./shape { Shape }
 // typical rise in cost that's accepted.
 pub data Schedule { steps: Int, hot: F64, cold: F64 }
 
-// Walks from a plan toward lower costs. It calls `visit` with the blocks of each plan that it
-// tries, which returns their cost, or none to stop. Returns the steps that it took, where a step
-// lays one block.
+// Walks toward lower costs, from a plan whose lead is at the top row. It calls `visit` with the
+// blocks of each plan that it tries, which returns their cost, or none to stop. Returns the steps
+// that it took, where a step lays one block.
 pub fn walk(
   board: Board,
   shapes: [List<Shape>],
@@ -41,7 +41,7 @@ pub fn walk(
     }
 
     trial.clear()
-    trial.extend(if plan.is_empty() { start } else { plan })
+    trial.extend(plan)
     for _ in 0..=rng.below(3) { vary(edit trial, shapes, board.page.columns, edit rng) }
   }
 
