@@ -61,6 +61,8 @@ A third argument, such as `Options { budget: 50_000, allow_side_by_side_headline
 ## How it chooses
 It first takes the stories in order of rank, and runs each one that it can fit in with the more important ones, cutting those as far as you allowed. So offer it about as many as you want on the page, and set `needs_picture` where a picture matters more than another story. It then looks for the arrangement that cuts least, keeps the pictures, puts important stories high and leaves its holes at the bottom.
 
+The top placed story has to start at the highest free row. If your masthead leaves a gap beside it that's meant to stay blank, cover that with a notice too, or stories that don't fit there are held over as `cannot_lead`.
+
 The same input always gives the same layout, but it may not be the best possible. The budget counts the blocks laid in trial layouts, and nearly all of it is spent whenever two or more stories are placed. The default of 1,000,000 takes about half a second for a page of 12 stories, and 4 seconds for one of 100 (bench/main.stet). A first and a last pass over the stories run outside the budget, so even 0 gives a page that keeps every rule.
 
 ## What's proved and what's tested
