@@ -67,3 +67,15 @@ test "a jump line follows the last line that's placed" {
   expect drawn(Story { spans: [span_of(2, [3, 9])], continue_after: 1 }) == ["HH", "02", "1>"]
   expect drawn(Story { spans: [span_of(2, [1, 9])], continue_after: 1 }) == ["HH", "0>"]
 }
+
+test "a shape's ink is its headline, picture, text and jump line, and not its blank space" {
+  pictures: List<Picture> = [Picture { columns: 1, rows: 3 }]
+  story = Story {
+    spans: [Span { ..span_of(4, [1, 20]), text_width: 2 }],
+    pictures,
+    continue_after: 1,
+  }
+
+  expect drawn(story) == ["HHHH", "00.P", ">>.P", "...P"]
+  expect shapes_of(story, small_page)[0].inked_cells == 11
+}
