@@ -11,7 +11,7 @@
 3. Only paragraphs that I marked optional are trimmed, and the last goes first. A story is continued only if I allowed it.
 4. No paragraph goes missing: each is placed, trimmed, continued or held over, and every placed line has a place in its story's block.
 5. Two headlines never run side by side, unless I allowed it.
-6. A story isn't held over if it would fit where a hole or a less important story is.
+6. A story isn't held over if it would fit where a hole or a less important story is, unless running it there would break rule 2 or rule 5. So one that would be the most important on the page has to fit at the highest free row, and its headline has to clear those of the more important stories.
 7. The holes are exactly the space that's left.
 
 ## Other rules

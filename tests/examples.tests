@@ -50,6 +50,25 @@ test "a story that can't start at the highest free row doesn't lead" {
   expect blocks(layout) == [at(1, 0, 1, 3), at(0, 3, 2, 3)]
 }
 
+test "a story that would fit in a hole is held over only where it would have to lead from there" {
+  page = Page { ..small, notices: [at(0, 0, 1, 3)] }
+  wide = story_of([2], [4])
+  narrow = story_of([1], [2])
+  layout = fit(page, [wide, narrow])
+  expect layout.held_over == [HeldOver { story: 0, reason: :cannot_lead }]
+  expect layout.holes == [at(0, 3, 2, 7)]
+  expect blocks(fit(page, [narrow, wide])) == [at(1, 0, 1, 3), at(0, 3, 2, 3)]
+
+  // Once the gap beside the notice is covered, the same place is at the highest free row.
+  expect blocks(fit(Page { ..small, notices: [at(0, 0, 2, 3)] }, [wide])) == [at(0, 3, 2, 3)]
+}
+
+test "a story that would fit in a hole is held over only if its headline can't clear another's" {
+  lead = story_of([1], [9])
+  expect fit(small, [lead, story_of([1], [9])]).holes == [at(1, 0, 1, 10)]
+  expect blocks(fit(small, [lead, story_of([1], [8])])) == [at(0, 0, 1, 10), at(1, 1, 1, 9)]
+}
+
 test "a page that's all notice holds everything over" {
   layout = fit(Page { ..small, notices: [at(0, 0, 2, 10)] }, [story_of([1], [1])])
   expect layout.held_over == [HeldOver { story: 0, reason: :too_large }] and layout.holes == []
