@@ -11,6 +11,7 @@ import ./src/search
 import ./src/settle { settle }
 import ./src/shape as shapes
 import ./src/story as story_types
+import ./src/valid { is_valid_page, is_valid_story }
 
 // What goes in.
 pub type Rect = rects.Rect
@@ -54,10 +55,10 @@ InputError is Shown {
 // arguments always give the same layout.
 pub fn fit(page: Page, stories: [Story], options: Options = Options {}) -> Layout fails InputError {
   // Only input that makes no sense is refused.
-  claim fails
-    == (options.budget < 0
-      or page.fault() is not none
-      or stories.any(story => story.fault() is not none))
+  claim succeeds
+    == (options.budget >= 0
+      and is_valid_page(page)
+      and every story in stories { is_valid_story(story) })
 
   // No block is off the page or over a notice.
   claim if succeeds {

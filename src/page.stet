@@ -1,6 +1,7 @@
 // The page, its fixed notices, and the space that's free around them.
 import ./rect { Rect, max_measure }
 import ./rules { has_no_free_cell_above, is_under_notice }
+import ./valid { is_valid_page }
 
 // Notices may overlap each other, which is how to make one that isn't a rectangle.
 pub data Page { columns: Int, rows: Int, notices: List<Rect> = [] }
@@ -17,6 +18,8 @@ PageFault is Shown {
 }
 
 pub fn Page.fault(self) -> PageFault? {
+  claim (result is none) == is_valid_page(self)
+
   if not (1 <= @columns <= max_measure and 1 <= @rows <= max_measure) { return :bad_size }
   :bad_notice(try @notices.find_where(notice => not @holds(notice)))
 }

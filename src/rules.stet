@@ -25,10 +25,13 @@ pub spec fn never_side_by_side(a: Rect, b: Rect) -> Bool {
   }
 }
 
-pub spec fn is_in_free_space(page: Page, rect: Rect) -> Bool {
+pub spec fn is_on_page(page: Page, rect: Rect) -> Bool {
   0 <= rect.column < rect.column + rect.columns <= page.columns
     and 0 <= rect.row < rect.row + rect.rows <= page.rows
-    and every notice in page.notices { share_no_cell(notice, rect) }
+}
+
+pub spec fn is_in_free_space(page: Page, rect: Rect) -> Bool {
+  is_on_page(page, rect) and every notice in page.notices { share_no_cell(notice, rect) }
 }
 
 pub spec fn is_under_notice(page: Page, column: Int, row: Int) -> Bool {

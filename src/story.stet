@@ -1,6 +1,7 @@
 // A story as its editor measured it, and the ways in which it may be cut.
 import ./rect { max_measure }
 import ./rules { is_fairly_cut, is_held_over, is_running }
+import ./valid { is_valid_span, is_valid_story }
 
 pub data Story {
   // The widths that it may run at. Each measures the same paragraphs.
@@ -46,6 +47,8 @@ pub table StoryFault      | advice: Str {
 }
 
 pub fn Story.fault(self) -> StoryFault? {
+  claim (result is none) == is_valid_story(self)
+
   if @spans.is_empty() { return :no_spans }
   count = @paragraph_count()
   if count == 0 { return :no_paragraphs }
@@ -65,6 +68,8 @@ pub fn Story.fault(self) -> StoryFault? {
 }
 
 fn Span.fault(self) -> StoryFault? {
+  claim (result is none) == is_valid_span(self)
+
   if not (is_measure(@columns) and is_measure(@text_width) and @columns % @text_width == 0) {
     return :bad_span
   }
