@@ -3,6 +3,7 @@
 pub module
 
 import ./src/board { Board }
+import ./src/inside { holds_paragraphs }
 import ./src/layout as layouts
 import ./src/page as pages
 import ./src/rect as rects
@@ -86,6 +87,13 @@ pub fn fit(page: Page, stories: [Story], options: Options = Options {}) -> Layou
   // Every paragraph is accounted for, and none is cut unless its editor allowed that.
   claim if succeeds {
     layouts.accounts_for(stories, result.placements, result.held_over, result.paragraphs)
+  }
+
+  // Each block has room for its headline, its picture and every line of its placed paragraphs.
+  claim if succeeds {
+    every placed in result.placements {
+      holds_paragraphs(stories[placed.story], placed, result.paragraphs[placed.story])
+    }
   }
 
   if options.budget < 0 { fail :negative_budget }

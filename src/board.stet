@@ -4,6 +4,7 @@ import ./rect { Rect }
 import ./rules { has_no_free_cell_above, is_in_free_space, never_side_by_side, share_no_cell }
 import ./shape { Shape, shapes_of }
 import ./story { Story }
+import ./valid { is_valid_page, is_valid_story }
 
 // `story` is the story's rank, and 0 is the most important.
 pub data Block { story: Int, shape: Shape, column: Int, row: Int }
@@ -24,8 +25,13 @@ pub type Board {
   pub readonly keeps_headlines_apart: Bool,
 }
   claim has_no_free_cell_above(@page, @top_row)
+  claim is_valid_page(@page) and every story in @stories { is_valid_story(story) }
+  claim @shapes.size == @stories.size and every rank, story in @stories {
+    every shape in @shapes[rank] { shape.suits(story) }
+  }
 
 pub fn Board.new(page: Page, stories: [Story], keeps_headlines_apart: Bool) -> Board {
+  proved require is_valid_page(page) and every story in stories { is_valid_story(story) }
   claim result.page == page and result.stories == stories
   claim result.keeps_headlines_apart == keeps_headlines_apart
 
@@ -35,7 +41,7 @@ pub fn Board.new(page: Page, stories: [Story], keeps_headlines_apart: Bool) -> B
 
 // Whether a block may join the others. Every block in a finished layout has passed this test.
 pub fn Board.allows(self, others: [Block], block: Block) -> Bool {
-  claim if result { @may_join(others, block) }
+  claim if result and @shapes[block.story].has(block.shape) { @may_join(others, block) }
 
   @stories[block.story].may_stop_after(block.shape.paragraphs)
     and @page.holds(block.rect())
@@ -47,7 +53,7 @@ pub fn Board.allows(self, others: [Block], block: Block) -> Bool {
 // Returns the block at the highest row of a column where nothing is in its way. It may hang off the
 // bottom of the page.
 pub fn Board.highest_block(self, others: [Block], story: Int, shape: Shape, column: Int) -> Block {
-  claim result.story == story
+  claim result.story == story and result.shape == shape
 
   var block = Block { story, shape, column, row: @top_row }
   loop {
@@ -104,7 +110,7 @@ pub fn Board.fits_alone(self, story: Int) -> Bool {
   false
 }
 
-// What `allows` guarantees.
+// What `allows` guarantees of a block that has one of its story's shapes.
 pub spec fn Board.may_join(self, others: [Block], block: Block) -> Bool {
   @is_sound_alone(block)
     and (others.size > 0 or block.row == @top_row)
@@ -125,6 +131,7 @@ pub spec fn Board.is_sound(self, blocks: [Block]) -> Bool {
 spec fn Board.is_sound_alone(self, block: Block) -> Bool {
   0 <= block.story < @stories.size
     and @stories[block.story].may_stop_after(block.shape.paragraphs)
+    and block.shape.suits(@stories[block.story])
     and is_in_free_space(@page, block.rect())
 }
 

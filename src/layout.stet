@@ -1,5 +1,6 @@
 // The finished page, as a caller sees it.
 import ./board { Block, Board }
+import ./inside { holds_paragraphs }
 import ./rect { Rect }
 import ./rules { is_fairly_cut, is_held_over, is_running }
 import ./shape { Placement, typeset }
@@ -32,10 +33,16 @@ pub fn describe(board: Board, blocks: [Block], steps: Int) -> Layout {
   proved require board.is_sound(blocks)
   claim are_placements_of(result.placements, blocks)
   claim accounts_for(board.stories, result.placements, result.held_over, result.paragraphs)
+  claim every placed in result.placements {
+    holds_paragraphs(board.stories[placed.story], placed, result.paragraphs[placed.story])
+  }
 
   var placements = List<Placement>(), held_over = List<HeldOver>(), paragraphs = List<List<Fate>>()
   for rank, story in board.stories {
     invariant accounts_for(board.stories[..rank], placements, held_over, paragraphs)
+    invariant every placed in placements {
+      holds_paragraphs(board.stories[placed.story], placed, paragraphs[placed.story])
+    }
 
     if blocks.get(placements.size) is some(block) and block.story == rank {
       placements.push(typeset(story, rank, block.shape, block.rect()))

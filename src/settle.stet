@@ -34,7 +34,8 @@ fn improve_each(board: Board, take blocks: List<Block>) -> List<Block> {
 }
 
 // Builds the page again from the most important story down. A story keeps its proposed block if
-// that's allowed, and otherwise takes any room, even if a less important story wanted it.
+// that has one of its shapes and is allowed, and otherwise takes any room, even if a less important
+// story wanted it.
 fn seat_by_rank(board: Board, proposal: [Block]) -> List<Block> {
   claim board.is_sound(result)
 
@@ -43,6 +44,7 @@ fn seat_by_rank(board: Board, proposal: [Block]) -> List<Block> {
     invariant board.is_sound(seated) and every block in seated { block.story < story }
 
     if proposal.first_where(each => each.story == story) is some(block)
+        and board.shapes[story].has(block.shape)
         and board.allows(seated, block) {
       seated.push(block)
     } else if best_block(board, seated, story) is some(block) {

@@ -36,3 +36,10 @@ test "a proposal that breaks the rules doesn't get through" {
   proposal = [shortest(board, 0, each(0, 1)), shortest(board, 1, each(0, 2, 6))]
   expect summary(seat_by_rank(board, proposal)) == [(0, 0, 4), (1, 4, 5)]
 }
+
+test "a proposed block that's too small for its story doesn't get through" {
+  stories = [story_of([4]), story_of([5])]
+  board = Board(strip, stories, true)
+  squashed = Block { ..shortest(board, 1, 4), shape: board.shapes[0][0] }
+  expect summary(settle(board, [shortest(board, 0, 0), squashed])) == [(0, 0, 4), (1, 4, 5)]
+}

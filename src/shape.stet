@@ -4,7 +4,11 @@
 // text runs in columns from the left, below the picture where it has to.
 import ./page { Page }
 import ./rect { Rect }
+import ./room { Setting, fits_in, is_allowed, picture_size, lines_to_set }
+import ./inside { holds_lines, is_room_for_text, is_typeset }
+import ./rules { share_no_cell }
 import ./story { Picture, Span, Story }
+import ./valid { is_valid_span, is_valid_story }
 
 // One way to run a story. `span` and `picture` are positions in the story's lists.
 pub data Shape {
@@ -19,6 +23,18 @@ pub data Shape {
 } where 0 <= headline_rows <= rows
 
 pub fn Shape.area(self) -> Int { @columns * @rows }
+
+pub spec fn Shape.setting(self) -> Setting {
+  Setting { span: @span, picture: @picture, paragraphs: @paragraphs }
+}
+
+// Whether this is a way to run the story, with enough rows and none to spare.
+pub spec fn Shape.suits(self, story: Story) -> Bool {
+  fits_in(story, @setting(), @rows)
+    and not fits_in(story, @setting(), @rows - 1)
+    and @columns == story.spans[@span].columns
+    and @headline_rows == story.spans[@span].headline_rows
+}
 
 // A story's block and all that's in it. Every rectangle is in the page's coordinates.
 pub data Placement {
@@ -42,9 +58,14 @@ pub data TextColumn { rect: Rect, first_line: Int }
 
 // The part of a block below its headline. The picture takes the top `picture_rows` of each text
 // column from `first_covered` on.
-data Body { text_columns: Int, first_covered: Int, picture_rows: Int }
+type Body { text_columns: Int, first_covered: Int, picture_rows: Int }
+  claim 0 <= @first_covered <= @text_columns and @text_columns >= 1 and @picture_rows >= 0
 
 fn Body.new(span: Span, picture: Picture?) -> Body {
+  proved require is_valid_span(span)
+  proved require if picture is some(size) { 1 <= size.columns <= span.columns and size.rows >= 1 }
+  claim result.is_for(span, picture else Picture { columns: 0, rows: 0 })
+
   text_columns = span.columns / span.text_width
   covered = (picture?.columns else 0).ceil_div(span.text_width)
   Body { text_columns, first_covered: text_columns - covered, picture_rows: picture?.rows else 0 }
@@ -55,8 +76,31 @@ fn Body.capacity(self, rows: Int) -> Int {
   @first_covered * rows + (@text_columns - @first_covered) * max(rows - @picture_rows, 0)
 }
 
+spec fn Body.is_for(self, span: Span, picture: Picture) -> Bool {
+  span.text_width >= 1
+    and @text_columns == span.columns / span.text_width
+    and @first_covered == (span.columns - picture.columns) / span.text_width
+    and @picture_rows == picture.rows
+}
+
+spec fn Body.needs(self, lines: Int, rows: Int) -> Bool {
+  rows >= 1 and @holds(lines, rows) and not @holds(lines, rows - 1)
+}
+
+// Whether this many lines fit in the top `rows` of the body.
+spec fn Body.holds(self, lines: Int, rows: Int) -> Bool {
+  if rows <= @picture_rows {
+    lines <= @first_covered * rows
+  } else {
+    lines <= @first_covered * @picture_rows + @text_columns * (rows - @picture_rows)
+  }
+}
+
 // The fewest rows that hold this many lines.
 fn Body.rows_for(self, lines: Int) -> Int {
+  proved require lines >= 1
+  claim @needs(lines, result)
+
   beside_picture = @first_covered * @picture_rows
   if lines <= beside_picture { return lines.ceil_div(@first_covered) }
   @picture_rows + (lines - beside_picture).ceil_div(@text_columns)
@@ -65,6 +109,9 @@ fn Body.rows_for(self, lines: Int) -> Int {
 // Returns each shape of the story that's no larger than the page. Of those that differ only in
 // their paragraphs and not in their depth, only the one with the most is worth having.
 pub fn shapes_of(story: Story, page: Page) -> List<Shape> {
+  proved require is_valid_story(story)
+  claim every shape in result { shape.suits(story) }
+
   var shapes = List<Shape>()
   for index, span in story.spans {
     if span.columns > page.columns { continue }
@@ -80,6 +127,15 @@ pub fn shapes_of(story: Story, page: Page) -> List<Shape> {
 
 // Returns the shapes that have a given span and picture, from the shallowest.
 fn depths_of(story: Story, index: Int, option: Int?, page: Page) -> List<Shape> {
+  proved require is_valid_story(story) and 0 <= index < story.spans.size
+  proved require is_allowed(story, Setting {
+    span: index,
+    picture: option,
+    paragraphs: story.spans[0].paragraph_lines.size,
+  })
+
+  claim every shape in result { shape.suits(story) }
+
   span = story.spans[index]
   picture = option.map(at => story.pictures[at])
   body = Body(span, picture)
@@ -87,10 +143,17 @@ fn depths_of(story: Story, index: Int, option: Int?, page: Page) -> List<Shape> 
 
   var shapes = List<Shape>(), text_lines = 0
   for paragraphs in 1..=story.paragraph_count() {
+    invariant text_lines == span.paragraph_lines[..paragraphs - 1].sum() and text_lines >= 0
+    invariant every shape in shapes { shape.suits(story) }
+
     text_lines += span.paragraph_lines[paragraphs - 1]
     if not story.may_stop_after(paragraphs) { continue }
     lines = text_lines + Int(story.is_continued_after(paragraphs))
     rows = span.headline_rows + max(body.rows_for(lines), body.picture_rows)
+    spec setting = Setting { span: index, picture: option, paragraphs }
+    prove is_allowed(story, setting) and lines == lines_to_set(story, span, paragraphs)
+    proof fits_from(story, setting, body, body.rows_for(lines), rows)
+    proof fits_from(story, setting, body, body.rows_for(lines), rows - 1)
     if rows > page.rows { break }
     if shapes.last()?.rows == rows { _ = shapes.pop() }
     shapes.push(Shape {
@@ -109,6 +172,9 @@ fn depths_of(story: Story, index: Int, option: Int?, page: Page) -> List<Shape> 
 
 // Lays out the story at position `rank` inside a block that has the shape's size.
 pub fn typeset(story: Story, rank: Int, shape: Shape, block: Rect) -> Placement {
+  proved require is_valid_story(story) and shape.suits(story)
+  proved require block.columns == shape.columns and block.rows == shape.rows
+  claim is_typeset(story, result, shape.paragraphs)
   claim result.story == rank and result.block == block
   claim result.headline == Rect { ..block, rows: shape.headline_rows }
 
@@ -117,6 +183,8 @@ pub fn typeset(story: Story, rank: Int, shape: Shape, block: Rect) -> Placement 
   body_row = block.row + span.headline_rows
   is_continued = story.is_continued_after(shape.paragraphs)
   lines = span.paragraph_lines[..shape.paragraphs].sum() + Int(is_continued)
+  prove lines == lines_to_set(story, span, shape.paragraphs) and lines >= 1
+  proof fits_from(story, shape.setting(), body, body.rows_for(lines), block.rows)
   var text_columns = flow(body, lines, block.column, body_row, span.text_width)
   jump_line = if is_continued { some(take_last_line(edit text_columns)) } else { none }
   picture = shape.picture.map(option => {
@@ -134,11 +202,28 @@ pub fn typeset(story: Story, rank: Int, shape: Shape, block: Rect) -> Placement 
 // Shares lines among the text columns so that they end level. If the last row isn't full, it's
 // filled from the left.
 fn flow(body: Body, lines: Int, left: Int, top: Int, text_width: Int) -> List<TextColumn> {
+  proved require lines >= 1 and text_width >= 1
+  claim holds_lines(result, lines)
+  claim every text in result {
+    body.has_room_at(text.rect, left, top, body.rows_for(lines), text_width)
+  }
+
   full_rows = body.rows_for(lines) - 1
   in_last_row = lines - body.capacity(full_rows)
 
   var text_columns = List<TextColumn>(), first_line = 0
   for index in 0..body.text_columns {
+    invariant text_columns.size == index
+    invariant first_line
+      == index * full_rows
+        + min(index, in_last_row)
+        - max(index - body.first_covered, 0) * body.picture_rows
+    invariant holds_lines(text_columns, first_line)
+    invariant every text in text_columns {
+      body.has_room_at(text.rect, left, top, full_rows + 1, text_width)
+        and text.rect.column + text_width <= left + index * text_width
+    }
+
     start = if index < body.first_covered { 0 } else { body.picture_rows }
     rows = full_rows + Int(index < in_last_row) - start
     if rows <= 0 { break }
@@ -151,8 +236,52 @@ fn flow(body: Body, lines: Int, left: Int, top: Int, text_width: Int) -> List<Te
 }
 
 fn take_last_line(edit text_columns: List<TextColumn>) -> Rect {
+  spec lines = (old text_columns).sum(text => text.rect.rows)
+  proved require holds_lines(text_columns, text_columns.sum(text => text.rect.rows))
+  proved require every text in text_columns { text.rect.rows >= 1 }
+  claim holds_lines(text_columns, lines - 1) and result.rows == 1
+  claim any whole in old text_columns { is_run_of(result, whole.rect) }
+  claim every text in text_columns {
+    share_no_cell(text.rect, result)
+      and any whole in old text_columns { is_run_of(text.rect, whole.rect) }
+  }
+
   var last = text_columns.pop() else panic("a placed story has at least one line")
   last.rect.rows -= 1
   if last.rect.rows > 0 { text_columns.push(last) }
   Rect { ..last.rect, row: last.rect.bottom(), rows: 1 }
+}
+
+// Whether a rectangle is one or more of a text column's rows.
+spec fn is_run_of(part: Rect, whole: Rect) -> Bool {
+  part.column == whole.column
+    and part.columns == whole.columns
+    and whole.row <= part.row < part.row + part.rows <= whole.row + whole.rows
+}
+
+// Whether a rectangle is as wide as a text column, and is in the body's top `rows` but not where
+// the picture is.
+spec fn Body.has_room_at(
+  self,
+  rect: Rect,
+  left: Int,
+  top: Int,
+  rows: Int,
+  text_width: Int,
+) -> Bool {
+  rect.columns == text_width
+    and left <= rect.column
+    and rect.column + text_width <= left + @text_columns * text_width
+    and top <= rect.row < rect.row + rect.rows <= top + rows
+    and (rect.column + text_width <= left + @first_covered * text_width
+      or rect.row >= top + @picture_rows)
+}
+
+// A story fits in any block that's as deep as its headline, and the deeper of its text and picture.
+proof fn fits_from(story: Story, setting: Setting, body: Body, text_rows: Int, rows: Int) {
+  require is_allowed(story, setting)
+  require body.is_for(story.spans[setting.span], picture_size(story, setting.picture))
+  require body.needs(lines_to_set(story, story.spans[setting.span], setting.paragraphs), text_rows)
+  claim fits_in(story, setting, rows)
+    == (rows >= story.spans[setting.span].headline_rows + max(text_rows, body.picture_rows))
 }

@@ -1,5 +1,6 @@
 // A story as its editor measured it, and the ways in which it may be cut.
 import ./rect { max_measure }
+import ./room { needs_jump_line }
 import ./rules { is_fairly_cut, is_held_over, is_running }
 import ./valid { is_valid_span, is_valid_story }
 
@@ -99,6 +100,10 @@ internal fn Story.may_stop_after(self, kept: Int) -> Bool {
 internal fn Story.fates(self, kept: Int) -> List<Fate> {
   claim if kept == 0 { is_fairly_cut(self, result) and is_held_over(result) }
   claim if @may_stop_after(kept) { is_fairly_cut(self, result) and is_running(result) }
+  claim if is_valid_story(self) and @may_stop_after(kept) {
+    result.count(fate => fate == :placed) == kept
+      and result.has(:continued) == needs_jump_line(self, kept)
+  }
 
   rest: Fate = if kept == 0 {
     :held_over
