@@ -96,6 +96,11 @@ pub fn fit(page: Page, stories: [Story], options: Options = Options {}) -> Layou
     }
   }
 
+  // The holes are exactly the space that's left.
+  claim if succeeds {
+    rules.are_the_holes(page, result.placements.map(placed => placed.block), result.holes)
+  }
+
   if options.budget < 0 { fail :negative_budget }
   if page.fault() is some(fault) { fail :bad_page(fault) }
   for index, story in stories {

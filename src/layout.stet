@@ -2,7 +2,7 @@
 import ./board { Block, Board }
 import ./inside { holds_paragraphs }
 import ./rect { Rect }
-import ./rules { is_fairly_cut, is_held_over, is_running }
+import ./rules { are_the_holes, is_fairly_cut, is_held_over, is_running }
 import ./shape { Placement, typeset }
 import ./story { Fate, Story }
 
@@ -31,7 +31,8 @@ pub type HoldReason =
 
 pub fn describe(board: Board, blocks: [Block], steps: Int) -> Layout {
   proved require board.is_sound(blocks)
-  claim are_placements_of(result.placements, blocks)
+  claim result.placements.size == blocks.size and are_placements_of(result.placements, blocks)
+  claim are_the_holes(board.page, result.placements.map(placed => placed.block), result.holes)
   claim accounts_for(board.stories, result.placements, result.held_over, result.paragraphs)
   claim every placed in result.placements {
     holds_paragraphs(board.stories[placed.story], placed, result.paragraphs[placed.story])
@@ -39,6 +40,8 @@ pub fn describe(board: Board, blocks: [Block], steps: Int) -> Layout {
 
   var placements = List<Placement>(), held_over = List<HeldOver>(), paragraphs = List<List<Fate>>()
   for rank, story in board.stories {
+    invariant are_placements_of(placements, blocks)
+    invariant every at, block in blocks { (at < placements.size) == (block.story < rank) }
     invariant accounts_for(board.stories[..rank], placements, held_over, paragraphs)
     invariant every placed in placements {
       holds_paragraphs(board.stories[placed.story], placed, paragraphs[placed.story])
@@ -57,7 +60,7 @@ pub fn describe(board: Board, blocks: [Block], steps: Int) -> Layout {
     }
   }
 
-  holes = board.page.holes(blocks.map(block => block.rect()))
+  holes = board.page.holes(placements.map(placed => placed.block))
   Layout { placements, held_over, holes, paragraphs, steps }
 }
 

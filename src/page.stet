@@ -1,6 +1,8 @@
 // The page, its fixed notices, and the space that's free around them.
 import ./rect { Rect, max_measure }
-import ./rules { has_no_free_cell_above, is_under_notice }
+import ./rules {
+  are_the_holes, covers, has_no_free_cell_above, is_covered, is_on_page, is_under_notice, layers,
+}
 import ./valid { is_valid_page }
 
 // Notices may overlap each other, which is how to make one that isn't a rectangle.
@@ -58,17 +60,51 @@ internal fn Page.highest_free_row(self) -> Int {
 // Divides what the notices and blocks leave into rectangles, from the top down and then from the
 // left. Each is as wide as it can be, and then as deep.
 internal fn Page.holes(self, blocks: [Rect]) -> List<Rect> {
+  proved require is_valid_page(self) and every block in blocks { is_on_page(self, block) }
+  claim are_the_holes(self, blocks, result)
+
   taken = (@notices + blocks).sorted_by(rect => rect.column)
+  prove every rect in taken { is_on_page(self, rect) }
   var edges: List<Int> = [0, @rows]
-  for rect in taken { edges.extend([rect.row, rect.bottom()]) }
+  for at, rect in taken {
+    invariant are_edges(self, taken[..at], edges)
+
+    edges.extend([rect.row, rect.bottom()])
+  }
+
   edges.sort()
+  prove are_edges(self, taken, edges)
   edges.dedup()
+  prove are_edges(self, taken, edges)
+  prove edges[0] == 0 and edges[edges.size - 1] == @rows
 
   var holes = List<Rect>()
   for at in 1..edges.size {
+    invariant every hole in holes { is_on_page(self, hole) }
+    invariant every row in 0..@rows {
+      every column in 0..@columns {
+        layers(holes, column, row)
+          == Int(row < edges[at - 1] and not is_covered(taken, column, row))
+      }
+    }
+
     top = edges[at - 1]
     band = Rect { column: 0, row: top, columns: @columns, rows: edges[at] - top }
-    for gap in gaps(band, taken) {
+    prove every rect in taken {
+      not (top < rect.row < edges[at]) and not (top < rect.row + rect.rows < edges[at])
+    }
+
+    found = gaps(band, taken)
+    spec before = holes
+    for done, gap in found {
+      invariant every hole in holes { is_on_page(self, hole) }
+      invariant every row in 0..@rows {
+        every column in 0..@columns {
+          layers(holes, column, row)
+            == layers(before, column, row) + layers(found[..done], column, row)
+        }
+      }
+
       match holes.find_last_where(hole => is_stacked_on(hole, gap)) {
         some(above) => holes[above].rows += gap.rows
         none => holes.push(gap)
@@ -76,14 +112,60 @@ internal fn Page.holes(self, blocks: [Rect]) -> List<Rect> {
     }
   }
 
+  prove every row in 0..@rows {
+    every column in 0..@columns {
+      is_covered(taken, column, row)
+        == (is_under_notice(self, column, row) or is_covered(blocks, column, row))
+    }
+  }
+
   holes
+}
+
+// The rows include the top and bottom of the page and of each rectangle, and none is off the page.
+spec fn are_edges(page: Page, taken: [Rect], rows: [Int]) -> Bool {
+  rows.has(0)
+    and rows.has(page.rows)
+    and (every row in rows { 0 <= row <= page.rows })
+    and every rect in taken { rows.has(rect.row) and rows.has(rect.row + rect.rows) }
 }
 
 // Returns the free parts of a band of rows in which nothing starts or ends. `taken` is in order
 // from the left.
 fn gaps(band: Rect, taken: [Rect]) -> List<Rect> {
+  proved require band.column == 0 and band.rows >= 1
+  proved require every at, rect in taken {
+    0 <= rect.column < rect.column + rect.columns <= band.columns
+      and not (band.row < rect.row < band.row + band.rows)
+      and not (band.row < rect.row + rect.rows < band.row + band.rows)
+      and every earlier in taken[..at] { earlier.column <= rect.column }
+  }
+
+  claim every gap in result { is_slice_of(gap, band) }
+  claim every row: Int {
+    every across in 0..band.columns {
+      layers(result, across, row)
+        == Int(covers(band, across, row) and not is_covered(taken, across, row))
+    }
+  }
+
   var found = List<Rect>(), column = 0
-  for rect in taken {
+  for at, rect in taken {
+    invariant column >= 0 and every gap in found { is_slice_of(gap, band) }
+    invariant every earlier in taken[..at] {
+      if earlier.row <= band.row < earlier.row + earlier.rows {
+        earlier.column + earlier.columns <= column
+      }
+    }
+
+    invariant every row: Int {
+      every across in 0..band.columns {
+        layers(found, across, row) == Int(
+          across < column and covers(band, across, row) and not is_covered(taken, across, row)
+        )
+      }
+    }
+
     if not (rect.row <= band.row < rect.bottom()) { continue }
     if rect.column > column {
       found.push(Rect { ..band, column, columns: rect.column - column })
@@ -101,4 +183,10 @@ fn gaps(band: Rect, taken: [Rect]) -> List<Rect> {
 
 fn is_stacked_on(upper: Rect, lower: Rect) -> Bool {
   upper.bottom() == lower.row and upper.column == lower.column and upper.columns == lower.columns
+}
+
+spec fn is_slice_of(gap: Rect, band: Rect) -> Bool {
+  gap.row == band.row
+    and gap.rows == band.rows
+    and 0 <= gap.column < gap.column + gap.columns <= band.columns
 }

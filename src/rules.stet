@@ -44,6 +44,25 @@ pub spec fn has_no_free_cell_above(page: Page, limit: Int) -> Bool {
   }
 }
 
+// Each cell that no notice or block covers is in just one hole, and no other cell is in any.
+pub spec fn are_the_holes(page: Page, blocks: [Rect], holes: [Rect]) -> Bool {
+  (every hole in holes { is_on_page(page, hole) }) and every row in 0..page.rows {
+    every column in 0..page.columns {
+      is_taken = is_under_notice(page, column, row) or is_covered(blocks, column, row)
+      layers(holes, column, row) == if is_taken { 0 } else { 1 }
+    }
+  }
+}
+
+pub spec fn is_covered(rects: [Rect], column: Int, row: Int) -> Bool {
+  any rect in rects { covers(rect, column, row) }
+}
+
+// How many of the rectangles cover a cell.
+pub spec fn layers(rects: [Rect], column: Int, row: Int) -> Int {
+  rects.count(rect => covers(rect, column, row))
+}
+
 // Each paragraph has one fate. Only optional ones are trimmed, only from the end and never the
 // first, and nothing is continued sooner than the editor allowed.
 pub spec fn is_fairly_cut(story: Story, fates: [Fate]) -> Bool {
