@@ -106,16 +106,38 @@ fn Body.rows_for(self, lines: Int) -> Int {
   @picture_rows + (lines - beside_picture).ceil_div(@text_columns)
 }
 
+// For any block on the page that has room for the story run this way, one of the shapes is as wide
+// and no deeper.
+pub spec fn stand_for(shapes: [Shape], story: Story, page: Page, setting: Setting) -> Bool {
+  every rows in 0..=page.rows {
+    if fits_in(story, setting, rows) and story.spans[setting.span].columns <= page.columns {
+      any shape in shapes { shape.span == setting.span and shape.rows <= rows }
+    }
+  }
+}
+
 // Returns each shape of the story that's no larger than the page. Of those that differ only in
 // their paragraphs and not in their depth, only the one with the most is worth having.
 pub fn shapes_of(story: Story, page: Page) -> List<Shape> {
   proved require is_valid_story(story)
   claim every shape in result { shape.suits(story) }
+  claim every setting: Setting { stand_for(result, story, page, setting) }
 
   var shapes = List<Shape>()
   for index, span in story.spans {
+    invariant every setting: Setting {
+      if setting.span < index { stand_for(shapes, story, page, setting) }
+    }
+
     if span.columns > page.columns { continue }
     for option, picture in story.pictures {
+      invariant every setting: Setting {
+        if setting.span < index
+            or (setting.span == index and setting.picture is some(at) and at < option) {
+          stand_for(shapes, story, page, setting)
+        }
+      }
+
       if picture.columns <= span.columns { shapes.append(depths_of(story, index, option, page)) }
     }
 
@@ -135,6 +157,11 @@ fn depths_of(story: Story, index: Int, option: Int?, page: Page) -> List<Shape> 
   })
 
   claim every shape in result { shape.suits(story) }
+  claim every setting: Setting {
+    if setting.span == index and setting.picture == option {
+      stand_for(result, story, page, setting)
+    }
+  }
 
   span = story.spans[index]
   picture = option.map(at => story.pictures[at])
@@ -144,7 +171,12 @@ fn depths_of(story: Story, index: Int, option: Int?, page: Page) -> List<Shape> 
   var shapes = List<Shape>(), text_lines = 0
   for paragraphs in 1..=story.paragraph_count() {
     invariant text_lines == span.paragraph_lines[..paragraphs - 1].sum() and text_lines >= 0
-    invariant every shape in shapes { shape.suits(story) }
+    invariant every shape in shapes { shape.suits(story) and shape.span == index }
+    invariant every fewer: Setting {
+      if fewer.span == index and fewer.picture == option and fewer.paragraphs < paragraphs {
+        stand_for(shapes, story, page, fewer)
+      }
+    }
 
     text_lines += span.paragraph_lines[paragraphs - 1]
     if not story.may_stop_after(paragraphs) { continue }
@@ -154,6 +186,20 @@ fn depths_of(story: Story, index: Int, option: Int?, page: Page) -> List<Shape> 
     prove is_allowed(story, setting) and lines == lines_to_set(story, span, paragraphs)
     proof fits_from(story, setting, body, body.rows_for(lines), rows)
     proof fits_from(story, setting, body, body.rows_for(lines), rows - 1)
+    prove every more: Setting {
+      every depth in 0..=page.rows {
+        if more.span == index
+            and more.picture == option
+            and more.paragraphs >= paragraphs
+            and fits_in(story, more, depth) {
+          depth >= rows
+        }
+      }
+    } by {
+      more_lines(story, span, paragraphs, more.paragraphs)
+      fits_from(story, setting, body, body.rows_for(lines), depth)
+    }
+
     if rows > page.rows { break }
     if shapes.last()?.rows == rows { _ = shapes.pop() }
     shapes.push(Shape {
@@ -284,4 +330,12 @@ proof fn fits_from(story: Story, setting: Setting, body: Body, text_rows: Int, r
   require body.needs(lines_to_set(story, story.spans[setting.span], setting.paragraphs), text_rows)
   claim fits_in(story, setting, rows)
     == (rows >= story.spans[setting.span].headline_rows + max(text_rows, body.picture_rows))
+}
+
+// A jump line is never longer than the paragraph that would take its place.
+proof fn more_lines(story: Story, span: Span, fewer: Int, more: Int) {
+  require is_valid_span(span)
+  claim if 0 <= fewer <= more <= span.paragraph_lines.size {
+    lines_to_set(story, span, fewer) <= lines_to_set(story, span, more)
+  }
 }
