@@ -1,7 +1,9 @@
 // Where a story's block may go, given the notices and the other blocks.
 import ./page { Page }
-import ./rect { Rect }
-import ./rules { has_no_free_cell_above, is_in_free_space, never_side_by_side, share_no_cell }
+import ./rect { Rect, adjoin, overlap }
+import ./rules {
+  is_highest_free_row, is_in_free_space, is_on_page, never_side_by_side, share_no_cell,
+}
 import ./shape { Shape, shapes_of }
 import ./story { Story }
 import ./valid { is_valid_page, is_valid_story }
@@ -24,7 +26,7 @@ pub type Board {
   pub readonly top_row: Int,
   pub readonly keeps_headlines_apart: Bool,
 }
-  claim has_no_free_cell_above(@page, @top_row)
+  claim is_highest_free_row(@page, @top_row)
   claim is_valid_page(@page) and every story in @stories { is_valid_story(story) }
   claim @shapes.size == @stories.size and every rank, story in @stories {
     every shape in @shapes[rank] { shape.suits(story) }
@@ -42,6 +44,11 @@ pub fn Board.new(page: Page, stories: [Story], keeps_headlines_apart: Bool) -> B
 // Whether a block may join the others. Every block in a finished layout has passed this test.
 pub fn Board.allows(self, others: [Block], block: Block) -> Bool {
   claim if result and @shapes[block.story].has(block.shape) { @may_join(others, block) }
+  claim if @is_open(others, block)
+      and @may_lead_or_follow(others, block)
+      and @stories[block.story].may_stop_after(block.shape.paragraphs) {
+    result
+  }
 
   @stories[block.story].may_stop_after(block.shape.paragraphs)
     and @page.holds(block.rect())
@@ -53,16 +60,38 @@ pub fn Board.allows(self, others: [Block], block: Block) -> Bool {
 // Returns the block at the highest row of a column where nothing is in its way. It may hang off the
 // bottom of the page.
 pub fn Board.highest_block(self, others: [Block], story: Int, shape: Shape, column: Int) -> Block {
-  claim result.story == story and result.shape == shape
+  claim result.story == story and result.shape == shape and result.column == column
+  claim @is_clear(others, result) and @is_blocked_above(others, result)
 
   var block = Block { story, shape, column, row: @top_row }
   loop {
+    invariant block == Block { story, shape, column, row: block.row }
+      and @is_blocked_above(others, block)
+
     start = block.row
-    for notice in @page.notices {
+    for at, notice in @page.notices {
+      invariant block == Block { story, shape, column, row: block.row }
+        and @is_blocked_above(others, block)
+      invariant block.row >= start
+      invariant if block.row == start {
+        every passed in @page.notices[..at] { not overlap(passed, block.rect()) }
+      }
+
       if notice.overlaps(block.rect()) { block.row = notice.bottom() }
     }
 
-    for other in others { block.row = @row_clear_of(other, block) }
+    spec after_notices = block.row
+    for at, other in others {
+      invariant block == Block { story, shape, column, row: block.row }
+        and @is_blocked_above(others, block)
+      invariant block.row >= after_notices
+      invariant if block.row == start {
+        every passed in others[..at] { not @clash(passed, block) }
+      }
+
+      block.row = @row_clear_of(other, block)
+    }
+
     if block.row == start { return block }
   }
 }
@@ -80,6 +109,9 @@ inline fn Board.row_clear_of(self, other: Block, block: Block) -> Int {
 // Returns the next column that's worth trying for a block's left edge. At any column in between, a
 // block that fits would also fit one column to the left.
 pub fn Board.next_column(self, others: [Block], column: Int) -> Int {
+  claim @has_no_edge_between(others, column, result)
+  claim if column < @page.columns { result > column }
+
   var next = @page.columns
   for notice in @page.notices {
     if notice.right() > column { next = min(next, notice.right()) }
@@ -108,6 +140,78 @@ pub fn Board.fits_alone(self, story: Int) -> Bool {
   }
 
   false
+}
+
+// Whether the story has no shape that could join the others, all of which outrank it.
+pub spec fn Board.has_no_room(self, others: [Block], story: Int) -> Bool {
+  0 <= story < @shapes.size
+    and every shape in @shapes[story] { @has_no_room_left_of(others, story, shape, @page.columns) }
+}
+
+pub spec fn Board.has_no_room_left_of(
+  self,
+  others: [Block],
+  story: Int,
+  shape: Shape,
+  limit: Int,
+) -> Bool {
+  every column in 0..limit {
+    every row in 0..@page.rows { not @could_take(others, Block { story, shape, column, row }) }
+  }
+}
+
+pub spec fn Board.could_take(self, others: [Block], block: Block) -> Bool {
+  @is_open(others, block) and (others.size > 0 or block.row == @top_row)
+}
+
+pub spec fn Board.is_open(self, others: [Block], block: Block) -> Bool {
+  is_on_page(@page, block.rect()) and block.row >= @top_row and @is_clear(others, block)
+}
+
+spec fn Board.may_lead_or_follow(self, others: [Block], block: Block) -> Bool {
+  block.row == @top_row or any other in others { other.story < block.story }
+}
+
+spec fn Board.is_clear(self, others: [Block], block: Block) -> Bool {
+  (every notice in @page.notices { not overlap(notice, block.rect()) })
+    and every other in others { not @clash(other, block) }
+}
+
+spec fn Board.clash(self, a: Block, b: Block) -> Bool {
+  overlap(a.rect(), b.rect()) or (@keeps_headlines_apart and adjoin(a.headline(), b.headline()))
+}
+
+spec fn Board.is_blocked_above(self, others: [Block], block: Block) -> Bool {
+  block.row >= @top_row
+    and every row in @top_row..block.row { not @is_clear(others, Block { ..block, row }) }
+}
+
+// Nothing that would stop a block at `column` is out of its way before `next`.
+spec fn Board.has_no_edge_between(self, others: [Block], column: Int, next: Int) -> Bool {
+  next <= column + 1
+    or ((every notice in @page.notices { not (column < notice.column + notice.columns < next) })
+      and every other in others { not (column <= other.column + other.shape.columns < next) })
+}
+
+// A block that's open anywhere before the next column to try is open at this one too, and no higher
+// than the highest block there.
+pub proof fn highest_is_enough(
+  board: Board,
+  others: [Block],
+  highest: Block,
+  next: Int,
+  block: Block,
+) {
+  require board.is_clear(others, highest) and board.is_blocked_above(others, highest)
+  require board.has_no_edge_between(others, highest.column, next) and highest.column >= 0
+  claim if block.story == highest.story
+      and block.shape == highest.shape
+      and highest.column <= block.column < next
+      and board.is_open(others, block) {
+    board.is_open(others, highest) and highest.row <= block.row
+  } by {
+    prove board.is_clear(others, Block { ..highest, row: block.row })
+  }
 }
 
 // What `allows` guarantees of a block that has one of its story's shapes.

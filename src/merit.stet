@@ -1,6 +1,6 @@
 // How good a block is. Merit only chooses among layouts of the same stories, so no amount of it can
 // push a story off the page.
-import ./board { Block, Board }
+import ./board { Block, Board, highest_is_enough }
 
 // For covering the whole page. Ink counts twice as much at the top as at the bottom, which makes
 // the holes sink.
@@ -41,18 +41,50 @@ pub fn merit(board: Board, block: Block) -> F64 {
 // fit in any shape.
 pub fn best_block(board: Board, others: [Block], story: Int) -> Block? {
   claim if result is some(block) { block.story == story and board.may_join(others, block) }
+  claim if result is none
+      and 0 <= story < board.stories.size
+      and (every other in others { other.story < story }) {
+    board.has_no_room(others, story)
+  }
+
+  spec must_place = every other in others { other.story < story }
 
   var best: Block? = none, best_merit = -F64.infinity(), column = 0
   while column < board.page.columns {
-    for shape in board.shapes[story] {
-      if shape.columns > board.page.columns - column { continue }
-      block = board.highest_block(others, story, shape, column)
-      if not board.allows(others, block) { continue }
-      score = merit(board, block)
-      if score > best_merit { (best, best_merit) = (block, score) }
+    invariant column >= 0
+    invariant if best is none and must_place and 0 <= story < board.stories.size {
+      every shape in board.shapes[story] { board.has_no_room_left_of(others, story, shape, column) }
     }
 
-    column = board.next_column(others, column)
+    next = board.next_column(others, column)
+    for at, shape in board.shapes[story] {
+      invariant if best is none and must_place {
+        (every each in board.shapes[story] {
+          board.has_no_room_left_of(others, story, each, column)
+        })
+          and every tried in board.shapes[story][..at] {
+            board.has_no_room_left_of(others, story, tried, next)
+          }
+      }
+
+      if shape.columns > board.page.columns - column { continue }
+      block = board.highest_block(others, story, shape, column)
+      prove every across in column..next {
+        every row in 0..board.page.rows {
+          if board.could_take(others, Block { story, shape, column: across, row }) {
+            board.could_take(others, block)
+          }
+        }
+      } by {
+        highest_is_enough(board, others, block, next, Block { story, shape, column: across, row })
+      }
+
+      if not board.allows(others, block) { continue }
+      score = merit(board, block)
+      if best is none or score > best_merit { (best, best_merit) = (block, score) }
+    }
+
+    column = next
   }
 
   best

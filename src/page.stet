@@ -1,7 +1,8 @@
 // The page, its fixed notices, and the space that's free around them.
 import ./rect { Rect, max_measure }
 import ./rules {
-  are_the_holes, covers, has_no_free_cell_above, is_covered, is_on_page, is_under_notice, layers,
+  are_the_holes, covers, has_no_free_cell_above, is_covered, is_highest_free_row, is_on_page,
+  is_under_notice, layers,
 }
 import ./valid { is_valid_page }
 
@@ -37,6 +38,7 @@ internal fn Page.holds(self, rect: Rect) -> Bool {
 // Returns the first row with a cell that no notice covers, or the page's depth if there's none.
 internal fn Page.highest_free_row(self) -> Int {
   claim has_no_free_cell_above(self, result)
+  claim if is_valid_page(self) { is_highest_free_row(self, result) }
 
   var row = 0
   while row < @rows {

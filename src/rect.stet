@@ -30,3 +30,16 @@ pub fn Rect.is_beside(self, other: Rect) -> Bool {
 fn Rect.shares_rows(self, other: Rect) -> Bool {
   max(@row, other.row) < min(@bottom(), other.bottom())
 }
+
+// `overlaps` and `is_beside` for proofs, whose arithmetic can't overflow.
+pub spec fn overlap(a: Rect, b: Rect) -> Bool {
+  a.column < b.column + b.columns and b.column < a.column + a.columns and share_rows(a, b)
+}
+
+pub spec fn adjoin(a: Rect, b: Rect) -> Bool {
+  (a.column + a.columns == b.column or b.column + b.columns == a.column) and share_rows(a, b)
+}
+
+spec fn share_rows(a: Rect, b: Rect) -> Bool {
+  max(a.row, b.row) < min(a.row + a.rows, b.row + b.rows)
+}
