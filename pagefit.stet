@@ -3,6 +3,7 @@
 pub module
 
 import ./src/board { Board }
+import ./src/held { is_rightly_held }
 import ./src/inside { holds_paragraphs }
 import ./src/layout as layouts
 import ./src/page as pages
@@ -93,6 +94,20 @@ pub fn fit(page: Page, stories: [Story], options: Options = Options {}) -> Layou
   claim if succeeds {
     every placed in result.placements {
       holds_paragraphs(stories[placed.story], placed, result.paragraphs[placed.story])
+    }
+  }
+
+  // A story is held over only if there's no way to add it to the more important ones, even in place
+  // of all the less important ones.
+  claim if succeeds {
+    every held in result.held_over {
+      is_rightly_held(
+        page,
+        stories[held.story],
+        held,
+        result.placements,
+        not options.allow_side_by_side_headlines,
+      )
     }
   }
 

@@ -4,7 +4,8 @@ import ./rect { Rect, adjoin, overlap }
 import ./rules {
   is_highest_free_row, is_in_free_space, is_on_page, never_side_by_side, share_no_cell,
 }
-import ./shape { Shape, shapes_of }
+import ./shape { Shape, shapes_of, stand_for }
+import ./room { Setting }
 import ./story { Story }
 import ./valid { is_valid_page, is_valid_story }
 
@@ -29,7 +30,8 @@ pub type Board {
   claim is_highest_free_row(@page, @top_row)
   claim is_valid_page(@page) and every story in @stories { is_valid_story(story) }
   claim @shapes.size == @stories.size and every rank, story in @stories {
-    every shape in @shapes[rank] { shape.suits(story) }
+    (every shape in @shapes[rank] { shape.suits(story) })
+      and every setting: Setting { stand_for(@shapes[rank], story, @page, setting) }
   }
 
 pub fn Board.new(page: Page, stories: [Story], keeps_headlines_apart: Bool) -> Board {
@@ -142,6 +144,14 @@ pub fn Board.fits_alone(self, story: Int) -> Bool {
   false
 }
 
+// Each story has a block, or else has no room among the more important ones that do.
+pub spec fn Board.is_full(self, blocks: [Block], stories: Int) -> Bool {
+  every story in 0..stories {
+    (any block in blocks { block.story == story })
+      or @has_no_room(blocks.filter(block => block.story < story), story)
+  }
+}
+
 // Whether the story has no shape that could join the others, all of which outrank it.
 pub spec fn Board.has_no_room(self, others: [Block], story: Int) -> Bool {
   0 <= story < @shapes.size
@@ -177,7 +187,7 @@ spec fn Board.is_clear(self, others: [Block], block: Block) -> Bool {
     and every other in others { not @clash(other, block) }
 }
 
-spec fn Board.clash(self, a: Block, b: Block) -> Bool {
+pub spec fn Board.clash(self, a: Block, b: Block) -> Bool {
   overlap(a.rect(), b.rect()) or (@keeps_headlines_apart and adjoin(a.headline(), b.headline()))
 }
 

@@ -1,9 +1,10 @@
 // The finished page, as a caller sees it.
 import ./board { Block, Board }
+import ./held { Spot, could_run, could_run_alone, is_rightly_held }
 import ./inside { holds_paragraphs }
-import ./rect { Rect }
-import ./rules { are_the_holes, is_fairly_cut, is_held_over, is_running }
-import ./shape { Placement, typeset }
+import ./rect { Rect, cells_show_contact, overlap }
+import ./rules { are_the_holes, is_fairly_cut, is_held_over, is_running, is_under_notice }
+import ./shape { Placement, stand_for, typeset }
 import ./story { Fate, Story }
 
 pub data Layout {
@@ -30,7 +31,7 @@ pub type HoldReason =
   | no_room
 
 pub fn describe(board: Board, blocks: [Block], steps: Int) -> Layout {
-  proved require board.is_sound(blocks)
+  proved require board.is_sound(blocks) and board.is_full(blocks, board.stories.size)
   claim result.placements.size == blocks.size and are_placements_of(result.placements, blocks)
   claim are_the_holes(board.page, result.placements.map(placed => placed.block), result.holes)
   claim accounts_for(board.stories, result.placements, result.held_over, result.paragraphs)
@@ -38,11 +39,31 @@ pub fn describe(board: Board, blocks: [Block], steps: Int) -> Layout {
     holds_paragraphs(board.stories[placed.story], placed, result.paragraphs[placed.story])
   }
 
+  claim every held in result.held_over {
+    is_rightly_held(
+      board.page,
+      board.stories[held.story],
+      held,
+      result.placements,
+      board.keeps_headlines_apart,
+    )
+  }
+
   var placements = List<Placement>(), held_over = List<HeldOver>(), paragraphs = List<List<Fate>>()
   for rank, story in board.stories {
     invariant are_placements_of(placements, blocks)
     invariant every at, block in blocks { (at < placements.size) == (block.story < rank) }
     invariant accounts_for(board.stories[..rank], placements, held_over, paragraphs)
+    invariant every held in held_over {
+      is_rightly_held(
+        board.page,
+        board.stories[held.story],
+        held,
+        placements,
+        board.keeps_headlines_apart,
+      )
+    }
+
     invariant every placed in placements {
       holds_paragraphs(board.stories[placed.story], placed, paragraphs[placed.story])
     }
@@ -51,6 +72,20 @@ pub fn describe(board: Board, blocks: [Block], steps: Int) -> Layout {
       placements.push(typeset(story, rank, block.shape, block.rect()))
       paragraphs.push(story.fates(block.shape.paragraphs))
     } else {
+      spec ahead = blocks.filter(block => block.story < rank)
+      prove blocks[..placements.size].filter(block => block.story < rank)
+        == blocks[..placements.size]
+      prove blocks[placements.size..].filter(block => block.story < rank) == []
+      prove blocks == blocks[..placements.size] + blocks[placements.size..]
+      prove ahead == blocks[..placements.size]
+      prove placements.filter(placed => placed.story < rank) == placements
+      prove board.has_no_room(ahead, rank)
+      prove every spot: Spot {
+        not could_run(board.page, story, spot, placements, board.keeps_headlines_apart)
+      } by {
+        shapes_are_enough(board, ahead, placements, rank, spot)
+      }
+
       held_over.push(HeldOver {
         story: rank,
         reason: hold_reason(board, rank, placements.is_empty()),
@@ -102,4 +137,39 @@ pub spec fn accounts_for(
         and ((any placed in placements { placed.story == rank })
           or any held in held_over { held.story == rank })
     }
+}
+
+// If a story could run in any spot, then one of its shapes could start at the same corner.
+proof fn shapes_are_enough(
+  board: Board,
+  blocks: [Block],
+  ahead: [Placement],
+  story: Int,
+  spot: Spot,
+) {
+  require 0 <= story < board.stories.size and board.has_no_room(blocks, story)
+  require ahead.size == blocks.size and are_placements_of(ahead, blocks)
+  claim not could_run(board.page, board.stories[story], spot, ahead, board.keeps_headlines_apart)
+
+  if not could_run(board.page, board.stories[story], spot, ahead, board.keeps_headlines_apart) {
+    return
+  }
+
+  prove stand_for(board.shapes[story], board.stories[story], board.page, spot.setting)
+  shape = board.shapes[story].first_where(
+    each => each.span == spot.setting.span and each.rows <= spot.block.rows
+  ) else return
+  block = Block { story, shape, column: spot.block.column, row: spot.block.row }
+  prove every notice in board.page.notices { not overlap(notice, block.rect()) } by {
+    cells_show_contact(notice, spot.block)
+  }
+
+  prove every at, other in blocks { not board.clash(other, block) } by {
+    prove ahead[at].block == other.rect() and ahead[at].headline == other.headline()
+    cells_show_contact(other.rect(), spot.block)
+    cells_show_contact(other.headline(), block.headline())
+  }
+
+  prove not is_under_notice(board.page, block.column, block.row)
+  prove board.could_take(blocks, block)
 }

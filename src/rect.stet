@@ -1,4 +1,5 @@
 // Rectangles on the page's grid.
+import ./rules { covers, never_side_by_side, share_no_cell }
 
 // No measurement may be larger than this, so that an area, or the sum of two, fits in an Int.
 pub const max_measure = 1_000_000_000
@@ -42,4 +43,22 @@ pub spec fn adjoin(a: Rect, b: Rect) -> Bool {
 
 spec fn share_rows(a: Rect, b: Rect) -> Bool {
   max(a.row, b.row) < min(a.row + a.rows, b.row + b.rows)
+}
+
+// Rectangles that overlap have a cell in common, and ones that adjoin have two cells side by side.
+pub proof fn cells_show_contact(a: Rect, b: Rect) {
+  require a.columns >= 1 and b.columns >= 1
+  claim if share_no_cell(a, b) { not overlap(a, b) }
+  claim if never_side_by_side(a, b) { not adjoin(a, b) }
+
+  row = max(a.row, b.row)
+  column = max(a.column, b.column)
+  prove if overlap(a, b) { covers(a, column, row) and covers(b, column, row) }
+  prove if adjoin(a, b) and a.column < b.column {
+    covers(a, b.column - 1, row) and covers(b, b.column, row)
+  }
+
+  prove if adjoin(a, b) and a.column > b.column {
+    covers(a, a.column, row) and covers(b, a.column - 1, row)
+  }
 }

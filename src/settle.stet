@@ -6,7 +6,7 @@ import ./merit { best_block, merit }
 // Returns the blocks in order of rank. The loop ends because a round that changes anything either
 // places a more important story than any that it removes, or raises the merit of the same ones.
 pub fn settle(board: Board, proposal: [Block]) -> List<Block> {
-  claim board.is_sound(result)
+  claim board.is_sound(result) and board.is_full(result, board.stories.size)
 
   var blocks = copy proposal
   loop {
@@ -37,11 +37,12 @@ fn improve_each(board: Board, take blocks: List<Block>) -> List<Block> {
 // that has one of its shapes and is allowed, and otherwise takes any room, even if a less important
 // story wanted it.
 fn seat_by_rank(board: Board, proposal: [Block]) -> List<Block> {
-  claim board.is_sound(result)
+  claim board.is_sound(result) and board.is_full(result, board.stories.size)
 
   var seated = List<Block>()
   for story in 0..board.stories.size {
     invariant board.is_sound(seated) and every block in seated { block.story < story }
+    invariant board.is_full(seated, story)
 
     if proposal.first_where(each => each.story == story) is some(block)
         and board.shapes[story].has(block.shape)

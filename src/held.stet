@@ -1,0 +1,49 @@
+// When a story may be held over. Like the words in rules.stet, these call none of the code that
+// they judge.
+import ./layout { HeldOver }
+import ./page { Page }
+import ./rect { Rect }
+import ./room { Setting, fits_in }
+import ./rules { has_no_free_cell_above, is_in_free_space, never_side_by_side, share_no_cell }
+import ./shape { Placement }
+import ./story { Story }
+
+// Any block, and any way to run a story in it, whether or not the search would think of them.
+pub data Spot { setting: Setting, block: Rect }
+
+// Only the more important stories count as being in the way.
+pub spec fn is_rightly_held(
+  page: Page,
+  story: Story,
+  held: HeldOver,
+  placements: [Placement],
+  keeps_headlines_apart: Bool,
+) -> Bool {
+  ahead = placements.filter(placed => placed.story < held.story)
+  every spot: Spot {
+    not could_run(page, story, spot, ahead, keeps_headlines_apart)
+  }
+}
+
+// Whether the story could run in a spot along with those ahead of it, and break no rule.
+pub spec fn could_run(
+  page: Page,
+  story: Story,
+  spot: Spot,
+  ahead: [Placement],
+  keeps_headlines_apart: Bool,
+) -> Bool {
+  could_run_alone(page, story, spot)
+    and (ahead.size > 0 or has_no_free_cell_above(page, spot.block.row))
+    and every placed in ahead {
+      headline = Rect { ..spot.block, rows: story.spans[spot.setting.span].headline_rows }
+      share_no_cell(placed.block, spot.block)
+        and if keeps_headlines_apart { never_side_by_side(placed.headline, headline) }
+    }
+}
+
+pub spec fn could_run_alone(page: Page, story: Story, spot: Spot) -> Bool {
+  fits_in(story, spot.setting, spot.block.rows)
+    and spot.block.columns == story.spans[spot.setting.span].columns
+    and is_in_free_space(page, spot.block)
+}
