@@ -1,8 +1,10 @@
 // Where a story's block may go, given the notices and the other blocks.
+import ./held { Spot, could_run_alone, has_a_spot }
 import ./page { Page }
-import ./rect { Rect, adjoin, overlap }
+import ./rect { Rect, adjoin, cells_show_contact, overlap }
 import ./rules {
-  is_highest_free_row, is_in_free_space, is_on_page, never_side_by_side, share_no_cell,
+  is_highest_free_row, is_in_free_space, is_on_page, is_under_notice, never_side_by_side,
+  share_no_cell,
 }
 import ./shape { Shape, shapes_of, stand_for }
 import ./room { Setting }
@@ -132,13 +134,45 @@ pub fn Board.next_column(self, others: [Block], column: Int) -> Int {
 
 // Whether a story fits anywhere on the page when only the notices are there.
 pub fn Board.fits_alone(self, story: Int) -> Bool {
+  claim if 0 <= story < @stories.size { result == has_a_spot(@page, @stories[story]) }
+
   var column = 0
   while column < @page.columns {
-    if @shapes[story].any(shape => @page.holds(@highest_block([], story, shape, column).rect())) {
-      return true
+    invariant column >= 0
+    invariant if 0 <= story < @stories.size {
+      every shape in @shapes[story] { @is_shut_left_of(story, shape, column) }
     }
 
-    column = @next_column([], column)
+    next = @next_column([], column)
+    for at, shape in @shapes[story] {
+      invariant every tried in @shapes[story][..at] { @is_shut_left_of(story, tried, next) }
+
+      block = @highest_block([], story, shape, column)
+      if @page.holds(block.rect()) {
+        prove could_run_alone(@page, @stories[story], Spot {
+          setting: shape.setting(),
+          block: block.rect(),
+        })
+
+        return true
+      }
+
+      prove every across in column..next {
+        every row in 0..@page.rows {
+          not @is_open([], Block { story, shape, column: across, row })
+        }
+      } by {
+        highest_is_enough(self, [], block, next, Block { story, shape, column: across, row })
+      }
+    }
+
+    column = next
+  }
+
+  prove every spot: Spot {
+    if 0 <= story < @stories.size { not could_run_alone(@page, @stories[story], spot) }
+  } by {
+    has_shape_for(self, story, spot)
   }
 
   false
@@ -168,6 +202,38 @@ pub spec fn Board.has_no_room_left_of(
   every column in 0..limit {
     every row in 0..@page.rows { not @could_take(others, Block { story, shape, column, row }) }
   }
+}
+
+spec fn Board.is_shut_left_of(self, story: Int, shape: Shape, limit: Int) -> Bool {
+  every column in 0..limit {
+    every row in 0..@page.rows { not @is_open([], Block { story, shape, column, row }) }
+  }
+}
+
+// If a story could run in a spot, then one of its shapes could start at the same corner.
+pub proof fn has_shape_for(board: Board, story: Int, spot: Spot) {
+  require 0 <= story < board.stories.size
+  claim if could_run_alone(board.page, board.stories[story], spot) {
+    any shape in board.shapes[story] {
+      shape.span == spot.setting.span
+        and shape.rows <= spot.block.rows
+        and board.is_open([], Block {
+          story,
+          shape,
+          column: spot.block.column,
+          row: spot.block.row,
+        })
+    }
+  }
+
+  if not could_run_alone(board.page, board.stories[story], spot) { return }
+  prove stand_for(board.shapes[story], board.stories[story], board.page, spot.setting)
+  prove every notice in board.page.notices { not overlap(notice, spot.block) } by {
+    cells_show_contact(notice, spot.block)
+  }
+
+  prove not is_under_notice(board.page, spot.block.column, spot.block.row)
+  prove spot.block.row >= board.top_row
 }
 
 pub spec fn Board.could_take(self, others: [Block], block: Block) -> Bool {

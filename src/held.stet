@@ -11,7 +11,8 @@ import ./story { Story }
 // Any block, and any way to run a story in it, whether or not the search would think of them.
 pub data Spot { setting: Setting, block: Rect }
 
-// Only the more important stories count as being in the way.
+// The story could run nowhere, and its reason is the right one. Only the more important stories
+// count as being in the way.
 pub spec fn is_rightly_held(
   page: Page,
   story: Story,
@@ -20,9 +21,14 @@ pub spec fn is_rightly_held(
   keeps_headlines_apart: Bool,
 ) -> Bool {
   ahead = placements.filter(placed => placed.story < held.story)
-  every spot: Spot {
+  (every spot: Spot {
     not could_run(page, story, spot, ahead, keeps_headlines_apart)
-  }
+  })
+    and match held.reason {
+      :too_large => not has_a_spot(page, story)
+      :cannot_lead => has_a_spot(page, story) and ahead.size == 0
+      :no_room => has_a_spot(page, story) and ahead.size > 0
+    }
 }
 
 // Whether the story could run in a spot along with those ahead of it, and break no rule.
@@ -40,6 +46,10 @@ pub spec fn could_run(
       share_no_cell(placed.block, spot.block)
         and if keeps_headlines_apart { never_side_by_side(placed.headline, headline) }
     }
+}
+
+pub spec fn has_a_spot(page: Page, story: Story) -> Bool {
+  any spot: Spot { could_run_alone(page, story, spot) }
 }
 
 pub spec fn could_run_alone(page: Page, story: Story, spot: Spot) -> Bool {

@@ -1,10 +1,10 @@
 // The finished page, as a caller sees it.
-import ./board { Block, Board }
-import ./held { Spot, could_run, could_run_alone, is_rightly_held }
+import ./board { Block, Board, has_shape_for }
+import ./held { Spot, could_run, is_rightly_held }
 import ./inside { holds_paragraphs }
-import ./rect { Rect, cells_show_contact, overlap }
+import ./rect { Rect, cells_show_contact }
 import ./rules { are_the_holes, is_fairly_cut, is_held_over, is_running, is_under_notice }
-import ./shape { Placement, stand_for, typeset }
+import ./shape { Placement, typeset }
 import ./story { Fate, Story }
 
 pub data Layout {
@@ -155,15 +155,11 @@ proof fn shapes_are_enough(
     return
   }
 
-  prove stand_for(board.shapes[story], board.stories[story], board.page, spot.setting)
+  has_shape_for(board, story, spot)
   shape = board.shapes[story].first_where(
     each => each.span == spot.setting.span and each.rows <= spot.block.rows
   ) else return
   block = Block { story, shape, column: spot.block.column, row: spot.block.row }
-  prove every notice in board.page.notices { not overlap(notice, block.rect()) } by {
-    cells_show_contact(notice, spot.block)
-  }
-
   prove every at, other in blocks { not board.clash(other, block) } by {
     prove ahead[at].block == other.rect() and ahead[at].headline == other.headline()
     cells_show_contact(other.rect(), spot.block)
