@@ -32,6 +32,7 @@ pub type HoldReason =
 
 pub fn describe(board: Board, blocks: [Block], steps: Int) -> Layout {
   proved require board.is_sound(blocks) and board.is_full(blocks, board.stories.size)
+  claim result.steps == steps
   claim result.placements.size == blocks.size and are_placements_of(result.placements, blocks)
   claim are_the_holes(board.page, result.placements.map(placed => placed.block), result.holes)
   claim accounts_for(board.stories, result.placements, result.held_over, result.paragraphs)

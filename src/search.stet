@@ -15,12 +15,16 @@ type Search { board: read Board, rng: Rng, steps: Int = 0 }
 
 // Spends up to half of the budget on choosing the stories, and the rest on arranging them well.
 pub fn propose(board: Board, budget: Int) -> Proposal {
+  claim 0 <= result.steps <= max(budget, 0)
+
   var search = Search { board, rng: random.new(0) }
   var blocks = search.choose_stories(budget / 2)
 
   // A story that's alone already has its best block.
   if blocks.size > 1 {
     for left in reverse 1..=walks {
+      invariant 0 <= search.steps <= max(budget, 0)
+
       blocks = search.polish(blocks, (budget - search.steps) / left)
     }
   }
@@ -31,6 +35,8 @@ pub fn propose(board: Board, budget: Int) -> Proposal {
 // Takes the stories in order of rank. One that doesn't fit as things stand gets a share of the
 // budget, to look for another arrangement of those already chosen that has room for it.
 fn Search.choose_stories(edit self, budget: Int) -> List<Block> {
+  claim old @steps <= @steps <= max(old @steps, budget)
+
   board = @board
   tightest = board.shapes.map(shapes => shallowest_at_each_span(shapes))
   var blocks = List<Block>(), spare_cells = board.page.holes([]).sum(hole => hole.area())
@@ -59,6 +65,8 @@ fn shallowest_at_each_span(shapes: [Shape]) -> List<Shape> {
 
 // Looks for a way to get all of a plan's stories onto the page.
 fn Search.squeeze(edit self, shapes: [List<Shape>], start: [Pick], steps: Int) -> List<Block>? {
+  claim old @steps <= @steps <= old @steps + max(steps, 0)
+
   board = @board
   var found: List<Block>? = none
 
@@ -78,6 +86,8 @@ fn Search.squeeze(edit self, shapes: [List<Shape>], start: [Pick], steps: Int) -
 // Returns the best layout of the same stories that a walk from this one comes across. The walk may
 // pass through layouts that overflow, since on a full page there's seldom another way between two.
 fn Search.polish(edit self, start: [Block], steps: Int) -> List<Block> {
+  claim old @steps <= @steps <= old @steps + max(steps, 0)
+
   board = @board
   var best = copy start, best_merit = total_merit(board, start)
   schedule = Schedule { steps, hot: 0.5, cold: 0.05 }
