@@ -1,5 +1,5 @@
-import pagefit { Options, Page, Picture, Span, Story, fit }
-import random
+import pagefit { Options, Page, Picture, Rect, Span, Story, fit }
+import random { Rng }
 import ./audit { audit }
 import ./helpers { at, random_story, story_of }
 
@@ -46,4 +46,56 @@ test "a crowded page keeps the rules" {
   page = Page { columns: 6, rows: 60, notices: [at(0, 0, 6, 5), at(2, 20, 2, 9), at(4, 45, 2, 15)] }
   stories = List.filled_by(60, _ => random_story(edit rng, page))
   audit(page, stories, fit(page, stories, Options { budget: 20_000 }), false)
+}
+
+fn tiny_or_huge(edit rng: Rng, limit: Int = billion) -> Int {
+  sizes = [1, 2, 3, limit / 3, limit / 2, limit - 1, limit]
+  sizes[rng.below(sizes.size)].clamp(1, limit)
+}
+
+// A span has at most three text columns, since a layout lists each one that has a line in it.
+fn extreme_story(edit rng: Rng) -> Story {
+  paragraphs = 1 + rng.below(3)
+  var story = Story { spans: [], optional_paragraphs: rng.below(paragraphs + 1) }
+  for _ in 0..=rng.below(3) {
+    text_columns = 1 + rng.below(3)
+    text_width = tiny_or_huge(edit rng, billion / text_columns)
+    story.spans.push(Span {
+      columns: text_columns * text_width,
+      headline_rows: tiny_or_huge(edit rng) - rng.below(2),
+      paragraph_lines: List.filled_by(paragraphs, _ => tiny_or_huge(edit rng)),
+      text_width,
+    })
+  }
+
+  for _ in 0..rng.below(3) {
+    story.pictures.push(Picture { columns: tiny_or_huge(edit rng), rows: tiny_or_huge(edit rng) })
+  }
+
+  if rng.chance(0.3) {
+    story.continue_after = if rng.chance(0.8) { 1 } else { Int.max_value() }
+  }
+
+  story
+}
+
+// The proofs say nothing about a call that panics or never ends.
+test "any mix of tiny and huge measurements is laid out, and every cell is accounted for" (
+  seed: u32,
+) {
+  var rng = random.new(seed)
+  for budget in [0, 30, 1_000] {
+    columns = tiny_or_huge(edit rng)
+    rows = tiny_or_huge(edit rng)
+    notice = at(0, 0, tiny_or_huge(edit rng, columns), tiny_or_huge(edit rng, rows))
+    page = Page {
+      columns,
+      rows,
+      notices: [Rect { ..notice, row: (rows - notice.rows) * rng.below(2) }],
+    }
+
+    layout = fit(page, List.filled_by(12, _ => extreme_story(edit rng)), Options { budget })
+    rects = page.notices + layout.holes + layout.placements.map(placed => placed.block)
+    expect rects.sum(rect => rect.columns * rect.rows) == columns * rows
+  }
 }
