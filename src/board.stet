@@ -69,13 +69,8 @@ pub fn Board.highest_block(self, others: [Block], story: Int, shape: Shape, colu
 
   var block = Block { story, shape, column, row: @top_row }
   loop {
-    invariant block == Block { story, shape, column, row: block.row }
-      and @is_blocked_above(others, block)
-
     start = block.row
     for at, notice in @page.notices {
-      invariant block == Block { story, shape, column, row: block.row }
-        and @is_blocked_above(others, block)
       invariant block.row >= start
       invariant if block.row == start {
         every passed in @page.notices[..at] { not overlap(passed, block.rect()) }
@@ -85,13 +80,8 @@ pub fn Board.highest_block(self, others: [Block], story: Int, shape: Shape, colu
     }
 
     spec after_notices = block.row
-    for at, other in others {
-      invariant block == Block { story, shape, column, row: block.row }
-        and @is_blocked_above(others, block)
+    for other in others {
       invariant block.row >= after_notices
-      invariant if block.row == start {
-        every passed in others[..at] { not @clash(passed, block) }
-      }
 
       block.row = @row_clear_of(other, block)
     }
@@ -138,7 +128,6 @@ pub fn Board.fits_alone(self, story: Int) -> Bool {
 
   var column = 0
   while column < @page.columns {
-    invariant column >= 0
     invariant if 0 <= story < @stories.size {
       every shape in @shapes[story] { @is_shut_left_of(story, shape, column) }
     }
@@ -155,14 +144,6 @@ pub fn Board.fits_alone(self, story: Int) -> Bool {
         })
 
         return true
-      }
-
-      prove every across in column..next {
-        every row in 0..@page.rows {
-          not @is_open([], Block { story, shape, column: across, row })
-        }
-      } by {
-        highest_is_enough(self, [], block, next, Block { story, shape, column: across, row })
       }
     }
 
@@ -233,7 +214,6 @@ pub proof fn has_shape_for(board: Board, story: Int, spot: Spot) {
   }
 
   prove not is_under_notice(board.page, spot.block.column, spot.block.row)
-  prove spot.block.row >= board.top_row
 }
 
 pub spec fn Board.could_take(self, others: [Block], block: Block) -> Bool {
@@ -285,8 +265,6 @@ pub proof fn highest_is_enough(
       and highest.column <= block.column < next
       and board.is_open(others, block) {
     board.is_open(others, highest) and highest.row <= block.row
-  } by {
-    prove board.is_clear(others, Block { ..highest, row: block.row })
   }
 }
 

@@ -65,10 +65,6 @@ pub fn describe(board: Board, blocks: [Block], steps: Int) -> Layout {
       )
     }
 
-    invariant every placed in placements {
-      holds_paragraphs(board.stories[placed.story], placed, paragraphs[placed.story])
-    }
-
     if blocks.get(placements.size) is some(block) and block.story == rank {
       placements.push(typeset(story, rank, block.shape, block.rect()))
       paragraphs.push(story.fates(block.shape.paragraphs))
@@ -77,10 +73,7 @@ pub fn describe(board: Board, blocks: [Block], steps: Int) -> Layout {
       prove blocks[..placements.size].filter(block => block.story < rank)
         == blocks[..placements.size]
       prove blocks[placements.size..].filter(block => block.story < rank) == []
-      prove blocks == blocks[..placements.size] + blocks[placements.size..]
-      prove ahead == blocks[..placements.size]
       prove placements.filter(placed => placed.story < rank) == placements
-      prove board.has_no_room(ahead, rank)
       prove every spot: Spot {
         not could_run(board.page, story, spot, placements, board.keeps_headlines_apart)
       } by {

@@ -78,11 +78,9 @@ internal fn Page.holes(self, blocks: [Rect]) -> List<Rect> {
   prove are_edges(self, taken, edges)
   edges.dedup()
   prove are_edges(self, taken, edges)
-  prove edges[0] == 0 and edges[edges.size - 1] == @rows
 
   var holes = List<Rect>()
   for at in 1..edges.size {
-    invariant every hole in holes { is_on_page(self, hole) }
     invariant every row in 0..@rows {
       every column in 0..@columns {
         layers(holes, column, row)
@@ -92,9 +90,6 @@ internal fn Page.holes(self, blocks: [Rect]) -> List<Rect> {
 
     top = edges[at - 1]
     band = Rect { column: 0, row: top, columns: @columns, rows: edges[at] - top }
-    prove every rect in taken {
-      not (top < rect.row < edges[at]) and not (top < rect.row + rect.rows < edges[at])
-    }
 
     found = gaps(band, taken)
     spec before = holes

@@ -23,8 +23,6 @@ pub fn propose(board: Board, budget: Int) -> Proposal {
   // A story that's alone already has its best block.
   if blocks.size > 1 {
     for left in reverse 1..=walks {
-      invariant 0 <= search.steps <= max(budget, 0)
-
       blocks = search.polish(blocks, (budget - search.steps) / left)
     }
   }

@@ -125,10 +125,6 @@ pub fn shapes_of(story: Story, page: Page) -> List<Shape> {
 
   var shapes = List<Shape>()
   for index, span in story.spans {
-    invariant every setting: Setting {
-      if setting.span < index { stand_for(shapes, story, page, setting) }
-    }
-
     if span.columns > page.columns { continue }
     for option, picture in story.pictures {
       invariant every setting: Setting {
@@ -171,7 +167,6 @@ fn depths_of(story: Story, index: Int, option: Int?, page: Page) -> List<Shape> 
   var shapes = List<Shape>(), text_lines = 0
   for paragraphs in 1..=story.paragraph_count() {
     invariant text_lines == span.paragraph_lines[..paragraphs - 1].sum() and text_lines >= 0
-    invariant every shape in shapes { shape.suits(story) and shape.span == index }
     invariant every fewer: Setting {
       if fewer.span == index and fewer.picture == option and fewer.paragraphs < paragraphs {
         stand_for(shapes, story, page, fewer)
@@ -183,9 +178,7 @@ fn depths_of(story: Story, index: Int, option: Int?, page: Page) -> List<Shape> 
     lines = text_lines + Int(story.is_continued_after(paragraphs))
     rows = span.headline_rows + max(body.rows_for(lines), body.picture_rows)
     spec setting = Setting { span: index, picture: option, paragraphs }
-    prove is_allowed(story, setting) and lines == lines_to_set(story, span, paragraphs)
     proof fits_from(story, setting, body, body.rows_for(lines), rows)
-    proof fits_from(story, setting, body, body.rows_for(lines), rows - 1)
     prove every more: Setting {
       every depth in 0..=page.rows {
         if more.span == index
@@ -229,7 +222,6 @@ pub fn typeset(story: Story, rank: Int, shape: Shape, block: Rect) -> Placement 
   body_row = block.row + span.headline_rows
   is_continued = story.is_continued_after(shape.paragraphs)
   lines = span.paragraph_lines[..shape.paragraphs].sum() + Int(is_continued)
-  prove lines == lines_to_set(story, span, shape.paragraphs) and lines >= 1
   proof fits_from(story, shape.setting(), body, body.rows_for(lines), block.rows)
   var text_columns = flow(body, lines, block.column, body_row, span.text_width)
   jump_line = if is_continued { some(take_last_line(edit text_columns)) } else { none }

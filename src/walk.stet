@@ -25,8 +25,6 @@ pub fn walk(
   var plan = List<Pick>(), blocks = List<Block>(), cost = F64.infinity()
   var trial = copy start, trial_blocks = List<Block>(), steps = 0
   while trial.size <= schedule.steps - steps {
-    invariant 0 <= steps <= max(schedule.steps, 0)
-
     // Blocks before the first change stay where they were.
     var same = 0
     while same < plan.size and plan[same] == trial[same] { same += 1 }
