@@ -116,6 +116,7 @@ pub fn fit(page: Page, stories: [Story], options: Options = Options {}) -> Layou
     rules.are_the_holes(page, result.placements.map(placed => placed.block), result.holes)
   }
 
+  // The search stays within its budget.
   claim if succeeds { 0 <= result.steps <= options.budget }
 
   if options.budget < 0 { fail :negative_budget }

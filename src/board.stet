@@ -2,14 +2,16 @@
 import ./held { Spot, could_run_alone, has_a_spot }
 import ./page { Page }
 import ./rect { Rect, adjoin, cells_show_contact, overlap }
+import ./room { Setting }
 import ./rules {
   is_highest_free_row, is_in_free_space, is_on_page, is_under_notice, never_side_by_side,
   share_no_cell,
 }
 import ./shape { Shape, shapes_of, stand_for }
-import ./room { Setting }
 import ./story { Story }
 import ./valid { is_valid_page, is_valid_story }
+
+part proofs/board
 
 // `story` is the story's rank, and 0 is the most important.
 pub data Block { story: Int, shape: Shape, column: Int, row: Int }
@@ -159,9 +161,10 @@ pub fn Board.fits_alone(self, story: Int) -> Bool {
   false
 }
 
-// Each story has a block, or else has no room among the more important ones that do.
-pub spec fn Board.is_full(self, blocks: [Block], stories: Int) -> Bool {
-  every story in 0..stories {
+// Each of the first `count` stories has a block, or else no room among the more important ones that
+// do.
+pub spec fn Board.is_full(self, blocks: [Block], count: Int) -> Bool {
+  every story in 0..count {
     (any block in blocks { block.story == story })
       or @has_no_room(blocks.filter(block => block.story < story), story)
   }
@@ -173,53 +176,7 @@ pub spec fn Board.has_no_room(self, others: [Block], story: Int) -> Bool {
     and every shape in @shapes[story] { @has_no_room_left_of(others, story, shape, @page.columns) }
 }
 
-pub spec fn Board.has_no_room_left_of(
-  self,
-  others: [Block],
-  story: Int,
-  shape: Shape,
-  limit: Int,
-) -> Bool {
-  every column in 0..limit {
-    every row in 0..@page.rows { not @could_take(others, Block { story, shape, column, row }) }
-  }
-}
-
-spec fn Board.is_shut_left_of(self, story: Int, shape: Shape, limit: Int) -> Bool {
-  every column in 0..limit {
-    every row in 0..@page.rows { not @is_open([], Block { story, shape, column, row }) }
-  }
-}
-
-// If a story could run in a spot, then one of its shapes could start at the same corner.
-pub proof fn has_shape_for(board: Board, story: Int, spot: Spot) {
-  require 0 <= story < board.stories.size
-  claim if could_run_alone(board.page, board.stories[story], spot) {
-    any shape in board.shapes[story] {
-      shape.span == spot.setting.span
-        and shape.rows <= spot.block.rows
-        and board.is_open([], Block {
-          story,
-          shape,
-          column: spot.block.column,
-          row: spot.block.row,
-        })
-    }
-  }
-
-  if not could_run_alone(board.page, board.stories[story], spot) { return }
-  prove stand_for(board.shapes[story], board.stories[story], board.page, spot.setting)
-  prove every notice in board.page.notices { not overlap(notice, spot.block) } by {
-    cells_show_contact(notice, spot.block)
-  }
-
-  prove not is_under_notice(board.page, spot.block.column, spot.block.row)
-}
-
-pub spec fn Board.could_take(self, others: [Block], block: Block) -> Bool {
-  @is_open(others, block) and (others.size > 0 or block.row == @top_row)
-}
-
+// The block is on the page, and nothing is in its way.
 pub spec fn Board.is_open(self, others: [Block], block: Block) -> Bool {
   is_on_page(@page, block.rect()) and block.row >= @top_row and @is_clear(others, block)
 }
@@ -247,25 +204,6 @@ spec fn Board.has_no_edge_between(self, others: [Block], column: Int, next: Int)
   next <= column + 1
     or ((every notice in @page.notices { not (column < notice.column + notice.columns < next) })
       and every other in others { not (column <= other.column + other.shape.columns < next) })
-}
-
-// A block that's open anywhere before the next column to try is open at this one too, and no higher
-// than the highest block there.
-pub proof fn highest_is_enough(
-  board: Board,
-  others: [Block],
-  highest: Block,
-  next: Int,
-  block: Block,
-) {
-  require board.is_clear(others, highest) and board.is_blocked_above(others, highest)
-  require board.has_no_edge_between(others, highest.column, next) and highest.column >= 0
-  claim if block.story == highest.story
-      and block.shape == highest.shape
-      and highest.column <= block.column < next
-      and board.is_open(others, block) {
-    board.is_open(others, highest) and highest.row <= block.row
-  }
 }
 
 // What `allows` guarantees of a block that has one of its story's shapes.

@@ -7,6 +7,8 @@ import ./rules { are_the_holes, is_fairly_cut, is_held_over, is_running, is_unde
 import ./shape { Placement, typeset }
 import ./story { Fate, Story }
 
+part proofs/layout
+
 pub data Layout {
   // Both are in order of rank, and each story is in just one of them.
   placements: List<Placement>,
@@ -131,35 +133,4 @@ pub spec fn accounts_for(
         and ((any placed in placements { placed.story == rank })
           or any held in held_over { held.story == rank })
     }
-}
-
-// If a story could run in any spot, then one of its shapes could start at the same corner.
-proof fn shapes_are_enough(
-  board: Board,
-  blocks: [Block],
-  ahead: [Placement],
-  story: Int,
-  spot: Spot,
-) {
-  require 0 <= story < board.stories.size and board.has_no_room(blocks, story)
-  require ahead.size == blocks.size and are_placements_of(ahead, blocks)
-  claim not could_run(board.page, board.stories[story], spot, ahead, board.keeps_headlines_apart)
-
-  if not could_run(board.page, board.stories[story], spot, ahead, board.keeps_headlines_apart) {
-    return
-  }
-
-  has_shape_for(board, story, spot)
-  shape = board.shapes[story].first_where(
-    each => each.span == spot.setting.span and each.rows <= spot.block.rows
-  ) else return
-  block = Block { story, shape, column: spot.block.column, row: spot.block.row }
-  prove every at, other in blocks { not board.clash(other, block) } by {
-    prove ahead[at].block == other.rect() and ahead[at].headline == other.headline()
-    cells_show_contact(other.rect(), spot.block)
-    cells_show_contact(other.headline(), block.headline())
-  }
-
-  prove not is_under_notice(board.page, block.column, block.row)
-  prove board.could_take(blocks, block)
 }

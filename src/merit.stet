@@ -47,18 +47,18 @@ pub fn best_block(board: Board, others: [Block], story: Int) -> Block? {
     board.has_no_room(others, story)
   }
 
-  spec must_place = every other in others { other.story < story }
+  spec is_outranked = every other in others { other.story < story }
 
   var best: Block? = none, best_merit = -F64.infinity(), column = 0
   while column < board.page.columns {
     invariant column >= 0
-    invariant if best is none and must_place and 0 <= story < board.stories.size {
+    invariant if best is none and is_outranked and 0 <= story < board.stories.size {
       every shape in board.shapes[story] { board.has_no_room_left_of(others, story, shape, column) }
     }
 
     next = board.next_column(others, column)
     for at, shape in board.shapes[story] {
-      invariant if best is none and must_place {
+      invariant if best is none and is_outranked {
         (every each in board.shapes[story] {
           board.has_no_room_left_of(others, story, each, column)
         })
@@ -69,6 +69,8 @@ pub fn best_block(board: Board, others: [Block], story: Int) -> Block? {
 
       if shape.columns > board.page.columns - column { continue }
       block = board.highest_block(others, story, shape, column)
+
+      // No block that's skipped could be taken unless this one can.
       prove every across in column..next {
         every row in 0..board.page.rows {
           if board.could_take(others, Block { story, shape, column: across, row }) {

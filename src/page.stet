@@ -90,7 +90,6 @@ internal fn Page.holes(self, blocks: [Rect]) -> List<Rect> {
 
     top = edges[at - 1]
     band = Rect { column: 0, row: top, columns: @columns, rows: edges[at] - top }
-
     found = gaps(band, taken)
     spec before = holes
     for done, gap in found {

@@ -2,13 +2,15 @@
 //
 // The headline runs across the top of the block. A picture hangs below it at the right, and the
 // text runs in columns from the left, below the picture where it has to.
+import ./inside { holds_lines, is_typeset }
 import ./page { Page }
 import ./rect { Rect }
-import ./room { Setting, fits_in, is_allowed, picture_size, lines_to_set }
-import ./inside { holds_lines, is_room_for_text, is_typeset }
+import ./room { Setting, fits_in, is_allowed, lines_to_set, picture_size }
 import ./rules { share_no_cell }
 import ./story { Picture, Span, Story }
 import ./valid { is_valid_span, is_valid_story }
+
+part proofs/shape
 
 // One way to run a story. `span` and `picture` are positions in the story's lists.
 pub data Shape {
@@ -74,26 +76,6 @@ fn Body.new(span: Span, picture: Picture?) -> Body {
 // How many lines fit in the top `rows` of the body.
 fn Body.capacity(self, rows: Int) -> Int {
   @first_covered * rows + (@text_columns - @first_covered) * max(rows - @picture_rows, 0)
-}
-
-spec fn Body.is_for(self, span: Span, picture: Picture) -> Bool {
-  span.text_width >= 1
-    and @text_columns == span.columns / span.text_width
-    and @first_covered == (span.columns - picture.columns) / span.text_width
-    and @picture_rows == picture.rows
-}
-
-spec fn Body.needs(self, lines: Int, rows: Int) -> Bool {
-  rows >= 1 and @holds(lines, rows) and not @holds(lines, rows - 1)
-}
-
-// Whether this many lines fit in the top `rows` of the body.
-spec fn Body.holds(self, lines: Int, rows: Int) -> Bool {
-  if rows <= @picture_rows {
-    lines <= @first_covered * rows
-  } else {
-    lines <= @first_covered * @picture_rows + @text_columns * (rows - @picture_rows)
-  }
 }
 
 // The fewest rows that hold this many lines.
@@ -179,6 +161,8 @@ fn depths_of(story: Story, index: Int, option: Int?, page: Page) -> List<Shape> 
     rows = span.headline_rows + max(body.rows_for(lines), body.picture_rows)
     spec setting = Setting { span: index, picture: option, paragraphs }
     proof fits_from(story, setting, body, body.rows_for(lines), rows)
+
+    // More paragraphs never take fewer rows, so stopping at the page's depth misses nothing.
     prove every more: Setting {
       every depth in 0..=page.rows {
         if more.span == index
@@ -288,46 +272,4 @@ fn take_last_line(edit text_columns: List<TextColumn>) -> Rect {
   last.rect.rows -= 1
   if last.rect.rows > 0 { text_columns.push(last) }
   Rect { ..last.rect, row: last.rect.bottom(), rows: 1 }
-}
-
-// Whether a rectangle is one or more of a text column's rows.
-spec fn is_run_of(part: Rect, whole: Rect) -> Bool {
-  part.column == whole.column
-    and part.columns == whole.columns
-    and whole.row <= part.row < part.row + part.rows <= whole.row + whole.rows
-}
-
-// Whether a rectangle is as wide as a text column, and is in the body's top `rows` but not where
-// the picture is.
-spec fn Body.has_room_at(
-  self,
-  rect: Rect,
-  left: Int,
-  top: Int,
-  rows: Int,
-  text_width: Int,
-) -> Bool {
-  rect.columns == text_width
-    and left <= rect.column
-    and rect.column + text_width <= left + @text_columns * text_width
-    and top <= rect.row < rect.row + rect.rows <= top + rows
-    and (rect.column + text_width <= left + @first_covered * text_width
-      or rect.row >= top + @picture_rows)
-}
-
-// A story fits in any block that's as deep as its headline, and the deeper of its text and picture.
-proof fn fits_from(story: Story, setting: Setting, body: Body, text_rows: Int, rows: Int) {
-  require is_allowed(story, setting)
-  require body.is_for(story.spans[setting.span], picture_size(story, setting.picture))
-  require body.needs(lines_to_set(story, story.spans[setting.span], setting.paragraphs), text_rows)
-  claim fits_in(story, setting, rows)
-    == (rows >= story.spans[setting.span].headline_rows + max(text_rows, body.picture_rows))
-}
-
-// A jump line is never longer than the paragraph that would take its place.
-proof fn more_lines(story: Story, span: Span, fewer: Int, more: Int) {
-  require is_valid_span(span)
-  claim if 0 <= fewer <= more <= span.paragraph_lines.size {
-    lines_to_set(story, span, fewer) <= lines_to_set(story, span, more)
-  }
 }

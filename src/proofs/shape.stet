@@ -1,0 +1,65 @@
+// Why a shape is exactly as deep as its story needs, and its text columns stay in their room.
+part of shape
+
+spec fn Body.is_for(self, span: Span, picture: Picture) -> Bool {
+  span.text_width >= 1
+    and @text_columns == span.columns / span.text_width
+    and @first_covered == (span.columns - picture.columns) / span.text_width
+    and @picture_rows == picture.rows
+}
+
+// Whether `rows` is the fewest that hold this many lines.
+spec fn Body.needs(self, lines: Int, rows: Int) -> Bool {
+  rows >= 1 and @holds(lines, rows) and not @holds(lines, rows - 1)
+}
+
+// Whether this many lines fit in the top `rows` of the body.
+spec fn Body.holds(self, lines: Int, rows: Int) -> Bool {
+  if rows <= @picture_rows {
+    lines <= @first_covered * rows
+  } else {
+    lines <= @first_covered * @picture_rows + @text_columns * (rows - @picture_rows)
+  }
+}
+
+// Whether a rectangle is as wide as a text column, and is in the body's top `rows` but not where
+// the picture is.
+spec fn Body.has_room_at(
+  self,
+  rect: Rect,
+  left: Int,
+  top: Int,
+  rows: Int,
+  text_width: Int,
+) -> Bool {
+  rect.columns == text_width
+    and left <= rect.column
+    and rect.column + text_width <= left + @text_columns * text_width
+    and top <= rect.row < rect.row + rect.rows <= top + rows
+    and (rect.column + text_width <= left + @first_covered * text_width
+      or rect.row >= top + @picture_rows)
+}
+
+// Whether a rectangle is one or more of a text column's rows.
+spec fn is_run_of(part: Rect, whole: Rect) -> Bool {
+  part.column == whole.column
+    and part.columns == whole.columns
+    and whole.row <= part.row < part.row + part.rows <= whole.row + whole.rows
+}
+
+// A story fits in any block that's as deep as its headline, and the deeper of its text and picture.
+proof fn fits_from(story: Story, setting: Setting, body: Body, text_rows: Int, rows: Int) {
+  require is_allowed(story, setting)
+  require body.is_for(story.spans[setting.span], picture_size(story, setting.picture))
+  require body.needs(lines_to_set(story, story.spans[setting.span], setting.paragraphs), text_rows)
+  claim fits_in(story, setting, rows)
+    == (rows >= story.spans[setting.span].headline_rows + max(text_rows, body.picture_rows))
+}
+
+// A jump line is never longer than the paragraph that would take its place.
+proof fn more_lines(story: Story, span: Span, fewer: Int, more: Int) {
+  require is_valid_span(span)
+  claim if 0 <= fewer <= more <= span.paragraph_lines.size {
+    lines_to_set(story, span, fewer) <= lines_to_set(story, span, more)
+  }
+}
