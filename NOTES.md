@@ -18,6 +18,7 @@
 - Two headlines are side by side if their blocks touch and the headlines share a row. A column between them, even an empty one, keeps them apart.
 - Stories are cut only between paragraphs, and a story's first paragraph is never trimmed, even if it's marked optional.
 - A story is continued only if a paragraph that isn't optional is left over. Its optional paragraphs then go with it, and none is trimmed.
+- Rank doesn't settle which story is cut. A more important one may be trimmed while a less important one runs whole, if that lifts the stories below it.
 - The "continued on" line takes one line of a text column, after the last line of text.
 - Text columns end level. If the last row isn't full, it's filled from the left.
 - Blank space inside a block, such as below a short column, isn't a hole.

@@ -59,23 +59,30 @@ A third argument, such as `Options { budget: 50_000, allow_side_by_side_headline
 | `steps` | How much of the budget was spent. |
 
 ## How it chooses
-It first takes the stories in order of rank, and runs each one that it can fit in with the more important ones, cutting those as far as you allowed. So offer it about as many as you want on the page, and set `needs_picture` where a picture matters more than another story. It then looks for the arrangement that cuts least, keeps the pictures, puts important stories high and leaves its holes at the bottom.
+It first takes the stories in order of rank, and runs each one that it can fit in with the more important ones, cutting those as far as you allowed. So offer it about as many as you want on the page, and set `needs_picture` where a picture matters more than another story. It then looks for the arrangement that cuts least, keeps the pictures, puts important stories high and leaves its holes at the bottom. Those are preferences that it weighs against each other, so none is promised, and minor stories may not run down the page in order of rank.
 
 The top placed story has to start at the highest free row. If your masthead leaves a gap beside it that's meant to stay blank, cover that with a notice too, or stories that don't fit there are held over as `cannot_lead`.
 
 The same input always gives the same layout, but it may not be the best possible. The budget counts the blocks laid in trial layouts, and nearly all of it is spent whenever two or more stories are placed. The default of 1,000,000 takes about half a second for a page of 12 stories, and 4 seconds for one of 100 (bench/main.stet). A first and a last pass over the stories run outside the budget, so even 0 gives a page that keeps every rule.
 
 ## What's proved and what's tested
-The search only proposes blocks, and each has to pass a proved test to get on the page. These are proved of every layout that `fit` returns:
+The search only proposes blocks, and each has to pass a proved test to get on the page. These are proved of every layout that `fit` returns, whatever the budget. The claims are on `fit` in pagefit.stet, in words that call none of the code that they judge.
 - No block overlaps another or a notice, or runs off the page.
 - The top-ranked placed story starts at the highest row that has a free cell.
 - No two headlines touch side by side, unless you allowed that.
 - Each story is listed once, as placed or held over, and each of its paragraphs has one fate.
 - Only optional paragraphs are marked as trimmed, from the end, and a story is continued only as you allowed.
+- A block's text columns hold exactly the lines of its placed paragraphs, in order from the left. It has a "continued on" line just if the story is continued, and a picture if it needs one. Those parts and the headline have the sizes that you gave, and are inside the block without overlapping. With one row less, they wouldn't fit.
+- A held-over story couldn't be added at any place, span, picture or cut that you allowed, even if every less important story were removed, without breaking one of the first three rules. Its reason is right. This takes the more important stories as they stand, and doesn't say that no other arrangement of them has room.
+- Each cell that no notice or block covers is in exactly one hole, and no other cell is in any.
+- `steps` is no more than the budget. That it counts all the blocks that the search lays is neither proved nor tested.
 
-These are only tested, mostly on generated pages against a model that looks at each cell:
-- A block has exactly the room for its headline, picture and placed paragraphs, and they don't overlap inside it.
-- The holes are exactly the space that's left.
-- A held-over story wouldn't fit in a hole or in place of less important stories, and its reason is right. No block could move up, or grow down to take another paragraph.
+It's also proved that `fit` refuses just the input that makes no sense, as src/valid.stet defines it.
+
+The proofs cover calls that return. These are only tested:
+- `fit` finishes and doesn't panic, on generated pages with measurements from 0 to 1,000,000,000.
+- An error names the right story or notice, and what's wrong with it.
+- No block could move up, or grow down to take another paragraph, on generated pages against a model that looks at each cell. Holes and held-over stories are listed in order.
+- Text columns end level, a picture is at the top right of the text, and the "continued on" line follows the last line.
 - On 300 small pages, it runs the same stories as trying every layout does.
-- It refuses bad input, stays within its budget, finishes and doesn't panic.
+- Its preferences, on fixed pages in tests/preferences.tests: it keeps pictures, trims sooner than it continues, cuts few paragraphs, puts important stories high and leaves holes low.
