@@ -40,6 +40,14 @@ test "a page of 300 identical briefs is filled exactly" {
   expect layout.placements.size == 300 and layout.holes == []
 }
 
+// This fails by running out of time, if stories that don't fit set off work that isn't counted.
+test "with no budget, a long queue behind a full page doesn't take long" {
+  // The last column stays empty, so by area alone there's always room for another story.
+  page = Page { columns: 7, rows: 900 }
+  options = Options { budget: 0, allow_side_by_side_headlines: true }
+  expect fit(page, List.filled(3_000, story_of([2], [4])), options).placements.size == 900
+}
+
 test "a crowded page keeps the rules" {
   set_time_limit(120s)
   var rng = random.new(each(0..3))
