@@ -7,6 +7,7 @@ import ./src/held { is_rightly_held }
 import ./src/inside { holds_paragraphs }
 import ./src/layout as layouts
 import ./src/page as pages
+import ./src/plan
 import ./src/rect as rects
 import ./src/rules
 import ./src/search
@@ -116,8 +117,9 @@ pub fn fit(page: Page, stories: [Story], options: Options = Options {}) -> Layou
     rules.are_the_holes(page, result.placements.map(placed => placed.block), result.holes)
   }
 
-  // The search stays within its budget.
+  // The search stays within its budget, and lays no block in a trial layout without counting it.
   claim if succeeds { 0 <= result.steps <= options.budget }
+  claim if succeeds { plan.place.calls.size <= result.steps }
 
   if options.budget < 0 { fail :negative_budget }
   if page.fault() is some(fault) { fail :bad_page(fault) }

@@ -10,6 +10,8 @@ pub data Pick { story: Int, shape: Shape, column: Int? = none }
 
 // Returns a plan for blocks that are on the page. Its first pick is the lead story.
 pub fn plan_of(board: Board, blocks: [Block]) -> List<Pick> {
+  claim place.calls.size <= blocks.size
+
   lead = blocks.min_by(block => block.story)?.story
   in_order = blocks.sorted_by(block => (block.story != lead, block.row, block.column))
   List.filled_by(in_order.size, at => {

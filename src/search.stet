@@ -2,7 +2,7 @@
 import random { Rng }
 import ./board { Block, Board }
 import ./merit { best_block, merit }
-import ./plan { Pick, plan_of }
+import ./plan { Pick, place, plan_of }
 import ./shape { Shape }
 import ./walk { Schedule, walk }
 
@@ -16,6 +16,7 @@ type Search { board: read Board, rng: Rng, steps: Int = 0 }
 // Spends up to half of the budget on choosing the stories, and the rest on arranging them well.
 pub fn propose(board: Board, budget: Int) -> Proposal {
   claim 0 <= result.steps <= max(budget, 0)
+  claim place.calls.size <= result.steps
 
   var search = Search { board, rng: random.new(0) }
   var blocks = search.choose_stories(budget / 2)
@@ -34,6 +35,7 @@ pub fn propose(board: Board, budget: Int) -> Proposal {
 // budget, to look for another arrangement of those already chosen that has room for it.
 fn Search.choose_stories(edit self, budget: Int) -> List<Block> {
   claim old @steps <= @steps <= max(old @steps, budget)
+  claim place.calls.size <= @steps - old @steps
 
   board = @board
   tightest = board.shapes.map(shapes => shallowest_at_each_span(shapes))
@@ -64,6 +66,7 @@ fn shallowest_at_each_span(shapes: [Shape]) -> List<Shape> {
 // Looks for a way to get all of a plan's stories onto the page.
 fn Search.squeeze(edit self, shapes: [List<Shape>], start: [Pick], steps: Int) -> List<Block>? {
   claim old @steps <= @steps <= old @steps + max(steps, 0)
+  claim place.calls.size <= @steps - old @steps
 
   board = @board
   var found: List<Block>? = none
@@ -85,6 +88,7 @@ fn Search.squeeze(edit self, shapes: [List<Shape>], start: [Pick], steps: Int) -
 // pass through layouts that overflow, since on a full page there's seldom another way between two.
 fn Search.polish(edit self, start: [Block], steps: Int) -> List<Block> {
   claim old @steps <= @steps <= old @steps + max(steps, 0)
+  claim place.calls.size <= @steps - old @steps
 
   board = @board
   var best = copy start, best_merit = total_merit(board, start)

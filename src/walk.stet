@@ -21,6 +21,7 @@ pub fn walk(
   visit: fn([Block]) -> F64?,
 ) -> Int {
   claim 0 <= result <= max(schedule.steps, 0)
+  claim place.calls.size <= result
 
   var plan = List<Pick>(), blocks = List<Block>(), cost = F64.infinity()
   var trial = copy start, trial_blocks = List<Block>(), steps = 0
