@@ -75,7 +75,7 @@ The search only proposes blocks, and each has to pass a proved test to get on th
 - A block's text columns hold exactly the lines of its placed paragraphs, in order from the left. It has a "continued on" line just if the story is continued, and a picture if it needs one. Those parts and the headline have the sizes that you gave, and are inside the block without overlapping. With one row less, they wouldn't fit.
 - A held-over story couldn't be added at any place, span, picture or cut that you allowed, even if every less important story were removed, without breaking one of the first three rules. Its reason is right. This takes the more important stories as they stand, and doesn't say that no other arrangement of them has room.
 - Each cell that no notice or block covers is in exactly one hole, and no other cell is in any.
-- `steps` is no more than the budget. That it counts all the blocks that the search lays is neither proved nor tested.
+- `steps` is no more than the budget, and no less than the number of blocks laid in trial layouts. That doesn't limit the time, since a step takes longer on a page with more stories or notices, and the first and last passes aren't counted.
 
 It's also proved that `fit` refuses just the input that makes no sense, as src/valid.stet defines it.
 

@@ -41,14 +41,16 @@ fn Search.choose_stories(edit self, budget: Int) -> List<Block> {
   tightest = board.shapes.map(shapes => shallowest_at_each_span(shapes))
   var blocks = List<Block>(), spare_cells = board.page.holes([]).sum(hole => hole.area())
   for story, shapes in tightest {
+    invariant place.calls.size <= @steps - old @steps
+
     smallest = shapes.min_by(shape => shape.area()) else continue
     if smallest.area() > spare_cells { continue }
     if best_block(board, blocks, story) is some(block) {
       blocks.push(block)
     } else {
       if blocks.is_empty() or not board.fits_alone(story) { continue }
-      start = plan_of(board, blocks) + [Pick { story, shape: smallest }]
-      blocks = @squeeze(tightest, start, (budget - @steps) / 4) else continue
+      newcomer = Pick { story, shape: smallest }
+      blocks = @squeeze(tightest, blocks, newcomer, (budget - @steps) / 4) else continue
     }
 
     spare_cells -= smallest.area()
@@ -63,17 +65,25 @@ fn shallowest_at_each_span(shapes: [Shape]) -> List<Shape> {
   found
 }
 
-// Looks for a way to get all of a plan's stories onto the page.
-fn Search.squeeze(edit self, shapes: [List<Shape>], start: [Pick], steps: Int) -> List<Block>? {
+// Looks for a way to get one more story onto the page, along with all those that are there.
+fn Search.squeeze(
+  edit self,
+  shapes: [List<Shape>],
+  placed: [Block],
+  newcomer: Pick,
+  steps: Int,
+) -> List<Block>? {
   claim old @steps <= @steps <= old @steps + max(steps, 0)
   claim place.calls.size <= @steps - old @steps
 
+  if not affords_a_trial(steps, placed) { return none }
   board = @board
+  start = @counted_plan(placed) + [newcomer]
   var found: List<Block>? = none
 
   // On a short page, even one row is a large share, and the walk has to be able to climb that.
   hot = max(0.01, 1.0 / F64(board.page.rows))
-  schedule = Schedule { steps, hot, cold: hot / 5.0 }
+  schedule = Schedule { steps: steps - placed.size, hot, cold: hot / 5.0 }
   @steps += walk(board, shapes, start, schedule, edit @rng, blocks => {
     excess = overflow(board, blocks)
     if excess > 0.0 { return excess }
@@ -90,13 +100,15 @@ fn Search.polish(edit self, start: [Block], steps: Int) -> List<Block> {
   claim old @steps <= @steps <= old @steps + max(steps, 0)
   claim place.calls.size <= @steps - old @steps
 
+  if not affords_a_trial(steps, start) { return start }
   board = @board
+  plan = @counted_plan(start)
   var best = copy start, best_merit = total_merit(board, start)
-  schedule = Schedule { steps, hot: 0.5, cold: 0.05 }
+  schedule = Schedule { steps: steps - start.size, hot: 0.5, cold: 0.05 }
 
   // A paragraph that hangs off the page has to cost more than cutting it would.
   overflow_cost = 40.0 + F64(start.sum(block => board.stories[block.story].paragraph_count()))
-  @steps += walk(board, board.shapes, plan_of(board, start), schedule, edit @rng, blocks => {
+  @steps += walk(board, board.shapes, plan, schedule, edit @rng, blocks => {
     score = total_merit(board, blocks)
     excess = overflow(board, blocks)
     if excess == 0.0 and score > best_merit { (best, best_merit) = (copy blocks, score) }
@@ -105,6 +117,17 @@ fn Search.polish(edit self, start: [Block], steps: Int) -> List<Block> {
 
   best
 }
+
+// Finding the plan of a layout lays each of its blocks again.
+fn Search.counted_plan(edit self, blocks: [Block]) -> List<Pick> {
+  claim @steps == old @steps + blocks.size and place.calls.size <= blocks.size
+
+  @steps += blocks.size
+  plan_of(@board, blocks)
+}
+
+// Whether there are steps to find the plan of these blocks, and then to lay them and one more.
+fn affords_a_trial(steps: Int, blocks: [Block]) -> Bool { steps > 2 * blocks.size }
 
 fn total_merit(board: Board, blocks: [Block]) -> F64 {
   var total = 0.0
