@@ -1,7 +1,7 @@
 // How good the search is. Nothing guarantees these results, so the seeds are fixed.
 import pagefit { Options, Page, Story, fit }
 import random
-import ./helpers { random_page, random_story }
+import ./helpers { random_page, random_story, story_of }
 import ./model { Spot, can_add, spots }
 
 // Whether each remaining story can be given one of its spots.
@@ -35,6 +35,17 @@ test "on small pages, it runs the same stories as trying every layout does" {
     expect (seed, layout.placements.map(placed => placed.story))
       == (seed, best_choice(page, stories))
   }
+}
+
+test "a story that fits once the lead is trimmed runs, however many ahead of it don't fit" {
+  set_time_limit(120s)
+  lead = Story { ..story_of([3], [30, 21]), optional_paragraphs: 1 }
+
+  // There are enough cells for one of these below the trimmed lead, but not enough rows.
+  misfits = List.filled(each(0, 40, 200), story_of([1], [14]))
+  stories = [lead] + misfits + [story_of([3], [12])]
+  layout = fit(Page { columns: 3, rows: 20 }, stories, Options { budget: 100_000 })
+  expect layout.placements.map(placed => placed.story) == [0, stories.size - 1]
 }
 
 test "the same input gives the same layout" {
