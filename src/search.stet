@@ -18,6 +18,11 @@ pub fn propose(board: Board, budget: Int) -> Proposal {
   claim 0 <= result.steps <= max(budget, 0)
   claim place.calls.size <= result.steps
 
+  // No story is left without steps to look for room, whatever those ahead of it have spent.
+  claim before Search.squeeze(_, _, _, _, steps) {
+    steps >= budget / 4 / max(board.stories.size, 1)
+  }
+
   var search = Search { board, rng: random.new(0) }
   var blocks = search.choose_stories(budget / 2)
 
