@@ -59,7 +59,7 @@ A third argument, such as `Options { budget: 50_000, allow_side_by_side_headline
 | `steps` | How much of the budget was spent. |
 
 ## How it chooses
-It first takes the stories in order of rank, and runs each one that it can fit in with the more important ones, cutting those as far as you allowed. So offer it about as many as you want on the page, and set `needs_picture` where a picture matters more than another story. It then looks for the arrangement that cuts least, keeps the pictures, puts important stories high and leaves its holes at the bottom. Those are preferences that it weighs against each other, so none is promised, and minor stories may not run down the page in order of rank.
+It first takes the stories in order of rank, and runs each one that it finds room for among the more important ones, cutting those as far as you allowed. A quarter of the budget is split evenly among the stories for that, so those that don't fit can't use it all up. So offer it about as many as you want on the page, and set `needs_picture` where a picture matters more than another story. It then looks for the arrangement that cuts least, keeps the pictures, puts important stories high and leaves its holes at the bottom. Those are preferences that it weighs against each other, so none is promised, and minor stories may not run down the page in order of rank.
 
 The top placed story has to start at the highest free row. If your masthead leaves a gap beside it that's meant to stay blank, cover that with a notice too, or stories that don't fit there are held over as `cannot_lead`.
 

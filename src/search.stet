@@ -13,7 +13,8 @@ const walks = 4
 
 type Search { board: read Board, rng: Rng, steps: Int = 0 }
 
-// Spends up to half of the budget on choosing the stories, and the rest on arranging them well.
+// Spends up to three quarters of the budget on choosing the stories, and the rest on arranging them
+// well.
 pub fn propose(board: Board, budget: Int) -> Proposal {
   claim 0 <= result.steps <= max(budget, 0)
   claim place.calls.size <= result.steps
@@ -24,7 +25,7 @@ pub fn propose(board: Board, budget: Int) -> Proposal {
   }
 
   var search = Search { board, rng: random.new(0) }
-  var blocks = search.choose_stories(budget / 2)
+  var blocks = search.choose_stories(budget)
 
   // A story that's alone already has its best block.
   if blocks.size > 1 {
@@ -37,16 +38,19 @@ pub fn propose(board: Board, budget: Int) -> Proposal {
 }
 
 // Takes the stories in order of rank. One that doesn't fit as things stand gets a share of the
-// budget, to look for another arrangement of those already chosen that has room for it.
+// budget, to look for another arrangement of those already chosen that has room for it. The
+// first to ask get the most, from half of the budget. A further quarter is split evenly among the
+// stories, so that each has some steps even when that half is gone.
 fn Search.choose_stories(edit self, budget: Int) -> List<Block> {
-  claim old @steps <= @steps <= max(old @steps, budget)
-  claim place.calls.size <= @steps - old @steps
+  proved require @steps == 0
+  claim 0 <= @steps <= max(budget, 0) and place.calls.size <= @steps
 
   board = @board
   tightest = board.shapes.map(shapes => shallowest_at_each_span(shapes))
   var blocks = List<Block>(), spare_cells = board.page.holes([]).sum(hole => hole.area())
+  least_share = budget / 4 / max(board.stories.size, 1)
   for story, shapes in tightest {
-    invariant place.calls.size <= @steps - old @steps
+    invariant place.calls.size <= @steps <= max(budget / 2, 0) + story * max(least_share, 0)
 
     smallest = shapes.min_by(shape => shape.area()) else continue
     if smallest.area() > spare_cells { continue }
@@ -55,7 +59,8 @@ fn Search.choose_stories(edit self, budget: Int) -> List<Block> {
     } else {
       if blocks.is_empty() or not board.fits_alone(story) { continue }
       newcomer = Pick { story, shape: smallest }
-      blocks = @squeeze(tightest, blocks, newcomer, (budget - @steps) / 4) else continue
+      share = max((budget / 2 - @steps) / 4, least_share)
+      blocks = @squeeze(tightest, blocks, newcomer, share) else continue
     }
 
     spare_cells -= smallest.area()
