@@ -27,6 +27,14 @@ test "only as much is trimmed as has to be" {
   expect layout.paragraphs == [[:placed, :placed, :trimmed, :trimmed]]
 }
 
+test "the lead isn't cut just to lift the stories below it, when they all fit whole" {
+  lead = story_of([1], [5, 150])
+  cuttable = each(Story { ..lead, optional_paragraphs: 1 }, Story { ..lead, continue_after: 1 })
+  stories = [cuttable] + List.filled(60, story_of([1], [1]))
+  layout = fit(Page { columns: 1, rows: 280 }, stories, Options { budget: 20_000 })
+  expect layout.paragraphs[0] == [:placed, :placed] and layout.holes == [at(0, 276, 1, 4)]
+}
+
 test "a story that's too long is continued if it may be, and otherwise held over" {
   long = Story { ..story_of([1], [5, 3, 3, 1]), optional_paragraphs: 1 }
   layout = fit(small, [long, Story { ..long, continue_after: 1 }])
