@@ -25,6 +25,7 @@ pub fn audit(page: Page, stories: [Story], layout: Layout, allows_side_by_side: 
   audit_holes(page, layout)
   for placed in layout.placements {
     audit_no_waste(page, stories[placed.story], layout, placed, allows_side_by_side)
+    audit_cut_is_needed(page, stories[placed.story], layout, placed, allows_side_by_side)
   }
 }
 
@@ -123,4 +124,39 @@ fn audit_no_waste(
     deeper = Spot { ..spot, block: Rect { ..spot.block, rows } }
     expect not is_clear(page, others, deeper, allows_side_by_side)
   }
+}
+
+// A story that's cut couldn't run any further by moving everything below it down to make way.
+fn audit_cut_is_needed(
+  page: Page,
+  story: Story,
+  layout: Layout,
+  placed: Placement,
+  allows_side_by_side: Bool,
+) {
+  fates = layout.paragraphs[placed.story]
+  picture = placed.picture.map(used => story.pictures[used.option])
+  kept = fates.count(fate => fate == :placed)
+  depths = List.filled_by(
+    fates.size - kept,
+    more => depth(story, story.spans[placed.span], picture, kept + more + 1),
+  )
+  rows = depths.filter_map(each => each).first() else return
+
+  moved = layout.placements.map(other => {
+    var spot = spot_of(other)
+    if other.story == placed.story { spot.block.rows = rows }
+    if other.block.row >= placed.block.row + placed.block.rows {
+      spot.block.row += rows - placed.block.rows
+    }
+
+    spot
+  })
+
+  var fits = true
+  for index, spot in moved {
+    fits = fits and is_clear(page, moved[..index], spot, allows_side_by_side)
+  }
+
+  expect not fits
 }
