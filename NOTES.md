@@ -13,12 +13,13 @@
 5. Two headlines never run side by side, unless I allowed it.
 6. A story isn't held over if it would fit where a hole or a less important story is, unless running it there would break rule 2 or rule 5. So one that would be the most important on the page has to fit at the highest free row, and its headline has to clear those of the more important stories.
 7. The holes are exactly the space that's left.
+8. A story isn't cut if it could run more where it stands, by moving everything below it down to make way.
 
 ## Other rules
 - Two headlines are side by side if their blocks touch and the headlines share a row. A column between them, even an empty one, keeps them apart.
 - Stories are cut only between paragraphs, and a story's first paragraph is never trimmed, even if it's marked optional.
 - A story is continued only if a paragraph that isn't optional is left over. Its optional paragraphs then go with it, and none is trimmed.
-- Rank doesn't settle which story is cut. A more important one may be trimmed while a less important one runs whole, if that lifts the stories below it.
+- Rank doesn't settle which story is cut. A more important one may be trimmed while a less important one runs whole, if that lifts the stories below it and there's no room to run both whole (rule 8).
 - The "continued on" line takes one line of a text column, after the last line of text.
 - Text columns end level. If the last row isn't full, it's filled from the left.
 - Blank space inside a block, such as below a short column, isn't a hole.

@@ -82,7 +82,7 @@ It's also proved that `fit` refuses just the input that makes no sense, as src/v
 The proofs cover calls that return. These are only tested:
 - `fit` finishes and doesn't panic, on generated pages with measurements from 0 to 1,000,000,000.
 - An error names the right story or notice, and what's wrong with it.
-- No block could move up, or grow down to take another paragraph, on generated pages against a model that looks at each cell. Holes and held-over stories are listed in order.
+- No block could move up, or grow down to take another paragraph, even by moving everything below it down. That's on generated pages against a model that looks at each cell. Holes and held-over stories are listed in order.
 - Text columns end level, a picture is at the top right of the text, and the "continued on" line follows the last line.
 - On 300 small pages, it runs the same stories as trying every layout does.
 - Its preferences, on fixed pages in tests/preferences.tests: it keeps pictures, trims sooner than it continues, cuts few paragraphs, puts important stories high and leaves holes low.

@@ -38,27 +38,28 @@ pub fn merit(board: Board, block: Block) -> F64 {
 }
 
 // Returns the best block for a story that leaves the others where they are, or none if it doesn't
-// fit in any shape.
-pub fn best_block(board: Board, others: [Block], story: Int) -> Block? {
+// fit in any shape that runs at least `fewest_paragraphs`.
+pub fn best_block(board: Board, others: [Block], story: Int, fewest_paragraphs: Int = 1) -> Block? {
   claim if result is some(block) { block.story == story and board.may_join(others, block) }
   claim if result is none
+      and fewest_paragraphs == 1
       and 0 <= story < board.stories.size
       and (every other in others { other.story < story }) {
     board.has_no_room(others, story)
   }
 
-  spec is_outranked = every other in others { other.story < story }
+  spec must_find_room = fewest_paragraphs == 1 and every other in others { other.story < story }
 
   var best: Block? = none, best_merit = -F64.infinity(), column = 0
   while column < board.page.columns {
     invariant column >= 0
-    invariant if best is none and is_outranked and 0 <= story < board.stories.size {
+    invariant if best is none and must_find_room and 0 <= story < board.stories.size {
       every shape in board.shapes[story] { board.has_no_room_left_of(others, story, shape, column) }
     }
 
     next = board.next_column(others, column)
     for at, shape in board.shapes[story] {
-      invariant if best is none and is_outranked {
+      invariant if best is none and must_find_room {
         (every each in board.shapes[story] {
           board.has_no_room_left_of(others, story, each, column)
         })
@@ -68,6 +69,7 @@ pub fn best_block(board: Board, others: [Block], story: Int) -> Block? {
       }
 
       if shape.columns > board.page.columns - column { continue }
+      if shape.paragraphs < fewest_paragraphs { continue }
       block = board.highest_block(others, story, shape, column)
 
       // No block that's skipped could be taken unless this one can.

@@ -1,4 +1,5 @@
 import ./page { Page }
+import ./rect { Rect }
 import ./story { Span, Story }
 
 const strip = Page { columns: 1, rows: 10 }
@@ -21,6 +22,28 @@ test "blocks rise into holes, and get back what was trimmed" {
   board = Board(strip, stories, true)
   expect summary(settle(board, [shortest(board, 1, 8), shortest(board, 0, 0)]))
     == [(0, 0, 4), (1, 4, 4)]
+}
+
+test "blocks move down so that a story above them gets back what was trimmed" {
+  stories = [story_of([2, 2, 2, 2], 3), story_of([1]), story_of([2])]
+  board = Board(strip, stories, true)
+  proposal = [shortest(board, 0, 0), shortest(board, 1, 2), shortest(board, 2, 3)]
+  expect summary(settle(board, proposal)) == [(0, 0, 6), (1, 6, 1), (2, 7, 2)]
+}
+
+test "what was trimmed isn't restored at the cost of a story that could have the room" {
+  stories = [story_of([2, 4], 1), story_of([2]), story_of([5])]
+  board = Board(strip, stories, true)
+  expect summary(settle(board, [shortest(board, 0, 0), shortest(board, 1, 2)]))
+    == [(0, 0, 2), (1, 2, 2), (2, 4, 5)]
+}
+
+test "a story stays trimmed if that keeps the next one above a notice" {
+  page = Page { ..strip, notices: [Rect { column: 0, row: 4, columns: 1, rows: 4 }] }
+  stories = [story_of([2, 1], 1), story_of([2])]
+  board = Board(page, stories, true)
+  expect summary(settle(board, [shortest(board, 0, 0), shortest(board, 1, 2)]))
+    == [(0, 0, 2), (1, 2, 2)]
 }
 
 test "a story takes the place of a less important one" {
