@@ -50,6 +50,8 @@ pub fn best_block(board: Board, others: [Block], story: Int, fewest_paragraphs: 
 
   spec must_find_room = fewest_paragraphs == 1 and every other in others { other.story < story }
 
+  // In this order, a block gets past a whole stack of others in one sweep.
+  from_the_top = others.sorted_by(other => other.row)
   var best: Block? = none, best_merit = -F64.infinity(), column = 0
   while column < board.page.columns {
     invariant column >= 0
@@ -70,7 +72,7 @@ pub fn best_block(board: Board, others: [Block], story: Int, fewest_paragraphs: 
 
       if shape.columns > board.page.columns - column { continue }
       if shape.paragraphs < fewest_paragraphs { continue }
-      block = board.highest_block(others, story, shape, column)
+      block = board.highest_block(from_the_top, story, shape, column)
 
       // No block that's skipped could be taken unless this one can.
       prove every across in column..next {
