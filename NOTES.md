@@ -1,9 +1,11 @@
 # Notes
 
 ## Open questions
-- **What is "the highest free row"?** It's taken literally, as the first row with any cell that no notice covers. So if a masthead leaves a sliver beside it, a story that can't start in the sliver can't lead, and is held over with the reason `cannot_lead`. If none can, the page stays empty. Covering the sliver with a notice cures that. Should such a sliver be passed over instead?
-- **Is "avoiding side-by-side headlines" a rule or a preference?** It's a rule here, even where that holds a story over, and the caller can turn it off.
+- **What is "the highest free row"?** It's taken literally, as the first row with any cell that no notice covers. So if a masthead leaves a sliver beside it, a story that can't start in the sliver can't lead, and is held over with the reason `cannot_lead`. If none can, the page stays empty, and one spare cell below a date box is enough to cause that. Covering the sliver with a notice cures that. Should such a sliver be passed over instead?
+- **Is "avoiding side-by-side headlines" a rule or a preference?** It's a rule here, even where that holds a story over, and the caller can turn it off. But one empty column counts as keeping two headlines apart, which on a grid of 60 columns is a hairline. Should the caller set that gap?
 - **Is one more story worth more than the optional parts of better ones?** Here it is, so a page that's offered far too many stories runs them all at about their shortest.
+- **When something has to be cut, should the least important story be cut first?** It isn't here. Of ten alike stories with room for five whole, those just below the lead are trimmed, since that lifts the rest. The alternative is to cut from the lowest rank up.
+- **May a story be trimmed to run higher, when it would fit whole lower down?** It may here. The second story can lose a paragraph to fit in a gap near the top, while a hole at the foot could take all of it. The alternative is to cut only what fits nowhere whole.
 
 ## Rules that must always hold
 1. Nothing is printed over another story or a notice, or off the page.

@@ -63,7 +63,7 @@ It first takes the stories in order of rank, and runs each one that it finds roo
 
 The top placed story has to start at the highest free row. If your masthead leaves a gap beside it that's meant to stay blank, cover that with a notice too, or stories that don't fit there are held over as `cannot_lead`.
 
-The same input always gives the same layout, but it may not be the best possible. The budget counts the blocks laid in trial layouts, and nearly all of it is spent whenever two or more stories are placed. The default of 1,000,000 takes about half a second for a page of 12 stories, and 4 seconds for one of 100 (bench/main.stet). A first and a last pass over the stories run outside the budget, so even 0 gives a page that keeps every rule.
+The same input always gives the same layout, but it may not be the best possible. The budget counts the blocks laid in trial layouts, and nearly all of it is spent whenever two or more stories are placed. The default of 1,000,000 takes about half a second for a page of 12 stories, and 4 seconds for one of 100 (bench/main.stet). A first and a last pass over the stories run outside the budget, so even 0 gives a page that keeps every rule. Those passes take longer the more stories you offer, so offering 10,000 for a page that holds 160 adds over 10 seconds.
 
 ## What's proved and what's tested
 The search only proposes blocks, and each has to pass a proved test to get on the page. These are proved of every layout that `fit` returns, whatever the budget. The claims are on `fit` in pagefit.stet, in words that call none of the code that they judge.
@@ -80,9 +80,9 @@ The search only proposes blocks, and each has to pass a proved test to get on th
 It's also proved that `fit` refuses just the input that makes no sense, as src/valid.stet defines it.
 
 The proofs cover calls that return. These are only tested:
-- `fit` finishes and doesn't panic, on generated pages with measurements from 0 to 1,000,000,000.
+- `fit` finishes and doesn't panic, on generated pages with measurements from 0 to 1,000,000,000, and up to three text columns in a span. A layout lists every text column that has a line in it, so a span of a billion full ones would take tens of gigabytes.
 - An error names the right story or notice, and what's wrong with it.
-- No block could move up, or grow down to take another paragraph, even by moving everything below it down. That's on generated pages against a model that looks at each cell. Holes and held-over stories are listed in order.
+- No block could move up, and no cut story could take another paragraph where it stands, even by moving everything below it down. That's tested on generated pages, against a model that looks at each cell. Holes and held-over stories are listed in order.
 - Text columns end level, a picture is at the top right of the text, and the "continued on" line follows the last line.
-- On 300 small pages, it runs the same stories as trying every layout does.
+- On 300 small pages, it runs the same stories as trying every layout does. On a crowded page, or a grid of many thousands of columns, it can miss an arrangement that has room for another.
 - Its preferences, on fixed pages in tests/preferences.tests: it keeps pictures, trims sooner than it continues, cuts few paragraphs, puts important stories high and leaves holes low.
