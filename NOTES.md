@@ -1,7 +1,6 @@
 # Notes
 
 ## Open questions
-- **What is "the highest free row"?** It's taken literally, as the first row with any cell that no notice covers. So if a masthead leaves a sliver beside it, a story that can't start in the sliver can't lead, and is held over with the reason `cannot_lead`. If none can, the page stays empty, and one spare cell below a date box is enough to cause that. Covering the sliver with a notice cures that. Should such a sliver be passed over instead?
 - **Is "avoiding side-by-side headlines" a rule or a preference?** It's a rule here, even where that holds a story over, and the caller can turn it off. But one empty column counts as keeping two headlines apart, which on a grid of 60 columns is a hairline. Should the caller set that gap?
 - **Is one more story worth more than the optional parts of better ones?** Here it is, so a page that's offered far too many stories runs them all at about their shortest.
 - **When something has to be cut, should the least important story be cut first?** It isn't here. Of ten alike stories with room for five whole, those just below the lead are trimmed, since that lifts the rest. The alternative is to cut from the lowest rank up.
@@ -9,11 +8,11 @@
 
 ## Rules that must always hold
 1. Nothing is printed over another story or a notice, or off the page.
-2. The most important story on the page starts at the highest free row.
+2. The lead is the most important story that fits anywhere among the notices, and it always runs. It starts at the highest row where the notices leave room for it, in any span, picture and cut that I allowed. That's what SPEC.md means by "the highest free row". No story starts above it, and free cells above it are holes.
 3. Only paragraphs that I marked optional are trimmed, and the last goes first. A story is continued only if I allowed it.
 4. No paragraph goes missing: each is placed, trimmed, continued or held over, and every placed line has a place in its story's block.
 5. Two headlines never run side by side, unless I allowed it.
-6. A story isn't held over if it would fit where a hole or a less important story is, unless running it there would break rule 2 or rule 5. So one that would be the most important on the page has to fit at the highest free row, and its headline has to clear those of the more important stories.
+6. A story isn't held over if it would fit where a hole or a less important story is, unless running it there would break rule 2 or rule 5. So room above the lead doesn't count, and its headline has to clear those of the more important stories.
 7. The holes are exactly the space that's left.
 8. A story isn't cut if it could run more where it stands, by moving everything below it down to make way.
 

@@ -3,7 +3,7 @@
 pub module
 
 import ./src/board { Board }
-import ./src/held { is_rightly_held }
+import ./src/held { is_rightly_held, is_rightly_led }
 import ./src/inside { holds_paragraphs }
 import ./src/layout as layouts
 import ./src/page as pages
@@ -80,11 +80,9 @@ pub fn fit(page: Page, stories: [Story], options: Options = Options {}) -> Layou
     }
   }
 
-  // So the first is the top-ranked one, and its own cells are free. No row above it has a free
-  // cell.
-  claim if succeeds and result.placements.first() is some(lead) {
-    rules.has_no_free_cell_above(page, lead.block.row)
-  }
+  // So the first is the lead. It's the most important story that fits among the notices, it's as
+  // high as they let it be, and nothing starts above it.
+  claim if succeeds { is_rightly_led(page, stories, result.placements) }
 
   // Every paragraph is accounted for, and none is cut unless its editor allowed that.
   claim if succeeds {

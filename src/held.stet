@@ -1,5 +1,5 @@
-// When a story may be held over. Like the words in rules.stet, these call none of the code that
-// they judge.
+// Which story has to lead, and when one may be held over. Like the words in rules.stet, these call
+// none of the code that they judge.
 import ./layout { HeldOver }
 import ./page { Page }
 import ./rect { Rect }
@@ -10,6 +10,22 @@ import ./story { Story }
 
 // Any block, and any way to run a story in it, whether or not the search would think of them.
 pub data Spot { setting: Setting, block: Rect }
+
+// No story that fits among the notices outranks the first that's placed, which fits nowhere higher,
+// and no other starts above it. The page is empty only if no story fits.
+pub spec fn is_rightly_led(page: Page, stories: [Story], placements: [Placement]) -> Bool {
+  lead = placements.first() else return every story in stories { not has_a_spot(page, story) }
+  0 <= lead.story < stories.size
+    and (every story in stories[..lead.story] { not has_a_spot(page, story) })
+    and fits_no_higher(page, stories[lead.story], lead.block.row)
+    and every placed in placements { placed.block.row >= lead.block.row }
+}
+
+pub spec fn fits_no_higher(page: Page, story: Story, row: Int) -> Bool {
+  every spot: Spot {
+    if could_run_alone(page, story, spot) { spot.block.row >= row }
+  }
+}
 
 // The story could run nowhere, and its reason is the right one. Only the more important stories
 // count as being in the way.

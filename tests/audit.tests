@@ -1,7 +1,7 @@
 // Checks a finished layout against the rules in NOTES.md.
 import pagefit { Fate, HoldReason, Layout, Page, Placement, Rect, Story }
 import ./helpers { at }
-import ./model { Spot, can_add, cells, covers, depth, is_clear, is_free, spots }
+import ./model { Spot, can_add, cells, covers, depth, is_clear, is_free, lead_spots, spots }
 
 pub fn audit(page: Page, stories: [Story], layout: Layout, allows_side_by_side: Bool) {
   expect layout.paragraphs.size == stories.size
@@ -10,6 +10,7 @@ pub fn audit(page: Page, stories: [Story], layout: Layout, allows_side_by_side: 
     fates = layout.paragraphs[rank]
     expect fates.size == story.spans[0].paragraph_lines.size
     if layout.placements.get(earlier.size) is some(placed) and placed.story == rank {
+      if earlier.is_empty() { expect lead_spots(page, story).has(spot_of(placed)) }
       expect can_add(page, earlier, spot_of(placed), allows_side_by_side)
       audit_fates(story, fates)
       audit_inside(story, placed, fates)
@@ -84,8 +85,8 @@ fn audit_held(
 ) {
   possible = spots(page, story)
   expect not possible.any(spot => can_add(page, earlier, spot, allows_side_by_side))
-  expect (reason == :too_large) == not possible.any(spot => is_clear(page, [], spot, true))
-  if reason != :too_large { expect (reason == :cannot_lead) == earlier.is_empty() }
+  fits_alone = possible.any(spot => is_clear(page, [], spot, true))
+  expect reason == if fits_alone { :no_room } else { :too_large }
 }
 
 fn audit_holes(page: Page, layout: Layout) {
@@ -102,7 +103,8 @@ fn audit_holes(page: Page, layout: Layout) {
   expect layout.holes.map(hole => (hole.row, hole.column)).is_sorted()
 }
 
-// No block could move straight up, or take another paragraph by growing down.
+// No block could move straight up as far as the lead's row, or take another paragraph by growing
+// down.
 fn audit_no_waste(
   page: Page,
   story: Story,
@@ -112,7 +114,7 @@ fn audit_no_waste(
 ) {
   others = layout.placements.filter(other => other.story != placed.story).map(spot_of)
   spot = spot_of(placed)
-  for row in 0..placed.block.row {
+  for row in layout.placements[0].block.row..placed.block.row {
     higher = Spot { ..spot, block: Rect { ..spot.block, row } }
     expect not is_clear(page, others, higher, allows_side_by_side)
   }

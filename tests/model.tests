@@ -23,15 +23,16 @@ pub fn is_free(page: Page, column: Int, row: Int) -> Bool {
     and not page.notices.any(notice => covers(notice, column, row))
 }
 
-pub fn highest_free_row(page: Page) -> Int? {
-  cells(at(0, 0, page.columns, page.rows))
-    .first_where(((column, row)) => is_free(page, column, row))
-    .map(cell => cell.1)
+// Returns the spots that a story could lead from: the highest of those that the notices leave it.
+pub fn lead_spots(page: Page, story: Story) -> List<Spot> {
+  clear = spots(page, story).filter(spot => is_clear(page, [], spot, true))
+  highest = clear.map(spot => spot.block.row).min()
+  clear.filter(spot => spot.block.row == highest)
 }
 
-// Whether a spot can be added below or beside those of more important stories.
+// Whether a spot can be added below or beside some others, of which the lead's is first.
 pub fn can_add(page: Page, earlier: [Spot], spot: Spot, allows_side_by_side: Bool) -> Bool {
-  if earlier.is_empty() and highest_free_row(page) != spot.block.row { return false }
+  if earlier.first() is some(lead) and spot.block.row < lead.block.row { return false }
   is_clear(page, earlier, spot, allows_side_by_side)
 }
 

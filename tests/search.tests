@@ -2,7 +2,7 @@
 import pagefit { Options, Page, Story, fit }
 import random
 import ./helpers { random_page, random_story, story_of }
-import ./model { Spot, can_add, spots }
+import ./model { Spot, can_add, lead_spots, spots }
 
 // Whether each remaining story can be given one of its spots.
 fn can_place(page: Page, placed: [Spot], remaining: [List<Spot>]) -> Bool {
@@ -15,10 +15,12 @@ fn can_place(page: Page, placed: [Spot], remaining: [List<Spot>]) -> Bool {
 // Tries every layout, to find the stories that should run: each one that can be fitted in with the
 // more important ones that do.
 fn best_choice(page: Page, stories: [Story]) -> List<Int> {
-  var chosen = List<Int>()
-  for story in 0..stories.size {
-    if can_place(page, [], (chosen + [story]).map(each => spots(page, stories[each]))) {
-      chosen.push(story)
+  var chosen = List<Int>(), choices = List<List<Spot>>()
+  for rank, story in stories {
+    own = if chosen.is_empty() { lead_spots(page, story) } else { spots(page, story) }
+    if can_place(page, [], choices + [own]) {
+      chosen.push(rank)
+      choices.push(own)
     }
   }
 
