@@ -53,7 +53,7 @@ A third argument, such as `Options { budget: 50_000, allow_side_by_side_headline
 | Field of `Layout` | Meaning |
 |-|-|
 | `placements` | Each placed story's block, the span that was chosen, and rectangles for its headline, picture, text columns and "continued on" line. Each text column says which line it starts at. |
-| `held_over` | The other stories, each with a reason: `too_large`, `cannot_lead` or `no_room`. |
+| `held_over` | The other stories, each with a reason: `too_large` if it fits nowhere among the notices, or else `no_room`. |
 | `holes` | The space that's left, as rectangles. |
 | `paragraphs` | For each paragraph of each story, `placed`, `trimmed`, `continued` or `held_over`. |
 | `steps` | How much of the budget was spent. |
@@ -61,14 +61,14 @@ A third argument, such as `Options { budget: 50_000, allow_side_by_side_headline
 ## How it chooses
 It first takes the stories in order of rank, and runs each one that it finds room for among the more important ones, cutting those as far as you allowed. A quarter of the budget is split evenly among the stories for that, so those that don't fit can't use it all up. So offer it about as many as you want on the page, and set `needs_picture` where a picture matters more than another story. It then looks for the arrangement that cuts least, keeps the pictures, puts important stories high and leaves its holes at the bottom. Those are preferences that it weighs against each other, so none is promised, and minor stories may not run down the page in order of rank.
 
-The top placed story has to start at the highest free row. If your masthead leaves a gap beside it that's meant to stay blank, cover that with a notice too, or stories that don't fit there are held over as `cannot_lead`.
+The lead is the most important story that fits anywhere among the notices. It starts at the highest row where they leave room for it, even if it has to be narrow, cut or without its picture there. No story starts above it, so a gap beside the masthead that the lead can't use is a hole. If such a gap is meant to stay blank whatever the lead, cover it with a notice too.
 
 The same input always gives the same layout, but it may not be the best possible. The budget counts the blocks laid in trial layouts, and nearly all of it is spent whenever two or more stories are placed. The default of 1,000,000 takes about half a second for a page of 12 stories, and 4 seconds for one of 100 (bench/main.stet). A first and a last pass over the stories run outside the budget, so even 0 gives a page that keeps every rule. Those passes take longer the more stories you offer, so offering 10,000 for a page that holds 160 adds over 10 seconds.
 
 ## What's proved and what's tested
 The search only proposes blocks, and each has to pass a proved test to get on the page. These are proved of every layout that `fit` returns, whatever the budget. The claims are on `fit` in pagefit.stet, in words that call none of the code that they judge.
 - No block overlaps another or a notice, or runs off the page.
-- The top-ranked placed story starts at the highest row that has a free cell.
+- If any story fits among the notices, the most important such story runs. It starts at the highest row where they leave room for it, in any span, picture and cut that you allowed, and no story starts above it.
 - No two headlines touch side by side, unless you allowed that.
 - Each story is listed once, as placed or held over, and each of its paragraphs has one fate.
 - Only optional paragraphs are marked as trimmed, from the end, and a story is continued only as you allowed.

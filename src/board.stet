@@ -1,12 +1,9 @@
 // Where a story's block may go, given the notices and the other blocks.
-import ./held { Spot, could_run_alone, has_a_spot }
+import ./held { Spot, could_run_alone, fits_no_higher, has_a_spot }
 import ./page { Page }
 import ./rect { Rect, adjoin, cells_show_contact, overlap }
 import ./room { Setting }
-import ./rules {
-  is_highest_free_row, is_in_free_space, is_on_page, is_under_notice, never_side_by_side,
-  share_no_cell,
-}
+import ./rules { is_in_free_space, is_on_page, never_side_by_side, share_no_cell }
 import ./shape { Shape, shapes_of, stand_for }
 import ./story { Story }
 import ./valid { is_valid_page, is_valid_story }
@@ -28,15 +25,19 @@ pub type Board {
   pub readonly stories: [Story],
   // Each story's shapes.
   pub readonly shapes: List<List<Shape>>,
+  // The most important story that fits among the notices, or the number of stories if none does.
+  pub readonly lead: Int,
+  // The row that the lead has to start at. No block may start above it.
   pub readonly top_row: Int,
   pub readonly keeps_headlines_apart: Bool,
 }
-  claim is_highest_free_row(@page, @top_row)
   claim is_valid_page(@page) and every story in @stories { is_valid_story(story) }
-  claim @shapes.size == @stories.size and every rank, story in @stories {
-    (every shape in @shapes[rank] { shape.suits(story) })
-      and every setting: Setting { stand_for(@shapes[rank], story, @page, setting) }
-  }
+  claim @shapes.size == @stories.size
+    and every rank, story in @stories { are_shapes_of(@shapes[rank], story, @page) }
+
+  claim 0 <= @lead <= @stories.size and @top_row >= 0
+  claim every rank in 0..@lead { not has_a_spot(@page, @stories[rank]) }
+  claim if @lead < @stories.size { is_highest_start(@page, @stories[@lead], @top_row) }
 
 pub fn Board.new(page: Page, stories: [Story], keeps_headlines_apart: Bool) -> Board {
   proved require is_valid_page(page) and every story in stories { is_valid_story(story) }
@@ -44,21 +45,60 @@ pub fn Board.new(page: Page, stories: [Story], keeps_headlines_apart: Bool) -> B
   claim result.keeps_headlines_apart == keeps_headlines_apart
 
   shapes = stories.map(story => shapes_of(story, page))
-  Board { page, stories, shapes, top_row: page.highest_free_row(), keeps_headlines_apart }
+  for lead, story in stories {
+    invariant every rank in 0..lead { not has_a_spot(page, stories[rank]) }
+
+    top_row = highest_start(page, story, shapes[lead]) else continue
+    return Board { page, stories, shapes, lead, top_row, keeps_headlines_apart }
+  }
+
+  Board { page, stories, shapes, lead: stories.size, top_row: page.rows, keeps_headlines_apart }
+}
+
+// Returns the highest row where the notices leave room for a story, in any of its shapes.
+fn highest_start(page: Page, story: Story, shapes: [Shape]) -> Int? {
+  proved require is_valid_page(page)
+    and is_valid_story(story)
+    and are_shapes_of(shapes, story, page)
+  claim if result is some(row) {
+    row >= 0 and is_highest_start(page, story, row)
+  } else {
+    not has_a_spot(page, story)
+  }
+
+  var highest = page.rows
+  for at, shape in shapes {
+    invariant 0 <= highest <= page.rows
+    invariant highest == page.rows or can_start_at(page, story, highest)
+    invariant every tried in shapes[..at] {
+      page.has_no_room_above(tried.columns, tried.rows, highest)
+    }
+
+    room = page.highest_room(shape.columns, shape.rows) else continue
+    prove could_run_alone(page, story, Spot { setting: shape.setting(), block: room })
+    highest = min(highest, room.row)
+  }
+
+  prove every spot: Spot {
+    if could_run_alone(page, story, spot) { spot.block.row >= highest }
+  } by {
+    has_shape_for(page, story, shapes, spot)
+  }
+
+  if highest < page.rows { highest } else { none }
 }
 
 // Whether a block may join the others. Every block in a finished layout has passed this test.
 pub fn Board.allows(self, others: [Block], block: Block) -> Bool {
   claim if result and @shapes[block.story].has(block.shape) { @may_join(others, block) }
-  claim if @is_open(others, block)
-      and @may_lead_or_follow(others, block)
+  claim if @could_take(others, block)
       and @stories[block.story].may_stop_after(block.shape.paragraphs) {
     result
   }
 
   @stories[block.story].may_stop_after(block.shape.paragraphs)
     and @page.holds(block.rect())
-    and (block.row == @top_row or others.any(other => other.story < block.story))
+    and (if block.story == @lead { block.row == @top_row } else { block.row >= @top_row })
     and not @page.notices.any(notice => notice.overlaps(block.rect()))
     and others.all(other => @row_clear_of(other, block) == block.row)
 }
@@ -128,37 +168,7 @@ pub fn Board.next_column(self, others: [Block], column: Int) -> Int {
 pub fn Board.fits_alone(self, story: Int) -> Bool {
   claim if 0 <= story < @stories.size { result == has_a_spot(@page, @stories[story]) }
 
-  var column = 0
-  while column < @page.columns {
-    invariant if 0 <= story < @stories.size {
-      every shape in @shapes[story] { @is_shut_left_of(story, shape, column) }
-    }
-
-    next = @next_column([], column)
-    for at, shape in @shapes[story] {
-      invariant every tried in @shapes[story][..at] { @is_shut_left_of(story, tried, next) }
-
-      block = @highest_block([], story, shape, column)
-      if @page.holds(block.rect()) {
-        prove could_run_alone(@page, @stories[story], Spot {
-          setting: shape.setting(),
-          block: block.rect(),
-        })
-
-        return true
-      }
-    }
-
-    column = next
-  }
-
-  prove every spot: Spot {
-    if 0 <= story < @stories.size { not could_run_alone(@page, @stories[story], spot) }
-  } by {
-    has_shape_for(self, story, spot)
-  }
-
-  false
+  highest_start(@page, @stories[story], @shapes[story]) is not none
 }
 
 // Each of the first `count` stories has a block, or else no room among the more important ones that
@@ -170,7 +180,7 @@ pub spec fn Board.is_full(self, blocks: [Block], count: Int) -> Bool {
   }
 }
 
-// Whether the story has no shape that could join the others, all of which outrank it.
+// Whether the story has no shape that could join the others.
 pub spec fn Board.has_no_room(self, others: [Block], story: Int) -> Bool {
   0 <= story < @shapes.size
     and every shape in @shapes[story] { @has_no_room_left_of(others, story, shape, @page.columns) }
@@ -179,10 +189,6 @@ pub spec fn Board.has_no_room(self, others: [Block], story: Int) -> Bool {
 // The block is on the page, and nothing is in its way.
 pub spec fn Board.is_open(self, others: [Block], block: Block) -> Bool {
   is_on_page(@page, block.rect()) and block.row >= @top_row and @is_clear(others, block)
-}
-
-spec fn Board.may_lead_or_follow(self, others: [Block], block: Block) -> Bool {
-  block.row == @top_row or any other in others { other.story < block.story }
 }
 
 spec fn Board.is_clear(self, others: [Block], block: Block) -> Bool {
@@ -208,20 +214,16 @@ spec fn Board.has_no_edge_between(self, others: [Block], column: Int, next: Int)
 
 // What `allows` guarantees of a block that has one of its story's shapes.
 pub spec fn Board.may_join(self, others: [Block], block: Block) -> Bool {
-  @is_sound_alone(block)
-    and (others.size > 0 or block.row == @top_row)
-    and every other in others { @are_sound_together(other, block) }
+  @is_sound_alone(block) and every other in others { @are_sound_together(other, block) }
 }
 
 // What holds of a finished page's blocks.
 pub spec fn Board.is_sound(self, blocks: [Block]) -> Bool {
-  (blocks.size == 0 or blocks[0].row == @top_row)
-    and (every block in blocks { @is_sound_alone(block) })
-    and every i in 0..blocks.size {
-      every j in 0..i {
-        blocks[j].story < blocks[i].story and @are_sound_together(blocks[j], blocks[i])
-      }
+  (every block in blocks { @is_sound_alone(block) }) and every i in 0..blocks.size {
+    every j in 0..i {
+      blocks[j].story < blocks[i].story and @are_sound_together(blocks[j], blocks[i])
     }
+  }
 }
 
 spec fn Board.is_sound_alone(self, block: Block) -> Bool {
@@ -229,6 +231,8 @@ spec fn Board.is_sound_alone(self, block: Block) -> Bool {
     and @stories[block.story].may_stop_after(block.shape.paragraphs)
     and block.shape.suits(@stories[block.story])
     and is_in_free_space(@page, block.rect())
+    and block.row >= @top_row
+    and if block.story == @lead { block.row == @top_row }
 }
 
 spec fn Board.are_sound_together(self, a: Block, b: Block) -> Bool {

@@ -33,7 +33,7 @@ test "a block that breaks any rule isn't allowed" {
   board = Board(notched, anything, true)
   good = Block { story: 1, shape: sized(1, 4), column: 2, row: 2 }
   expect board.allows([], lead) and board.allows([lead], good)
-  expect not board.allows([], good)
+  expect not board.allows([], Block { ..lead, row: 1 })
   expect not board.allows(
     [lead],
     each(

@@ -4,7 +4,7 @@ import ./layout { HeldOver }
 import ./page { Page }
 import ./rect { Rect }
 import ./room { Setting, fits_in }
-import ./rules { has_no_free_cell_above, is_in_free_space, never_side_by_side, share_no_cell }
+import ./rules { is_in_free_space, never_side_by_side, share_no_cell }
 import ./shape { Placement }
 import ./story { Story }
 
@@ -42,12 +42,12 @@ pub spec fn is_rightly_held(
   })
     and match held.reason {
       :too_large => not has_a_spot(page, story)
-      :cannot_lead => has_a_spot(page, story) and ahead.size == 0
-      :no_room => has_a_spot(page, story) and ahead.size > 0
+      :no_room => has_a_spot(page, story)
     }
 }
 
-// Whether the story could run in a spot along with those ahead of it, and break no rule.
+// Whether the story could run in a spot along with those ahead of it, and break no rule. The first
+// of those is the lead.
 pub spec fn could_run(
   page: Page,
   story: Story,
@@ -56,7 +56,7 @@ pub spec fn could_run(
   keeps_headlines_apart: Bool,
 ) -> Bool {
   could_run_alone(page, story, spot)
-    and (ahead.size > 0 or has_no_free_cell_above(page, spot.block.row))
+    and (ahead.size == 0 or spot.block.row >= ahead[0].block.row)
     and every placed in ahead {
       headline = Rect { ..spot.block, rows: story.spans[spot.setting.span].headline_rows }
       share_no_cell(placed.block, spot.block)

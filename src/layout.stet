@@ -1,9 +1,9 @@
 // The finished page, as a caller sees it.
-import ./board { Block, Board, has_shape_for }
-import ./held { Spot, could_run, is_rightly_held }
+import ./board { Block, Board, has_shape_for, lead_is_first }
+import ./held { Spot, could_run, is_rightly_held, is_rightly_led }
 import ./inside { holds_paragraphs }
 import ./rect { Rect, cells_show_contact }
-import ./rules { are_the_holes, is_fairly_cut, is_held_over, is_running, is_under_notice }
+import ./rules { are_the_holes, is_fairly_cut, is_held_over, is_running }
 import ./shape { Placement, typeset }
 import ./story { Fate, Story }
 
@@ -27,15 +27,15 @@ pub data HeldOver { story: Int, reason: HoldReason }
 pub type HoldReason =
   // It wouldn't fit around the notices even if it were the only story.
   | too_large
-  // It would be the most important story on the page, but it can't start at the highest free row.
-  | cannot_lead
-  // The search found no way to fit it in with the more important stories.
+  // The search found no way to fit it in with the more important stories. Room above the lead
+  // doesn't count.
   | no_room
 
 pub fn describe(board: Board, blocks: [Block], steps: Int) -> Layout {
   proved require board.is_sound(blocks) and board.is_full(blocks, board.stories.size)
   claim result.steps == steps
   claim result.placements.size == blocks.size and are_placements_of(result.placements, blocks)
+  claim is_rightly_led(board.page, board.stories, result.placements)
   claim are_the_holes(board.page, result.placements.map(placed => placed.block), result.holes)
   claim accounts_for(board.stories, result.placements, result.held_over, result.paragraphs)
   claim every placed in result.placements {
@@ -52,6 +52,7 @@ pub fn describe(board: Board, blocks: [Block], steps: Int) -> Layout {
     )
   }
 
+  proof lead_is_first(board, blocks)
   var placements = List<Placement>(), held_over = List<HeldOver>(), paragraphs = List<List<Fate>>()
   for rank, story in board.stories {
     invariant are_placements_of(placements, blocks)
@@ -82,27 +83,14 @@ pub fn describe(board: Board, blocks: [Block], steps: Int) -> Layout {
         shapes_are_enough(board, ahead, placements, rank, spot)
       }
 
-      held_over.push(HeldOver {
-        story: rank,
-        reason: hold_reason(board, rank, placements.is_empty()),
-      })
-
+      reason: HoldReason = if board.fits_alone(rank) { :no_room } else { :too_large }
+      held_over.push(HeldOver { story: rank, reason })
       paragraphs.push(story.fates(0))
     }
   }
 
   holes = board.page.holes(placements.map(placed => placed.block))
   Layout { placements, held_over, holes, paragraphs, steps }
-}
-
-fn hold_reason(board: Board, story: Int, would_lead: Bool) -> HoldReason {
-  if not board.fits_alone(story) {
-    :too_large
-  } else if would_lead {
-    :cannot_lead
-  } else {
-    :no_room
-  }
 }
 
 spec fn are_placements_of(placements: [Placement], blocks: [Block]) -> Bool {

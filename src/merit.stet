@@ -41,14 +41,11 @@ pub fn merit(board: Board, block: Block) -> F64 {
 // fit in any shape that runs at least `fewest_paragraphs`.
 pub fn best_block(board: Board, others: [Block], story: Int, fewest_paragraphs: Int = 1) -> Block? {
   claim if result is some(block) { block.story == story and board.may_join(others, block) }
-  claim if result is none
-      and fewest_paragraphs == 1
-      and 0 <= story < board.stories.size
-      and (every other in others { other.story < story }) {
+  claim if result is none and fewest_paragraphs == 1 and 0 <= story < board.stories.size {
     board.has_no_room(others, story)
   }
 
-  spec must_find_room = fewest_paragraphs == 1 and every other in others { other.story < story }
+  spec must_find_room = fewest_paragraphs == 1
 
   // In this order, a block gets past a whole stack of others in one sweep.
   from_the_top = others.sorted_by(other => other.row)

@@ -1,8 +1,7 @@
 // The page, its fixed notices, and the space that's free around them.
-import ./rect { Rect, max_measure }
+import ./rect { Rect, max_measure, overlap }
 import ./rules {
-  are_the_holes, covers, has_no_free_cell_above, is_covered, is_highest_free_row, is_on_page,
-  is_under_notice, layers,
+  are_the_holes, covers, is_covered, is_in_free_space, is_on_page, is_under_notice, layers,
 }
 import ./valid { is_valid_page }
 
@@ -35,28 +34,51 @@ internal fn Page.holds(self, rect: Rect) -> Bool {
     and 0 <= rect.row <= @rows - rect.rows
 }
 
-// Returns the first row with a cell that no notice covers, or the page's depth if there's none.
-internal fn Page.highest_free_row(self) -> Int {
-  claim has_no_free_cell_above(self, result)
-  claim if is_valid_page(self) { is_highest_free_row(self, result) }
+// Returns the highest place on the page for a rectangle of this size that no notice overlaps.
+internal fn Page.highest_room(self, columns: Int, rows: Int) -> Rect? {
+  proved require is_valid_page(self) and columns >= 1 and rows >= 1
+  claim if result is some(room) {
+    room.columns == columns and room.rows == rows and is_in_free_space(self, room)
+  }
+
+  claim @has_no_room_above(columns, rows, result?.row else @rows)
 
   var row = 0
-  while row < @rows {
-    var column = 0, covered_until = @rows
-    while column < @columns {
-      invariant every down in row..covered_until {
-        every across in 0..column { is_under_notice(self, across, down) }
+  while row <= @rows - rows {
+    invariant row >= 0 and @has_no_room_above(columns, rows, row)
+
+    var column = 0, blocked_until = @rows
+    while column <= @columns - columns {
+      invariant column >= 0 and blocked_until > row
+      invariant every down in row..blocked_until {
+        every across in 0..column {
+          @is_blocked(Rect { column: across, row: down, columns, rows })
+        }
       }
 
-      notice = @notices.first_where(each => each.has_cell(column, row)) else return row
-      covered_until = min(covered_until, notice.bottom())
+      room = Rect { column, row, columns, rows }
+      notice = @notices.first_where(each => each.overlaps(room)) else return room
+      blocked_until = min(blocked_until, notice.bottom())
       column = notice.right()
     }
 
-    row = covered_until
+    row = blocked_until
   }
 
-  @rows
+  none
+}
+
+pub spec fn Page.has_no_room_above(self, columns: Int, rows: Int, limit: Int) -> Bool {
+  every row in 0..limit {
+    every column in 0..@columns {
+      rect = Rect { column, row, columns, rows }
+      if is_on_page(self, rect) { @is_blocked(rect) }
+    }
+  }
+}
+
+spec fn Page.is_blocked(self, rect: Rect) -> Bool {
+  any notice in @notices { overlap(notice, rect) }
 }
 
 // Divides what the notices and blocks leave into rectangles, from the top down and then from the

@@ -24,11 +24,13 @@ test "a notice has to be on the page" {
   expect page_with([at(0, 0, 4, 10), notice]).fault() == :bad_notice(1)
 }
 
-test "the highest free row is below notices only if together they cross the page" {
-  expect page_with([]).highest_free_row() == 0
-  expect page_with([at(0, 0, 3, 2)]).highest_free_row() == 0
-  expect page_with([at(3, 0, 1, 5), at(0, 0, 3, 2)]).highest_free_row() == 2
-  expect page_with([at(0, 0, 4, 10)]).highest_free_row() == 10
+test "the highest room is beside the notices only if it's wide and deep enough" {
+  expect page_with([]).highest_room(4, 10) == at(0, 0, 4, 10)
+  expect page_with([at(0, 0, 3, 2)]).highest_room(1, 1) == at(3, 0, 1, 1)
+  expect page_with([at(0, 0, 3, 2)]).highest_room(2, 1) == at(0, 2, 2, 1)
+  expect page_with([at(0, 0, 3, 2), at(3, 4, 1, 1)]).highest_room(1, 5) == at(0, 2, 1, 5)
+  expect page_with([at(3, 0, 1, 5), at(0, 0, 3, 2)]).highest_room(1, 1) == at(0, 2, 1, 1)
+  expect page_with([at(0, 0, 4, 10)]).highest_room(1, 1) is none
 }
 
 test "holes are as wide as they can be, and then as deep" {
@@ -38,7 +40,7 @@ test "holes are as wide as they can be, and then as deep" {
 
 type Small = Int where 0 <= it <= 9
 
-test "holes and the highest free row agree with a look at each cell" (
+test "holes and the highest room for one cell agree with a look at each cell" (
   corners: List<(Small, Small, Small, Small)>,
 ) {
   page = page_with(corners.map(((a, b, c, d)) => {
@@ -57,5 +59,5 @@ test "holes and the highest free row agree with a look at each cell" (
     }
   }
 
-  expect page.highest_free_row() == highest
+  expect (page.highest_room(1, 1)?.row else 10) == highest
 }

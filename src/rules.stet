@@ -38,20 +38,6 @@ pub spec fn is_under_notice(page: Page, column: Int, row: Int) -> Bool {
   any notice in page.notices { covers(notice, column, row) }
 }
 
-pub spec fn has_no_free_cell_above(page: Page, limit: Int) -> Bool {
-  every row in 0..limit {
-    every column in 0..page.columns { is_under_notice(page, column, row) }
-  }
-}
-
-// If the notices cover the whole page, it's the row below the page.
-pub spec fn is_highest_free_row(page: Page, row: Int) -> Bool {
-  0 <= row <= page.rows
-    and has_no_free_cell_above(page, row)
-    and (row == page.rows
-      or any column in 0..page.columns { not is_under_notice(page, column, row) })
-}
-
 // Each cell that no notice or block covers is in just one hole, and no other cell is in any.
 pub spec fn are_the_holes(page: Page, blocks: [Rect], holes: [Rect]) -> Bool {
   (every hole in holes { is_on_page(page, hole) }) and every row in 0..page.rows {

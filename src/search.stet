@@ -57,7 +57,7 @@ fn Search.choose_stories(edit self, budget: Int) -> List<Block> {
     if best_block(board, blocks, story) is some(block) {
       blocks.push(block)
     } else {
-      if blocks.is_empty() or not board.fits_alone(story) { continue }
+      if best_block(board, [], story) is none { continue }
       newcomer = Pick { story, shape: smallest }
       share = max((budget / 2 - @steps) / 4, least_share)
       blocks = @squeeze(tightest, blocks, newcomer, share) else continue

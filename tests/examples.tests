@@ -51,24 +51,21 @@ test "headlines run side by side only if that's allowed" {
     == [at(0, 0, 1, 10), at(1, 0, 1, 10)]
 }
 
-test "a story that can't start at the highest free row doesn't lead" {
-  page = Page { ..small, notices: [at(0, 0, 1, 3)] }
-  layout = fit(page, [story_of([2], [4]), story_of([1], [2]), story_of([2], [4])])
-  expect layout.held_over == [HeldOver { story: 0, reason: :cannot_lead }]
-  expect blocks(layout) == [at(1, 0, 1, 3), at(0, 3, 2, 3)]
-}
-
-test "a story that would fit in a hole is held over only where it would have to lead from there" {
+test "a story may start beside a notice, unless that's above the lead" {
   page = Page { ..small, notices: [at(0, 0, 1, 3)] }
   wide = story_of([2], [4])
   narrow = story_of([1], [2])
-  layout = fit(page, [wide, narrow])
-  expect layout.held_over == [HeldOver { story: 0, reason: :cannot_lead }]
-  expect layout.holes == [at(0, 3, 2, 7)]
   expect blocks(fit(page, [narrow, wide])) == [at(1, 0, 1, 3), at(0, 3, 2, 3)]
+  expect blocks(fit(page, [wide, narrow])) == [at(0, 3, 2, 3), at(0, 6, 1, 3)]
 
-  // Once the gap beside the notice is covered, the same place is at the highest free row.
-  expect blocks(fit(Page { ..small, notices: [at(0, 0, 2, 3)] }, [wide])) == [at(0, 3, 2, 3)]
+  layout = fit(page, [wide, wide, narrow])
+  expect blocks(layout) == [at(0, 3, 2, 3), at(0, 6, 2, 3)]
+  expect layout.held_over == [HeldOver { story: 2, reason: :no_room }]
+}
+
+test "the lead starts at the same row whether or not a gap that it can't use is covered" {
+  page = Page { ..small, notices: [at(0, 0, each(1, 2), 3)] }
+  expect blocks(fit(page, [story_of([2], [4])])) == [at(0, 3, 2, 3)]
 }
 
 test "a story that would fit in a hole is held over only if its headline can't clear another's" {

@@ -30,3 +30,9 @@ test "a story whose only room is above the lead is held over" {
 
   expect layout.holes == [at(1, 0, 1, 6)]
 }
+
+test "the lead is trimmed if that lets it start higher, even though it would fit whole lower down" {
+  page = Page { columns: 1, rows: 30, notices: [at(0, 6, 1, 4)] }
+  layout = fit(page, [Story { ..story_of([1], [5, 4]), optional_paragraphs: 1 }])
+  expect layout.placements[0].block == at(0, 0, 1, 6)
+}

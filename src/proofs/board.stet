@@ -13,41 +13,70 @@ pub spec fn Board.has_no_room_left_of(
   }
 }
 
-// Even with no other blocks, the shape fits in no column before `limit`.
-spec fn Board.is_shut_left_of(self, story: Int, shape: Shape, limit: Int) -> Bool {
-  every column in 0..limit {
-    every row in 0..@page.rows { not @is_open([], Block { story, shape, column, row }) }
-  }
+// The block is open, and it's at the top row if it's the lead's.
+pub spec fn Board.could_take(self, others: [Block], block: Block) -> Bool {
+  @is_open(others, block) and if block.story == @lead { block.row == @top_row }
 }
 
-// The block is open, and it's at the top row if it would lead.
-pub spec fn Board.could_take(self, others: [Block], block: Block) -> Bool {
-  @is_open(others, block) and (others.size > 0 or block.row == @top_row)
+spec fn are_shapes_of(shapes: [Shape], story: Story, page: Page) -> Bool {
+  (every shape in shapes { shape.suits(story) })
+    and every setting: Setting { stand_for(shapes, story, page, setting) }
+}
+
+spec fn is_highest_start(page: Page, story: Story, row: Int) -> Bool {
+  can_start_at(page, story, row) and fits_no_higher(page, story, row)
+}
+
+spec fn can_start_at(page: Page, story: Story, row: Int) -> Bool {
+  any spot: Spot { could_run_alone(page, story, spot) and spot.block.row == row }
 }
 
 // If a story could run in a spot, then one of its shapes could start at the same corner.
-pub proof fn has_shape_for(board: Board, story: Int, spot: Spot) {
-  require 0 <= story < board.stories.size
-  claim if could_run_alone(board.page, board.stories[story], spot) {
-    any shape in board.shapes[story] {
+pub proof fn has_shape_for(page: Page, story: Story, shapes: [Shape], spot: Spot) {
+  require is_valid_page(page) and is_valid_story(story) and are_shapes_of(shapes, story, page)
+  claim if could_run_alone(page, story, spot) {
+    any shape in shapes {
+      rect = Rect { ..spot.block, columns: shape.columns, rows: shape.rows }
       shape.span == spot.setting.span
         and shape.rows <= spot.block.rows
-        and board.is_open([], Block {
-          story,
-          shape,
-          column: spot.block.column,
-          row: spot.block.row,
-        })
+        and is_on_page(page, rect)
+        and every notice in page.notices { not overlap(notice, rect) }
     }
   }
 
-  if not could_run_alone(board.page, board.stories[story], spot) { return }
-  prove stand_for(board.shapes[story], board.stories[story], board.page, spot.setting)
-  prove every notice in board.page.notices { not overlap(notice, spot.block) } by {
+  if not could_run_alone(page, story, spot) { return }
+  prove stand_for(shapes, story, page, spot.setting)
+  prove every notice in page.notices { not overlap(notice, spot.block) } by {
     cells_show_contact(notice, spot.block)
   }
+}
 
-  prove not is_under_notice(board.page, spot.block.column, spot.block.row)
+// A finished page starts with the lead, which can't have been left without room.
+pub proof fn lead_is_first(board: Board, blocks: [Block]) {
+  require board.is_sound(blocks) and board.is_full(blocks, board.stories.size)
+  claim if board.lead < board.stories.size {
+    blocks.size > 0 and blocks[0].story == board.lead
+  } else {
+    blocks.size == 0
+  }
+
+  prove every block in blocks { block.story >= board.lead } by {
+    prove could_run_alone(board.page, board.stories[block.story], Spot {
+      setting: block.shape.setting(),
+      block: block.rect(),
+    })
+  }
+
+  if board.lead == board.stories.size { return }
+  story = board.stories[board.lead]
+  prove blocks.filter(block => block.story < board.lead) == []
+  prove every spot: Spot {
+    if could_run_alone(board.page, story, spot) and spot.block.row == board.top_row {
+      not board.has_no_room([], board.lead)
+    }
+  } by {
+    has_shape_for(board.page, story, board.shapes[board.lead], spot)
+  }
 }
 
 // A block that's open anywhere before the next column to try is open at this one too, and no higher

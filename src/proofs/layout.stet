@@ -11,13 +11,15 @@ proof fn shapes_are_enough(
 ) {
   require 0 <= story < board.stories.size and board.has_no_room(blocks, story)
   require ahead.size == blocks.size and are_placements_of(ahead, blocks)
+  require story < board.lead
+    or (story > board.lead and blocks.size > 0 and blocks[0].row == board.top_row)
   claim not could_run(board.page, board.stories[story], spot, ahead, board.keeps_headlines_apart)
 
   if not could_run(board.page, board.stories[story], spot, ahead, board.keeps_headlines_apart) {
     return
   }
 
-  has_shape_for(board, story, spot)
+  has_shape_for(board.page, board.stories[story], board.shapes[story], spot)
   shape = board.shapes[story].first_where(
     each => each.span == spot.setting.span and each.rows <= spot.block.rows
   ) else return
@@ -28,6 +30,5 @@ proof fn shapes_are_enough(
     cells_show_contact(other.headline(), block.headline())
   }
 
-  prove not is_under_notice(board.page, block.column, block.row)
   prove board.could_take(blocks, block)
 }
