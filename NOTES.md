@@ -4,7 +4,6 @@
 - **Is "avoiding side-by-side headlines" a rule or a preference?** It's a rule here, even where that holds a story over, and the caller can turn it off. But one empty column counts as keeping two headlines apart, which on a grid of 60 columns is a hairline. Should the caller set that gap?
 - **Is one more story worth more than the optional parts of better ones?** Here it is, so a page that's offered far too many stories runs them all at about their shortest.
 - **When something has to be cut, should the least important story be cut first?** It isn't here. Of ten alike stories with room for five whole, those just below the lead are trimmed, since that lifts the rest. The alternative is to cut from the lowest rank up.
-- **May a story be trimmed to run higher, when it would fit whole lower down?** It may here. The second story can lose a paragraph to fit in a gap near the top, while a hole at the foot could take all of it. The alternative is to cut only what fits nowhere whole.
 
 ## Rules that must always hold
 1. Nothing is printed over another story or a notice, or off the page.
@@ -14,7 +13,7 @@
 5. Two headlines never run side by side, unless I allowed it.
 6. A story isn't held over if it would fit where a hole or a less important story is, unless running it there would break rule 2 or rule 5. So room above the lead doesn't count, and its headline has to clear those of the more important stories.
 7. The holes are exactly the space that's left.
-8. A story isn't cut if it could run more where it stands, by moving everything below it down to make way.
+8. A story isn't cut if it could run more where it stands, by moving everything below it down to make way. Nor could a trimmed or continued story run more paragraphs, with the picture that it has, at any span and place in the space that its own block and the holes make up, while the other blocks stay put and rules 2 and 5 hold. This is so at any budget.
 
 ## Other rules
 - Two headlines are side by side if their blocks touch and the headlines share a row. A column between them, even an empty one, keeps them apart.

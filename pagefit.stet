@@ -3,7 +3,7 @@
 pub module
 
 import ./src/board { Board }
-import ./src/held { is_rightly_held, is_rightly_led }
+import ./src/held { is_rightly_cut, is_rightly_held, is_rightly_led }
 import ./src/inside { holds_paragraphs }
 import ./src/layout as layouts
 import ./src/page as pages
@@ -104,6 +104,20 @@ pub fn fit(page: Page, stories: [Story], options: Options = Options {}) -> Layou
         page,
         stories[held.story],
         held,
+        result.placements,
+        not options.allow_side_by_side_headlines,
+      )
+    }
+  }
+
+  // No story could run more paragraphs anywhere in the space that its block and the holes make up.
+  claim if succeeds {
+    every placed in result.placements {
+      is_rightly_cut(
+        page,
+        stories[placed.story],
+        placed,
+        result.paragraphs[placed.story].count(fate => fate == :placed),
         result.placements,
         not options.allow_side_by_side_headlines,
       )

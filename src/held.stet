@@ -1,5 +1,5 @@
-// Which story has to lead, and when one may be held over. Like the words in rules.stet, these call
-// none of the code that they judge.
+// Which story has to lead, and when one may be held over or cut. Like the words in rules.stet,
+// these call none of the code that they judge.
 import ./layout { HeldOver }
 import ./page { Page }
 import ./rect { Rect }
@@ -46,6 +46,28 @@ pub spec fn is_rightly_held(
     }
 }
 
+// With the picture that it has, the story could run no more than its `paragraphs` in any spot,
+// while the other blocks stay put. The lead may not leave its row.
+pub spec fn is_rightly_cut(
+  page: Page,
+  story: Story,
+  placed: Placement,
+  paragraphs: Int,
+  placements: [Placement],
+  keeps_headlines_apart: Bool,
+) -> Bool {
+  lead = placements.first() else return false
+  others = placements.filter(other => other.story != placed.story)
+  every spot: Spot {
+    if spot.setting.picture == placed.picture?.option
+        and spot.setting.paragraphs > paragraphs
+        and spot.block.row >= lead.block.row
+        and (placed.story != lead.story or spot.block.row == lead.block.row) {
+      not could_run_among(page, story, spot, others, keeps_headlines_apart)
+    }
+  }
+}
+
 // Whether the story could run in a spot along with those ahead of it, and break no rule. The first
 // of those is the lead.
 pub spec fn could_run(
@@ -55,13 +77,23 @@ pub spec fn could_run(
   ahead: [Placement],
   keeps_headlines_apart: Bool,
 ) -> Bool {
-  could_run_alone(page, story, spot)
-    and (ahead.size == 0 or spot.block.row >= ahead[0].block.row)
-    and every placed in ahead {
-      headline = Rect { ..spot.block, rows: story.spans[spot.setting.span].headline_rows }
-      share_no_cell(placed.block, spot.block)
-        and if keeps_headlines_apart { never_side_by_side(placed.headline, headline) }
-    }
+  (ahead.size == 0 or spot.block.row >= ahead[0].block.row)
+    and could_run_among(page, story, spot, ahead, keeps_headlines_apart)
+}
+
+// Whether the story could run in a spot, clear of the notices and the others and their headlines.
+pub spec fn could_run_among(
+  page: Page,
+  story: Story,
+  spot: Spot,
+  others: [Placement],
+  keeps_headlines_apart: Bool,
+) -> Bool {
+  could_run_alone(page, story, spot) and every placed in others {
+    headline = Rect { ..spot.block, rows: story.spans[spot.setting.span].headline_rows }
+    share_no_cell(placed.block, spot.block)
+      and if keeps_headlines_apart { never_side_by_side(placed.headline, headline) }
+  }
 }
 
 pub spec fn has_a_spot(page: Page, story: Story) -> Bool {

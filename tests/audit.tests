@@ -1,7 +1,9 @@
 // Checks a finished layout against the rules in NOTES.md.
 import pagefit { Fate, HoldReason, Layout, Page, Placement, Rect, Story }
 import ./helpers { at }
-import ./model { Spot, can_add, cells, covers, depth, is_clear, is_free, lead_spots, spots }
+import ./model {
+  Spot, can_add, cells, covers, depth, is_clear, is_free, lead_spots, spots, spots_with,
+}
 
 pub fn audit(page: Page, stories: [Story], layout: Layout, allows_side_by_side: Bool) {
   expect layout.paragraphs.size == stories.size
@@ -103,8 +105,8 @@ fn audit_holes(page: Page, layout: Layout) {
   expect layout.holes.map(hole => (hole.row, hole.column)).is_sorted()
 }
 
-// No block could move straight up as far as the lead's row, or take another paragraph by growing
-// down.
+// No block could move straight up as far as the lead's row, or take another paragraph at any span
+// and place that rule 2 allows.
 fn audit_no_waste(
   page: Page,
   story: Story,
@@ -114,7 +116,8 @@ fn audit_no_waste(
 ) {
   others = layout.placements.filter(other => other.story != placed.story).map(spot_of)
   spot = spot_of(placed)
-  for row in layout.placements[0].block.row..placed.block.row {
+  lead = layout.placements[0]
+  for row in lead.block.row..placed.block.row {
     higher = Spot { ..spot, block: Rect { ..spot.block, row } }
     expect not is_clear(page, others, higher, allows_side_by_side)
   }
@@ -122,9 +125,11 @@ fn audit_no_waste(
   fates = layout.paragraphs[placed.story]
   picture = placed.picture.map(used => story.pictures[used.option])
   for paragraphs in fates.count(fate => fate == :placed) + 1..=fates.size {
-    rows = depth(story, story.spans[placed.span], picture, paragraphs) else continue
-    deeper = Spot { ..spot, block: Rect { ..spot.block, rows } }
-    expect not is_clear(page, others, deeper, allows_side_by_side)
+    for longer in spots_with(page, story, picture, paragraphs) {
+      if longer.block.row < lead.block.row { continue }
+      if placed.story == lead.story and longer.block.row > lead.block.row { continue }
+      expect not is_clear(page, others, longer, allows_side_by_side)
+    }
   }
 }
 

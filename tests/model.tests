@@ -79,18 +79,26 @@ pub fn depth(story: Story, span: Span, picture: Picture?, paragraphs: Int) -> In
 pub fn spots(page: Page, story: Story) -> List<Spot> {
   var pictures: List<Picture?> = [none], all = List<Spot>()
   for picture in story.pictures { pictures.push(picture) }
+  for picture in pictures {
+    for paragraphs in 1..=story.spans[0].paragraph_lines.size {
+      for spot in spots_with(page, story, picture, paragraphs) { all.push_unique(spot) }
+    }
+  }
+
+  all
+}
+
+// Returns those of them that run just this picture and this many paragraphs.
+pub fn spots_with(page: Page, story: Story, picture: Picture?, paragraphs: Int) -> List<Spot> {
+  var all = List<Spot>()
   for span in story.spans {
-    for picture in pictures {
-      for paragraphs in 1..=span.paragraph_lines.size {
-        rows = depth(story, span, picture, paragraphs) else continue
-        corners = at(0, 0, page.columns - span.columns + 1, page.rows - rows + 1)
-        for (column, row) in cells(corners) {
-          all.push_unique(Spot {
-            block: at(column, row, span.columns, rows),
-            headline_rows: span.headline_rows,
-          })
-        }
-      }
+    rows = depth(story, span, picture, paragraphs) else continue
+    corners = at(0, 0, page.columns - span.columns + 1, page.rows - rows + 1)
+    for (column, row) in cells(corners) {
+      all.push(Spot {
+        block: at(column, row, span.columns, rows),
+        headline_rows: span.headline_rows,
+      })
     }
   }
 
