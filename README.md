@@ -74,6 +74,7 @@ The search only proposes blocks, and each has to pass a proved test to get on th
 - Only optional paragraphs are marked as trimmed, from the end, and a story is continued only as you allowed.
 - A block's text columns hold exactly the lines of its placed paragraphs, in order from the left. It has a "continued on" line just if the story is continued, and a picture if it needs one. Those parts and the headline have the sizes that you gave, and are inside the block without overlapping. With one row less, they wouldn't fit.
 - A held-over story couldn't be added at any place, span, picture or cut that you allowed, even if every less important story were removed, without breaking one of the first three rules. Its reason is right. This takes the more important stories as they stand, and doesn't say that no other arrangement of them has room.
+- No trimmed or continued story could run more paragraphs, with the picture that it has, at any span and place in the space that its own block and the holes make up, without breaking one of the first three rules. This takes the other blocks as they stand.
 - Each cell that no notice or block covers is in exactly one hole, and no other cell is in any.
 - `steps` is no more than the budget, and no less than the number of blocks laid in trial layouts. That doesn't limit the time, since a step takes longer on a page with more stories or notices, and the first and last passes aren't counted.
 
@@ -82,7 +83,7 @@ It's also proved that `fit` refuses just the input that makes no sense, as src/v
 The proofs cover calls that return. These are only tested:
 - `fit` finishes and doesn't panic, on generated pages with measurements from 0 to 1,000,000,000, and up to three text columns in a span. A layout lists every text column that has a line in it, so a span of a billion full ones would take tens of gigabytes.
 - An error names the right story or notice, and what's wrong with it.
-- No block could move up, and no cut story could take another paragraph where it stands, even by moving everything below it down. That's tested on generated pages, against a model that looks at each cell. Holes and held-over stories are listed in order.
+- No block could move up, short of passing the lead's row, and no cut story could take another paragraph where it stands by moving everything below it down. That's tested on generated pages, against a model that looks at each cell. Holes and held-over stories are listed in order.
 - Text columns end level, a picture is at the top right of the text, and the "continued on" line follows the last line.
 - On 300 small pages, it runs the same stories as trying every layout does. On a crowded page, or a grid of many thousands of columns, it can miss an arrangement that has room for another.
 - Its preferences, on fixed pages in tests/preferences.tests: it keeps pictures, trims sooner than it continues, cuts few paragraphs, puts important stories high and leaves holes low.

@@ -4,7 +4,7 @@ import ./page { Page }
 import ./rect { Rect, adjoin, cells_show_contact, overlap }
 import ./room { Setting }
 import ./rules { is_in_free_space, is_on_page, never_side_by_side, share_no_cell }
-import ./shape { Shape, shapes_of, stand_for }
+import ./shape { Least, Shape, shapes_of, stand_for }
 import ./story { Story }
 import ./valid { is_valid_page, is_valid_story }
 
@@ -176,14 +176,24 @@ pub fn Board.fits_alone(self, story: Int) -> Bool {
 pub spec fn Board.is_full(self, blocks: [Block], count: Int) -> Bool {
   every story in 0..count {
     (any block in blocks { block.story == story })
-      or @has_no_room(blocks.filter(block => block.story < story), story)
+      or @has_no_room(blocks.filter(block => block.story < story), story, Least {})
   }
 }
 
-// Whether the story has no shape that could join the others.
-pub spec fn Board.has_no_room(self, others: [Block], story: Int) -> Bool {
-  0 <= story < @shapes.size
-    and every shape in @shapes[story] { @has_no_room_left_of(others, story, shape, @page.columns) }
+// The block's story has no room to run more of itself while the rest of the blocks stay put.
+pub spec fn Board.runs_all_it_can(self, blocks: [Block], block: Block) -> Bool {
+  @has_no_room(
+    blocks.filter(other => other.story != block.story),
+    block.story,
+    block.shape.and_more(),
+  )
+}
+
+// Whether the story has no shape that runs this much and could join the others.
+pub spec fn Board.has_no_room(self, others: [Block], story: Int, least: Least) -> Bool {
+  0 <= story < @shapes.size and every shape in @shapes[story] {
+    if shape.runs(least) { @has_no_room_left_of(others, story, shape, @page.columns) }
+  }
 }
 
 // The block is on the page, and nothing is in its way.

@@ -1,10 +1,12 @@
 // The finished page, as a caller sees it.
 import ./board { Block, Board, has_shape_for, lead_is_first }
-import ./held { Spot, could_run, is_rightly_held, is_rightly_led }
+import ./held { Spot, could_run, could_run_among, is_rightly_cut, is_rightly_held, is_rightly_led }
 import ./inside { holds_paragraphs }
-import ./rect { Rect, cells_show_contact }
-import ./rules { are_the_holes, is_fairly_cut, is_held_over, is_running }
-import ./shape { Placement, typeset }
+import ./rect { Rect, cells_show_contact, overlap }
+import ./rules {
+  are_the_holes, is_fairly_cut, is_held_over, is_running, never_side_by_side, share_no_cell,
+}
+import ./shape { Least, Placement, typeset }
 import ./story { Fate, Story }
 
 part proofs/layout
@@ -33,6 +35,7 @@ pub type HoldReason =
 
 pub fn describe(board: Board, blocks: [Block], steps: Int) -> Layout {
   proved require board.is_sound(blocks) and board.is_full(blocks, board.stories.size)
+  proved require every block in blocks { board.runs_all_it_can(blocks, block) }
   claim result.steps == steps
   claim result.placements.size == blocks.size and are_placements_of(result.placements, blocks)
   claim is_rightly_led(board.page, board.stories, result.placements)
@@ -52,12 +55,27 @@ pub fn describe(board: Board, blocks: [Block], steps: Int) -> Layout {
     )
   }
 
+  claim every placed in result.placements {
+    is_rightly_cut(
+      board.page,
+      board.stories[placed.story],
+      placed,
+      result.paragraphs[placed.story].count(fate => fate == :placed),
+      result.placements,
+      board.keeps_headlines_apart,
+    )
+  }
+
   proof lead_is_first(board, blocks)
   var placements = List<Placement>(), held_over = List<HeldOver>(), paragraphs = List<List<Fate>>()
   for rank, story in board.stories {
     invariant are_placements_of(placements, blocks)
     invariant every at, block in blocks { (at < placements.size) == (block.story < rank) }
     invariant accounts_for(board.stories[..rank], placements, held_over, paragraphs)
+    invariant every at, placed in placements {
+      paragraphs[placed.story].count(fate => fate == :placed) == blocks[at].shape.paragraphs
+    }
+
     invariant every held in held_over {
       is_rightly_held(
         board.page,
@@ -80,7 +98,7 @@ pub fn describe(board: Board, blocks: [Block], steps: Int) -> Layout {
       prove every spot: Spot {
         not could_run(board.page, story, spot, placements, board.keeps_headlines_apart)
       } by {
-        shapes_are_enough(board, ahead, placements, rank, spot)
+        shapes_are_enough(board, ahead, placements, rank, Least {}, spot)
       }
 
       reason: HoldReason = if board.fits_alone(rank) { :no_room } else { :too_large }
@@ -89,16 +107,33 @@ pub fn describe(board: Board, blocks: [Block], steps: Int) -> Layout {
     }
   }
 
+  prove every at, placed in placements {
+    is_rightly_cut(
+      board.page,
+      board.stories[placed.story],
+      placed,
+      blocks[at].shape.paragraphs,
+      placements,
+      board.keeps_headlines_apart,
+    )
+  } by {
+    cut_is_needed(board, blocks, placements, at)
+  }
+
   holes = board.page.holes(placements.map(placed => placed.block))
   Layout { placements, held_over, holes, paragraphs, steps }
 }
 
 spec fn are_placements_of(placements: [Placement], blocks: [Block]) -> Bool {
-  placements.size <= blocks.size and every at, placed in placements {
-    placed.story == blocks[at].story
-      and placed.block == blocks[at].rect()
-      and placed.headline == blocks[at].headline()
-  }
+  placements.size <= blocks.size
+    and every at, placed in placements { is_placement_of(placed, blocks[at]) }
+}
+
+spec fn is_placement_of(placed: Placement, block: Block) -> Bool {
+  placed.story == block.story
+    and placed.block == block.rect()
+    and placed.headline == block.headline()
+    and placed.picture?.option == block.shape.picture
 }
 
 // Each story is listed once, as placed or as held over, and its paragraphs' fates agree with that.

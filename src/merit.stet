@@ -1,6 +1,7 @@
 // How good a block is. Merit only chooses among layouts of the same stories, so no amount of it can
 // push a story off the page.
 import ./board { Block, Board, highest_is_enough }
+import ./shape { Least }
 
 // For covering the whole page. Ink counts twice as much at the top as at the bottom, which makes
 // the holes sink.
@@ -38,37 +39,37 @@ pub fn merit(board: Board, block: Block) -> F64 {
 }
 
 // Returns the best block for a story that leaves the others where they are, or none if it doesn't
-// fit in any shape that runs at least `fewest_paragraphs`.
-pub fn best_block(board: Board, others: [Block], story: Int, fewest_paragraphs: Int = 1) -> Block? {
+// fit in any shape that runs the `least` that's asked for.
+pub fn best_block(board: Board, others: [Block], story: Int, least: Least = Least {}) -> Block? {
   claim if result is some(block) { block.story == story and board.may_join(others, block) }
-  claim if result is none and fewest_paragraphs == 1 and 0 <= story < board.stories.size {
-    board.has_no_room(others, story)
+  claim if result is none and 0 <= story < board.stories.size {
+    board.has_no_room(others, story, least)
   }
-
-  spec must_find_room = fewest_paragraphs == 1
 
   // In this order, a block gets past a whole stack of others in one sweep.
   from_the_top = others.sorted_by(other => other.row)
   var best: Block? = none, best_merit = -F64.infinity(), column = 0
   while column < board.page.columns {
     invariant column >= 0
-    invariant if best is none and must_find_room and 0 <= story < board.stories.size {
-      every shape in board.shapes[story] { board.has_no_room_left_of(others, story, shape, column) }
+    invariant if best is none and 0 <= story < board.stories.size {
+      every shape in board.shapes[story] {
+        if shape.runs(least) { board.has_no_room_left_of(others, story, shape, column) }
+      }
     }
 
     next = board.next_column(others, column)
     for at, shape in board.shapes[story] {
-      invariant if best is none and must_find_room {
+      invariant if best is none {
         (every each in board.shapes[story] {
-          board.has_no_room_left_of(others, story, each, column)
+          if each.runs(least) { board.has_no_room_left_of(others, story, each, column) }
         })
           and every tried in board.shapes[story][..at] {
-            board.has_no_room_left_of(others, story, tried, next)
+            if tried.runs(least) { board.has_no_room_left_of(others, story, tried, next) }
           }
       }
 
       if shape.columns > board.page.columns - column { continue }
-      if shape.paragraphs < fewest_paragraphs { continue }
+      if not shape.runs(least) { continue }
       block = board.highest_block(from_the_top, story, shape, column)
 
       // No block that's skipped could be taken unless this one can.

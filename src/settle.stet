@@ -2,20 +2,21 @@
 // keeps the package's promises when the budget runs out.
 import ./board { Block, Board }
 import ./merit { best_block, merit }
+import ./shape { Least }
 
 // Returns the blocks in order of rank. The loop ends because a round that changes anything either
 // places a more important story than any that it removes, or runs more paragraphs of the same ones,
 // or runs as many and raises their merit.
 pub fn settle(board: Board, proposal: [Block]) -> List<Block> {
   claim board.is_sound(result) and board.is_full(result, board.stories.size)
+  claim every block in result { board.runs_all_it_can(result, block) }
 
   var blocks = copy proposal
   loop {
     next = seat_by_rank(board, improve_each(board, copy blocks))
     if next == blocks {
       // This comes last, since another story has the first call on any room.
-      blocks = restore_cuts(board, copy next)
-      if blocks == next { return next }
+      blocks = restore_cuts(board, next) else return next
     } else {
       blocks = next
     }
@@ -27,7 +28,7 @@ pub fn settle(board: Board, proposal: [Block]) -> List<Block> {
 fn improve_each(board: Board, take blocks: List<Block>) -> List<Block> {
   for story in 0..board.stories.size {
     current = blocks.find_where(block => block.story == story).map(at => blocks.remove(at))
-    best = best_block(board, blocks, story, current?.shape.paragraphs else 1)
+    best = best_block(board, blocks, story, Least { paragraphs: current?.shape.paragraphs else 1 })
     if current is some(block)
         and not (best is some(rival) and merit(board, rival) > merit(board, block)) {
       blocks.push(block)
@@ -39,20 +40,50 @@ fn improve_each(board: Board, take blocks: List<Block>) -> List<Block> {
   blocks
 }
 
-// Gives each story back what was cut, as far as the blocks below it can move down to make way. The
-// search may cut a story just to lift those, and leave the space blank.
-fn restore_cuts(board: Board, take blocks: List<Block>) -> List<Block> {
-  for story in blocks.map(block => block.story) {
-    loop { blocks = lengthen(board, blocks, story) else break }
+// Gives each story in turn back what was cut, as far as the blocks below it can move down to make
+// way or a hole can take it. The search may cut a story just to lift it or those, and leave the
+// space blank. Returns none if nothing can be given back.
+fn restore_cuts(board: Board, start: [Block]) -> List<Block>? {
+  proved require board.is_sound(start)
+  claim if result is none {
+    every block in start { board.runs_all_it_can(start, block) }
   }
 
-  blocks
+  var blocks = copy start, has_restored = false
+  for at in 0..start.size {
+    invariant has_restored
+      or (blocks == start and every block in start[..at] { board.runs_all_it_can(start, block) })
+
+    loop {
+      invariant has_restored
+        or (blocks == start and every block in start[..at] { board.runs_all_it_can(start, block) })
+
+      block = blocks[at]
+      blocks = lengthen(board, blocks, block) else move_to_run_more(board, blocks, block) else break
+      blocks.sort_by(each => each.story)
+      has_restored = true
+    }
+  }
+
+  if has_restored { blocks } else { none }
+}
+
+// Returns the blocks with one story in the best place where it runs more, at any span. None of the
+// others moves.
+fn move_to_run_more(board: Board, blocks: [Block], block: Block) -> List<Block>? {
+  claim if result is none and 0 <= block.story < board.stories.size {
+    board.runs_all_it_can(blocks, block)
+  }
+
+  others = blocks.filter(other => other.story != block.story)
+  moved = try best_block(board, others, block.story, block.shape.and_more())
+  others + [moved]
 }
 
 // Returns the blocks with one story at its next depth, in the same place. None of the others moves
 // sideways, or down by more than the story has grown.
-fn lengthen(board: Board, blocks: [Block], story: Int) -> List<Block>? {
-  block = blocks.first_where(each => each.story == story) else panic("the story is on the page")
+fn lengthen(board: Board, blocks: [Block], block: Block) -> List<Block>? {
+  story = block.story
   longer = try board.shapes[story].first_where(shape => {
     shape.span == block.shape.span
       and shape.picture == block.shape.picture

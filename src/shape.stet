@@ -26,6 +26,18 @@ pub data Shape {
 
 pub fn Shape.area(self) -> Int { @columns * @rows }
 
+// The least of a story that has to run. Any of its pictures will do.
+pub data Least { paragraphs: Int = 1, needs_picture: Bool = false }
+
+pub fn Shape.runs(self, least: Least) -> Bool {
+  @paragraphs >= least.paragraphs and (@picture is not none or not least.needs_picture)
+}
+
+// All that this shape runs, and another paragraph.
+pub fn Shape.and_more(self) -> Least {
+  Least { paragraphs: @paragraphs + 1, needs_picture: @picture is not none }
+}
+
 pub spec fn Shape.setting(self) -> Setting {
   Setting { span: @span, picture: @picture, paragraphs: @paragraphs }
 }
@@ -88,14 +100,18 @@ fn Body.rows_for(self, lines: Int) -> Int {
   @picture_rows + (lines - beside_picture).ceil_div(@text_columns)
 }
 
-// For any block on the page that has room for the story run this way, one of the shapes is as wide
-// and no deeper.
+// For any block on the page that has room for the story run this way, one of the shapes runs as
+// much, and is as wide and no deeper.
 pub spec fn stand_for(shapes: [Shape], story: Story, page: Page, setting: Setting) -> Bool {
   every rows in 0..=page.rows {
     if fits_in(story, setting, rows) and story.spans[setting.span].columns <= page.columns {
-      any shape in shapes { shape.span == setting.span and shape.rows <= rows }
+      any shape in shapes { shape.stands_for(setting) and shape.rows <= rows }
     }
   }
+}
+
+pub spec fn Shape.stands_for(self, setting: Setting) -> Bool {
+  @span == setting.span and @picture == setting.picture and @paragraphs >= setting.paragraphs
 }
 
 // Returns each shape of the story that's no larger than the page. Of those that differ only in
@@ -149,6 +165,7 @@ fn depths_of(story: Story, index: Int, option: Int?, page: Page) -> List<Shape> 
   var shapes = List<Shape>(), text_lines = 0
   for paragraphs in 1..=story.paragraph_count() {
     invariant text_lines == span.paragraph_lines[..paragraphs - 1].sum() and text_lines >= 0
+    invariant every shape in shapes { shape.paragraphs < paragraphs }
     invariant every fewer: Setting {
       if fewer.span == index and fewer.picture == option and fewer.paragraphs < paragraphs {
         stand_for(shapes, story, page, fewer)
@@ -198,7 +215,7 @@ pub fn typeset(story: Story, rank: Int, shape: Shape, block: Rect) -> Placement 
   proved require is_valid_story(story) and shape.suits(story)
   proved require block.columns == shape.columns and block.rows == shape.rows
   claim is_typeset(story, result, shape.paragraphs)
-  claim result.story == rank and result.block == block
+  claim result.story == rank and result.block == block and result.picture?.option == shape.picture
   claim result.headline == Rect { ..block, rows: shape.headline_rows }
 
   span = story.spans[shape.span]

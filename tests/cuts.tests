@@ -1,5 +1,5 @@
 // Which stories are cut, and how far.
-import pagefit { Options, Page, Story, fit }
+import pagefit { Options, Page, Picture, Story, fit }
 import ./helpers { at, story_of }
 
 fn trimmable(lines: [Int], optional_paragraphs: Int = 1) -> Story {
@@ -13,4 +13,17 @@ test "a story isn't trimmed to fit above a notice when a hole below could take i
   expect layout.paragraphs[1] == [:placed, :placed]
   expect layout.placements[1].block == at(0, 75, 1, 10)
   expect layout.holes == [at(0, 8, 1, 7), at(0, 85, 1, 15)]
+}
+
+test "a story isn't continued when a hole could take more of it at another span, with its picture" {
+  page = Page { columns: 2, rows: 100, notices: [at(0, 15, 2, 60), at(0, 86, 2, 14)] }
+  long = Story {
+    ..story_of([1, 2], [3, 14, 14]),
+    pictures: [Picture { columns: 1, rows: 2 }],
+    continue_after: 1,
+  }
+
+  layout = fit(page, [story_of([2], [14]), long], Options { budget: each(0, 20_000) })
+  expect layout.paragraphs[1] == [:placed, :placed, :continued]
+  expect layout.placements[1].block == at(0, 75, 2, 11) and layout.placements[1].picture is not none
 }

@@ -37,7 +37,7 @@ pub proof fn has_shape_for(page: Page, story: Story, shapes: [Shape], spot: Spot
   claim if could_run_alone(page, story, spot) {
     any shape in shapes {
       rect = Rect { ..spot.block, columns: shape.columns, rows: shape.rows }
-      shape.span == spot.setting.span
+      shape.stands_for(spot.setting)
         and shape.rows <= spot.block.rows
         and is_on_page(page, rect)
         and every notice in page.notices { not overlap(notice, rect) }
@@ -72,7 +72,7 @@ pub proof fn lead_is_first(board: Board, blocks: [Block]) {
   prove blocks.filter(block => block.story < board.lead) == []
   prove every spot: Spot {
     if could_run_alone(board.page, story, spot) and spot.block.row == board.top_row {
-      not board.has_no_room([], board.lead)
+      not board.has_no_room([], board.lead, Least {})
     }
   } by {
     has_shape_for(board.page, story, board.shapes[board.lead], spot)
