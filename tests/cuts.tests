@@ -1,5 +1,5 @@
 // Which stories are cut, and how far.
-import pagefit { Options, Page, Picture, Story, fit }
+import pagefit { Layout, Options, Page, Picture, Story, fit }
 import ./helpers { at, story_of }
 
 fn trimmable(lines: [Int], optional_paragraphs: Int = 1) -> Story {
@@ -26,4 +26,32 @@ test "a story isn't continued when a hole could take more of it at another span,
   layout = fit(page, [story_of([2], [14]), long], Options { budget: each(0, 20_000) })
   expect layout.paragraphs[1] == [:placed, :placed, :continued]
   expect layout.placements[1].block == at(0, 75, 2, 11) and layout.placements[1].picture is not none
+}
+
+fn kept(layout: Layout) -> List<Int> {
+  layout.paragraphs.map(fates => fates.count(fate => fate == :placed))
+}
+
+test "of three stories that are alike, the last is trimmed" {
+  layout = fit(Page { columns: 1, rows: 25 }, List.filled(3, trimmable([4, 5])))
+  expect layout.paragraphs == [[:placed, :placed], [:placed, :placed], [:placed, :trimmed]]
+}
+
+test "of ten stories that are alike, the last five are trimmed" {
+  set_time_limit(120s)
+  layout = fit(Page { columns: 1, rows: 75 }, List.filled(10, trimmable([4, 5])))
+  expect kept(layout) == [2, 2, 2, 2, 2, 1, 1, 1, 1, 1]
+}
+
+test "a lesser story loses several short paragraphs sooner than a better one loses a long one" {
+  stories = [story_of([1], [1]), trimmable([2, 3]), trimmable([2, 1, 1, 1], 3)]
+  expect fit(Page { columns: 1, rows: 11 }, stories).paragraphs[1..]
+    == [[:placed, :placed], [:placed, :trimmed, :trimmed, :trimmed]]
+}
+
+test "a story is still trimmed so that a lesser one needn't be continued" {
+  continuable = Story { ..story_of([1], [3, 3]), continue_after: 1 }
+  stories = [story_of([1], [1]), trimmable([3, 2]), continuable]
+  expect fit(Page { columns: 1, rows: 13 }, stories).paragraphs[1..]
+    == [[:placed, :trimmed], [:placed, :placed]]
 }
