@@ -1,9 +1,7 @@
 # Notes
 
 ## Open questions
-- **Is "avoiding side-by-side headlines" a rule or a preference?** It's a rule here, even where that holds a story over, and the caller can turn it off. But one empty column counts as keeping two headlines apart, which on a grid of 60 columns is a hairline. Should the caller set that gap?
-- **Is one more story worth more than the optional parts of better ones?** Here it is, so a page that's offered far too many stories runs them all at about their shortest.
-- **When something has to be cut, should the least important story be cut first?** It isn't here. Of ten alike stories with room for five whole, those just below the lead are trimmed, since that lifts the rest. The alternative is to cut from the lowest rank up.
+There are none.
 
 ## Rules that must always hold
 1. Nothing is printed over another story or a notice, or off the page.
@@ -16,10 +14,9 @@
 8. A story isn't cut if it could run more where it stands, by moving everything below it down to make way. Nor could a trimmed or continued story run more paragraphs, with the picture that it has, at any span and place in the space that its own block and the holes make up, while the other blocks stay put and rules 2 and 5 hold. This is so at any budget.
 
 ## Other rules
-- Two headlines are side by side if their blocks touch and the headlines share a row. A column between them, even an empty one, keeps them apart.
+- Two headlines are side by side if their blocks touch and the headlines share a row. One column between them, even an empty one, keeps them apart on any grid.
 - Stories are cut only between paragraphs, and a story's first paragraph is never trimmed, even if it's marked optional.
 - A story is continued only if a paragraph that isn't optional is left over. Its optional paragraphs then go with it, and none is trimmed.
-- Rank doesn't settle which story is cut. A more important one may be trimmed while a less important one runs whole, if that lifts the stories below it and there's no room to run both whole (rule 8).
 - The "continued on" line takes one line of a text column, after the last line of text.
 - Text columns end level. If the last row isn't full, it's filled from the left.
 - Blank space inside a block, such as below a short column, isn't a hole.

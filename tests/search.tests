@@ -1,8 +1,8 @@
 // How good the search is. Nothing guarantees these results, so the seeds are fixed.
-import pagefit { Options, Page, Story, fit }
+import pagefit { Layout, Options, Page, Story, fit }
 import random
 import ./helpers { random_page, random_story, story_of }
-import ./model { Spot, can_add, lead_spots, spots }
+import ./model { Spot, can_add, lead_spots, spots, spots_with }
 
 // Whether each remaining story can be given one of its spots.
 fn can_place(page: Page, placed: [Spot], remaining: [List<Spot>]) -> Bool {
@@ -36,6 +36,59 @@ test "on small pages, it runs the same stories as trying every layout does" {
     layout = fit(page, stories, Options { budget: 40_000 })
     expect (seed, layout.placements.map(placed => placed.story))
       == (seed, best_choice(page, stories))
+  }
+}
+
+fn paragraphs_run(layout: Layout) -> List<Int> {
+  layout.placements.map(placed => layout.paragraphs[placed.story].count(fate => fate == :placed))
+}
+
+// Returns each placed story's spots for 1 paragraph, for 2 and so on. They have the picture that it
+// has in the layout, and continue it just if the layout does.
+fn alternatives(page: Page, stories: [Story], layout: Layout) -> List<List<List<Spot>>> {
+  layout.placements.map(placed => {
+    story = stories[placed.story]
+    picture = placed.picture.map(used => story.pictures[used.option])
+    count = story.spans[0].paragraph_lines.size
+    is_lead = placed.story == layout.placements[0].story
+    List.filled_by(count, fewer => {
+      is_continued = count - (fewer + 1) > story.optional_paragraphs
+      spots_with(page, story, picture, fewer + 1).filter(spot => {
+        is_continued == (placed.jump_line is not none)
+          and (not is_lead or spot.block.row == placed.block.row)
+      })
+    })
+  })
+}
+
+// Tries every layout that runs the same stories as this one, with the same pictures, and continues
+// the same ones. Returns how many paragraphs each runs in the best, which has the most of the first
+// story, then the most of the second, and so on.
+fn best_cuts(page: Page, stories: [Story], layout: Layout) -> List<Int> {
+  by_length = alternatives(page, stories, layout)
+  var choices = by_length.map(lists => Set.of(lists.flat_map(list => copy list)).keys())
+  var best = List<Int>()
+  for at, lists in by_length {
+    for paragraphs in reverse 1..=lists.size {
+      choices[at] = lists[paragraphs - 1]
+      if can_place(page, [], choices) {
+        best.push(paragraphs)
+        break
+      }
+    }
+  }
+
+  best
+}
+
+test "on small pages, it runs as much of each story in turn as trying every layout does" {
+  set_time_limit(120s)
+  for seed in 0..300 {
+    var rng = random.new(seed)
+    page = random_page(edit rng, 3, 24)
+    stories = List.filled_by(4, _ => random_story(edit rng, page))
+    layout = fit(page, stories, Options { budget: 40_000 })
+    expect (seed, paragraphs_run(layout)) == (seed, best_cuts(page, stories, layout))
   }
 }
 
