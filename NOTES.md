@@ -1,7 +1,7 @@
 # Notes
 
 ## Open questions
-There are none.
+- **May a story be trimmed so that a less important one keeps its picture?** It may here. Rank settles the cuts only among layouts with the same pictures, and the pictures are chosen by weighing them against cuts. The alternative is to drop every lesser story's picture before a better story loses a paragraph.
 
 ## Rules that must always hold
 1. Nothing is printed over another story or a notice, or off the page.

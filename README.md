@@ -59,11 +59,15 @@ A third argument, such as `Options { budget: 50_000, allow_side_by_side_headline
 | `steps` | How much of the budget was spent. |
 
 ## How it chooses
-It first takes the stories in order of rank, and runs each one that it finds room for among the more important ones, cutting those as far as you allowed. A quarter of the budget is split evenly among the stories for that, so those that don't fit can't use it all up. So offer it about as many as you want on the page, and set `needs_picture` where a picture matters more than another story. It then looks for the arrangement that cuts least, keeps the pictures, puts important stories high and leaves its holes at the bottom. Those are preferences that it weighs against each other, so none is promised, and minor stories may not run down the page in order of rank.
+It first takes the stories in order of rank, and runs each one that it finds room for among the more important ones, cutting those as far as you allowed. A quarter of the budget is split evenly among the stories for that, so those that don't fit can't use it all up. So offer it about as many as you want on the page, and set `needs_picture` where a picture matters more than another story.
+
+Cuts go from the lowest rank up. Of two layouts that run the same stories, with the same pictures, and continue the same ones, the better is the one that runs more paragraphs of the most important story where they differ. That's so however many paragraphs the lesser stories lose, and however high anything sits. A story is still trimmed sooner than it loses its picture, and sooner than a less important one is continued. This is what the search aims for within its budget, so it isn't promised. Otherwise it weighs pictures against cuts, by rank, so a story may be trimmed to keep a lesser one's picture.
+
+With the cuts settled, it looks for the arrangement that puts important stories high and leaves its holes at the bottom. Those are preferences that it weighs against each other, so minor stories may not run down the page in order of rank.
 
 The lead is the most important story that fits anywhere among the notices. It starts at the highest row where they leave room for it, even if it has to be narrow, cut or without its picture there. No story starts above it, so a gap beside the masthead that the lead can't use is a hole. If such a gap is meant to stay blank whatever the lead, cover it with a notice too.
 
-The same input always gives the same layout, but it may not be the best possible. The budget counts the blocks laid in trial layouts, and nearly all of it is spent whenever two or more stories are placed. The default of 1,000,000 takes about half a second for a page of 12 stories, and 4 seconds for one of 100 (bench/main.stet). A first and a last pass over the stories run outside the budget, so even 0 gives a page that keeps every rule. Those passes take longer the more stories you offer, so offering 10,000 for a page that holds 160 adds over 10 seconds.
+The same input always gives the same layout, but it may not be the best possible. The budget counts the blocks laid in trial layouts, and nearly all of it is spent whenever two or more stories are placed. The default of 1,000,000 takes about half a second for a page of 12 stories, and 4 seconds for one of 100 (bench/main.stet). The passes that fit one story at a time among the others run outside the budget, so even 0 gives a page that keeps every rule. They take longer the more stories you offer, so offering 10,000 for a page that holds 160 adds over 10 seconds.
 
 ## What's proved and what's tested
 The search only proposes blocks, and each has to pass a proved test to get on the page. These are proved of every layout that `fit` returns, whatever the budget. The claims are on `fit` in pagefit.stet, in words that call none of the code that they judge.
@@ -76,7 +80,7 @@ The search only proposes blocks, and each has to pass a proved test to get on th
 - A held-over story couldn't be added at any place, span, picture or cut that you allowed, even if every less important story were removed, without breaking one of the first three rules. Its reason is right. This takes the more important stories as they stand, and doesn't say that no other arrangement of them has room.
 - No trimmed or continued story could run more paragraphs, with the picture that it has, at any span and place in the space that its own block and the holes make up, without breaking one of the first three rules. This takes the other blocks as they stand.
 - Each cell that no notice or block covers is in exactly one hole, and no other cell is in any.
-- `steps` is no more than the budget, and no less than the number of blocks laid in trial layouts. That doesn't limit the time, since a step takes longer on a page with more stories or notices, and the first and last passes aren't counted.
+- `steps` is no more than the budget, and no less than the number of blocks laid in trial layouts. That doesn't limit the time, since a step takes longer on a page with more stories or notices, and the passes that fit one story at a time aren't counted.
 
 It's also proved that `fit` refuses just the input that makes no sense, as src/valid.stet defines it.
 
@@ -85,5 +89,5 @@ The proofs cover calls that return. These are only tested:
 - An error names the right story or notice, and what's wrong with it.
 - No block could move up, short of passing the lead's row, and no cut story could take another paragraph where it stands by moving everything below it down. That's tested on generated pages, against a model that looks at each cell. Holes and held-over stories are listed in order.
 - Text columns end level, a picture is at the top right of the text, and the "continued on" line follows the last line.
-- On 300 small pages, it runs the same stories as trying every layout does. On a crowded page, or a grid of many thousands of columns, it can miss an arrangement that has room for another.
-- Its preferences, on fixed pages in tests/preferences.tests: it keeps pictures, trims sooner than it continues, cuts few paragraphs, puts important stories high and leaves holes low.
+- On 300 small pages, it runs the same stories as trying every layout does. On 300 more, it makes the same cuts. On a crowded page, or a grid of many thousands of columns, it can miss an arrangement that has room for another story or paragraph.
+- Its preferences, on fixed pages in tests/preferences.tests and tests/cuts.tests: it keeps pictures, trims sooner than it continues, cuts from the lowest rank up, puts important stories high and leaves holes low.

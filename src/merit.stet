@@ -22,12 +22,12 @@ pub fn merit(board: Board, block: Block) -> F64 {
   shape = block.shape
   columns = F64(board.page.columns)
   rows = F64(board.page.rows)
-  importance = 1.0 / F64(block.story + 1)
+  importance = importance_of(block)
 
   middle = F64(block.row) + F64(shape.rows) / 2.0
   fill = F64(shape.inked_cells) / (columns * rows) * (1.0 - middle / rows / 2.0)
 
-  prominence = height_weight * (1.0 - F64(block.row) / rows)
+  prominence = height_weight * height_of(board, block)
     + (if shape.picture is none { 0.0 } else { picture_weight })
     + width_weight * F64(shape.columns) / columns
     - left_weight * importance * F64(block.column) / columns
@@ -37,6 +37,17 @@ pub fn merit(board: Board, block: Block) -> F64 {
 
   fill_weight * fill + importance * prominence - (1.0 + importance) * cuts
 }
+
+// For arranging blocks whose cuts are settled. A story's height counts only for the share of it
+// that runs, or a minor one would go above better ones just because its cuts have made it short.
+pub fn merit_once_cut(board: Board, block: Block) -> F64 {
+  share_cut = 1.0 - F64(block.shape.paragraphs) / F64(board.stories[block.story].paragraph_count())
+  merit(board, block) - share_cut * importance_of(block) * height_weight * height_of(board, block)
+}
+
+fn importance_of(block: Block) -> F64 { 1.0 / F64(block.story + 1) }
+
+fn height_of(board: Board, block: Block) -> F64 { 1.0 - F64(block.row) / F64(board.page.rows) }
 
 // Returns the best block for a story that leaves the others where they are, or none if it doesn't
 // fit in any shape that runs the `least` that's asked for.

@@ -24,11 +24,13 @@ pub fn settle(board: Board, proposal: [Block]) -> List<Block> {
 }
 
 // Gives each story its best block while the others stay put, which lifts it into a hole, restores
-// what was cut or brings it onto the page. It never cuts more, which could undo `restore_cuts`.
+// what was cut or brings it onto the page. It never cuts more or drops a picture, which could
+// undo what the search or `restore_cuts` gave back.
 fn improve_each(board: Board, take blocks: List<Block>) -> List<Block> {
   for story in 0..board.stories.size {
     current = blocks.find_where(block => block.story == story).map(at => blocks.remove(at))
-    best = best_block(board, blocks, story, Least { paragraphs: current?.shape.paragraphs else 1 })
+    best =
+      best_block(board, blocks, story, current.map(block => block.shape.as_much()) else Least {})
     if current is some(block)
         and not (best is some(rival) and merit(board, rival) > merit(board, block)) {
       blocks.push(block)

@@ -33,10 +33,13 @@ pub fn Shape.runs(self, least: Least) -> Bool {
   @paragraphs >= least.paragraphs and (@picture is not none or not least.needs_picture)
 }
 
-// All that this shape runs, and another paragraph.
-pub fn Shape.and_more(self) -> Least {
-  Least { paragraphs: @paragraphs + 1, needs_picture: @picture is not none }
+// All that this shape runs.
+pub fn Shape.as_much(self) -> Least {
+  Least { paragraphs: @paragraphs, needs_picture: @picture is not none }
 }
+
+// All that this shape runs, and another paragraph.
+pub fn Shape.and_more(self) -> Least { Least { ..@as_much(), paragraphs: @paragraphs + 1 } }
 
 pub spec fn Shape.setting(self) -> Setting {
   Setting { span: @span, picture: @picture, paragraphs: @paragraphs }

@@ -85,9 +85,10 @@ fn is_measure(size: Int) -> Bool { 1 <= size <= max_measure }
 internal fn Story.paragraph_count(self) -> Int { @spans[0].paragraph_lines.size }
 
 // Whether running only the first `kept` paragraphs would leave out one that isn't optional.
-internal fn Story.is_continued_after(self, kept: Int) -> Bool {
-  kept < @paragraph_count() - @optional_paragraphs
-}
+internal fn Story.is_continued_after(self, kept: Int) -> Bool { kept < @fewest_to_finish() }
+
+// The fewest paragraphs that it can run without being continued.
+internal fn Story.fewest_to_finish(self) -> Int { @paragraph_count() - @optional_paragraphs }
 
 // Whether this page may run just the first `kept` paragraphs.
 internal fn Story.may_stop_after(self, kept: Int) -> Bool {

@@ -9,8 +9,8 @@ import ./shape { Shape }
 // typical rise in cost that's accepted.
 pub data Schedule { steps: Int, hot: F64, cold: F64 }
 
-// Walks toward lower costs, from a plan whose lead is at the top row. It calls `visit` with the
-// blocks of each plan that it tries, which returns their cost, or none to stop. Returns the steps
+// Walks toward lower costs, among plans whose lead is at the top row. It calls `visit` with the
+// blocks of each one that it tries, which returns their cost, or none to stop. Returns the steps
 // that it took, where a step lays one block.
 pub fn walk(
   board: Board,
@@ -25,7 +25,7 @@ pub fn walk(
 
   var plan = List<Pick>(), blocks = List<Block>(), cost = F64.infinity()
   var trial = copy start, trial_blocks = List<Block>(), steps = 0
-  while trial.size <= schedule.steps - steps {
+  while 1 <= trial.size <= schedule.steps - steps {
     // Blocks before the first change stay where they were.
     var same = 0
     while same < plan.size and plan[same] == trial[same] { same += 1 }
@@ -44,7 +44,7 @@ pub fn walk(
     }
 
     trial.clear()
-    trial.extend(plan)
+    trial.extend(if plan.is_empty() { start } else { plan })
     for _ in 0..=rng.below(3) { vary(edit trial, shapes, board.page.columns, edit rng) }
   }
 

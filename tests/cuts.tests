@@ -55,3 +55,25 @@ test "a story is still trimmed so that a lesser one needn't be continued" {
   expect fit(Page { columns: 1, rows: 13 }, stories).paragraphs[1..]
     == [[:placed, :trimmed], [:placed, :placed]]
 }
+
+test "any number of paragraphs is trimmed sooner than a lesser story is continued" {
+  continuable = Story { ..story_of([1], [3, 9]), continue_after: 1 }
+  stories = [trimmable(List.filled(9, 1), 8), continuable]
+  expect kept(fit(Page { columns: 1, rows: 15 }, stories, Options { budget: 20_000 })) == [1, 2]
+}
+
+test "any number of a story's paragraphs is trimmed sooner than its picture is dropped" {
+  story = Story { ..trimmable(List.filled(9, 1), 8), pictures: [Picture { columns: 1, rows: 8 }] }
+  ahead = each(0, 1, 12)
+  stories = List.filled(ahead, story_of([1], [1])) + [story]
+  layout =
+    fit(Page { columns: 1, rows: 2 * ahead + 10 }, stories, Options { budget: each(0, 20_000) })
+  expect kept(layout)[ahead] == 1 and layout.placements[ahead].picture is not none
+}
+
+test "a page of 60 stories is cut from the lowest rank up" {
+  set_time_limit(120s)
+  stories = List.filled(60, trimmable([4, 5]))
+  layout = fit(Page { columns: 1, rows: 450 }, stories, Options { budget: 100_000 })
+  expect kept(layout) == List.filled(30, 2) + List.filled(30, 1)
+}

@@ -71,14 +71,14 @@ test "a story is trimmed sooner than a less important one is continued" {
     == [[:placed, :trimmed], [:placed, :placed]]
 }
 
-test "one long paragraph is trimmed sooner than several short ones" {
+test "the lesser story is trimmed, whether that takes one long paragraph or several short ones" {
   long = Story { ..story_of([1], [2, 3]), optional_paragraphs: 1 }
   short = Story { ..story_of([1], [2, 1, 1, 1]), optional_paragraphs: 3 }
   expect fit(strip(11), [story_of([1], [1]), short, long]).paragraphs[1..]
     == [[:placed, :placed, :placed, :placed], [:placed, :trimmed]]
 
   expect fit(strip(11), [story_of([1], [1]), long, short]).paragraphs[1..]
-    == [[:placed, :trimmed], [:placed, :placed, :placed, :placed]]
+    == [[:placed, :placed], [:placed, :trimmed, :trimmed, :trimmed]]
 }
 
 test "of two stories that are alike, the less important one is trimmed" {
