@@ -46,8 +46,6 @@ pub fn Board.new(page: Page, stories: [Story], keeps_headlines_apart: Bool) -> B
 
   shapes = stories.map(story => shapes_of(story, page))
   for lead, story in stories {
-    invariant every rank in 0..lead { not has_a_spot(page, stories[rank]) }
-
     top_row = highest_start(page, story, shapes[lead]) else continue
     return Board { page, stories, shapes, lead, top_row, keeps_headlines_apart }
   }
@@ -68,8 +66,6 @@ fn highest_start(page: Page, story: Story, shapes: [Shape]) -> Int? {
 
   var highest = page.rows
   for at, shape in shapes {
-    invariant 0 <= highest <= page.rows
-    invariant highest == page.rows or can_start_at(page, story, highest)
     invariant every tried in shapes[..at] {
       page.has_no_room_above(tried.columns, tried.rows, highest)
     }

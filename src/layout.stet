@@ -76,6 +76,7 @@ pub fn describe(board: Board, blocks: [Block], steps: Int) -> Layout {
       paragraphs[placed.story].count(fate => fate == :placed) == blocks[at].shape.paragraphs
     }
 
+    // Later placements are all less important, so they don't change why a story was held over.
     invariant every held in held_over {
       is_rightly_held(
         board.page,
@@ -93,7 +94,6 @@ pub fn describe(board: Board, blocks: [Block], steps: Int) -> Layout {
       spec ahead = blocks.filter(block => block.story < rank)
       prove blocks[..placements.size].filter(block => block.story < rank)
         == blocks[..placements.size]
-      prove blocks[placements.size..].filter(block => block.story < rank) == []
       prove placements.filter(placed => placed.story < rank) == placements
       prove every spot: Spot {
         not could_run(board.page, story, spot, placements, board.keeps_headlines_apart)

@@ -50,6 +50,8 @@ internal fn Page.highest_room(self, columns: Int, rows: Int) -> Rect? {
     var column = 0, blocked_until = @rows
     while column <= @columns - columns {
       invariant column >= 0 and blocked_until > row
+
+      // The notices passed so far shut these columns until the first of them ends.
       invariant every down in row..blocked_until {
         every across in 0..column {
           @is_blocked(Rect { column: across, row: down, columns, rows })

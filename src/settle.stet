@@ -53,9 +53,6 @@ fn restore_cuts(board: Board, start: [Block]) -> List<Block>? {
 
   var blocks = copy start, has_restored = false
   for at in 0..start.size {
-    invariant has_restored
-      or (blocks == start and every block in start[..at] { board.runs_all_it_can(start, block) })
-
     loop {
       invariant has_restored
         or (blocks == start and every block in start[..at] { board.runs_all_it_can(start, block) })

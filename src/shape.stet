@@ -168,7 +168,6 @@ fn depths_of(story: Story, index: Int, option: Int?, page: Page) -> List<Shape> 
   var shapes = List<Shape>(), text_lines = 0
   for paragraphs in 1..=story.paragraph_count() {
     invariant text_lines == span.paragraph_lines[..paragraphs - 1].sum() and text_lines >= 0
-    invariant every shape in shapes { shape.paragraphs < paragraphs }
     invariant every fewer: Setting {
       if fewer.span == index and fewer.picture == option and fewer.paragraphs < paragraphs {
         stand_for(shapes, story, page, fewer)

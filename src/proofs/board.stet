@@ -45,7 +45,6 @@ pub proof fn has_shape_for(page: Page, story: Story, shapes: [Shape], spot: Spot
   }
 
   if not could_run_alone(page, story, spot) { return }
-  prove stand_for(shapes, story, page, spot.setting)
   prove every notice in page.notices { not overlap(notice, spot.block) } by {
     cells_show_contact(notice, spot.block)
   }

@@ -45,8 +45,6 @@ proof fn shapes_are_enough(
   }
 
   prove every other in blocks { not board.clash(other, block) } by {
-    prove share_no_cell(other.rect(), spot.block)
-    prove if board.keeps_headlines_apart { never_side_by_side(other.headline(), block.headline()) }
     cells_show_contact(other.rect(), spot.block)
     cells_show_contact(other.headline(), block.headline())
   }
@@ -70,13 +68,6 @@ proof fn cut_is_needed(board: Board, blocks: [Block], placements: [Placement], a
   Block { story, shape, .. } = blocks[at]
   other_blocks = blocks.filter(other => other.story != story)
   others = placements.filter(other => other.story != story)
-  prove every i, block in blocks {
-    if block.story != story { others.has(placements[i]) }
-  }
-
-  prove every block in other_blocks {
-    any placed in others { is_placement_of(placed, block) }
-  }
 
   prove every spot: Spot {
     if spot.setting.picture == shape.picture
