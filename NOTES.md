@@ -1,7 +1,8 @@
 # Notes
 
 ## Open questions
-- **May a story be trimmed so that a less important one keeps its picture?** It may here. Rank settles the cuts only among layouts with the same pictures, and the pictures are chosen by weighing them against cuts. The alternative is to drop every lesser story's picture before a better story loses a paragraph.
+- **In an edition, is a story trimmed so that a lesser one keeps its picture?** Not here, since the ticket settles an edition's pictures and paragraphs from the most important story down. I read its "may still be trimmed" as being about the one-page call, which still weighs the two.
+- **May a story jump just to save its optional paragraphs?** Not here, since it's continued "as today", so a paragraph that isn't optional has to go over the jump too. Where that can't be done, the story moves whole to a later page or is trimmed.
 
 ## Rules that must always hold
 1. Nothing is printed over another story or a notice, or off the page.
@@ -13,6 +14,17 @@
 7. The holes are exactly the space that's left.
 8. A story isn't cut if it could run more where it stands, by moving everything below it down to make way. Nor could a trimmed or continued story run more paragraphs, with the picture that it has, at any span and place in the space that its own block and the holes make up, while the other blocks stay put and rules 2 and 5 hold. This is so at any budget.
 
+In an edition, those hold at any budget, and a continuation has its story's rank. Rule 5 covers jump headlines, and three of the rules reach further:
+- Rule 2: the front page is led by the most important story that can start there, even cut. On each page, the most important story with a block there starts as high as the notices let it, and nothing starts above it. A cut counts only if the rest could land among the more important stories. For a continuation, the jump is taken as it stands.
+- Rule 6 covers every page that a story may start on, with or without a jump. A story is `too_large` if it couldn't run with the edition to itself, and otherwise `no_room`.
+- Rule 8 counts a story's paragraphs over both blocks. Its second half covers the holes of every page, with or without a jump.
+
+An edition has three more:
+
+9. Every jump lands: a continued story has exactly one continuation, on a later page, starting at its next paragraph, and each names the other's page.
+10. Each paragraph is printed once, in order, or is optional and trimmed, or is held over with its whole story.
+11. A tied story never starts on another page.
+
 ## Other rules
 - Two headlines are side by side if their blocks touch and the headlines share a row. One column between them, even an empty one, keeps them apart on any grid.
 - Stories are cut only between paragraphs, and a story's first paragraph is never trimmed, even if it's marked optional.
@@ -23,3 +35,5 @@
 - A picture may be narrower than its block. A text column that it covers any of starts below it.
 - A span that's wider than the page, or a picture that's wider than a span, is passed over and isn't an error.
 - Notices may overlap each other, but have to be wholly on the page.
+- The "continued from" line is the top line of a continuation's first text column, and counts when the columns are leveled. If that column has no other line, it's left out of `text_columns`.
+- A tie only fixes where a story starts. It gives no call on that page's room ahead of a more important story.
