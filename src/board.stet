@@ -5,6 +5,7 @@ import ./rect { Rect, adjoin, cells_show_contact, overlap }
 import ./room { Setting }
 import ./rules { is_in_free_space, is_on_page, never_side_by_side, share_no_cell }
 import ./shape { Least, Shape, shapes_of, stand_for }
+import ./sheet { Sheet }
 import ./story { Story }
 import ./valid { is_valid_page, is_valid_story }
 
@@ -53,6 +54,10 @@ pub fn Board.new(page: Page, stories: [Story], keeps_headlines_apart: Bool) -> B
   Board { page, stories, shapes, lead: stories.size, top_row: page.rows, keeps_headlines_apart }
 }
 
+pub fn Board.sheet(self) -> Sheet {
+  Sheet { page: @page, top_row: @top_row, keeps_headlines_apart: @keeps_headlines_apart }
+}
+
 // Returns the highest row where the notices leave room for a story, in any of its shapes.
 fn highest_start(page: Page, story: Story, shapes: [Shape]) -> Int? {
   proved require is_valid_page(page)
@@ -96,68 +101,7 @@ pub fn Board.allows(self, others: [Block], block: Block) -> Bool {
     and @page.holds(block.rect())
     and (if block.story == @lead { block.row == @top_row } else { block.row >= @top_row })
     and not @page.notices.any(notice => notice.overlaps(block.rect()))
-    and others.all(other => @row_clear_of(other, block) == block.row)
-}
-
-// Returns the block at the highest row of a column where nothing is in its way. It may hang off the
-// bottom of the page.
-pub fn Board.highest_block(self, others: [Block], story: Int, shape: Shape, column: Int) -> Block {
-  claim result.story == story and result.shape == shape and result.column == column
-  claim @is_clear(others, result) and @is_blocked_above(others, result)
-
-  var block = Block { story, shape, column, row: @top_row }
-  loop {
-    start = block.row
-    for at, notice in @page.notices {
-      invariant block.row >= start
-      invariant if block.row == start {
-        every passed in @page.notices[..at] { not overlap(passed, block.rect()) }
-      }
-
-      if notice.overlaps(block.rect()) { block.row = notice.bottom() }
-    }
-
-    spec after_notices = block.row
-    for other in others {
-      invariant block.row >= after_notices
-
-      block.row = @row_clear_of(other, block)
-    }
-
-    if block.row == start { return block }
-  }
-}
-
-// Returns the row that a block has to move down to because of another, or else its own row.
-inline fn Board.row_clear_of(self, other: Block, block: Block) -> Int {
-  if other.rect().overlaps(block.rect()) { return other.rect().bottom() }
-  if @keeps_headlines_apart and other.headline().is_beside(block.headline()) {
-    return other.headline().bottom()
-  }
-
-  block.row
-}
-
-// Returns the next column that's worth trying for a block's left edge. At any column in between, a
-// block that fits would also fit one column to the left.
-pub fn Board.next_column(self, others: [Block], column: Int) -> Int {
-  claim @has_no_edge_between(others, column, result)
-  claim if column < @page.columns { result > column }
-
-  var next = @page.columns
-  for notice in @page.notices {
-    if notice.right() > column { next = min(next, notice.right()) }
-  }
-
-  for other in others {
-    right = other.rect().right()
-    if right > column { next = min(next, right) }
-
-    // A gap of one column is enough to keep two headlines apart.
-    if right == column { return column + 1 }
-  }
-
-  next
+    and others.all(other => @sheet().row_clear_of(other, block) == block.row)
 }
 
 // Whether a story fits anywhere on the page when only the notices are there.
@@ -190,32 +134,6 @@ pub spec fn Board.has_no_room(self, others: [Block], story: Int, least: Least) -
   0 <= story < @shapes.size and every shape in @shapes[story] {
     if shape.runs(least) { @has_no_room_left_of(others, story, shape, @page.columns) }
   }
-}
-
-// The block is on the page, and nothing is in its way.
-pub spec fn Board.is_open(self, others: [Block], block: Block) -> Bool {
-  is_on_page(@page, block.rect()) and block.row >= @top_row and @is_clear(others, block)
-}
-
-spec fn Board.is_clear(self, others: [Block], block: Block) -> Bool {
-  (every notice in @page.notices { not overlap(notice, block.rect()) })
-    and every other in others { not @clash(other, block) }
-}
-
-pub spec fn Board.clash(self, a: Block, b: Block) -> Bool {
-  overlap(a.rect(), b.rect()) or (@keeps_headlines_apart and adjoin(a.headline(), b.headline()))
-}
-
-spec fn Board.is_blocked_above(self, others: [Block], block: Block) -> Bool {
-  block.row >= @top_row
-    and every row in @top_row..block.row { not @is_clear(others, Block { ..block, row }) }
-}
-
-// Nothing that would stop a block at `column` is out of its way before `next`.
-spec fn Board.has_no_edge_between(self, others: [Block], column: Int, next: Int) -> Bool {
-  next <= column + 1
-    or ((every notice in @page.notices { not (column < notice.column + notice.columns < next) })
-      and every other in others { not (column <= other.column + other.shape.columns < next) })
 }
 
 // What `allows` guarantees of a block that has one of its story's shapes.

@@ -17,16 +17,16 @@ const lead = Block { story: 0, shape: sized(2, 6), column: 0, row: 0 }
 
 test "a block goes below what's in its way, or above it if there's room" {
   board = Board(notched, anything, true)
-  expect board.highest_block([lead], 1, sized(1, 4), 1).row == 6
-  expect board.highest_block([lead], 1, sized(1, 4), 3).row == 0
-  expect board.highest_block([lead], 1, sized(1, 5), 3).row == 7
-  expect board.highest_block([lead], 1, sized(4, 9), 0).row == 7
+  expect board.sheet().highest_block([lead], 1, sized(1, 4), 1).row == 6
+  expect board.sheet().highest_block([lead], 1, sized(1, 4), 3).row == 0
+  expect board.sheet().highest_block([lead], 1, sized(1, 5), 3).row == 7
+  expect board.sheet().highest_block([lead], 1, sized(4, 9), 0).row == 7
 }
 
 test "a headline drops below its neighbor's, unless that rule is off or it has no depth" {
-  expect Board(notched, anything, true).highest_block([lead], 1, sized(1, 4), 2).row == 2
-  expect Board(notched, anything, false).highest_block([lead], 1, sized(1, 4), 2).row == 0
-  expect Board(notched, anything, true).highest_block([lead], 1, sized(1, 4, 0), 2).row == 0
+  expect Board(notched, anything, true).sheet().highest_block([lead], 1, sized(1, 4), 2).row == 2
+  expect Board(notched, anything, false).sheet().highest_block([lead], 1, sized(1, 4), 2).row == 0
+  expect Board(notched, anything, true).sheet().highest_block([lead], 1, sized(1, 4, 0), 2).row == 0
 }
 
 test "a block that breaks any rule isn't allowed" {
@@ -49,5 +49,5 @@ test "a block that breaks any rule isn't allowed" {
 
 test "the columns to try are at the edges of things, and one past a block's" {
   board = Board(Page { columns: 100, rows: 12, notices: notched.notices }, anything, true)
-  expect [0, 2, 3, 4].map(column => board.next_column([lead], column)) == [2, 3, 4, 100]
+  expect [0, 2, 3, 4].map(column => board.sheet().next_column([lead], column)) == [2, 3, 4, 100]
 }

@@ -1,7 +1,8 @@
 // How good a block is. Merit only chooses among layouts of the same stories, so no amount of it can
 // push a story off the page.
-import ./board { Block, Board, highest_is_enough }
+import ./board { Block, Board }
 import ./shape { Least }
+import ./sheet { highest_is_enough }
 
 // For covering the whole page. Ink counts twice as much at the top as at the bottom, which makes
 // the holes sink.
@@ -68,7 +69,7 @@ pub fn best_block(board: Board, others: [Block], story: Int, least: Least = Leas
       }
     }
 
-    next = board.next_column(others, column)
+    next = board.sheet().next_column(others, column)
     for at, shape in board.shapes[story] {
       invariant if best is none {
         (every each in board.shapes[story] {
@@ -81,7 +82,7 @@ pub fn best_block(board: Board, others: [Block], story: Int, least: Least = Leas
 
       if shape.columns > board.page.columns - column { continue }
       if not shape.runs(least) { continue }
-      block = board.highest_block(from_the_top, story, shape, column)
+      block = board.sheet().highest_block(from_the_top, story, shape, column)
 
       // No block that's skipped could be taken unless this one can.
       prove every across in column..next {
@@ -91,7 +92,12 @@ pub fn best_block(board: Board, others: [Block], story: Int, least: Least = Leas
           }
         }
       } by {
-        highest_is_enough(board, others, block, next, Block { story, shape, column: across, row })
+        highest_is_enough(board.sheet(), others, block, next, Block {
+          story,
+          shape,
+          column: across,
+          row,
+        })
       }
 
       if not board.allows(others, block) { continue }

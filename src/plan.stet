@@ -2,14 +2,15 @@
 // turn goes as high as it can, so any plan gives blocks that don't overlap, though they may run off
 // the bottom of the page.
 import random { Rng }
-import ./board { Block, Board }
+import ./board { Block }
 import ./shape { Shape }
+import ./sheet { Sheet }
 
 // With no column, the block goes in whichever one lets it start highest.
 pub data Pick { story: Int, shape: Shape, column: Int? = none }
 
 // Returns a plan for blocks that are on the page. Its first pick is the lead story.
-pub fn plan_of(board: Board, blocks: [Block]) -> List<Pick> {
+pub fn plan_of(sheet: Sheet, blocks: [Block]) -> List<Pick> {
   claim place.calls.size <= blocks.size
 
   lead = blocks.min_by(block => block.story)?.story
@@ -17,7 +18,7 @@ pub fn plan_of(board: Board, blocks: [Block]) -> List<Pick> {
   List.filled_by(in_order.size, at => {
     Block { story, shape, column, .. } = in_order[at]
     loose = Pick { story, shape }
-    if place(board, in_order[..at], loose).column == column {
+    if place(sheet, in_order[..at], loose).column == column {
       loose
     } else {
       Pick { ..loose, column }
@@ -26,18 +27,18 @@ pub fn plan_of(board: Board, blocks: [Block]) -> List<Pick> {
 }
 
 // Returns the block for a pick that follows some others.
-pub fn place(board: Board, earlier: [Block], pick: Pick) -> Block {
-  last_column = board.page.columns - pick.shape.columns
+pub fn place(sheet: Sheet, earlier: [Block], pick: Pick) -> Block {
+  last_column = sheet.page.columns - pick.shape.columns
   if pick.column is some(column) {
-    return board.highest_block(earlier, pick.story, pick.shape, min(column, last_column))
+    return sheet.highest_block(earlier, pick.story, pick.shape, min(column, last_column))
   }
 
-  var best = board.highest_block(earlier, pick.story, pick.shape, 0)
-  var column = board.next_column(earlier, 0)
-  while column <= last_column and best.row > board.top_row {
-    block = board.highest_block(earlier, pick.story, pick.shape, column)
+  var best = sheet.highest_block(earlier, pick.story, pick.shape, 0)
+  var column = sheet.next_column(earlier, 0)
+  while column <= last_column and best.row > sheet.top_row {
+    block = sheet.highest_block(earlier, pick.story, pick.shape, column)
     if block.row < best.row { best = block }
-    column = board.next_column(earlier, column)
+    column = sheet.next_column(earlier, column)
   }
 
   best

@@ -1,3 +1,4 @@
+import ./board { Board }
 import ./page { Page }
 import ./story { Span, Story }
 
@@ -9,7 +10,7 @@ const three_columns = Page { columns: 3, rows: 30 }
 
 fn laid_out(board: Board, plan: [Pick]) -> List<Block> {
   var blocks = List<Block>()
-  for pick in plan { blocks.push(place(board, blocks, pick)) }
+  for pick in plan { blocks.push(place(board.sheet(), blocks, pick)) }
   blocks
 }
 
@@ -35,7 +36,7 @@ test "a varied plan keeps its stories and its lead, and can be recovered from it
     vary(edit plan, board.shapes, 3, edit rng)
     expect plan[0].story == 0 and plan.map(pick => pick.story).sorted() == [0, 1, 2, 3]
     blocks = laid_out(board, plan)
-    expect laid_out(board, plan_of(board, blocks)).sorted_by(block => block.story)
+    expect laid_out(board, plan_of(board.sheet(), blocks)).sorted_by(block => block.story)
       == blocks.sorted_by(block => block.story)
   }
 }

@@ -4,7 +4,7 @@ import ./board { Block, Board }
 import ./merit { best_block, merit, merit_once_cut }
 import ./plan { Pick, place, plan_of }
 import ./shape { Least, Shape }
-import ./walk { Schedule, walk }
+import ./walk { Goal, best_that_fits, first_that_fits }
 
 pub data Proposal { blocks: List<Block>, steps: Int }
 
@@ -202,24 +202,12 @@ fn Search.make_room(edit self, shapes: [List<Shape>], start: [Pick], steps: Int)
   claim old @steps <= @steps <= old @steps + max(steps, 0)
   claim place.calls.size <= @steps - old @steps
 
-  board = @board
-  var found: List<Block>? = none
-
-  // On a short page, even one row is a large share, and the walk has to be able to climb that.
-  hot = max(0.01, 1.0 / F64(board.page.rows))
-  schedule = Schedule { steps, hot, cold: hot / 5.0 }
-  @steps += walk(board, shapes, start, schedule, edit @rng, blocks => {
-    excess = overflow(board, blocks)
-    if excess > 0.0 { return excess }
-    found = copy blocks
-    none
-  })
-
+  (found, taken) = first_that_fits(@board.sheet(), shapes, start, steps, edit @rng)
+  @steps += taken
   found
 }
 
-// Returns the best layout of the same stories that a walk from this one comes across. The walk may
-// pass through layouts that overflow, since on a full page there's seldom another way between two.
+// Returns the best layout of the same stories that a walk from this one comes across.
 fn Search.polish(
   edit self,
   shapes: [List<Shape>],
@@ -234,18 +222,13 @@ fn Search.polish(
   if start.size < 2 or not affords_a_trial(steps, start) { return start }
   board = @board
   plan = @counted_plan(start)
-  var best = copy start, best_merit = total_merit(board, start, rate)
-  schedule = Schedule { steps: steps - start.size, hot: 0.5, cold: 0.05 }
 
   // A paragraph that hangs off the page has to cost more than cutting it would.
   overflow_cost = 40.0 + F64(start.sum(block => board.stories[block.story].paragraph_count()))
-  @steps += walk(board, shapes, plan, schedule, edit @rng, blocks => {
-    score = total_merit(board, blocks, rate)
-    excess = overflow(board, blocks)
-    if excess == 0.0 and score > best_merit { (best, best_merit) = (copy blocks, score) }
-    overflow_cost * excess - score
-  })
-
+  goal = Goal { to_beat: start, overflow_cost, steps: steps - start.size }
+  (best, taken) =
+    best_that_fits(board.sheet(), shapes, plan, goal, edit @rng, block => rate(board, block))
+  @steps += taken
   best
 }
 
@@ -254,24 +237,8 @@ fn Search.counted_plan(edit self, blocks: [Block]) -> List<Pick> {
   claim @steps == old @steps + blocks.size and place.calls.size <= blocks.size
 
   @steps += blocks.size
-  plan_of(@board, blocks)
+  plan_of(@board.sheet(), blocks)
 }
 
 // Whether there are steps to find the plan of these blocks, and then to lay them and one more.
 fn affords_a_trial(steps: Int, blocks: [Block]) -> Bool { steps > 2 * blocks.size }
-
-fn total_merit(board: Board, blocks: [Block], rate: fn(Board, Block) -> F64) -> F64 {
-  var total = 0.0
-  for block in blocks { total += rate(board, block) }
-  total
-}
-
-// The area that hangs off the bottom, as a share of the page's.
-fn overflow(board: Board, blocks: [Block]) -> F64 {
-  var cells = 0.0
-  for block in blocks {
-    cells += F64(max(block.rect().bottom() - board.page.rows, 0)) * F64(block.shape.columns)
-  }
-
-  cells / F64(board.page.columns * board.page.rows)
-}

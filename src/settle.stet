@@ -98,7 +98,7 @@ fn lengthen(board: Board, blocks: [Block], block: Block) -> List<Block>? {
 
   growth = longer.rows - block.shape.rows
   for below in from_the_top.filter(other => other.row >= foot) {
-    moved = board.highest_block(laid, below.story, below.shape, below.column)
+    moved = board.sheet().highest_block(laid, below.story, below.shape, below.column)
     if moved.row > below.row + growth or not board.page.holds(moved.rect()) { return none }
     laid.push(moved)
   }

@@ -15,7 +15,7 @@ pub spec fn Board.has_no_room_left_of(
 
 // The block is open, and it's at the top row if it's the lead's.
 pub spec fn Board.could_take(self, others: [Block], block: Block) -> Bool {
-  @is_open(others, block) and if block.story == @lead { block.row == @top_row }
+  @sheet().is_open(others, block) and if block.story == @lead { block.row == @top_row }
 }
 
 spec fn are_shapes_of(shapes: [Shape], story: Story, page: Page) -> Bool {
@@ -75,24 +75,5 @@ pub proof fn lead_is_first(board: Board, blocks: [Block]) {
     }
   } by {
     has_shape_for(board.page, story, board.shapes[board.lead], spot)
-  }
-}
-
-// A block that's open anywhere before the next column to try is open at this one too, and no higher
-// than the highest block there.
-pub proof fn highest_is_enough(
-  board: Board,
-  others: [Block],
-  highest: Block,
-  next: Int,
-  block: Block,
-) {
-  require board.is_clear(others, highest) and board.is_blocked_above(others, highest)
-  require board.has_no_edge_between(others, highest.column, next) and highest.column >= 0
-  claim if block.story == highest.story
-      and block.shape == highest.shape
-      and highest.column <= block.column < next
-      and board.is_open(others, block) {
-    board.is_open(others, highest) and highest.row <= block.row
   }
 }

@@ -44,12 +44,12 @@ proof fn shapes_are_enough(
     cells_show_contact(notice, spot.block)
   }
 
-  prove every other in blocks { not board.clash(other, block) } by {
+  prove every other in blocks { not board.sheet().clash(other, block) } by {
     cells_show_contact(other.rect(), spot.block)
     cells_show_contact(other.headline(), block.headline())
   }
 
-  prove if block.row >= board.top_row { board.is_open(blocks, block) }
+  prove if block.row >= board.top_row { board.sheet().is_open(blocks, block) }
 }
 
 proof fn cut_is_needed(board: Board, blocks: [Block], placements: [Placement], at: Int) {

@@ -1,0 +1,120 @@
+// Where a block may go on one page, whatever story it's for.
+import ./board { Block }
+import ./page { Page }
+import ./rect { adjoin, overlap }
+import ./rules { is_on_page }
+import ./shape { Shape }
+
+pub data Sheet {
+  page: read Page,
+  // The row that the page's lead starts at. No block may start above it.
+  top_row: Int,
+  keeps_headlines_apart: Bool,
+}
+
+// Returns the block at the highest row of a column where nothing is in its way. It may hang off the
+// bottom of the page.
+pub fn Sheet.highest_block(self, others: [Block], story: Int, shape: Shape, column: Int) -> Block {
+  claim result.story == story and result.shape == shape and result.column == column
+  claim @is_clear(others, result) and @is_blocked_above(others, result)
+
+  var block = Block { story, shape, column, row: @top_row }
+  loop {
+    start = block.row
+    for at, notice in @page.notices {
+      invariant block.row >= start
+      invariant if block.row == start {
+        every passed in @page.notices[..at] { not overlap(passed, block.rect()) }
+      }
+
+      if notice.overlaps(block.rect()) { block.row = notice.bottom() }
+    }
+
+    spec after_notices = block.row
+    for other in others {
+      invariant block.row >= after_notices
+
+      block.row = @row_clear_of(other, block)
+    }
+
+    if block.row == start { return block }
+  }
+}
+
+// Returns the row that a block has to move down to because of another, or else its own row.
+pub inline fn Sheet.row_clear_of(self, other: Block, block: Block) -> Int {
+  if other.rect().overlaps(block.rect()) { return other.rect().bottom() }
+  if @keeps_headlines_apart and other.headline().is_beside(block.headline()) {
+    return other.headline().bottom()
+  }
+
+  block.row
+}
+
+// Returns the next column that's worth trying for a block's left edge. At any column in between, a
+// block that fits would also fit one column to the left.
+pub fn Sheet.next_column(self, others: [Block], column: Int) -> Int {
+  claim @has_no_edge_between(others, column, result)
+  claim if column < @page.columns { result > column }
+
+  var next = @page.columns
+  for notice in @page.notices {
+    if notice.right() > column { next = min(next, notice.right()) }
+  }
+
+  for other in others {
+    right = other.rect().right()
+    if right > column { next = min(next, right) }
+
+    // A gap of one column is enough to keep two headlines apart.
+    if right == column { return column + 1 }
+  }
+
+  next
+}
+
+// The block is on the page, and nothing is in its way.
+pub spec fn Sheet.is_open(self, others: [Block], block: Block) -> Bool {
+  is_on_page(@page, block.rect()) and block.row >= @top_row and @is_clear(others, block)
+}
+
+spec fn Sheet.is_clear(self, others: [Block], block: Block) -> Bool {
+  (every notice in @page.notices { not overlap(notice, block.rect()) })
+    and every other in others { not @clash(other, block) }
+}
+
+pub spec fn Sheet.clash(self, a: Block, b: Block) -> Bool {
+  overlap(a.rect(), b.rect()) or (@keeps_headlines_apart and adjoin(a.headline(), b.headline()))
+}
+
+spec fn Sheet.is_blocked_above(self, others: [Block], block: Block) -> Bool {
+  block.row >= @top_row
+    and every row in @top_row..block.row { not @is_clear(others, Block { ..block, row }) }
+}
+
+// Nothing that would stop a block at `column` is out of its way before `next`.
+spec fn Sheet.has_no_edge_between(self, others: [Block], column: Int, next: Int) -> Bool {
+  next <= column + 1
+    or ((every notice in @page.notices { not (column < notice.column + notice.columns < next) })
+      and every other in others { not (column <= other.column + other.shape.columns < next) })
+}
+
+// A block that's open anywhere before the next column to try is open at this one too, and no higher
+// than the highest block there.
+pub proof fn highest_is_enough(
+  sheet: Sheet,
+  others: [Block],
+  highest: Block,
+  next: Int,
+  block: Block,
+) {
+  require sheet.is_clear(others, highest) and sheet.is_blocked_above(others, highest)
+  require sheet.has_no_edge_between(others, highest.column, next) and highest.column >= 0
+  require sheet.top_row >= 0
+  claim if block.story == highest.story
+      and block.shape == highest.shape
+      and highest.column <= block.column < next
+      and sheet.is_open(others, block) {
+    sheet.is_open(others, highest) and highest.row <= block.row
+  }
+}
