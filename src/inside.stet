@@ -1,7 +1,7 @@
 // What a placement has to hold. Like the words in rules.stet, these call none of the code that they
 // judge.
 import ./rect { Rect }
-import ./room { Setting, fits_in, needs_jump_line }
+import ./room { Setting, fits_in, needs_jump_line, rest_fits_in }
 import ./rules { share_no_cell }
 import ./shape { Placement, TextColumn }
 import ./story { Fate, Story }
@@ -36,6 +36,29 @@ pub spec fn is_typeset(story: Story, placed: Placement, paragraphs: Int) -> Bool
       line.rows == 1
         and is_room_for_text(placed, line, span.text_width)
         and every text in placed.text_columns { share_no_cell(text.rect, line) }
+    }
+}
+
+// The same for a continuation, which runs from paragraph `first` until `paragraphs` have run in
+// all. Its jump line comes before the text.
+pub spec fn is_rest_typeset(story: Story, placed: Placement, first: Int, paragraphs: Int) -> Bool {
+  opaque
+  if not rest_fits_in(story, placed.span, first, paragraphs, placed.block.rows) { return false }
+  span = story.spans[placed.span]
+  line = placed.jump_line else return false
+
+  placed.block.columns == span.columns
+    and not rest_fits_in(story, placed.span, first, paragraphs, placed.block.rows - 1)
+    and placed.headline
+      == Rect { ..placed.block, rows: span.jump_headline_rows else span.headline_rows }
+    and placed.picture is none
+    and holds_lines(placed.text_columns, span.paragraph_lines[first..paragraphs].sum())
+    and line.rows == 1
+    and line.column == placed.block.column
+    and line.row == placed.block.row + placed.headline.rows
+    and is_room_for_text(placed, line, span.text_width)
+    and every text in placed.text_columns {
+      is_room_for_text(placed, text.rect, span.text_width) and share_no_cell(text.rect, line)
     }
 }
 

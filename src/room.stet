@@ -52,3 +52,21 @@ pub spec fn needs_jump_line(story: Story, paragraphs: Int) -> Bool {
   story.spans.size > 0
     and story.spans[0].paragraph_lines.size - paragraphs > story.optional_paragraphs
 }
+
+// Whether the story may be continued at paragraph `first` and end after `paragraphs` in all, and a
+// block this deep has room for those, the jump headline and the "continued from" line.
+pub spec fn rest_fits_in(
+  story: Story,
+  span_index: Int,
+  first: Int,
+  paragraphs: Int,
+  rows: Int,
+) -> Bool {
+  span = story.spans.get(span_index) else return false
+  body_rows = rows - (span.jump_headline_rows else span.headline_rows)
+  0 <= first < paragraphs <= span.paragraph_lines.size
+    and not needs_jump_line(story, paragraphs)
+    and span.text_width >= 1
+    and 1 + span.paragraph_lines[first..paragraphs].sum()
+      <= span.columns / span.text_width * body_rows
+}

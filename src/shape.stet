@@ -2,15 +2,17 @@
 //
 // The headline runs across the top of the block. A picture hangs below it at the right, and the
 // text runs in columns from the left, below the picture where it has to.
-import ./inside { holds_lines, is_typeset }
+import ./inside { holds_lines, is_rest_typeset, is_typeset }
 import ./page { Page }
 import ./rect { Rect }
-import ./room { Setting, fits_in, is_allowed, lines_to_set, picture_size }
+import ./room {
+  Setting, fits_in, is_allowed, lines_to_set, needs_jump_line, picture_size, rest_fits_in,
+}
 import ./rules { share_no_cell }
 import ./story { Picture, Span, Story }
-import ./valid { is_valid_span, is_valid_story }
+import ./valid { has_valid_jump_headlines, is_valid_span, is_valid_story }
 
-part proofs/shape
+part jump, proofs/shape
 
 // One way to run a story. `span` and `picture` are positions in the story's lists.
 pub data Shape {
@@ -245,6 +247,10 @@ pub fn typeset(story: Story, rank: Int, shape: Shape, block: Rect) -> Placement 
 fn flow(body: Body, lines: Int, left: Int, top: Int, text_width: Int) -> List<TextColumn> {
   proved require lines >= 1 and text_width >= 1
   claim holds_lines(result, lines)
+  claim if body.picture_rows == 0 and result.first() is some(text) {
+    text.rect.column == left and text.rect.row == top
+  }
+
   claim every text in result {
     body.has_room_at(text.rect, left, top, body.rows_for(lines), text_width)
   }

@@ -11,10 +11,22 @@ fn sizes(story: Story) -> List<(Int, Int, Int)> {
 // Draws the story's first shape, with each line of text as its number.
 fn drawn(story: Story) -> List<Text> {
   shape = shapes_of(story, small_page)[0]
-  placed =
-    typeset(story, 0, shape, Rect { column: 1, row: 2, columns: shape.columns, rows: shape.rows })
-  List.filled_by(shape.rows, row => {
-    List.filled_by(shape.columns, column => cell(placed, column + 1, row + 2)).join("")
+  draw(typeset(story, 0, shape, block_for(shape)))
+}
+
+// Draws its first way to continue after one paragraph.
+fn drawn_rest(story: Story) -> List<Text> {
+  shape = continuations_of(story, 1, small_page)[0]
+  draw(typeset_rest(story, 0, 1, shape, block_for(shape)))
+}
+
+fn block_for(shape: Shape) -> Rect {
+  Rect { column: 1, row: 2, columns: shape.columns, rows: shape.rows }
+}
+
+fn draw(placed: Placement) -> List<Text> {
+  List.filled_by(placed.block.rows, row => {
+    List.filled_by(placed.block.columns, column => cell(placed, column + 1, row + 2)).join("")
   })
 }
 
@@ -78,4 +90,30 @@ test "a shape's ink is its headline, picture, text and jump line, and not its bl
 
   expect drawn(story) == ["HHHH", "00.P", ">>.P", "...P"]
   expect shapes_of(story, small_page)[0].inked_cells == 11
+}
+
+test "a story can stop for a jump where the next paragraph would take no more room" {
+  story = Story { spans: [span_of(1, [3, 1, 5])], optional_paragraphs: 1, continue_after: 1 }
+  expect sizes(story) == [(1, 5, 2), (1, 10, 3)]
+  expect openings_of(story, 1, small_page).map(shape => (shape.rows, shape.paragraphs)) == [(5, 1)]
+}
+
+test "a continuation loses only optional paragraphs, and is no larger than the page" {
+  spans: List<Span> = [1, 2, 5].map(columns => span_of(columns, [3, 6, 3, 5]))
+  shapes = continuations_of(Story { spans, optional_paragraphs: 1 }, 1, small_page)
+  expect shapes.map(shape => (shape.columns, shape.rows, shape.paragraphs))
+    == [(1, 11, 3), (2, 6, 3), (2, 9, 4)]
+}
+
+test "a continuation has its jump line first and no picture, and counts its lines from 0" {
+  pictures: List<Picture> = [Picture { columns: 1, rows: 1 }]
+  expect drawn_rest(Story { spans: [span_of(2, [9, 4])], pictures, needs_picture: true })
+    == ["HH", ">2", "03", "1."]
+  expect drawn_rest(Story { spans: [span_of(4, [9, 2])] }) == ["HHHH", ">01."]
+}
+
+test "a span may give the depth of its jump headline" {
+  span = span_of(2, [9, 1])
+  expect drawn_rest(Story { spans: [Span { ..span, jump_headline_rows: 0 }] }) == [">0"]
+  expect drawn_rest(Story { spans: [Span { ..span, jump_headline_rows: 2 }] }) == ["HH", "HH", ">0"]
 }

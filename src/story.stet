@@ -26,6 +26,8 @@ pub data Span {
   paragraph_lines: List<Int>,
   // How many of the grid's columns one text column takes. It has to divide `columns`.
   text_width: Int = 1,
+  // In an edition, the depth of the headline over a continuation, if it isn't `headline_rows`.
+  jump_headline_rows: Int? = none,
 }
 
 // A picture's size, with its caption.

@@ -30,4 +30,10 @@ pub spec fn is_valid_span(span: Span) -> Bool {
     and every lines in span.paragraph_lines { is_size(lines) }
 }
 
+pub spec fn has_valid_jump_headlines(story: Story) -> Bool {
+  every span in story.spans {
+    if span.jump_headline_rows is some(rows) { rows == 0 or is_size(rows) }
+  }
+}
+
 spec fn is_size(size: Int) -> Bool { 1 <= size <= 1_000_000_000 }

@@ -1,0 +1,167 @@
+// The shapes that a story can take on each side of a jump, and where a continuation's parts go.
+part of shape
+
+// Returns each shape that's no larger than the page and runs just this many paragraphs before a
+// jump. `shapes_of` leaves out one that's as deep as a longer one, but that may end in a trim.
+pub fn openings_of(story: Story, paragraphs: Int, page: Page) -> List<Shape> {
+  proved require is_valid_story(story)
+    and story.may_stop_after(paragraphs)
+    and needs_jump_line(story, paragraphs)
+  claim every shape in result { shape.suits(story) and shape.paragraphs == paragraphs }
+
+  var shapes = List<Shape>()
+  for index, span in story.spans {
+    for option, picture in story.pictures {
+      if picture.columns > span.columns { continue }
+      setting = Setting { span: index, picture: option, paragraphs }
+      if opening(story, setting, page) is some(shape) { shapes.push(shape) }
+    }
+
+    if story.needs_picture { continue }
+    setting = Setting { span: index, picture: none, paragraphs }
+    if opening(story, setting, page) is some(shape) { shapes.push(shape) }
+  }
+
+  shapes
+}
+
+fn opening(story: Story, setting: Setting, page: Page) -> Shape? {
+  proved require is_valid_story(story)
+    and is_allowed(story, setting)
+    and needs_jump_line(story, setting.paragraphs)
+  claim if result is some(shape) { shape.suits(story) and shape.setting() == setting }
+
+  span = story.spans[setting.span]
+  picture = setting.picture.map(at => story.pictures[at])
+  body = Body(span, picture)
+  picture_cells = (picture?.columns else 0) * body.picture_rows
+  lines = span.paragraph_lines[..setting.paragraphs].sum() + 1
+  rows = span.headline_rows + max(body.rows_for(lines), body.picture_rows)
+  proof fits_from(story, setting, body, body.rows_for(lines), rows)
+  proof fits_from(story, setting, body, body.rows_for(lines), rows - 1)
+  if span.columns > page.columns or rows > page.rows { return none }
+  Shape {
+    span: setting.span,
+    picture: setting.picture,
+    paragraphs: setting.paragraphs,
+    columns: span.columns,
+    rows,
+    headline_rows: span.headline_rows,
+    inked_cells: span.headline_rows * span.columns + picture_cells + lines * span.text_width,
+  }
+}
+
+// Whether this is a way to continue the story at paragraph `first`, with no row to spare.
+pub spec fn Shape.continues(self, story: Story, first: Int) -> Bool {
+  rest_fits_in(story, @span, first, @paragraphs, @rows)
+    and not rest_fits_in(story, @span, first, @paragraphs, @rows - 1)
+    and @picture is none
+    and @columns == story.spans[@span].columns
+    and @headline_rows
+      == (story.spans[@span].jump_headline_rows else story.spans[@span].headline_rows)
+}
+
+// Returns each shape that's no larger than the page and finishes the story from paragraph `first`.
+// Its `paragraphs` include those before the jump. Of two that are as deep, only the longer is kept.
+pub fn continuations_of(story: Story, first: Int, page: Page) -> List<Shape> {
+  proved require is_valid_story(story) and has_valid_jump_headlines(story)
+  proved require 0 <= first < story.paragraph_count()
+  claim every shape in result { shape.continues(story, first) }
+
+  var shapes = List<Shape>()
+  for index, span in story.spans {
+    if span.columns <= page.columns { shapes.append(rest_depths_of(story, index, first, page)) }
+  }
+
+  shapes
+}
+
+fn rest_depths_of(story: Story, index: Int, first: Int, page: Page) -> List<Shape> {
+  proved require is_valid_story(story) and has_valid_jump_headlines(story)
+  proved require 0 <= first < story.paragraph_count() and 0 <= index < story.spans.size
+  claim every shape in result { shape.continues(story, first) }
+
+  span = story.spans[index]
+  body = Body(span, none)
+  headline_rows = span.jump_headline_rows else span.headline_rows
+
+  // The first line says where it's continued from.
+  var shapes = List<Shape>(), lines = 1
+  for last in first..story.paragraph_count() {
+    invariant lines == 1 + span.paragraph_lines[first..last].sum() and lines >= 1
+
+    lines += span.paragraph_lines[last]
+    rows = headline_rows + body.rows_for(lines)
+    if rows > page.rows { break }
+    if story.is_continued_after(last + 1) { continue }
+    if shapes.last()?.rows == rows { _ = shapes.pop() }
+    shapes.push(Shape {
+      span: index,
+      picture: none,
+      paragraphs: last + 1,
+      columns: span.columns,
+      rows,
+      headline_rows,
+      inked_cells: headline_rows * span.columns + lines * span.text_width,
+    })
+  }
+
+  shapes
+}
+
+// Lays out a continuation inside a block that has the shape's size. The result's `jump_line` is the
+// "continued from" line.
+pub fn typeset_rest(story: Story, rank: Int, first: Int, shape: Shape, block: Rect) -> Placement {
+  proved require is_valid_story(story) and shape.continues(story, first)
+  proved require block.columns == shape.columns and block.rows == shape.rows
+  claim is_rest_typeset(story, result, first, shape.paragraphs)
+  claim result.story == rank and result.block == block and result.jump_line is not none
+  claim result.headline == Rect { ..block, rows: shape.headline_rows }
+
+  span = story.spans[shape.span]
+  lines = 1 + span.paragraph_lines[first..shape.paragraphs].sum()
+  headline = Rect { ..block, rows: shape.headline_rows }
+  flowed = flow(Body(span, none), lines, block.column, headline.bottom(), span.text_width)
+  Placement {
+    story: rank,
+    span: shape.span,
+    block,
+    headline,
+    picture: none,
+    text_columns: without_first_line(flowed),
+    jump_line: Rect { ..flowed[0].rect, rows: 1 },
+  }
+}
+
+fn without_first_line(text_columns: [TextColumn]) -> List<TextColumn> {
+  spec lines = text_columns.sum(text => text.rect.rows)
+  proved require text_columns.size > 0
+    and holds_lines(text_columns, text_columns.sum(text => text.rect.rows))
+  proved require every text in text_columns { text.rect.rows >= 1 }
+  claim holds_lines(result, lines - 1)
+  claim every text in result {
+    share_no_cell(text.rect, Rect { ..text_columns[0].rect, rows: 1 })
+      and any whole in text_columns { is_run_of(text.rect, whole.rect) }
+  }
+
+  top = text_columns[0].rect
+  var rest = List<TextColumn>()
+  if top.rows > 1 {
+    rest.push(TextColumn {
+      rect: Rect { ..top, row: top.row + 1, rows: top.rows - 1 },
+      first_line: 0,
+    })
+  }
+
+  for at in 1..text_columns.size {
+    invariant holds_lines(rest, text_columns[..at].sum(text => text.rect.rows) - 1)
+    invariant every text in rest {
+      share_no_cell(text.rect, Rect { ..top, rows: 1 })
+        and any whole in text_columns[..at] { is_run_of(text.rect, whole.rect) }
+    }
+
+    rest.push(TextColumn { ..text_columns[at], first_line: text_columns[at].first_line - 1 })
+  }
+
+  rest
+}
