@@ -1,6 +1,7 @@
 // How good a block is. Merit only chooses among layouts of the same stories, so no amount of it can
 // push a story off the page.
 import ./board { Block, Board }
+import ./page { Page }
 import ./shape { Least }
 import ./sheet { highest_is_enough }
 
@@ -21,34 +22,41 @@ const jump_cost = 0.4
 pub fn merit(board: Board, block: Block) -> F64 {
   story = board.stories[block.story]
   shape = block.shape
-  columns = F64(board.page.columns)
-  rows = F64(board.page.rows)
+  cuts = paragraph_cost * F64(story.paragraph_count() - shape.paragraphs)
+    + (if story.is_continued_after(shape.paragraphs) { jump_cost } else { 0.0 })
+
+  merit_of_place(board.page, block) - (1.0 + importance_of(block)) * cuts
+}
+
+// All of a block's merit but the cost of its cuts.
+pub inline fn merit_of_place(page: Page, block: Block) -> F64 {
+  shape = block.shape
+  columns = F64(page.columns)
+  rows = F64(page.rows)
   importance = importance_of(block)
 
   middle = F64(block.row) + F64(shape.rows) / 2.0
   fill = F64(shape.inked_cells) / (columns * rows) * (1.0 - middle / rows / 2.0)
 
-  prominence = height_weight * height_of(board, block)
+  prominence = height_weight * height_of(page, block)
     + (if shape.picture is none { 0.0 } else { picture_weight })
     + width_weight * F64(shape.columns) / columns
     - left_weight * importance * F64(block.column) / columns
 
-  cuts = paragraph_cost * F64(story.paragraph_count() - shape.paragraphs)
-    + (if story.is_continued_after(shape.paragraphs) { jump_cost } else { 0.0 })
-
-  fill_weight * fill + importance * prominence - (1.0 + importance) * cuts
+  fill_weight * fill + importance * prominence
 }
 
 // For arranging blocks whose cuts are settled. A story's height counts only for the share of it
 // that runs, or a minor one would go above better ones just because its cuts have made it short.
 pub fn merit_once_cut(board: Board, block: Block) -> F64 {
   share_cut = 1.0 - F64(block.shape.paragraphs) / F64(board.stories[block.story].paragraph_count())
-  merit(board, block) - share_cut * importance_of(block) * height_weight * height_of(board, block)
+  merit(board, block)
+    - share_cut * importance_of(block) * height_weight * height_of(board.page, block)
 }
 
 fn importance_of(block: Block) -> F64 { 1.0 / F64(block.story + 1) }
 
-fn height_of(board: Board, block: Block) -> F64 { 1.0 - F64(block.row) / F64(board.page.rows) }
+fn height_of(page: Page, block: Block) -> F64 { 1.0 - F64(block.row) / F64(page.rows) }
 
 // Returns the best block for a story that leaves the others where they are, or none if it doesn't
 // fit in any shape that runs the `least` that's asked for.

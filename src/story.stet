@@ -15,6 +15,8 @@ pub data Story {
   needs_picture: Bool = false,
   // If the story may be continued on another page, the fewest paragraphs to run on this one.
   continue_after: Int? = none,
+  // In an edition, the page that it has to start on, counting from 0.
+  start_page: Int? = none,
 }
 
 // A story's measurements when its block is a given number of columns wide.
@@ -96,6 +98,10 @@ internal fn Story.fewest_to_finish(self) -> Int { @paragraph_count() - @optional
 internal fn Story.may_stop_after(self, kept: Int) -> Bool {
   if not (1 <= kept <= @paragraph_count()) { return false }
   not @is_continued_after(kept) or (@continue_after is some(fewest) and kept >= fewest)
+}
+
+internal fn Story.may_start_on(self, page: Int) -> Bool {
+  @start_page is none or @start_page == page
 }
 
 // Returns each paragraph's fate if the first `kept` are placed. A continued story takes its

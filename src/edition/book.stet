@@ -1,0 +1,62 @@
+// An edition's pages and stories, and the ways in which each story can run.
+import ../page { Page }
+import ../room { needs_jump_line }
+import ../shape { Shape, continuations_of, openings_of, shapes_of }
+import ../sheet { Sheet }
+import ../story { Story }
+import ../valid { has_valid_jump_headlines, is_valid_page, is_valid_story }
+
+// The shapes that a story can take with a jump after a given number of paragraphs, or with no jump.
+pub data Way { jump_after: Int?, starts: List<Shape>, rests: List<Shape> }
+
+// All that stays the same while an edition is laid out.
+pub type Book {
+  pub readonly pages: [Page],
+  pub readonly stories: [Story],
+  // Each story's ways, with no jump and then from the latest jump back. A shape may be too large
+  // for some of the pages.
+  pub readonly ways: List<List<Way>>,
+  pub readonly keeps_headlines_apart: Bool,
+}
+  claim every page in @pages { is_valid_page(page) }
+  claim every story in @stories { is_valid_story(story) }
+
+pub fn Book.new(pages: [Page], stories: [Story], keeps_headlines_apart: Bool) -> Book {
+  proved require every page in pages { is_valid_page(page) }
+  proved require every story in stories {
+    is_valid_story(story) and has_valid_jump_headlines(story)
+  }
+
+  var largest = Page { columns: 0, rows: 0 }
+  for page in pages {
+    largest.columns = max(largest.columns, page.columns)
+    largest.rows = max(largest.rows, page.rows)
+  }
+
+  Book {
+    pages,
+    stories,
+    ways: stories.map(story => ways_of(story, largest)),
+    keeps_headlines_apart,
+  }
+}
+
+fn ways_of(story: Story, page: Page) -> List<Way> {
+  proved require is_valid_story(story) and has_valid_jump_headlines(story)
+
+  unbroken = shapes_of(story, page).filter(shape => not story.is_continued_after(shape.paragraphs))
+  var ways: List<Way> = [Way { jump_after: none, starts: unbroken, rests: [] }]
+  for kept in reverse 1..story.fewest_to_finish() {
+    if not story.may_stop_after(kept) { continue }
+    starts = openings_of(story, kept, page)
+    if starts.is_empty() { continue }
+    rests = continuations_of(story, kept, page)
+    if not rests.is_empty() { ways.push(Way { jump_after: kept, starts, rests }) }
+  }
+
+  ways
+}
+
+pub fn Book.sheet(self, page: Int, top_row: Int) -> Sheet {
+  Sheet { page: @pages[page], top_row, keeps_headlines_apart: @keeps_headlines_apart }
+}

@@ -1,0 +1,59 @@
+// Where one story runs in an edition, and how well that serves it.
+import ../board { Block }
+import ../shape { Least }
+
+pub data Leg { page: Int, block: Block }
+
+// `rest` is the continuation, if there is one.
+pub data Run { start: Leg, rest: Leg? = none }
+
+pub fn Run.story(self) -> Int { @start.block.story }
+
+pub fn Run.last(self) -> Leg { @rest else @start }
+
+// Over both blocks.
+pub fn Run.paragraphs(self) -> Int { @last().block.shape.paragraphs }
+
+pub fn Run.jump_after(self) -> Int? {
+  if @rest is none { none } else { @start.block.shape.paragraphs }
+}
+
+// What a story has, or what's wanted for it. Each field matters more than all those after it.
+pub data Standing {
+  has_picture: Bool = false,
+  paragraphs: Int = 1,
+  start_page: Int = Int.max_value(),
+  paragraphs_at_start: Int = 1,
+  last_page: Int = Int.max_value(),
+}
+
+pub fn Run.standing(self) -> Standing {
+  Standing {
+    has_picture: @start.block.shape.picture is not none,
+    paragraphs: @paragraphs(),
+    start_page: @start.page,
+    paragraphs_at_start: @start.block.shape.paragraphs,
+    last_page: @last().page,
+  }
+}
+
+pub fn Standing.beats(self, other: Standing) -> Bool { @key() > other.key() }
+
+fn Standing.key(self) -> (Bool, Int, Int, Int, Int) {
+  (@has_picture, @paragraphs, -@start_page, @paragraphs_at_start, -@last_page)
+}
+
+pub fn Standing.least(self) -> Least {
+  Least { paragraphs: @paragraphs, needs_picture: @has_picture }
+}
+
+// Returns each page's blocks, in the order of the runs.
+pub fn by_page(runs: [Run], page_count: Size) -> List<List<Block>> {
+  var laid = List.filled(page_count, List<Block>())
+  for run in runs {
+    laid[run.start.page].push(run.start.block)
+    if run.rest is some(rest) { laid[rest.page].push(rest.block) }
+  }
+
+  laid
+}

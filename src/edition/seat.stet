@@ -1,0 +1,191 @@
+// Where a story may run in an edition, given the others. What rule 2 asks of a story depends only
+// on the more important ones, so an edition can be built from the top rank down.
+//
+// `laid` is each page's blocks, here and elsewhere.
+import ../board { Block }
+import ../merit { merit_of_place }
+import ../shape { Least, Shape }
+import ./book { Book, Way }
+import ./run { Leg, Run, by_page }
+
+// Returns the run with the best standing that leaves the others where they are, or none if there's
+// no room for the `least` that's asked for.
+pub fn best_run(book: Book, others: [Run], story: Int, least: Least = Least {}) -> Run? {
+  laid = by_page(others, book.pages.size)
+  pages = if has_to_lead(book, laid, story) { 1 } else { book.pages.size }
+  var best: Run? = none
+  for page in 0..pages {
+    if not book.stories[story].may_start_on(page) { continue }
+    run = best_run_from(book, laid, story, page, least) else continue
+    if is_uncut(book, run) { return run }
+    if is_improvement(run, best) { best = run }
+  }
+
+  best
+}
+
+fn is_improvement(run: Run, best: Run?) -> Bool {
+  other = best else return true
+  run.standing().beats(other.standing())
+}
+
+fn is_uncut(book: Book, run: Run) -> Bool {
+  story = book.stories[run.story()]
+  run.paragraphs() == story.paragraph_count()
+    and (run.standing().has_picture or story.pictures.is_empty())
+}
+
+fn best_run_from(book: Book, laid: [List<Block>], story: Int, page: Int, least: Least) -> Run? {
+  top_row = try start_row(book, laid, story, page)
+  var best: Run? = none
+  for way in book.ways[story] {
+    at_start = if way.jump_after is none { least } else { Least { ..least, paragraphs: 1 } }
+    start = best_leg(book, page, top_row, laid[page], story, way.starts, at_start) else continue
+    var run = Run { start }
+    if way.jump_after is not none {
+      rest = best_landing(book, laid, story, way, page, least.paragraphs) else continue
+      run.rest = rest
+    }
+
+    if is_uncut(book, run) { return run }
+    if is_improvement(run, best) { best = run }
+  }
+
+  best
+}
+
+// Returns the continuation that runs the most, on the nearest page after `from` that has room for
+// it.
+fn best_landing(
+  book: Book,
+  laid: [List<Block>],
+  story: Int,
+  way: Way,
+  from: Int,
+  paragraphs: Int,
+) -> Leg? {
+  var best: Leg? = none, least = Least { paragraphs }
+  for page in from + 1..book.pages.size {
+    top_row = landing_row(book, laid, story, way, page) else continue
+    leg = best_leg(book, page, top_row, laid[page], story, way.rests, least) else continue
+    if leg.block.shape.paragraphs == book.stories[story].paragraph_count() { return leg }
+    (best, least) = (leg, leg.block.shape.and_more())
+  }
+
+  best
+}
+
+// Returns a story's best block on a page whose lead starts at `top_row`: one with a picture, then
+// the one with the most paragraphs, and then the one with the most merit.
+fn best_leg(
+  book: Book,
+  page: Int,
+  top_row: Int,
+  others: [Block],
+  story: Int,
+  shapes: [Shape],
+  least: Least,
+) -> Leg? {
+  is_lead = lead_row(others, story) is none
+  if is_lead and others.any(other => other.row < top_row) { return none }
+
+  var best: Block? = none
+  for shape in reverse shapes {
+    if not shape.runs(least) { continue }
+    if best is some(block) and fullness(shape) < fullness(block.shape) { continue }
+    block = best_place(book, page, top_row, others, story, shape) else continue
+    if best is some(other)
+        and fullness(shape) == fullness(other.shape)
+        and merit_on(book, page, others, block) < merit_on(book, page, others, other) {
+      continue
+    }
+
+    best = block
+  }
+
+  Leg { page, block: try best }
+}
+
+fn fullness(shape: Shape) -> (Bool, Int) { (shape.picture is not none, shape.paragraphs) }
+
+fn best_place(
+  book: Book,
+  page: Int,
+  top_row: Int,
+  others: [Block],
+  story: Int,
+  shape: Shape,
+) -> Block? {
+  sheet = book.sheet(page, top_row)
+  var best: Block? = none, best_merit = -F64.infinity(), column = 0
+  while column <= sheet.page.columns - shape.columns {
+    block = sheet.highest_block(others, story, shape, column)
+    if sheet.page.holds(block.rect()) and keeps_to(top_row, others, block) {
+      score = merit_on(book, page, others, block)
+      if best is none or score > best_merit { (best, best_merit) = (block, score) }
+    }
+
+    column = sheet.next_column(others, column)
+  }
+
+  best
+}
+
+// A story is as important as its rank among those on its page makes it.
+pub fn merit_on(book: Book, page: Int, others: [Block], block: Block) -> F64 {
+  rank = others.count(other => other.story < block.story)
+  merit_of_place(book.pages[page], Block { ..block, story: rank })
+}
+
+// Whether a block starts at the top row if it leads its page, and otherwise no higher.
+fn keeps_to(top_row: Int, others: [Block], block: Block) -> Bool {
+  block.row == top_row or (block.row > top_row and others.any(other => other.story < block.story))
+}
+
+// Returns the row where a page's lead starts, if that's a more important story than this one.
+fn lead_row(blocks: [Block], story: Int) -> Int? {
+  lead = try blocks.min_by(block => block.story)
+  if lead.story < story { lead.row } else { none }
+}
+
+// Returns the top row of a page that a story starts on, or none if it would lead there and can't.
+pub fn start_row(book: Book, laid: [List<Block>], story: Int, page: Int) -> Int? {
+  if lead_row(laid[page], story) is some(row) { return row }
+  var highest: Int? = none
+  for way in book.ways[story] {
+    row = highest_row(book, page, way.starts) else continue
+    if highest is some(other) and other <= row { continue }
+    if way.jump_after is none or could_land(book, laid, story, way, page) { highest = row }
+  }
+
+  highest
+}
+
+// The same for a page that it's continued on.
+pub fn landing_row(book: Book, laid: [List<Block>], story: Int, way: Way, page: Int) -> Int? {
+  lead_row(laid[page], story) else highest_row(book, page, way.rests)
+}
+
+// Returns the highest row where the notices leave room for any of the shapes.
+fn highest_row(book: Book, page: Int, shapes: [Shape]) -> Int? {
+  var highest = book.pages[page].rows
+  for shape in shapes {
+    room = book.pages[page].highest_room(shape.columns, shape.rows) else continue
+    highest = min(highest, room.row)
+  }
+
+  if highest < book.pages[page].rows { highest } else { none }
+}
+
+// Whether the rest of a story has room after a page, among the more important stories.
+fn could_land(book: Book, laid: [List<Block>], story: Int, way: Way, from: Int) -> Bool {
+  ahead = laid.map(blocks => blocks.filter(block => block.story < story))
+  best_landing(book, ahead, story, way, from, 1) is not none
+}
+
+// Whether a story can start on the front page, and no more important one does.
+fn has_to_lead(book: Book, laid: [List<Block>], story: Int) -> Bool {
+  book.stories[story].may_start_on(0)
+    and lead_row(laid[0], story) is none
+    and start_row(book, laid, story, 0) is not none
+}
