@@ -1,12 +1,15 @@
-// Fits ranked stories to a page, as rectangular blocks on a column grid.
+// Fits ranked stories to a page or a whole edition, as rectangular blocks on a column grid.
 
 pub module
 
 import ./src/board { Board }
+import ./src/edition/book { Book }
+import ./src/edition/edition as editions
+import ./src/edition/settle as edition_settle
 import ./src/held { is_rightly_cut, is_rightly_held, is_rightly_led }
 import ./src/inside { holds_paragraphs }
 import ./src/layout as layouts
-import ./src/page as pages
+import ./src/page as page_types
 import ./src/plan
 import ./src/rect as rects
 import ./src/rules
@@ -14,11 +17,11 @@ import ./src/search
 import ./src/settle { settle }
 import ./src/shape as shapes
 import ./src/story as story_types
-import ./src/valid { is_valid_page, is_valid_story }
+import ./src/valid { has_valid_jump_headlines, is_valid_page, is_valid_story }
 
 // What goes in.
 pub type Rect = rects.Rect
-pub type Page = pages.Page
+pub type Page = page_types.Page
 pub type Story = story_types.Story
 pub type Span = story_types.Span
 pub type Picture = story_types.Picture
@@ -38,10 +41,15 @@ pub type TextColumn = shapes.TextColumn
 pub type HeldOver = layouts.HeldOver
 pub type HoldReason = layouts.HoldReason
 pub type Fate = story_types.Fate
+pub type Edition = editions.Edition
+pub type EditionPage = editions.EditionPage
+pub type EditionBlock = editions.EditionBlock
+pub type JumpLine = editions.JumpLine
+pub type EditionFate = editions.EditionFate
 
 // Input that makes no sense. A story that merely doesn't fit is held over instead.
 pub type InputError = bad_page(PageFault) | bad_story(Int, StoryFault) | negative_budget
-pub type PageFault = pages.PageFault
+pub type PageFault = page_types.PageFault
 pub type StoryFault = story_types.StoryFault
 
 InputError is Shown {
@@ -142,4 +150,51 @@ pub fn fit(page: Page, stories: [Story], options: Options = Options {}) -> Layou
   board = Board(page, stories, not options.allow_side_by_side_headlines)
   proposal = search.propose(board, options.budget)
   layouts.describe(board, settle(board, proposal.blocks), proposal.steps)
+}
+
+// An edition that makes no sense. Each Int is the position of the page or story that's wrong.
+pub type EditionError =
+  | no_pages
+  | bad_page(Int, PageFault)
+  | bad_story(Int, StoryFault)
+  | bad_start_page(Int)
+  | bad_jump_headline(Int)
+  | negative_budget
+
+EditionError is Shown {
+  fn text(self) -> Text {
+    match self {
+      :no_pages => "an edition needs at least one page"
+      :bad_page(index, fault) => "page {index} isn't valid: {fault}"
+      :bad_story(index, fault) => InputError.bad_story(index, fault).text()
+      :bad_start_page(index) =>
+        "story {index} isn't valid: it's tied to a page that isn't in the edition"
+      :bad_jump_headline(index) =>
+        "story {index} isn't valid: a jump headline's depth is out of range"
+      :negative_budget => InputError.negative_budget.text()
+    }
+  }
+}
+
+// Lays out pages that are given in order, and lands each continued story on a later one. The
+// stories are in order of rank, and the budget is for the whole edition. The same arguments always
+// give the same edition.
+pub fn fit_edition(pages: [Page], stories: [Story], options: Options = Options {}) -> Edition
+    fails EditionError {
+  if options.budget < 0 { fail :negative_budget }
+  if pages.is_empty() { fail :no_pages }
+  for index, page in pages {
+    if page.fault() is some(fault) { fail :bad_page(index, fault) }
+  }
+
+  for index, story in stories {
+    if story.fault() is some(fault) { fail :bad_story(index, fault) }
+    if story_types.has_bad_jump_headline(story) { fail :bad_jump_headline(index) }
+    if story.start_page is some(page) and not (0 <= page < pages.size) {
+      fail :bad_start_page(index)
+    }
+  }
+
+  book = Book(pages, stories, not options.allow_side_by_side_headlines)
+  editions.describe(book, edition_settle.seat_by_rank(book), 0)
 }

@@ -2,7 +2,7 @@
 import ./rect { max_measure }
 import ./room { needs_jump_line }
 import ./rules { is_fairly_cut, is_held_over, is_running }
-import ./valid { is_valid_span, is_valid_story }
+import ./valid { has_valid_jump_headlines, is_valid_span, is_valid_story }
 
 pub data Story {
   // The widths that it may run at. Each measures the same paragraphs.
@@ -82,6 +82,13 @@ fn Span.fault(self) -> StoryFault? {
   if not (0 <= @headline_rows <= max_measure) { return :bad_headline }
   if not @paragraph_lines.all(is_measure) { return :bad_paragraph }
   none
+}
+
+// Only an edition looks at these.
+pub fn has_bad_jump_headline(story: Story) -> Bool {
+  claim result == not has_valid_jump_headlines(story)
+
+  story.spans.any(span => span.jump_headline_rows is some(rows) and not (0 <= rows <= max_measure))
 }
 
 fn is_measure(size: Int) -> Bool { 1 <= size <= max_measure }

@@ -1,4 +1,4 @@
-import pagefit { Page, Picture, Rect, Span, Story }
+import pagefit { Edition, Page, Picture, Rect, Span, Story }
 import random { Rng }
 
 pub fn at(column: Int, row: Int, columns: Int, rows: Int) -> Rect {
@@ -45,4 +45,14 @@ pub fn random_story(edit rng: Rng, page: Page) -> Story {
   story.needs_picture = not story.pictures.is_empty() and rng.below(4) == 0
   if rng.below(3) == 0 { story.continue_after = 1 + rng.below(3) }
   story
+}
+
+// Pages of one column.
+pub fn strips(depths: [Int]) -> List<Page> { depths.map(rows => Page { columns: 1, rows }) }
+
+// Each page's stories with their first and last rows, such as "0: 0-5, 1: 6-9".
+pub fn rows_by_page(edition: Edition) -> List<Text> {
+  edition.pages.map(page => {
+    page.blocks.map(each => "{each.story}: {each.block.row}-{each.block.bottom() - 1}").join(", ")
+  })
 }

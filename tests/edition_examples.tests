@@ -1,0 +1,128 @@
+// The owner's cases for an edition.
+import pagefit {
+  Edition, EditionBlock, EditionError, HeldOver, JumpLine, Options, Page, Picture, Span, Story,
+  TextColumn, fit, fit_edition,
+}
+import ./helpers { at, rows_by_page, story_of, strips }
+
+fn plain(lines: [Int]) -> Story { story_of([1], lines) }
+
+fn jumper() -> Story { Story { ..plain([4, 4, 4]), continue_after: 1 } }
+
+fn tied(take story: Story, page: Int) -> Story { Story { ..story, start_page: page } }
+
+fn with_jump_headline(story: Story, rows: Int) -> Story {
+  Story { ..story, spans: story.spans.map(span => Span { ..span, jump_headline_rows: rows }) }
+}
+
+fn held(edition: Edition) -> List<Text> {
+  edition.held_over.map(each => "{each.story} {each.reason}")
+}
+
+const budgets: List<Options> = [Options {}, Options { budget: 0 }]
+
+test "a jump lands on the next page, and each end names the other" {
+  edition = fit_edition(strips([10, 10]), [jumper(), plain([3])], each(budgets))
+  expect rows_by_page(edition) == ["0: 0-9", "0: 0-5, 1: 6-9"]
+  expect edition.pages[0].blocks[0].continued_on == JumpLine { rect: at(0, 9, 1, 1), page: 1 }
+  expect edition.pages[1].blocks[0] == EditionBlock {
+    story: 0,
+    span: 0,
+    block: at(0, 0, 1, 6),
+    headline: at(0, 0, 1, 1),
+    picture: none,
+    text_columns: [TextColumn { rect: at(0, 2, 1, 4), first_line: 0 }],
+    first_paragraph: 2,
+    continued_from: JumpLine { rect: at(0, 1, 1, 1), page: 0 },
+  }
+
+  expect edition.paragraphs == [[:placed(0), :placed(0), :placed(1)], [:placed(1)]]
+  expect edition.pages.all(page => page.holes == [])
+}
+
+test "a story whose jump can't land is too large" {
+  edition = fit_edition(strips([10, 5]), [jumper(), plain([3])], each(budgets))
+  expect rows_by_page(edition) == ["1: 0-3", ""] and held(edition) == ["0 too_large"]
+  expect edition.pages[1].holes == [at(0, 0, 1, 5)]
+}
+
+test "a shallower jump headline lets it land" {
+  edition =
+    fit_edition(strips([10, 5]), [with_jump_headline(jumper(), 0), plain([3])], each(budgets))
+  expect rows_by_page(edition) == ["0: 0-9", "0: 0-4"] and held(edition) == ["1 no_room"]
+}
+
+test "a continuation passes a full page, takes another span, and keeps headlines from its own" {
+  pages = [
+    Page { columns: 1, rows: 8 },
+    Page { columns: 1, rows: 8, notices: [at(0, 0, 1, 8)] },
+    Page { columns: 3, rows: 8, notices: [at(0, 0, 3, 2)] },
+  ]
+
+  lead = Story {
+    ..story_of([1, 2], [3, 6, 3, 5]),
+    optional_paragraphs: 1,
+    pictures: [Picture { columns: 1, rows: 3 }],
+    needs_picture: true,
+    continue_after: 1,
+  }
+
+  options = each(budgets)
+  edition = fit_edition(pages, [lead, plain([4])], options)
+  expect rows_by_page(edition) == ["0: 0-7", "", "0: 2-7, 1: 3-7"]
+  expect edition.pages[0].blocks[0].picture is not none
+  expect edition.paragraphs[0] == [:placed(0), :placed(2), :placed(2), :trimmed]
+  rest = edition.pages[2].blocks[0]
+  expect rest.block == at(0, 2, 2, 6) and rest.continued_from?.rect == at(0, 3, 1, 1)
+  expect rest.text_columns == [
+    TextColumn { rect: at(0, 4, 1, 4), first_line: 0 },
+    TextColumn { rect: at(1, 3, 1, 5), first_line: 4 },
+  ]
+  expect held(fit_edition(pages, [lead, plain([5])], options)) == ["1 no_room"]
+}
+
+test "the lead jumps to start above a notice, if the rest can land" {
+  front = Page { columns: 1, rows: 20, notices: [at(0, 4, 1, 2)] }
+  stories = [Story { ..plain([2, 8]), continue_after: 1 }]
+  options = each(budgets)
+  expect rows_by_page(fit_edition([front] + strips([10]), stories, options)) == ["0: 0-3", "0: 0-9"]
+  expect rows_by_page(fit_edition([front] + strips([9]), stories, options)) == ["0: 6-16", ""]
+}
+
+fn with_ties(take third: Story) -> List<Story> {
+  [tied(plain([5]), 2), plain([3]), third, tied(jumper(), 2)]
+}
+
+test "a tied story starts on its page or is held over" {
+  edition = fit_edition(strips([10, 10, 10]), with_ties(tied(plain([5]), 2)), each(budgets))
+  expect rows_by_page(edition) == ["1: 0-3", "", "0: 0-5"]
+  expect held(edition) == ["2 no_room", "3 too_large"]
+}
+
+test "an edition that makes no sense is refused, and the error says where" {
+  pages = strips([10, 10, 10])
+  expect fit_edition(pages, with_ties(tied(plain([5]), each(3, -1)))) fails :bad_start_page(2)
+  expect fit_edition(
+    pages,
+    with_ties(with_jump_headline(plain([5]), each(-1, 1_000_000_001))),
+  ) fails :bad_jump_headline(2)
+  expect fit_edition(pages, with_ties(plain([0]))) fails :bad_story(2, :bad_paragraph)
+  expect fit_edition(strips([10, 0, 10]), with_ties(plain([5]))) fails :bad_page(1, :bad_size)
+  expect fit_edition([], []) fails :no_pages
+  expect fit_edition(pages, [], Options { budget: -1 }) fails :negative_budget
+}
+
+test "each error has a message that names its page or story" {
+  expect "{EditionError.bad_page(1, :bad_notice(2))}"
+    == "page 1 isn't valid: notice 2 is empty or isn't wholly on the page"
+  expect "{EditionError.bad_story(2, :no_spans)}"
+    == "story 2 isn't valid: it needs at least one span"
+  expect "{EditionError.bad_start_page(2)}".starts_with("story 2 isn't valid: it's tied")
+  expect "{EditionError.bad_jump_headline(2)}".starts_with("story 2 isn't valid: a jump headline")
+}
+
+test "the one-page call ignores ties and jump headlines, even bad ones" {
+  page = Page { columns: 1, rows: 10 }
+  marked = tied(with_jump_headline(jumper(), each(-1, 0, 7)), each(-1, 0, 3))
+  expect fit(page, [marked]) == fit(page, [jumper()])
+}
