@@ -25,7 +25,7 @@ pub fn audit(page: Page, stories: [Story], layout: Layout, allows_side_by_side: 
   }
 
   expect layout.placements.size == earlier.size and layout.held_over.size == held
-  audit_holes(page, layout)
+  audit_holes(page, layout.placements.map(placed => placed.block), layout.holes)
   for placed in layout.placements {
     audit_no_waste(page, stories[placed.story], layout, placed, allows_side_by_side)
     audit_cut_is_needed(page, stories[placed.story], layout, placed, allows_side_by_side)
@@ -91,18 +91,17 @@ fn audit_held(
   expect reason == if fits_alone { :no_room } else { :too_large }
 }
 
-fn audit_holes(page: Page, layout: Layout) {
+pub fn audit_holes(page: Page, blocks: [Rect], holes: [Rect]) {
   var left = 0
   for (column, row) in cells(at(0, 0, page.columns, page.rows)) {
-    is_left = is_free(page, column, row)
-      and not layout.placements.any(placed => covers(placed.block, column, row))
+    is_left = is_free(page, column, row) and not blocks.any(block => covers(block, column, row))
 
-    expect layout.holes.count(hole => covers(hole, column, row)) == Int(is_left)
+    expect holes.count(hole => covers(hole, column, row)) == Int(is_left)
     left += Int(is_left)
   }
 
-  expect layout.holes.sum(hole => hole.columns * hole.rows) == left
-  expect layout.holes.map(hole => (hole.row, hole.column)).is_sorted()
+  expect holes.sum(hole => hole.columns * hole.rows) == left
+  expect holes.map(hole => (hole.row, hole.column)).is_sorted()
 }
 
 // No block could move straight up as far as the lead's row, or take another paragraph at any span

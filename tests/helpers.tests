@@ -56,3 +56,27 @@ pub fn rows_by_page(edition: Edition) -> List<Text> {
     page.blocks.map(each => "{each.story}: {each.block.row}-{each.block.bottom() - 1}").join(", ")
   })
 }
+
+// Up to `max_pages` pages, no two of which need have the same grid.
+pub fn random_pages(edit rng: Rng, max_pages: Int, max_columns: Int, max_rows: Int) -> List<Page> {
+  List.filled_by(1 + rng.below(max_pages), _ => random_page(edit rng, max_columns, max_rows))
+}
+
+// Stories that are often continued, and may be tied or have jump headlines of their own.
+pub fn random_edition_stories(edit rng: Rng, pages: [Page], count: Size) -> List<Story> {
+  List.filled_by(count, _ => {
+    page = pages[rng.below(pages.size)]
+    var story = random_story(edit rng, page)
+    if rng.chance(0.5) {
+      story.continue_after = 1
+      story.optional_paragraphs /= 2
+    }
+
+    if rng.chance(0.2) { story.start_page = rng.below(pages.size) }
+    for edit span in story.spans {
+      if rng.chance(0.3) { span.jump_headline_rows = rng.below(3) }
+    }
+
+    story
+  })
+}
