@@ -196,5 +196,5 @@ pub fn fit_edition(pages: [Page], stories: [Story], options: Options = Options {
   }
 
   book = Book(pages, stories, not options.allow_side_by_side_headlines)
-  editions.describe(book, edition_settle.seat_by_rank(book), 0)
+  editions.describe(book, edition_settle.settle(book, []), 0)
 }

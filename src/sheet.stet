@@ -12,6 +12,14 @@ pub data Sheet {
   keeps_headlines_apart: Bool,
 }
 
+// Whether a block is on the page, no higher than the top row, and nothing is in its way.
+pub fn Sheet.has_room(self, others: [Block], block: Block) -> Bool {
+  @page.holds(block.rect())
+    and block.row >= @top_row
+    and not @page.notices.any(notice => notice.overlaps(block.rect()))
+    and others.all(other => @row_clear_of(other, block) == block.row)
+}
+
 // Returns the block at the highest row of a column where nothing is in its way. It may hang off the
 // bottom of the page.
 pub fn Sheet.highest_block(self, others: [Block], story: Int, shape: Shape, column: Int) -> Block {

@@ -13,7 +13,7 @@ pub fn audit_edition(model: Model, edition: Edition) {
   }
 
   parts = parts_of(model, edition)
-  for index, part in parts { expect model.has_room(parts[..index], part) }
+  expect model.all_have_room(parts)
   expect model.keeps_rule_2(parts)
 
   var held_over = List<HeldOver>()
@@ -28,6 +28,7 @@ pub fn audit_edition(model: Model, edition: Edition) {
       })
     } else {
       audit_run(model, edition, own)
+      audit_cut_is_needed(model, parts.filter(part => part.story != story), own)
     }
   }
 
@@ -41,6 +42,7 @@ pub fn parts_of(model: Model, edition: Edition) -> List<Part> {
       parts.push(Part {
         story: placed.story,
         page,
+        span: placed.span,
         spot: Spot { block: placed.block, headline_rows: placed.headline.rows },
         picture: placed.picture.map(used => model.stories[placed.story].pictures[used.option]),
         first: placed.first_paragraph,
@@ -110,4 +112,40 @@ fn audit_inside(story: Story, placed: EditionBlock, part: Part) {
 
   expect Set.of(inked).size == inked.size
   expect inked.all(((column, row)) => covers(placed.block, column, row))
+}
+
+// Rule 8, for one story's blocks.
+fn audit_cut_is_needed(model: Model, others: [Part], own: [Part]) {
+  story = own[0].story
+  if own[own.size - 1].end == model.length(story) { return }
+  for run in model.runs(others, story) {
+    if runs_more(run, own) { expect not model.keeps_rule_2(others + run) }
+  }
+
+  for run in model.runs([], story) {
+    if not runs_more(run, own) or not stands_in_place(run, own) { continue }
+    var moved = copy others
+    for index, part in run {
+      was = own[index].spot.block
+      for edit other in moved {
+        if other.page == part.page and other.spot.block.row >= was.row + was.rows {
+          other.spot.block.row += max(part.spot.block.rows - was.rows, 0)
+        }
+      }
+    }
+
+    expect not (model.all_have_room(moved + run) and model.keeps_rule_2(moved + run))
+  }
+}
+
+fn runs_more(run: [Part], own: [Part]) -> Bool {
+  run[0].picture == own[0].picture and run[run.size - 1].end > own[own.size - 1].end
+}
+
+fn stands_in_place(run: [Part], own: [Part]) -> Bool {
+  run.map(place_of) == own.first_items(run.size).map(place_of)
+}
+
+fn place_of(part: Part) -> (Int, Int, Int, Int) {
+  (part.page, part.span, part.spot.block.column, part.spot.block.row)
 }

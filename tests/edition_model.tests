@@ -6,7 +6,15 @@ import ./model { Spot, is_clear, spots_with }
 pub data Model { pages: [Page], stories: [Story], allows_side_by_side: Bool = false }
 
 // One block, which runs a story's paragraphs from `first` up to `end`.
-pub data Part { story: Int, page: Int, spot: Spot, picture: Picture?, first: Int, end: Int }
+pub data Part {
+  story: Int,
+  page: Int,
+  span: Int,
+  spot: Spot,
+  picture: Picture?,
+  first: Int,
+  end: Int,
+}
 
 pub fn Model.length(self, story: Int) -> Int { @stories[story].spans[0].paragraph_lines.size }
 
@@ -32,8 +40,8 @@ pub fn Model.starts(self, others: [Part], story: Int, page: Int) -> List<Part> {
   for picture in @stories[story].pictures { pictures.push(picture) }
   for picture in pictures {
     for end in 1..=@length(story) {
-      for spot in spots_with(@pages[page], @stories[story], picture, end) {
-        all.push(Part { story, page, spot, picture, first: 0, end })
+      for (span, spot) in spots_by_span(@pages[page], @stories[story], picture, end) {
+        all.push(Part { story, page, span, spot, picture, first: 0, end })
       }
     }
   }
@@ -46,12 +54,36 @@ pub fn Model.rests(self, others: [Part], story: Int, page: Int, first: Int) -> L
   rest = rest_of(@stories[story], first)
   var all = List<Part>()
   for end in first + 1..=@length(story) {
-    for spot in spots_with(@pages[page], rest, none, end - first) {
-      all.push(Part { story, page, spot, picture: none, first, end })
+    for (span, spot) in spots_by_span(@pages[page], rest, none, end - first) {
+      all.push(Part { story, page, span, spot, picture: none, first, end })
     }
   }
 
   all.filter(part => @has_room(others, part))
+}
+
+fn spots_by_span(
+  page: Page,
+  story: Story,
+  picture: Picture?,
+  paragraphs: Int,
+) -> List<(Int, Spot)> {
+  var all = List<(Int, Spot)>()
+  for index, span in story.spans {
+    for spot in spots_with(page, Story { ..story, spans: [span] }, picture, paragraphs) {
+      all.push((index, spot))
+    }
+  }
+
+  all
+}
+
+pub fn Model.all_have_room(self, parts: [Part]) -> Bool {
+  for index, part in parts {
+    if not @has_room(parts[..index], part) { return false }
+  }
+
+  true
 }
 
 // Rules 1 and 5.

@@ -57,6 +57,10 @@ fn ways_of(story: Story, page: Page) -> List<Way> {
   ways
 }
 
+pub fn Book.way(self, story: Int, jump_after: Int?) -> read Way? {
+  @ways[story].first_where(way => way.jump_after == jump_after)
+}
+
 pub fn Book.sheet(self, page: Int, top_row: Int) -> Sheet {
   Sheet { page: @pages[page], top_row, keeps_headlines_apart: @keeps_headlines_apart }
 }

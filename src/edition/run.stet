@@ -11,6 +11,11 @@ pub fn Run.story(self) -> Int { @start.block.story }
 
 pub fn Run.last(self) -> Leg { @rest else @start }
 
+pub fn Run.block_on(self, page: Int) -> Block? {
+  if @start.page == page { return @start.block }
+  if @rest?.page == page { @rest?.block } else { none }
+}
+
 // Over both blocks.
 pub fn Run.paragraphs(self) -> Int { @last().block.shape.paragraphs }
 
@@ -56,4 +61,13 @@ pub fn by_page(runs: [Run], page_count: Size) -> List<List<Block>> {
   }
 
   laid
+}
+
+// Gives each run whose story has one of these blocks that one, in place of its own on this page.
+pub fn move_blocks(edit runs: [Run], page: Int, blocks: [Block]) {
+  for edit run in runs {
+    if run.block_on(page) is none { continue }
+    block = blocks.first_where(each => each.story == run.story()) else continue
+    if run.start.page == page { run.start.block = block } else { run.rest = Leg { page, block } }
+  }
 }

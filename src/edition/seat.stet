@@ -8,6 +8,43 @@ import ../shape { Least, Shape }
 import ./book { Book, Way }
 import ./run { Leg, Run, by_page }
 
+// Whether a run may join those of the more important stories.
+pub fn allows(book: Book, ahead: [Run], run: Run) -> Bool {
+  laid = by_page(ahead, book.pages.size)
+  way = book.way(run.story(), run.jump_after()) else return false
+  if run.rest is some(rest) {
+    if rest.block.story != run.story() or rest.page <= run.start.page { return false }
+    if not has_room(book, laid, rest, way.rests) { return false }
+  }
+
+  book.stories[run.story()].may_start_on(run.start.page)
+    and has_room(book, laid, run.start, way.starts)
+    and keeps_rule_2(book, laid, run)
+}
+
+fn has_room(book: Book, laid: [List<Block>], leg: Leg, shapes: [Shape]) -> Bool {
+  shapes.has(leg.block.shape) and book.sheet(leg.page, 0).has_room(laid[leg.page], leg.block)
+}
+
+// Returns the story of the first run that breaks rule 2.
+pub fn misled_story(book: Book, runs: [Run]) -> Int? {
+  laid = by_page(runs, book.pages.size)
+  runs.first_where(run => not keeps_rule_2(book, laid, run)).map(run => run.story())
+}
+
+fn keeps_rule_2(book: Book, laid: [List<Block>], run: Run) -> Bool {
+  story = run.story()
+  if run.start.page > 0 and has_to_lead(book, laid, story) { return false }
+  if run.rest is some(rest) {
+    way = book.way(story, run.jump_after()) else return false
+    row = landing_row(book, laid, story, way, rest.page) else return false
+    if not keeps_to(row, laid[rest.page], rest.block) { return false }
+  }
+
+  top_row = start_row(book, laid, story, run.start.page) else return false
+  keeps_to(top_row, laid[run.start.page], run.start.block)
+}
+
 // Returns the run with the best standing that leaves the others where they are, or none if there's
 // no room for the `least` that's asked for.
 pub fn best_run(book: Book, others: [Run], story: Int, least: Least = Least {}) -> Run? {

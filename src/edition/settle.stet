@@ -1,14 +1,177 @@
-// Builds an edition that keeps the rules.
+// Finishes the edition that a search proposes, by taking each improvement that needs no search.
+// This is what keeps the rules when the budget runs out.
+import ../board { Block }
+import ../shape { Least, Shape }
 import ./book { Book }
-import ./run { Run }
-import ./seat { best_run }
+import ./run { Leg, Run, by_page, move_blocks }
+import ./seat { allows, best_run, merit_on, misled_story }
 
-// Gives each story the best run that the more important ones have left.
-pub fn seat_by_rank(book: Book) -> List<Run> {
+// Returns the runs in order of rank. The loop ends because each round runs more paragraphs of some
+// story and as many of all those ahead of it, or else raises some standings or merits and lowers
+// none.
+pub fn settle(book: Book, proposal: [Run]) -> List<Run> {
+  var runs = copy proposal
+  loop {
+    seated = seat_by_rank(book, runs)
+    runs = improve_each(book, copy seated)
+
+    // This comes last, since another story has the first call on any room.
+    if runs == seated { runs = restore_cuts(book, runs) }
+    if runs == seated { return seated }
+  }
+}
+
+// Builds the edition again from the most important story down. A story keeps its proposed run if
+// that's allowed, and otherwise takes any room, even if a less important story wanted it.
+pub fn seat_by_rank(book: Book, proposal: [Run]) -> List<Run> {
   var seated = List<Run>()
   for story in 0..book.stories.size {
-    if best_run(book, seated, story) is some(run) { seated.push(run) }
+    if proposal.first_where(each => each.story() == story) is some(run)
+        and allows(book, seated, run) {
+      seated.push(run)
+    } else if best_run(book, seated, story) is some(run) {
+      seated.push(run)
+    }
   }
 
   seated
+}
+
+// Gives each story its best run while the others stay put, unless one of those would then break
+// rule 2. It never cuts more or drops a picture.
+fn improve_each(book: Book, take runs: List<Run>) -> List<Run> {
+  for at in 0..runs.size {
+    run = runs.remove(at)
+    rival = best_run(book, runs, run.story(), run.standing().least()) else run
+    is_wanted = is_better(book, runs, rival, run)
+    runs.insert(at, rival)
+    if not is_wanted or misled_story(book, runs) is not none { runs[at] = run }
+  }
+
+  runs
+}
+
+fn is_better(book: Book, others: [Run], rival: Run, run: Run) -> Bool {
+  if rival.standing() != run.standing() { return rival.standing().beats(run.standing()) }
+  laid = by_page(others, book.pages.size)
+  merit_of(book, laid, rival) > merit_of(book, laid, run)
+}
+
+fn merit_of(book: Book, laid: [List<Block>], run: Run) -> F64 {
+  merit_on(book, run.start.page, laid[run.start.page], run.start.block)
+    + (run.rest.map(rest => merit_on(book, rest.page, laid[rest.page], rest.block)) else 0.0)
+}
+
+// Gives each story in turn back what was trimmed, as far as rule 8 asks.
+fn restore_cuts(book: Book, take runs: List<Run>) -> List<Run> {
+  for story in runs.map(run => run.story()) {
+    loop {
+      run = runs.first_where(each => each.story() == story) else break
+      if run.paragraphs() == book.stories[story].paragraph_count() { break }
+      runs = lengthen(book, runs, run) else move_to_run_more(book, runs, run) else break
+    }
+  }
+
+  runs
+}
+
+// Returns the edition with one story in the best holes where it runs more, on any page.
+fn move_to_run_more(book: Book, runs: [Run], run: Run) -> List<Run>? {
+  others = runs.filter(other => other.story() != run.story())
+  more = Least { ..run.standing().least(), paragraphs: run.paragraphs() + 1 }
+  moved = try best_run(book, others, run.story(), more)
+  mended(book, others + [moved])
+}
+
+// Returns the runs in order of rank, and seats them again if one now breaks rule 2.
+fn mended(book: Book, runs: [Run]) -> List<Run> {
+  if misled_story(book, runs) is none {
+    runs.sorted_by(run => run.story())
+  } else {
+    seat_by_rank(book, runs)
+  }
+}
+
+// Whether the most important story that only one edition runs is in the first of them.
+fn loses_a_story(before: [Run], after: [Run]) -> Bool {
+  after.map(run => -run.story()) < before.map(run => -run.story())
+}
+
+// Whether the second edition runs more of the most important story where they differ.
+fn runs_more(before: [Run], after: [Run]) -> Bool {
+  after.map(run => (-run.story(), run.paragraphs()))
+    > before.map(run => (-run.story(), run.paragraphs()))
+}
+
+// How far the blocks below a story go down when it grows. Either may break rule 2 where the other
+// doesn't, by opening a place for another story's jump to land.
+type Push = as_needed | by_its_growth
+
+// Returns the edition with one story running more from the same corners, at the same spans. Its
+// jump may come at another paragraph, or not be needed.
+fn lengthen(book: Book, runs: [Run], run: Run) -> List<Run>? {
+  for grown in longer_runs(book, run) {
+    for push in Push.all {
+      var others = runs.filter(other => other.story() != run.story())
+      if not make_way(book, edit others, run.start, grown.start, push) { continue }
+      if grown.rest is some(rest) and not make_way(book, edit others, run.last(), rest, push) {
+        continue
+      }
+
+      after = mended(book, others + [grown])
+      if runs_more(runs, after) and not loses_a_story(runs, after) { return after }
+    }
+  }
+
+  none
+}
+
+// Returns the shallowest such run for each of the story's ways, whether or not there's room for it.
+fn longer_runs(book: Book, run: Run) -> List<Run> {
+  book.ways[run.story()].filter_map(way => {
+    if way.jump_after is none {
+      return some(Run { start: try reshaped(run.start, way.starts, run.paragraphs()) })
+    }
+
+    some(Run {
+      start: try reshaped(run.start, way.starts, 0),
+      rest: try reshaped(try run.rest, way.rests, run.paragraphs()),
+    })
+  })
+}
+
+// Gives a leg the first shape with its span and picture that runs more than this many paragraphs.
+fn reshaped(leg: Leg, shapes: [Shape], paragraphs: Int) -> Leg? {
+  shape = try shapes.first_where(each => {
+    each.span == leg.block.shape.span
+      and each.picture == leg.block.shape.picture
+      and each.paragraphs > paragraphs
+  })
+
+  Leg { ..leg, block: Block { ..leg.block, shape } }
+}
+
+// Moves the blocks below a leg down so that it can grow. Returns whether they all still have room.
+fn make_way(book: Book, edit others: [Run], leg: Leg, grown: Leg, push: Push) -> Bool {
+  from_the_top = others.filter_map(other => other.block_on(leg.page)).sorted_by(block => block.row)
+  sheet = book.sheet(leg.page, leg.block.row)
+  foot = leg.block.rect().bottom()
+  var laid = from_the_top.filter(other => other.row < foot)
+  if not sheet.has_room(laid, grown.block) { return false }
+  laid.push(grown.block)
+
+  growth = grown.block.shape.rows - leg.block.shape.rows
+  if growth <= 0 { return true }
+  for below in from_the_top.filter(other => other.row >= foot) {
+    moved = match push {
+      :as_needed => sheet.highest_block(laid, below.story, below.shape, below.column)
+      :by_its_growth => Block { ..below, row: below.row + growth }
+    }
+
+    if moved.row > below.row + growth or not sheet.has_room(laid, moved) { return false }
+    laid.push(moved)
+  }
+
+  move_blocks(edit others, leg.page, laid)
+  true
 }

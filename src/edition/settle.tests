@@ -1,0 +1,76 @@
+import ../page { Page }
+import ../story { Span, Story }
+
+fn story_of(take paragraph_lines: List<Int>, optional_paragraphs: Int = 0) -> Story {
+  Story { spans: [Span { columns: 1, headline_rows: 0, paragraph_lines }], optional_paragraphs }
+}
+
+fn tied(lines: Int, page: Int) -> Story { Story { ..story_of([lines]), start_page: page } }
+
+fn strips(depths: [Int]) -> List<Page> { depths.map(rows => Page { columns: 1, rows }) }
+
+fn leg_of(story: Int, shape: Shape, page: Int, row: Int) -> Leg {
+  Leg { page, block: Block { story, shape, column: 0, row } }
+}
+
+fn shortest(book: Book, story: Int, page: Int, row: Int) -> Run {
+  Run { start: leg_of(story, book.ways[story][0].starts[0], page, row) }
+}
+
+// Story 0, cut as far as it may be, at the tops of pages 0 and 1.
+fn jumping(book: Book, jump_after: Int) -> Run {
+  way = book.way(0, jump_after) else panic("it may jump there")
+  Run { start: leg_of(0, way.starts[0], 0, 0), rest: leg_of(0, way.rests[0], 1, 0) }
+}
+
+// Each page's blocks, as their story, first row and depth.
+fn summary(runs: [Run]) -> List<List<(Int, Int, Int)>> {
+  by_page(runs, 2).map(blocks => blocks.map(block => (block.story, block.row, block.shape.rows)))
+}
+
+test "a trimmed story moves to a hole on another page to run whole" {
+  (pages, stories) = (strips([10, 10]), [story_of([6]), story_of([3, 3], 1)])
+  book = Book(pages, stories, true)
+  expect summary(settle(book, [shortest(book, 0, 0, 0), shortest(book, 1, 0, 6)]))
+    == [[(0, 0, 6)], [(1, 0, 6)]]
+}
+
+test "blocks move down so that a continuation gets back what was trimmed" {
+  pages = strips([3, 8])
+  stories = [Story { ..story_of([2, 2, 3], 1), continue_after: 1 }, story_of([2])]
+  book = Book(pages, stories, true)
+  expect summary(settle(book, [jumping(book, 1), shortest(book, 1, 1, 3)]))
+    == [[(0, 0, 3)], [(0, 0, 6), (1, 6, 2)]]
+}
+
+test "blocks move down so that a later jump leaves the continuation room for more" {
+  pages = strips([8, 6])
+  stories = [Story { ..story_of([2, 3, 2, 3], 1), continue_after: 1 }, tied(2, 0)]
+  book = Book(pages, stories, true)
+  expect summary(settle(book, [jumping(book, 1), shortest(book, 1, 0, 3)]))
+    == [[(0, 0, 6), (1, 6, 2)], [(0, 0, 6)]]
+}
+
+test "a story takes the place of a less important one on any page" {
+  (pages, stories) = (strips([5, 5]), [story_of([5]), story_of([4]), story_of([3])])
+  book = Book(pages, stories, true)
+  expect summary(settle(book, [shortest(book, 0, 0, 0), shortest(book, 2, 1, 0)]))
+    == [[(0, 0, 5)], [(1, 0, 4)]]
+}
+
+test "a proposal that breaks the rules doesn't get through" {
+  (pages, stories) = (strips([10, 10]), [story_of([4]), tied(5, 1)])
+  book = Book(pages, stories, true)
+  proposal = [
+    shortest(book, 0, each(0, 1), each(0, 1)),
+    shortest(book, 1, each(0, 1), each(0, 4, 6)),
+  ]
+  expect summary(seat_by_rank(book, proposal)) == [[(0, 0, 4)], [(1, 0, 5)]]
+}
+
+test "a proposed jump that doesn't land at the next paragraph doesn't get through" {
+  (pages, stories) = (strips([6, 6]), [Story { ..story_of([2, 3, 2]), continue_after: 1 }])
+  book = Book(pages, stories, true)
+  good = jumping(book, 2)
+  expect seat_by_rank(book, [Run { ..good, rest: each(none, jumping(book, 1).rest) }]) == [good]
+}
