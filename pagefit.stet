@@ -5,6 +5,7 @@ pub module
 import ./src/board { Board }
 import ./src/edition/book { Book }
 import ./src/edition/edition as editions
+import ./src/edition/search as edition_search
 import ./src/edition/settle as edition_settle
 import ./src/held { is_rightly_cut, is_rightly_held, is_rightly_led }
 import ./src/inside { holds_paragraphs }
@@ -196,5 +197,6 @@ pub fn fit_edition(pages: [Page], stories: [Story], options: Options = Options {
   }
 
   book = Book(pages, stories, not options.allow_side_by_side_headlines)
-  editions.describe(book, edition_settle.settle(book, []), 0)
+  proposal = edition_search.propose(book, options.budget)
+  editions.describe(book, edition_settle.settle(book, proposal.runs), proposal.steps)
 }

@@ -3,7 +3,7 @@ import random { Rng }
 import ./board { Block, Board }
 import ./merit { best_block, merit, merit_once_cut }
 import ./plan { Pick, place, plan_of }
-import ./shape { Least, Shape }
+import ./shape { Least, Shape, shallowest_at_each_span }
 import ./walk { Goal, best_that_fits, first_that_fits }
 
 pub data Proposal { blocks: List<Block>, steps: Int }
@@ -74,12 +74,6 @@ fn Search.choose_stories(edit self, budget: Int) -> List<Block> {
 }
 
 fn free_cells(board: Board) -> Int { board.page.holes([]).sum(hole => hole.area()) }
-
-fn shallowest_at_each_span(shapes: [Shape]) -> List<Shape> {
-  var found = shapes.sorted_by(shape => (shape.span, shape.rows))
-  found.dedup_by(shape => shape.span)
-  found
-}
 
 // Looks for a way to get one more story onto the page, along with all those that are there.
 fn Search.squeeze(

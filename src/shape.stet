@@ -43,6 +43,12 @@ pub fn Shape.as_much(self) -> Least {
 // All that this shape runs, and another paragraph.
 pub fn Shape.and_more(self) -> Least { Least { ..@as_much(), paragraphs: @paragraphs + 1 } }
 
+pub fn shallowest_at_each_span(shapes: [Shape]) -> List<Shape> {
+  var found = shapes.sorted_by(shape => (shape.span, shape.rows))
+  found.dedup_by(shape => shape.span)
+  found
+}
+
 pub spec fn Shape.setting(self) -> Setting {
   Setting { span: @span, picture: @picture, paragraphs: @paragraphs }
 }

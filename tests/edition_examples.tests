@@ -52,6 +52,24 @@ test "a shallower jump headline lets it land" {
   expect rows_by_page(edition) == ["0: 0-9", "0: 0-4"] and held(edition) == ["1 no_room"]
 }
 
+test "a story isn't cut to bring lesser ones forward, but is to let them run" {
+  lead = Story {
+    ..plain([3, 4]),
+    optional_paragraphs: 1,
+    pictures: [Picture { columns: 1, rows: 4 }],
+  }
+
+  stories = [lead, plain([3]), plain([3])]
+  roomy = fit_edition(strips([12, 12]), stories)
+  expect rows_by_page(roomy) == ["0: 0-11", "1: 0-3, 2: 4-7"]
+  expect roomy.paragraphs[0] == [:placed(0), :placed(0)]
+    and roomy.pages[0].blocks[0].picture is not none
+
+  full = fit_edition(strips([12]), stories)
+  expect full.held_over == [] and full.paragraphs[0] == [:placed(0), :trimmed]
+  expect full.pages[0].blocks[0].picture is none
+}
+
 test "a continuation passes a full page, takes another span, and keeps headlines from its own" {
   pages = [
     Page { columns: 1, rows: 8 },

@@ -16,6 +16,8 @@ pub type Book {
   // Each story's ways, with no jump and then from the latest jump back. A shape may be too large
   // for some of the pages.
   pub readonly ways: List<List<Way>>,
+  // The cells that the notices leave on each page.
+  pub readonly free_cells: List<Int>,
   pub readonly keeps_headlines_apart: Bool,
 }
   claim every page in @pages { is_valid_page(page) }
@@ -37,6 +39,7 @@ pub fn Book.new(pages: [Page], stories: [Story], keeps_headlines_apart: Bool) ->
     pages,
     stories,
     ways: stories.map(story => ways_of(story, largest)),
+    free_cells: pages.map(page => page.holes([]).sum(hole => hole.area())),
     keeps_headlines_apart,
   }
 }

@@ -11,6 +11,10 @@ pub fn Run.story(self) -> Int { @start.block.story }
 
 pub fn Run.last(self) -> Leg { @rest else @start }
 
+pub fn Run.legs(self) -> List<Leg> {
+  if @rest is some(rest) { [@start, rest] } else { [@start] }
+}
+
 pub fn Run.block_on(self, page: Int) -> Block? {
   if @start.page == page { return @start.block }
   if @rest?.page == page { @rest?.block } else { none }

@@ -114,7 +114,7 @@ fn best_landing(
 
 // Returns a story's best block on a page whose lead starts at `top_row`: one with a picture, then
 // the one with the most paragraphs, and then the one with the most merit.
-fn best_leg(
+pub fn best_leg(
   book: Book,
   page: Int,
   top_row: Int,

@@ -18,9 +18,7 @@ fn last_run(pages: [Page], stories: [Story]) -> List<(Int, Int, Int)> {
   var runs = List<Run>()
   for story in 0..stories.size { runs.push(best_run(book, runs, story) else return []) }
   run = runs[stories.size - 1]
-  [some(run.start), run.rest]
-    .filter_map(leg => leg)
-    .map(leg => (leg.page, leg.block.row, leg.block.shape.rows))
+  run.legs().map(leg => (leg.page, leg.block.row, leg.block.shape.rows))
 }
 
 test "a story runs all it can before the jump, and lands on the nearest page with room" {

@@ -58,8 +58,7 @@ fn is_better(book: Book, others: [Run], rival: Run, run: Run) -> Bool {
 }
 
 fn merit_of(book: Book, laid: [List<Block>], run: Run) -> F64 {
-  merit_on(book, run.start.page, laid[run.start.page], run.start.block)
-    + (run.rest.map(rest => merit_on(book, rest.page, laid[rest.page], rest.block)) else 0.0)
+  run.legs().sum(leg => merit_on(book, leg.page, laid[leg.page], leg.block))
 }
 
 // Gives each story in turn back what was trimmed, as far as rule 8 asks.
