@@ -1,4 +1,4 @@
-// Times the package on pages of several sizes, with the default budget and with none.
+// Times the package on pages and editions of several sizes, with the default budget and with none.
 import pagefit { Options, Page, Picture, Rect, Span, Story }
 import random { Rng }
 
@@ -34,10 +34,48 @@ fn measure(name: Str, columns: Int, rows: Int, story_count: Size) {
   }
 }
 
+// The front page has a masthead, and every other page an advert.
+fn measure_edition(page_count: Size, columns: Int, rows: Int, story_count: Size) {
+  var rng = random.new(1)
+  masthead = Rect { column: 0, row: 0, columns, rows: 8 }
+  advert = Rect { column: columns - 2, row: rows - 20, columns: 2, rows: 20 }
+  pages = List.filled_by(page_count, at => Page {
+    columns,
+    rows,
+    notices: [if at == 0 { masthead } else { advert }],
+  })
+
+  stories = List.filled_by(story_count, rank => Story {
+    ..made_up_story(edit rng, rank / page_count),
+    continue_after: 2,
+  })
+
+  for options in [Options { budget: 0 }, Options {}] {
+    start = Clock.monotonic()
+    edition = pagefit.fit_edition(pages, stories, options)
+    ms = (Clock.monotonic() - start).ms()
+    placed = story_count - edition.held_over.size
+    jumps = edition.pages.sum(page => page.blocks.size) - placed
+    empty = 100 * edition.pages.sum(page => page.holes.sum(hole => hole.area()))
+      / (page_count * columns * rows)
+    trimmed = edition.paragraphs.sum(fates => fates.count(fate => fate == :trimmed))
+    outcome = "{placed} of {story_count} placed, {jumps} jumps, {trimmed} paragraphs trimmed"
+    Console.print(
+      "{page_count} pages of {columns} by {rows}, budget {options.budget}: {outcome}, {empty}% holes, {ms} ms"
+    )
+  }
+}
+
 fn main() {
   measure("newsletter", 3, 70, 4)
   measure("broadsheet", 6, 140, 12)
   measure("long queue", 6, 140, 10_000)
   measure("poster", 12, 400, 100)
   measure("scroll", 6, 5_000, 500)
+  measure_edition(4, 3, 90, 12)
+  measure_edition(16, 6, 140, 120)
+  measure_edition(16, 6, 90, 120)
+  measure_edition(16, 6, 70, 120)
+  measure_edition(16, 6, 140, 10_000)
+  measure_edition(128, 6, 100, 1_000)
 }

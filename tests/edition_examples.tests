@@ -1,7 +1,7 @@
 // The owner's cases for an edition.
 import pagefit {
-  Edition, EditionBlock, EditionError, HeldOver, JumpLine, Options, Page, Picture, Span, Story,
-  TextColumn, fit, fit_edition,
+  Edition, EditionBlock, EditionError, EditionFate, HeldOver, JumpLine, Options, Page, Picture,
+  Span, Story, TextColumn, fit, fit_edition,
 }
 import ./helpers { at, rows_by_page, story_of, strips }
 
@@ -68,6 +68,29 @@ test "a story isn't cut to bring lesser ones forward, but is to let them run" {
   full = fit_edition(strips([12]), stories)
   expect full.held_over == [] and full.paragraphs[0] == [:placed(0), :trimmed]
   expect full.pages[0].blocks[0].picture is none
+}
+
+test "a story runs whole on a later page sooner than it's trimmed" {
+  stories = [plain([5]), Story { ..plain([3, 3]), optional_paragraphs: 1 }]
+  expect rows_by_page(fit_edition(strips([10, 10]), stories, each(budgets))) == ["0: 0-5", "1: 0-6"]
+}
+
+test "a story jumps so as to start on an earlier page" {
+  stories = [plain([4]), Story { ..plain([3, 3, 2]), optional_paragraphs: 1, continue_after: 1 }]
+  edition = fit_edition(strips([10, 10]), stories, each(budgets))
+  expect rows_by_page(edition) == ["0: 0-4, 1: 5-9", "1: 0-6"]
+  expect edition.paragraphs[1] == [:placed(0), :placed(1), :placed(1)]
+}
+
+test "cuts go from the lowest rank up, across the pages" {
+  story = Story { ..plain([4, 5]), optional_paragraphs: 1 }
+  expect rows_by_page(fit_edition(strips([15, 15]), List.filled(4, story)))
+    == ["0: 0-9, 2: 10-14", "1: 0-9, 3: 10-14"]
+
+  crowded = fit_edition(strips([15, 15]), List.filled(7, story))
+  expect crowded.paragraphs[..6]
+    == List.filled_by(6, rank => List.filled(1, EditionFate.placed(rank / 3)) + [:trimmed])
+  expect held(crowded) == ["6 no_room"]
 }
 
 test "a continuation passes a full page, takes another span, and keeps headlines from its own" {

@@ -5,7 +5,7 @@ import ../shape { Least, Shape }
 import ./book { Book }
 import ./draft { Draft, Terms }
 import ./run { Run, Standing }
-import ./seat { best_run }
+import ./seat { are_apart, best_run }
 
 pub data Proposal { runs: List<Run>, steps: Int }
 
@@ -17,6 +17,7 @@ pub fn propose(book: Book, budget: Int) -> Proposal {
 
   var search = Search { book, rng: random.new(0) }
   search.choose_stories(budget)
+  search.promote_each((budget - search.steps) / 4 * 3)
   Proposal { runs: search.runs, steps: search.steps }
 }
 
@@ -29,7 +30,7 @@ fn Search.choose_stories(edit self, budget: Int) {
 
   book = @book
   least_share = budget / 4 / max(book.stories.size, 1)
-  var spare_cells = book.free_cells.sum(cells => i128(cells))
+  var spare_cells = total_free_cells(book)
   for story in 0..book.stories.size {
     invariant place.calls.size <= @steps <= max(budget / 4, 0) + story * max(least_share, 0)
 
@@ -46,6 +47,83 @@ fn Search.choose_stories(edit self, budget: Int) {
 
     spare_cells -= cells
   }
+}
+
+// Gives each story in turn the best standing that it can, while the more important ones keep
+// theirs and the less important ones still run.
+fn Search.promote_each(edit self, steps: Int) {
+  claim place.calls.size <= @steps - old @steps <= max(steps, 0)
+
+  last_step = @steps + max(steps, 0)
+  for at in 0..@runs.size {
+    if @steps == last_step { return }
+    @take_from_lesser(at, last_step)
+    for aim in Aim.all {
+      while @grant(at, aim.beyond(@runs[at].standing()), last_step) {}
+    }
+  }
+}
+
+// In the order that they matter.
+type Aim = picture | more_paragraphs | earlier_start | later_jump | nearer_landing
+
+// The least standing that's better in this respect, and as good in those that matter more.
+fn Aim.beyond(self, now: Standing) -> Standing {
+  as_full = Standing { has_picture: now.has_picture, paragraphs: now.paragraphs }
+  match self {
+    :picture => Standing { has_picture: true }
+    :more_paragraphs => Standing { ..as_full, paragraphs: now.paragraphs + 1 }
+    :earlier_start => Standing { ..as_full, start_page: now.start_page - 1 }
+    :later_jump => Standing {
+      ..as_full,
+      start_page: now.start_page,
+      paragraphs_at_start: now.paragraphs_at_start + 1,
+    }
+    :nearer_landing => Standing { ..now, last_page: now.last_page - 1 }
+  }
+}
+
+// Gives a story the best run that the more important ones have left, if there's room elsewhere for
+// those in its way. That often does in one move what `grant` would do in many.
+fn Search.take_from_lesser(edit self, at: Int, last_step: Int) {
+  claim place.calls.size <= @steps - old @steps and @steps <= max(old @steps, last_step)
+
+  book = @book
+  best = best_run(book, @runs[..at], @runs[at].story()) else panic("its own run is there to take")
+  terms = @terms_for(at, best.standing()) else return
+  lesser = @runs[at + 1..]
+  kept = @runs[..at] + [best] + lesser.filter(run => are_apart(book, best, run))
+  in_the_way = lesser.filter(run => not are_apart(book, best, run)).map(run => run.story())
+  _ = @house(terms, kept, in_the_way, (last_step - @steps) / max((@runs.size - at) / 4, 4))
+}
+
+// Looks for an edition in which `runs[at]` has what's wanted, and returns whether it found one.
+fn Search.grant(edit self, at: Int, wanted: Standing, last_step: Int) -> Bool {
+  claim place.calls.size <= @steps - old @steps and @steps <= max(old @steps, last_step)
+
+  terms = @terms_for(at, wanted) else return false
+
+  // A search that fails spends all of its share, so each leaves most of the steps for the next.
+  share = (last_step - @steps) / (@runs.size - at + 3)
+  @house(terms, @runs[..at] + @runs[at + 1..], [@runs[at].story()], share)
+}
+
+// Returns none if the story is already as well off, or the edition hasn't the cells for it.
+fn Search.terms_for(self, at: Int, wanted: Standing) -> Terms? {
+  if not wanted.beats(@runs[at].standing()) { return none }
+  story = @runs[at].story()
+  var terms = @terms(story)
+  terms.owed[story] = Standing {
+    ..wanted,
+    start_page: min(wanted.start_page, terms.owed[story].start_page),
+  }
+
+  var spare_cells = total_free_cells(@book)
+  for run in @runs {
+    spare_cells -= try fewest_cells(@book, run.story(), terms.owed[run.story()])
+  }
+
+  if spare_cells < 0 { none } else { terms }
 }
 
 // The stories that can't move keep what they have, and the front page keeps its lead.
@@ -73,6 +151,9 @@ fn Search.house(edit self, terms: Terms, kept: [Run], stories: [Int], steps: Int
   @runs = found else return false
   true
 }
+
+// Ten of the largest pages have more cells than an Int can count.
+fn total_free_cells(book: Book) -> i128 { book.free_cells.sum(cells => i128(cells)) }
 
 // The fewest cells in which a story can have the picture and paragraphs that it's owed.
 fn fewest_cells(book: Book, story: Int, owed: Standing) -> Int? {

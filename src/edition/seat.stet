@@ -26,6 +26,16 @@ fn has_room(book: Book, laid: [List<Block>], leg: Leg, shapes: [Shape]) -> Bool 
   shapes.has(leg.block.shape) and book.sheet(leg.page, 0).has_room(laid[leg.page], leg.block)
 }
 
+// Whether two runs keep rules 1 and 5 between them.
+pub fn are_apart(book: Book, a: Run, b: Run) -> Bool {
+  is_clear_of(book, a, b.start) and is_clear_of(book, a, b.last())
+}
+
+fn is_clear_of(book: Book, run: Run, leg: Leg) -> Bool {
+  other = run.block_on(leg.page) else return true
+  book.sheet(leg.page, 0).row_clear_of(other, leg.block) == leg.block.row
+}
+
 // Returns the story of the first run that breaks rule 2.
 pub fn misled_story(book: Book, runs: [Run]) -> Int? {
   laid = by_page(runs, book.pages.size)
