@@ -4,6 +4,7 @@ import ./board { Block, Board }
 import ./page { Page }
 import ./shape { Least }
 import ./sheet { highest_is_enough }
+import ./story { Story }
 
 // For covering the whole page. Ink counts twice as much at the top as at the bottom, which makes
 // the holes sink.
@@ -49,9 +50,13 @@ pub inline fn merit_of_place(page: Page, block: Block) -> F64 {
 // For arranging blocks whose cuts are settled. A story's height counts only for the share of it
 // that runs, or a minor one would go above better ones just because its cuts have made it short.
 pub fn merit_once_cut(board: Board, block: Block) -> F64 {
-  share_cut = 1.0 - F64(block.shape.paragraphs) / F64(board.stories[block.story].paragraph_count())
-  merit(board, block)
-    - share_cut * importance_of(block) * height_weight * height_of(board.page, block)
+  merit(board, block) - height_of_cut(board.page, board.stories[block.story], block)
+}
+
+// The merit for height that's due to the paragraphs after a block's last.
+pub fn height_of_cut(page: Page, story: Story, block: Block) -> F64 {
+  share_cut = 1.0 - F64(block.shape.paragraphs) / F64(story.paragraph_count())
+  share_cut * importance_of(block) * height_weight * height_of(page, block)
 }
 
 fn importance_of(block: Block) -> F64 { 1.0 / F64(block.story + 1) }

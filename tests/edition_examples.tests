@@ -1,7 +1,7 @@
 // The owner's cases for an edition.
 import pagefit {
-  Edition, EditionBlock, EditionError, EditionFate, HeldOver, JumpLine, Options, Page, Picture,
-  Span, Story, TextColumn, fit, fit_edition,
+  Edition, EditionBlock, EditionError, HeldOver, JumpLine, Options, Page, Picture, Span, Story,
+  TextColumn, fit, fit_edition,
 }
 import ./helpers { at, rows_by_page, story_of, strips }
 
@@ -88,8 +88,7 @@ test "cuts go from the lowest rank up, across the pages" {
     == ["0: 0-9, 2: 10-14", "1: 0-9, 3: 10-14"]
 
   crowded = fit_edition(strips([15, 15]), List.filled(7, story))
-  expect crowded.paragraphs[..6]
-    == List.filled_by(6, rank => List.filled(1, EditionFate.placed(rank / 3)) + [:trimmed])
+  expect rows_by_page(crowded) == ["0: 0-4, 1: 5-9, 2: 10-14", "3: 0-4, 4: 5-9, 5: 10-14"]
   expect held(crowded) == ["6 no_room"]
 }
 

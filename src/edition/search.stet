@@ -4,10 +4,14 @@ import ../plan { place }
 import ../shape { Least, Shape }
 import ./book { Book }
 import ./draft { Draft, Terms }
-import ./run { Run, Standing }
+import ./polish { polish }
+import ./run { Run, Standing, by_page }
 import ./seat { are_apart, best_run }
 
 pub data Proposal { runs: List<Run>, steps: Int }
+
+// Each walk of a page starts from its best layout so far.
+const walks = 3
 
 // The runs are in order of rank, and always keep rules 1, 2 and 5.
 type Search { book: read Book, rng: Rng, runs: List<Run> = [], steps: Int = 0 }
@@ -18,6 +22,7 @@ pub fn propose(book: Book, budget: Int) -> Proposal {
   var search = Search { book, rng: random.new(0) }
   search.choose_stories(budget)
   search.promote_each((budget - search.steps) / 4 * 3)
+  for left in reverse 1..=walks { search.polish_each((budget - search.steps) / left) }
   Proposal { runs: search.runs, steps: search.steps }
 }
 
@@ -150,6 +155,21 @@ fn Search.house(edit self, terms: Terms, kept: [Run], stories: [Int], steps: Int
   @steps += taken
   @runs = found else return false
   true
+}
+
+// Shares the steps evenly among the pages that have more than one block to arrange.
+fn Search.polish_each(edit self, steps: Int) {
+  claim place.calls.size <= @steps - old @steps <= max(steps, 0)
+
+  last_step = @steps + max(steps, 0)
+  var pages = List<Int>()
+  for page, blocks in by_page(@runs, @book.pages.size) {
+    if blocks.size > 1 { pages.push(page) }
+  }
+
+  for done, page in pages {
+    @steps += polish(@book, edit @runs, page, (last_step - @steps) / (pages.size - done), edit @rng)
+  }
 }
 
 // Ten of the largest pages have more cells than an Int can count.
