@@ -10,8 +10,8 @@ import ./pack { Piece, pack }
 import ./run { Leg, Run, Standing, by_page }
 import ./seat { misled_story }
 
-// How often a story is sent to a page at random, so that the search doesn't go round in circles.
-const stray_chance = 0.25
+// How often a page or a story is chosen at random, so that the search doesn't go round in circles.
+const stray_chance = 0.2
 
 // How often a story is put out of a page that has no trouble.
 const shake_chance = 0.03
@@ -78,7 +78,7 @@ pub fn Draft.house(edit self, stories: [Int], steps: Int, edit rng: Rng) -> (Lis
       var packed: List<Block>? = none
       if @load(page) <= @book.free_cells[page] {
         pieces = @berths[page].map(berth => berth.piece)
-        allowance = steps_to_pack(pieces.size, steps - taken, edit rng)
+        allowance = @steps_to_pack(pieces.size, steps - taken, edit rng)
         (blocks, spent) = pack(@book, @laid, page, pieces, allowance, edit rng)
         packed = blocks
         taken += spent
@@ -99,13 +99,13 @@ pub fn Draft.house(edit self, stories: [Int], steps: Int, edit rng: Rng) -> (Lis
   (none, taken)
 }
 
-// Most tries at packing are short, since another page may be easier. Each length gets about the
-// same share of the steps.
-fn steps_to_pack(pieces: Size, limit: Int, edit rng: Rng) -> Int {
+// Most tries at packing are short, since another page may be easier, but any length is possible.
+fn Draft.steps_to_pack(self, pieces: Size, limit: Int, edit rng: Rng) -> Int {
   claim result <= limit
 
+  if @book.pages.size == 1 { return limit }
   var steps = min(2 * (pieces + 2) * (pieces + 2), limit)
-  while steps <= limit / 2 and rng.chance(0.5) { steps *= 2 }
+  while steps <= limit / 2 and rng.chance(0.4) { steps *= 2 }
   steps
 }
 
@@ -186,7 +186,8 @@ fn Draft.move_in(edit self, berth: Berth) {
 fn Draft.relieve(edit self, page: Int, edit rng: Rng) {
   @to_pack.push_unique(page)
   movable = @berths[page].filter(berth => berth.piece.story >= @terms.first_movable)
-  draws = movable.map(berth => F64(berth.cells) * rng.float())
+  strays = rng.chance(stray_chance)
+  draws = movable.map(berth => rng.float() * (if strays { 1.0 } else { F64(berth.cells).powi(2) }))
   if draws.find_min_by(draw => draw) is some(at) {
     @last_out = movable[at]
     @put_out(movable[at].piece.story)

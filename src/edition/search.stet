@@ -27,8 +27,8 @@ pub fn propose(book: Book, budget: Int) -> Proposal {
 }
 
 // Takes the stories in order of rank. One that doesn't fit as things stand gets a share of the
-// budget, to look for room by cutting and moving the others. The first to ask get the most, from a
-// quarter of the budget. Another quarter is split evenly, so that each has some steps.
+// budget, to look for room by cutting and moving the others. The first to ask get the most, from
+// half of the budget. A further quarter is split evenly, so that each has some steps.
 fn Search.choose_stories(edit self, budget: Int) {
   proved require @steps == 0
   claim place.calls.size <= @steps <= max(budget, 0)
@@ -37,14 +37,14 @@ fn Search.choose_stories(edit self, budget: Int) {
   least_share = budget / 4 / max(book.stories.size, 1)
   var spare_cells = total_free_cells(book)
   for story in 0..book.stories.size {
-    invariant place.calls.size <= @steps <= max(budget / 4, 0) + story * max(least_share, 0)
+    invariant place.calls.size <= @steps <= max(budget / 2, 0) + story * max(least_share, 0)
 
     cells = fewest_cells(book, story, Standing {}) else continue
     if cells > spare_cells { continue }
     if best_run(book, @runs, story) is some(run) {
       @runs.push(run)
     } else {
-      share = max((budget / 4 - @steps) / 4, least_share)
+      share = max((budget / 2 - @steps) / 4, least_share)
       if share <= @runs.size or best_run(book, [], story) is none { continue }
       terms = @terms(0)
       if not @house(terms, copy @runs, [story], share) { continue }
@@ -99,7 +99,7 @@ fn Search.take_from_lesser(edit self, at: Int, last_step: Int) {
   lesser = @runs[at + 1..]
   kept = @runs[..at] + [best] + lesser.filter(run => are_apart(book, best, run))
   in_the_way = lesser.filter(run => not are_apart(book, best, run)).map(run => run.story())
-  _ = @house(terms, kept, in_the_way, (last_step - @steps) / max((@runs.size - at) / 4, 4))
+  _ = @house(terms, kept, in_the_way, @share(at, best.standing(), last_step))
 }
 
 // Looks for an edition in which `runs[at]` has what's wanted, and returns whether it found one.
@@ -107,10 +107,18 @@ fn Search.grant(edit self, at: Int, wanted: Standing, last_step: Int) -> Bool {
   claim place.calls.size <= @steps - old @steps and @steps <= max(old @steps, last_step)
 
   terms = @terms_for(at, wanted) else return false
-
-  // A search that fails spends all of its share, so each leaves most of the steps for the next.
-  share = (last_step - @steps) / (@runs.size - at + 3)
+  share = @share(at, wanted, last_step)
   @house(terms, @runs[..at] + @runs[at + 1..], [@runs[at].story()], share)
+}
+
+// A search that fails spends all of its share, so each leaves most of the steps for the next. One
+// that would give back a cut gets more than one that would only move a story.
+fn Search.share(self, at: Int, wanted: Standing, last_step: Int) -> Int {
+  claim result <= max(last_step - @steps, 0)
+
+  waiting = @runs.size - at
+  is_only_a_move = wanted.least() == @runs[at].standing().least()
+  (last_step - @steps) / max(if is_only_a_move { waiting } else { waiting / 8 }, 4)
 }
 
 // Returns none if the story is already as well off, or the edition hasn't the cells for it.
