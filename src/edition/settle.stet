@@ -22,7 +22,8 @@ pub fn settle(book: Book, proposal: [Run]) -> List<Run> {
 }
 
 // Builds the edition again from the most important story down. A story keeps its proposed run if
-// that's allowed, and otherwise takes any room, even if a less important story wanted it.
+// that's allowed, and otherwise takes holes, or failing that, room that a less important story
+// wanted.
 pub fn seat_by_rank(book: Book, proposal: [Run]) -> List<Run> {
   var seated = List<Run>()
   for story in 0..book.stories.size {
@@ -30,7 +31,9 @@ pub fn seat_by_rank(book: Book, proposal: [Run]) -> List<Run> {
         and allows(book, seated, run) {
       seated.push(run)
     } else if best_run(book, seated, story) is some(run) {
-      seated.push(run)
+      in_holes =
+        best_run(book, seated + proposal.filter(each => each.story() > story), story) else run
+      seated.push(if allows(book, seated, in_holes) { in_holes } else { run })
     }
   }
 

@@ -58,6 +58,13 @@ test "a story takes the place of a less important one on any page" {
     == [[(0, 0, 5)], [(1, 0, 4)]]
 }
 
+test "a waiting story takes a hole on a later page sooner than it puts a lesser one out" {
+  (pages, stories) = (strips([8, 4]), [story_of([4]), story_of([4]), tied(3, 0)])
+  book = Book(pages, stories, true)
+  expect summary(settle(book, [shortest(book, 0, 0, 0), shortest(book, 2, 0, 4)]))
+    == [[(0, 0, 4), (2, 4, 3)], [(1, 0, 4)]]
+}
+
 test "a proposal that breaks the rules doesn't get through" {
   (pages, stories) = (strips([10, 10]), [story_of([4]), tied(5, 1)])
   book = Book(pages, stories, true)
