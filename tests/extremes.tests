@@ -1,7 +1,9 @@
-import pagefit { Options, Page, Picture, Rect, Span, Story, fit }
+import pagefit { Options, Page, Picture, Rect, Span, Story, fit, fit_edition }
 import random { Rng }
 import ./audit { audit }
-import ./helpers { at, random_story, story_of }
+import ./edition_audit { audit_edition }
+import ./edition_model { Model }
+import ./helpers { at, random_edition_stories, random_page, random_story, story_of }
 
 const billion = 1_000_000_000
 
@@ -87,23 +89,67 @@ fn extreme_story(edit rng: Rng) -> Story {
   story
 }
 
+fn extreme_page(edit rng: Rng) -> Page {
+  columns = tiny_or_huge(edit rng)
+  rows = tiny_or_huge(edit rng)
+  notice = at(0, 0, tiny_or_huge(edit rng, columns), tiny_or_huge(edit rng, rows))
+  Page { columns, rows, notices: [Rect { ..notice, row: (rows - notice.rows) * rng.below(2) }] }
+}
+
 // The proofs say nothing about a call that panics or never ends.
 test "any mix of tiny and huge measurements is laid out, and every cell is accounted for" (
   seed: u32,
 ) {
   var rng = random.new(seed)
   for budget in [0, 30, 1_000] {
-    columns = tiny_or_huge(edit rng)
-    rows = tiny_or_huge(edit rng)
-    notice = at(0, 0, tiny_or_huge(edit rng, columns), tiny_or_huge(edit rng, rows))
-    page = Page {
-      columns,
-      rows,
-      notices: [Rect { ..notice, row: (rows - notice.rows) * rng.below(2) }],
-    }
-
+    page = extreme_page(edit rng)
     layout = fit(page, List.filled_by(12, _ => extreme_story(edit rng)), Options { budget })
     rects = page.notices + layout.holes + layout.placements.map(placed => placed.block)
-    expect rects.sum(rect => rect.columns * rect.rows) == columns * rows
+    expect rects.sum(rect => rect.columns * rect.rows) == page.columns * page.rows
   }
+}
+
+test "any mix of tiny and huge measurements makes an edition" (seed: u32) {
+  var rng = random.new(seed)
+  for budget in [0, 200, 2_000] {
+    pages = List.filled_by(1 + rng.below(4), _ => extreme_page(edit rng))
+    var stories = List.filled_by(12, _ => extreme_story(edit rng))
+    for edit story in stories {
+      story.spans[0].jump_headline_rows = tiny_or_huge(edit rng) - rng.below(2)
+    }
+
+    for index, laid in fit_edition(pages, stories, Options { budget }).pages {
+      rects = pages[index].notices + laid.holes + laid.blocks.map(placed => placed.block)
+      expect rects.sum(rect => rect.area()) == pages[index].columns * pages[index].rows
+    }
+  }
+}
+
+test "an edition may have more cells than an Int can count" {
+  pages = List.filled(12, Page { columns: billion, rows: billion })
+  span = Span {
+    columns: billion,
+    headline_rows: 0,
+    paragraph_lines: [billion / 2, billion / 2],
+    text_width: billion,
+  }
+
+  stories = List.filled(14, Story { spans: [span], optional_paragraphs: 1 })
+  edition = fit_edition(pages, stories, Options { budget: 20_000 })
+  expect edition.held_over == [] and edition.paragraphs.count(fates => fates.has(:trimmed)) == 4
+}
+
+test "the largest budget isn't spent on an edition with nothing to search for" {
+  stories = List.filled(each(0, 1), story_of([1], [1]))
+  expect fit_edition([Page { columns: 1, rows: 2 }], stories, Options {
+    budget: Int.max_value(),
+  }).steps == 0
+}
+
+test "a crowded edition of 16 pages and 120 stories keeps the rules" {
+  set_time_limit(120s)
+  var rng = random.new(each(0..2))
+  pages = List.filled_by(16, _ => random_page(edit rng, 4, 20))
+  stories = random_edition_stories(edit rng, pages, 120)
+  audit_edition(Model { pages, stories }, fit_edition(pages, stories, Options { budget: 100_000 }))
 }

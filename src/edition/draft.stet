@@ -16,6 +16,9 @@ const stray_chance = 0.2
 // How often a story is put out of a page that has no trouble.
 const shake_chance = 0.03
 
+// Weighing this many pages for one of a story's ways takes about as long as laying a block.
+const offers_per_step = 16
+
 // A piece on a page, and the fewest cells that it takes there.
 data Berth { piece: Piece, page: Int, cells: Int }
 
@@ -86,6 +89,7 @@ pub fn Draft.house(edit self, stories: [Int], steps: Int, edit rng: Rng) -> (Lis
 
       if packed is some(blocks) { @laid[page] = blocks } else { @relieve(page, edit rng) }
     } else if @homeless.pop() is some(story) {
+      taken += min(@book.ways[story].size * @book.pages.size / offers_per_step, steps - taken)
       offer = @best_offer(story, edit rng) else break
       @move_in(offer.start)
       if offer.rest is some(berth) { @move_in(berth) }

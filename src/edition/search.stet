@@ -64,7 +64,7 @@ fn Search.promote_each(edit self, steps: Int) {
     if @steps == last_step { return }
     @take_from_lesser(at, last_step)
     for aim in Aim.all {
-      while @grant(at, aim.beyond(@runs[at].standing()), last_step) {}
+      while aim.beyond(@runs[at].standing()) is some(wanted) and @grant(at, wanted, last_step) {}
     }
   }
 }
@@ -72,13 +72,15 @@ fn Search.promote_each(edit self, steps: Int) {
 // In the order that they matter.
 type Aim = picture | more_paragraphs | earlier_start | later_jump | nearer_landing
 
-// The least standing that's better in this respect, and as good in those that matter more.
-fn Aim.beyond(self, now: Standing) -> Standing {
+// The least standing that's better in this respect, and as good in those that matter more, if any.
+fn Aim.beyond(self, now: Standing) -> Standing? {
   as_full = Standing { has_picture: now.has_picture, paragraphs: now.paragraphs }
   match self {
     :picture => Standing { has_picture: true }
     :more_paragraphs => Standing { ..as_full, paragraphs: now.paragraphs + 1 }
+    :earlier_start if now.start_page == 0 => none
     :earlier_start => Standing { ..as_full, start_page: now.start_page - 1 }
+    :later_jump | :nearer_landing if now.last_page == now.start_page => none
     :later_jump => Standing {
       ..as_full,
       start_page: now.start_page,
@@ -197,5 +199,6 @@ fn fewest_cells(book: Book, story: Int, owed: Standing) -> Int? {
 }
 
 fn least_area(shapes: [Shape], least: Least) -> Int? {
-  shapes.filter(shape => shape.runs(least)).map(shape => shape.area()).min()
+  smallest = try shapes.min_by(shape => (not shape.runs(least), shape.area()))
+  if smallest.runs(least) { smallest.area() } else { none }
 }
