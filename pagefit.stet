@@ -5,6 +5,7 @@ pub module
 import ./src/board { Board }
 import ./src/edition/book { Book }
 import ./src/edition/edition as editions
+import ./src/edition/rules as edition_rules
 import ./src/edition/search as edition_search
 import ./src/edition/settle as edition_settle
 import ./src/held { is_rightly_cut, is_rightly_held, is_rightly_led }
@@ -182,6 +183,68 @@ EditionError is Shown {
 // give the same edition.
 pub fn fit_edition(pages: [Page], stories: [Story], options: Options = Options {}) -> Edition
     fails EditionError {
+  // Only input that makes no sense is refused.
+  claim succeeds
+    == (options.budget >= 0
+      and pages.size > 0
+      and (every page in pages { is_valid_page(page) })
+      and every story in stories {
+        is_valid_story(story)
+          and has_valid_jump_headlines(story)
+          and if story.start_page is some(tie) { 0 <= tie < pages.size }
+      })
+
+  // On each page, nothing overlaps or starts above the lead, and the holes are what's left.
+  claim if succeeds {
+    result.pages.size == pages.size and every index, laid in result.pages {
+      edition_rules.is_sound_page(pages[index], laid, not options.allow_side_by_side_headlines)
+    }
+  }
+
+  // Each paragraph is printed once, in order, or is optional and trimmed, or is held over with its
+  // whole story.
+  claim if succeeds {
+    result.paragraphs.size == stories.size
+      and every rank, story in stories { edition_rules.is_accounted_for(story, rank, result) }
+  }
+
+  claim if succeeds {
+    every index, laid in result.pages {
+      every placed in laid.blocks {
+        0 <= placed.story < stories.size
+          and edition_rules.holds_its_paragraphs(
+            stories[placed.story],
+            result.paragraphs[placed.story],
+            index,
+            placed,
+          )
+      }
+    }
+  }
+
+  // Every jump lands, and no continuation is without its start.
+  claim if succeeds {
+    every index, laid in result.pages {
+      every placed in laid.blocks {
+        edition_rules.is_linked(result.pages, result.paragraphs[placed.story], index, placed)
+      }
+    }
+  }
+
+  // A tied story never starts on another page.
+  claim if succeeds {
+    every index, laid in result.pages {
+      every placed in laid.blocks {
+        if placed.continued_from is none and stories[placed.story].start_page is some(tie) {
+          index == tie
+        }
+      }
+    }
+  }
+
+  // The search stays within its budget, and lays no block in a trial layout without counting it.
+  claim if succeeds { plan.place.calls.size <= result.steps <= options.budget }
+
   if options.budget < 0 { fail :negative_budget }
   if pages.is_empty() { fail :no_pages }
   for index, page in pages {

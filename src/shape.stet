@@ -24,7 +24,7 @@ pub data Shape {
   headline_rows: Int,
   // The cells that the headline, picture and text cover. The rest of the block is blank.
   inked_cells: Int,
-} where columns >= 1 and 0 <= headline_rows <= rows
+} where columns >= 1 and rows >= 1 and 0 <= headline_rows <= rows
 
 pub fn Shape.area(self) -> Int { @columns * @rows }
 

@@ -9,6 +9,18 @@ import ../valid { has_valid_jump_headlines, is_valid_page, is_valid_story }
 // The shapes that a story can take with a jump after a given number of paragraphs, or with no jump.
 pub data Way { jump_after: Int?, starts: List<Shape>, rests: List<Shape> }
 
+pub spec fn Way.suits(self, story: Story) -> Bool {
+  (every shape in @starts {
+    shape.suits(story) and needs_jump_line(story, shape.paragraphs) == (@jump_after is not none)
+  })
+    and if @jump_after is some(kept) {
+      (every shape in @starts { shape.paragraphs == kept })
+        and every shape in @rests { shape.continues(story, kept) }
+    } else {
+      @rests.size == 0
+    }
+}
+
 // All that stays the same while an edition is laid out.
 pub type Book {
   pub readonly pages: [Page],
@@ -22,12 +34,18 @@ pub type Book {
 }
   claim every page in @pages { is_valid_page(page) }
   claim every story in @stories { is_valid_story(story) }
+  claim @ways.size == @stories.size and every rank, story in @stories {
+    every way in @ways[rank] { way.suits(story) }
+  }
 
 pub fn Book.new(pages: [Page], stories: [Story], keeps_headlines_apart: Bool) -> Book {
   proved require every page in pages { is_valid_page(page) }
   proved require every story in stories {
     is_valid_story(story) and has_valid_jump_headlines(story)
   }
+
+  claim result.pages == pages and result.stories == stories
+  claim result.keeps_headlines_apart == keeps_headlines_apart
 
   var largest = Page { columns: 0, rows: 0 }
   for page in pages {
@@ -46,6 +64,7 @@ pub fn Book.new(pages: [Page], stories: [Story], keeps_headlines_apart: Bool) ->
 
 fn ways_of(story: Story, page: Page) -> List<Way> {
   proved require is_valid_story(story) and has_valid_jump_headlines(story)
+  claim every way in result { way.suits(story) }
 
   unbroken = shapes_of(story, page).filter(shape => not story.is_continued_after(shape.paragraphs))
   var ways: List<Way> = [Way { jump_after: none, starts: unbroken, rests: [] }]

@@ -1,11 +1,19 @@
 // The finished edition, as a caller sees it.
+import ../board { Block }
+import ../inside { is_rest_typeset, is_typeset }
 import ../layout { HeldOver, HoldReason }
 import ../rect { Rect }
 import ../shape { PlacedPicture, Placement, TextColumn, typeset, typeset_rest }
-import ../story { Story }
 import ./book { Book }
-import ./run { Leg, Run }
+import ./rules {
+  as_placement, holds_its_paragraphs, is_accounted_for, is_linked, is_placed_on, is_sound_page,
+  paragraphs_on,
+}
+import ./run { Leg, Run, blocks_on }
 import ./seat { best_run }
+import ./sound { is_sound, tells_its_story }
+
+part proofs/edition
 
 pub data Edition {
   pages: List<EditionPage>,
@@ -46,10 +54,39 @@ pub data JumpLine { rect: Rect, page: Int }
 pub type EditionFate = placed(Int) | trimmed | held_over
 
 pub fn describe(book: Book, runs: [Run], steps: Int) -> Edition {
+  proved require is_sound(book, runs)
+  claim result.steps == steps
+    and result.pages.size == book.pages.size
+    and result.paragraphs.size == book.stories.size
+  claim every page, laid in result.pages {
+    is_sound_page(book.pages[page], laid, book.keeps_headlines_apart)
+  }
+
+  claim every rank, story in book.stories { is_accounted_for(story, rank, result) }
+  claim every page, laid in result.pages {
+    every placed in laid.blocks {
+      is_rightly_set(book, result.pages, result.paragraphs, page, placed)
+    }
+  }
+
   var held_over = List<HeldOver>(), paragraphs = List<List<EditionFate>>()
   for rank, story in book.stories {
+    invariant paragraphs.size == rank and every held in held_over { 0 <= held.story < rank }
+    invariant every done, fates in paragraphs { fates.size == book.stories[done].paragraph_count() }
+    invariant every run in runs {
+      if run.story() < rank { are_fates_of(paragraphs[run.story()], run) }
+    }
+
+    invariant every held in held_over {
+      every fate in paragraphs[held.story] { fate == :held_over }
+    }
+
+    invariant every done in 0..rank {
+      (any held in held_over { held.story == done }) or any run in runs { run.story() == done }
+    }
+
     if runs.first_where(run => run.story() == rank) is some(run) {
-      paragraphs.push(List.filled_by(story.paragraph_count(), at => fate_of(run, at)))
+      paragraphs.push(fates_of(book, run))
     } else {
       reason: HoldReason = if best_run(book, [], rank) is none { :too_large } else { :no_room }
       held_over.push(HeldOver { story: rank, reason })
@@ -58,7 +95,29 @@ pub fn describe(book: Book, runs: [Run], steps: Int) -> Edition {
   }
 
   pages = List.filled_by(book.pages.size, page => describe_page(book, runs, page))
+  prove every page, laid in pages { are_blocks_of(book, laid.blocks, runs, page) }
+  prove every run in runs {
+    any laid in pages {
+      any placed in laid.blocks { placed.story == run.story() }
+    }
+  } by {
+    run_is_printed(book, runs, pages, run)
+  }
+
+  prove every page, laid in pages {
+    every placed in laid.blocks { is_rightly_set(book, pages, paragraphs, page, placed) }
+  } by {
+    block_agrees(book, runs, pages, paragraphs, page, placed)
+  }
+
   Edition { pages, held_over, paragraphs, steps }
+}
+
+fn fates_of(book: Book, run: Run) -> List<EditionFate> {
+  proved require tells_its_story(book, run)
+  claim result.size == book.stories[run.story()].paragraph_count() and are_fates_of(result, run)
+
+  List.filled_by(book.stories[run.story()].paragraph_count(), at => fate_of(run, at))
 }
 
 fn fate_of(run: Run, paragraph: Int) -> EditionFate {
@@ -67,28 +126,45 @@ fn fate_of(run: Run, paragraph: Int) -> EditionFate {
 }
 
 fn describe_page(book: Book, runs: [Run], page: Int) -> EditionPage {
+  proved require is_sound(book, runs) and 0 <= page < book.pages.size
+  claim is_sound_page(book.pages[page], result, book.keeps_headlines_apart)
+  claim are_blocks_of(book, result.blocks, runs, page)
+
   var blocks = List<EditionBlock>()
-  for run in runs {
-    story = book.stories[run.story()]
-    if run.start.page == page { blocks.push(start_of(story, run)) }
-    if run.rest is some(rest) and rest.page == page { blocks.push(rest_of(story, run.start, rest)) }
+  for at, run in runs {
+    invariant are_blocks_of(book, blocks, runs[..at], page)
+    invariant are_in_place(blocks, blocks_on(runs[..at], page))
+
+    if run.start.page == page { blocks.push(start_of(book, run)) }
+    if run.rest is some(rest) and rest.page == page { blocks.push(rest_of(book, run, rest)) }
   }
 
   EditionPage { blocks, holes: book.pages[page].holes(blocks.map(placed => placed.block)) }
 }
 
-fn start_of(story: Story, run: Run) -> EditionBlock {
+fn start_of(book: Book, run: Run) -> EditionBlock {
+  proved require tells_its_story(book, run)
+  claim is_start_of(book, result, run) and is_in_place(result, run.start.block)
+
   block = run.start.block
-  placed = typeset(story, block.story, block.shape, block.rect())
+  placed = typeset(book.stories[block.story], block.story, block.shape, block.rect())
   continued_on = placed.jump_line.map(rect => JumpLine { rect, page: run.last().page })
   EditionBlock { ..without_jumps(placed), continued_on }
 }
 
-fn rest_of(story: Story, start: Leg, rest: Leg) -> EditionBlock {
-  first_paragraph = start.block.shape.paragraphs
-  placed =
-    typeset_rest(story, rest.block.story, first_paragraph, rest.block.shape, rest.block.rect())
-  continued_from = placed.jump_line.map(rect => JumpLine { rect, page: start.page })
+fn rest_of(book: Book, run: Run, rest: Leg) -> EditionBlock {
+  proved require tells_its_story(book, run) and run.rest == rest
+  claim is_rest_of(book, result, run) and is_in_place(result, rest.block)
+
+  first_paragraph = run.start.block.shape.paragraphs
+  placed = typeset_rest(
+    book.stories[run.story()],
+    rest.block.story,
+    first_paragraph,
+    rest.block.shape,
+    rest.block.rect(),
+  )
+  continued_from = placed.jump_line.map(rect => JumpLine { rect, page: run.start.page })
   EditionBlock { ..without_jumps(placed), first_paragraph, continued_from }
 }
 

@@ -58,13 +58,25 @@ pub fn Standing.least(self) -> Least {
 
 // Returns each page's blocks, in the order of the runs.
 pub fn by_page(runs: [Run], page_count: Size) -> List<List<Block>> {
+  claim result.size == page_count
+  claim every page, blocks in result { blocks == blocks_on(runs, page) }
+
   var laid = List.filled(page_count, List<Block>())
-  for run in runs {
+  for at, run in runs {
+    invariant laid.size == page_count
+      and every page, blocks in laid { blocks == blocks_on(runs[..at], page) }
+
     laid[run.start.page].push(run.start.block)
-    if run.rest is some(rest) { laid[rest.page].push(rest.block) }
+    if run.rest is some(rest) and rest.page != run.start.page { laid[rest.page].push(rest.block) }
   }
 
   laid
+}
+
+pub spec fn blocks_on(runs: [Run], page: Int) -> [Block] {
+  runs
+    .filter(run => run.start.page == page or run.rest?.page == page)
+    .map(run => if run.start.page == page { run.start.block } else { run.last().block })
 }
 
 // Gives each run whose story has one of these blocks that one, in place of its own on this page.

@@ -7,9 +7,12 @@ import ../merit { merit_of_place }
 import ../shape { Least, Shape }
 import ./book { Book, Way }
 import ./run { Leg, Run, by_page }
+import ./sound { is_clear, is_led_by_first, may_join, may_join_page, tells_its_story }
 
 // Whether a run may join those of the more important stories.
 pub fn allows(book: Book, ahead: [Run], run: Run) -> Bool {
+  claim if result { may_join(book, ahead, run) }
+
   laid = by_page(ahead, book.pages.size)
   way = book.way(run.story(), run.jump_after()) else return false
   if run.rest is some(rest) {
@@ -23,6 +26,12 @@ pub fn allows(book: Book, ahead: [Run], run: Run) -> Bool {
 }
 
 fn has_room(book: Book, laid: [List<Block>], leg: Leg, shapes: [Shape]) -> Bool {
+  claim if result {
+    shapes.has(leg.block.shape)
+      and 0 <= leg.page < laid.size
+      and is_clear(book, leg.page, laid[leg.page], leg.block)
+  }
+
   shapes.has(leg.block.shape) and book.sheet(leg.page, 0).has_room(laid[leg.page], leg.block)
 }
 
@@ -58,6 +67,8 @@ fn keeps_rule_2(book: Book, laid: [List<Block>], run: Run) -> Bool {
 // Returns the run with the best standing that leaves the others where they are, or none if there's
 // no room for the `least` that's asked for.
 pub fn best_run(book: Book, others: [Run], story: Int, least: Least = Least {}) -> Run? {
+  claim if result is some(run) { run.story() == story and may_join(book, others, run) }
+
   laid = by_page(others, book.pages.size)
   pages = if has_to_lead(book, laid, story) { 1 } else { book.pages.size }
   var best: Run? = none
@@ -83,6 +94,14 @@ fn is_uncut(book: Book, run: Run) -> Bool {
 }
 
 fn best_run_from(book: Book, laid: [List<Block>], story: Int, page: Int, least: Least) -> Run? {
+  claim if result is some(run) and book.stories[story].may_start_on(page) {
+    run.story() == story
+      and run.start.page == page
+      and tells_its_story(book, run)
+      and may_join_page(book, laid[page], run.start)
+      and if run.rest is some(rest) { may_join_page(book, laid[rest.page], rest) }
+  }
+
   top_row = try start_row(book, laid, story, page)
   var best: Run? = none
   for way in book.ways[story] {
@@ -111,6 +130,13 @@ fn best_landing(
   from: Int,
   paragraphs: Int,
 ) -> Leg? {
+  claim if result is some(leg) {
+    from < leg.page
+      and leg.block.story == story
+      and way.rests.has(leg.block.shape)
+      and may_join_page(book, laid[leg.page], leg)
+  }
+
   var best: Leg? = none, least = Least { paragraphs }
   for page in from + 1..book.pages.size {
     top_row = landing_row(book, laid, story, way, page) else continue
@@ -133,6 +159,14 @@ pub fn best_leg(
   shapes: [Shape],
   least: Least,
 ) -> Leg? {
+  claim if result is some(leg) {
+    leg.page == page
+      and leg.block.story == story
+      and shapes.has(leg.block.shape)
+      and leg.block.row >= top_row
+      and is_clear(book, page, others, leg.block)
+  }
+
   is_lead = lead_row(others, story) is none
   if is_lead and others.any(other => other.row < top_row) { return none }
 
@@ -163,6 +197,13 @@ fn best_place(
   story: Int,
   shape: Shape,
 ) -> Block? {
+  claim if result is some(block) {
+    block.story == story
+      and block.shape == shape
+      and block.row >= top_row
+      and is_clear(book, page, others, block)
+  }
+
   sheet = book.sheet(page, top_row)
   var best: Block? = none, best_merit = -F64.infinity(), column = 0
   while column <= sheet.page.columns - shape.columns {
@@ -191,6 +232,8 @@ fn keeps_to(top_row: Int, others: [Block], block: Block) -> Bool {
 
 // Returns the row where a page's lead starts, if that's a more important story than this one.
 fn lead_row(blocks: [Block], story: Int) -> Int? {
+  claim if is_led_by_first(blocks, story) { result == blocks[0].row }
+
   lead = try blocks.min_by(block => block.story)
   if lead.story < story { lead.row } else { none }
 }

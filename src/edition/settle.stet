@@ -5,11 +5,14 @@ import ../shape { Least, Shape }
 import ./book { Book }
 import ./run { Leg, Run, by_page, move_blocks }
 import ./seat { allows, best_run, merit_on, misled_story }
+import ./sound { is_sound }
 
 // Returns the runs in order of rank. The loop ends because each round runs more paragraphs of some
 // story and as many of all those ahead of it, or else raises some standings or merits and lowers
 // none.
 pub fn settle(book: Book, proposal: [Run]) -> List<Run> {
+  claim is_sound(book, result)
+
   var runs = copy proposal
   loop {
     seated = seat_by_rank(book, runs)
@@ -25,14 +28,18 @@ pub fn settle(book: Book, proposal: [Run]) -> List<Run> {
 // that's allowed, and otherwise takes holes, or failing that, room that a less important story
 // wanted.
 pub fn seat_by_rank(book: Book, proposal: [Run]) -> List<Run> {
+  claim is_sound(book, result)
+
   var seated = List<Run>()
   for story in 0..book.stories.size {
+    invariant is_sound(book, seated) and every run in seated { run.story() < story }
+
     if proposal.first_where(each => each.story() == story) is some(run)
         and allows(book, seated, run) {
       seated.push(run)
     } else if best_run(book, seated, story) is some(run) {
-      in_holes =
-        best_run(book, seated + proposal.filter(each => each.story() > story), story) else run
+      others = copy seated + proposal.filter(each => each.story() > story)
+      in_holes = best_run(book, others, story) else run
       seated.push(if allows(book, seated, in_holes) { in_holes } else { run })
     }
   }

@@ -1,0 +1,118 @@
+// Why the blocks and fates that are made from sound runs agree with each other.
+part of edition
+
+spec fn is_in_place(placed: EditionBlock, block: Block) -> Bool {
+  placed.story == block.story
+    and placed.block == block.rect()
+    and placed.headline == block.headline()
+}
+
+spec fn are_in_place(placed: [EditionBlock], blocks: [Block]) -> Bool {
+  placed.size == blocks.size and every at, each in placed { is_in_place(each, blocks[at]) }
+}
+
+spec fn is_start_of(book: Book, placed: EditionBlock, run: Run) -> Bool {
+  story = book.stories.get(run.story()) else return false
+  placed.story == run.story()
+    and placed.first_paragraph == 0
+    and placed.continued_from is none
+    and placed.continued_on?.page == run.rest?.page
+    and is_typeset(
+      story,
+      as_placement(placed, placed.continued_on),
+      run.start.block.shape.paragraphs,
+    )
+}
+
+spec fn is_rest_of(book: Book, placed: EditionBlock, run: Run) -> Bool {
+  story = book.stories.get(run.story()) else return false
+  placed.story == run.story()
+    and placed.first_paragraph == run.start.block.shape.paragraphs
+    and placed.continued_from?.page == run.start.page
+    and placed.continued_on is none
+    and is_rest_typeset(
+      story,
+      as_placement(placed, placed.continued_from),
+      placed.first_paragraph,
+      run.paragraphs(),
+    )
+}
+
+spec fn is_block_of(book: Book, placed: EditionBlock, run: Run, page: Int) -> Bool {
+  (run.start.page == page and is_start_of(book, placed, run))
+    or (run.rest?.page == page and is_rest_of(book, placed, run))
+}
+
+// Each block is from one of the runs, and each run that's on the page has its block.
+spec fn are_blocks_of(book: Book, blocks: [EditionBlock], runs: [Run], page: Int) -> Bool {
+  (every placed in blocks {
+    any run in runs { is_block_of(book, placed, run, page) }
+  })
+    and every run in runs {
+      if run.start.page == page or run.rest?.page == page {
+        any placed in blocks { is_block_of(book, placed, run, page) }
+      }
+    }
+}
+
+spec fn are_fates_of(fates: [EditionFate], run: Run) -> Bool {
+  at_start = run.start.block.shape.paragraphs
+  (every at, fate in fates {
+    if at < at_start {
+      is_placed_on(fate, run.start.page)
+    } else if at < run.paragraphs() {
+      is_placed_on(fate, run.last().page)
+    } else {
+      fate == :trimmed
+    }
+  })
+    and paragraphs_on(fates, run.start.page) == at_start
+    and if run.rest is some(rest) {
+      paragraphs_on(fates, rest.page) == run.paragraphs() - at_start
+    }
+}
+
+spec fn is_rightly_set(
+  book: Book,
+  pages: [EditionPage],
+  paragraphs: [List<EditionFate>],
+  page: Int,
+  placed: EditionBlock,
+) -> Bool {
+  story = book.stories.get(placed.story) else return false
+  fates = paragraphs.get(placed.story) else return false
+  holds_its_paragraphs(story, fates, page, placed)
+    and is_linked(pages, fates, page, placed)
+    and if placed.continued_from is none and story.start_page is some(tie) { page == tie }
+}
+
+proof fn run_is_printed(book: Book, runs: [Run], pages: [EditionPage], run: Run) {
+  require pages.size == book.pages.size and runs.has(run) and tells_its_story(book, run)
+  require every page, laid in pages { are_blocks_of(book, laid.blocks, runs, page) }
+  claim any placed in pages[run.start.page].blocks { is_start_of(book, placed, run) }
+  claim if run.rest is some(rest) {
+    any placed in pages[rest.page].blocks { is_rest_of(book, placed, run) }
+  }
+}
+
+proof fn block_agrees(
+  book: Book,
+  runs: [Run],
+  pages: [EditionPage],
+  paragraphs: [List<EditionFate>],
+  page: Int,
+  placed: EditionBlock,
+) {
+  require pages.size == book.pages.size and paragraphs.size == book.stories.size
+  require every rank, fates in paragraphs { fates.size == book.stories[rank].paragraph_count() }
+  require every run in runs {
+    tells_its_story(book, run) and are_fates_of(paragraphs[run.story()], run)
+  }
+
+  require every index, laid in pages { are_blocks_of(book, laid.blocks, runs, index) }
+  require any run in runs { is_block_of(book, placed, run, page) }
+  claim is_rightly_set(book, pages, paragraphs, page, placed)
+
+  run = runs.first_where(each => is_block_of(book, placed, each, page)) else return
+  run_is_printed(book, runs, pages, run)
+}
