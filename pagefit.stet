@@ -5,6 +5,7 @@ pub module
 import ./src/board { Board }
 import ./src/edition/book { Book }
 import ./src/edition/edition as editions
+import ./src/edition/course
 import ./src/edition/rules as edition_rules
 import ./src/edition/search as edition_search
 import ./src/edition/settle as edition_settle
@@ -239,6 +240,20 @@ pub fn fit_edition(pages: [Page], stories: [Story], options: Options = Options {
           index == tie
         }
       }
+    }
+  }
+
+  // A story is held over only if there's no way to add it to the more important ones, on any page
+  // and with or without a jump, even in place of all the less important ones.
+  claim if succeeds {
+    every held in result.held_over {
+      course.is_rightly_held(
+        pages,
+        stories[held.story],
+        held,
+        result.pages,
+        not options.allow_side_by_side_headlines,
+      )
     }
   }
 

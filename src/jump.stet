@@ -8,10 +8,21 @@ pub fn openings_of(story: Story, paragraphs: Int, page: Page) -> List<Shape> {
     and story.may_stop_after(paragraphs)
     and needs_jump_line(story, paragraphs)
   claim every shape in result { shape.suits(story) and shape.paragraphs == paragraphs }
+  claim every setting: Setting {
+    if setting.paragraphs == paragraphs { stand_for(result, story, page, setting) }
+  }
 
   var shapes = List<Shape>()
   for index, span in story.spans {
     for option, picture in story.pictures {
+      invariant every done: Setting {
+        if done.paragraphs == paragraphs
+            and (done.span < index
+              or (done.span == index and done.picture is some(at) and at < option)) {
+          stand_for(shapes, story, page, done)
+        }
+      }
+
       if picture.columns > span.columns { continue }
       setting = Setting { span: index, picture: option, paragraphs }
       if opening(story, setting, page) is some(shape) { shapes.push(shape) }
@@ -30,6 +41,11 @@ fn opening(story: Story, setting: Setting, page: Page) -> Shape? {
     and is_allowed(story, setting)
     and needs_jump_line(story, setting.paragraphs)
   claim if result is some(shape) { shape.suits(story) and shape.setting() == setting }
+  claim every depth in 0..=page.rows {
+    if fits_in(story, setting, depth) and story.spans[setting.span].columns <= page.columns {
+      result is some(shape) and shape.rows <= depth
+    }
+  }
 
   span = story.spans[setting.span]
   picture = setting.picture.map(at => story.pictures[at])
@@ -39,6 +55,12 @@ fn opening(story: Story, setting: Setting, page: Page) -> Shape? {
   rows = span.headline_rows + max(body.rows_for(lines), body.picture_rows)
   proof fits_from(story, setting, body, body.rows_for(lines), rows)
   proof fits_from(story, setting, body, body.rows_for(lines), rows - 1)
+  prove every depth in 0..=page.rows {
+    if fits_in(story, setting, depth) { depth >= rows }
+  } by {
+    fits_from(story, setting, body, body.rows_for(lines), depth)
+  }
+
   if span.columns > page.columns or rows > page.rows { return none }
   Shape {
     span: setting.span,
@@ -61,12 +83,30 @@ pub spec fn Shape.continues(self, story: Story, first: Int) -> Bool {
       == (story.spans[@span].jump_headline_rows else story.spans[@span].headline_rows)
 }
 
+// For any block on the page that has room for the story continued this way, one of the shapes is as
+// wide and no deeper.
+pub spec fn stand_for_rest(
+  shapes: [Shape],
+  story: Story,
+  first: Int,
+  page: Page,
+  setting: Setting,
+) -> Bool {
+  every rows in 0..=page.rows {
+    if rest_fits_in(story, setting.span, first, setting.paragraphs, rows)
+        and story.spans[setting.span].columns <= page.columns {
+      any shape in shapes { shape.span == setting.span and shape.rows <= rows }
+    }
+  }
+}
+
 // Returns each shape that's no larger than the page and finishes the story from paragraph `first`.
 // Its `paragraphs` include those before the jump. Of two that are as deep, only the longer is kept.
 pub fn continuations_of(story: Story, first: Int, page: Page) -> List<Shape> {
   proved require is_valid_story(story) and has_valid_jump_headlines(story)
   proved require 0 <= first < story.paragraph_count()
   claim every shape in result { shape.continues(story, first) }
+  claim every setting: Setting { stand_for_rest(result, story, first, page, setting) }
 
   var shapes = List<Shape>()
   for index, span in story.spans {
@@ -80,6 +120,9 @@ fn rest_depths_of(story: Story, index: Int, first: Int, page: Page) -> List<Shap
   proved require is_valid_story(story) and has_valid_jump_headlines(story)
   proved require 0 <= first < story.paragraph_count() and 0 <= index < story.spans.size
   claim every shape in result { shape.continues(story, first) }
+  claim every setting: Setting {
+    if setting.span == index { stand_for_rest(result, story, first, page, setting) }
+  }
 
   span = story.spans[index]
   body = Body(span, none)
@@ -89,9 +132,24 @@ fn rest_depths_of(story: Story, index: Int, first: Int, page: Page) -> List<Shap
   var shapes = List<Shape>(), lines = 1
   for last in first..story.paragraph_count() {
     invariant lines == 1 + span.paragraph_lines[first..last].sum() and lines >= 1
+    invariant every fewer: Setting {
+      if fewer.span == index and fewer.paragraphs <= last {
+        stand_for_rest(shapes, story, first, page, fewer)
+      }
+    }
 
     lines += span.paragraph_lines[last]
     rows = headline_rows + body.rows_for(lines)
+
+    // More paragraphs never take fewer rows, so stopping at the page's depth misses nothing.
+    prove every more in last + 1..=span.paragraph_lines.size {
+      every depth in 0..=page.rows {
+        if rest_fits_in(story, index, first, more, depth) { depth >= rows }
+      }
+    } by {
+      prove lines <= 1 + span.paragraph_lines[first..more].sum()
+    }
+
     if rows > page.rows { break }
     if story.is_continued_after(last + 1) { continue }
     if shapes.last()?.rows == rows { _ = shapes.pop() }

@@ -1,10 +1,12 @@
 // An edition's pages and stories, and the ways in which each story can run.
+import ../held { Spot }
 import ../page { Page }
-import ../room { needs_jump_line }
+import ../room { fits_in, needs_jump_line, rest_fits_in }
 import ../shape { Shape, continuations_of, openings_of, shapes_of }
 import ../sheet { Sheet }
 import ../story { Story }
 import ../valid { has_valid_jump_headlines, is_valid_page, is_valid_story }
+import ./course { Course, could_run_by_itself }
 
 // The shapes that a story can take with a jump after a given number of paragraphs, or with no jump.
 pub data Way { jump_after: Int?, starts: List<Shape>, rests: List<Shape> }
@@ -18,6 +20,39 @@ pub spec fn Way.suits(self, story: Story) -> Bool {
         and every shape in @rests { shape.continues(story, kept) }
     } else {
       @rests.size == 0
+    }
+}
+
+// Whether the way has a shape to go inside each of a course's blocks.
+pub spec fn Way.stands_for(self, story: Story, course: Course) -> Bool {
+  first = course.spot.setting.paragraphs
+  go_inside(@starts, course.spot)
+    and if needs_jump_line(story, first) {
+      @jump_after == first and go_inside(@rests, course.landing)
+    } else {
+      @jump_after is none
+    }
+}
+
+pub spec fn go_inside(shapes: [Shape], spot: Spot) -> Bool {
+  any shape in shapes {
+    shape.span == spot.setting.span and shape.rows <= spot.block.rows
+  }
+}
+
+// Whether a course's blocks have room for the story, and are no larger than a page.
+spec fn is_sized_for(story: Story, course: Course, page: Page) -> Bool {
+  Course { spot, landing, .. } = course
+  fits_in(story, spot.setting, spot.block.rows)
+    and 0 <= spot.block.rows <= page.rows
+    and story.spans[spot.setting.span].columns <= page.columns
+    and if needs_jump_line(story, spot.setting.paragraphs) {
+      rest_fits_in(
+        story, landing.setting.span, spot.setting.paragraphs, landing.setting.paragraphs,
+        landing.block.rows,
+      )
+        and 0 <= landing.block.rows <= page.rows
+        and story.spans[landing.setting.span].columns <= page.columns
     }
 }
 
@@ -38,6 +73,14 @@ pub type Book {
     every way in @ways[rank] { way.suits(story) }
   }
 
+  claim every rank, story in @stories {
+    every course: Course {
+      if could_run_by_itself(@pages, story, course) {
+        any way in @ways[rank] { way.stands_for(story, course) }
+      }
+    }
+  }
+
 pub fn Book.new(pages: [Page], stories: [Story], keeps_headlines_apart: Bool) -> Book {
   proved require every page in pages { is_valid_page(page) }
   proved require every story in stories {
@@ -48,7 +91,11 @@ pub fn Book.new(pages: [Page], stories: [Story], keeps_headlines_apart: Bool) ->
   claim result.keeps_headlines_apart == keeps_headlines_apart
 
   var largest = Page { columns: 0, rows: 0 }
-  for page in pages {
+  for at, page in pages {
+    invariant every done in pages[..at] {
+      done.columns <= largest.columns and done.rows <= largest.rows
+    }
+
     largest.columns = max(largest.columns, page.columns)
     largest.rows = max(largest.rows, page.rows)
   }
@@ -65,10 +112,21 @@ pub fn Book.new(pages: [Page], stories: [Story], keeps_headlines_apart: Bool) ->
 fn ways_of(story: Story, page: Page) -> List<Way> {
   proved require is_valid_story(story) and has_valid_jump_headlines(story)
   claim every way in result { way.suits(story) }
+  claim every course: Course {
+    if is_sized_for(story, course, page) {
+      any way in result { way.stands_for(story, course) }
+    }
+  }
 
   unbroken = shapes_of(story, page).filter(shape => not story.is_continued_after(shape.paragraphs))
   var ways: List<Way> = [Way { jump_after: none, starts: unbroken, rests: [] }]
   for kept in reverse 1..story.fewest_to_finish() {
+    invariant every course: Course {
+      if is_sized_for(story, course, page) and course.spot.setting.paragraphs >= kept {
+        any way in ways { way.stands_for(story, course) }
+      }
+    }
+
     if not story.may_stop_after(kept) { continue }
     starts = openings_of(story, kept, page)
     if starts.is_empty() { continue }

@@ -5,13 +5,14 @@ import ../layout { HeldOver, HoldReason }
 import ../rect { Rect }
 import ../shape { PlacedPicture, Placement, TextColumn, typeset, typeset_rest }
 import ./book { Book }
+import ./course { Course, could_run, has_a_course, is_rightly_held }
 import ./rules {
   as_placement, holds_its_paragraphs, is_accounted_for, is_linked, is_placed_on, is_sound_page,
   paragraphs_on,
 }
 import ./run { Leg, Run, blocks_on }
-import ./seat { best_run }
-import ./sound { is_sound, tells_its_story }
+import ./seat { fits_alone }
+import ./sound { has_no_room, is_full, is_open_course, is_sound, tells_its_story }
 
 part proofs/edition
 
@@ -54,7 +55,18 @@ pub data JumpLine { rect: Rect, page: Int }
 pub type EditionFate = placed(Int) | trimmed | held_over
 
 pub fn describe(book: Book, runs: [Run], steps: Int) -> Edition {
-  proved require is_sound(book, runs)
+  proved require is_sound(book, runs) and is_full(book, runs, book.stories.size)
+  claim every held in result.held_over {
+    0 <= held.story < book.stories.size
+      and is_rightly_held(
+        book.pages,
+        book.stories[held.story],
+        held,
+        result.pages,
+        book.keeps_headlines_apart,
+      )
+  }
+
   claim result.steps == steps
     and result.pages.size == book.pages.size
     and result.paragraphs.size == book.stories.size
@@ -81,6 +93,11 @@ pub fn describe(book: Book, runs: [Run], steps: Int) -> Edition {
       every fate in paragraphs[held.story] { fate == :held_over }
     }
 
+    invariant every held in held_over {
+      has_no_room(book, runs, held.story)
+        and (held.reason == :no_room) == has_a_course(book.pages, book.stories[held.story])
+    }
+
     invariant every done in 0..rank {
       (any held in held_over { held.story == done }) or any run in runs { run.story() == done }
     }
@@ -88,7 +105,7 @@ pub fn describe(book: Book, runs: [Run], steps: Int) -> Edition {
     if runs.first_where(run => run.story() == rank) is some(run) {
       paragraphs.push(fates_of(book, run))
     } else {
-      reason: HoldReason = if best_run(book, [], rank) is none { :too_large } else { :no_room }
+      reason: HoldReason = if fits_alone(book, rank) { :no_room } else { :too_large }
       held_over.push(HeldOver { story: rank, reason })
       paragraphs.push(List.filled(story.paragraph_count(), EditionFate.held_over))
     }
@@ -110,6 +127,7 @@ pub fn describe(book: Book, runs: [Run], steps: Int) -> Edition {
     block_agrees(book, runs, pages, paragraphs, page, placed)
   }
 
+  proof same_room(book, runs, pages)
   Edition { pages, held_over, paragraphs, steps }
 }
 
@@ -129,6 +147,7 @@ fn describe_page(book: Book, runs: [Run], page: Int) -> EditionPage {
   proved require is_sound(book, runs) and 0 <= page < book.pages.size
   claim is_sound_page(book.pages[page], result, book.keeps_headlines_apart)
   claim are_blocks_of(book, result.blocks, runs, page)
+  claim are_in_place(result.blocks, blocks_on(runs, page))
 
   var blocks = List<EditionBlock>()
   for at, run in runs {

@@ -3,11 +3,21 @@
 //
 // `laid` is each page's blocks, here and elsewhere.
 import ../board { Block }
+import ../held { Spot }
 import ../merit { merit_of_place }
+import ../rect { Rect, cells_show_contact, max_measure, overlap }
+import ../rules { is_in_free_space }
 import ../shape { Least, Shape }
+import ../sheet { highest_is_enough }
 import ./book { Book, Way }
-import ./run { Leg, Run, by_page }
-import ./sound { is_clear, is_led_by_first, may_join, may_join_page, tells_its_story }
+import ./course { Course, could_run_by_itself, has_a_course }
+import ./run { Leg, Run, blocks_on, by_page }
+import ./sound {
+  are_ahead, has_no_room, is_clear, is_led_by_first, is_open_block, is_open_course, may_join,
+  may_join_page, tells_its_story,
+}
+
+part proofs/seat
 
 // Whether a run may join those of the more important stories.
 pub fn allows(book: Book, ahead: [Run], run: Run) -> Bool {
@@ -67,19 +77,52 @@ fn keeps_rule_2(book: Book, laid: [List<Block>], run: Run) -> Bool {
 // Returns the run with the best standing that leaves the others where they are, or none if there's
 // no room for the `least` that's asked for.
 pub fn best_run(book: Book, others: [Run], story: Int, least: Least = Least {}) -> Run? {
+  claim if result is none and least == (Least {}) and are_ahead(book, others, story) {
+    has_no_room(book, others, story)
+  }
+
   claim if result is some(run) { run.story() == story and may_join(book, others, run) }
 
   laid = by_page(others, book.pages.size)
   pages = if has_to_lead(book, laid, story) { 1 } else { book.pages.size }
   var best: Run? = none
+  spec is_plain = least == (Least {}) and comes_last(book, laid, story)
   for page in 0..pages {
+    invariant if best is none and is_plain {
+      every tried in 0..page {
+        if book.stories[story].may_start_on(tried) {
+          not can_start(book, laid, story, tried, max_measure)
+        }
+      }
+    }
+
     if not book.stories[story].may_start_on(page) { continue }
     run = best_run_from(book, laid, story, page, least) else continue
     if is_uncut(book, run) { return run }
     if is_improvement(run, best) { best = run }
   }
 
+  prove if best is none and least == (Least {}) and are_ahead(book, others, story) {
+    has_no_room(book, others, story)
+  } by {
+    prove comes_last(book, laid, story)
+    prove every course: Course { not is_open_course(book, others, story, course) } by {
+      course_has_way(book, others, laid, story, course)
+    }
+  }
+
   best
+}
+
+// Whether a story could run with the edition to itself.
+pub fn fits_alone(book: Book, story: Int) -> Bool {
+  claim if 0 <= story < book.stories.size {
+    result == has_a_course(book.pages, book.stories[story])
+  }
+
+  run = best_run(book, [], story) else return false
+  proof run_has_course(book, run)
+  true
 }
 
 fn is_improvement(run: Run, best: Run?) -> Bool {
@@ -94,6 +137,10 @@ fn is_uncut(book: Book, run: Run) -> Bool {
 }
 
 fn best_run_from(book: Book, laid: [List<Block>], story: Int, page: Int, least: Least) -> Run? {
+  claim if result is none and least == (Least {}) and comes_last(book, laid, story) {
+    not can_start(book, laid, story, page, max_measure)
+  }
+
   claim if result is some(run) and book.stories[story].may_start_on(page) {
     run.story() == story
       and run.start.page == page
@@ -104,7 +151,12 @@ fn best_run_from(book: Book, laid: [List<Block>], story: Int, page: Int, least: 
 
   top_row = try start_row(book, laid, story, page)
   var best: Run? = none
-  for way in book.ways[story] {
+  for at, way in book.ways[story] {
+    invariant if best is none and least == (Least {}) and comes_last(book, laid, story) {
+      limit = if laid[page].size == 0 { top_row + 1 } else { max_measure }
+      every tried in book.ways[story][..at] { not can_take(book, laid, tried, page, limit) }
+    }
+
     at_start = if way.jump_after is none { least } else { Least { ..least, paragraphs: 1 } }
     start = best_leg(book, page, top_row, laid[page], story, way.starts, at_start) else continue
     var run = Run { start }
@@ -130,6 +182,10 @@ fn best_landing(
   from: Int,
   paragraphs: Int,
 ) -> Leg? {
+  claim if paragraphs == 1 and comes_last(book, laid, story) and book.ways[story].has(way) {
+    (result is not none) == can_land(book, laid, way, from)
+  }
+
   claim if result is some(leg) {
     from < leg.page
       and leg.block.story == story
@@ -139,6 +195,16 @@ fn best_landing(
 
   var best: Leg? = none, least = Least { paragraphs }
   for page in from + 1..book.pages.size {
+    invariant if paragraphs == 1 and comes_last(book, laid, story) and book.ways[story].has(way) {
+      if best is none {
+        least == (Least {}) and every tried in from + 1..page {
+          not fits_above(book, laid, tried, way.rests, max_measure)
+        }
+      } else {
+        can_land(book, laid, way, from)
+      }
+    }
+
     top_row = landing_row(book, laid, story, way, page) else continue
     leg = best_leg(book, page, top_row, laid[page], story, way.rests, least) else continue
     if leg.block.shape.paragraphs == book.stories[story].paragraph_count() { return leg }
@@ -159,6 +225,15 @@ pub fn best_leg(
   shapes: [Shape],
   least: Least,
 ) -> Leg? {
+  claim if result is none
+      and top_row >= 0
+      and (others.size == 0 or is_led_by_first(others, story)) {
+    every shape in shapes {
+      if shape.runs(least) { has_no_place(book, page, others, shape, top_row) }
+    }
+  }
+
+  claim if result is some(leg) { book.sheet(page, 0).is_open(others, leg.block) }
   claim if result is some(leg) {
     leg.page == page
       and leg.block.story == story
@@ -197,6 +272,13 @@ fn best_place(
   story: Int,
   shape: Shape,
 ) -> Block? {
+  claim if result is none
+      and top_row >= 0
+      and (others.size == 0 or is_led_by_first(others, story)) {
+    has_no_place(book, page, others, shape, top_row)
+  }
+
+  claim if result is some(block) { book.sheet(page, 0).is_open(others, block) }
   claim if result is some(block) {
     block.story == story
       and block.shape == shape
@@ -207,13 +289,42 @@ fn best_place(
   sheet = book.sheet(page, top_row)
   var best: Block? = none, best_merit = -F64.infinity(), column = 0
   while column <= sheet.page.columns - shape.columns {
+    invariant column >= 0
+    invariant if best is none
+        and top_row >= 0
+        and (others.size == 0 or is_led_by_first(others, story)) {
+      every tried: Block {
+        if tried.shape == shape
+            and tried.column < column
+            and (others.size > 0 or tried.row == top_row) {
+          not sheet.is_open(others, tried)
+        }
+      }
+    }
+
     block = sheet.highest_block(others, story, shape, column)
+    next = sheet.next_column(others, column)
+
+    // No block that's skipped has room unless this one has.
+    prove every skipped: Block {
+      if top_row >= 0
+          and skipped.shape == shape
+          and column <= skipped.column < next
+          and sheet.is_open(others, skipped) {
+        sheet.is_open(others, block) and block.row <= skipped.row
+      }
+    } by {
+      if top_row >= 0 {
+        highest_is_enough(sheet, others, block, next, Block { ..skipped, story })
+      }
+    }
+
     if sheet.page.holds(block.rect()) and keeps_to(top_row, others, block) {
       score = merit_on(book, page, others, block)
       if best is none or score > best_merit { (best, best_merit) = (block, score) }
     }
 
-    column = sheet.next_column(others, column)
+    column = next
   }
 
   best
@@ -232,6 +343,7 @@ fn keeps_to(top_row: Int, others: [Block], block: Block) -> Bool {
 
 // Returns the row where a page's lead starts, if that's a more important story than this one.
 fn lead_row(blocks: [Block], story: Int) -> Int? {
+  claim if blocks.size == 0 { result is none }
   claim if is_led_by_first(blocks, story) { result == blocks[0].row }
 
   lead = try blocks.min_by(block => block.story)
@@ -240,9 +352,24 @@ fn lead_row(blocks: [Block], story: Int) -> Int? {
 
 // Returns the top row of a page that a story starts on, or none if it would lead there and can't.
 pub fn start_row(book: Book, laid: [List<Block>], story: Int, page: Int) -> Int? {
+  claim if is_led_by_first(laid[page], story) { result == laid[page][0].row }
+  claim if comes_last(book, laid, story) and laid[page].size == 0 {
+    not can_start(book, laid, story, page, result else max_measure)
+      and if result is some(row) { row >= 0 and can_start(book, laid, story, page, row + 1) }
+  }
+
   if lead_row(laid[page], story) is some(row) { return row }
   var highest: Int? = none
-  for way in book.ways[story] {
+  for at, way in book.ways[story] {
+    invariant if comes_last(book, laid, story) and laid[page].size == 0 {
+      (every tried in book.ways[story][..at] {
+        not can_take(book, laid, tried, page, highest else max_measure)
+      })
+        and if highest is some(row) {
+          0 <= row < max_measure and can_start(book, laid, story, page, row + 1)
+        }
+    }
+
     row = highest_row(book, page, way.starts) else continue
     if highest is some(other) and other <= row { continue }
     if way.jump_after is none or could_land(book, laid, story, way, page) { highest = row }
@@ -258,9 +385,22 @@ pub fn landing_row(book: Book, laid: [List<Block>], story: Int, way: Way, page: 
 
 // Returns the highest row where the notices leave room for any of the shapes.
 fn highest_row(book: Book, page: Int, shapes: [Shape]) -> Int? {
+  claim every shape in shapes {
+    not has_place(book, page, [], shape, 0, result else max_measure)
+  }
+
+  claim if result is some(row) {
+    0 <= row < max_measure and any shape in shapes { has_place(book, page, [], shape, 0, row + 1) }
+  }
+
   var highest = book.pages[page].rows
   for shape in shapes {
+    invariant if highest < book.pages[page].rows {
+      any each in shapes { has_place(book, page, [], each, 0, highest + 1) }
+    }
+
     room = book.pages[page].highest_room(shape.columns, shape.rows) else continue
+    proof shape_has_place(book, page, [], 0, shape, room)
     highest = min(highest, room.row)
   }
 
@@ -269,6 +409,10 @@ fn highest_row(book: Book, page: Int, shapes: [Shape]) -> Int? {
 
 // Whether the rest of a story has room after a page, among the more important stories.
 fn could_land(book: Book, laid: [List<Block>], story: Int, way: Way, from: Int) -> Bool {
+  claim if comes_last(book, laid, story) and book.ways[story].has(way) {
+    result == can_land(book, laid, way, from)
+  }
+
   ahead = laid.map(blocks => blocks.filter(block => block.story < story))
   best_landing(book, ahead, story, way, from, 1) is not none
 }

@@ -5,13 +5,13 @@ import ../shape { Least, Shape }
 import ./book { Book }
 import ./run { Leg, Run, by_page, move_blocks }
 import ./seat { allows, best_run, merit_on, misled_story }
-import ./sound { is_sound }
+import ./sound { are_ahead, is_full, is_sound, lesser_is_no_obstacle, may_join }
 
 // Returns the runs in order of rank. The loop ends because each round runs more paragraphs of some
 // story and as many of all those ahead of it, or else raises some standings or merits and lowers
 // none.
 pub fn settle(book: Book, proposal: [Run]) -> List<Run> {
-  claim is_sound(book, result)
+  claim is_sound(book, result) and is_full(book, result, book.stories.size)
 
   var runs = copy proposal
   loop {
@@ -28,23 +28,34 @@ pub fn settle(book: Book, proposal: [Run]) -> List<Run> {
 // that's allowed, and otherwise takes holes, or failing that, room that a less important story
 // wanted.
 pub fn seat_by_rank(book: Book, proposal: [Run]) -> List<Run> {
-  claim is_sound(book, result)
+  claim is_sound(book, result) and is_full(book, result, book.stories.size)
 
   var seated = List<Run>()
   for story in 0..book.stories.size {
     invariant is_sound(book, seated) and every run in seated { run.story() < story }
+    invariant is_full(book, seated, story)
 
     if proposal.first_where(each => each.story() == story) is some(run)
         and allows(book, seated, run) {
-      seated.push(run)
+      seat(book, edit seated, run)
     } else if best_run(book, seated, story) is some(run) {
       others = copy seated + proposal.filter(each => each.story() > story)
       in_holes = best_run(book, others, story) else run
-      seated.push(if allows(book, seated, in_holes) { in_holes } else { run })
+      seat(book, edit seated, if allows(book, seated, in_holes) { in_holes } else { run })
     }
   }
 
   seated
+}
+
+fn seat(book: Book, edit seated: List<Run>, run: Run) {
+  proved require are_ahead(book, seated, run.story()) and may_join(book, seated, run)
+  proved require is_full(book, seated, run.story())
+  claim seated == old seated + [run]
+  claim is_sound(book, seated) and is_full(book, seated, run.story() + 1)
+
+  proof lesser_is_no_obstacle(book, seated, run)
+  seated.push(run)
 }
 
 // Gives each story its best run while the others stay put, unless one of those would then break

@@ -1,8 +1,10 @@
 // What the proofs know of the runs in a finished edition.
 import ../board { Block }
+import ../rect { Rect }
 import ../room { needs_jump_line }
 import ../rules { is_in_free_space, never_side_by_side, share_no_cell }
 import ./book { Book }
+import ./course { Course, could_run_by_itself, headline_of, jump_headline_of }
 import ./run { Leg, Run, blocks_on }
 
 pub spec fn is_sound(book: Book, runs: [Run]) -> Bool {
@@ -64,4 +66,71 @@ pub spec fn is_led_by_first(others: [Block], story: Int) -> Bool {
   others.size > 0
     and others[0].story < story
     and every at in 1..others.size { others[0].story < others[at].story }
+}
+
+pub spec fn are_ahead(book: Book, runs: [Run], story: Int) -> Bool {
+  0 <= story < book.stories.size
+    and is_sound(book, runs)
+    and every run in runs { run.story() < story }
+}
+
+// Each of the first `count` stories has a run, or else no room among the more important ones that
+// do.
+pub spec fn is_full(book: Book, runs: [Run], count: Int) -> Bool {
+  every story in 0..count {
+    (any run in runs { run.story() == story }) or has_no_room(book, runs, story)
+  }
+}
+
+pub spec fn has_no_room(book: Book, runs: [Run], story: Int) -> Bool {
+  every course: Course { not is_open_course(book, runs, story, course) }
+}
+
+// These two are `could_run` and `could_join`, for runs that haven't been typeset.
+pub spec fn is_open_course(book: Book, runs: [Run], rank: Int, course: Course) -> Bool {
+  story = book.stories.get(rank) else return false
+  could_run_by_itself(book.pages, story, course)
+    and is_open_block(
+      book,
+      blocks_on(runs, course.page),
+      rank,
+      course.spot.block,
+      headline_of(story, course.spot),
+    )
+    and if needs_jump_line(story, course.spot.setting.paragraphs) {
+      is_open_block(
+        book,
+        blocks_on(runs, course.landing_page),
+        rank,
+        course.landing.block,
+        jump_headline_of(story, course.landing),
+      )
+    }
+}
+
+pub spec fn is_open_block(
+  book: Book,
+  others: [Block],
+  rank: Int,
+  block: Rect,
+  headline: Rect,
+) -> Bool {
+  every at, other in others {
+    if other.story < rank {
+      share_no_cell(other.rect(), block)
+        and (if book.keeps_headlines_apart { never_side_by_side(other.headline(), headline) })
+        and if at == 0 { block.row >= other.row }
+    }
+  }
+}
+
+// A story's room doesn't depend on the less important ones.
+pub proof fn lesser_is_no_obstacle(book: Book, runs: [Run], lesser: Run) {
+  require lesser.last().block.story == lesser.story()
+  claim every story in 0..=lesser.story() {
+    every course: Course {
+      is_open_course(book, runs + [lesser], story, course)
+        == is_open_course(book, runs, story, course)
+    }
+  }
 }

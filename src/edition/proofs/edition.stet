@@ -116,3 +116,15 @@ proof fn block_agrees(
   run = runs.first_where(each => is_block_of(book, placed, each, page)) else return
   run_is_printed(book, runs, pages, run)
 }
+
+// Typesetting the runs opens no room for a story.
+proof fn same_room(book: Book, runs: [Run], pages: [EditionPage]) {
+  require every page, laid in pages { are_in_place(laid.blocks, blocks_on(runs, page)) }
+  claim every rank, story in book.stories {
+    every course: Course {
+      if could_run(book.pages, story, rank, course, pages, book.keeps_headlines_apart) {
+        is_open_course(book, runs, rank, course)
+      }
+    }
+  }
+}

@@ -1,0 +1,136 @@
+// Why `best_run` finds room among the more important stories if there is any.
+part of seat
+
+// Each page is blank, or is led by a more important story than this one.
+spec fn comes_last(book: Book, laid: [List<Block>], story: Int) -> Bool {
+  0 <= story < book.stories.size and laid.size == book.pages.size and every blocks in laid {
+    blocks.size == 0
+      or (is_led_by_first(blocks, story)
+        and blocks[0].row >= 0
+        and every block in blocks { block.story < story })
+  }
+}
+
+// Whether a shape has room on a page, at a row from `top_row` up to `limit`.
+spec fn has_place(
+  book: Book,
+  page: Int,
+  others: [Block],
+  shape: Shape,
+  top_row: Int,
+  limit: Int,
+) -> Bool {
+  0 <= page < book.pages.size and any block: Block {
+    block.shape == shape
+      and top_row <= block.row < limit
+      and book.sheet(page, 0).is_open(others, block)
+  }
+}
+
+// A shape has no room from the top row down, or on a blank page, at the top row itself.
+spec fn has_no_place(book: Book, page: Int, others: [Block], shape: Shape, top_row: Int) -> Bool {
+  not has_place(
+    book,
+    page,
+    others,
+    shape,
+    top_row,
+    if others.size == 0 { top_row + 1 } else { max_measure },
+  )
+}
+
+// Whether one of the shapes has room above `limit`, and no higher than the page's first block.
+spec fn fits_above(
+  book: Book,
+  laid: [List<Block>],
+  page: Int,
+  shapes: [Shape],
+  limit: Int,
+) -> Bool {
+  others = laid.get(page) else return false
+  any shape in shapes {
+    has_place(book, page, others, shape, others.first()?.row else 0, limit)
+  }
+}
+
+spec fn can_land(book: Book, laid: [List<Block>], way: Way, from: Int) -> Bool {
+  any page in 0..laid.size {
+    page > from and fits_above(book, laid, page, way.rests, max_measure)
+  }
+}
+
+spec fn can_take(book: Book, laid: [List<Block>], way: Way, page: Int, limit: Int) -> Bool {
+  fits_above(book, laid, page, way.starts, limit)
+    and (way.jump_after is none or can_land(book, laid, way, page))
+}
+
+spec fn can_start(book: Book, laid: [List<Block>], story: Int, page: Int, limit: Int) -> Bool {
+  ways = book.ways.get(story) else return false
+  any way in ways { can_take(book, laid, way, page, limit) }
+}
+
+// A shape that goes inside an open block has room at its corner.
+proof fn shape_has_place(
+  book: Book,
+  page: Int,
+  others: [Block],
+  story: Int,
+  shape: Shape,
+  rect: Rect,
+) {
+  require 0 <= page < book.pages.size and is_in_free_space(book.pages[page], rect)
+  require every other in others { other.story < story }
+  require is_open_block(book, others, story, rect, Rect { ..rect, rows: shape.headline_rows })
+  require shape.columns == rect.columns and shape.rows <= rect.rows
+  claim has_place(book, page, others, shape, others.first()?.row else 0, rect.row + 1)
+
+  block = Block { story, shape, column: rect.column, row: rect.row }
+  prove every notice in book.pages[page].notices { not overlap(notice, block.rect()) } by {
+    cells_show_contact(notice, rect)
+  }
+
+  prove every other in others { not book.sheet(page, 0).clash(other, block) } by {
+    cells_show_contact(other.rect(), rect)
+    cells_show_contact(other.headline(), block.headline())
+  }
+
+  prove book.sheet(page, 0).is_open(others, block)
+}
+
+// If a course is open to a story, then so is one of its ways, from as high on the same page.
+proof fn course_has_way(book: Book, ahead: [Run], laid: [List<Block>], story: Int, course: Course) {
+  require comes_last(book, laid, story)
+    and every page, blocks in laid { blocks == blocks_on(ahead, page) }
+  claim if is_open_course(book, ahead, story, course) {
+    can_start(book, laid, story, course.page, course.spot.block.row + 1)
+  }
+
+  if not is_open_course(book, ahead, story, course) { return }
+  Course { page, spot, landing_page, landing } = course
+  way = book.ways[story].first_where(each => each.stands_for(book.stories[story], course))
+    else return
+  start = way.starts.first_where(
+    each => each.span == spot.setting.span and each.rows <= spot.block.rows
+  ) else return
+  shape_has_place(book, page, laid[page], story, start, spot.block)
+  prove fits_above(book, laid, page, way.starts, spot.block.row + 1)
+  if way.jump_after is none { return }
+  rest = way.rests.first_where(
+    each => each.span == landing.setting.span and each.rows <= landing.block.rows
+  ) else return
+  shape_has_place(book, landing_page, laid[landing_page], story, rest, landing.block)
+  prove fits_above(book, laid, landing_page, way.rests, max_measure)
+}
+
+proof fn run_has_course(book: Book, run: Run) {
+  require may_join(book, [], run)
+  claim has_a_course(book.pages, book.stories[run.story()])
+
+  (start, last) = (run.start, run.last())
+  prove could_run_by_itself(book.pages, book.stories[run.story()], Course {
+    page: start.page,
+    spot: Spot { setting: start.block.shape.setting(), block: start.block.rect() },
+    landing_page: last.page,
+    landing: Spot { setting: last.block.shape.setting(), block: last.block.rect() },
+  })
+}
