@@ -243,6 +243,32 @@ pub fn fit_edition(pages: [Page], stories: [Story], options: Options = Options {
     }
   }
 
+  // The front page is led by the most important story that can start there, and each page's lead
+  // starts as high as the notices let it.
+  claim if succeeds {
+    every rank, story in stories {
+      course.has_no_claim_to_lead(
+        pages,
+        story,
+        rank,
+        result.pages,
+        not options.allow_side_by_side_headlines,
+      )
+    }
+  }
+
+  claim if succeeds {
+    every index in 0..pages.size {
+      course.is_led_from_the_top(
+        pages,
+        stories,
+        index,
+        result.pages,
+        not options.allow_side_by_side_headlines,
+      )
+    }
+  }
+
   // A story is held over only if there's no way to add it to the more important ones, on any page
   // and with or without a jump, even in place of all the less important ones.
   claim if succeeds {

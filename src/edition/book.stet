@@ -1,60 +1,17 @@
 // An edition's pages and stories, and the ways in which each story can run.
 import ../held { Spot }
 import ../page { Page }
-import ../room { fits_in, needs_jump_line, rest_fits_in }
-import ../shape { Shape, continuations_of, openings_of, shapes_of }
+import ../room { Setting, fits_in, needs_jump_line, rest_fits_in }
+import ../shape { Shape, continuations_of, openings_of, shapes_of, stand_for_rest }
 import ../sheet { Sheet }
 import ../story { Story }
 import ../valid { has_valid_jump_headlines, is_valid_page, is_valid_story }
-import ./course { Course, could_run_by_itself }
+import ./course { Course, could_land_alone, could_run_by_itself }
+
+part proofs/book
 
 // The shapes that a story can take with a jump after a given number of paragraphs, or with no jump.
 pub data Way { jump_after: Int?, starts: List<Shape>, rests: List<Shape> }
-
-pub spec fn Way.suits(self, story: Story) -> Bool {
-  (every shape in @starts {
-    shape.suits(story) and needs_jump_line(story, shape.paragraphs) == (@jump_after is not none)
-  })
-    and if @jump_after is some(kept) {
-      (every shape in @starts { shape.paragraphs == kept })
-        and every shape in @rests { shape.continues(story, kept) }
-    } else {
-      @rests.size == 0
-    }
-}
-
-// Whether the way has a shape to go inside each of a course's blocks.
-pub spec fn Way.stands_for(self, story: Story, course: Course) -> Bool {
-  first = course.spot.setting.paragraphs
-  go_inside(@starts, course.spot)
-    and if needs_jump_line(story, first) {
-      @jump_after == first and go_inside(@rests, course.landing)
-    } else {
-      @jump_after is none
-    }
-}
-
-pub spec fn go_inside(shapes: [Shape], spot: Spot) -> Bool {
-  any shape in shapes {
-    shape.span == spot.setting.span and shape.rows <= spot.block.rows
-  }
-}
-
-// Whether a course's blocks have room for the story, and are no larger than a page.
-spec fn is_sized_for(story: Story, course: Course, page: Page) -> Bool {
-  Course { spot, landing, .. } = course
-  fits_in(story, spot.setting, spot.block.rows)
-    and 0 <= spot.block.rows <= page.rows
-    and story.spans[spot.setting.span].columns <= page.columns
-    and if needs_jump_line(story, spot.setting.paragraphs) {
-      rest_fits_in(
-        story, landing.setting.span, spot.setting.paragraphs, landing.setting.paragraphs,
-        landing.block.rows,
-      )
-        and 0 <= landing.block.rows <= page.rows
-        and story.spans[landing.setting.span].columns <= page.columns
-    }
-}
 
 // All that stays the same while an edition is laid out.
 pub type Book {
@@ -81,6 +38,12 @@ pub type Book {
     }
   }
 
+  claim every rank, story in @stories {
+    every way in @ways[rank] {
+      every page in @pages { way.has_every_landing(story, page) }
+    }
+  }
+
 pub fn Book.new(pages: [Page], stories: [Story], keeps_headlines_apart: Bool) -> Book {
   proved require every page in pages { is_valid_page(page) }
   proved require every story in stories {
@@ -100,10 +63,19 @@ pub fn Book.new(pages: [Page], stories: [Story], keeps_headlines_apart: Bool) ->
     largest.rows = max(largest.rows, page.rows)
   }
 
+  ways = stories.map(story => ways_of(story, largest))
+  prove every rank, story in stories {
+    every way in ways[rank] {
+      every page in pages { way.has_every_landing(story, page) }
+    }
+  } by {
+    smaller_page_is_covered(way, story, largest, page)
+  }
+
   Book {
     pages,
     stories,
-    ways: stories.map(story => ways_of(story, largest)),
+    ways,
     free_cells: pages.map(page => page.holes([]).sum(hole => hole.area())),
     keeps_headlines_apart,
   }
@@ -112,6 +84,8 @@ pub fn Book.new(pages: [Page], stories: [Story], keeps_headlines_apart: Bool) ->
 fn ways_of(story: Story, page: Page) -> List<Way> {
   proved require is_valid_story(story) and has_valid_jump_headlines(story)
   claim every way in result { way.suits(story) }
+  claim every way in result { way.has_every_rest(story, page) }
+
   claim every course: Course {
     if is_sized_for(story, course, page) {
       any way in result { way.stands_for(story, course) }

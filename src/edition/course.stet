@@ -1,5 +1,5 @@
-// When a story may be held over from an edition. Like the words in ../rules.stet, these call none
-// of the code that they judge.
+// Where a page's lead has to start, and when a story may be held over from an edition. Like the
+// words in ../rules.stet, these call none of the code that they judge.
 import ../held { Spot, could_run_alone }
 import ../layout { HeldOver }
 import ../page { Page }
@@ -12,6 +12,51 @@ import ./edition { EditionBlock, EditionPage }
 // Any way to run a story, whether or not the search would think of it. The landing counts only if
 // the spot leaves the story to be continued, and its setting's paragraphs are those of both blocks.
 pub data Course { page: Int, spot: Spot, landing_page: Int, landing: Spot }
+
+// If the story could start on the front page, then it or a more important one is there.
+pub spec fn has_no_claim_to_lead(
+  pages: [Page],
+  story: Story,
+  rank: Int,
+  laid: [EditionPage],
+  keeps_headlines_apart: Bool,
+) -> Bool {
+  every course: Course {
+    if course.page == 0 and could_run(pages, story, rank, course, laid, keeps_headlines_apart) {
+      any placed in laid[0].blocks { placed.story <= rank }
+    }
+  }
+}
+
+// A page's first block could start no higher, with any cut whose rest could land among the more
+// important stories. If it's a continuation, the jump is taken as it stands.
+pub spec fn is_led_from_the_top(
+  pages: [Page],
+  stories: [Story],
+  page: Int,
+  laid: [EditionPage],
+  keeps_headlines_apart: Bool,
+) -> Bool {
+  if not (0 <= page < pages.size and laid.size == pages.size) { return false }
+  lead = laid[page].blocks.first() else return true
+  story = stories.get(lead.story) else return false
+  if lead.continued_from is not none {
+    return lands_no_higher(pages[page], story, lead.first_paragraph, lead.block.row)
+  }
+
+  every course: Course {
+    if course.page == page
+        and could_run(pages, story, lead.story, course, laid, keeps_headlines_apart) {
+      course.spot.block.row >= lead.block.row
+    }
+  }
+}
+
+pub spec fn lands_no_higher(page: Page, story: Story, first: Int, row: Int) -> Bool {
+  every spot: Spot {
+    if could_land_alone(page, story, first, spot) { spot.block.row >= row }
+  }
+}
 
 // The story could run nowhere, and its reason is the right one. Only the more important stories
 // count as being in the way.

@@ -5,14 +5,18 @@ import ../layout { HeldOver, HoldReason }
 import ../rect { Rect }
 import ../shape { PlacedPicture, Placement, TextColumn, typeset, typeset_rest }
 import ./book { Book }
-import ./course { Course, could_run, has_a_course, is_rightly_held }
+import ./course {
+  Course, could_run, has_a_course, has_no_claim_to_lead, is_led_from_the_top, is_rightly_held,
+}
 import ./rules {
   as_placement, holds_its_paragraphs, is_accounted_for, is_linked, is_placed_on, is_sound_page,
   paragraphs_on,
 }
 import ./run { Leg, Run, blocks_on }
 import ./seat { fits_alone }
-import ./sound { has_no_room, is_full, is_open_course, is_sound, tells_its_story }
+import ./sound {
+  has_no_room, is_full, is_open_course, is_sound, leads_rightly, tells_its_story, would_lead,
+}
 
 part proofs/edition
 
@@ -56,6 +60,8 @@ pub type EditionFate = placed(Int) | trimmed | held_over
 
 pub fn describe(book: Book, runs: [Run], steps: Int) -> Edition {
   proved require is_sound(book, runs) and is_full(book, runs, book.stories.size)
+  proved require every run in runs { leads_rightly(book, runs, run) }
+  claim is_rightly_led(book, result.pages)
   claim every held in result.held_over {
     0 <= held.story < book.stories.size
       and is_rightly_held(
@@ -128,6 +134,7 @@ pub fn describe(book: Book, runs: [Run], steps: Int) -> Edition {
   }
 
   proof same_room(book, runs, pages)
+  proof same_leads(book, runs, pages)
   Edition { pages, held_over, paragraphs, steps }
 }
 

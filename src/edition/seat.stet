@@ -10,20 +10,23 @@ import ../rules { is_in_free_space }
 import ../shape { Least, Shape }
 import ../sheet { highest_is_enough }
 import ./book { Book, Way }
-import ./course { Course, could_run_by_itself, has_a_course }
+import ./course { Course, could_land_alone, could_run_by_itself, has_a_course, lands_no_higher }
 import ./run { Leg, Run, blocks_on, by_page }
 import ./sound {
-  are_ahead, has_no_room, is_clear, is_led_by_first, is_open_block, is_open_course, may_join,
-  may_join_page, tells_its_story,
+  are_ahead, has_no_room, is_clear, is_led_by_first, is_open_block, is_open_course, leads_rightly,
+  may_join, may_join_page, tells_its_story, would_lead,
 }
 
 part proofs/seat
 
 // Whether a run may join those of the more important stories.
 pub fn allows(book: Book, ahead: [Run], run: Run) -> Bool {
+  claim if result and are_ahead(book, ahead, run.story()) { leads_rightly(book, ahead, run) }
   claim if result { may_join(book, ahead, run) }
 
   laid = by_page(ahead, book.pages.size)
+  prove if are_ahead(book, ahead, run.story()) { comes_last(book, laid, run.story()) }
+  proof ways_are_enough_to_lead(book, ahead, laid, run)
   way = book.way(run.story(), run.jump_after()) else return false
   if run.rest is some(rest) {
     if rest.block.story != run.story() or rest.page <= run.start.page { return false }
@@ -62,6 +65,11 @@ pub fn misled_story(book: Book, runs: [Run]) -> Int? {
 }
 
 fn keeps_rule_2(book: Book, laid: [List<Block>], run: Run) -> Bool {
+  claim if result and comes_last(book, laid, run.story()) and tells_its_story(book, run) {
+    is_as_high(book, laid, run)
+      and (run.start.page == 0 or not can_lead_front(book, laid, run.story()))
+  }
+
   story = run.story()
   if run.start.page > 0 and has_to_lead(book, laid, story) { return false }
   if run.rest is some(rest) {
@@ -77,6 +85,10 @@ fn keeps_rule_2(book: Book, laid: [List<Block>], run: Run) -> Bool {
 // Returns the run with the best standing that leaves the others where they are, or none if there's
 // no room for the `least` that's asked for.
 pub fn best_run(book: Book, others: [Run], story: Int, least: Least = Least {}) -> Run? {
+  claim if result is some(run) and are_ahead(book, others, story) {
+    leads_rightly(book, others, run)
+  }
+
   claim if result is none and least == (Least {}) and are_ahead(book, others, story) {
     has_no_room(book, others, story)
   }
@@ -84,6 +96,7 @@ pub fn best_run(book: Book, others: [Run], story: Int, least: Least = Least {}) 
   claim if result is some(run) { run.story() == story and may_join(book, others, run) }
 
   laid = by_page(others, book.pages.size)
+  prove if are_ahead(book, others, story) { comes_last(book, laid, story) }
   pages = if has_to_lead(book, laid, story) { 1 } else { book.pages.size }
   var best: Run? = none
   spec is_plain = least == (Least {}) and comes_last(book, laid, story)
@@ -98,6 +111,7 @@ pub fn best_run(book: Book, others: [Run], story: Int, least: Least = Least {}) 
 
     if not book.stories[story].may_start_on(page) { continue }
     run = best_run_from(book, laid, story, page, least) else continue
+    proof ways_are_enough_to_lead(book, others, laid, run)
     if is_uncut(book, run) { return run }
     if is_improvement(run, best) { best = run }
   }
@@ -137,6 +151,12 @@ fn is_uncut(book: Book, run: Run) -> Bool {
 }
 
 fn best_run_from(book: Book, laid: [List<Block>], story: Int, page: Int, least: Least) -> Run? {
+  claim if result is some(run)
+      and comes_last(book, laid, story)
+      and book.stories[story].may_start_on(page) {
+    is_as_high(book, laid, run)
+  }
+
   claim if result is none and least == (Least {}) and comes_last(book, laid, story) {
     not can_start(book, laid, story, page, max_measure)
   }
@@ -182,6 +202,14 @@ fn best_landing(
   from: Int,
   paragraphs: Int,
 ) -> Leg? {
+  claim if result is some(leg)
+      and comes_last(book, laid, story)
+      and book.ways[story].has(way)
+      and laid[leg.page].size == 0
+      and way.jump_after is some(first) {
+    lands_no_higher(book.pages[leg.page], book.stories[story], first, leg.block.row)
+  }
+
   claim if paragraphs == 1 and comes_last(book, laid, story) and book.ways[story].has(way) {
     (result is not none) == can_land(book, laid, way, from)
   }
@@ -225,6 +253,7 @@ pub fn best_leg(
   shapes: [Shape],
   least: Least,
 ) -> Leg? {
+  claim if result is some(leg) and others.size == 0 { leg.block.row == top_row }
   claim if result is none
       and top_row >= 0
       and (others.size == 0 or is_led_by_first(others, story)) {
@@ -272,6 +301,7 @@ fn best_place(
   story: Int,
   shape: Shape,
 ) -> Block? {
+  claim if result is some(block) and others.size == 0 { block.row == top_row }
   claim if result is none
       and top_row >= 0
       and (others.size == 0 or is_led_by_first(others, story)) {
@@ -380,7 +410,28 @@ pub fn start_row(book: Book, laid: [List<Block>], story: Int, page: Int) -> Int?
 
 // The same for a page that it's continued on.
 pub fn landing_row(book: Book, laid: [List<Block>], story: Int, way: Way, page: Int) -> Int? {
-  lead_row(laid[page], story) else highest_row(book, page, way.rests)
+  claim if result is some(row)
+      and comes_last(book, laid, story)
+      and book.ways[story].has(way)
+      and laid[page].size == 0
+      and way.jump_after is some(first) {
+    lands_no_higher(book.pages[page], book.stories[story], first, row)
+  }
+
+  if lead_row(laid[page], story) is some(row) { return row }
+  highest = highest_row(book, page, way.rests)
+  prove every spot: Spot {
+    if comes_last(book, laid, story)
+        and book.ways[story].has(way)
+        and way.jump_after is some(first)
+        and could_land_alone(book.pages[page], book.stories[story], first, spot) {
+      spot.block.row >= (highest else 0)
+    }
+  } by {
+    landing_has_shape(book, story, way, page, spot)
+  }
+
+  highest
 }
 
 // Returns the highest row where the notices leave room for any of the shapes.
@@ -419,6 +470,8 @@ fn could_land(book: Book, laid: [List<Block>], story: Int, way: Way, from: Int) 
 
 // Whether a story can start on the front page, and no more important one does.
 fn has_to_lead(book: Book, laid: [List<Block>], story: Int) -> Bool {
+  claim if comes_last(book, laid, story) { result == can_lead_front(book, laid, story) }
+
   book.stories[story].may_start_on(0)
     and lead_row(laid[0], story) is none
     and start_row(book, laid, story, 0) is not none

@@ -5,13 +5,14 @@ import ../shape { Least, Shape }
 import ./book { Book }
 import ./run { Leg, Run, by_page, move_blocks }
 import ./seat { allows, best_run, merit_on, misled_story }
-import ./sound { are_ahead, is_full, is_sound, lesser_is_no_obstacle, may_join }
+import ./sound { are_ahead, is_full, is_sound, leads_rightly, lesser_is_no_obstacle, may_join }
 
 // Returns the runs in order of rank. The loop ends because each round runs more paragraphs of some
 // story and as many of all those ahead of it, or else raises some standings or merits and lowers
 // none.
 pub fn settle(book: Book, proposal: [Run]) -> List<Run> {
   claim is_sound(book, result) and is_full(book, result, book.stories.size)
+  claim every run in result { leads_rightly(book, result, run) }
 
   var runs = copy proposal
   loop {
@@ -29,11 +30,13 @@ pub fn settle(book: Book, proposal: [Run]) -> List<Run> {
 // wanted.
 pub fn seat_by_rank(book: Book, proposal: [Run]) -> List<Run> {
   claim is_sound(book, result) and is_full(book, result, book.stories.size)
+  claim every run in result { leads_rightly(book, result, run) }
 
   var seated = List<Run>()
   for story in 0..book.stories.size {
     invariant is_sound(book, seated) and every run in seated { run.story() < story }
     invariant is_full(book, seated, story)
+      and every run in seated { leads_rightly(book, seated, run) }
 
     if proposal.first_where(each => each.story() == story) is some(run)
         and allows(book, seated, run) {
@@ -51,6 +54,9 @@ pub fn seat_by_rank(book: Book, proposal: [Run]) -> List<Run> {
 fn seat(book: Book, edit seated: List<Run>, run: Run) {
   proved require are_ahead(book, seated, run.story()) and may_join(book, seated, run)
   proved require is_full(book, seated, run.story())
+  proved require leads_rightly(book, seated, run)
+    and every each in seated { leads_rightly(book, seated, each) }
+  claim every each in seated { leads_rightly(book, seated, each) }
   claim seated == old seated + [run]
   claim is_sound(book, seated) and is_full(book, seated, run.story() + 1)
 

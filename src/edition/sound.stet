@@ -4,7 +4,7 @@ import ../rect { Rect }
 import ../room { needs_jump_line }
 import ../rules { is_in_free_space, never_side_by_side, share_no_cell }
 import ./book { Book }
-import ./course { Course, could_run_by_itself, headline_of, jump_headline_of }
+import ./course { Course, could_run_by_itself, headline_of, jump_headline_of, lands_no_higher }
 import ./run { Leg, Run, blocks_on }
 
 pub spec fn is_sound(book: Book, runs: [Run]) -> Bool {
@@ -86,6 +86,27 @@ pub spec fn has_no_room(book: Book, runs: [Run], story: Int) -> Bool {
   every course: Course { not is_open_course(book, runs, story, course) }
 }
 
+// Rule 2, for a run that leads a page or could have led the front one.
+pub spec fn leads_rightly(book: Book, runs: [Run], run: Run) -> Bool {
+  story = book.stories.get(run.story()) else return false
+  (every course: Course {
+    if is_open_course(book, runs, run.story(), course)
+        and would_lead(runs, course.page, run.story()) {
+      (if course.page == 0 { run.start.page == 0 })
+        and if course.page == run.start.page { course.spot.block.row >= run.start.block.row }
+    }
+  })
+    and if run.rest is some(rest)
+        and book.pages.get(rest.page) is some(page)
+        and would_lead(runs, rest.page, run.story()) {
+          lands_no_higher(page, story, run.start.block.shape.paragraphs, rest.block.row)
+        }
+}
+
+pub spec fn would_lead(runs: [Run], page: Int, story: Int) -> Bool {
+  every block in blocks_on(runs, page) { block.story >= story }
+}
+
 // These two are `could_run` and `could_join`, for runs that haven't been typeset.
 pub spec fn is_open_course(book: Book, runs: [Run], rank: Int, course: Course) -> Bool {
   story = book.stories.get(rank) else return false
@@ -127,6 +148,12 @@ pub spec fn is_open_block(
 // A story's room doesn't depend on the less important ones.
 pub proof fn lesser_is_no_obstacle(book: Book, runs: [Run], lesser: Run) {
   require lesser.last().block.story == lesser.story()
+  claim every story in 0..=lesser.story() {
+    every page: Int {
+      would_lead(runs + [lesser], page, story) == would_lead(runs, page, story)
+    }
+  }
+
   claim every story in 0..=lesser.story() {
     every course: Course {
       is_open_course(book, runs + [lesser], story, course)

@@ -128,3 +128,76 @@ proof fn same_room(book: Book, runs: [Run], pages: [EditionPage]) {
     }
   }
 }
+
+spec fn is_rightly_led(book: Book, pages: [EditionPage]) -> Bool {
+  (every rank, story in book.stories {
+    has_no_claim_to_lead(book.pages, story, rank, pages, book.keeps_headlines_apart)
+  })
+    and every page in 0..book.pages.size {
+      is_led_from_the_top(book.pages, book.stories, page, pages, book.keeps_headlines_apart)
+    }
+}
+
+proof fn same_leads(book: Book, runs: [Run], pages: [EditionPage]) {
+  require is_sound(book, runs) and is_full(book, runs, book.stories.size)
+  require every run in runs { leads_rightly(book, runs, run) }
+  require pages.size == book.pages.size and every page, laid in pages {
+    are_in_place(laid.blocks, blocks_on(runs, page))
+      and are_blocks_of(book, laid.blocks, runs, page)
+  }
+
+  claim is_rightly_led(book, pages)
+
+  prove every rank, story in book.stories {
+    has_no_claim_to_lead(book.pages, story, rank, pages, book.keeps_headlines_apart)
+  } by {
+    same_front(book, runs, pages, rank)
+  }
+
+  prove every page in 0..book.pages.size {
+    is_led_from_the_top(book.pages, book.stories, page, pages, book.keeps_headlines_apart)
+  } by {
+    same_lead(book, runs, pages, page)
+  }
+}
+
+proof fn same_front(book: Book, runs: [Run], pages: [EditionPage], rank: Int) {
+  require 0 <= rank < book.stories.size and is_full(book, runs, book.stories.size)
+  require every run in runs { leads_rightly(book, runs, run) }
+  require every page, laid in pages { are_in_place(laid.blocks, blocks_on(runs, page)) }
+  claim has_no_claim_to_lead(
+    book.pages,
+    book.stories[rank],
+    rank,
+    pages,
+    book.keeps_headlines_apart,
+  )
+
+  same_room(book, runs, pages)
+  if pages.size == 0 or not would_lead(runs, 0, rank) { return }
+  run = runs.first_where(each => each.story() == rank) else return
+  prove if run.start.page == 0 { blocks_on(runs, 0).has(run.start.block) }
+}
+
+proof fn same_lead(book: Book, runs: [Run], pages: [EditionPage], page: Int) {
+  require 0 <= page < pages.size and pages.size == book.pages.size
+  require every run in runs {
+    tells_its_story(book, run) and leads_rightly(book, runs, run)
+  }
+
+  require every index, laid in pages { are_in_place(laid.blocks, blocks_on(runs, index)) }
+  require are_blocks_of(book, pages[page].blocks, runs, page)
+  require every at, block in blocks_on(runs, page) {
+    at == 0 or block.story > blocks_on(runs, page)[0].story
+  }
+
+  claim is_led_from_the_top(book.pages, book.stories, page, pages, book.keeps_headlines_apart)
+
+  lead = pages[page].blocks.first() else return
+  run = runs.first_where(each => is_block_of(book, lead, each, page)) else return
+  prove would_lead(runs, page, run.story()) and leads_rightly(book, runs, run)
+  block = if run.start.page == page { run.start.block } else { run.last().block }
+  prove blocks_on(runs, page).has(block)
+  prove is_in_place(lead, block)
+  if run.start.page == page { same_room(book, runs, pages) }
+}

@@ -1,4 +1,5 @@
-// Why `best_run` finds room among the more important stories if there is any.
+// Why `best_run` finds room among the more important stories if there is any, and starts a lead as
+// high as it can.
 part of seat
 
 // Each page is blank, or is led by a more important story than this one.
@@ -69,6 +70,58 @@ spec fn can_start(book: Book, laid: [List<Block>], story: Int, page: Int, limit:
   any way in ways { can_take(book, laid, way, page, limit) }
 }
 
+// On a page that was blank, neither block could start higher.
+spec fn is_as_high(book: Book, laid: [List<Block>], run: Run) -> Bool {
+  tells_its_story(book, run)
+    and laid.size == book.pages.size
+    and (if laid[run.start.page].size == 0 {
+      not can_start(book, laid, run.story(), run.start.page, run.start.block.row)
+    })
+    and if run.rest is some(rest) and laid[rest.page].size == 0 {
+      lands_no_higher(
+        book.pages[rest.page],
+        book.stories[run.story()],
+        run.start.block.shape.paragraphs,
+        rest.block.row,
+      )
+    }
+}
+
+spec fn can_lead_front(book: Book, laid: [List<Block>], story: Int) -> Bool {
+  0 <= story < book.stories.size
+    and (book.stories[story].start_page else 0) == 0
+    and laid.size > 0
+    and laid[0].size == 0
+    and can_start(book, laid, story, 0, max_measure)
+}
+
+proof fn ways_are_enough_to_lead(book: Book, ahead: [Run], laid: [List<Block>], run: Run) {
+  require laid.size == book.pages.size
+    and every page, blocks in laid { blocks == blocks_on(ahead, page) }
+  claim if comes_last(book, laid, run.story())
+      and is_as_high(book, laid, run)
+      and (run.start.page == 0 or not can_lead_front(book, laid, run.story())) {
+    leads_rightly(book, ahead, run)
+  }
+
+  story = run.story()
+  if not comes_last(book, laid, story) { return }
+  prove every page, blocks in laid {
+    if would_lead(ahead, page, story) { blocks.size == 0 }
+  }
+
+  prove every course: Course {
+    if is_open_course(book, ahead, story, course) {
+      can_start(book, laid, story, course.page, max_measure)
+        and if course.spot.block.row < run.start.block.row {
+          can_start(book, laid, story, course.page, run.start.block.row)
+        }
+    }
+  } by {
+    course_has_way(book, ahead, laid, story, course)
+  }
+}
+
 // A shape that goes inside an open block has room at its corner.
 proof fn shape_has_place(
   book: Book,
@@ -120,6 +173,24 @@ proof fn course_has_way(book: Book, ahead: [Run], laid: [List<Block>], story: In
   ) else return
   shape_has_place(book, landing_page, laid[landing_page], story, rest, landing.block)
   prove fits_above(book, laid, landing_page, way.rests, max_measure)
+}
+
+// If a continuation could start at a row of a blank page, then so can one of its way's shapes.
+proof fn landing_has_shape(book: Book, story: Int, way: Way, page: Int, spot: Spot) {
+  require 0 <= story < book.stories.size
+    and 0 <= page < book.pages.size
+    and book.ways[story].has(way)
+  claim if way.jump_after is some(first)
+      and could_land_alone(book.pages[page], book.stories[story], first, spot) {
+    any shape in way.rests { has_place(book, page, [], shape, 0, spot.block.row + 1) }
+  }
+
+  first = way.jump_after else return
+  if not could_land_alone(book.pages[page], book.stories[story], first, spot) { return }
+  shape = way.rests.first_where(
+    each => each.span == spot.setting.span and each.rows <= spot.block.rows
+  ) else return
+  shape_has_place(book, page, [], story, shape, spot.block)
 }
 
 proof fn run_has_course(book: Book, run: Run) {
