@@ -152,29 +152,29 @@ fn lengthen(book: Book, runs: [Run], run: Run) -> List<Run>? {
   none
 }
 
-// Returns the shallowest such run for each of the story's ways, whether or not there's room for it.
+// Returns each such run, whether or not there's room for it. A longer one may fit where a shorter
+// one doesn't, by pushing a block right past a notice.
 fn longer_runs(book: Book, run: Run) -> List<Run> {
-  book.ways[run.story()].filter_map(way => {
-    if way.jump_after is none {
-      return some(Run { start: try reshaped(run.start, way.starts, run.paragraphs()) })
+  var longer = List<Run>()
+  for way in book.ways[run.story()] {
+    for start in reshaped(run.start, way.starts) {
+      if way.jump_after is none { longer.push(Run { start }) }
+      if run.rest is some(leg) {
+        longer += reshaped(leg, way.rests).map(rest => Run { start, rest })
+      }
     }
+  }
 
-    some(Run {
-      start: try reshaped(run.start, way.starts, 0),
-      rest: try reshaped(try run.rest, way.rests, run.paragraphs()),
-    })
-  })
+  longer.filter(each => each.paragraphs() > run.paragraphs())
 }
 
-// Gives a leg the first shape with its span and picture that runs more than this many paragraphs.
-fn reshaped(leg: Leg, shapes: [Shape], paragraphs: Int) -> Leg? {
-  shape = try shapes.first_where(each => {
-    each.span == leg.block.shape.span
-      and each.picture == leg.block.shape.picture
-      and each.paragraphs > paragraphs
-  })
-
-  Leg { ..leg, block: Block { ..leg.block, shape } }
+// Returns the leg in each of the shapes that have its span and picture.
+fn reshaped(leg: Leg, shapes: [Shape]) -> List<Leg> {
+  shapes
+    .filter(
+      shape => shape.span == leg.block.shape.span and shape.picture == leg.block.shape.picture
+    )
+    .map(shape => Leg { ..leg, block: Block { ..leg.block, shape } })
 }
 
 // Moves the blocks below a leg down so that it can grow. Returns whether they all still have room.

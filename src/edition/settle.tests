@@ -1,4 +1,5 @@
 import ../page { Page }
+import ../rect { Rect }
 import ../story { Span, Story }
 
 fn story_of(take paragraph_lines: List<Int>, optional_paragraphs: Int = 0) -> Story {
@@ -49,6 +50,15 @@ test "blocks move down so that a later jump leaves the continuation room for mor
   book = Book(pages, stories, true)
   expect summary(settle(book, [jumping(book, 1), shortest(book, 1, 0, 3)]))
     == [[(0, 0, 6), (1, 6, 2)], [(0, 0, 6)]]
+}
+
+test "a story gets back two paragraphs if that pushes the next block past a notice" {
+  pages = [Page { columns: 2, rows: 8, notices: [Rect { column: 1, row: 2, columns: 1, rows: 3 }] }]
+  wide = Story { spans: [Span { columns: 2, headline_rows: 0, paragraph_lines: [2] }] }
+  stories = [story_of([1, 1, 3], 2), wide]
+  book = Book(pages, stories, true)
+  expect summary(settle(book, [shortest(book, 0, 0, 0), shortest(book, 1, 0, 1)]))
+    == [[(0, 0, 5), (1, 5, 1)], []]
 }
 
 test "a story takes the place of a less important one on any page" {
