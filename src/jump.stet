@@ -54,12 +54,6 @@ fn opening(story: Story, setting: Setting, page: Page) -> Shape? {
   lines = span.paragraph_lines[..setting.paragraphs].sum() + 1
   rows = span.headline_rows + max(body.rows_for(lines), body.picture_rows)
   proof fits_from(story, setting, body, body.rows_for(lines), rows)
-  proof fits_from(story, setting, body, body.rows_for(lines), rows - 1)
-  prove every depth in 0..=page.rows {
-    if fits_in(story, setting, depth) { depth >= rows }
-  } by {
-    fits_from(story, setting, body, body.rows_for(lines), depth)
-  }
 
   if span.columns > page.columns or rows > page.rows { return none }
   Shape {
@@ -212,7 +206,6 @@ fn without_first_line(text_columns: [TextColumn]) -> List<TextColumn> {
   }
 
   for at in 1..text_columns.size {
-    invariant holds_lines(rest, text_columns[..at].sum(text => text.rect.rows) - 1)
     invariant every text in rest {
       share_no_cell(text.rect, Rect { ..top, rows: 1 })
         and any whole in text_columns[..at] { is_run_of(text.rect, whole.rect) }

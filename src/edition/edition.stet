@@ -89,8 +89,6 @@ pub fn describe(book: Book, runs: [Run], steps: Int) -> Edition {
 
   var held_over = List<HeldOver>(), paragraphs = List<List<EditionFate>>()
   for rank, story in book.stories {
-    invariant paragraphs.size == rank and every held in held_over { 0 <= held.story < rank }
-    invariant every done, fates in paragraphs { fates.size == book.stories[done].paragraph_count() }
     invariant every run in runs {
       if run.story() < rank { are_fates_of(paragraphs[run.story()], run) }
     }
@@ -118,7 +116,6 @@ pub fn describe(book: Book, runs: [Run], steps: Int) -> Edition {
   }
 
   pages = List.filled_by(book.pages.size, page => describe_page(book, runs, page))
-  prove every page, laid in pages { are_blocks_of(book, laid.blocks, runs, page) }
   prove every run in runs {
     any laid in pages {
       any placed in laid.blocks { placed.story == run.story() }

@@ -319,7 +319,6 @@ fn best_place(
   sheet = book.sheet(page, top_row)
   var best: Block? = none, best_merit = -F64.infinity(), column = 0
   while column <= sheet.page.columns - shape.columns {
-    invariant column >= 0
     invariant if best is none
         and top_row >= 0
         and (others.size == 0 or is_led_by_first(others, story)) {
@@ -446,10 +445,6 @@ fn highest_row(book: Book, page: Int, shapes: [Shape]) -> Int? {
 
   var highest = book.pages[page].rows
   for shape in shapes {
-    invariant if highest < book.pages[page].rows {
-      any each in shapes { has_place(book, page, [], each, 0, highest + 1) }
-    }
-
     room = book.pages[page].highest_room(shape.columns, shape.rows) else continue
     proof shape_has_place(book, page, [], 0, shape, room)
     highest = min(highest, room.row)

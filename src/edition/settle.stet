@@ -35,6 +35,8 @@ pub fn seat_by_rank(book: Book, proposal: [Run]) -> List<Run> {
   var seated = List<Run>()
   for story in 0..book.stories.size {
     invariant is_sound(book, seated) and every run in seated { run.story() < story }
+
+    // Seating a story can't break rule 2 or rule 6 for a more important one.
     invariant is_full(book, seated, story)
       and every run in seated { leads_rightly(book, seated, run) }
 

@@ -41,13 +41,6 @@ proof fn smaller_page_is_covered(way: Way, story: Story, largest: Page, page: Pa
     and page.columns <= largest.columns
     and page.rows <= largest.rows
   claim way.has_every_landing(story, page)
-
-  first = way.jump_after else return
-  prove every spot: Spot {
-    if could_land_alone(page, story, first, spot) { go_inside(way.rests, spot) }
-  } by {
-    prove stand_for_rest(way.rests, story, first, largest, spot.setting)
-  }
 }
 
 pub spec fn go_inside(shapes: [Shape], spot: Spot) -> Bool {

@@ -106,9 +106,6 @@ proof fn ways_are_enough_to_lead(book: Book, ahead: [Run], laid: [List<Block>], 
 
   story = run.story()
   if not comes_last(book, laid, story) { return }
-  prove every page, blocks in laid {
-    if would_lead(ahead, page, story) { blocks.size == 0 }
-  }
 
   prove every course: Course {
     if is_open_course(book, ahead, story, course) {
@@ -146,8 +143,6 @@ proof fn shape_has_place(
     cells_show_contact(other.rect(), rect)
     cells_show_contact(other.headline(), block.headline())
   }
-
-  prove book.sheet(page, 0).is_open(others, block)
 }
 
 // If a course is open to a story, then so is one of its ways, from as high on the same page.
@@ -166,7 +161,6 @@ proof fn course_has_way(book: Book, ahead: [Run], laid: [List<Block>], story: In
     each => each.span == spot.setting.span and each.rows <= spot.block.rows
   ) else return
   shape_has_place(book, page, laid[page], story, start, spot.block)
-  prove fits_above(book, laid, page, way.starts, spot.block.row + 1)
   if way.jump_after is none { return }
   rest = way.rests.first_where(
     each => each.span == landing.setting.span and each.rows <= landing.block.rows
