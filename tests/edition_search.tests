@@ -62,3 +62,11 @@ test "on small editions, it does as well by each story in turn as trying every e
     expect (seed, found_scores(model, 40_000)) == (seed, best_scores(model))
   }
 }
+
+test "a minor story gives up the front page to a better one whose jump can be made to land" {
+  var rng = random.new(3034)
+  pages = random_pages(edit rng, 4, 1, 16)
+  stories = random_edition_stories(edit rng, pages, 6)
+  model = Model { pages, stories }
+  expect found_scores(model, 40_000) == best_scores(model)
+}

@@ -141,12 +141,16 @@ fn Search.terms_for(self, at: Int, wanted: Standing) -> Terms? {
   if spare_cells < 0 { none } else { terms }
 }
 
-// The stories that can't move keep what they have, and the front page keeps its lead.
+// The stories that can't move keep what they have. The front page keeps its lead, unless a more
+// important story might come to start there.
 fn Search.terms(self, first_movable: Int) -> Terms {
   var owed = List.filled(@book.stories.size, Standing {})
-  if @runs.first_where(run => run.start.page == 0) is some(lead) {
-    owed[lead.story()].start_page = 0
-  }
+  rival = @runs.first_where(run => {
+    run.start.page == 0
+      or (run.story() >= first_movable and @book.stories[run.story()].may_start_on(0))
+  })
+
+  if rival is some(lead) and lead.start.page == 0 { owed[lead.story()].start_page = 0 }
 
   for run in @runs {
     if run.story() < first_movable { owed[run.story()] = run.standing() }
