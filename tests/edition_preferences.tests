@@ -36,6 +36,14 @@ test "a story isn't continued to bring a lesser one forward, but is to let it ru
     == ["0: 0-4, 1: 5-8", "0: 0-6"]
 }
 
+test "a story stays trimmed to lead a page, if another could run only below it there" {
+  split = Page { columns: 1, rows: 10, notices: [at(0, 4, 1, 1)] }
+  stories = [story_of([1], [1]), Story { ..story_of([1], [1, 6]), optional_paragraphs: 1 }]
+    + tied([story_of([1], [4]), story_of([1], [1])], 1)
+  expect rows_by_page(fit_edition(strips([2]) + [split] + strips([10]), stories))
+    == ["0: 0-1", "1: 0-1, 2: 5-9, 3: 2-3", ""]
+}
+
 test "a lesser story loses its picture sooner than a better one is trimmed" {
   lead = Story { ..story_of([1], [2, 3]), optional_paragraphs: 1 }
   pictured = Story { ..story_of([1], [2]), pictures: [Picture { columns: 1, rows: 3 }] }

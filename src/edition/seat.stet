@@ -128,6 +128,43 @@ pub fn best_run(book: Book, others: [Run], story: Int, least: Least = Least {}) 
   best
 }
 
+// Returns any run that leaves the others where they are, and has a block on each of these pages.
+pub fn run_on_pages(
+  book: Book,
+  laid: [List<Block>],
+  story: Int,
+  least: Least,
+  needed: [Int],
+) -> Run? {
+  pages = if has_to_lead(book, laid, story) { 1 } else { book.pages.size }
+  for page in 0..pages {
+    if not book.stories[story].may_start_on(page) { continue }
+    elsewhere = needed.filter(each => each != page)
+    if elsewhere.is_empty() {
+      return best_run_from(book, laid, story, page, least) else continue
+    }
+
+    [landing] = elsewhere else continue
+    if landing < page { continue }
+    top_row = start_row(book, laid, story, page) else continue
+    for way in book.ways[story] {
+      row = landing_row(book, laid, story, way, landing) else continue
+      rest = best_leg(book, landing, row, laid[landing], story, way.rests, Least {
+        paragraphs: least.paragraphs,
+      }) else continue
+
+      start = best_leg(book, page, top_row, laid[page], story, way.starts, Least {
+        ..least,
+        paragraphs: 1,
+      }) else continue
+
+      return Run { start, rest }
+    }
+  }
+
+  none
+}
+
 // Whether a story could run with the edition to itself.
 pub fn fits_alone(book: Book, story: Int) -> Bool {
   claim if 0 <= story < book.stories.size {

@@ -61,6 +61,22 @@ test "a story gets back two paragraphs if that pushes the next block past a noti
     == [[(0, 0, 5), (1, 5, 1)], []]
 }
 
+test "a story that a page needs as its lead runs more by landing there" {
+  split = Page { columns: 1, rows: 12, notices: [Rect { column: 0, row: 5, columns: 1, rows: 1 }] }
+  pages = strips([3]) + [split] + strips([20])
+  stories = [
+    story_of([1]),
+    Story { ..story_of([1, 1, 1, 9], 2), continue_after: 1 },
+    tied(6, 1),
+    tied(2, 1),
+  ]
+  book = Book(pages, stories, true)
+  trimmed = shortest(book, 1, 1, 0)
+  runs = [shortest(book, 0, 0, 0), trimmed, shortest(book, 2, 1, 6), shortest(book, 3, 1, 3)]
+  expect summary(move_to_run_more(book, runs, trimmed) else [])
+    == [[(0, 0, 1), (1, 1, 2)], [(1, 0, 3), (2, 6, 6), (3, 3, 2)]]
+}
+
 test "a story takes the place of a less important one on any page" {
   (pages, stories) = (strips([5, 5]), [story_of([5]), story_of([4]), story_of([3])])
   book = Book(pages, stories, true)
