@@ -28,7 +28,7 @@ An edition has three more:
 ## Other rules
 - Two headlines are side by side if their blocks touch and the headlines share a row. One column between them, even an empty one, keeps them apart on any grid.
 - Stories are cut only between paragraphs, and a story's first paragraph is never trimmed, even if it's marked optional.
-- A story is continued only if a paragraph that isn't optional is left over. Its optional paragraphs then go with it, and none is trimmed.
+- A story is continued only if a paragraph that isn't optional is left over. Its optional paragraphs then go with it. The one-page call trims none of them, but an edition may trim them from the continuation.
 - The "continued on" line takes one line of a text column, after the last line of text.
 - Text columns end level. If the last row isn't full, it's filled from the left.
 - Blank space inside a block, such as below a short column, isn't a hole.
@@ -37,3 +37,5 @@ An edition has three more:
 - Notices may overlap each other, but have to be wholly on the page.
 - The "continued from" line is the top line of a continuation's first text column, and counts when the columns are leveled. If that column has no other line, it's left out of `text_columns`.
 - A tie only fixes where a story starts. It gives no call on that page's room ahead of a more important story.
+- In an edition, a story that has to be cut wherever it goes starts on the earliest page where it keeps the most.
+- Rule 8 doesn't make a story leave a page that it leads, if the blocks left there would break rule 2. It stays trimmed if leaving would get another story held over.

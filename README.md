@@ -1,5 +1,5 @@
 # pagefit
-A Stet package that fits ranked stories to a page of a newsletter or digest. It gives each story a rectangular block on a column grid, around fixed notices, trading width against depth and trimming or continuing stories where you allow that. You measure the text and draw the page, and it decides what goes where.
+A Stet package that fits ranked stories to a page of a newsletter or digest. It gives each story a rectangular block on a column grid, around fixed notices, trading width against depth and trimming or continuing stories where you allow that. You measure the text and draw the page, and it decides what goes where. `fit` lays out one page, and [`fit_edition`](#a-whole-edition) lays out several, with jumps that land.
 
 Add it to your project with `stet add PATH/TO/THIS/FOLDER local/pagefit`.
 
@@ -46,6 +46,7 @@ Widths are in the grid's columns and depths in rows, where a row is one line of 
 | `pictures` | Sizes to choose from. At most one is used, below the headline at the right. |
 | `needs_picture` | Never run it without a picture. |
 | `continue_after` | It may be continued on another page, after at least this many paragraphs. |
+| `start_page` | In an edition, the page that it has to start on. It starts there or is held over. `fit` ignores it. |
 
 A third argument, such as `Options { budget: 50_000, allow_side_by_side_headlines: true }`, sets the search's budget, or lets the headlines of neighboring blocks touch.
 
@@ -69,7 +70,49 @@ The lead is the most important story that fits anywhere among the notices. It st
 
 The same input always gives the same layout, but it may not be the best possible. The budget counts the blocks laid in trial layouts, and nearly all of it is spent whenever two or more stories are placed. The default of 1,000,000 takes about half a second for a page of 12 stories, and 4 seconds for one of 100 (bench/main.stet). The passes that fit one story at a time among the others run outside the budget, so even 0 gives a page that keeps every rule. They take longer the more stories you offer, so offering 10,000 for a page that holds 160 adds over 10 seconds.
 
+## A whole edition
+`fit_edition` takes pages in order, each with its own grid and notices, one ranked list of stories, and the same options. The budget is for the whole edition, and pages count from 0.
+
+```stet
+import local/pagefit { Page, Span, Story }
+
+fn main() {
+  pages = [Page { columns: 1, rows: 10 }, Page { columns: 1, rows: 10 }]
+  span = Span { columns: 1, headline_rows: 1, paragraph_lines: [4, 4, 4] }
+  edition = pagefit.fit_edition(pages, [Story { spans: [span], continue_after: 1 }])
+  for number, page in edition.pages {
+    for placed in page.blocks {
+      Console.print("page {number}: story {placed.story}, from paragraph {placed.first_paragraph}")
+      if placed.continued_on is some(line) { Console.print("  continued on page {line.page}") }
+      if placed.continued_from is some(line) { Console.print("  continued from page {line.page}") }
+    }
+  }
+}
+```
+```text
+page 0: story 0, from paragraph 0
+  continued on page 1
+page 1: story 0, from paragraph 2
+  continued from page 0
+```
+
+A story is continued at most once, and only if the rest runs on a later page. The continuation has its own block, at any of the story's spans, with no picture, and it may lose optional paragraphs. It has a jump headline, and then a "continued from" line before its text. The jump headline is as deep as the span's headline unless the span sets `jump_headline_rows`, which `fit` ignores.
+
+| Field of `Edition` | Meaning |
+|-|-|
+| `pages` | Each page's `blocks`, in order of rank, and its `holes`. A block is like a `Placement`, but its text columns count their lines from its `first_paragraph`. Its `continued_on` or `continued_from` has that line's rectangle and the other block's page. |
+| `held_over` | The other stories, each with a reason: `too_large` if it couldn't run with the edition to itself, or else `no_room`. |
+| `paragraphs` | For each paragraph of each story, `placed(page)`, `trimmed` or `held_over`. |
+| `steps` | How much of the budget was spent. |
+
+It fails with an `EditionError`, which names the page or story, for what `fit` refuses, and for no pages, a tie to a missing page or a jump headline's depth that's out of range.
+
+Which stories run is settled first, by rank, so here too any story may be cut to let a lesser one run. Then each story in turn, from the most important down, gets as much as it can of these, in this order: a picture, its paragraphs, an early page, paragraphs before the jump, and a near landing. A lesser story may be moved or cut for any of them. So a story is continued sooner than it's trimmed or starts later, and an edition with room to spare has many jumps and blank pages at the back. Last, each page is arranged as a single page is. These are aims, and aren't promised. In a crowded edition the search can leave a story cut while a lesser one is whole, and more budget helps.
+
+At the default budget, 16 pages with 120 stories take about a second (bench/main.stet), or 3 seconds if each has 30 paragraphs, six spans and two pictures. Offering 10,000 stories for 16 pages, or 1,000 for 128, takes 15 to 20 seconds.
+
 ## What's proved and what's tested
+### One page
 The search only proposes blocks, and each has to pass a proved test to get on the page. These are proved of every layout that `fit` returns, whatever the budget. The claims are on `fit` in pagefit.stet, in words that call none of the code that they judge.
 - No block overlaps another or a notice, or runs off the page.
 - If any story fits among the notices, the most important such story runs. It starts at the highest row where they leave room for it, in any span, picture and cut that you allowed, and no story starts above it.
@@ -91,3 +134,21 @@ The proofs cover calls that return. These are only tested:
 - Text columns end level, a picture is at the top right of the text, and the "continued on" line follows the last line.
 - On 300 small pages, it runs the same stories as trying every layout does. On 300 more, it makes the same cuts. On a crowded page, or a grid of many thousands of columns, it can miss an arrangement that has room for another story or paragraph.
 - Its preferences, on fixed pages in tests/preferences.tests and tests/cuts.tests: it keeps pictures, trims sooner than it continues, cuts from the lowest rank up, puts important stories high and leaves holes low.
+
+### An edition
+These are proved of every edition that `fit_edition` returns, whatever the budget. The claims are on it in pagefit.stet.
+- Every jump lands. A continued story has exactly one continuation, on a later page, starting at its next paragraph, and each names the other's page.
+- Each paragraph is printed once, in order, on the page that its fate names, or is optional and trimmed from the end, or is held over with its whole story. A story is continued only as you allowed.
+- A tied story never starts on another page.
+- No block overlaps another or a notice, or runs off its page. No two headlines or jump headlines touch side by side, unless you allowed that. The holes are exactly what's left.
+- A block holds exactly the lines of its paragraphs. Its parts have the sizes that you gave, and are inside it without overlapping, with no row to spare. A continuation has no picture, and its "continued from" line is at the top left, below its jump headline.
+- The front page is led by the most important story that can start there. On each page, the most important story starts as high as the notices let it, and nothing starts above it. A cut counts only if the rest could land among the more important stories, and a continuation's jump is taken as it stands.
+- A held-over story couldn't be added on any page that it may start on, with or without a jump, even if every less important story were removed, without breaking those rules. Its reason is right. This and the rule above take the more important stories as they stand.
+- `steps` is no more than the budget, and no less than the number of blocks laid in trial layouts. As on one page, that doesn't limit the time.
+- Just the input that makes no sense is refused.
+
+These are only tested:
+- `fit_edition` finishes and doesn't panic, with measurements from 0 to 1,000,000,000. An error names the right page or story, and holes and held-over stories are listed in order.
+- No trimmed story could run more paragraphs over both its blocks, with the picture that it has, either in the holes of any pages or by moving the blocks below it down. That's tested on generated editions, against a model that looks at each cell.
+- On 200 small editions, it runs the same stories as trying every edition does, and does as well by each of them in turn. On about one small edition in 5,000 it does worse, even at the default budget.
+- Its other preferences, on fixed editions in tests/edition_examples.tests and tests/edition_preferences.tests.
