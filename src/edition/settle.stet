@@ -1,7 +1,6 @@
 // Finishes the edition that a search proposes, by taking each improvement that needs no search.
 // This is what keeps the rules when the budget runs out.
 import ../board { Block }
-import ../page { Page }
 import ../shape { Least, Shape }
 import ./book { Book }
 import ./run { Leg, Run, by_page, move_blocks }
@@ -114,17 +113,16 @@ fn move_to_run_more(book: Book, runs: [Run], run: Run) -> List<Run>? {
 
   // Rule 8 doesn't ask a story to leave a page whose other blocks would then break rule 2.
   laid = by_page(others, book.pages.size)
-  needed =
-    run.legs().map(leg => leg.page).filter(page => lacks_a_lead(book.pages[page], laid[page]))
+  needed = run.legs().map(leg => leg.page).filter(page => lacks_a_lead(book, page, laid[page]))
   if needed.is_empty() { return after }
   mended(book, others + [try run_on_pages(book, laid, run.story(), more, needed)])
 }
 
 // Whether these blocks would break rule 2 on their own, whatever is on the other pages.
-fn lacks_a_lead(page: Page, blocks: [Block]) -> Bool {
+fn lacks_a_lead(book: Book, page: Int, blocks: [Block]) -> Bool {
   first = blocks.min_by(block => block.story) else return false
   blocks.any(block => block.row < first.row)
-    or page.highest_room(first.shape.columns, first.shape.rows)?.row != first.row
+    or book.pages[page].highest_room(first.shape.columns, first.shape.rows)?.row != first.row
 }
 
 // Returns the runs in order of rank, and seats them again if one now breaks rule 2.
