@@ -3,9 +3,12 @@
 import ../board { Block }
 import ../shape { Least, Shape }
 import ./book { Book }
-import ./run { Leg, Run, by_page, move_blocks }
+import ./run { Leg, Run, blocks_on, by_page, move_blocks }
 import ./seat { allows, best_run, merit_on, misled_story, run_on_pages }
-import ./sound { are_ahead, is_full, is_sound, leads_rightly, lesser_is_no_obstacle, may_join }
+import ./sound {
+  are_ahead, are_sound_blocks, is_full, is_sound, leads_rightly, lesser_is_no_obstacle, may_join,
+  page_stays_sound,
+}
 
 // Returns the runs in order of rank. The loop ends because each round runs more paragraphs of some
 // story and as many of all those ahead of it, or else raises some standings or merits and lowers
@@ -61,6 +64,12 @@ fn seat(book: Book, edit seated: List<Run>, run: Run) {
   claim every each in seated { leads_rightly(book, seated, each) }
   claim seated == old seated + [run]
   claim is_sound(book, seated) and is_full(book, seated, run.story() + 1)
+
+  prove every page in 0..book.pages.size {
+    are_sound_blocks(book, page, blocks_on(seated + [run], page))
+  } by {
+    page_stays_sound(book, seated, run, page)
+  }
 
   proof lesser_is_no_obstacle(book, seated, run)
   seated.push(run)
