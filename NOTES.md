@@ -1,8 +1,7 @@
 # Notes
 
 ## Open questions
-- **In an edition, is a story trimmed so that a lesser one keeps its picture?** Not here, since the ticket settles an edition's pictures and paragraphs from the most important story down. I read its "may still be trimmed" as being about the one-page call, which still weighs the two.
-- **May a story jump just to save its optional paragraphs?** Not here, since it's continued "as today", so a paragraph that isn't optional has to go over the jump too. Where that can't be done, the story moves whole to a later page or is trimmed.
+- **May a tied story's page number drop, so that a blank spare page before it can go?** Not here. The edition's page numbers are the printed ones, so a story that's tied to page 2 would start on page 1, which rule 11 forbids. The blank page stays. If a tie only means "this page of those I offered", it could go.
 
 ## Rules that must always hold
 1. Nothing is printed over another story or a notice, or off the page.
@@ -19,11 +18,13 @@ In an edition, those hold at any budget, and a continuation has its story's rank
 - Rule 6 covers every page that a story may start on, with or without a jump. A story is `too_large` if it couldn't run with the edition to itself, and otherwise `no_room`.
 - Rule 8 counts a story's paragraphs over both blocks. Its second half covers the holes of every page, with or without a jump.
 
-An edition has three more:
+Those three count every page that I offered, even one that's then left out. An edition has five more:
 
 9. Every jump lands: a continued story has exactly one continuation, on a later page, starting at its next paragraph, and each names the other's page.
 10. Each paragraph is printed once, in order, or is optional and trimmed, or is held over with its whole story.
-11. A tied story never starts on another page.
+11. A tied story never starts on another page. Its tie is both that page's position in my list and its printed number, so no page before it is left out.
+12. A page that isn't spare, or that has any part of a story on it, is never left out.
+13. The pages that remain are in the order that I gave, each once.
 
 ## Other rules
 - Two headlines are side by side if their blocks touch and the headlines share a row. One column between them, even an empty one, keeps them apart on any grid.
@@ -39,3 +40,9 @@ An edition has three more:
 - A tie only fixes where a story starts. It gives no call on that page's room ahead of a more important story.
 - In an edition, a story that has to be cut wherever it goes starts on the earliest page where it keeps the most.
 - Rule 8 doesn't make a story leave a page that it leads, if the blocks left there would break rule 2. It stays trimmed if leaving would get another story held over.
+- In an edition, a lesser story loses its picture before a better one is trimmed. The one-page call weighs the two.
+- A story doesn't jump only to save optional paragraphs. It moves whole to a later page, or is trimmed.
+- Every blank spare page is left out, with its notices and holes, unless rule 11 keeps it. A tied story that's held over keeps no page, and the tie doesn't reach a continuation's page.
+- The spare mark doesn't change how stories are fitted, and the one-page call ignores it.
+- Jump lines and fates give printed page numbers, from 0. Errors count pages as I offered them.
+- An edition whose front page is spare is refused. If any page also has a bad size or notice, that's the error.
