@@ -159,6 +159,7 @@ pub fn fit(page: Page, stories: [Story], options: Options = Options {}) -> Layou
 pub type EditionError =
   | no_pages
   | bad_page(Int, PageFault)
+  | spare_front_page
   | bad_story(Int, StoryFault)
   | bad_start_page(Int)
   | bad_jump_headline(Int)
@@ -169,6 +170,7 @@ EditionError is Shown {
     match self {
       :no_pages => "an edition needs at least one page"
       :bad_page(index, fault) => "page {index} isn't valid: {fault}"
+      :spare_front_page => "page 0 isn't valid: the front page can't be spare"
       :bad_story(index, fault) => InputError.bad_story(index, fault).text()
       :bad_start_page(index) =>
         "story {index} isn't valid: it's tied to a page that isn't in the edition"
@@ -188,6 +190,7 @@ pub fn fit_edition(pages: [Page], stories: [Story], options: Options = Options {
   claim succeeds
     == (options.budget >= 0
       and pages.size > 0
+      and not pages[0].is_spare
       and (every page in pages { is_valid_page(page) })
       and every story in stories {
         is_valid_story(story)
@@ -292,6 +295,7 @@ pub fn fit_edition(pages: [Page], stories: [Story], options: Options = Options {
     if page.fault() is some(fault) { fail :bad_page(index, fault) }
   }
 
+  if pages[0].is_spare { fail :spare_front_page }
   for index, story in stories {
     if story.fault() is some(fault) { fail :bad_story(index, fault) }
     if story_types.has_bad_jump_headline(story) { fail :bad_jump_headline(index) }

@@ -5,8 +5,14 @@ import ./rules {
 }
 import ./valid { is_valid_page }
 
-// Notices may overlap each other, which is how to make one that isn't a rectangle.
-pub data Page { columns: Int, rows: Int, notices: List<Rect> = [] }
+pub data Page {
+  columns: Int,
+  rows: Int,
+  // These may overlap each other, which is how to make one that isn't a rectangle.
+  notices: List<Rect> = [],
+  // If true, an edition may leave the page out when no part of a story is on it.
+  is_spare: Bool = false,
+}
 
 pub type PageFault = bad_size | bad_notice(Int)
 
