@@ -182,8 +182,8 @@ EditionError is Shown {
 }
 
 // Lays out pages that are given in order, and lands each continued story on a later one. The
-// stories are in order of rank, and the budget is for the whole edition. The same arguments always
-// give the same edition.
+// stories are in order of rank, and the budget is for the whole edition. Spare pages that it
+// doesn't need are left out. The same arguments always give the same edition.
 pub fn fit_edition(pages: [Page], stories: [Story], options: Options = Options {}) -> Edition
     fails EditionError {
   // Only input that makes no sense is refused.

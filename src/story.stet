@@ -15,7 +15,8 @@ pub data Story {
   needs_picture: Bool = false,
   // If the story may be continued on another page, the fewest paragraphs to run on this one.
   continue_after: Int? = none,
-  // In an edition, the page that it has to start on, counting from 0.
+  // In an edition, the page that it has to start on, counting from 0. If it runs, no spare page
+  // before that one is left out, so this is also the page's printed number.
   start_page: Int? = none,
 }
 

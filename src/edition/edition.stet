@@ -17,10 +17,12 @@ import ./seat { fits_alone }
 import ./sound {
   has_no_room, is_full, is_open_course, is_sound, leads_rightly, tells_its_story, would_lead,
 }
+import ./spare { pages_to_print, renumbered }
 
 part proofs/edition
 
 pub data Edition {
+  // The pages to print. A page's number, in a jump line or a fate, is its index here.
   pages: List<EditionPage>,
   // In order of rank.
   held_over: List<HeldOver>,
@@ -31,6 +33,8 @@ pub data Edition {
 }
 
 pub data EditionPage {
+  // Where the page is in the list that was offered.
+  position: Int,
   // In order of rank, so the first leads the page.
   blocks: List<EditionBlock>,
   // What no block or notice covers, from the top down. Holes don't overlap.
@@ -87,6 +91,8 @@ pub fn describe(book: Book, runs: [Run], steps: Int) -> Edition {
     }
   }
 
+  positions = pages_to_print(book, runs)
+  printed = runs.map(run => renumbered(run, positions))
   var held_over = List<HeldOver>(), paragraphs = List<List<EditionFate>>()
   for rank, story in book.stories {
     invariant every run in runs {
@@ -106,7 +112,7 @@ pub fn describe(book: Book, runs: [Run], steps: Int) -> Edition {
       (any held in held_over { held.story == done }) or any run in runs { run.story() == done }
     }
 
-    if runs.first_where(run => run.story() == rank) is some(run) {
+    if printed.first_where(run => run.story() == rank) is some(run) {
       paragraphs.push(fates_of(book, run))
     } else {
       reason: HoldReason = if fits_alone(book, rank) { :no_room } else { :too_large }
@@ -115,7 +121,8 @@ pub fn describe(book: Book, runs: [Run], steps: Int) -> Edition {
     }
   }
 
-  pages = List.filled_by(book.pages.size, page => describe_page(book, runs, page))
+  pages =
+    List.filled_by(positions.size, page => describe_page(book, printed, page, positions[page]))
   prove every run in runs {
     any laid in pages {
       any placed in laid.blocks { placed.story == run.story() }
@@ -147,7 +154,8 @@ fn fate_of(run: Run, paragraph: Int) -> EditionFate {
   if paragraph < run.paragraphs() { :placed(run.last().page) } else { :trimmed }
 }
 
-fn describe_page(book: Book, runs: [Run], page: Int) -> EditionPage {
+// The runs have printed page numbers, and so does `page`.
+fn describe_page(book: Book, runs: [Run], page: Int, position: Int) -> EditionPage {
   proved require is_sound(book, runs) and 0 <= page < book.pages.size
   claim is_sound_page(book.pages[page], result, book.keeps_headlines_apart)
   claim are_blocks_of(book, result.blocks, runs, page)
@@ -162,7 +170,8 @@ fn describe_page(book: Book, runs: [Run], page: Int) -> EditionPage {
     if run.rest is some(rest) and rest.page == page { blocks.push(rest_of(book, run, rest)) }
   }
 
-  EditionPage { blocks, holes: book.pages[page].holes(blocks.map(placed => placed.block)) }
+  holes = book.pages[position].holes(blocks.map(placed => placed.block))
+  EditionPage { position, blocks, holes }
 }
 
 fn start_of(book: Book, run: Run) -> EditionBlock {
