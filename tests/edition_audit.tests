@@ -6,10 +6,11 @@ import ./helpers { at }
 import ./model { Spot, cells, covers, depth }
 
 pub fn audit_edition(model: Model, edition: Edition) {
-  expect edition.pages.size == model.pages.size and edition.paragraphs.size == model.stories.size
-  for index, page in edition.pages {
+  expect edition.paragraphs.size == model.stories.size
+  audit_pages(model, edition)
+  for page in edition.pages {
     expect page.blocks.map(placed => placed.story).is_sorted()
-    audit_holes(model.pages[index], page.blocks.map(placed => placed.block), page.holes)
+    audit_holes(model.pages[page.position], page.blocks.map(placed => placed.block), page.holes)
   }
 
   parts = parts_of(model, edition)
@@ -35,13 +36,29 @@ pub fn audit_edition(model: Model, edition: Edition) {
   expect edition.held_over == held_over
 }
 
+// Rules 12 and 13. A blank spare page stays only to keep a later tied story on its page number.
+fn audit_pages(model: Model, edition: Edition) {
+  positions = edition.pages.map(laid => laid.position)
+  expect positions.is_sorted() and Set.of(positions).size == positions.size
+  for position, page in model.pages { expect page.is_spare or positions.has(position) }
+  for number, laid in edition.pages {
+    if not model.pages[laid.position].is_spare or not laid.blocks.is_empty() { continue }
+    expect edition.pages[number..].any(later => {
+      later.blocks.any(placed => {
+        placed.first_paragraph == 0 and model.stories[placed.story].start_page is not none
+      })
+    })
+  }
+}
+
+// The model counts pages as they were offered.
 pub fn parts_of(model: Model, edition: Edition) -> List<Part> {
   var parts = List<Part>()
   for page, laid in edition.pages {
     for placed in laid.blocks {
       parts.push(Part {
         story: placed.story,
-        page,
+        page: laid.position,
         span: placed.span,
         spot: Spot { block: placed.block, headline_rows: placed.headline.rows },
         picture: placed.picture.map(used => model.stories[placed.story].pictures[used.option]),
@@ -59,19 +76,23 @@ pub fn parts_of(model: Model, edition: Edition) -> List<Part> {
 fn audit_run(model: Model, edition: Edition, own: [Part]) {
   start = own[0]
   story = model.stories[start.story]
-  expect story.start_page is none or story.start_page == start.page
+  numbers = own.map(part => {
+    edition.pages.find_where(laid => laid.position == part.page) else panic("it's printed")
+  })
+
+  if story.start_page is some(tie) { expect start.page == tie and numbers[0] == tie }
   expect own.size == 1 + Int(model.jumps(start))
   if own.size == 2 { expect own[1].page > start.page }
 
   var fates = List<EditionFate>()
   for index, part in own {
-    placed = edition.pages[part.page].blocks.first_where(each => each.story == part.story)
+    placed = edition.pages[numbers[index]].blocks.first_where(each => each.story == part.story)
       else panic("it has a block")
     expect part.first == fates.size
-    expect placed.continued_on?.page == own.get(index + 1)?.page
-    expect placed.continued_from?.page == own.get(index - 1)?.page
+    expect placed.continued_on?.page == numbers.get(index + 1)
+    expect placed.continued_from?.page == numbers.get(index - 1)
     audit_inside(story, placed, part)
-    fates.grow_to(part.end, :placed(part.page))
+    fates.grow_to(part.end, :placed(numbers[index]))
   }
 
   expect model.length(start.story) - fates.size <= story.optional_paragraphs

@@ -1,6 +1,6 @@
-import pagefit { Options, fit_edition }
+import pagefit { Options, Page, fit_edition }
 import random
-import ./edition_audit { audit_edition }
+import ./edition_audit { audit_edition, parts_of }
 import ./edition_model { Model }
 import ./helpers { random_edition_stories, random_pages }
 
@@ -20,5 +20,25 @@ test "every edition keeps the rules, whatever the budget" (
       Model { pages, stories, allows_side_by_side: allow_side_by_side_headlines },
       edition,
     )
+  }
+}
+
+test "an edition with spare pages keeps the rules, and is fitted as if none were spare" (
+  seed: u32,
+) {
+  set_time_limit(120s)
+  var rng = random.new(seed)
+  for budget in [0, 30, 400, 3_000] {
+    // Small pages of different sizes are often passed over, which leaves blanks in the middle.
+    plain = random_pages(edit rng, 8, 3, 10)
+    pages = plain[..1] + plain[1..].map(page => Page { ..page, is_spare: rng.chance(0.7) })
+    count = rng.below(7)
+    stories = random_edition_stories(edit rng, pages, count)
+    model = Model { pages, stories }
+    edition = fit_edition(pages, stories, Options { budget })
+    audit_edition(model, edition)
+
+    unmarked = fit_edition(plain, stories, Options { budget })
+    expect parts_of(model, edition) == parts_of(model, unmarked) and edition.steps == unmarked.steps
   }
 }
