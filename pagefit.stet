@@ -198,10 +198,22 @@ pub fn fit_edition(pages: [Page], stories: [Story], options: Options = Options {
           and if story.start_page is some(tie) { 0 <= tie < pages.size }
       })
 
+  // The pages keep their order, and only spare ones are left out, as many as can be. None of those
+  // had any part of a story, since the claims below find every paragraph on a page that's printed.
+  claim if succeeds { edition_rules.are_in_offered_order(pages, result.pages) }
+  claim if succeeds { edition_rules.has_every_fixed_page(pages, result.pages) }
+  claim if succeeds {
+    edition_rules.has_no_page_to_spare(pages, stories, result.pages)
+  }
+
   // On each page, nothing overlaps or starts above the lead, and the holes are what's left.
   claim if succeeds {
-    result.pages.size == pages.size and every index, laid in result.pages {
-      edition_rules.is_sound_page(pages[index], laid, not options.allow_side_by_side_headlines)
+    every laid in result.pages {
+      edition_rules.is_sound_page(
+        pages[laid.position],
+        laid,
+        not options.allow_side_by_side_headlines,
+      )
     }
   }
 
@@ -235,12 +247,12 @@ pub fn fit_edition(pages: [Page], stories: [Story], options: Options = Options {
     }
   }
 
-  // A tied story never starts on another page.
+  // A tied story never starts on another page, whether they're counted as printed or as offered.
   claim if succeeds {
     every index, laid in result.pages {
       every placed in laid.blocks {
         if placed.continued_from is none and stories[placed.story].start_page is some(tie) {
-          index == tie
+          index == tie and laid.position == tie
         }
       }
     }

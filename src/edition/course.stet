@@ -1,5 +1,6 @@
 // Where a page's lead has to start, and when a story may be held over from an edition. Like the
-// words in ../rules.stet, these call none of the code that they judge.
+// words in ../rules.stet, these call none of the code that they judge. They count pages as they
+// were offered, so a page that was left out still counts as room.
 import ../held { Spot, could_run_alone }
 import ../layout { HeldOver }
 import ../page { Page }
@@ -13,6 +14,12 @@ import ./edition { EditionBlock, EditionPage }
 // the spot leaves the story to be continued, and its setting's paragraphs are those of both blocks.
 pub data Course { page: Int, spot: Spot, landing_page: Int, landing: Spot }
 
+// The blocks on the page that was offered at this position. One that was left out has none.
+pub spec fn blocks_at(laid: [EditionPage], position: Int) -> [EditionBlock] {
+  page = laid.first_where(each => each.position == position) else return []
+  page.blocks
+}
+
 // If the story could start on the front page, then it or a more important one is there.
 pub spec fn has_no_claim_to_lead(
   pages: [Page],
@@ -23,7 +30,7 @@ pub spec fn has_no_claim_to_lead(
 ) -> Bool {
   every course: Course {
     if course.page == 0 and could_run(pages, story, rank, course, laid, keeps_headlines_apart) {
-      any placed in laid[0].blocks { placed.story <= rank }
+      any placed in blocks_at(laid, 0) { placed.story <= rank }
     }
   }
 }
@@ -37,8 +44,8 @@ pub spec fn is_led_from_the_top(
   laid: [EditionPage],
   keeps_headlines_apart: Bool,
 ) -> Bool {
-  if not (0 <= page < pages.size and laid.size == pages.size) { return false }
-  lead = laid[page].blocks.first() else return true
+  if not (0 <= page < pages.size) { return false }
+  lead = blocks_at(laid, page).first() else return true
   story = stories.get(lead.story) else return false
   if lead.continued_from is not none {
     return lands_no_higher(pages[page], story, lead.first_paragraph, lead.block.row)
@@ -86,9 +93,8 @@ pub spec fn could_run(
   keeps_headlines_apart: Bool,
 ) -> Bool {
   could_run_by_itself(pages, story, course)
-    and laid.size == pages.size
     and could_join(
-      laid[course.page].blocks,
+      blocks_at(laid, course.page),
       rank,
       course.spot.block,
       headline_of(story, course.spot),
@@ -96,7 +102,7 @@ pub spec fn could_run(
     )
     and if needs_jump_line(story, course.spot.setting.paragraphs) {
       could_join(
-        laid[course.landing_page].blocks,
+        blocks_at(laid, course.landing_page),
         rank,
         course.landing.block,
         jump_headline_of(story, course.landing),

@@ -6,18 +6,24 @@ import ../rect { Rect }
 import ../shape { PlacedPicture, Placement, TextColumn, typeset, typeset_rest }
 import ./book { Book }
 import ./course {
-  Course, could_run, has_a_course, has_no_claim_to_lead, is_led_from_the_top, is_rightly_held,
+  Course, blocks_at, could_run, has_a_course, has_no_claim_to_lead, is_led_from_the_top,
+  is_rightly_held,
 }
 import ./rules {
-  as_placement, holds_its_paragraphs, is_accounted_for, is_linked, is_placed_on, is_sound_page,
-  paragraphs_on,
+  are_in_offered_order, as_placement, has_every_fixed_page, has_no_page_to_spare,
+  starts_a_tied_story, holds_its_paragraphs, is_accounted_for, is_linked, is_placed_on,
+  is_sound_page, paragraphs_on,
 }
 import ./run { Leg, Run, blocks_on }
 import ./seat { fits_alone }
 import ./sound {
-  has_no_room, is_full, is_open_course, is_sound, leads_rightly, tells_its_story, would_lead,
+  are_sound_blocks, has_no_room, is_full, is_open_course, is_sound, leads_rightly, tells_its_story,
+  would_lead,
 }
-import ./spare { pages_to_print, renumbered }
+import ./spare {
+  are_pages_to_print, are_renumberings, is_needed_by, is_renumbering, is_rising, is_to_print,
+  pages_to_print, renumbered, same_blocks, still_tells_its_story,
+}
 
 part proofs/edition
 
@@ -77,11 +83,10 @@ pub fn describe(book: Book, runs: [Run], steps: Int) -> Edition {
       )
   }
 
-  claim result.steps == steps
-    and result.pages.size == book.pages.size
-    and result.paragraphs.size == book.stories.size
-  claim every page, laid in result.pages {
-    is_sound_page(book.pages[page], laid, book.keeps_headlines_apart)
+  claim result.steps == steps and result.paragraphs.size == book.stories.size
+  claim are_the_right_pages(book, result.pages)
+  claim every laid in result.pages {
+    is_sound_page(book.pages[laid.position], laid, book.keeps_headlines_apart)
   }
 
   claim every rank, story in book.stories { is_accounted_for(story, rank, result) }
@@ -93,9 +98,12 @@ pub fn describe(book: Book, runs: [Run], steps: Int) -> Edition {
 
   positions = pages_to_print(book, runs)
   printed = runs.map(run => renumbered(run, positions))
+  prove are_renumberings(printed, runs, positions)
+  proof still_sound(book, runs, positions, printed)
+
   var held_over = List<HeldOver>(), paragraphs = List<List<EditionFate>>()
   for rank, story in book.stories {
-    invariant every run in runs {
+    invariant every run in printed {
       if run.story() < rank { are_fates_of(paragraphs[run.story()], run) }
     }
 
@@ -109,7 +117,7 @@ pub fn describe(book: Book, runs: [Run], steps: Int) -> Edition {
     }
 
     invariant every done in 0..rank {
-      (any held in held_over { held.story == done }) or any run in runs { run.story() == done }
+      (any held in held_over { held.story == done }) or any run in printed { run.story() == done }
     }
 
     if printed.first_where(run => run.story() == rank) is some(run) {
@@ -123,20 +131,23 @@ pub fn describe(book: Book, runs: [Run], steps: Int) -> Edition {
 
   pages =
     List.filled_by(positions.size, page => describe_page(book, printed, page, positions[page]))
-  prove every run in runs {
+  prove are_pages_of(book, pages, printed, positions)
+  prove every run in printed {
     any laid in pages {
       any placed in laid.blocks { placed.story == run.story() }
     }
   } by {
-    run_is_printed(book, runs, pages, run)
+    run_is_printed(book, printed, pages, run)
   }
 
   prove every page, laid in pages {
     every placed in laid.blocks { is_rightly_set(book, pages, paragraphs, page, placed) }
   } by {
-    block_agrees(book, runs, pages, paragraphs, page, placed)
+    block_agrees(book, printed, pages, paragraphs, page, placed)
   }
 
+  proof right_pages(book, runs, positions, printed, pages)
+  proof same_places(book, runs, positions, printed, pages)
   proof same_room(book, runs, pages)
   proof same_leads(book, runs, pages)
   Edition { pages, held_over, paragraphs, steps }
@@ -156,8 +167,11 @@ fn fate_of(run: Run, paragraph: Int) -> EditionFate {
 
 // The runs have printed page numbers, and so does `page`.
 fn describe_page(book: Book, runs: [Run], page: Int, position: Int) -> EditionPage {
-  proved require is_sound(book, runs) and 0 <= page < book.pages.size
-  claim is_sound_page(book.pages[page], result, book.keeps_headlines_apart)
+  proved require every run in runs { tells_its_story(book, run) }
+  proved require 0 <= position < book.pages.size
+    and are_sound_blocks(book, position, blocks_on(runs, page))
+  claim result.position == position
+  claim is_sound_page(book.pages[position], result, book.keeps_headlines_apart)
   claim are_blocks_of(book, result.blocks, runs, page)
   claim are_in_place(result.blocks, blocks_on(runs, page))
 
