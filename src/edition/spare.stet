@@ -12,8 +12,6 @@ pub fn pages_to_print(book: Book, runs: [Run]) -> List<Int> {
 
   var positions = List<Int>()
   for position, page in book.pages {
-    invariant are_pages_to_print(book, runs, positions, position)
-
     if not page.is_spare or runs.any(run => needs_page(book, run, position)) {
       positions.push(position)
     }

@@ -175,17 +175,16 @@ proof fn blank_precedes_a_tie(
   }
 
   if not book.pages[positions[page]].is_spare or pages[page].blocks.size > 0 { return }
-  prove is_to_print(book, runs, positions[page])
   at = runs.find_where(run => is_needed_by(book, run, positions[page])) else return
   run = printed[at]
-  prove is_renumbering(run, runs[at], positions) and is_within(book, run, pages)
   run_is_printed(book, printed, pages, run)
-  prove run.start.page != page and run.last().page != page
+
+  // The run has no block on this page, so it can only need it for its tie.
   prove starts_a_tied_story(book.stories, pages[run.start.page])
 }
 
-// Counting pages as they were offered, each has the runs' blocks, and its first is from a run that
-// agrees on whether it's a continuation.
+// These are the runs' blocks on the page offered at this position, each as a start or a
+// continuation just as in its run.
 spec fn is_as_fitted(runs: [Run], blocks: [EditionBlock], position: Int) -> Bool {
   are_in_place(blocks, blocks_on(runs, position)) and every placed in blocks {
     any run in runs { is_leg_of(placed, run, position) }
@@ -245,7 +244,6 @@ proof fn same_place(
     return
   }
 
-  prove blocks_at(pages, position) == pages[page].blocks
   same_blocks(printed, runs, positions, page)
   prove every placed in pages[page].blocks {
     every at, run in printed {
@@ -360,7 +358,6 @@ proof fn same_lead(book: Book, runs: [Run], pages: [EditionPage], page: Int) {
   run = runs.first_where(each => is_leg_of(lead, each, page)) else return
   prove would_lead(runs, page, run.story()) and leads_rightly(book, runs, run)
   block = if run.start.page == page { run.start.block } else { run.last().block }
-  prove blocks_on(runs, page).has(block)
   prove is_in_place(lead, block)
   if run.start.page == page { same_room(book, runs, pages) }
 }

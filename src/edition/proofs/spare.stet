@@ -46,7 +46,6 @@ proof fn keeps_its_number(positions: [Int], page: Int) {
   claim page < positions.size and every number in 0..=page { positions[number] == number }
 
   if page > 0 { keeps_its_number(positions, page - 1) }
-  prove positions.has(page)
 }
 
 pub proof fn still_tells_its_story(
@@ -60,12 +59,8 @@ pub proof fn still_tells_its_story(
   require runs.has(run) and tells_its_story(book, run) and is_renumbering(printed, run, positions)
   claim tells_its_story(book, printed)
 
-  no_number_is_higher(positions, printed.start.page)
   no_number_is_higher(positions, printed.last().page)
-  if book.stories[run.story()].start_page is some(tie) {
-    prove every position in 0..=tie { is_needed_by(book, run, position) }
-    keeps_its_number(positions, tie)
-  }
+  if book.stories[run.story()].start_page is some(tie) { keeps_its_number(positions, tie) }
 }
 
 proof fn no_number_is_higher(positions: [Int], number: Int) {
@@ -84,7 +79,4 @@ pub proof fn same_blocks(printed: [Run], runs: [Run], positions: [Int], number: 
   if runs.size == 0 { return }
   last = runs.size - 1
   same_blocks(printed[..last], runs[..last], positions, number)
-  prove is_renumbering(printed[last], runs[last], positions)
-  prove blocks_on([printed[last]], number) == blocks_on([runs[last]], positions[number])
-  prove printed == printed[..last] + [printed[last]] and runs == runs[..last] + [runs[last]]
 }
