@@ -100,16 +100,23 @@ A story is continued at most once, and only if the rest runs on a later page. Th
 
 | Field of `Edition` | Meaning |
 |-|-|
-| `pages` | Each page's `blocks`, in order of rank, and its `holes`. A block is like a `Placement`, but its text columns count their lines from its `first_paragraph`. Its `continued_on` or `continued_from` has that line's rectangle and the other block's page. |
+| `pages` | The pages to print. Each has its `position` in the list that you offered, its `blocks`, in order of rank, and its `holes`. A block is like a `Placement`, but its text columns count their lines from its `first_paragraph`. Its `continued_on` or `continued_from` has that line's rectangle and the other block's page. |
 | `held_over` | The other stories, each with a reason: `too_large` if it couldn't run with the edition to itself, or else `no_room`. |
 | `paragraphs` | For each paragraph of each story, `placed(page)`, `trimmed` or `held_over`. |
 | `steps` | How much of the budget was spent. |
 
-It fails with an `EditionError`, which names the page or story, for what `fit` refuses, and for no pages, a tie to a missing page or a jump headline's depth that's out of range.
+It fails with an `EditionError`, which names the page or story, for what `fit` refuses, and for no pages, a spare front page, a tie to a missing page or a jump headline's depth that's out of range.
 
 Which stories run is settled first, by rank, so here too any story may be cut to let a lesser one run. Then each story in turn, from the most important down, gets as much as it can of these, in this order: a picture, its paragraphs, an early page, paragraphs before the jump, and a near landing. A lesser story may be moved or cut for any of them. So a story is continued sooner than it's trimmed or starts later, and an edition with room to spare has many jumps and blank pages at the back. Last, each page is arranged as a single page is. These are aims, and aren't promised. In a crowded edition the search can leave a story cut while a lesser one is whole, and more budget helps.
 
 At the default budget, 16 pages with 120 stories take about a second (bench/main.stet), or 3 seconds if each has 30 paragraphs, six spans and two pictures. Offering 10,000 stories for 16 pages, or 1,000 for 128, takes 15 to 20 seconds.
+
+### Spare pages
+If you don't know how many pages you need, offer a few too many and mark them, as in `Page { columns: 3, rows: 24, is_spare: true }`. A spare page with no story or continuation on it is left out, with its notices and holes. The mark doesn't change how stories are fitted, so no story is cut or moved to empty a page. `fit` ignores it.
+
+The pages that remain close up, and jump lines and fates give their printed numbers, which are their indexes in `edition.pages`. To draw one's grid and notices, look it up as `pages[page.position]`. Errors count pages as you offered them.
+
+A tied story keeps its page number, so no page before the one that it starts on is left out, even a blank spare one. If the story is held over, it keeps no page.
 
 ## What's proved and what's tested
 ### One page
@@ -139,16 +146,18 @@ The proofs cover calls that return. These are only tested:
 These are proved of every edition that `fit_edition` returns, whatever the budget. The claims are on it in pagefit.stet.
 - Every jump lands. A continued story has exactly one continuation, on a later page, starting at its next paragraph, and each names the other's page.
 - Each paragraph is printed once, in order, on the page that its fate names, or is optional and trimmed from the end, or is held over with its whole story. A story is continued only as you allowed.
-- A tied story never starts on another page.
+- A tied story never starts on another page, whether you count them as printed or as offered.
+- A page that isn't spare, or that has any part of a story on it, is never left out. The pages that remain are in the order that you gave, each once. A blank spare page stays only if a tied story starts on a later page.
 - No block overlaps another or a notice, or runs off its page. No two headlines or jump headlines touch side by side, unless you allowed that. The holes are exactly what's left.
 - A block holds exactly the lines of its paragraphs. Its parts have the sizes that you gave, and are inside it without overlapping, with no row to spare. A continuation has no picture, and its "continued from" line is at the top left, below its jump headline.
 - The front page is led by the most important story that can start there. On each page, the most important story starts as high as the notices let it, and nothing starts above it. A cut counts only if the rest could land among the more important stories, and a continuation's jump is taken as it stands.
-- A held-over story couldn't be added on any page that it may start on, with or without a jump, even if every less important story were removed, without breaking those rules. Its reason is right. This and the rule above take the more important stories as they stand.
+- A held-over story couldn't be added on any page that it may start on, with or without a jump, even if every less important story were removed, without breaking those rules. Its reason is right. This and the rule above take the more important stories as they stand, and count the pages that were left out as room.
 - `steps` is no more than the budget, and no less than the number of blocks laid in trial layouts. As on one page, that doesn't limit the time.
 - Just the input that makes no sense is refused.
 
 These are only tested:
 - `fit_edition` finishes and doesn't panic, with measurements from 0 to 1,000,000,000. An error names the right page or story, and holes and held-over stories are listed in order.
 - No trimmed story could run more paragraphs over both its blocks, with the picture that it has, either in the holes of any pages or by moving the blocks below it down. That's tested on generated editions, against a model that looks at each cell.
+- Marking pages as spare doesn't change how stories are fitted. That's tested on generated editions, against the same ones unmarked.
 - On 200 small editions, it runs the same stories as trying every edition does, and does as well by each of them in turn. On about one small edition in 5,000 it does worse, even at the default budget.
 - Its other preferences, on fixed editions in tests/edition_examples.tests and tests/edition_preferences.tests.
