@@ -119,45 +119,50 @@ The pages that remain close up, and jump lines and fates give their printed numb
 A tied story keeps its page number, so no page before the one that it starts on is left out, even a blank spare one. If the story is held over, it keeps no page.
 
 ## What's proved and what's tested
+The proved rules hold at any budget. Their claims are on `fit` and `fit_edition` in pagefit.stet, in words that call none of the code that they judge. Three limits apply to both calls:
+- The proofs cover calls that return. That a call finishes and doesn't panic is only tested.
+- Where a rule says that a story has no room, it takes the other blocks as they stand. Moving or cutting those might make room. The search tries that within its budget, and can miss it.
+- The budget doesn't limit the time. A step takes longer with more stories or notices, and fitting one story at a time among the others isn't counted.
+
 ### One page
-The search only proposes blocks, and each has to pass a proved test to get on the page. These are proved of every layout that `fit` returns, whatever the budget. The claims are on `fit` in pagefit.stet, in words that call none of the code that they judge.
+These are proved of every layout that `fit` returns:
 - No block overlaps another or a notice, or runs off the page.
 - If any story fits among the notices, the most important such story runs. It starts at the highest row where they leave room for it, in any span, picture and cut that you allowed, and no story starts above it.
 - No two headlines touch side by side, unless you allowed that.
 - Each story is listed once, as placed or held over, and each of its paragraphs has one fate.
 - Only optional paragraphs are marked as trimmed, from the end, and a story is continued only as you allowed.
 - A block's text columns hold exactly the lines of its placed paragraphs, in order from the left. It has a "continued on" line just if the story is continued, and a picture if it needs one. Those parts and the headline have the sizes that you gave, and are inside the block without overlapping. With one row less, they wouldn't fit.
-- A held-over story couldn't be added at any place, span, picture or cut that you allowed, even if every less important story were removed, without breaking one of the first three rules. Its reason is right. This takes the more important stories as they stand, and doesn't say that no other arrangement of them has room.
-- No trimmed or continued story could run more paragraphs, with the picture that it has, at any span and place in the space that its own block and the holes make up, without breaking one of the first three rules. This takes the other blocks as they stand.
+- A story is held over only if the more important ones leave it no room that keeps the first three rules, at any span, picture or cut that you allowed. Its reason is right.
+- A story is trimmed or continued only if its own block and the holes have no room for more of it that keeps the first three rules. That covers every span, with the picture that it has.
 - Each cell that no notice or block covers is in exactly one hole, and no other cell is in any.
-- `steps` is no more than the budget, and no less than the number of blocks laid in trial layouts. That doesn't limit the time, since a step takes longer on a page with more stories or notices, and the passes that fit one story at a time aren't counted.
+- `steps` is no more than the budget, and counts every block that the search lays while rearranging a page.
+- Only a negative budget, or a page or story that makes no sense, is refused, and those always are. src/valid.stet defines them.
 
-It's also proved that `fit` refuses just the input that makes no sense, as src/valid.stet defines it.
-
-The proofs cover calls that return. These are only tested:
+These are only tested:
 - `fit` finishes and doesn't panic, on generated pages with measurements from 0 to 1,000,000,000, and up to three text columns in a span. A layout lists every text column that has a line in it, so a span of a billion full ones would take tens of gigabytes.
 - An error names the right story or notice, and what's wrong with it.
-- No block could move up, short of passing the lead's row, and no cut story could take another paragraph where it stands by moving everything below it down. That's tested on generated pages, against a model that looks at each cell. Holes and held-over stories are listed in order.
+- No block could move up, short of passing the lead's row, and no cut story could take its next paragraph where it stands by moving everything below it down. That's tested on generated pages, against a model that looks at each cell. Taking several paragraphs at once isn't tested, and a small budget can miss it (REVIEWS.md).
+- Holes and held-over stories are listed in order.
 - Text columns end level, a picture is at the top right of the text, and the "continued on" line follows the last line.
 - On 300 small pages, it runs the same stories as trying every layout does. On 300 more, it makes the same cuts. On a crowded page, or a grid of many thousands of columns, it can miss an arrangement that has room for another story or paragraph.
 - Its preferences, on fixed pages in tests/preferences.tests and tests/cuts.tests: it keeps pictures, trims sooner than it continues, cuts from the lowest rank up, puts important stories high and leaves holes low.
 
 ### An edition
-These are proved of every edition that `fit_edition` returns, whatever the budget. The claims are on it in pagefit.stet.
+These are proved of every edition that `fit_edition` returns:
 - Every jump lands. A continued story has exactly one continuation, on a later page, starting at its next paragraph, and each names the other's page.
 - Each paragraph is printed once, in order, on the page that its fate names, or is optional and trimmed from the end, or is held over with its whole story. A story is continued only as you allowed.
 - A tied story never starts on another page, whether you count them as printed or as offered.
 - A page that isn't spare, or that has any part of a story on it, is never left out. The pages that remain are in the order that you gave, each once. A blank spare page stays only if a tied story starts on a later page.
 - No block overlaps another or a notice, or runs off its page. No two headlines or jump headlines touch side by side, unless you allowed that. The holes are exactly what's left.
 - A block holds exactly the lines of its paragraphs. Its parts have the sizes that you gave, and are inside it without overlapping, with no row to spare. A continuation has no picture, and its "continued from" line is at the top left, below its jump headline.
-- The front page is led by the most important story that can start there. On each page, the most important story starts as high as the notices let it, and nothing starts above it. A cut counts only if the rest could land among the more important stories, and a continuation's jump is taken as it stands.
-- A held-over story couldn't be added on any page that it may start on, with or without a jump, even if every less important story were removed, without breaking those rules. Its reason is right. This and the rule above take the more important stories as they stand, and count the pages that were left out as room.
-- `steps` is no more than the budget, and no less than the number of blocks laid in trial layouts. As on one page, that doesn't limit the time.
+- The front page is led by the most important story that can start there, even cut. On each page, the most important story starts as high as the notices let it, and nothing starts above it. A start that needs a jump counts only if the more important stories leave room for the rest. A continuation is as high as it can be, given the paragraph that it starts at.
+- A story is held over only if the more important ones leave it no room that keeps those rules, on any page that it may start on, with or without a jump. Its reason is right. Here and in the rule above, spare pages that were left out count as room.
+- `steps` is no more than the budget, and counts every block that the search lays while rearranging a page.
 - Just the input that makes no sense is refused.
 
 These are only tested:
 - `fit_edition` finishes and doesn't panic, with measurements from 0 to 1,000,000,000. An error names the right page or story, and holes and held-over stories are listed in order.
-- No trimmed story could run more paragraphs over both its blocks, with the picture that it has, either in the holes of any pages or by moving the blocks below it down. That's tested on generated editions, against a model that looks at each cell.
+- A story is trimmed only if it has no room for more, with the picture that it has, in the holes of any pages or by moving the blocks below it down. Unlike on one page, none of this is proved. It's tested on generated editions, against a model that looks at each cell. Room doesn't count if using it would break a rule above, so a story that leads a page can stay trimmed while a later page is blank or left out.
 - Marking pages as spare doesn't change how stories are fitted. That's tested on generated editions, against the same ones unmarked.
 - On 200 small editions, it runs the same stories as trying every edition does, and does as well by each of them in turn. On about one small edition in 5,000 it does worse, even at the default budget.
 - Its other preferences, on fixed editions in tests/edition_examples.tests and tests/edition_preferences.tests.
