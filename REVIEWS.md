@@ -27,3 +27,29 @@ All of it went through a caller and tests that aren't committed, and found nothi
 - Many identical stories, tied stories ranked below many others, and the same stories offered from 16 to 216 pages. At the default budget, more spare pages cost no story and added no printed page on average.
 - No stories, only a story that's too large, and a spare front page along with a bad page.
 - Times for stories of up to 600 paragraphs, 500 pages, a grid of 600 columns, and over 500 notices on a page. The slowest was the last, at 11 seconds. The benchmark is within README.md's times.
+
+## 2027-01-08, of 0b3e01b
+A second review of the same code, with the notation above. The first tried mostly small editions, and one large measurement at a time, so this one tried editions of a real size. The bug above is still there.
+
+### Bug
+**`fit_edition` takes minutes on a large, overfull edition of long stories that may be continued.**
+- Input: 128 pages are each 6 by 100, with no notices. There are 1,000 stories. Each has 30 paragraphs of 6 lines, with the last 10 optional, spans of 1 to 6, a headline of 3 rows, and pictures of 1 by 8 and 2 by 14. Each may be continued after two paragraphs.
+- Right answer: an edition in seconds. README.md says that 1,000 stories for 128 pages take 15 to 20 seconds, and the benchmark's take 14 on the same machine. These same stories take 10 seconds if they may not be continued.
+- What it did: it took 141 seconds, and ran 504 stories, where the 10-second call runs 512. With 15 to 30 paragraphs of mixed lengths, and a notice on each page, it took 191 seconds.
+- A small budget is no way out. At a budget of 0 it takes 51 seconds, against 1 if they may not be continued. README.md warns that the budget doesn't limit the time, but its figures for this size give no hint of minutes.
+- 400 of these stories for 64 pages take 22 seconds, and 10,000 for 16 pages take 47.
+
+### For the owner to decide
+1. **A story does jump only to save an optional paragraph,** though NOTES.md and the ticket say that it doesn't. Two pages are each 1 by 10, and the second is spare. The only story is [4, 4, 4], with the last optional, and may be continued after one. Trimmed, it would fit on rows 0 to 8 of the front page. Instead it jumps after one paragraph, rows 6 to 9 of the front page are a hole, and the spare page is printed. Rule 8 asks for this, so the two rules disagree. What's built is narrower than the sentence: a continuation always has a paragraph that isn't optional. With the last two optional, the story is trimmed and the spare page is left out.
+2. **Letting stories be continued can get fewer of them run.** Eight pages are each 6 by 100. There are 179 stories of [6, 6, 6, 6], at spans of 1 to 6, with a headline of 3 rows. 155 run, but only 149 if each may be continued after two. Ten times the budget runs 160. Of 72 such editions, allowing jumps ran fewer stories in 8, and more in 30.
+3. **Pages of small ads are slow.** Four pages are each 10 by 160. There are 1,500 stories of [2, 2], with the last optional, at spans of 1 and 2. They all run, but it takes 95 seconds, or 45 at a tenth of the budget. README.md says only that a step takes longer with more stories.
+
+### What else was tried
+All of it went through a caller that isn't committed, added by `stet add`. The checks were written afresh, and share nothing with the project's audit. They found nothing more.
+- 700 newspaper-like editions at the default budget, of 2 to 24 pages and up to 200 stories, with mastheads, adverts, pictures, wide text columns, jump headlines and ties. None took 2 seconds.
+- Those and 10,000 dense editions, the latter at budgets of 0 to 30,000, were checked for level text columns, the places of pictures and jump lines, the order of holes, and both halves of rule 8. The second half left out stories that lead a page, or would come to.
+- 80,000 dense single pages, with deep headlines and pictures, for rule 8's first half at budgets of 0 to 10,000. On 10,000 of them, no story below the lead lacked a picture that the holes had room for.
+- 50,000 editions of one story, against trying every picture, cut, jump and page. Each was the best by README.md's order of aims.
+- 100,000 small editions. At a budget of 20,000, none ran a worse set of stories than at 0.
+- 30,000 pages and editions gave the same answer with their notices repeated and reversed, and `fit` ignored bad ties and jump headlines. Scaled up to a billion columns and rows, none panicked or hung.
+- Stories of up to 500 one-line paragraphs, a grid of 24 columns, a magazine of 200 pages, README.md's two examples and the demo.
