@@ -1,7 +1,7 @@
 # Notes
 
 ## Open questions
-- **May a tied story's page number drop, so that a blank spare page before it can go?** Not here. The edition's page numbers are the printed ones, so a story that's tied to page 2 would start on page 1, which rule 11 forbids. The blank page stays. If a tie only means "this page of those I offered", it could go.
+None.
 
 ## Rules that must always hold
 1. Nothing is printed over another story or a notice, or off the page.
@@ -41,7 +41,7 @@ Those three count every page that I offered, even one that's then left out. An e
 - In an edition, a story that has to be cut wherever it goes starts on the earliest page where it keeps the most.
 - Rule 8 doesn't make a story leave a page that it leads, if the blocks left there would break rule 2. It stays trimmed if leaving would get another story held over.
 - In an edition, a lesser story loses its picture before a better one is trimmed. The one-page call weighs the two.
-- A story doesn't jump only to save optional paragraphs. It moves whole to a later page, or is trimmed.
+- In an edition, a story is continued sooner than trimmed, but its continuation always has a paragraph that isn't optional. So it may jump early to save its optional paragraphs, but never with those alone.
 - Every blank spare page is left out, with its notices and holes, unless rule 11 keeps it. A tied story that's held over keeps no page, and the tie doesn't reach a continuation's page.
 - The spare mark doesn't change how stories are fitted, and the one-page call ignores it.
 - Jump lines and fates give printed page numbers, from 0. Errors count pages as I offered them.

@@ -51,6 +51,17 @@ test "a continuation keeps a spare page" {
   expect positions(edition) == [0, 1] and rows_by_page(edition) == ["0: 0-9", "0: 0-5"]
 }
 
+test "a story is continued sooner than trimmed, but never with only its optional paragraphs" {
+  (pages, options) = (with_spares([10, 10]), each(budgets))
+  continued = fit_edition(pages, [Story { ..jumper(), optional_paragraphs: 1 }], options)
+  expect rows_by_page(continued) == ["0: 0-5", "0: 0-9"]
+  expect continued.paragraphs == [[:placed(0), :placed(1), :placed(1)]]
+
+  trimmed = fit_edition(pages, [Story { ..jumper(), optional_paragraphs: 2 }], options)
+  expect rows_by_page(trimmed) == ["0: 0-8"]
+  expect trimmed.paragraphs == [[:placed(0), :placed(0), :trimmed]]
+}
+
 test "the front page stays even if it's blank" {
   edition = fit_edition(with_spares([10, 10, 10]), [plain([12])])
   expect edition.held_over == [HeldOver { story: 0, reason: :too_large }]
