@@ -107,6 +107,11 @@ pub fn fit(page: Page, stories: [Story], options: Options = Options {}) -> Layou
     }
   }
 
+  // No block has more than 1,000 text columns, however large its measurements.
+  claim if succeeds {
+    every placed in result.placements { placed.text_columns.size <= 1_000 }
+  }
+
   // A story is held over only if there's no way to add it to the more important ones, even in place
   // of all the less important ones.
   claim if succeeds {
@@ -235,6 +240,13 @@ pub fn fit_edition(pages: [Page], stories: [Story], options: Options = Options {
             placed,
           )
       }
+    }
+  }
+
+  // No block has more than 1,000 text columns, however large its measurements.
+  claim if succeeds {
+    every laid in result.pages {
+      every placed in laid.blocks { placed.text_columns.size <= 1_000 }
     }
   }
 

@@ -29,6 +29,7 @@ pub spec fn is_typeset(story: Story, placed: Placement, paragraphs: Int) -> Bool
         and used.rect.rows == story.pictures[used.option].rows
         and is_below_headline(placed, used.rect)
     })
+    and placed.text_columns.size <= 1_000
     and holds_lines(placed.text_columns, span.paragraph_lines[..paragraphs].sum())
     and (every text in placed.text_columns { is_room_for_text(placed, text.rect, span.text_width) })
     and (placed.jump_line is not none) == needs_jump_line(story, paragraphs)
@@ -52,6 +53,7 @@ pub spec fn is_rest_typeset(story: Story, placed: Placement, first: Int, paragra
     and placed.headline
       == Rect { ..placed.block, rows: span.jump_headline_rows else span.headline_rows }
     and placed.picture is none
+    and placed.text_columns.size <= 1_000
     and holds_lines(placed.text_columns, span.paragraph_lines[first..paragraphs].sum())
     and line.rows == 1
     and line.column == placed.block.column
