@@ -13,6 +13,8 @@ None.
 7. The holes are exactly the space that's left.
 8. A story isn't cut if it could run more where it stands, by moving everything below it down to make way. Nor could a trimmed or continued story run more paragraphs, with the picture that it has, at any span and place in the space that its own block and the holes make up, while the other blocks stay put and rules 2 and 5 hold. This is so at any budget.
 
+No block has more than 1,000 text columns, in either call.
+
 In an edition, those hold at any budget, and a continuation has its story's rank. Rule 5 covers jump headlines, and three of the rules reach further:
 - Rule 2: the front page is led by the most important story that can start there, even cut. On each page, the most important story with a block there starts as high as the notices let it, and nothing starts above it. A cut counts only if the rest could land among the more important stories. For a continuation, the jump is taken as it stands.
 - Rule 6 covers every page that a story may start on, with or without a jump. A story is `too_large` if it couldn't run with the edition to itself, and otherwise `no_room`.
@@ -34,7 +36,7 @@ Those three count every page that I offered, even one that's then left out. An e
 - Text columns end level. If the last row isn't full, it's filled from the left.
 - Blank space inside a block, such as below a short column, isn't a hole.
 - A picture may be narrower than its block. A text column that it covers any of starts below it.
-- A span that's wider than the page, or a picture that's wider than a span, is passed over and isn't an error.
+- A span that's wider than the page, or a picture that's wider than a span, is passed over and isn't an error. A span of more than 1,000 text columns is an error even then.
 - Notices may overlap each other, but have to be wholly on the page.
 - The "continued from" line is the top line of a continuation's first text column, and counts when the columns are leveled. If that column has no other line, it's left out of `text_columns`.
 - A tie only fixes where a story starts. It gives no call on that page's room ahead of a more important story.

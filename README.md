@@ -37,7 +37,7 @@ story 2 is held over: no_room
 demo/main.stet draws a whole front page in text. To see it, run `stet build demo/main.stet -o tmp/demo && tmp/demo`.
 
 ## What you give it
-Widths are in the grid's columns and depths in rows, where a row is one line of body text. Positions count from 0. A measurement may be up to 1,000,000,000. `fit` fails with an `InputError` if the input makes no sense, but a story that merely doesn't fit is held over.
+Widths are in the grid's columns and depths in rows, where a row is one line of body text. Positions count from 0. A measurement may be up to 1,000,000,000, and a span may have up to 1,000 text columns, even if it's wider than the page. `fit` fails with an `InputError` if the input is past those limits or makes no sense, but a story that merely doesn't fit is held over.
 
 | Field of `Story` | Meaning |
 |-|-|
@@ -132,14 +132,15 @@ These are proved of every layout that `fit` returns:
 - Each story is listed once, as placed or held over, and each of its paragraphs has one fate.
 - Only optional paragraphs are marked as trimmed, from the end, and a story is continued only as you allowed.
 - A block's text columns hold exactly the lines of its placed paragraphs, in order from the left. It has a "continued on" line just if the story is continued, and a picture if it needs one. Those parts and the headline have the sizes that you gave, and are inside the block without overlapping. With one row less, they wouldn't fit.
+- No block has more than 1,000 text columns.
 - A story is held over only if the more important ones leave it no room that keeps the first three rules, at any span, picture or cut that you allowed. Its reason is right.
 - A story is trimmed or continued only if its own block and the holes have no room for more of it that keeps the first three rules. That covers every span, with the picture that it has.
 - Each cell that no notice or block covers is in exactly one hole, and no other cell is in any.
 - `steps` is no more than the budget, and counts every block that the search lays while rearranging a page.
-- Only a negative budget, or a page or story that makes no sense, is refused, and those always are. src/valid.stet defines them.
+- Only a negative budget, or a page or story that's past the limits or makes no sense, is refused, and those always are. src/valid.stet defines them.
 
 These are only tested:
-- `fit` finishes and doesn't panic, on generated pages with measurements from 0 to 1,000,000,000, and up to three text columns in a span. A layout lists every text column that has a line in it, so a span of a billion full ones would take tens of gigabytes.
+- `fit` finishes and doesn't panic, on generated pages with measurements from 0 to 1,000,000,000, and up to 1,000 text columns in a span.
 - An error names the right story or notice, and what's wrong with it.
 - No block could move up, short of passing the lead's row, and no cut story could take its next paragraph where it stands by moving everything below it down. That's tested on generated pages, against a model that looks at each cell. Taking several paragraphs at once isn't tested, and a small budget can miss it (REVIEWS.md).
 - Holes and held-over stories are listed in order.
@@ -155,10 +156,11 @@ These are proved of every edition that `fit_edition` returns:
 - A page that isn't spare, or that has any part of a story on it, is never left out. The pages that remain are in the order that you gave, each once. A blank spare page stays only if a tied story starts on a later page.
 - No block overlaps another or a notice, or runs off its page. No two headlines or jump headlines touch side by side, unless you allowed that. The holes are exactly what's left.
 - A block holds exactly the lines of its paragraphs. Its parts have the sizes that you gave, and are inside it without overlapping, with no row to spare. A continuation has no picture, and its "continued from" line is at the top left, below its jump headline.
+- No block has more than 1,000 text columns.
 - The front page is led by the most important story that can start there, even cut. On each page, the most important story starts as high as the notices let it, and nothing starts above it. A start that needs a jump counts only if the more important stories leave room for the rest. A continuation is as high as it can be, given the paragraph that it starts at.
 - A story is held over only if the more important ones leave it no room that keeps those rules, on any page that it may start on, with or without a jump. Its reason is right. Here and in the rule above, spare pages that were left out count as room.
 - `steps` is no more than the budget, and counts every block that the search lays while rearranging a page.
-- Just the input that makes no sense is refused.
+- Just the input that's past the limits or makes no sense is refused.
 
 These are only tested:
 - `fit_edition` finishes and doesn't panic, with measurements from 0 to 1,000,000,000. An error names the right page or story, and holes and held-over stories are listed in order.

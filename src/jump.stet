@@ -190,7 +190,7 @@ fn without_first_line(text_columns: [TextColumn]) -> List<TextColumn> {
   proved require text_columns.size > 0
     and holds_lines(text_columns, text_columns.sum(text => text.rect.rows))
   proved require every text in text_columns { text.rect.rows >= 1 }
-  claim holds_lines(result, lines - 1)
+  claim holds_lines(result, lines - 1) and result.size <= text_columns.size
   claim every text in result {
     share_no_cell(text.rect, Rect { ..text_columns[0].rect, rows: 1 })
       and any whole in text_columns { is_run_of(text.rect, whole.rect) }

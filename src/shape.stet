@@ -252,7 +252,7 @@ pub fn typeset(story: Story, rank: Int, shape: Shape, block: Rect) -> Placement 
 // filled from the left.
 fn flow(body: Body, lines: Int, left: Int, top: Int, text_width: Int) -> List<TextColumn> {
   proved require lines >= 1 and text_width >= 1
-  claim holds_lines(result, lines)
+  claim holds_lines(result, lines) and result.size <= body.text_columns
   claim if body.picture_rows == 0 and result.first() is some(text) {
     text.rect.column == left and text.rect.row == top
   }
@@ -293,6 +293,7 @@ fn take_last_line(edit text_columns: List<TextColumn>) -> Rect {
   proved require holds_lines(text_columns, text_columns.sum(text => text.rect.rows))
   proved require every text in text_columns { text.rect.rows >= 1 }
   claim holds_lines(text_columns, lines - 1) and result.rows == 1
+  claim text_columns.size <= (old text_columns).size
   claim any whole in old text_columns { is_run_of(result, whole.rect) }
   claim every text in text_columns {
     share_no_cell(text.rect, result)

@@ -4,6 +4,9 @@ import ./room { needs_jump_line }
 import ./rules { is_fairly_cut, is_held_over, is_running }
 import ./valid { has_valid_jump_headlines, is_valid_span, is_valid_story }
 
+// A layout lists each of a block's text columns, so this bounds the memory that a block takes.
+const max_text_columns = 1_000
+
 pub data Story {
   // The widths that it may run at. Each measures the same paragraphs.
   spans: List<Span>,
@@ -27,7 +30,8 @@ pub data Span {
   headline_rows: Int,
   // The lines in each paragraph, when it's set as wide as one text column.
   paragraph_lines: List<Int>,
-  // How many of the grid's columns one text column takes. It has to divide `columns`.
+  // How many of the grid's columns one text column takes. It has to divide `columns`, into no more
+  // than 1,000 text columns.
   text_width: Int = 1,
   // In an edition, the depth of the headline over a continuation, if it isn't `headline_rows`.
   jump_headline_rows: Int? = none,
@@ -50,6 +54,7 @@ pub table StoryFault      | advice: Str {
   no_pictures             | "it needs a picture, and has none"
   bad_optional_paragraphs | "optional_paragraphs must be from 0 to the number of paragraphs"
   bad_continue_after      | "continue_after must be at least 1"
+  too_many_text_columns   | "a span has more than 1,000 text columns"
 }
 
 pub fn Story.fault(self) -> StoryFault? {
@@ -82,6 +87,7 @@ fn Span.fault(self) -> StoryFault? {
 
   if not (0 <= @headline_rows <= max_measure) { return :bad_headline }
   if not @paragraph_lines.all(is_measure) { return :bad_paragraph }
+  if @columns / @text_width > max_text_columns { return :too_many_text_columns }
   none
 }
 

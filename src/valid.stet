@@ -1,5 +1,5 @@
 // The input that `fit` has to accept. Like the words in rules.stet, these call none of the code
-// that they judge, and the largest measurement is the README's.
+// that they judge, and the limits are the README's.
 import ./page { Page }
 import ./rules { is_on_page }
 import ./story { Span, Story }
@@ -26,6 +26,7 @@ pub spec fn is_valid_span(span: Span) -> Bool {
   is_size(span.columns)
     and is_size(span.text_width)
     and span.columns % span.text_width == 0
+    and span.columns / span.text_width <= 1_000
     and (span.headline_rows == 0 or is_size(span.headline_rows))
     and every lines in span.paragraph_lines { is_size(lines) }
 }

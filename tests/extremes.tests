@@ -7,6 +7,11 @@ import ./helpers { at, random_edition_stories, random_page, random_story, story_
 
 const billion = 1_000_000_000
 
+// A span with as many text columns as it may have.
+fn finest(columns: Int, take paragraph_lines: List<Int>) -> Span {
+  Span { columns, headline_rows: 1, paragraph_lines, text_width: columns / 1_000 }
+}
+
 test "the largest measurements neither overflow nor take long" {
   page = Page { columns: billion, rows: billion, notices: [at(0, 0, billion, billion / 2)] }
   wide = Span {
@@ -16,13 +21,13 @@ test "the largest measurements neither overflow nor take long" {
     text_width: billion,
   }
 
-  huge = Span { columns: billion, headline_rows: billion, paragraph_lines: [billion, billion] }
+  huge = Span { ..finest(billion, [billion, billion]), headline_rows: billion }
   stories = [
     Story { spans: [huge], pictures: [Picture { columns: billion, rows: billion }] },
     Story { spans: [wide], optional_paragraphs: 1 },
-    story_of([billion / 2], [3]),
+    Story { spans: [finest(billion / 2, [3])] },
     story_of([1], [billion / 2 - 8]),
-    story_of([billion], [1]),
+    Story { spans: [finest(billion, [1])] },
   ]
 
   layout = fit(page, stories, Options { budget: 2_000 })
@@ -63,12 +68,11 @@ fn tiny_or_huge(edit rng: Rng, limit: Int = billion) -> Int {
   sizes[rng.below(sizes.size)].clamp(1, limit)
 }
 
-// A span has at most three text columns, since a layout lists each one that has a line in it.
 fn extreme_story(edit rng: Rng) -> Story {
   paragraphs = 1 + rng.below(3)
   var story = Story { spans: [], optional_paragraphs: rng.below(paragraphs + 1) }
   for _ in 0..=rng.below(3) {
-    text_columns = 1 + rng.below(3)
+    text_columns = if rng.chance(0.9) { 1 + rng.below(3) } else { tiny_or_huge(edit rng, 1_000) }
     text_width = tiny_or_huge(edit rng, billion / text_columns)
     story.spans.push(Span {
       columns: text_columns * text_width,

@@ -1,5 +1,7 @@
 // The limit on a span's text columns.
-import pagefit { HeldOver, Page, Span, Story, TextColumn, fit, fit_edition }
+import pagefit {
+  EditionError, HeldOver, InputError, Page, Span, Story, TextColumn, fit, fit_edition,
+}
 import ./helpers { at, story_of }
 
 const banner = Page { columns: 1_000, rows: 2 }
@@ -28,6 +30,17 @@ test "a span of 1,000 text columns that's wider than the page is only too large"
 test "a story is refused if any span has over 1,000 text columns, even one wider than the page" {
   wide = each(span_of(1_001, 1, 1), span_of(2_002, 2, 1))
   stories = [story_of([1], [1]), Story { spans: [span_of(1, 1, 1), wide] }]
-  expect fit(banner, stories) fails :bad_story(1, _)
-  expect fit_edition([banner], stories) fails :bad_story(1, _)
+  expect fit(banner, stories) fails :bad_story(1, :too_many_text_columns)
+  expect fit_edition([banner], stories) fails :bad_story(1, :too_many_text_columns)
+}
+
+test "a billion text columns are refused at once, with a message that says why" {
+  page = Page { columns: 1_000_000_000, rows: 2 }
+  stories = [story_of([page.columns], [1_000_000_000])]
+  expect fit(page, stories) fails :bad_story(0, :too_many_text_columns)
+  expect fit_edition([page], stories) fails :bad_story(0, :too_many_text_columns)
+
+  message = "story 0 isn't valid: a span has more than 1,000 text columns"
+  expect "{InputError.bad_story(0, :too_many_text_columns)}" == message
+  expect "{EditionError.bad_story(0, :too_many_text_columns)}" == message
 }
