@@ -1,5 +1,5 @@
 // Which stories are cut, and how far.
-import pagefit { Layout, Options, Page, Picture, Story, fit }
+import pagefit { Layout, Options, Page, Picture, Rect, Story, fit, fit_edition }
 import ./helpers { at, story_of }
 
 fn trimmable(lines: [Int], optional_paragraphs: Int = 1) -> Story {
@@ -26,6 +26,26 @@ test "a story isn't continued when a hole could take more of it at another span,
   layout = fit(page, [story_of([2], [14]), long], Options { budget: each(0, 20_000) })
   expect layout.paragraphs[1] == [:placed, :placed, :continued]
   expect layout.placements[1].block == at(0, 75, 2, 11) and layout.placements[1].picture is not none
+}
+
+// The wide story can move down past both notices, but not to anywhere between them.
+const notched = Page { columns: 2, rows: 12, notices: [at(0, 4, 1, 1), at(0, 7, 1, 3)] }
+const all_whole: List<Rect> = [at(0, 0, 1, 4), at(0, 10, 2, 2), at(1, 1, 1, 8)]
+const budgets: List<Options> = [Options { budget: 0 }, Options { budget: 10 }, Options {}]
+
+test "a story isn't trimmed if two more paragraphs would fit where one wouldn't" {
+  stories = [story_of([1], [3]), story_of([2], [2]), trimmable([2, 3, 2], 2)]
+  options = each(budgets)
+  expect fit(notched, stories, options).placements.map(placed => placed.block) == all_whole
+  expect fit_edition([notched], stories, options).pages[0].blocks.map(placed => placed.block)
+    == all_whole
+}
+
+test "a story isn't continued if two more paragraphs would fit where one wouldn't" {
+  continuable = Story { ..story_of([1], [1, 4, 2]), continue_after: 1 }
+  layout = fit(notched, [story_of([1], [3]), story_of([2], [2]), continuable], each(budgets))
+  expect layout.placements.map(placed => placed.block) == all_whole
+  expect layout.paragraphs[2] == [:placed, :placed, :placed]
 }
 
 fn kept(layout: Layout) -> List<Int> {
