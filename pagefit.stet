@@ -9,7 +9,7 @@ import ./src/edition/course
 import ./src/edition/rules as edition_rules
 import ./src/edition/search as edition_search
 import ./src/edition/settle as edition_settle
-import ./src/held { is_rightly_cut, is_rightly_held, is_rightly_led }
+import ./src/held { is_as_long_as_it_can_be, is_rightly_cut, is_rightly_held, is_rightly_led }
 import ./src/inside { holds_paragraphs }
 import ./src/layout as layouts
 import ./src/page as page_types
@@ -130,6 +130,20 @@ pub fn fit(page: Page, stories: [Story], options: Options = Options {}) -> Layou
   claim if succeeds {
     every placed in result.placements {
       is_rightly_cut(
+        page,
+        stories[placed.story],
+        placed,
+        result.paragraphs[placed.story].count(fate => fate == :placed),
+        result.placements,
+        not options.allow_side_by_side_headlines,
+      )
+    }
+  }
+
+  // Nor could it where it stands, by moving everything below it down.
+  claim if succeeds {
+    every placed in result.placements {
+      is_as_long_as_it_can_be(
         page,
         stories[placed.story],
         placed,

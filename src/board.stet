@@ -120,13 +120,24 @@ pub spec fn Board.is_full(self, blocks: [Block], count: Int) -> Bool {
   }
 }
 
-// The block's story has no room to run more of itself while the rest of the blocks stay put.
+// The block's story has no room to run more of itself, anywhere while the rest of the blocks stay
+// put, or where it stands while those below it move down.
 pub spec fn Board.runs_all_it_can(self, blocks: [Block], block: Block) -> Bool {
+  @has_no_hole_for_more(blocks, block) and @has_no_room_to_grow(blocks, block)
+}
+
+pub spec fn Board.has_no_hole_for_more(self, blocks: [Block], block: Block) -> Bool {
   @has_no_room(
     blocks.filter(other => other.story != block.story),
     block.story,
     block.shape.and_more(),
   )
+}
+
+pub spec fn Board.has_no_room_to_grow(self, blocks: [Block], block: Block) -> Bool {
+  0 <= block.story < @shapes.size and every shape in @shapes[block.story] {
+    if shape.is_longer_than(block.shape) { not @could_grow(blocks, block, shape) }
+  }
 }
 
 // Whether the story has no shape that runs this much and could join the others.
@@ -159,7 +170,7 @@ spec fn Board.is_sound_alone(self, block: Block) -> Bool {
     and if block.story == @lead { block.row == @top_row }
 }
 
-spec fn Board.are_sound_together(self, a: Block, b: Block) -> Bool {
+pub spec fn Board.are_sound_together(self, a: Block, b: Block) -> Bool {
   share_no_cell(a.rect(), b.rect())
     and if @keeps_headlines_apart { never_side_by_side(a.headline(), b.headline()) }
 }

@@ -1,12 +1,18 @@
 // The finished page, as a caller sees it.
 import ./board { Block, Board, has_shape_for, lead_is_first }
-import ./held { Spot, could_run, could_run_among, is_rightly_cut, is_rightly_held, is_rightly_led }
+import ./held {
+  Spot, could_run, could_grow, could_run_among, is_as_long_as_it_can_be, once_grown, is_rightly_cut,
+  is_rightly_held, is_rightly_led,
+}
 import ./inside { holds_paragraphs }
 import ./rect { Rect, cells_show_contact, overlap }
 import ./rules {
-  are_the_holes, is_fairly_cut, is_held_over, is_running, never_side_by_side, share_no_cell,
+  are_the_holes, is_fairly_cut, is_held_over, is_in_free_space, is_running, never_side_by_side,
+  share_no_cell,
 }
-import ./shape { Least, Placement, typeset }
+import ./shape { Least, Placement, Shape, more_lines, stand_for, typeset }
+import ./room { Setting, fits_in, is_allowed }
+import ./valid { is_valid_story }
 import ./story { Fate, Story }
 
 part proofs/layout
@@ -57,6 +63,17 @@ pub fn describe(board: Board, blocks: [Block], steps: Int) -> Layout {
 
   claim every placed in result.placements {
     is_rightly_cut(
+      board.page,
+      board.stories[placed.story],
+      placed,
+      result.paragraphs[placed.story].count(fate => fate == :placed),
+      result.placements,
+      board.keeps_headlines_apart,
+    )
+  }
+
+  claim every placed in result.placements {
+    is_as_long_as_it_can_be(
       board.page,
       board.stories[placed.story],
       placed,
@@ -120,6 +137,19 @@ pub fn describe(board: Board, blocks: [Block], steps: Int) -> Layout {
     cut_is_needed(board, blocks, placements, at)
   }
 
+  prove every at, placed in placements {
+    is_as_long_as_it_can_be(
+      board.page,
+      board.stories[placed.story],
+      placed,
+      blocks[at].shape.paragraphs,
+      placements,
+      board.keeps_headlines_apart,
+    )
+  } by {
+    length_is_enough(board, blocks, placements, at)
+  }
+
   holes = board.page.holes(placements.map(placed => placed.block))
   Layout { placements, held_over, holes, paragraphs, steps }
 }
@@ -131,6 +161,7 @@ spec fn are_placements_of(placements: [Placement], blocks: [Block]) -> Bool {
 
 spec fn is_placement_of(placed: Placement, block: Block) -> Bool {
   placed.story == block.story
+    and placed.span == block.shape.span
     and placed.block == block.rect()
     and placed.headline == block.headline()
     and placed.picture?.option == block.shape.picture

@@ -71,7 +71,7 @@ fn restore_cuts(board: Board, start: [Block]) -> List<Block>? {
 // others moves.
 fn move_to_run_more(board: Board, blocks: [Block], block: Block) -> List<Block>? {
   claim if result is none and 0 <= block.story < board.stories.size {
-    board.runs_all_it_can(blocks, block)
+    board.has_no_hole_for_more(blocks, block)
   }
 
   others = blocks.filter(other => other.story != block.story)
@@ -82,6 +82,10 @@ fn move_to_run_more(board: Board, blocks: [Block], block: Block) -> List<Block>?
 // Returns the blocks with one story at its next depth, in the same place. None of the others moves
 // sideways, or down by more than the story has grown.
 fn lengthen(board: Board, blocks: [Block], block: Block) -> List<Block>? {
+  claim if result is none and board.is_sound(blocks) and blocks.has(block) {
+    board.has_no_room_to_grow(blocks, block)
+  }
+
   story = block.story
   longer = try board.shapes[story].first_where(shape => {
     shape.span == block.shape.span

@@ -43,6 +43,11 @@ pub fn Shape.as_much(self) -> Least {
 // All that this shape runs, and another paragraph.
 pub fn Shape.and_more(self) -> Least { Least { ..@as_much(), paragraphs: @paragraphs + 1 } }
 
+// Whether this runs more paragraphs than another, at its span and with its picture.
+pub fn Shape.is_longer_than(self, other: Shape) -> Bool {
+  @span == other.span and @picture == other.picture and @paragraphs > other.paragraphs
+}
+
 pub fn shallowest_at_each_span(shapes: [Shape]) -> List<Shape> {
   var found = shapes.sorted_by(shape => (shape.span, shape.rows))
   found.dedup_by(shape => shape.span)
@@ -226,7 +231,7 @@ pub fn typeset(story: Story, rank: Int, shape: Shape, block: Rect) -> Placement 
   proved require block.columns == shape.columns and block.rows == shape.rows
   claim is_typeset(story, result, shape.paragraphs)
   claim result.story == rank and result.block == block and result.picture?.option == shape.picture
-  claim result.headline == Rect { ..block, rows: shape.headline_rows }
+  claim result.span == shape.span and result.headline == Rect { ..block, rows: shape.headline_rows }
 
   span = story.spans[shape.span]
   body = Body(span, shape.picture.map(at => story.pictures[at]))

@@ -132,7 +132,8 @@ fn audit_no_waste(
   }
 }
 
-// A story that's cut couldn't run any further by moving everything below it down to make way.
+// A story that's cut couldn't run any number of paragraphs more by moving everything below it down
+// to make way.
 fn audit_cut_is_needed(
   page: Page,
   story: Story,
@@ -147,22 +148,31 @@ fn audit_cut_is_needed(
     fates.size - kept,
     more => depth(story, story.spans[placed.span], picture, kept + more + 1),
   )
-  rows = depths.filter_map(each => each).first() else return
+  foot = placed.block.row + placed.block.rows
+  for rows in depths.filter_map(each => each) {
+    growth = rows - placed.block.rows
 
-  moved = layout.placements.map(other => {
-    var spot = spot_of(other)
-    if other.story == placed.story { spot.block.rows = rows }
-    if other.block.row >= placed.block.row + placed.block.rows {
-      spot.block.row += rows - placed.block.rows
+    // Either they all go down as far as it grows, or each goes only as far as it has to.
+    for least_drop in [growth, 0] {
+      var laid = List<Spot>(), fits = true
+      for other in layout.placements.sorted_by(each => each.block.row) {
+        var spot = spot_of(other), last_row = other.block.row
+        if other.story == placed.story { spot.block.rows = rows }
+        if other.block.row >= foot {
+          spot.block.row += least_drop
+          last_row += growth
+        }
+
+        while spot.block.row <= last_row and not is_clear(page, laid, spot, allows_side_by_side) {
+          spot.block.row += 1
+        }
+
+        fits = spot.block.row <= last_row
+        if not fits { break }
+        laid.push(spot)
+      }
+
+      expect not fits
     }
-
-    spot
-  })
-
-  var fits = true
-  for index, spot in moved {
-    fits = fits and is_clear(page, moved[..index], spot, allows_side_by_side)
   }
-
-  expect not fits
 }

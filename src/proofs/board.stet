@@ -18,6 +18,24 @@ pub spec fn Board.could_take(self, others: [Block], block: Block) -> Bool {
   @sheet().is_open(others, block) and if block.story == @lead { block.row == @top_row }
 }
 
+// With one block in a longer shape, and those below it moved down as far, nothing is in the way of
+// any that changed.
+pub spec fn Board.could_grow(self, blocks: [Block], block: Block, longer: Shape) -> Bool {
+  grown = Block { ..block, shape: longer }
+  foot = block.row + block.shape.rows
+  upper = blocks.filter(other => other.story != block.story and other.row < foot)
+  @sheet().is_open(upper, grown) and every other in blocks {
+    if other.row >= foot {
+      @sheet().is_open(upper + [grown], other.lowered(longer.rows - block.shape.rows))
+    }
+  }
+}
+
+// A row that an Int can't count is off the page.
+pub spec fn Block.lowered(self, rows: Int) -> Block {
+  Block { ..self, row: Int.of(@row + rows) else -1 }
+}
+
 spec fn are_shapes_of(shapes: [Shape], story: Story, page: Page) -> Bool {
   (every shape in shapes { shape.suits(story) })
     and every setting: Setting { stand_for(shapes, story, page, setting) }
