@@ -11,7 +11,7 @@ None.
 5. Two headlines never run side by side, unless I allowed it.
 6. A story isn't held over if it would fit where a hole or a less important story is, unless running it there would break rule 2 or rule 5. So room above the lead doesn't count, and its headline has to clear those of the more important stories.
 7. The holes are exactly the space that's left.
-8. A story isn't cut if it could run more where it stands, by moving everything below it down to make way. Nor could a trimmed or continued story run more paragraphs, with the picture that it has, at any span and place in the space that its own block and the holes make up, while the other blocks stay put and rules 2 and 5 hold. This is so at any budget.
+8. A story isn't cut if it could run more where it stands, by moving everything below it down to make way, however many paragraphs it would gain at once. Making way means moving down by no more than the story grows. Nor could a trimmed or continued story run more paragraphs, with the picture that it has, at any span and place in the space that its own block and the holes make up, while the other blocks stay put and rules 2 and 5 hold. This is so at any budget.
 
 No block has more than 1,000 text columns, in either call.
 

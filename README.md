@@ -135,6 +135,7 @@ These are proved of every layout that `fit` returns:
 - No block has more than 1,000 text columns.
 - A story is held over only if the more important ones leave it no room that keeps the first three rules, at any span, picture or cut that you allowed. Its reason is right.
 - A story is trimmed or continued only if its own block and the holes have no room for more of it that keeps the first three rules. That covers every span, with the picture that it has.
+- Nor could it run any number of paragraphs more where it stands, if everything below it moved down as far as it grew.
 - Each cell that no notice or block covers is in exactly one hole, and no other cell is in any.
 - `steps` is no more than the budget, and counts every block that the search lays while rearranging a page.
 - Only a negative budget, or a page or story that's past the limits or makes no sense, is refused, and those always are. src/valid.stet defines them.
@@ -142,7 +143,7 @@ These are proved of every layout that `fit` returns:
 These are only tested:
 - `fit` finishes and doesn't panic, on generated pages with measurements from 0 to 1,000,000,000, and up to 1,000 text columns in a span.
 - An error names the right story or notice, and what's wrong with it.
-- No block could move up, short of passing the lead's row, and no cut story could take its next paragraph where it stands by moving everything below it down. That's tested on generated pages, against a model that looks at each cell. Taking several paragraphs at once isn't tested, and a small budget can miss it (REVIEWS.md).
+- No block could move up, short of passing the lead's row, and no cut story could run more where it stands by moving each block below it only as far as it has to go, which is never more than the story grows. That's tested on generated pages, against a model that looks at each cell.
 - Holes and held-over stories are listed in order.
 - Text columns end level, a picture is at the top right of the text, and the "continued on" line follows the last line.
 - On 300 small pages, it runs the same stories as trying every layout does. On 300 more, it makes the same cuts. On a crowded page, or a grid of many thousands of columns, it can miss an arrangement that has room for another story or paragraph.

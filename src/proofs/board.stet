@@ -36,6 +36,42 @@ pub spec fn Block.lowered(self, rows: Int) -> Block {
   Block { ..self, row: Int.of(@row + rows) else -1 }
 }
 
+// Each block is clear of those before it, and starts no higher.
+pub spec fn Board.are_from_the_top(self, blocks: [Block]) -> Bool {
+  every at, block in blocks {
+    every earlier in blocks[..at] {
+      earlier.row <= block.row and not @sheet().clash(earlier, block)
+    }
+  }
+}
+
+pub proof fn sorted_stay_apart(board: Board, blocks: [Block], foot: Int) {
+  require board.is_sound(blocks)
+  claim board.are_from_the_top(
+    blocks.filter(other => other.row >= foot).sorted_by(other => other.row)
+  )
+
+  chosen = blocks.filter(other => other.row >= foot)
+  lower = chosen.sorted_by(other => other.row)
+  prove blocks.all_distinct(block => block.story)
+  prove chosen.all_distinct(block => block.story)
+  permutation_distinct(chosen, lower, block => block.story)
+  prove every a in blocks {
+    every b in blocks {
+      if a.story != b.story { not board.sheet().clash(a, b) }
+    }
+  } by {
+    prove if a.story != b.story {
+      board.are_sound_together(a, b) or board.are_sound_together(b, a)
+    }
+
+    cells_show_contact(a.rect(), b.rect())
+    cells_show_contact(a.headline(), b.headline())
+    cells_show_contact(b.rect(), a.rect())
+    cells_show_contact(b.headline(), a.headline())
+  }
+}
+
 spec fn are_shapes_of(shapes: [Shape], story: Story, page: Page) -> Bool {
   (every shape in shapes { shape.suits(story) })
     and every setting: Setting { stand_for(shapes, story, page, setting) }
