@@ -107,7 +107,9 @@ A story is continued at most once, and only if the rest runs on a later page. Th
 
 It fails with an `EditionError`, which names the page or story, for what `fit` refuses, and for no pages, a spare front page, a tie to a missing page or a jump headline's depth that's out of range.
 
-Which stories run is settled first, by rank, so here too any story may be cut to let a lesser one run. Then each story in turn, from the most important down, gets as much as it can of these, in this order: a picture, its paragraphs, an early page, paragraphs before the jump, and a near landing. A lesser story may be moved or cut for any of them. So a story is continued sooner than it's trimmed or starts later, and an edition with room to spare has many jumps and blank pages at the back. Last, each page is arranged as a single page is. These are aims, and aren't promised. In a crowded edition the search can leave a story cut while a lesser one is whole, and more budget helps.
+Which stories run is settled first, by rank, so here too any story may be cut to let a lesser one run. While that's being settled, a story is continued only where one would otherwise be held over, so allowing jumps should run a better set at least as often as a worse one. That's an aim over many editions, and one edition can still come out worse.
+
+Then each story in turn, from the most important down, gets as much as it can of these, in this order: a picture, its paragraphs, an early page, paragraphs before the jump, and a near landing. A lesser story may be moved or cut for any of them. So a story is continued sooner than it's trimmed or starts later, and an edition with room to spare has many jumps and blank pages at the back. Last, each page is arranged as a single page is. These are aims, and aren't promised. In a crowded edition the search can leave a story cut while a lesser one is whole, and more budget helps.
 
 At the default budget, 16 pages with 120 stories take about a second (bench/main.stet), or 3 seconds if each has 30 paragraphs, six spans and two pictures. Offering 10,000 stories for 16 pages, or 1,000 for 128, takes 15 to 20 seconds.
 
@@ -168,4 +170,5 @@ These are only tested:
 - A story is trimmed only if it has no room for more, with the picture that it has, in the holes of any pages or by moving the blocks below it down. Unlike on one page, none of this is proved. It's tested on generated editions, against a model that looks at each cell. Room doesn't count if using it would break a rule above, so a story that leads a page can stay trimmed while a later page is blank or left out.
 - Marking pages as spare doesn't change how stories are fitted. That's tested on generated editions, against the same ones unmarked.
 - On 200 small editions, it runs the same stories as trying every edition does, and does as well by each of them in turn. On about one small edition in 5,000 it does worse, even at the default budget.
+- On 30 overfull editions, at each of three budgets, allowing jumps runs a better set of stories at least as often as a worse one.
 - Its other preferences, on fixed editions in tests/edition_examples.tests and tests/edition_preferences.tests.

@@ -31,7 +31,7 @@ pub type Picture = story_types.Picture
 
 pub data Options {
   // The most steps that the search may take. A step lays one block in a trial layout. With 0, each
-  // story just takes the best block that the more important ones have left.
+  // story just takes room that the more important ones have left.
   budget: Int = 1_000_000,
   allow_side_by_side_headlines: Bool = false,
 }

@@ -5,7 +5,7 @@ import random { Rng }
 import ../board { Block }
 import ../plan { place }
 import ../shape { Least }
-import ./book { Book }
+import ./book { Book, Way }
 import ./pack { Piece, pack }
 import ./run { Leg, Run, Standing, by_page }
 import ./seat { misled_story }
@@ -30,6 +30,8 @@ pub data Terms {
   owed: List<Standing>,
   // More important stories than this stay on their pages.
   first_movable: Int,
+  // The stories that may not be continued, whatever their editor allowed.
+  unbroken: Set<Int> = Set(),
 }
 
 pub type Draft {
@@ -89,7 +91,7 @@ pub fn Draft.house(edit self, stories: [Int], steps: Int, edit rng: Rng) -> (Lis
 
       if packed is some(blocks) { @laid[page] = blocks } else { @relieve(page, edit rng) }
     } else if @homeless.pop() is some(story) {
-      taken += min(@book.ways[story].size * @book.pages.size / offers_per_step, steps - taken)
+      taken += min(@ways(story).size * @book.pages.size / offers_per_step, steps - taken)
       offer = @best_offer(story, edit rng) else break
       @move_in(offer.start)
       if offer.rest is some(berth) { @move_in(berth) }
@@ -111,6 +113,10 @@ fn Draft.steps_to_pack(self, pieces: Size, limit: Int, edit rng: Rng) -> Int {
   var steps = min(2 * (pieces + 2) * (pieces + 2), limit)
   while steps <= limit / 2 and rng.chance(0.4) { steps *= 2 }
   steps
+}
+
+fn Draft.ways(self, story: Int) -> [Way] {
+  if @terms.unbroken.has(story) { @book.ways[story][..1] } else { @book.ways[story] }
 }
 
 fn Draft.load(self, page: Int) -> Int { @berths[page].sum(berth => berth.cells) }
@@ -138,7 +144,7 @@ fn Draft.berth(self, story: Int, way: Int, is_rest: Bool, page: Int) -> Berth? {
 fn Draft.best_offer(self, story: Int, edit rng: Rng) -> Offer? {
   strays = rng.chance(stray_chance)
   var best: Offer? = none
-  for way, each in @book.ways[story] {
+  for way, each in @ways(story) {
     // The best place to land after this page.
     var rest: Berth? = none, rest_strain = 0.0
     for page in reverse 0..@book.pages.size {

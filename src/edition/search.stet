@@ -7,6 +7,7 @@ import ./draft { Draft, Terms }
 import ./polish { polish }
 import ./run { Run, Standing, by_page }
 import ./seat { are_apart, best_run }
+import ./settle { loses_a_story, seat_by_rank }
 
 pub data Proposal { runs: List<Run>, steps: Int }
 
@@ -20,7 +21,12 @@ pub fn propose(book: Book, budget: Int) -> Proposal {
   claim place.calls.size <= result.steps <= max(budget, 0)
 
   var search = Search { book, rng: random.new(0) }
-  search.choose_stories(budget)
+
+  // Each story simply takes its best run, jump and all, unless a better set can run otherwise.
+  unchosen = seat_by_rank(book, [])
+  if unchosen.size < book.stories.size { search.choose_stories(budget) }
+  if not loses_a_story(search.runs, unchosen) { search.runs = unchosen }
+
   search.promote_each((budget - search.steps) / 4 * 3)
   for left in reverse 1..=walks { search.polish_each((budget - search.steps) / left) }
   Proposal { runs: search.runs, steps: search.steps }
@@ -29,29 +35,54 @@ pub fn propose(book: Book, budget: Int) -> Proposal {
 // Takes the stories in order of rank. One that doesn't fit as things stand gets a share of the
 // budget, to look for room by cutting and moving the others. The first to ask get the most, from
 // half of the budget. A further quarter is split evenly, so that each has some steps.
+//
+// A jump takes room that a later story may need, so none is made unless a story would otherwise be
+// held over. Those tries have the last quarter, and leave the random numbers as they found them.
+// Until one succeeds, the search is thus the same as if no story could be continued.
 fn Search.choose_stories(edit self, budget: Int) {
   proved require @steps == 0
   claim place.calls.size <= @steps <= max(budget, 0)
 
   book = @book
   least_share = budget / 4 / max(book.stories.size, 1)
-  var spare_cells = total_free_cells(book)
+  has_jumps = book.ways.any(ways => ways.size > 1)
+  var spare_cells = total_free_cells(book), jump_steps = 0
   for story in 0..book.stories.size {
-    invariant place.calls.size <= @steps <= max(budget / 2, 0) + story * max(least_share, 0)
+    invariant place.calls.size <= @steps and 0 <= jump_steps <= max(budget / 4, 0)
+    invariant 0 <= @steps - jump_steps <= max(budget / 2, 0) + story * max(least_share, 0)
 
     cells = fewest_cells(book, story, Standing {}) else continue
     if cells > spare_cells { continue }
-    if best_run(book, @runs, story) is some(run) {
-      @runs.push(run)
-    } else {
-      share = max((budget / 2 - @steps) / 4, least_share)
-      if share <= @runs.size or best_run(book, [], story) is none { continue }
-      terms = @terms(0)
-      if not @house(terms, copy @runs, [story], share) { continue }
+    share = max((budget / 2 - (@steps - jump_steps)) / 4, least_share)
+    var is_in = @admit(story, share, may_jump: false)
+    if not is_in and has_jumps {
+      (rng, steps) = (copy @rng, @steps)
+      is_in = @admit(story, (budget / 4 - jump_steps) / 4, may_jump: true)
+      @rng = rng
+      jump_steps += @steps - steps
     }
 
-    spare_cells -= cells
+    if is_in { spare_cells -= cells }
   }
+}
+
+// Looks for room for one more story, and returns whether it found any. Unless it `may_jump`, no
+// story is newly continued.
+fn Search.admit(edit self, story: Int, steps: Int, may_jump: Bool) -> Bool {
+  claim place.calls.size <= @steps - old @steps <= max(steps, 0)
+
+  if best_run(@book, @runs, story, may_jump: may_jump) is some(run) {
+    @runs.push(run)
+    return true
+  }
+
+  if steps <= @runs.size or best_run(@book, [], story, may_jump: may_jump) is none { return false }
+  var terms = @terms(0)
+  if not may_jump {
+    terms.unbroken = Set.of(@runs.filter(run => run.rest is none).map(run => run.story()) + [story])
+  }
+
+  @house(terms, copy @runs, [story], steps)
 }
 
 // Gives each story in turn the best standing that it can, while the more important ones keep

@@ -84,12 +84,18 @@ fn keeps_rule_2(book: Book, laid: [List<Block>], run: Run) -> Bool {
 
 // Returns the run with the best standing that leaves the others where they are, or none if there's
 // no room for the `least` that's asked for.
-pub fn best_run(book: Book, others: [Run], story: Int, least: Least = Least {}) -> Run? {
+pub fn best_run(
+  book: Book,
+  others: [Run],
+  story: Int,
+  least: Least = Least {},
+  may_jump: Bool = true,
+) -> Run? {
   claim if result is some(run) and are_ahead(book, others, story) {
     leads_rightly(book, others, run)
   }
 
-  claim if result is none and least == (Least {}) and are_ahead(book, others, story) {
+  claim if result is none and least == (Least {}) and may_jump and are_ahead(book, others, story) {
     has_no_room(book, others, story)
   }
 
@@ -99,7 +105,7 @@ pub fn best_run(book: Book, others: [Run], story: Int, least: Least = Least {}) 
   prove if are_ahead(book, others, story) { comes_last(book, laid, story) }
   pages = if has_to_lead(book, laid, story) { 1 } else { book.pages.size }
   var best: Run? = none
-  spec is_plain = least == (Least {}) and comes_last(book, laid, story)
+  spec is_plain = least == (Least {}) and may_jump and comes_last(book, laid, story)
   for page in 0..pages {
     invariant if best is none and is_plain {
       every tried in 0..page {
@@ -110,13 +116,13 @@ pub fn best_run(book: Book, others: [Run], story: Int, least: Least = Least {}) 
     }
 
     if not book.stories[story].may_start_on(page) { continue }
-    run = best_run_from(book, laid, story, page, least) else continue
+    run = best_run_from(book, laid, story, page, least, may_jump) else continue
     proof ways_are_enough_to_lead(book, others, laid, run)
     if is_uncut(book, run) { return run }
     if is_improvement(run, best) { best = run }
   }
 
-  prove if best is none and least == (Least {}) and are_ahead(book, others, story) {
+  prove if best is none and least == (Least {}) and may_jump and are_ahead(book, others, story) {
     has_no_room(book, others, story)
   } by {
     prove comes_last(book, laid, story)
@@ -141,7 +147,7 @@ pub fn run_on_pages(
     if not book.stories[story].may_start_on(page) { continue }
     elsewhere = needed.filter(each => each != page)
     if elsewhere.is_empty() {
-      return best_run_from(book, laid, story, page, least) else continue
+      return best_run_from(book, laid, story, page, least, true) else continue
     }
 
     [landing] = elsewhere else continue
@@ -187,14 +193,21 @@ fn is_uncut(book: Book, run: Run) -> Bool {
     and (run.standing().has_picture or story.pictures.is_empty())
 }
 
-fn best_run_from(book: Book, laid: [List<Block>], story: Int, page: Int, least: Least) -> Run? {
+fn best_run_from(
+  book: Book,
+  laid: [List<Block>],
+  story: Int,
+  page: Int,
+  least: Least,
+  may_jump: Bool,
+) -> Run? {
   claim if result is some(run)
       and comes_last(book, laid, story)
       and book.stories[story].may_start_on(page) {
     is_as_high(book, laid, run)
   }
 
-  claim if result is none and least == (Least {}) and comes_last(book, laid, story) {
+  claim if result is none and least == (Least {}) and may_jump and comes_last(book, laid, story) {
     not can_start(book, laid, story, page, max_measure)
   }
 
@@ -209,11 +222,15 @@ fn best_run_from(book: Book, laid: [List<Block>], story: Int, page: Int, least: 
   top_row = try start_row(book, laid, story, page)
   var best: Run? = none
   for at, way in book.ways[story] {
-    invariant if best is none and least == (Least {}) and comes_last(book, laid, story) {
+    invariant if best is none
+        and least == (Least {})
+        and may_jump
+        and comes_last(book, laid, story) {
       limit = if laid[page].size == 0 { top_row + 1 } else { max_measure }
       every tried in book.ways[story][..at] { not can_take(book, laid, tried, page, limit) }
     }
 
+    if way.jump_after is not none and not may_jump { break }
     at_start = if way.jump_after is none { least } else { Least { ..least, paragraphs: 1 } }
     start = best_leg(book, page, top_row, laid[page], story, way.starts, at_start) else continue
     var run = Run { start }

@@ -144,7 +144,7 @@ fn mended(book: Book, runs: [Run]) -> List<Run> {
 }
 
 // Whether the most important story that only one edition runs is in the first of them.
-fn loses_a_story(before: [Run], after: [Run]) -> Bool {
+pub fn loses_a_story(before: [Run], after: [Run]) -> Bool {
   after.map(run => -run.story()) < before.map(run => -run.story())
 }
 
