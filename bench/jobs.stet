@@ -1,0 +1,85 @@
+// What the benchmark lays out. The scripts in test/ and slow/ time some of it too.
+import pagefit { Options, Page, Picture, Rect, Span, Story }
+import random { Rng }
+
+pub data Job { name: Text, pages: List<Page>, stories: List<Story> }
+
+pub data Outcome { placed: Int, trimmed: Int, time: Duration }
+
+// Lays out the edition, and prints how that went.
+pub fn Job.measure(self, options: Options) -> Outcome {
+  start = Clock.monotonic()
+  edition = pagefit.fit_edition(@pages, @stories, options)
+  time = Clock.monotonic() - start
+  placed = @stories.size - edition.held_over.size
+  jumps = edition.pages.sum(page => page.blocks.size) - placed
+  empty = 100 * edition.pages.sum(page => page.holes.sum(hole => hole.area()))
+    / @pages.sum(page => page.columns * page.rows)
+  trimmed = edition.paragraphs.sum(fates => fates.count(fate => fate == :trimmed))
+  outcome = "{placed} of {@stories.size} placed, {jumps} jumps, {trimmed} paragraphs trimmed"
+  Console.print("{@name}, budget {options.budget}: {outcome}, {empty}% holes, {time.ms()} ms")
+  Outcome { placed, trimmed, time }
+}
+
+pub const photos: List<Picture> = [
+  Picture { columns: 1, rows: 8 },
+  Picture { columns: 2, rows: 14 },
+]
+
+// The more important a story is, the longer it tends to be.
+pub fn made_up_story(edit rng: Rng, rank: Int) -> Story {
+  paragraphs = 2 + rng.below(4) + 14 / (rank + 1)
+  paragraph_lines = List.filled_by(paragraphs, _ => 4 + rng.below(7))
+  widths: List<Int> = if paragraphs > 9 { [2, 3, 4, 5, 6] } else { [1, 2, 3] }
+  Story {
+    spans: widths.map(columns => Span { columns, headline_rows: 2 + 4 / columns, paragraph_lines }),
+    optional_paragraphs: rng.below(paragraphs / 3 + 2),
+    pictures: if rng.chance(0.4) { photos } else { [] },
+    continue_after: if paragraphs > 8 { some(6) } else { none },
+  }
+}
+
+// The front page has a masthead, and every other page an advert.
+pub fn newspaper(page_count: Size, columns: Int, rows: Int, story_count: Size) -> Job {
+  var rng = random.new(1)
+  masthead = Rect { column: 0, row: 0, columns, rows: 8 }
+  advert = Rect { column: columns - 2, row: rows - 20, columns: 2, rows: 20 }
+  pages = List.filled_by(page_count, at => Page {
+    columns,
+    rows,
+    notices: [if at == 0 { masthead } else { advert }],
+  })
+
+  stories = List.filled_by(story_count, rank => Story {
+    ..made_up_story(edit rng, rank / page_count),
+    continue_after: 2,
+  })
+
+  Job { name: "{page_count} pages of {columns} by {rows}", pages, stories }
+}
+
+// The time that a large edition may take: three times as long as the largest newspaper takes here,
+// or else as it took where the limit was set.
+pub fn time_allowed() -> Duration {
+  max(newspaper(128, 6, 100, 1_000).measure(Options {}).time, 12s) * 3
+}
+
+pub fn spans_up_to(widest: Size, headline_rows: Int, lines: [Int]) -> List<Span> {
+  List.filled_by(widest, at => Span { columns: at + 1, headline_rows, paragraph_lines: lines })
+}
+
+// Twice as many as fit, each with over a thousand ways to run.
+pub fn long_stories() -> Job {
+  story = Story {
+    spans: spans_up_to(6, 3, List.filled(30, 6)),
+    optional_paragraphs: 10,
+    pictures: photos,
+    continue_after: 2,
+  }
+
+  Job {
+    name: "128 pages of long stories",
+    pages: List.filled(128, Page { columns: 6, rows: 100 }),
+    stories: List.filled(1_000, story),
+  }
+}
