@@ -1,0 +1,35 @@
+// Drawn editions of the kinds that take longest are each laid out in time. Run it with
+// `stet build slow/drawn_editions.stet -o tmp/drawn && tmp/drawn`.
+import pagefit { Options, Story }
+import random { Rng }
+import ../bench/jobs { Job, newspaper, photos, spans_up_to, time_allowed }
+
+// Many pages, and stories with many ways to run, of which only some have room.
+fn drawn_long_stories(edit rng: Rng) -> Job {
+  var job = newspaper(128, 4 + rng.below(3), 70 + rng.below(70), 0)
+  job.stories = List.filled_by(1_000, _ => Story {
+    spans: spans_up_to(6, 3, List.filled_by(15 + rng.below(16), _ => 3 + rng.below(7))),
+    optional_paragraphs: rng.below(11),
+    pictures: photos,
+    needs_picture: rng.chance(0.1),
+    continue_after: 1 + rng.below(3),
+  })
+
+  job
+}
+
+fn main() -> u8 {
+  allowed = time_allowed()
+  for seed in 0..6 {
+    var rng = random.new(seed)
+    job = drawn_long_stories(edit rng)
+    for options in [Options { budget: 0 }, Options {}] {
+      if job.measure(options).time > allowed {
+        Console.print("seed {seed} took longer than {allowed}")
+        return 1
+      }
+    }
+  }
+
+  0
+}
