@@ -11,7 +11,8 @@ import ../shape { Least, Shape }
 import ../sheet { highest_is_enough }
 import ./book { Book, Way }
 import ./course { Course, could_land_alone, could_run_by_itself, has_a_course, lands_no_higher }
-import ./run { Leg, Run, blocks_on, by_page }
+import ./gaps { Gap, are_gaps_of, are_gaps_on, gaps_for, rule_out }
+import ./run { Leg, Run, Standing, blocks_on, by_page }
 import ./sound {
   are_ahead, has_no_room, is_clear, is_led_by_first, is_open_block, is_open_course, leads_rightly,
   may_join, may_join_page, tells_its_story, would_lead,
@@ -104,11 +105,12 @@ pub fn best_run(
   laid = by_page(others, book.pages.size)
   prove if are_ahead(book, others, story) { comes_last(book, laid, story) }
   pages = if has_to_lead(book, laid, story) { 1 } else { book.pages.size }
-  var best: Run? = none
+  gaps = gaps_for(book, laid, story)
+  var best: Run? = none, reach = reach_of(book, story, may_jump)
   spec is_plain = least == (Least {}) and may_jump and comes_last(book, laid, story)
   for page in 0..pages {
     invariant if best is none and is_plain {
-      every tried in 0..page {
+      has_reach(book, laid, story, page, reach) and every tried in 0..page {
         if book.stories[story].may_start_on(tried) {
           not can_start(book, laid, story, tried, max_measure)
         }
@@ -116,7 +118,7 @@ pub fn best_run(
     }
 
     if not book.stories[story].may_start_on(page) { continue }
-    run = best_run_from(book, laid, story, page, least, may_jump) else continue
+    run = best_run_from(book, laid, gaps, story, page, least, best, edit reach) else continue
     proof ways_are_enough_to_lead(book, others, laid, run)
     if is_uncut(book, run) { return run }
     if is_improvement(run, best) { best = run }
@@ -143,11 +145,13 @@ pub fn run_on_pages(
   needed: [Int],
 ) -> Run? {
   pages = if has_to_lead(book, laid, story) { 1 } else { book.pages.size }
+  gaps = gaps_for(book, laid, story)
+  var reach = reach_of(book, story, true)
   for page in 0..pages {
     if not book.stories[story].may_start_on(page) { continue }
     elsewhere = needed.filter(each => each != page)
     if elsewhere.is_empty() {
-      return best_run_from(book, laid, story, page, least, true) else continue
+      return best_run_from(book, laid, gaps, story, page, least, none, edit reach) else continue
     }
 
     [landing] = elsewhere else continue
@@ -193,22 +197,44 @@ fn is_uncut(book: Book, run: Run) -> Bool {
     and (run.standing().has_picture or story.pictures.is_empty())
 }
 
+// Returns the most paragraphs that each of a story's ways could run, before any page is tried.
+fn reach_of(book: Book, story: Int, may_jump: Bool) -> List<Int> {
+  claim result.size == book.ways[story].size
+  claim if may_jump {
+    every most in result { most > 0 }
+  }
+
+  count = book.stories[story].paragraph_count()
+  book.ways[story].map(way => if may_jump or way.jump_after is none { count } else { 0 })
+}
+
+// Returns the best run that starts on a page, though it may miss one that couldn't beat the `rival`
+// from an earlier page. A later start has no more pages to land on, so each way's `reach` keeps the
+// most that it could run from the last page tried, and saves searching those again.
 fn best_run_from(
   book: Book,
   laid: [List<Block>],
+  gaps: [List<Gap>],
   story: Int,
   page: Int,
   least: Least,
-  may_jump: Bool,
+  rival: Run?,
+  edit reach: [Int],
 ) -> Run? {
+  proved require are_gaps_of(book, laid, gaps)
+  spec is_plain = least == (Least {})
+    and rival is none
+    and comes_last(book, laid, story)
+    and has_reach(book, laid, story, page, old reach)
   claim if result is some(run)
       and comes_last(book, laid, story)
       and book.stories[story].may_start_on(page) {
     is_as_high(book, laid, run)
   }
 
-  claim if result is none and least == (Least {}) and may_jump and comes_last(book, laid, story) {
+  claim if result is none and is_plain {
     not can_start(book, laid, story, page, max_measure)
+      and has_reach(book, laid, story, page, reach)
   }
 
   claim if result is some(run) and book.stories[story].may_start_on(page) {
@@ -222,21 +248,23 @@ fn best_run_from(
   top_row = try start_row(book, laid, story, page)
   var best: Run? = none
   for at, way in book.ways[story] {
-    invariant if best is none
-        and least == (Least {})
-        and may_jump
-        and comes_last(book, laid, story) {
+    invariant if is_plain { has_reach(book, laid, story, page, reach) }
+    invariant if best is none and is_plain {
       limit = if laid[page].size == 0 { top_row + 1 } else { max_measure }
       every tried in book.ways[story][..at] { not can_take(book, laid, tried, page, limit) }
     }
 
-    if way.jump_after is not none and not may_jump { break }
+    if reach[at] == 0 { continue }
     at_start = if way.jump_after is none { least } else { Least { ..least, paragraphs: 1 } }
-    start = best_leg(book, page, top_row, laid[page], story, way.starts, at_start) else continue
+    start = best_leg(book, page, top_row, laid[page], story, way.starts, at_start, gaps[page])
+      else continue
     var run = Run { start }
     if way.jump_after is not none {
-      rest = best_landing(book, laid, story, way, page, least.paragraphs) else continue
-      run.rest = rest
+      at_best = Standing { ..run.standing(), paragraphs: reach[at] }
+      if rival is some(other) and not at_best.beats(other.standing()) { continue }
+      run.rest = best_landing(book, laid, gaps, story, way, page, least.paragraphs)
+      reach[at] = if run.rest is none { 0 } else { run.paragraphs() }
+      if run.rest is none { continue }
     }
 
     if is_uncut(book, run) { return run }
@@ -251,11 +279,13 @@ fn best_run_from(
 fn best_landing(
   book: Book,
   laid: [List<Block>],
+  gaps: [List<Gap>],
   story: Int,
   way: Way,
   from: Int,
   paragraphs: Int,
 ) -> Leg? {
+  proved require are_gaps_of(book, laid, gaps)
   claim if result is some(leg)
       and comes_last(book, laid, story)
       and book.ways[story].has(way)
@@ -288,7 +318,8 @@ fn best_landing(
     }
 
     top_row = landing_row(book, laid, story, way, page) else continue
-    leg = best_leg(book, page, top_row, laid[page], story, way.rests, least) else continue
+    leg = best_leg(book, page, top_row, laid[page], story, way.rests, least, gaps[page])
+      else continue
     if leg.block.shape.paragraphs == book.stories[story].paragraph_count() { return leg }
     (best, least) = (leg, leg.block.shape.and_more())
   }
@@ -297,7 +328,8 @@ fn best_landing(
 }
 
 // Returns a story's best block on a page whose lead starts at `top_row`: one with a picture, then
-// the one with the most paragraphs, and then the one with the most merit.
+// the one with the most paragraphs, and then the one with the most merit. The page's `gaps` only
+// make it quicker.
 pub fn best_leg(
   book: Book,
   page: Int,
@@ -306,7 +338,9 @@ pub fn best_leg(
   story: Int,
   shapes: [Shape],
   least: Least,
+  gaps: [Gap] = [],
 ) -> Leg? {
+  proved require are_gaps_on(book, page, others, gaps)
   claim if result is some(leg) and others.size == 0 { leg.block.row == top_row }
   claim if result is none
       and top_row >= 0
@@ -325,12 +359,13 @@ pub fn best_leg(
       and is_clear(book, page, others, leg.block)
   }
 
+  worth_trying = shapes.filter(shape => not rule_out(gaps, shape) and shape.runs(least))
+  if worth_trying.is_empty() { return none }
   is_lead = lead_row(others, story) is none
   if is_lead and others.any(other => other.row < top_row) { return none }
 
   var best: Block? = none
-  for shape in reverse shapes {
-    if not shape.runs(least) { continue }
+  for shape in reverse worth_trying {
     if best is some(block) and fullness(shape) < fullness(block.shape) { continue }
     block = best_place(book, page, top_row, others, story, shape) else continue
     if best is some(other)
@@ -514,7 +549,7 @@ fn could_land(book: Book, laid: [List<Block>], story: Int, way: Way, from: Int) 
   }
 
   ahead = laid.map(blocks => blocks.filter(block => block.story < story))
-  best_landing(book, ahead, story, way, from, 1) is not none
+  best_landing(book, ahead, gaps_for(book, ahead, story), story, way, from, 1) is not none
 }
 
 // Whether a story can start on the front page, and no more important one does.

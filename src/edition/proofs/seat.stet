@@ -60,6 +60,16 @@ spec fn can_land(book: Book, laid: [List<Block>], way: Way, from: Int) -> Bool {
   }
 }
 
+// A way has no reach only if its jump can't land after this page.
+spec fn has_reach(book: Book, laid: [List<Block>], story: Int, page: Int, reach: [Int]) -> Bool {
+  ways = book.ways.get(story) else return false
+  reach.size == ways.size and every at, way in ways {
+    if reach[at] == 0 {
+      way.jump_after is not none and not can_land(book, laid, way, page)
+    }
+  }
+}
+
 spec fn can_take(book: Book, laid: [List<Block>], way: Way, page: Int, limit: Int) -> Bool {
   fits_above(book, laid, page, way.starts, limit)
     and (way.jump_after is none or can_land(book, laid, way, page))
