@@ -15,7 +15,15 @@ pub data Proposal { runs: List<Run>, steps: Int }
 const walks = 3
 
 // The runs are in order of rank, and always keep rules 1, 2 and 5.
-type Search { book: read Book, rng: Rng, runs: List<Run> = [], steps: Int = 0 }
+type Search {
+  book: read Book,
+  rng: Rng,
+  runs: List<Run> = [],
+  steps: Int = 0,
+  // While stories are promoted, the cells that would be left if those that have had their turn kept
+  // what they have, and those that are waiting had the least that they may.
+  spare_cells: i128 = 0,
+}
 
 pub fn propose(book: Book, budget: Int) -> Proposal {
   claim place.calls.size <= result.steps <= max(budget, 0)
@@ -91,12 +99,17 @@ fn Search.promote_each(edit self, steps: Int) {
   claim place.calls.size <= @steps - old @steps <= max(steps, 0)
 
   last_step = @steps + max(steps, 0)
+  @spare_cells =
+    total_free_cells(@book) - @runs.sum(run => i128(cells_for(@book, run, Standing {})))
   for at in 0..@runs.size {
     if @steps == last_step { return }
+    @spare_cells += cells_for(@book, @runs[at], Standing {})
     @take_from_lesser(at, last_step)
     for aim in Aim.all {
       while aim.beyond(@runs[at].standing()) is some(wanted) and @grant(at, wanted, last_step) {}
     }
+
+    @spare_cells -= cells_for(@book, @runs[at], @runs[at].standing())
   }
 }
 
@@ -158,18 +171,14 @@ fn Search.share(self, at: Int, wanted: Standing, last_step: Int) -> Int {
 fn Search.terms_for(self, at: Int, wanted: Standing) -> Terms? {
   if not wanted.beats(@runs[at].standing()) { return none }
   story = @runs[at].story()
+  if (try fewest_cells(@book, story, wanted)) > @spare_cells { return none }
   var terms = @terms(story)
   terms.owed[story] = Standing {
     ..wanted,
     start_page: min(wanted.start_page, terms.owed[story].start_page),
   }
 
-  var spare_cells = total_free_cells(@book)
-  for run in @runs {
-    spare_cells -= try fewest_cells(@book, run.story(), terms.owed[run.story()])
-  }
-
-  if spare_cells < 0 { none } else { terms }
+  terms
 }
 
 // The stories that can't move keep what they have. The front page keeps its lead, unless a more
@@ -231,6 +240,11 @@ fn fewest_cells(book: Book, story: Int, owed: Standing) -> Int? {
       )
     })
     .min()
+}
+
+// The same for a story whose run has at least that much.
+fn cells_for(book: Book, run: Run, owed: Standing) -> Int {
+  fewest_cells(book, run.story(), owed) else panic("the run has what's owed")
 }
 
 fn least_area(shapes: [Shape], least: Least) -> Int? {
