@@ -83,3 +83,12 @@ pub fn long_stories() -> Job {
     stories: List.filled(1_000, story),
   }
 }
+
+// They all fit, at nearly 400 to a page, if most are trimmed.
+pub fn small_ads() -> Job {
+  Job {
+    name: "4 pages of small ads",
+    pages: List.filled(4, Page { columns: 10, rows: 160 }),
+    stories: List.filled(1_500, Story { spans: spans_up_to(2, 1, [2, 2]), optional_paragraphs: 1 }),
+  }
+}

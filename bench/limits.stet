@@ -1,15 +1,23 @@
-// The owner's largest editions are laid out in time, and well enough.
+// The owner's largest editions are laid out in time, and well enough. test/ has its script.
 import pagefit { Options }
-import ./jobs { long_stories, time_allowed }
+import ./jobs { long_stories, small_ads, time_allowed }
 
 fn main() -> u8 {
   allowed = time_allowed()
-  unsearched = long_stories().measure(Options { budget: 0 })
   long = long_stories().measure(Options {})
-  is_right = unsearched.time <= allowed and long.time <= allowed and long.placed >= 512
-  if not is_right {
-    Console.print("each may take {allowed}, and 512 long stories should run")
+  ads = small_ads().measure(Options {})
+  unsearched = [long_stories(), small_ads()].map(job => job.measure(Options { budget: 0 }))
+
+  var faults = List<Text>()
+  if (unsearched + [long, ads]).any(outcome => outcome.time > allowed) {
+    faults.push("each should take at most {allowed}")
   }
 
-  u8(not is_right)
+  if long.placed < 512 { faults.push("at least 512 long stories should run") }
+  if ads.placed < 1_500 or ads.trimmed > 1_320 {
+    faults.push("every small ad should run, with about 1,300 trimmed")
+  }
+
+  for fault in faults { Console.print(fault) }
+  u8(not faults.is_empty())
 }

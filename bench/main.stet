@@ -1,7 +1,7 @@
 // Times the package on pages and editions of several sizes, with the default budget and with none.
 import pagefit { Options, Page, Rect }
 import random
-import ./jobs { Job, long_stories, made_up_story, newspaper }
+import ./jobs { Job, long_stories, made_up_story, newspaper, small_ads }
 
 fn measure(name: Str, columns: Int, rows: Int, story_count: Size) {
   var rng = random.new(1)
@@ -37,4 +37,5 @@ fn main() {
   measure_edition(newspaper(16, 6, 140, 10_000))
   measure_edition(newspaper(128, 6, 100, 1_000))
   measure_edition(long_stories())
+  measure_edition(small_ads())
 }
