@@ -18,11 +18,24 @@ fn drawn_long_stories(edit rng: Rng) -> Job {
   job
 }
 
+// A few pages, each with hundreds of blocks.
+fn drawn_small_ads(edit rng: Rng) -> Job {
+  var job = newspaper(3 + rng.below(3), 8 + rng.below(5), 140 + rng.below(60), 0)
+  (widest, may_jump) = (1 + rng.below(3), rng.chance(0.5))
+  job.stories = List.filled_by(1_500, _ => Story {
+    spans: spans_up_to(widest, 1, List.filled_by(2 + rng.below(2), _ => 1 + rng.below(2))),
+    optional_paragraphs: rng.below(2),
+    continue_after: if may_jump { some(1) } else { none },
+  })
+
+  job
+}
+
 fn main() -> u8 {
   allowed = time_allowed()
-  for seed in 0..6 {
+  for seed in 0..12 {
     var rng = random.new(seed)
-    job = drawn_long_stories(edit rng)
+    job = if seed % 2 == 0 { drawn_small_ads(edit rng) } else { drawn_long_stories(edit rng) }
     for options in [Options { budget: 0 }, Options {}] {
       if job.measure(options).time > allowed {
         Console.print("seed {seed} took longer than {allowed}")
