@@ -19,6 +19,9 @@ const shake_chance = 0.03
 // Weighing this many pages for one of a story's ways takes about as long as laying a block.
 const offers_per_step = 16
 
+// Packing a page goes through all of its pieces, even if it lays none. This many count as a step.
+const pieces_per_step = 32
+
 // A piece on a page, and the fewest cells that it takes there.
 data Berth { piece: Piece, page: Int, cells: Int }
 
@@ -80,6 +83,7 @@ pub fn Draft.house(edit self, stories: [Int], steps: Int, edit rng: Rng) -> (Lis
   while taken < steps {
     taken += 1
     if @to_pack.pop() is some(page) {
+      taken += min(@berths[page].size / pieces_per_step, steps - taken)
       var packed: List<Block>? = none
       if @load(page) <= @book.free_cells[page] {
         pieces = @berths[page].map(berth => berth.piece)

@@ -55,8 +55,7 @@ pub fn pack(
   // From here on, a story goes by its position among the pieces.
   before = laid[page].map(block => Block {
     ..block,
-    story: pieces.find_where(piece => piece.story == block.story)
-      else panic("each block has a piece"),
+    story: pieces.partition_point(piece => piece.story < block.story),
   })
 
   var found = add_to_holes(book, page, top_row, shapes, copy before), taken = 0
@@ -96,8 +95,10 @@ fn add_to_holes(
     return none
   }
 
+  var is_laid = List.filled(shapes.size, false)
+  for block in blocks { is_laid[block.story] = true }
   for story, own in shapes {
-    if blocks.any(block => block.story == story) { continue }
+    if is_laid[story] { continue }
     leg = try best_leg(book, page, top_row, blocks, story, own, Least {})
     blocks.push(leg.block)
   }
@@ -107,9 +108,10 @@ fn add_to_holes(
 
 // Returns the plan with every story in it, in one of its given shapes, and with the lead first.
 fn tightened(plan: [Pick], shapes: [List<Shape>]) -> List<Pick> {
-  var picks = copy plan
+  var picks = copy plan, positions = List<Int?>.filled(shapes.size, none)
+  for at, pick in plan { positions[pick.story] = at }
   for story, own in shapes {
-    at = plan.find_where(pick => pick.story == story)
+    at = positions[story]
     span = at.map(index => plan[index].shape.span)
     shape = own.min_by(each => (each.span != span, each.area())) else panic("it has a shape")
     if at is some(index) { picks[index].shape = shape } else { picks.push(Pick { story, shape }) }
