@@ -51,6 +51,8 @@ pub fn Sheet.highest_block(self, others: [Block], story: Int, shape: Shape, colu
 
 // Returns the row that a block has to move down to because of another, or else its own row.
 pub inline fn Sheet.row_clear_of(self, other: Block, block: Block) -> Int {
+  // On a crowded page, nearly every block is wholly above or below, which is quick to see.
+  if other.rect().bottom() <= block.row or other.row >= block.rect().bottom() { return block.row }
   if other.rect().overlaps(block.rect()) { return other.rect().bottom() }
   if @keeps_headlines_apart and other.headline().is_beside(block.headline()) {
     return other.headline().bottom()

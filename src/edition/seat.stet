@@ -364,10 +364,13 @@ pub fn best_leg(
   is_lead = lead_row(others, story) is none
   if is_lead and others.any(other => other.row < top_row) { return none }
 
+  // In this order, a block gets past a whole stack of others in one sweep.
+  var from_the_top = copy others
+  from_the_top.sort_by_int(other => other.row)
   var best: Block? = none
   for shape in reverse worth_trying {
     if best is some(block) and fullness(shape) < fullness(block.shape) { continue }
-    block = best_place(book, page, top_row, others, story, shape) else continue
+    block = best_place(book, page, top_row, from_the_top, story, shape) else continue
     if best is some(other)
         and fullness(shape) == fullness(other.shape)
         and merit_on(book, page, others, block) < merit_on(book, page, others, other) {
@@ -393,7 +396,7 @@ fn best_place(
   claim if result is some(block) and others.size == 0 { block.row == top_row }
   claim if result is none
       and top_row >= 0
-      and (others.size == 0 or is_led_by_first(others, story)) {
+      and (others.size == 0 or any other in others { other.story < story }) {
     has_no_place(book, page, others, shape, top_row)
   }
 
@@ -410,7 +413,7 @@ fn best_place(
   while column <= sheet.page.columns - shape.columns {
     invariant if best is none
         and top_row >= 0
-        and (others.size == 0 or is_led_by_first(others, story)) {
+        and (others.size == 0 or any other in others { other.story < story }) {
       every tried: Block {
         if tried.shape == shape
             and tried.column < column
