@@ -26,6 +26,25 @@ pub fn plan_of(sheet: Sheet, blocks: [Block]) -> List<Pick> {
   })
 }
 
+// Returns the block for the first of a plan's picks that isn't laid yet. It can't start above one
+// that was as wide and no deeper, and had the choice of columns, so a crowded page's top is
+// skipped.
+pub fn place_next(sheet: Sheet, plan: [Pick], laid: [Block]) -> Block {
+  claim place.calls.size <= 1
+
+  pick = plan[laid.size]
+  forerunner = plan[..laid.size].find_last_where(earlier => {
+    earlier.column is none
+      and earlier.shape.columns == pick.shape.columns
+      and earlier.shape.headline_rows == pick.shape.headline_rows
+      and earlier.shape.rows <= pick.shape.rows
+  })
+
+  top_row = forerunner.map(at => laid[at].row) else sheet.top_row
+  first = laid.find_where(block => block.rect().bottom() > top_row) else laid.size
+  place(Sheet { ..sheet, top_row }, laid[first..], pick)
+}
+
 // Returns the block for a pick that follows some others.
 pub fn place(sheet: Sheet, earlier: [Block], pick: Pick) -> Block {
   last_column = sheet.page.columns - pick.shape.columns

@@ -1,5 +1,6 @@
 import ./board { Board }
 import ./page { Page }
+import ./rect { Rect }
 import ./story { Span, Story }
 
 const briefs: List<Story> = List.filled(4, Story {
@@ -38,5 +39,31 @@ test "a varied plan keeps its stories and its lead, and can be recovered from it
     blocks = laid_out(board, plan)
     expect laid_out(board, plan_of(board.sheet(), blocks)).sorted_by(block => block.story)
       == blocks.sorted_by(block => block.story)
+  }
+}
+
+test "skipping the top of the page doesn't change where any pick goes" (
+  seed: u32,
+  keeps_headlines_apart: Bool,
+) {
+  var rng = random.new(seed)
+  notice = Rect { column: rng.below(4), row: rng.below(12), columns: 2, rows: 1 + rng.below(5) }
+  page = Page { columns: 5, rows: 30, notices: [notice] }
+  stories = List.filled_by(20, _ => Story {
+    spans: [1, 2, 3].map(columns => Span {
+      columns,
+      headline_rows: rng.below(3),
+      paragraph_lines: [1 + rng.below(8)],
+    }),
+  })
+
+  board = Board(page, stories, keeps_headlines_apart)
+  var plan = List.filled_by(20, story => Pick { story, shape: board.shapes[story][rng.below(3)] })
+  for _ in 0..20 {
+    vary(edit plan, board.shapes, page.columns, edit rng)
+    blocks = laid_out(board, plan)
+    for at, block in blocks {
+      expect place_next(board.sheet(), plan, blocks[..at]) == block
+    }
   }
 }

@@ -3,7 +3,7 @@
 import random { Rng }
 import ./board { Block }
 import ./page { Page }
-import ./plan { Pick, place, vary }
+import ./plan { Pick, place, place_next, vary }
 import ./shape { Shape }
 import ./sheet { Sheet }
 
@@ -103,7 +103,7 @@ fn walk(
     steps += max(trial.size - same, 1)
     trial_blocks.clear()
     trial_blocks.extend(blocks[..same])
-    for pick in trial[same..] { trial_blocks.push(place(sheet, trial_blocks, pick)) }
+    for _ in same..trial.size { trial_blocks.push(place_next(sheet, trial, trial_blocks)) }
 
     if same < trial.size and trial_blocks[0].row == sheet.top_row {
       trial_cost = visit(trial_blocks) else break
