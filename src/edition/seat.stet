@@ -262,9 +262,10 @@ fn best_run_from(
     if way.jump_after is not none {
       at_best = Standing { ..run.standing(), paragraphs: reach[at] }
       if rival is some(other) and not at_best.beats(other.standing()) { continue }
-      run.rest = best_landing(book, laid, gaps, story, way, page, least.paragraphs)
-      reach[at] = if run.rest is none { 0 } else { run.paragraphs() }
-      if run.rest is none { continue }
+      landing = best_landing(book, laid, gaps, story, way, page, least.paragraphs)
+      reach[at] = landing?.block.shape.paragraphs else 0
+      rest = landing else continue
+      run.rest = rest
     }
 
     if is_uncut(book, run) { return run }
@@ -299,7 +300,8 @@ fn best_landing(
   }
 
   claim if result is some(leg) {
-    from < leg.page
+    from < leg.page < book.pages.size
+      and 0 <= leg.page < laid.size
       and leg.block.story == story
       and way.rests.has(leg.block.shape)
       and may_join_page(book, laid[leg.page], leg)
@@ -350,7 +352,10 @@ pub fn best_leg(
     }
   }
 
-  claim if result is some(leg) { book.sheet(page, 0).is_open(others, leg.block) }
+  claim if result is some(leg) {
+    0 <= page < book.pages.size and book.sheet(page, 0).is_open(others, leg.block)
+  }
+
   claim if result is some(leg) {
     leg.page == page
       and leg.block.story == story
@@ -360,6 +365,10 @@ pub fn best_leg(
   }
 
   worth_trying = shapes.filter(shape => not rule_out(gaps, shape) and shape.runs(least))
+  prove every shape in shapes {
+    if rule_out(gaps, shape) { has_no_place(book, page, others, shape, top_row) }
+  }
+
   if worth_trying.is_empty() { return none }
   is_lead = lead_row(others, story) is none
   if is_lead and others.any(other => other.row < top_row) { return none }
@@ -368,7 +377,17 @@ pub fn best_leg(
   var from_the_top = copy others
   from_the_top.sort_by_int(other => other.row)
   var best: Block? = none
-  for shape in reverse worth_trying {
+  prove every block: Block {
+    book.sheet(page, 0).is_open(from_the_top, block) == book.sheet(page, 0).is_open(others, block)
+  }
+
+  for at, shape in reverse worth_trying {
+    invariant if best is none
+        and top_row >= 0
+        and (others.size == 0 or is_led_by_first(others, story)) {
+      every tried in worth_trying[at..] { has_no_place(book, page, others, tried, top_row) }
+    }
+
     if best is some(block) and fullness(shape) < fullness(block.shape) { continue }
     block = best_place(book, page, top_row, from_the_top, story, shape) else continue
     if best is some(other)
