@@ -10,7 +10,7 @@ import ./rules {
   are_the_holes, is_fairly_cut, is_held_over, is_in_free_space, is_running, never_side_by_side,
   share_no_cell,
 }
-import ./shape { Least, Placement, Shape, more_lines, stand_for, typeset }
+import ./shape { Least, Placement, Shape, typeset }
 import ./room { Setting, fits_in, is_allowed }
 import ./valid { is_valid_story }
 import ./story { Fate, Story }

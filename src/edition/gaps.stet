@@ -39,6 +39,7 @@ fn deepest_gap(page: Page, taken: [Rect], columns: Int) -> Gap {
 
   var rows = 0, column = 0
   while column <= page.columns - columns {
+    // No room that starts in a column that's been passed is deeper.
     invariant every room: Rect {
       if room.columns == columns and is_free(page, taken, room) and room.column < column {
         room.rows <= rows

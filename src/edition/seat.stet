@@ -248,6 +248,7 @@ fn best_run_from(
   top_row = try start_row(book, laid, story, page)
   var best: Run? = none
   for at, way in book.ways[story] {
+    // A way is only given up once it's known to have no landing.
     invariant if is_plain { has_reach(book, laid, story, page, reach) }
     invariant if best is none and is_plain {
       limit = if laid[page].size == 0 { top_row + 1 } else { max_measure }

@@ -51,24 +51,14 @@ pub proof fn sorted_stay_apart(board: Board, blocks: [Block], foot: Int) {
     blocks.filter(other => other.row >= foot).sorted_by(other => other.row)
   )
 
-  chosen = blocks.filter(other => other.row >= foot)
-  lower = chosen.sorted_by(other => other.row)
   prove blocks.all_distinct(block => block.story)
-  prove chosen.all_distinct(block => block.story)
-  permutation_distinct(chosen, lower, block => block.story)
   prove every a in blocks {
     every b in blocks {
       if a.story != b.story { not board.sheet().clash(a, b) }
     }
   } by {
-    prove if a.story != b.story {
-      board.are_sound_together(a, b) or board.are_sound_together(b, a)
-    }
-
     cells_show_contact(a.rect(), b.rect())
     cells_show_contact(a.headline(), b.headline())
-    cells_show_contact(b.rect(), a.rect())
-    cells_show_contact(b.headline(), a.headline())
   }
 }
 

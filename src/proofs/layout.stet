@@ -113,14 +113,13 @@ proof fn depth_has_no_room(
 
   block = blocks[at]
   story = board.stories[block.story]
-  prove rows <= board.page.rows
-  prove stand_for(board.shapes[block.story], story, board.page, setting)
   prove any each in board.shapes[block.story] { each.stands_for(setting) and each.rows <= rows }
   longer = board.shapes[block.story].first_where(
     each => each.stands_for(setting) and each.rows <= rows
   ) else return
+
+  // That shape is just as deep as this block, and no shallower than the story's own.
   fewer_fit(story, setting, longer.paragraphs, longer.rows, rows - 1)
-  prove longer.rows == rows
   fewer_fit(story, block.shape.setting(), longer.paragraphs, rows, block.shape.rows - 1)
   blocks_could_grow(board, blocks, placements, at, longer)
 }
@@ -130,8 +129,6 @@ proof fn fewer_fit(story: Story, fewer: Setting, paragraphs: Int, rows: Int, dee
   require is_valid_story(story) and is_allowed(story, fewer) and fewer.paragraphs <= paragraphs
   require fits_in(story, Setting { ..fewer, paragraphs }, rows)
   claim if rows <= deeper { fits_in(story, fewer, deeper) }
-
-  more_lines(story, story.spans[fewer.span], fewer.paragraphs, paragraphs)
 }
 
 proof fn blocks_could_grow(

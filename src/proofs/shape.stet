@@ -57,7 +57,7 @@ proof fn fits_from(story: Story, setting: Setting, body: Body, text_rows: Int, r
 }
 
 // A jump line is never longer than the paragraph that would take its place.
-pub proof fn more_lines(story: Story, span: Span, fewer: Int, more: Int) {
+proof fn more_lines(story: Story, span: Span, fewer: Int, more: Int) {
   require is_valid_span(span)
   claim if 0 <= fewer <= more <= span.paragraph_lines.size {
     lines_to_set(story, span, fewer) <= lines_to_set(story, span, more)
