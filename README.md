@@ -37,7 +37,7 @@ story 2 is held over: no_room
 demo/main.stet draws a whole front page in text. To see it, run `stet build demo/main.stet -o tmp/demo && tmp/demo`.
 
 ## What you give it
-Widths are in the grid's columns and depths in rows, where a row is one line of body text. Positions count from 0. A measurement may be up to 1,000,000,000, and a span may have up to 1,000 text columns, even if it's wider than the page. `fit` fails with an `InputError` if the input is past those limits or makes no sense, but a story that merely doesn't fit is held over.
+Widths are in the grid's columns and depths in rows, where a row is one line of body text. Positions count from 0. A measurement may be up to 1,000,000,000, and no span may have more than 1,000 text columns, even one that's wider than the page. `fit` fails with an `InputError` if the input is past those limits or makes no sense, but a story that merely doesn't fit is held over.
 
 | Field of `Story` | Meaning |
 |-|-|
@@ -68,7 +68,7 @@ With the cuts settled, it looks for the arrangement that puts important stories 
 
 The lead is the most important story that fits anywhere among the notices. It starts at the highest row where they leave room for it, even if it has to be narrow, cut or without its picture there. No story starts above it, so a gap beside the masthead that the lead can't use is a hole. If such a gap is meant to stay blank whatever the lead, cover it with a notice too.
 
-The same input always gives the same layout, but it may not be the best possible. The budget counts the blocks laid in trial layouts, and nearly all of it is spent whenever two or more stories are placed. The default of 1,000,000 takes about half a second for a page of 12 stories, and 4 seconds for one of 100 (bench/main.stet). The passes that fit one story at a time among the others run outside the budget, so even 0 gives a page that keeps every rule. They take longer the more stories you offer, so offering 10,000 for a page that holds 160 adds over 10 seconds.
+The same input always gives the same layout, but it may not be the best possible. The budget counts the blocks laid in trial layouts, and nearly all of it is spent whenever two or more stories are placed. The default of 1,000,000 takes about half a second for a page of 12 stories, and 3 seconds for one of 100 (bench/main.stet). The passes that fit one story at a time among the others run outside the budget, so even 0 gives a page that keeps every rule. They take longer the more stories you offer, so offering 10,000 for a page that holds 160 adds about 10 seconds.
 
 ## A whole edition
 `fit_edition` takes pages in order, each with its own grid and notices, one ranked list of stories, and the same options. The budget is for the whole edition, and pages count from 0.
@@ -107,11 +107,19 @@ A story is continued at most once, and only if the rest runs on a later page. Th
 
 It fails with an `EditionError`, which names the page or story, for what `fit` refuses, and for no pages, a spare front page, a tie to a missing page or a jump headline's depth that's out of range.
 
-Which stories run is settled first, by rank, so here too any story may be cut to let a lesser one run. While that's being settled, a story is continued only where one would otherwise be held over, so allowing jumps should run a better set at least as often as a worse one. That's an aim over many editions, and one edition can still come out worse.
+Which stories run is settled first, by rank, so here too any story may be cut to let a lesser one run. The search looks for room for each story with no new jump before it tries with one, so allowing jumps should run a better set at least as often as a worse one. That's an aim over many editions, and one edition can still come out worse.
 
 Then each story in turn, from the most important down, gets as much as it can of these, in this order: a picture, its paragraphs, an early page, paragraphs before the jump, and a near landing. A lesser story may be moved or cut for any of them. So a story is continued sooner than it's trimmed or starts later, and an edition with room to spare has many jumps and blank pages at the back. Last, each page is arranged as a single page is. These are aims, and aren't promised. In a crowded edition the search can leave a story cut while a lesser one is whole, and more budget helps.
 
-At the default budget, 16 pages with 120 stories take about a second (bench/main.stet), or 3 seconds if each has 30 paragraphs, six spans and two pictures. Offering 10,000 stories for 16 pages, or 1,000 for 128, takes 15 to 20 seconds.
+These times are from bench/main.stet:
+
+| Edition | Default budget | Budget of 0 |
+|-|-|-|
+| 16 pages, 120 stories | 0.7 s | 0.01 s |
+| 16 pages, 10,000 stories | 3 s | 0.5 s |
+| 128 pages, 1,000 stories | 4 s | 0.2 s |
+| 128 pages, 1,000 stories of 30 paragraphs, six spans and two pictures, which may be continued | 7 s | 0.6 s |
+| 4 pages, 1,500 small ads | 9 s | 0.4 s |
 
 ### Spare pages
 If you don't know how many pages you need, offer a few too many and mark them, as in `Page { columns: 3, rows: 24, is_spare: true }`. A spare page with no story or continuation on it is left out, with its notices and holes. The mark doesn't change how stories are fitted, so no story is cut or moved to empty a page. `fit` ignores it.
@@ -137,7 +145,7 @@ These are proved of every layout that `fit` returns:
 - No block has more than 1,000 text columns.
 - A story is held over only if the more important ones leave it no room that keeps the first three rules, at any span, picture or cut that you allowed. Its reason is right.
 - A story is trimmed or continued only if its own block and the holes have no room for more of it that keeps the first three rules. That covers every span, with the picture that it has.
-- Nor could it run any number of paragraphs more where it stands, if everything below it moved down as far as it grew.
+- Nor could such a story run more where it stands, by any number of paragraphs, if everything below it moved down as far as it grew.
 - Each cell that no notice or block covers is in exactly one hole, and no other cell is in any.
 - `steps` is no more than the budget, and counts every block that the search lays while rearranging a page.
 - Only a negative budget, or a page or story that's past the limits or makes no sense, is refused, and those always are. src/valid.stet defines them.
@@ -171,4 +179,5 @@ These are only tested:
 - Marking pages as spare doesn't change how stories are fitted. That's tested on generated editions, against the same ones unmarked.
 - On 200 small editions, it runs the same stories as trying every edition does, and does as well by each of them in turn. On about one small edition in 5,000 it does worse, even at the default budget.
 - On 30 overfull editions, at each of three budgets, allowing jumps runs a better set of stories at least as often as a worse one.
+- The benchmark's long stories and small ads each take at most 36 seconds, or on a slow machine three times as long as its other edition of 128 pages (test/large_editions.sh). So do drawn editions of both kinds, in slow/drawn_editions.stet, which is run by hand.
 - Its other preferences, on fixed editions in tests/edition_examples.tests and tests/edition_preferences.tests.
