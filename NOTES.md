@@ -4,29 +4,24 @@
 None.
 
 ## Rules that must always hold
+These hold at any budget, and comments and tests cite them by number. Rules 1 to 9 are for both calls. In an edition, a continuation has its story's rank, and every page that was offered counts as room, even one that's then left out.
+
 1. Nothing is printed over another story or a notice, or off the page.
-2. The lead is the most important story that fits anywhere among the notices, and it always runs. It starts at the highest row where the notices leave room for it, in any span, picture and cut that I allowed. That's what SPEC.md means by "the highest free row". No story starts above it, and free cells above it are holes.
-3. Only paragraphs that I marked optional are trimmed, and the last goes first. A story is continued only if I allowed it.
-4. No paragraph goes missing: each is placed, trimmed, continued or held over, and every placed line has a place in its story's block.
-5. Two headlines never run side by side, unless I allowed it.
-6. A story isn't held over if it would fit where a hole or a less important story is, unless running it there would break rule 2 or rule 5. So room above the lead doesn't count, and its headline has to clear those of the more important stories.
+2. The most important story that can start on the front page, even cut, leads it. The page of `fit` is a front page. On any page, the most important story with a block there starts at the highest row where the notices leave room for it, in any span, picture and cut that the caller allowed. That's what SPEC.md means by "the highest free row". Nothing starts above it, and free cells above it are holes. In an edition, a cut counts only if the rest could land among the more important stories, and a continuation's jump is taken as it stands.
+3. Only paragraphs that are marked optional are trimmed, and the last goes first. A story is continued only if the caller allowed it.
+4. No paragraph goes missing. Each is printed once, in order, with a place in its story's block for every line, or is trimmed, or is held over with its whole story. `fit` may also mark it as continued.
+5. Two headlines or jump headlines never run side by side, unless the caller allowed it.
+6. A story isn't held over if it would fit where a hole or a less important story is, unless running it there would break rule 2 or rule 5. So room above the lead doesn't count, and its headline has to clear those of the more important stories. In an edition, that covers every page that it may start on, with or without a jump. It's `too_large` if it couldn't run with the page or edition to itself, and otherwise `no_room`.
 7. The holes are exactly the space that's left.
-8. A story isn't cut if it could run more where it stands, by moving everything below it down to make way, however many paragraphs it would gain at once. Making way means moving down by no more than the story grows. Nor could a trimmed or continued story run more paragraphs, with the picture that it has, at any span and place in the space that its own block and the holes make up, while the other blocks stay put and rules 2 and 5 hold. This is so at any budget.
+8. A story isn't cut if it could run more where it stands, by moving everything below it down to make way, however many paragraphs it would gain at once. Making way means moving down by no more than the story grows. Nor could a cut story run more paragraphs, with the picture that it has, at any span and place in the space that its own blocks and the holes make up, while the other blocks stay put and rules 2 and 5 hold. In an edition, its paragraphs are counted over both blocks, and the holes are those of every page, with or without a jump.
+9. No block has more than 1,000 text columns.
 
-No block has more than 1,000 text columns, in either call.
+An edition has four more:
 
-In an edition, those hold at any budget, and a continuation has its story's rank. Rule 5 covers jump headlines, and three of the rules reach further:
-- Rule 2: the front page is led by the most important story that can start there, even cut. On each page, the most important story with a block there starts as high as the notices let it, and nothing starts above it. A cut counts only if the rest could land among the more important stories. For a continuation, the jump is taken as it stands.
-- Rule 6 covers every page that a story may start on, with or without a jump. A story is `too_large` if it couldn't run with the edition to itself, and otherwise `no_room`.
-- Rule 8 counts a story's paragraphs over both blocks. Its second half covers the holes of every page, with or without a jump.
-
-Those three count every page that I offered, even one that's then left out. An edition has five more:
-
-9. Every jump lands: a continued story has exactly one continuation, on a later page, starting at its next paragraph, and each names the other's page.
-10. Each paragraph is printed once, in order, or is optional and trimmed, or is held over with its whole story.
-11. A tied story never starts on another page. Its tie is both that page's position in my list and its printed number, so no page before it is left out.
+10. Every jump lands: a continued story has exactly one continuation, on a later page, starting at its next paragraph, and each names the other's page.
+11. A tied story never starts on another page. Its tie is both that page's position in the caller's list and its printed number, so no page before it is left out.
 12. A page that isn't spare, or that has any part of a story on it, is never left out.
-13. The pages that remain are in the order that I gave, each once.
+13. The pages that remain are in the order that they were offered, each once.
 
 ## Other rules
 - Two headlines are side by side if their blocks touch and the headlines share a row. One column between them, even an empty one, keeps them apart on any grid.
@@ -45,6 +40,5 @@ Those three count every page that I offered, even one that's then left out. An e
 - In an edition, a lesser story loses its picture before a better one is trimmed. The one-page call weighs the two.
 - In an edition, a story is continued sooner than trimmed, but its continuation always has a paragraph that isn't optional. So it may jump early to save its optional paragraphs, but never with those alone.
 - Every blank spare page is left out, with its notices and holes, unless rule 11 keeps it. A tied story that's held over keeps no page, and the tie doesn't reach a continuation's page.
-- The spare mark doesn't change how stories are fitted, and the one-page call ignores it.
 - Jump lines and fates give printed page numbers, from 0. Errors count pages as I offered them.
 - An edition whose front page is spare is refused. If any page also has a bad size or notice, that's the error.

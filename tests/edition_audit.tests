@@ -72,7 +72,7 @@ pub fn parts_of(model: Model, edition: Edition) -> List<Part> {
   parts
 }
 
-// Rules 3, 4 and 9 to 11, for one story's blocks.
+// Rules 3, 4, 10 and 11, for one story's blocks.
 fn audit_run(model: Model, edition: Edition, own: [Part]) {
   start = own[0]
   story = model.stories[start.story]
