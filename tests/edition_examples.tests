@@ -1,9 +1,9 @@
 // The owner's cases for an edition.
 import pagefit {
-  Edition, EditionBlock, EditionError, HeldOver, JumpLine, Options, Page, Picture, Span, Story,
-  TextColumn, fit, fit_edition,
+  Edition, EditionBlock, EditionError, HeldOver, JumpLine, Options, Page, Picture, PlacedPicture,
+  Span, Story, TextColumn, fit, fit_edition,
 }
-import ./helpers { at, rows_by_page, story_of, strips }
+import ./helpers { at, blocks_by_page, rows_by_page, story_of, strips }
 
 fn plain(lines: [Int]) -> Story { story_of([1], lines) }
 
@@ -165,4 +165,81 @@ test "the one-page call ignores ties and jump headlines, even bad ones" {
   page = Page { columns: 1, rows: 10 }
   marked = tied(with_jump_headline(jumper(), each(-1, 0, 7)), each(-1, 0, 3))
   expect fit(page, [marked]) == fit(page, [jumper()])
+}
+
+test "a story that fits whole jumps to let another run, if there's a budget to find that" {
+  pages = strips([11, 11])
+  stories = [Story { ..plain([3, 3]), continue_after: 1 }, plain([5]), plain([5])]
+  expect rows_by_page(fit_edition(pages, stories)) == ["0: 0-4, 1: 5-10", "0: 0-4, 2: 5-10"]
+
+  unsearched = fit_edition(pages, stories, Options { budget: 0 })
+  expect rows_by_page(unsearched) == ["0: 0-6", "1: 0-5"] and held(unsearched) == ["2 no_room"]
+  expect fit_edition(pages, stories[..2]).pages == unsearched.pages
+}
+
+test "a story jumps to keep a picture, and runs whole without one if it has nowhere to land" {
+  page = Page { columns: 2, rows: 5 }
+  story = Story {
+    ..story_of([2], [4, 4]),
+    pictures: [Picture { columns: 3, rows: 2 }, Picture { columns: 1, rows: 3 }],
+    continue_after: 1,
+  }
+
+  edition = fit_edition([page, page], [story])
+  start = edition.pages[0].blocks[0]
+  expect start.picture == PlacedPicture { option: 1, rect: at(1, 1, 1, 3) }
+  expect start.text_columns == [TextColumn { rect: at(0, 1, 1, 4), first_line: 0 }]
+  expect start.continued_on == JumpLine { rect: at(1, 4, 1, 1), page: 1 }
+  expect rows_by_page(edition) == ["0: 0-4", "0: 0-3"]
+
+  alone = fit_edition([page], [story])
+  expect alone.paragraphs == [[:placed(0), :placed(0)]] and alone.pages[0].blocks[0].picture is none
+}
+
+test "a jump line may have a wide text column to itself, at either end of the jump" {
+  span = Span { columns: 6, headline_rows: 1, paragraph_lines: [2, 2], text_width: 2 }
+  pages = List.filled(2, Page { columns: 6, rows: 2 })
+  edition = fit_edition(pages, [Story { spans: [span], continue_after: 1 }])
+  (start, rest) = (edition.pages[0].blocks[0], edition.pages[1].blocks[0])
+  expect start.text_columns.map(text => text.rect) == [at(0, 1, 2, 1), at(2, 1, 2, 1)]
+  expect start.continued_on?.rect == at(4, 1, 2, 1) and rest.continued_from?.rect == at(0, 1, 2, 1)
+  expect rest.text_columns == [
+    TextColumn { rect: at(2, 1, 2, 1), first_line: 0 },
+    TextColumn { rect: at(4, 1, 2, 1), first_line: 1 },
+  ]
+}
+
+test "no headline runs beside a jump headline, unless that's allowed or it has no rows" {
+  pages = [Page { columns: 1, rows: 6 }, Page { columns: 2, rows: 6 }]
+  (lead, brief) = (Story { ..plain([4, 4]), continue_after: 1 }, tied(plain([5]), 1))
+  apart = fit_edition(pages, [lead, brief])
+  expect blocks_by_page(apart) == [[at(0, 0, 1, 6)], [at(0, 0, 1, 6)]]
+  expect held(apart) == ["1 no_room"]
+
+  allowed = fit_edition(pages, [lead, brief], Options { allow_side_by_side_headlines: true })
+  expect blocks_by_page(allowed) == [[at(0, 0, 1, 6)], [at(0, 0, 1, 6), at(1, 0, 1, 6)]]
+  expect blocks_by_page(fit_edition(pages, [with_jump_headline(lead, 0), brief]))
+    == [[at(0, 0, 1, 6)], [at(0, 0, 1, 5), at(1, 0, 1, 6)]]
+}
+
+test "both calls leave the same holes around notices that overlap" {
+  page = Page { columns: 3, rows: 6, notices: [at(0, 0, 2, 2), at(1, 1, 2, 2)] }
+  stories = [story_of([3], [2])]
+  holes = [at(2, 0, 1, 1), at(0, 2, 1, 1), at(0, 5, 3, 1)]
+  layout = fit(page, stories)
+  expect layout.placements[0].block == at(0, 3, 3, 2) and layout.holes == holes
+
+  edition = fit_edition([page], stories)
+  expect blocks_by_page(edition) == [[at(0, 3, 3, 2)]] and edition.pages[0].holes == holes
+}
+
+test "the error is for the budget, or else a page, or else the first story with a fault" {
+  stories = [tied(plain([1]), 5), plain([0])]
+  (page, empty) = (Page { columns: 1, rows: 10 }, Page { columns: 1, rows: 0 })
+  expect fit_edition([page], stories) fails :bad_start_page(0)
+  expect fit(page, stories) fails :bad_story(1, :bad_paragraph)
+  expect fit_edition([empty], stories) fails :bad_page(0, :bad_size)
+  expect fit(empty, stories) fails :bad_page(:bad_size)
+  expect fit_edition([empty], stories, Options { budget: -1 }) fails :negative_budget
+  expect fit(empty, stories, Options { budget: -1 }) fails :negative_budget
 }

@@ -57,6 +57,10 @@ pub fn rows_by_page(edition: Edition) -> List<Text> {
   })
 }
 
+pub fn blocks_by_page(edition: Edition) -> List<List<Rect>> {
+  edition.pages.map(page => page.blocks.map(placed => placed.block))
+}
+
 // Up to `max_pages` pages, no two of which need have the same grid.
 pub fn random_pages(edit rng: Rng, max_pages: Int, max_columns: Int, max_rows: Int) -> List<Page> {
   List.filled_by(1 + rng.below(max_pages), _ => random_page(edit rng, max_columns, max_rows))
