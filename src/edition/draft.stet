@@ -6,9 +6,9 @@ import ../board { Block }
 import ../plan { place }
 import ../shape { Least }
 import ./book { Book, Way }
+import ./judge { misled_story }
 import ./pack { Piece, pack }
 import ./run { Leg, Run, Standing, by_page }
-import ./seat { misled_story }
 
 // How often a page or a story is chosen at random, so that the search doesn't go round in circles.
 const stray_chance = 0.2

@@ -5,7 +5,8 @@ import ../plan { Pick, place, plan_of }
 import ../shape { Least, Shape, shallowest_at_each_span }
 import ../walk { first_that_fits }
 import ./book { Book }
-import ./seat { best_leg, landing_row, start_row }
+import ./lead { landing_row, start_row }
+import ./leg { best_leg }
 
 // A block that's wanted: the start or the rest of one of a story's ways, and what it has to run.
 pub data Piece { story: Int, way: Int, is_rest: Bool, least: Least }

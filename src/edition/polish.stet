@@ -7,8 +7,8 @@ import ../plan { place, plan_of }
 import ../shape { Shape }
 import ../walk { Goal, best_that_fits }
 import ./book { Book }
+import ./judge { misled_story }
 import ./run { Run, move_blocks }
-import ./seat { misled_story }
 
 // Gives a page the best arrangement that a walk from this one comes across, unless that would break
 // rule 2 on an earlier page. Returns the steps that it took.

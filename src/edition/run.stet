@@ -56,7 +56,7 @@ pub fn Standing.least(self) -> Least {
   Least { paragraphs: @paragraphs, needs_picture: @has_picture }
 }
 
-// Returns each page's blocks, in the order of the runs.
+// Returns each page's blocks, in the order of the runs. All over this folder, that's called `laid`.
 pub fn by_page(runs: [Run], page_count: Size) -> List<List<Block>> {
   claim result.size == page_count
   claim every page, blocks in result { blocks == blocks_on(runs, page) }

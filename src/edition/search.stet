@@ -4,9 +4,10 @@ import ../plan { place }
 import ../shape { Least, Shape }
 import ./book { Book }
 import ./draft { Draft, Terms }
+import ./judge { are_apart }
 import ./polish { polish }
 import ./run { Run, Standing, by_page }
-import ./seat { are_apart, best_run }
+import ./seat { best_run }
 import ./settle { loses_a_story, seat_by_rank }
 
 pub data Proposal { runs: List<Run>, steps: Int }

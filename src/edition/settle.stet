@@ -3,8 +3,10 @@
 import ../board { Block }
 import ../shape { Least, Shape }
 import ./book { Book }
+import ./judge { allows, misled_story }
+import ./leg { merit_on }
 import ./run { Leg, Run, blocks_on, by_page, move_blocks }
-import ./seat { allows, best_run, merit_on, misled_story, run_on_pages }
+import ./seat { best_run, run_on_pages }
 import ./sound {
   are_ahead, are_sound_blocks, is_full, is_sound, leads_rightly, lesser_is_no_obstacle, may_join,
   page_stays_sound,

@@ -1,9 +1,19 @@
 // Why `best_run` finds room among the more important stories if there is any, and starts a lead as
 // high as it can.
-part of seat
+import ../../board { Block }
+import ../../held { Spot }
+import ../../rect { Rect, cells_show_contact, max_measure, overlap }
+import ../../rules { is_in_free_space }
+import ../../shape { Shape }
+import ../book { Book, Way }
+import ../course { Course, could_land_alone, could_run_by_itself, has_a_course, lands_no_higher }
+import ../run { Run, blocks_on }
+import ../sound {
+  is_led_by_first, is_open_block, is_open_course, leads_rightly, may_join, tells_its_story,
+}
 
 // Each page is blank, or is led by a more important story than this one.
-spec fn comes_last(book: Book, laid: [List<Block>], story: Int) -> Bool {
+pub spec fn comes_last(book: Book, laid: [List<Block>], story: Int) -> Bool {
   0 <= story < book.stories.size and laid.size == book.pages.size and every blocks in laid {
     blocks.size == 0
       or (is_led_by_first(blocks, story)
@@ -13,7 +23,7 @@ spec fn comes_last(book: Book, laid: [List<Block>], story: Int) -> Bool {
 }
 
 // Whether a shape has room on a page, at a row from `top_row` up to `limit`.
-spec fn has_place(
+pub spec fn has_place(
   book: Book,
   page: Int,
   others: [Block],
@@ -29,7 +39,13 @@ spec fn has_place(
 }
 
 // A shape has no room from the top row down, or on a blank page, at the top row itself.
-spec fn has_no_place(book: Book, page: Int, others: [Block], shape: Shape, top_row: Int) -> Bool {
+pub spec fn has_no_place(
+  book: Book,
+  page: Int,
+  others: [Block],
+  shape: Shape,
+  top_row: Int,
+) -> Bool {
   not has_place(
     book,
     page,
@@ -41,7 +57,7 @@ spec fn has_no_place(book: Book, page: Int, others: [Block], shape: Shape, top_r
 }
 
 // Whether one of the shapes has room above `limit`, and no higher than the page's first block.
-spec fn fits_above(
+pub spec fn fits_above(
   book: Book,
   laid: [List<Block>],
   page: Int,
@@ -54,14 +70,20 @@ spec fn fits_above(
   }
 }
 
-spec fn can_land(book: Book, laid: [List<Block>], way: Way, from: Int) -> Bool {
+pub spec fn can_land(book: Book, laid: [List<Block>], way: Way, from: Int) -> Bool {
   any page in 0..laid.size {
     page > from and fits_above(book, laid, page, way.rests, max_measure)
   }
 }
 
 // A way has no reach only if its jump can't land after this page.
-spec fn has_reach(book: Book, laid: [List<Block>], story: Int, page: Int, reach: [Int]) -> Bool {
+pub spec fn has_reach(
+  book: Book,
+  laid: [List<Block>],
+  story: Int,
+  page: Int,
+  reach: [Int],
+) -> Bool {
   ways = book.ways.get(story) else return false
   reach.size == ways.size and every at, way in ways {
     if reach[at] == 0 {
@@ -70,18 +92,18 @@ spec fn has_reach(book: Book, laid: [List<Block>], story: Int, page: Int, reach:
   }
 }
 
-spec fn can_take(book: Book, laid: [List<Block>], way: Way, page: Int, limit: Int) -> Bool {
+pub spec fn can_take(book: Book, laid: [List<Block>], way: Way, page: Int, limit: Int) -> Bool {
   fits_above(book, laid, page, way.starts, limit)
     and (way.jump_after is none or can_land(book, laid, way, page))
 }
 
-spec fn can_start(book: Book, laid: [List<Block>], story: Int, page: Int, limit: Int) -> Bool {
+pub spec fn can_start(book: Book, laid: [List<Block>], story: Int, page: Int, limit: Int) -> Bool {
   ways = book.ways.get(story) else return false
   any way in ways { can_take(book, laid, way, page, limit) }
 }
 
 // On a page that was blank, neither block could start higher.
-spec fn is_as_high(book: Book, laid: [List<Block>], run: Run) -> Bool {
+pub spec fn is_as_high(book: Book, laid: [List<Block>], run: Run) -> Bool {
   tells_its_story(book, run)
     and laid.size == book.pages.size
     and (if laid[run.start.page].size == 0 {
@@ -97,7 +119,7 @@ spec fn is_as_high(book: Book, laid: [List<Block>], run: Run) -> Bool {
     }
 }
 
-spec fn can_lead_front(book: Book, laid: [List<Block>], story: Int) -> Bool {
+pub spec fn can_lead_front(book: Book, laid: [List<Block>], story: Int) -> Bool {
   0 <= story < book.stories.size
     and (book.stories[story].start_page else 0) == 0
     and laid.size > 0
@@ -105,7 +127,7 @@ spec fn can_lead_front(book: Book, laid: [List<Block>], story: Int) -> Bool {
     and can_start(book, laid, story, 0, max_measure)
 }
 
-proof fn ways_are_enough_to_lead(book: Book, ahead: [Run], laid: [List<Block>], run: Run) {
+pub proof fn ways_are_enough_to_lead(book: Book, ahead: [Run], laid: [List<Block>], run: Run) {
   require laid.size == book.pages.size
     and every page, blocks in laid { blocks == blocks_on(ahead, page) }
   claim if comes_last(book, laid, run.story())
@@ -130,7 +152,7 @@ proof fn ways_are_enough_to_lead(book: Book, ahead: [Run], laid: [List<Block>], 
 }
 
 // A shape that goes inside an open block has room at its corner.
-proof fn shape_has_place(
+pub proof fn shape_has_place(
   book: Book,
   page: Int,
   others: [Block],
@@ -156,7 +178,13 @@ proof fn shape_has_place(
 }
 
 // If a course is open to a story, then so is one of its ways, from as high on the same page.
-proof fn course_has_way(book: Book, ahead: [Run], laid: [List<Block>], story: Int, course: Course) {
+pub proof fn course_has_way(
+  book: Book,
+  ahead: [Run],
+  laid: [List<Block>],
+  story: Int,
+  course: Course,
+) {
   require comes_last(book, laid, story)
     and every page, blocks in laid { blocks == blocks_on(ahead, page) }
   claim if is_open_course(book, ahead, story, course) {
@@ -180,7 +208,7 @@ proof fn course_has_way(book: Book, ahead: [Run], laid: [List<Block>], story: In
 }
 
 // If a continuation could start at a row of a blank page, then so can one of its way's shapes.
-proof fn landing_has_shape(book: Book, story: Int, way: Way, page: Int, spot: Spot) {
+pub proof fn landing_has_shape(book: Book, story: Int, way: Way, page: Int, spot: Spot) {
   require 0 <= story < book.stories.size
     and 0 <= page < book.pages.size
     and book.ways[story].has(way)
@@ -197,7 +225,7 @@ proof fn landing_has_shape(book: Book, story: Int, way: Way, page: Int, spot: Sp
   shape_has_place(book, page, [], story, shape, spot.block)
 }
 
-proof fn run_has_course(book: Book, run: Run) {
+pub proof fn run_has_course(book: Book, run: Run) {
   require may_join(book, [], run)
   claim has_a_course(book.pages, book.stories[run.story()])
 
