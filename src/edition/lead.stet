@@ -7,13 +7,12 @@ import ../rect { max_measure }
 import ../shape { Shape }
 import ./book { Book, Way }
 import ./course { could_land_alone, lands_no_higher }
-import ./gaps { gaps_for }
 import ./proofs/ways {
   can_land, can_lead_front, can_start, can_take, comes_last, has_place, landing_has_shape,
   shape_has_place,
 }
-import ./seat { best_landing }
 import ./sound { is_led_by_first }
+import ./survey { Survey }
 
 // Whether a story can start on the front page, and no more important one does.
 pub fn has_to_lead(book: Book, laid: [List<Block>], story: Int) -> Bool {
@@ -119,5 +118,5 @@ fn could_land(book: Book, laid: [List<Block>], story: Int, way: Way, from: Int) 
   }
 
   ahead = laid.map(blocks => blocks.filter(block => block.story < story))
-  best_landing(book, ahead, gaps_for(book, ahead, story), story, way, from, 1) is not none
+  Survey(book, ahead, story).best_landing(way, from, 1) is not none
 }

@@ -1,18 +1,16 @@
 // Places one block of a story on one page of an edition.
 import ../board { Block }
 import ../merit { merit_of_place }
-import ../shape { Least, Shape }
+import ../shape { Shape }
 import ../sheet { highest_is_enough }
 import ./book { Book }
-import ./gaps { Gap, are_gaps_on, rule_out }
 import ./lead { keeps_to, lead_row }
-import ./proofs/ways { has_no_place }
+import ./proofs/ways { has_no_place, is_placed_as_asked }
 import ./run { Leg }
 import ./sound { is_clear, is_led_by_first }
 
 // Returns a story's best block on a page whose lead starts at `top_row`: one with a picture, then
-// the one with the most paragraphs, and then the one with the most merit. The page's `gaps` only
-// make it quicker.
+// the one with the most paragraphs, and then the one with the most merit.
 pub fn best_leg(
   book: Book,
   page: Int,
@@ -20,37 +18,17 @@ pub fn best_leg(
   others: [Block],
   story: Int,
   shapes: [Shape],
-  least: Least,
-  gaps: [Gap] = [],
 ) -> Leg? {
-  proved require are_gaps_on(book, page, others, gaps)
-  claim if result is some(leg) and others.size == 0 { leg.block.row == top_row }
+  claim if result is some(leg) {
+    shapes.has(leg.block.shape) and is_placed_as_asked(book, page, top_row, others, story, leg)
+  }
+
   claim if result is none
       and top_row >= 0
       and (others.size == 0 or is_led_by_first(others, story)) {
-    every shape in shapes {
-      if shape.runs(least) { has_no_place(book, page, others, shape, top_row) }
-    }
+    every shape in shapes { has_no_place(book, page, others, shape, top_row) }
   }
 
-  claim if result is some(leg) {
-    0 <= page < book.pages.size and book.sheet(page, 0).is_open(others, leg.block)
-  }
-
-  claim if result is some(leg) {
-    leg.page == page
-      and leg.block.story == story
-      and shapes.has(leg.block.shape)
-      and leg.block.row >= top_row
-      and is_clear(book, page, others, leg.block)
-  }
-
-  worth_trying = shapes.filter(shape => not rule_out(gaps, shape) and shape.runs(least))
-  prove every shape in shapes {
-    if rule_out(gaps, shape) { has_no_place(book, page, others, shape, top_row) }
-  }
-
-  if worth_trying.is_empty() { return none }
   is_lead = lead_row(others, story) is none
   if is_lead and others.any(other => other.row < top_row) { return none }
 
@@ -62,11 +40,11 @@ pub fn best_leg(
     book.sheet(page, 0).is_open(from_the_top, block) == book.sheet(page, 0).is_open(others, block)
   }
 
-  for at, shape in reverse worth_trying {
+  for at, shape in reverse shapes {
     invariant if best is none
         and top_row >= 0
         and (others.size == 0 or is_led_by_first(others, story)) {
-      every tried in worth_trying[at..] { has_no_place(book, page, others, tried, top_row) }
+      every tried in shapes[at..] { has_no_place(book, page, others, tried, top_row) }
     }
 
     if best is some(block) and fullness(shape) < fullness(block.shape) { continue }

@@ -100,7 +100,7 @@ fn add_to_holes(
   for block in blocks { is_laid[block.story] = true }
   for story, own in shapes {
     if is_laid[story] { continue }
-    leg = try best_leg(book, page, top_row, blocks, story, own, Least {})
+    leg = try best_leg(book, page, top_row, blocks, story, own)
     blocks.push(leg.block)
   }
 

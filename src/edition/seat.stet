@@ -4,9 +4,7 @@ import ../rect { max_measure }
 import ../shape { Least }
 import ./book { Book, Way }
 import ./course { Course, has_a_course, lands_no_higher }
-import ./gaps { Gap, are_gaps_of, gaps_for }
 import ./lead { has_to_lead, landing_row, start_row }
-import ./leg { best_leg }
 import ./proofs/ways {
   can_land, can_start, can_take, comes_last, course_has_way, fits_above, has_reach, is_as_high,
   run_has_course, ways_are_enough_to_lead,
@@ -15,6 +13,7 @@ import ./run { Leg, Run, Standing, by_page }
 import ./sound {
   are_ahead, has_no_room, is_open_course, leads_rightly, may_join, may_join_page, tells_its_story,
 }
+import ./survey { Survey }
 
 // Returns the run with the best standing that leaves the others where they are, or none if there's
 // no room for the `least` that's asked for.
@@ -38,7 +37,7 @@ pub fn best_run(
   laid = by_page(others, book.pages.size)
   prove if are_ahead(book, others, story) { comes_last(book, laid, story) }
   pages = if has_to_lead(book, laid, story) { 1 } else { book.pages.size }
-  gaps = gaps_for(book, laid, story)
+  survey = Survey(book, laid, story)
   var best: Run? = none, reach = reach_of(book, story, may_jump)
   spec is_plain = least == (Least {}) and may_jump and comes_last(book, laid, story)
   for page in 0..pages {
@@ -51,7 +50,7 @@ pub fn best_run(
     }
 
     if not book.stories[story].may_start_on(page) { continue }
-    run = best_run_from(book, laid, gaps, story, page, least, best, edit reach) else continue
+    run = best_run_from(survey, page, least, best, edit reach) else continue
     proof ways_are_enough_to_lead(book, others, laid, run)
     if is_uncut(book, run) { return run }
     if is_improvement(run, best) { best = run }
@@ -78,13 +77,13 @@ pub fn run_on_pages(
   needed: [Int],
 ) -> Run? {
   pages = if has_to_lead(book, laid, story) { 1 } else { book.pages.size }
-  gaps = gaps_for(book, laid, story)
+  survey = Survey(book, laid, story)
   var reach = reach_of(book, story, true)
   for page in 0..pages {
     if not book.stories[story].may_start_on(page) { continue }
     elsewhere = needed.filter(each => each != page)
     if elsewhere.is_empty() {
-      return best_run_from(book, laid, gaps, story, page, least, none, edit reach) else continue
+      return best_run_from(survey, page, least, none, edit reach) else continue
     }
 
     [landing] = elsewhere else continue
@@ -92,14 +91,11 @@ pub fn run_on_pages(
     top_row = start_row(book, laid, story, page) else continue
     for way in book.ways[story] {
       row = landing_row(book, laid, story, way, landing) else continue
-      rest = best_leg(book, landing, row, laid[landing], story, way.rests, Least {
-        paragraphs: least.paragraphs,
-      }) else continue
+      rest = survey.best_leg_on(landing, row, way.rests, Least { paragraphs: least.paragraphs })
+        else continue
 
-      start = best_leg(book, page, top_row, laid[page], story, way.starts, Least {
-        ..least,
-        paragraphs: 1,
-      }) else continue
+      start = survey.best_leg_on(page, top_row, way.starts, Least { ..least, paragraphs: 1 })
+        else continue
 
       return Run { start, rest }
     }
@@ -144,17 +140,10 @@ fn reach_of(book: Book, story: Int, may_jump: Bool) -> List<Int> {
 // Returns the best run that starts on a page, though it may miss one that couldn't beat the `rival`
 // from an earlier page. A later start has no more pages to land on, so each way's `reach` keeps the
 // most that it could run from the last page tried, and saves searching those again.
-fn best_run_from(
-  book: Book,
-  laid: [List<Block>],
-  gaps: [List<Gap>],
-  story: Int,
-  page: Int,
-  least: Least,
-  rival: Run?,
-  edit reach: [Int],
-) -> Run? {
-  proved require are_gaps_of(book, laid, gaps)
+fn best_run_from(survey: Survey, page: Int, least: Least, rival: Run?, edit reach: [Int]) -> Run? {
+  spec book = survey.book
+  spec laid = survey.laid
+  spec story = survey.story
   spec is_plain = least == (Least {})
     and rival is none
     and comes_last(book, laid, story)
@@ -178,9 +167,9 @@ fn best_run_from(
       and if run.rest is some(rest) { may_join_page(book, laid[rest.page], rest) }
   }
 
-  top_row = try start_row(book, laid, story, page)
+  top_row = try start_row(survey.book, survey.laid, survey.story, page)
   var best: Run? = none
-  for at, way in book.ways[story] {
+  for at, way in survey.book.ways[survey.story] {
     // A way is only given up once it's known to have no landing.
     invariant if is_plain { has_reach(book, laid, story, page, reach) }
     invariant if best is none and is_plain {
@@ -190,74 +179,19 @@ fn best_run_from(
 
     if reach[at] == 0 { continue }
     at_start = if way.jump_after is none { least } else { Least { ..least, paragraphs: 1 } }
-    start = best_leg(book, page, top_row, laid[page], story, way.starts, at_start, gaps[page])
-      else continue
+    start = survey.best_leg_on(page, top_row, way.starts, at_start) else continue
     var run = Run { start }
     if way.jump_after is not none {
       at_best = Standing { ..run.standing(), paragraphs: reach[at] }
       if rival is some(other) and not at_best.beats(other.standing()) { continue }
-      landing = best_landing(book, laid, gaps, story, way, page, least.paragraphs)
+      landing = survey.best_landing(way, page, least.paragraphs)
       reach[at] = landing?.block.shape.paragraphs else 0
       rest = landing else continue
       run.rest = rest
     }
 
-    if is_uncut(book, run) { return run }
+    if is_uncut(survey.book, run) { return run }
     if is_improvement(run, best) { best = run }
-  }
-
-  best
-}
-
-// Returns the continuation that runs the most, on the nearest page after `from` that has room for
-// it.
-pub fn best_landing(
-  book: Book,
-  laid: [List<Block>],
-  gaps: [List<Gap>],
-  story: Int,
-  way: Way,
-  from: Int,
-  paragraphs: Int,
-) -> Leg? {
-  proved require are_gaps_of(book, laid, gaps)
-  claim if result is some(leg)
-      and comes_last(book, laid, story)
-      and book.ways[story].has(way)
-      and laid[leg.page].size == 0
-      and way.jump_after is some(first) {
-    lands_no_higher(book.pages[leg.page], book.stories[story], first, leg.block.row)
-  }
-
-  claim if paragraphs == 1 and comes_last(book, laid, story) and book.ways[story].has(way) {
-    (result is not none) == can_land(book, laid, way, from)
-  }
-
-  claim if result is some(leg) {
-    from < leg.page < book.pages.size
-      and 0 <= leg.page < laid.size
-      and leg.block.story == story
-      and way.rests.has(leg.block.shape)
-      and may_join_page(book, laid[leg.page], leg)
-  }
-
-  var best: Leg? = none, least = Least { paragraphs }
-  for page in from + 1..book.pages.size {
-    invariant if paragraphs == 1 and comes_last(book, laid, story) and book.ways[story].has(way) {
-      if best is none {
-        least == (Least {}) and every tried in from + 1..page {
-          not fits_above(book, laid, tried, way.rests, max_measure)
-        }
-      } else {
-        can_land(book, laid, way, from)
-      }
-    }
-
-    top_row = landing_row(book, laid, story, way, page) else continue
-    leg = best_leg(book, page, top_row, laid[page], story, way.rests, least, gaps[page])
-      else continue
-    if leg.block.shape.paragraphs == book.stories[story].paragraph_count() { return leg }
-    (best, least) = (leg, leg.block.shape.and_more())
   }
 
   best

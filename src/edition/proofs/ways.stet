@@ -7,9 +7,10 @@ import ../../rules { is_in_free_space }
 import ../../shape { Shape }
 import ../book { Book, Way }
 import ../course { Course, could_land_alone, could_run_by_itself, has_a_course, lands_no_higher }
-import ../run { Run, blocks_on }
+import ../run { Leg, Run, blocks_on }
 import ../sound {
-  is_led_by_first, is_open_block, is_open_course, leads_rightly, may_join, tells_its_story,
+  is_clear, is_led_by_first, is_open_block, is_open_course, leads_rightly, may_join,
+  tells_its_story,
 }
 
 // Each page is blank, or is led by a more important story than this one.
@@ -54,6 +55,24 @@ pub spec fn has_no_place(
     top_row,
     if others.size == 0 { top_row + 1 } else { max_measure },
   )
+}
+
+// The leg is the story's, on this page and clear of the others. It's no higher than the top row,
+// and on a blank page it's just there.
+pub spec fn is_placed_as_asked(
+  book: Book,
+  page: Int,
+  top_row: Int,
+  others: [Block],
+  story: Int,
+  leg: Leg,
+) -> Bool {
+  leg.page == page
+    and leg.block.story == story
+    and leg.block.row >= top_row
+    and (others.size > 0 or leg.block.row == top_row)
+    and is_clear(book, page, others, leg.block)
+    and book.sheet(page, 0).is_open(others, leg.block)
 }
 
 // Whether one of the shapes has room above `limit`, and no higher than the page's first block.
