@@ -13,6 +13,16 @@ part proofs/book
 // The shapes that a story can take with a jump after a given number of paragraphs, or with no jump.
 pub data Way { jump_after: Int?, starts: List<Shape>, rests: List<Shape> }
 
+// Which stories a search may continue, of those whose editor allowed it.
+pub type Jumps = for_any | only_for(Set<Int>)
+
+fn Jumps.allow(self, story: Int) -> Bool {
+  match self {
+    :for_any => true
+    :only_for(stories) => stories.has(story)
+  }
+}
+
 // All that stays the same while an edition is laid out.
 pub type Book {
   pub readonly pages: [Page],
@@ -29,6 +39,8 @@ pub type Book {
   claim @ways.size == @stories.size and every rank, story in @stories {
     every way in @ways[rank] { way.suits(story) }
   }
+
+  claim every ways in @ways { start_unbroken(ways) }
 
   claim every rank, story in @stories {
     every course: Course {
@@ -83,7 +95,7 @@ pub fn Book.new(pages: [Page], stories: [Story], keeps_headlines_apart: Bool) ->
 
 fn ways_of(story: Story, page: Page) -> List<Way> {
   proved require is_valid_story(story) and has_valid_jump_headlines(story)
-  claim every way in result { way.suits(story) }
+  claim start_unbroken(result) and every way in result { way.suits(story) }
   claim every way in result { way.has_every_rest(story, page) }
 
   claim every course: Course {
@@ -113,6 +125,17 @@ fn ways_of(story: Story, page: Page) -> List<Way> {
 
 pub fn Book.way(self, story: Int, jump_after: Int?) -> read Way? {
   @ways[story].first_where(way => way.jump_after == jump_after)
+}
+
+// Returns the ways that are open to a story in a search. Each has the same position as in `ways`.
+pub fn Book.open_ways(self, story: Int, jumps: Jumps) -> [Way] {
+  claim result.size <= @ways[story].size and every at, way in @ways[story] {
+    result.get(at) == if way.jump_after is none or jumps.allow(story) { some(way) } else { none }
+  }
+
+  claim if jumps is :for_any { result == @ways[story] }
+
+  if jumps.allow(story) { @ways[story] } else { @ways[story][..1] }
 }
 
 pub fn Book.sheet(self, page: Int, top_row: Int) -> Sheet {

@@ -5,7 +5,7 @@ import random { Rng }
 import ../board { Block }
 import ../plan { place }
 import ../shape { Least }
-import ./book { Book, Way }
+import ./book { Book, Jumps }
 import ./judge { misled_story }
 import ./pack { Piece, pack }
 import ./run { Leg, Run, Standing, by_page }
@@ -33,8 +33,7 @@ pub data Terms {
   owed: List<Standing>,
   // More important stories than this stay on their pages.
   first_movable: Int,
-  // The stories that may not be continued, whatever their editor allowed.
-  unbroken: Set<Int> = Set(),
+  jumps: Jumps = :for_any,
 }
 
 pub type Draft {
@@ -95,7 +94,8 @@ pub fn Draft.house(edit self, stories: [Int], steps: Int, edit rng: Rng) -> (Lis
 
       if packed is some(blocks) { @laid[page] = blocks } else { @relieve(page, edit rng) }
     } else if @homeless.pop() is some(story) {
-      taken += min(@ways(story).size * @book.pages.size / offers_per_step, steps - taken)
+      ways = @book.open_ways(story, @terms.jumps).size
+      taken += min(ways * @book.pages.size / offers_per_step, steps - taken)
       offer = @best_offer(story, edit rng) else break
       @move_in(offer.start)
       if offer.rest is some(berth) { @move_in(berth) }
@@ -117,10 +117,6 @@ fn Draft.steps_to_pack(self, pieces: Size, limit: Int, edit rng: Rng) -> Int {
   var steps = min(2 * (pieces + 2) * (pieces + 2), limit)
   while steps <= limit / 2 and rng.chance(0.4) { steps *= 2 }
   steps
-}
-
-fn Draft.ways(self, story: Int) -> [Way] {
-  if @terms.unbroken.has(story) { @book.ways[story][..1] } else { @book.ways[story] }
 }
 
 fn Draft.load(self, page: Int) -> Int { @berths[page].sum(berth => berth.cells) }
@@ -148,7 +144,7 @@ fn Draft.berth(self, story: Int, way: Int, is_rest: Bool, page: Int) -> Berth? {
 fn Draft.best_offer(self, story: Int, edit rng: Rng) -> Offer? {
   strays = rng.chance(stray_chance)
   var best: Offer? = none
-  for way, each in @ways(story) {
+  for way, each in @book.open_ways(story, @terms.jumps) {
     // The best place to land after this page.
     var rest: Berth? = none, rest_strain = 0.0
     for page in reverse 0..@book.pages.size {

@@ -2,7 +2,7 @@
 import random { Rng }
 import ../plan { place }
 import ../shape { Least, Shape }
-import ./book { Book }
+import ./book { Book, Jumps }
 import ./draft { Draft, Terms }
 import ./judge { are_apart }
 import ./polish { polish }
@@ -63,10 +63,10 @@ fn Search.choose_stories(edit self, budget: Int) {
     cells = fewest_cells(book, story, Standing {}) else continue
     if cells > spare_cells { continue }
     share = max((budget / 2 - (@steps - jump_steps)) / 4, least_share)
-    var is_in = @admit(story, share, may_jump: false)
+    var is_in = @admit(story, share, @no_new_jumps())
     if not is_in and has_jumps {
       (rng, steps) = (copy @rng, @steps)
-      is_in = @admit(story, (budget / 4 - jump_steps) / 4, may_jump: true)
+      is_in = @admit(story, (budget / 4 - jump_steps) / 4, :for_any)
       @rng = rng
       jump_steps += @steps - steps
     }
@@ -75,23 +75,22 @@ fn Search.choose_stories(edit self, budget: Int) {
   }
 }
 
-// Looks for room for one more story, and returns whether it found any. Unless it `may_jump`, no
-// story is newly continued.
-fn Search.admit(edit self, story: Int, steps: Int, may_jump: Bool) -> Bool {
+// The stories that are continued already may stay so.
+fn Search.no_new_jumps(self) -> Jumps {
+  :only_for(Set.of(@runs.filter(run => run.rest is not none).map(run => run.story())))
+}
+
+// Looks for room for one more story, and returns whether it found any.
+fn Search.admit(edit self, story: Int, steps: Int, jumps: Jumps) -> Bool {
   claim place.calls.size <= @steps - old @steps <= max(steps, 0)
 
-  if best_run(@book, @runs, story, may_jump: may_jump) is some(run) {
+  if best_run(@book, @runs, story, jumps: jumps) is some(run) {
     @runs.push(run)
     return true
   }
 
-  if steps <= @runs.size or best_run(@book, [], story, may_jump: may_jump) is none { return false }
-  var terms = @terms(0)
-  if not may_jump {
-    terms.unbroken = Set.of(@runs.filter(run => run.rest is none).map(run => run.story()) + [story])
-  }
-
-  @house(terms, copy @runs, [story], steps)
+  if steps <= @runs.size or best_run(@book, [], story, jumps: jumps) is none { return false }
+  @house(Terms { ..@terms(0), jumps }, copy @runs, [story], steps)
 }
 
 // Gives each story in turn the best standing that it can, while the more important ones keep

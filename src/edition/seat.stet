@@ -2,7 +2,7 @@
 import ../board { Block }
 import ../rect { max_measure }
 import ../shape { Least }
-import ./book { Book, Way }
+import ./book { Book, Jumps }
 import ./course { Course, has_a_course, lands_no_higher }
 import ./lead { has_to_lead, landing_row, start_row }
 import ./proofs/ways {
@@ -22,13 +22,16 @@ pub fn best_run(
   others: [Run],
   story: Int,
   least: Least = Least {},
-  may_jump: Bool = true,
+  jumps: Jumps = :for_any,
 ) -> Run? {
   claim if result is some(run) and are_ahead(book, others, story) {
     leads_rightly(book, others, run)
   }
 
-  claim if result is none and least == (Least {}) and may_jump and are_ahead(book, others, story) {
+  claim if result is none
+      and least == (Least {})
+      and jumps is :for_any
+      and are_ahead(book, others, story) {
     has_no_room(book, others, story)
   }
 
@@ -38,8 +41,8 @@ pub fn best_run(
   prove if are_ahead(book, others, story) { comes_last(book, laid, story) }
   pages = if has_to_lead(book, laid, story) { 1 } else { book.pages.size }
   survey = Survey(book, laid, story)
-  var best: Run? = none, reach = reach_of(book, story, may_jump)
-  spec is_plain = least == (Least {}) and may_jump and comes_last(book, laid, story)
+  var best: Run? = none, reach = reach_of(book, story, jumps)
+  spec is_plain = least == (Least {}) and jumps is :for_any and comes_last(book, laid, story)
   for page in 0..pages {
     invariant if best is none and is_plain {
       has_reach(book, laid, story, page, reach) and every tried in 0..page {
@@ -56,7 +59,10 @@ pub fn best_run(
     if is_improvement(run, best) { best = run }
   }
 
-  prove if best is none and least == (Least {}) and may_jump and are_ahead(book, others, story) {
+  prove if best is none
+      and least == (Least {})
+      and jumps is :for_any
+      and are_ahead(book, others, story) {
     has_no_room(book, others, story)
   } by {
     prove comes_last(book, laid, story)
@@ -78,7 +84,7 @@ pub fn run_on_pages(
 ) -> Run? {
   pages = if has_to_lead(book, laid, story) { 1 } else { book.pages.size }
   survey = Survey(book, laid, story)
-  var reach = reach_of(book, story, true)
+  var reach = reach_of(book, story, :for_any)
   for page in 0..pages {
     if not book.stories[story].may_start_on(page) { continue }
     elsewhere = needed.filter(each => each != page)
@@ -126,15 +132,12 @@ fn is_uncut(book: Book, run: Run) -> Bool {
     and (run.standing().has_picture or story.pictures.is_empty())
 }
 
-// Returns the most paragraphs that each of a story's ways could run, before any page is tried.
-fn reach_of(book: Book, story: Int, may_jump: Bool) -> List<Int> {
-  claim result.size == book.ways[story].size
-  claim if may_jump {
-    every most in result { most > 0 }
-  }
+// Returns the most paragraphs that each open way could run, before any page is tried.
+fn reach_of(book: Book, story: Int, jumps: Jumps) -> List<Int> {
+  claim if jumps is :for_any { result.size == book.ways[story].size }
+  claim every most in result { most > 0 }
 
-  count = book.stories[story].paragraph_count()
-  book.ways[story].map(way => if may_jump or way.jump_after is none { count } else { 0 })
+  List.filled(book.open_ways(story, jumps).size, book.stories[story].paragraph_count())
 }
 
 // Returns the best run that starts on a page, though it may miss one that couldn't beat the `rival`
@@ -169,7 +172,7 @@ fn best_run_from(survey: Survey, page: Int, least: Least, rival: Run?, edit reac
 
   top_row = try start_row(survey.book, survey.laid, survey.story, page)
   var best: Run? = none
-  for at, way in survey.book.ways[survey.story] {
+  for at, way in survey.book.ways[survey.story][..reach.size] {
     // A way is only given up once it's known to have no landing.
     invariant if is_plain { has_reach(book, laid, story, page, reach) }
     invariant if best is none and is_plain {

@@ -13,6 +13,11 @@ pub spec fn Way.suits(self, story: Story) -> Bool {
     }
 }
 
+// The first way has no jump, and every other has one.
+spec fn start_unbroken(ways: [Way]) -> Bool {
+  ways.size > 0 and every at, way in ways { (way.jump_after is none) == (at == 0) }
+}
+
 // Whether the way has a shape to go inside each of a course's blocks.
 pub spec fn Way.stands_for(self, story: Story, course: Course) -> Bool {
   first = course.spot.setting.paragraphs
