@@ -31,6 +31,9 @@ pub fn Shape.area(self) -> Int { @columns * @rows }
 // The least of a story that has to run. Any of its pictures will do.
 pub data Least { paragraphs: Int = 1, needs_picture: Bool = false }
 
+// What a continuation has to run, for the whole story to run this much. It never has the picture.
+pub fn Least.after_jump(self) -> Least { Least { paragraphs: @paragraphs } }
+
 pub fn Shape.runs(self, least: Least) -> Bool {
   @paragraphs >= least.paragraphs and (@picture is not none or not least.needs_picture)
 }

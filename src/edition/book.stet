@@ -2,7 +2,7 @@
 import ../held { Spot }
 import ../page { Page }
 import ../room { Setting, fits_in, needs_jump_line, rest_fits_in }
-import ../shape { Shape, continuations_of, openings_of, shapes_of, stand_for_rest }
+import ../shape { Least, Shape, continuations_of, openings_of, shapes_of, stand_for_rest }
 import ../sheet { Sheet }
 import ../story { Story }
 import ../valid { has_valid_jump_headlines, is_valid_page, is_valid_story }
@@ -12,6 +12,11 @@ part proofs/book
 
 // The shapes that a story can take with a jump after a given number of paragraphs, or with no jump.
 pub data Way { jump_after: Int?, starts: List<Shape>, rests: List<Shape> }
+
+// What its first block has to run, for the whole story to run this much.
+pub fn Way.least_at_start(self, whole: Least) -> Least {
+  if @jump_after is none { whole } else { Least { ..whole, paragraphs: 1 } }
+}
 
 // Which stories a search may continue, of those whose editor allowed it.
 pub type Jumps = for_any | only_for(Set<Int>)

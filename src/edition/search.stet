@@ -233,11 +233,9 @@ fn total_free_cells(book: Book) -> i128 { book.free_cells.sum(cells => i128(cell
 fn fewest_cells(book: Book, story: Int, owed: Standing) -> Int? {
   book.ways[story]
     .filter_map(way => {
-      if way.jump_after is none { return least_area(way.starts, owed.least()) }
-      some(
-        (try least_area(way.starts, Least { needs_picture: owed.has_picture }))
-          + (try least_area(way.rests, Least { paragraphs: owed.paragraphs }))
-      )
+      at_start = try least_area(way.starts, way.least_at_start(owed.least()))
+      if way.jump_after is none { return some(at_start) }
+      some(at_start + (try least_area(way.rests, owed.least().after_jump())))
     })
     .min()
 }

@@ -1,19 +1,24 @@
 // Searches an edition for one story's run, while the others stay where they are.
+//
+// A step that's marked as a shortcut only saves time. Without it, the answers would be the same.
 import ../board { Block }
 import ../rect { max_measure }
 import ../shape { Least }
-import ./book { Book, Jumps }
-import ./course { Course, has_a_course, lands_no_higher }
+import ./book { Book, Jumps, Way }
+import ./course { Course, has_a_course }
 import ./lead { has_to_lead, landing_row, start_row }
 import ./proofs/ways {
-  can_land, can_start, can_take, comes_last, course_has_way, fits_above, has_reach, is_as_high,
-  run_has_course, ways_are_enough_to_lead,
+  can_land, can_start, can_take, comes_last, course_has_way, is_as_high, limit_on, run_has_course,
+  ways_are_enough_to_lead,
 }
-import ./run { Leg, Run, Standing, by_page }
+import ./run { Run, Standing, by_page }
 import ./sound {
-  are_ahead, has_no_room, is_open_course, leads_rightly, may_join, may_join_page, tells_its_story,
+  are_ahead, has_no_room, is_no_higher_than_lead, is_led_by_first, is_open_course, leads_rightly,
+  may_join, may_join_page, tells_its_story,
 }
 import ./survey { Survey }
+
+part proofs/seat
 
 // Returns the run with the best standing that leaves the others where they are, or none if there's
 // no room for the `least` that's asked for.
@@ -24,48 +29,41 @@ pub fn best_run(
   least: Least = Least {},
   jumps: Jumps = :for_any,
 ) -> Run? {
+  spec takes_any_run = least == (Least {}) and jumps is :for_any and are_ahead(book, others, story)
+  claim if result is some(run) { run.story() == story and may_join(book, others, run) }
   claim if result is some(run) and are_ahead(book, others, story) {
     leads_rightly(book, others, run)
   }
 
-  claim if result is none
-      and least == (Least {})
-      and jumps is :for_any
-      and are_ahead(book, others, story) {
-    has_no_room(book, others, story)
-  }
-
-  claim if result is some(run) { run.story() == story and may_join(book, others, run) }
+  claim if result is none and takes_any_run { has_no_room(book, others, story) }
 
   laid = by_page(others, book.pages.size)
   prove if are_ahead(book, others, story) { comes_last(book, laid, story) }
-  pages = if has_to_lead(book, laid, story) { 1 } else { book.pages.size }
-  survey = Survey(book, laid, story)
-  var best: Run? = none, reach = reach_of(book, story, jumps)
-  spec is_plain = least == (Least {}) and jumps is :for_any and comes_last(book, laid, story)
-  for page in 0..pages {
-    invariant if best is none and is_plain {
-      has_reach(book, laid, story, page, reach) and every tried in 0..page {
-        if book.stories[story].may_start_on(tried) {
-          not can_start(book, laid, story, tried, max_measure)
-        }
+  var seeker = Seeker(book, laid, story, least, jumps), best: Run? = none
+  for page in 0..book.pages.size {
+    invariant if best is none and takes_any_run {
+      seeker.has_reach(page) and every tried in 0..page {
+        if seeker.may_start_on(tried) { not can_start(book, laid, story, tried, max_measure) }
       }
     }
 
-    if not book.stories[story].may_start_on(page) { continue }
-    run = best_run_from(survey, page, least, best, edit reach) else continue
+    if not seeker.may_start_on(page) { continue }
+    run = seeker.best_run_from(page, rival: best) else continue
     proof ways_are_enough_to_lead(book, others, laid, run)
+
+    // Shortcut: a later start can't beat this one.
     if is_uncut(book, run) { return run }
     if is_improvement(run, best) { best = run }
   }
 
-  prove if best is none
-      and least == (Least {})
-      and jumps is :for_any
-      and are_ahead(book, others, story) {
-    has_no_room(book, others, story)
-  } by {
+  prove if best is none and takes_any_run { has_no_room(book, others, story) } by {
     prove comes_last(book, laid, story)
+    prove every page in 0..book.pages.size {
+      if book.stories[story].may_start_on(page) {
+        not can_start(book, laid, story, page, max_measure)
+      }
+    }
+
     prove every course: Course { not is_open_course(book, others, story, course) } by {
       course_has_way(book, others, laid, story, course)
     }
@@ -82,29 +80,16 @@ pub fn run_on_pages(
   least: Least,
   needed: [Int],
 ) -> Run? {
-  pages = if has_to_lead(book, laid, story) { 1 } else { book.pages.size }
-  survey = Survey(book, laid, story)
-  var reach = reach_of(book, story, :for_any)
-  for page in 0..pages {
-    if not book.stories[story].may_start_on(page) { continue }
-    elsewhere = needed.filter(each => each != page)
-    if elsewhere.is_empty() {
-      return best_run_from(survey, page, least, none, edit reach) else continue
+  var seeker = Seeker(book, laid, story, least, :for_any)
+  for page in 0..book.pages.size {
+    if not seeker.may_start_on(page) { continue }
+    run = match needed.filter(each => each != page) {
+      [] => seeker.best_run_from(page, rival: none)
+      [landing] if landing > page => seeker.first_run_between(page, landing)
+      else => none
     }
 
-    [landing] = elsewhere else continue
-    if landing < page { continue }
-    top_row = start_row(book, laid, story, page) else continue
-    for way in book.ways[story] {
-      row = landing_row(book, laid, story, way, landing) else continue
-      rest = survey.best_leg_on(landing, row, way.rests, Least { paragraphs: least.paragraphs })
-        else continue
-
-      start = survey.best_leg_on(page, top_row, way.starts, Least { ..least, paragraphs: 1 })
-        else continue
-
-      return Run { start, rest }
-    }
+    if run is not none { return run }
   }
 
   none
@@ -121,6 +106,104 @@ pub fn fits_alone(book: Book, story: Int) -> Bool {
   true
 }
 
+// One search for a run. It has to try the pages in order, since `reach` is good only for later
+// ones.
+type Seeker {
+  survey: Survey,
+  least: Least,
+  ways: [Way],
+  has_to_lead: Bool,
+  // For each of the ways. It only saves time.
+  reach: List<Reach>,
+}
+
+// The most paragraphs that a way's jump could lead to. A later start has no more pages to land on,
+// so what was found from one page is a limit for the next.
+type Reach = up_to(Int) | cannot_land
+
+fn Seeker.new(book: Book, laid: [List<Block>], story: Int, least: Least, jumps: Jumps) -> Seeker {
+  ways = book.open_ways(story, jumps)
+  Seeker {
+    survey: Survey(book, laid, story),
+    least,
+    ways,
+    has_to_lead: has_to_lead(book, laid, story),
+    reach: List.filled(ways.size, Reach.up_to(book.stories[story].paragraph_count())),
+  }
+}
+
+// Rules 2 and 11.
+fn Seeker.may_start_on(self, page: Int) -> Bool {
+  (page == 0 or not @has_to_lead) and @survey.book.stories[@survey.story].may_start_on(page)
+}
+
+// Returns the best run that starts on a page, though it may miss one that couldn't beat the `rival`
+// from an earlier page.
+fn Seeker.best_run_from(edit self, page: Int, rival: Run?) -> Run? {
+  proved require @has_own_ways()
+  spec survey = old @survey
+  spec is_thorough = (old self).takes_any_run() and rival is none and (old self).has_reach(page)
+  claim if result is some(run) { is_run_from(survey, page, run) }
+  claim if result is none and is_thorough {
+    not can_start(survey.book, survey.laid, survey.story, page, max_measure) and @has_reach(page)
+  }
+
+  top_row = try start_row(@survey.book, @survey.laid, @survey.story, page)
+  var best: Run? = none
+  for at in 0..@ways.size {
+    invariant if is_thorough { @has_reach(page) }
+    invariant if best is none and is_thorough {
+      every tried in @ways[..at] { has_no_run_by(survey, tried, page, top_row) }
+    }
+
+    run = @best_run_by_way(at, page, top_row, rival) else continue
+
+    // Shortcut: the ways that are left all jump sooner.
+    if is_uncut(@survey.book, run) { return run }
+    if is_improvement(run, best) { best = run }
+  }
+
+  best
+}
+
+// The same for just one of the ways, on a page whose lead starts at `top_row`.
+fn Seeker.best_run_by_way(edit self, at: Int, page: Int, top_row: Int, rival: Run?) -> Run? {
+  proved require @has_own_ways() and 0 <= at < @ways.size and is_top_row(@survey, page, top_row)
+  spec survey = old @survey
+  spec is_thorough = (old self).takes_any_run() and rival is none and (old self).has_reach(page)
+  claim if result is some(run) { is_run_from(survey, page, run) }
+  claim if is_thorough { @has_reach(page) }
+  claim if result is none and is_thorough { has_no_run_by(survey, @ways[at], page, top_row) }
+
+  // Shortcut: its jump had nowhere to land from an earlier page.
+  :up_to(most) = @reach[at] else return none
+  way = @ways[at]
+  start = try @survey.best_leg_on(page, top_row, way.starts, way.least_at_start(@least))
+  if way.jump_after is none { return Run { start } }
+
+  // Shortcut: even the best landing that it could have wouldn't beat the rival.
+  at_best = Standing { ..Run { start }.standing(), paragraphs: most }
+  if rival is some(other) and not at_best.beats(other.standing()) { return none }
+
+  landing = @survey.best_landing(way, page, @least.paragraphs)
+  @reach[at] = if landing is some(leg) { :up_to(leg.block.shape.paragraphs) } else { :cannot_land }
+  Run { start, rest: try landing }
+}
+
+// Returns the run with the latest jump that starts on one given page and lands on another.
+fn Seeker.first_run_between(self, page: Int, landing: Int) -> Run? {
+  Survey { book, laid, story, .. } = @survey
+  top_row = try start_row(book, laid, story, page)
+  for way in @ways {
+    row = landing_row(book, laid, story, way, landing) else continue
+    rest = @survey.best_leg_on(landing, row, way.rests, @least.after_jump()) else continue
+    start = @survey.best_leg_on(page, top_row, way.starts, way.least_at_start(@least)) else continue
+    return Run { start, rest }
+  }
+
+  none
+}
+
 fn is_improvement(run: Run, best: Run?) -> Bool {
   other = best else return true
   run.standing().beats(other.standing())
@@ -130,72 +213,4 @@ fn is_uncut(book: Book, run: Run) -> Bool {
   story = book.stories[run.story()]
   run.paragraphs() == story.paragraph_count()
     and (run.standing().has_picture or story.pictures.is_empty())
-}
-
-// Returns the most paragraphs that each open way could run, before any page is tried.
-fn reach_of(book: Book, story: Int, jumps: Jumps) -> List<Int> {
-  claim if jumps is :for_any { result.size == book.ways[story].size }
-  claim every most in result { most > 0 }
-
-  List.filled(book.open_ways(story, jumps).size, book.stories[story].paragraph_count())
-}
-
-// Returns the best run that starts on a page, though it may miss one that couldn't beat the `rival`
-// from an earlier page. A later start has no more pages to land on, so each way's `reach` keeps the
-// most that it could run from the last page tried, and saves searching those again.
-fn best_run_from(survey: Survey, page: Int, least: Least, rival: Run?, edit reach: [Int]) -> Run? {
-  spec book = survey.book
-  spec laid = survey.laid
-  spec story = survey.story
-  spec is_plain = least == (Least {})
-    and rival is none
-    and comes_last(book, laid, story)
-    and has_reach(book, laid, story, page, old reach)
-  claim if result is some(run)
-      and comes_last(book, laid, story)
-      and book.stories[story].may_start_on(page) {
-    is_as_high(book, laid, run)
-  }
-
-  claim if result is none and is_plain {
-    not can_start(book, laid, story, page, max_measure)
-      and has_reach(book, laid, story, page, reach)
-  }
-
-  claim if result is some(run) and book.stories[story].may_start_on(page) {
-    run.story() == story
-      and run.start.page == page
-      and tells_its_story(book, run)
-      and may_join_page(book, laid[page], run.start)
-      and if run.rest is some(rest) { may_join_page(book, laid[rest.page], rest) }
-  }
-
-  top_row = try start_row(survey.book, survey.laid, survey.story, page)
-  var best: Run? = none
-  for at, way in survey.book.ways[survey.story][..reach.size] {
-    // A way is only given up once it's known to have no landing.
-    invariant if is_plain { has_reach(book, laid, story, page, reach) }
-    invariant if best is none and is_plain {
-      limit = if laid[page].size == 0 { top_row + 1 } else { max_measure }
-      every tried in book.ways[story][..at] { not can_take(book, laid, tried, page, limit) }
-    }
-
-    if reach[at] == 0 { continue }
-    at_start = if way.jump_after is none { least } else { Least { ..least, paragraphs: 1 } }
-    start = survey.best_leg_on(page, top_row, way.starts, at_start) else continue
-    var run = Run { start }
-    if way.jump_after is not none {
-      at_best = Standing { ..run.standing(), paragraphs: reach[at] }
-      if rival is some(other) and not at_best.beats(other.standing()) { continue }
-      landing = survey.best_landing(way, page, least.paragraphs)
-      reach[at] = landing?.block.shape.paragraphs else 0
-      rest = landing else continue
-      run.rest = rest
-    }
-
-    if is_uncut(survey.book, run) { return run }
-    if is_improvement(run, best) { best = run }
-  }
-
-  best
 }

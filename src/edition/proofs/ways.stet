@@ -47,14 +47,12 @@ pub spec fn has_no_place(
   shape: Shape,
   top_row: Int,
 ) -> Bool {
-  not has_place(
-    book,
-    page,
-    others,
-    shape,
-    top_row,
-    if others.size == 0 { top_row + 1 } else { max_measure },
-  )
+  not has_place(book, page, others, shape, top_row, limit_on(others, top_row))
+}
+
+// The first row that's too low for a block to start at.
+pub spec fn limit_on(others: [Block], top_row: Int) -> Int {
+  if others.size == 0 { top_row + 1 } else { max_measure }
 }
 
 // The leg is the story's, on this page and clear of the others. It's no higher than the top row,
@@ -92,22 +90,6 @@ pub spec fn fits_above(
 pub spec fn can_land(book: Book, laid: [List<Block>], way: Way, from: Int) -> Bool {
   any page in 0..laid.size {
     page > from and fits_above(book, laid, page, way.rests, max_measure)
-  }
-}
-
-// A way has no reach only if its jump can't land after this page.
-pub spec fn has_reach(
-  book: Book,
-  laid: [List<Block>],
-  story: Int,
-  page: Int,
-  reach: [Int],
-) -> Bool {
-  ways = book.ways.get(story) else return false
-  reach.size == ways.size and every at, way in ways {
-    if reach[at] == 0 {
-      way.jump_after is not none and not can_land(book, laid, way, page)
-    }
   }
 }
 
