@@ -1,6 +1,7 @@
 // Chooses the stories for a page, and proposes a block for each.
 import random { Rng }
 import ./board { Block, Board }
+import ./budget { Fund }
 import ./merit { best_block, merit, merit_once_cut }
 import ./plan { Pick, place, plan_of }
 import ./shape { Least, Shape, shallowest_at_each_span }
@@ -42,32 +43,31 @@ pub fn propose(board: Board, budget: Int) -> Proposal {
 }
 
 // Takes the stories in order of rank. One that doesn't fit as things stand gets a share of the
-// budget, to look for another arrangement of those already chosen that has room for it. The
-// first to ask get the most, from half of the budget. A further quarter is split evenly among the
-// stories, so that each has some steps even when that half is gone.
+// budget, to look for another arrangement of those already chosen that has room for it.
 fn Search.choose_stories(edit self, budget: Int) -> List<Block> {
   proved require @steps == 0
   claim 0 <= @steps <= max(budget, 0) and place.calls.size <= @steps
 
   board = @board
   tightest = board.shapes.map(shapes => shallowest_at_each_span(shapes))
-  var blocks = List<Block>(), spare_cells = free_cells(board)
-  least_share = budget / 4 / max(board.stories.size, 1)
+  var blocks = List<Block>(), cells_left = free_cells(board)
+  var fund = Fund.for_stories(budget, board.stories.size)
   for story, shapes in tightest {
-    invariant place.calls.size <= @steps <= max(budget / 2, 0) + story * max(least_share, 0)
+    invariant place.calls.size <= @steps and @steps == fund.spent and fund.is_within(story)
 
     smallest = shapes.min_by(shape => shape.area()) else continue
-    if smallest.area() > spare_cells { continue }
+    if smallest.area() > cells_left { continue }
     if best_block(board, blocks, story) is some(block) {
       blocks.push(block)
     } else {
       if best_block(board, [], story) is none { continue }
-      newcomer = Pick { story, shape: smallest }
-      share = max((budget / 2 - @steps) / 4, least_share)
-      blocks = @squeeze(tightest, blocks, newcomer, share) else continue
+      steps_before = @steps
+      squeezed = @squeeze(tightest, blocks, Pick { story, shape: smallest }, fund.share())
+      fund.spend(@steps - steps_before)
+      blocks = squeezed else continue
     }
 
-    spare_cells -= smallest.area()
+    cells_left -= smallest.area()
   }
 
   blocks

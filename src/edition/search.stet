@@ -1,5 +1,6 @@
 // Chooses the stories for an edition, and proposes a run for each.
 import random { Rng }
+import ../budget { Fund }
 import ../plan { place }
 import ../shape { Least, Shape }
 import ./book { Book, Jumps }
@@ -31,10 +32,11 @@ pub fn propose(book: Book, budget: Int) -> Proposal {
 
   var search = Search { book, rng: random.new(0) }
 
-  // Each story simply takes its best run, jump and all, unless a better set can run otherwise.
-  unchosen = seat_by_rank(book, [])
-  if unchosen.size < book.stories.size { search.choose_stories(budget) }
-  if not loses_a_story(search.runs, unchosen) { search.runs = unchosen }
+  // In the greedy edition, each story in turn takes its best run, jump and all. That stands unless
+  // it holds a story over and the search finds a better set to run.
+  greedy = seat_by_rank(book, [])
+  if greedy.size < book.stories.size { search.choose_stories(budget) }
+  if not loses_a_story(before: search.runs, after: greedy) { search.runs = greedy }
 
   search.promote_each((budget - search.steps) / 4 * 3)
   for left in reverse 1..=walks { search.polish_each((budget - search.steps) / left) }
@@ -42,36 +44,25 @@ pub fn propose(book: Book, budget: Int) -> Proposal {
 }
 
 // Takes the stories in order of rank. One that doesn't fit as things stand gets a share of the
-// budget, to look for room by cutting and moving the others. The first to ask get the most, from
-// half of the budget. A further quarter is split evenly, so that each has some steps.
-//
-// A jump takes room that a later story may need, so none is made unless a story would otherwise be
-// held over. Those tries have the last quarter, and leave the random numbers as they found them.
-// Until one succeeds, the search is thus the same as if no story could be continued.
+// budget, to look for room by cutting and moving the others. A jump takes room that a later story
+// may need, so none is made unless a story would otherwise be held over.
 fn Search.choose_stories(edit self, budget: Int) {
   proved require @steps == 0
   claim place.calls.size <= @steps <= max(budget, 0)
 
   book = @book
-  least_share = budget / 4 / max(book.stories.size, 1)
   has_jumps = book.ways.any(ways => ways.size > 1)
-  var spare_cells = total_free_cells(book), jump_steps = 0
+  var fund = Fund.for_stories(budget, book.stories.size), jump_fund = Fund.for_jumps(budget)
+  var cells_left = total_free_cells(book)
   for story in 0..book.stories.size {
-    invariant place.calls.size <= @steps and 0 <= jump_steps <= max(budget / 4, 0)
-    invariant 0 <= @steps - jump_steps <= max(budget / 2, 0) + story * max(least_share, 0)
+    invariant place.calls.size <= @steps and @steps == fund.spent + jump_fund.spent
+    invariant fund.is_within(story) and jump_fund.is_within(story)
 
     cells = fewest_cells(book, story, Standing {}) else continue
-    if cells > spare_cells { continue }
-    share = max((budget / 2 - (@steps - jump_steps)) / 4, least_share)
-    var is_in = @admit(story, share, @no_new_jumps())
-    if not is_in and has_jumps {
-      (rng, steps) = (copy @rng, @steps)
-      is_in = @admit(story, (budget / 4 - jump_steps) / 4, :for_any)
-      @rng = rng
-      jump_steps += @steps - steps
-    }
-
-    if is_in { spare_cells -= cells }
+    if cells > cells_left { continue }
+    is_in = @admit(story, @no_new_jumps(), edit fund)
+      or (has_jumps and @admit_with_jumps(story, edit jump_fund))
+    if is_in { cells_left -= cells }
   }
 }
 
@@ -80,17 +71,33 @@ fn Search.no_new_jumps(self) -> Jumps {
   :only_for(Set.of(@runs.filter(run => run.rest is not none).map(run => run.story())))
 }
 
-// Looks for room for one more story, and returns whether it found any.
-fn Search.admit(edit self, story: Int, steps: Int, jumps: Jumps) -> Bool {
-  claim place.calls.size <= @steps - old @steps <= max(steps, 0)
+// Looks for room for one more story, with a share of the fund. Returns whether it found any.
+fn Search.admit(edit self, story: Int, jumps: Jumps, edit fund: Fund) -> Bool {
+  claim place.calls.size <= @steps - old @steps <= max((old fund).share(), 0)
+  claim fund.spent - old fund.spent == @steps - old @steps
 
   if best_run(@book, @runs, story, jumps: jumps) is some(run) {
     @runs.push(run)
     return true
   }
 
-  if steps <= @runs.size or best_run(@book, [], story, jumps: jumps) is none { return false }
-  @house(Terms { ..@terms(0), jumps }, copy @runs, [story], steps)
+  (share, steps_before) = (fund.share(), @steps)
+  if share <= @runs.size or best_run(@book, [], story, jumps: jumps) is none { return false }
+  is_in = @house(Terms { ..@terms(0), jumps }, copy @runs, [story], share)
+  fund.spend(@steps - steps_before)
+  is_in
+}
+
+// This has a fund of its own, and leaves the random numbers as it found them. So until it succeeds,
+// the search goes just as it would if no story could be continued.
+fn Search.admit_with_jumps(edit self, story: Int, edit fund: Fund) -> Bool {
+  claim place.calls.size <= @steps - old @steps <= max((old fund).share(), 0)
+  claim fund.spent - old fund.spent == @steps - old @steps
+
+  rng = copy @rng
+  is_in = @admit(story, :for_any, edit fund)
+  @rng = rng
+  is_in
 }
 
 // Gives each story in turn the best standing that it can, while the more important ones keep
