@@ -29,6 +29,7 @@ pub fn propose(board: Board, budget: Int) -> Proposal {
   var blocks = search.choose_stories(budget)
 
   // Merit decides which stories keep a picture and which are continued, and rank decides the cuts.
+  // Cuts matter more than the arrangement, so they have two thirds of what the first walk leaves.
   blocks = search.polish(board.shapes, blocks, (budget - search.steps) / walks, merit)
   fill_holes(board, edit blocks)
   blocks = search.give_back(blocks, (budget - search.steps) / 3 * 2)

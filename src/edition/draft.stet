@@ -1,5 +1,5 @@
 // Looks for room across an edition, by moving stories from page to page. A story that needs a place
-// goes where there are cells to spare. If that page can't be packed, one of its stories is put out
+// goes where there are cells left. If that page can't be packed, one of its stories is put out
 // and needs a place in turn.
 import random { Rng }
 import ../board { Block }
@@ -139,8 +139,7 @@ fn Draft.berth(self, story: Int, way: Int, is_rest: Bool, page: Int) -> Berth? {
   Berth { piece, page, cells: try piece.cells_on(@book, page) }
 }
 
-// Returns the pages that can best spare the cells for a story, or none if no move would free
-// enough.
+// Returns the pages that a story would strain least, or none if no move would free enough cells.
 fn Draft.best_offer(self, story: Int, edit rng: Rng) -> Offer? {
   strays = rng.chance(stray_chance)
   var best: Offer? = none

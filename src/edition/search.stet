@@ -1,4 +1,5 @@
-// Chooses the stories for an edition, and proposes a run for each.
+// Chooses the stories for an edition, and proposes a run for each. It then promotes each story in
+// turn (promote.stet), and last arranges each page (polish.stet).
 import random { Rng }
 import ../budget { Fund }
 import ../plan { place }
@@ -11,21 +12,15 @@ import ./run { Run, Standing, by_page }
 import ./seat { best_run }
 import ./settle { loses_a_story, seat_by_rank }
 
+part promote
+
 pub data Proposal { runs: List<Run>, steps: Int }
 
 // Each walk of a page starts from its best layout so far.
 const walks = 3
 
 // The runs are in order of rank, and always keep rules 1, 2 and 5.
-type Search {
-  book: read Book,
-  rng: Rng,
-  runs: List<Run> = [],
-  steps: Int = 0,
-  // While stories are promoted, the cells that would be left if those that have had their turn kept
-  // what they have, and those that are waiting had the least that they may.
-  spare_cells: i128 = 0,
-}
+type Search { book: read Book, rng: Rng, runs: List<Run> = [], steps: Int = 0 }
 
 pub fn propose(book: Book, budget: Int) -> Proposal {
   claim place.calls.size <= result.steps <= max(budget, 0)
@@ -38,6 +33,9 @@ pub fn propose(book: Book, budget: Int) -> Proposal {
   if greedy.size < book.stories.size { search.choose_stories(budget) }
   if not loses_a_story(before: search.runs, after: greedy) { search.runs = greedy }
 
+  // Promoting changes what's printed, and polishing only where it goes on its page. So promoting
+  // has three quarters of the steps that are left, and the walks share evenly what remains after
+  // that.
   search.promote_each((budget - search.steps) / 4 * 3)
   for left in reverse 1..=walks { search.polish_each((budget - search.steps) / left) }
   Proposal { runs: search.runs, steps: search.steps }
@@ -100,94 +98,6 @@ fn Search.admit_with_jumps(edit self, story: Int, edit fund: Fund) -> Bool {
   is_in
 }
 
-// Gives each story in turn the best standing that it can, while the more important ones keep
-// theirs and the less important ones still run.
-fn Search.promote_each(edit self, steps: Int) {
-  claim place.calls.size <= @steps - old @steps <= max(steps, 0)
-
-  last_step = @steps + max(steps, 0)
-  @spare_cells =
-    total_free_cells(@book) - @runs.sum(run => i128(cells_for(@book, run, Standing {})))
-  for at in 0..@runs.size {
-    if @steps == last_step { return }
-    @spare_cells += cells_for(@book, @runs[at], Standing {})
-    @take_from_lesser(at, last_step)
-    for aim in Aim.all {
-      while aim.beyond(@runs[at].standing()) is some(wanted) and @grant(at, wanted, last_step) {}
-    }
-
-    @spare_cells -= cells_for(@book, @runs[at], @runs[at].standing())
-  }
-}
-
-// In the order that they matter.
-type Aim = picture | more_paragraphs | earlier_start | later_jump | nearer_landing
-
-// The least standing that's better in this respect, and as good in those that matter more, if any.
-fn Aim.beyond(self, now: Standing) -> Standing? {
-  as_full = Standing { has_picture: now.has_picture, paragraphs: now.paragraphs }
-  match self {
-    :picture => Standing { has_picture: true }
-    :more_paragraphs => Standing { ..as_full, paragraphs: now.paragraphs + 1 }
-    :earlier_start if now.start_page == 0 => none
-    :earlier_start => Standing { ..as_full, start_page: now.start_page - 1 }
-    :later_jump | :nearer_landing if now.last_page == now.start_page => none
-    :later_jump => Standing {
-      ..as_full,
-      start_page: now.start_page,
-      paragraphs_at_start: now.paragraphs_at_start + 1,
-    }
-    :nearer_landing => Standing { ..now, last_page: now.last_page - 1 }
-  }
-}
-
-// Gives a story the best run that the more important ones have left, if there's room elsewhere for
-// those in its way. That often does in one move what `grant` would do in many.
-fn Search.take_from_lesser(edit self, at: Int, last_step: Int) {
-  claim place.calls.size <= @steps - old @steps and @steps <= max(old @steps, last_step)
-
-  book = @book
-  best = best_run(book, @runs[..at], @runs[at].story()) else panic("its own run is there to take")
-  terms = @terms_for(at, best.standing()) else return
-  lesser = @runs[at + 1..]
-  kept = @runs[..at] + [best] + lesser.filter(run => are_apart(book, best, run))
-  in_the_way = lesser.filter(run => not are_apart(book, best, run)).map(run => run.story())
-  _ = @house(terms, kept, in_the_way, @share(at, best.standing(), last_step))
-}
-
-// Looks for an edition in which `runs[at]` has what's wanted, and returns whether it found one.
-fn Search.grant(edit self, at: Int, wanted: Standing, last_step: Int) -> Bool {
-  claim place.calls.size <= @steps - old @steps and @steps <= max(old @steps, last_step)
-
-  terms = @terms_for(at, wanted) else return false
-  share = @share(at, wanted, last_step)
-  @house(terms, @runs[..at] + @runs[at + 1..], [@runs[at].story()], share)
-}
-
-// A search that fails spends all of its share, so each leaves most of the steps for the next. One
-// that would give back a cut gets more than one that would only move a story.
-fn Search.share(self, at: Int, wanted: Standing, last_step: Int) -> Int {
-  claim result <= max(last_step - @steps, 0)
-
-  waiting = @runs.size - at
-  is_only_a_move = wanted.least() == @runs[at].standing().least()
-  (last_step - @steps) / max(if is_only_a_move { waiting } else { waiting / 8 }, 4)
-}
-
-// Returns none if the story is already as well off, or the edition hasn't the cells for it.
-fn Search.terms_for(self, at: Int, wanted: Standing) -> Terms? {
-  if not wanted.beats(@runs[at].standing()) { return none }
-  story = @runs[at].story()
-  if (try fewest_cells(@book, story, wanted)) > @spare_cells { return none }
-  var terms = @terms(story)
-  terms.owed[story] = Standing {
-    ..wanted,
-    start_page: min(wanted.start_page, terms.owed[story].start_page),
-  }
-
-  terms
-}
-
 // The stories that can't move keep what they have. The front page keeps its lead, unless a more
 // important story might come to start there.
 fn Search.terms(self, first_movable: Int) -> Terms {
@@ -245,11 +155,6 @@ fn fewest_cells(book: Book, story: Int, owed: Standing) -> Int? {
       some(at_start + (try least_area(way.rests, owed.least().after_jump())))
     })
     .min()
-}
-
-// The same for a story whose run has at least that much.
-fn cells_for(book: Book, run: Run, owed: Standing) -> Int {
-  fewest_cells(book, run.story(), owed) else panic("the run has what's owed")
 }
 
 fn least_area(shapes: [Shape], least: Least) -> Int? {
