@@ -12,59 +12,23 @@ pub fn openings_of(story: Story, paragraphs: Int, page: Page) -> List<Shape> {
     if setting.paragraphs == paragraphs { stand_for(result, story, page, setting) }
   }
 
+  frames = frames_of(story, page)
   var shapes = List<Shape>()
-  for index, span in story.spans {
-    for option, picture in story.pictures {
-      invariant every done: Setting {
-        if done.paragraphs == paragraphs
-            and (done.span < index
-              or (done.span == index and done.picture is some(at) and at < option)) {
-          stand_for(shapes, story, page, done)
-        }
+  shapes.reserve(frames.size)
+  for at, frame in frames {
+    invariant every setting: Setting {
+      if setting.paragraphs == paragraphs and (any done in frames[..at] { done.is_for(setting) }) {
+        stand_for(shapes, story, page, setting)
       }
-
-      if picture.columns > span.columns { continue }
-      setting = Setting { span: index, picture: option, paragraphs }
-      if opening(story, setting, page) is some(shape) { shapes.push(shape) }
     }
 
-    if story.needs_picture { continue }
-    setting = Setting { span: index, picture: none, paragraphs }
-    if opening(story, setting, page) is some(shape) { shapes.push(shape) }
+    // The last line says where it's continued.
+    lines = story.spans[frame.span].paragraph_lines[..paragraphs].sum() + 1
+    proof start_fits(story, frame, paragraphs)
+    if frame.measure(paragraphs, lines, page) is some(shape) { shapes.push(shape) }
   }
 
   shapes
-}
-
-fn opening(story: Story, setting: Setting, page: Page) -> Shape? {
-  proved require is_valid_story(story)
-    and is_allowed(story, setting)
-    and needs_jump_line(story, setting.paragraphs)
-  claim if result is some(shape) { shape.suits(story) and shape.setting() == setting }
-  claim every depth in 0..=page.rows {
-    if fits_in(story, setting, depth) and story.spans[setting.span].columns <= page.columns {
-      result is some(shape) and shape.rows <= depth
-    }
-  }
-
-  span = story.spans[setting.span]
-  picture = setting.picture.map(at => story.pictures[at])
-  body = Body(span, picture)
-  picture_cells = (picture?.columns else 0) * body.picture_rows
-  lines = span.paragraph_lines[..setting.paragraphs].sum() + 1
-  rows = span.headline_rows + max(body.rows_for(lines), body.picture_rows)
-  proof fits_from(story, setting, body, body.rows_for(lines), rows)
-
-  if span.columns > page.columns or rows > page.rows { return none }
-  Shape {
-    span: setting.span,
-    picture: setting.picture,
-    paragraphs: setting.paragraphs,
-    columns: span.columns,
-    rows,
-    headline_rows: span.headline_rows,
-    inked_cells: span.headline_rows * span.columns + picture_cells + lines * span.text_width,
-  }
 }
 
 // Whether this is a way to continue the story at paragraph `first`, with no row to spare.
@@ -119,8 +83,10 @@ fn rest_depths_of(story: Story, index: Int, first: Int, page: Page) -> List<Shap
   }
 
   span = story.spans[index]
-  body = Body(span, none)
-  headline_rows = span.jump_headline_rows else span.headline_rows
+  frame = Frame {
+    ..Frame(story, index, none),
+    headline_rows: span.jump_headline_rows else span.headline_rows,
+  }
 
   // The first line says where it's continued from.
   var shapes = List<Shape>(), lines = 1
@@ -133,29 +99,18 @@ fn rest_depths_of(story: Story, index: Int, first: Int, page: Page) -> List<Shap
     }
 
     lines += span.paragraph_lines[last]
-    rows = headline_rows + body.rows_for(lines)
 
     // More paragraphs never take fewer rows, so stopping at the page's depth misses nothing.
     prove every more in last + 1..=span.paragraph_lines.size {
       every depth in 0..=page.rows {
-        if rest_fits_in(story, index, first, more, depth) { depth >= rows }
+        if rest_fits_in(story, index, first, more, depth) { frame.has_room_for(lines, depth) }
       }
     } by {
       prove lines <= 1 + span.paragraph_lines[first..more].sum()
     }
 
-    if rows > page.rows { break }
-    if story.is_continued_after(last + 1) { continue }
-    if shapes.last()?.rows == rows { _ = shapes.pop() }
-    shapes.push(Shape {
-      span: index,
-      picture: none,
-      paragraphs: last + 1,
-      columns: span.columns,
-      rows,
-      headline_rows,
-      inked_cells: headline_rows * span.columns + lines * span.text_width,
-    })
+    shape = frame.measure(last + 1, lines, page) else break
+    if not story.is_continued_after(last + 1) { add_longer(edit shapes, shape) }
   }
 
   shapes

@@ -12,7 +12,7 @@ import ./rules { share_no_cell }
 import ./story { Picture, Span, Story }
 import ./valid { has_valid_jump_headlines, is_valid_span, is_valid_story }
 
-part jump, proofs/shape
+part frame, jump, proofs/shape
 
 // One way to run a story. `span` and `picture` are positions in the story's lists.
 pub data Shape {
@@ -89,36 +89,6 @@ pub data PlacedPicture { option: Int, rect: Rect }
 // Holds `rect.rows` lines of the story's text, from `first_line` on, counting from 0.
 pub data TextColumn { rect: Rect, first_line: Int }
 
-// The part of a block below its headline. The picture takes the top `picture_rows` of each text
-// column from `first_covered` on.
-type Body { text_columns: Int, first_covered: Int, picture_rows: Int }
-  claim 0 <= @first_covered <= @text_columns and @text_columns >= 1 and @picture_rows >= 0
-
-fn Body.new(span: Span, picture: Picture?) -> Body {
-  proved require is_valid_span(span)
-  proved require if picture is some(size) { 1 <= size.columns <= span.columns and size.rows >= 1 }
-  claim result.is_for(span, picture else Picture { columns: 0, rows: 0 })
-
-  text_columns = span.columns / span.text_width
-  covered = (picture?.columns else 0).ceil_div(span.text_width)
-  Body { text_columns, first_covered: text_columns - covered, picture_rows: picture?.rows else 0 }
-}
-
-// How many lines fit in the top `rows` of the body.
-fn Body.capacity(self, rows: Int) -> Int {
-  @first_covered * rows + (@text_columns - @first_covered) * max(rows - @picture_rows, 0)
-}
-
-// The fewest rows that hold this many lines.
-fn Body.rows_for(self, lines: Int) -> Int {
-  proved require lines >= 1
-  claim @needs(lines, result)
-
-  beside_picture = @first_covered * @picture_rows
-  if lines <= beside_picture { return lines.ceil_div(@first_covered) }
-  @picture_rows + (lines - beside_picture).ceil_div(@text_columns)
-}
-
 // For any block on the page that has room for the story run this way, one of the shapes runs as
 // much, and is as wide and no deeper.
 pub spec fn stand_for(shapes: [Shape], story: Story, page: Page, setting: Setting) -> Bool {
@@ -140,52 +110,35 @@ pub fn shapes_of(story: Story, page: Page) -> List<Shape> {
   claim every shape in result { shape.suits(story) }
   claim every setting: Setting { stand_for(result, story, page, setting) }
 
+  frames = frames_of(story, page)
   var shapes = List<Shape>()
-  for index, span in story.spans {
-    if span.columns > page.columns { continue }
-    for option, picture in story.pictures {
-      invariant every setting: Setting {
-        if setting.span < index
-            or (setting.span == index and setting.picture is some(at) and at < option) {
-          stand_for(shapes, story, page, setting)
-        }
+  for at, frame in frames {
+    invariant every setting: Setting {
+      if (any done in frames[..at] { done.is_for(setting) }) {
+        stand_for(shapes, story, page, setting)
       }
-
-      if picture.columns <= span.columns { shapes.append(depths_of(story, index, option, page)) }
     }
 
-    if not story.needs_picture { shapes.append(depths_of(story, index, none, page)) }
+    shapes.append(depths_of(story, frame, page))
   }
 
   shapes
 }
 
-// Returns the shapes that have a given span and picture, from the shallowest.
-fn depths_of(story: Story, index: Int, option: Int?, page: Page) -> List<Shape> {
-  proved require is_valid_story(story) and 0 <= index < story.spans.size
-  proved require is_allowed(story, Setting {
-    span: index,
-    picture: option,
-    paragraphs: story.spans[0].paragraph_lines.size,
-  })
-
+// Returns the shapes that have a given frame, from the shallowest.
+fn depths_of(story: Story, frame: Frame, page: Page) -> List<Shape> {
+  proved require is_valid_story(story) and frame.may_start(story)
   claim every shape in result { shape.suits(story) }
   claim every setting: Setting {
-    if setting.span == index and setting.picture == option {
-      stand_for(result, story, page, setting)
-    }
+    if frame.is_for(setting) { stand_for(result, story, page, setting) }
   }
 
-  span = story.spans[index]
-  picture = option.map(at => story.pictures[at])
-  body = Body(span, picture)
-  picture_cells = (picture?.columns else 0) * body.picture_rows
-
+  span = story.spans[frame.span]
   var shapes = List<Shape>(), text_lines = 0
   for paragraphs in 1..=story.paragraph_count() {
     invariant text_lines == span.paragraph_lines[..paragraphs - 1].sum() and text_lines >= 0
     invariant every fewer: Setting {
-      if fewer.span == index and fewer.picture == option and fewer.paragraphs < paragraphs {
+      if frame.is_for(fewer) and fewer.paragraphs < paragraphs {
         stand_for(shapes, story, page, fewer)
       }
     }
@@ -193,36 +146,21 @@ fn depths_of(story: Story, index: Int, option: Int?, page: Page) -> List<Shape> 
     text_lines += span.paragraph_lines[paragraphs - 1]
     if not story.may_stop_after(paragraphs) { continue }
     lines = text_lines + Int(story.is_continued_after(paragraphs))
-    rows = span.headline_rows + max(body.rows_for(lines), body.picture_rows)
-    spec setting = Setting { span: index, picture: option, paragraphs }
-    proof fits_from(story, setting, body, body.rows_for(lines), rows)
+    proof start_fits(story, frame, paragraphs)
 
     // More paragraphs never take fewer rows, so stopping at the page's depth misses nothing.
     prove every more: Setting {
       every depth in 0..=page.rows {
-        if more.span == index
-            and more.picture == option
-            and more.paragraphs >= paragraphs
-            and fits_in(story, more, depth) {
-          depth >= rows
+        if frame.is_for(more) and more.paragraphs >= paragraphs and fits_in(story, more, depth) {
+          frame.has_room_for(lines, depth)
         }
       }
     } by {
       more_lines(story, span, paragraphs, more.paragraphs)
-      fits_from(story, setting, body, body.rows_for(lines), depth)
     }
 
-    if rows > page.rows { break }
-    if shapes.last()?.rows == rows { _ = shapes.pop() }
-    shapes.push(Shape {
-      span: index,
-      picture: option,
-      paragraphs,
-      columns: span.columns,
-      rows,
-      headline_rows: span.headline_rows,
-      inked_cells: span.headline_rows * span.columns + picture_cells + lines * span.text_width,
-    })
+    shape = frame.measure(paragraphs, lines, page) else break
+    add_longer(edit shapes, shape)
   }
 
   shapes

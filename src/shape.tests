@@ -45,6 +45,15 @@ test "a wider block is shallower, and one that's larger than the page is left ou
   expect sizes(Story { spans }) == [(2, 7, 2), (3, 5, 2)]
 }
 
+test "a block whose cells an Int couldn't count is left out, on either side of a jump" {
+  billion = 1_000_000_000
+  page = Page { columns: billion, rows: billion }
+  span = Span { ..span_of(billion, List.filled(30, billion)), text_width: billion }
+  story = Story { spans: [span], continue_after: 20 }
+  expect shapes_of(story, page) == [] and openings_of(story, 20, page) == []
+  expect continuations_of(story, 20, page) == []
+}
+
 test "a paragraph isn't cut unless that saves a row" {
   story = Story { spans: [span_of(3, [3, 1, 1, 2])], optional_paragraphs: 3 }
   expect sizes(story) == [(3, 2, 1), (3, 3, 3), (3, 4, 4)]

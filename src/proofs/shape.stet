@@ -1,6 +1,49 @@
 // Why a shape is exactly as deep as its story needs, and its text columns stay in their room.
 part of shape
 
+// The frame has the width of one of the story's spans, and its body has that of its picture.
+spec fn Frame.is_of(self, story: Story) -> Bool {
+  span = story.spans.get(@span) else return false
+  @columns == span.columns and @body.is_for(span, picture_size(story, @picture))
+}
+
+// The story's editor allowed it to start in this frame.
+spec fn Frame.may_start(self, story: Story) -> Bool {
+  span = story.spans.get(@span) else return false
+  @is_of(story) and @headline_rows == span.headline_rows and is_allowed(story, Setting {
+    span: @span,
+    picture: @picture,
+    paragraphs: span.paragraph_lines.size,
+  })
+}
+
+spec fn Frame.is_for(self, setting: Setting) -> Bool {
+  @span == setting.span and @picture == setting.picture
+}
+
+spec fn have_frame_for(frames: [Frame], story: Story, page: Page, setting: Setting) -> Bool {
+  if is_allowed(story, setting) and story.spans[setting.span].columns <= page.columns {
+    any frame in frames { frame.is_for(setting) }
+  }
+}
+
+// Whether a block this deep has room for the headline, the picture and this many lines.
+spec fn Frame.has_room_for(self, lines: Int, rows: Int) -> Bool {
+  rows >= @headline_rows + @body.picture_rows and @body.holds(lines, rows - @headline_rows)
+}
+
+// A story fits in just those blocks where its frame has room for its lines.
+proof fn start_fits(story: Story, frame: Frame, paragraphs: Int) {
+  require frame.may_start(story)
+
+  spec setting = Setting { span: frame.span, picture: frame.picture, paragraphs }
+  claim every rows: Int {
+    fits_in(story, setting, rows)
+      == (is_allowed(story, setting)
+        and frame.has_room_for(lines_to_set(story, story.spans[frame.span], paragraphs), rows))
+  }
+}
+
 spec fn Body.is_for(self, span: Span, picture: Picture) -> Bool {
   span.text_width >= 1
     and @text_columns == span.columns / span.text_width
