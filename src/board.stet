@@ -5,7 +5,7 @@ import ./rect { Rect, adjoin, cells_show_contact, overlap }
 import ./room { Setting }
 import ./rules { is_in_free_space, is_on_page, never_side_by_side, share_no_cell }
 import ./shape { Least, Shape, shapes_of, stand_for }
-import ./sheet { Sheet }
+import ./sheet { Sheet, highest_row, is_highest_row, is_room_for }
 import ./story { Story }
 import ./valid { is_valid_page, is_valid_story }
 
@@ -47,7 +47,9 @@ pub fn Board.new(page: Page, stories: [Story], keeps_headlines_apart: Bool) -> B
 
   shapes = stories.map(story => shapes_of(story, page))
   for lead, story in stories {
-    top_row = highest_start(page, story, shapes[lead]) else continue
+    highest = highest_row(page, shapes[lead])
+    proof shapes_find_the_top(page, story, shapes[lead], highest)
+    top_row = highest else continue
     return Board { page, stories, shapes, lead, top_row, keeps_headlines_apart }
   }
 
@@ -58,38 +60,8 @@ pub fn Board.sheet(self) -> Sheet {
   Sheet { page: @page, top_row: @top_row, keeps_headlines_apart: @keeps_headlines_apart }
 }
 
-// Returns the highest row where the notices leave room for a story, in any of its shapes.
-fn highest_start(page: Page, story: Story, shapes: [Shape]) -> Int? {
-  proved require is_valid_page(page)
-    and is_valid_story(story)
-    and are_shapes_of(shapes, story, page)
-  claim if result is some(row) {
-    row >= 0 and is_highest_start(page, story, row)
-  } else {
-    not has_a_spot(page, story)
-  }
-
-  var highest = page.rows
-  for at, shape in shapes {
-    invariant every tried in shapes[..at] {
-      page.has_no_room_above(tried.columns, tried.rows, highest)
-    }
-
-    room = page.highest_room(shape.columns, shape.rows) else continue
-    prove could_run_alone(page, story, Spot { setting: shape.setting(), block: room })
-    highest = min(highest, room.row)
-  }
-
-  prove every spot: Spot {
-    if could_run_alone(page, story, spot) { spot.block.row >= highest }
-  } by {
-    has_shape_for(page, story, shapes, spot)
-  }
-
-  if highest < page.rows { highest } else { none }
-}
-
-// Whether a block may join the others. Every block in a finished layout has passed this test.
+// Whether a block may join the others. A Sheet knows no stories, so this adds to its test that the
+// cut is allowed, and that the lead is at the top row.
 pub fn Board.allows(self, others: [Block], block: Block) -> Bool {
   claim if result and @shapes[block.story].has(block.shape) { @may_join(others, block) }
   claim if @could_take(others, block)
@@ -98,17 +70,17 @@ pub fn Board.allows(self, others: [Block], block: Block) -> Bool {
   }
 
   @stories[block.story].may_stop_after(block.shape.paragraphs)
-    and @page.holds(block.rect())
-    and (if block.story == @lead { block.row == @top_row } else { block.row >= @top_row })
-    and not @page.notices.any(notice => notice.overlaps(block.rect()))
-    and others.all(other => @sheet().row_clear_of(other, block) == block.row)
+    and (block.story != @lead or block.row == @top_row)
+    and @sheet().has_room(others, block)
 }
 
 // Whether a story fits anywhere on the page when only the notices are there.
 pub fn Board.fits_alone(self, story: Int) -> Bool {
   claim if 0 <= story < @stories.size { result == has_a_spot(@page, @stories[story]) }
 
-  highest_start(@page, @stories[story], @shapes[story]) is not none
+  highest = highest_row(@page, @shapes[story])
+  proof shapes_find_the_top(@page, @stories[story], @shapes[story], highest)
+  highest is not none
 }
 
 // Each of the first `count` stories has a block, or else no room among the more important ones that

@@ -89,6 +89,13 @@ spec fn Page.is_blocked(self, rect: Rect) -> Bool {
   any notice in @notices { overlap(notice, rect) }
 }
 
+// How many cells the notices leave. They may overlap, so their areas can't just be added up.
+internal fn Page.free_cells(self) -> Int {
+  proved require is_valid_page(self)
+
+  @holes([]).sum(hole => hole.area())
+}
+
 // Divides what the notices and blocks leave into rectangles, from the top down and then from the
 // left. Each is as wide as it can be, and then as deep.
 internal fn Page.holes(self, blocks: [Rect]) -> List<Rect> {

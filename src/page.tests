@@ -38,6 +38,10 @@ test "holes are as wide as they can be, and then as deep" {
     == [at(3, 0, 1, 6), at(0, 6, 4, 4)]
 }
 
+test "a cell that two notices cover is taken only once" {
+  expect page_with([at(0, 0, 2, 2), at(1, 1, 2, 2)]).free_cells() == 33
+}
+
 type Small = Int where 0 <= it <= 9
 
 test "holes and the highest room for one cell agree with a look at each cell" (

@@ -51,7 +51,7 @@ fn Search.choose_stories(edit self, budget: Int) -> List<Block> {
 
   board = @board
   tightest = board.shapes.map(shapes => shallowest_at_each_span(shapes))
-  var blocks = List<Block>(), cells_left = free_cells(board)
+  var blocks = List<Block>(), cells_left = board.page.free_cells()
   var fund = Fund.for_stories(budget, board.stories.size)
   for story, shapes in tightest {
     invariant place.calls.size <= @steps and @steps == fund.spent and fund.is_within(story)
@@ -74,8 +74,6 @@ fn Search.choose_stories(edit self, budget: Int) -> List<Block> {
   blocks
 }
 
-fn free_cells(board: Board) -> Int { board.page.holes([]).sum(hole => hole.area()) }
-
 // Looks for a way to get one more story onto the page, along with all those that are there.
 fn Search.squeeze(
   edit self,
@@ -94,7 +92,7 @@ fn Search.squeeze(
 
 // Brings in each waiting story that a hole can take, since it has the first call on that room.
 fn fill_holes(board: Board, edit blocks: List<Block>) {
-  var blank_cells = free_cells(board) - blocks.sum(block => block.shape.area())
+  var blank_cells = board.page.free_cells() - blocks.sum(block => block.shape.area())
   for story, shapes in board.shapes {
     if shapes.all(shape => shape.area() > blank_cells) { continue }
     if blocks.any(block => block.story == story) { continue }
@@ -168,7 +166,7 @@ fn Search.grant(
   leasts[at] = wanted
   tightest = shapes_that_run(board, blocks, leasts).map(shapes => shallowest_at_each_span(shapes))
   least_cells = tightest.sum(shapes => shapes.map(each => each.area()).min() else 0)
-  if least_cells > free_cells(board) { return false }
+  if least_cells > board.page.free_cells() { return false }
 
   grown = tightest[story].min_by(each => (each.span != shape.span, each.area()))
     else panic("it has a shape that fits alone")

@@ -1,15 +1,48 @@
 // Where a block may go on one page, whatever story it's for.
 import ./board { Block }
 import ./page { Page }
-import ./rect { adjoin, overlap }
-import ./rules { is_on_page }
+import ./rect { Rect, adjoin, overlap }
+import ./rules { is_in_free_space, is_on_page }
 import ./shape { Shape }
+import ./valid { is_valid_page }
 
 pub data Sheet {
   page: read Page,
   // The row that the page's lead starts at. No block may start above it.
   top_row: Int,
   keeps_headlines_apart: Bool,
+}
+
+// Returns the highest row where a page's notices leave room for any of a story's shapes. If the
+// story leads the page, that's its top row.
+pub fn highest_row(page: Page, shapes: [Shape]) -> Int? {
+  proved require is_valid_page(page)
+  claim is_highest_row(page, shapes, result)
+
+  var highest = page.rows
+  for shape in shapes {
+    room = page.highest_room(shape.columns, shape.rows) else continue
+    prove is_room_for(page, shape, room)
+    highest = min(highest, room.row)
+  }
+
+  if highest < page.rows { highest } else { none }
+}
+
+// No shape has room above the row, and one has room at it. With no row, none has room at all.
+pub spec fn is_highest_row(page: Page, shapes: [Shape], highest: Int?) -> Bool {
+  (every shape in shapes {
+    page.has_no_room_above(shape.columns, shape.rows, highest else page.rows)
+  })
+    and if highest is some(row) {
+      any shape in shapes {
+        any room: Rect { is_room_for(page, shape, room) and room.row == row }
+      }
+    }
+}
+
+pub spec fn is_room_for(page: Page, shape: Shape, room: Rect) -> Bool {
+  room.columns == shape.columns and room.rows == shape.rows and is_in_free_space(page, room)
 }
 
 // Whether a block is on the page, no higher than the top row, and nothing is in its way.

@@ -93,7 +93,7 @@ pub fn Book.new(pages: [Page], stories: [Story], keeps_headlines_apart: Bool) ->
     pages,
     stories,
     ways,
-    free_cells: pages.map(page => page.holes([]).sum(hole => hole.area())),
+    free_cells: pages.map(page => page.free_cells()),
     keeps_headlines_apart,
   }
 }

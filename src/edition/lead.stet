@@ -4,12 +4,11 @@
 import ../board { Block }
 import ../held { Spot }
 import ../rect { max_measure }
-import ../shape { Shape }
+import ../sheet { highest_row }
 import ./book { Book, Way }
 import ./course { could_land_alone, lands_no_higher }
 import ./proofs/ways {
-  can_land, can_lead_front, can_start, can_take, comes_last, has_place, landing_has_shape,
-  shape_has_place,
+  can_land, can_lead_front, can_start, can_take, comes_last, landing_has_shape, no_place_is_higher,
 }
 import ./sound { is_led_by_first }
 import ./survey { Survey }
@@ -43,7 +42,9 @@ pub fn start_row(book: Book, laid: [List<Block>], story: Int, page: Int) -> Int?
         }
     }
 
-    row = highest_row(book, page, way.starts) else continue
+    own = highest_row(book.pages[page], way.starts)
+    proof no_place_is_higher(book, page, way.starts, own)
+    row = own else continue
     if highest is some(other) and other <= row { continue }
     if way.jump_after is none or could_land(book, laid, story, way, page) { highest = row }
   }
@@ -62,7 +63,8 @@ pub fn landing_row(book: Book, laid: [List<Block>], story: Int, way: Way, page: 
   }
 
   if lead_row(laid[page], story) is some(row) { return row }
-  highest = highest_row(book, page, way.rests)
+  highest = highest_row(book.pages[page], way.rests)
+  proof no_place_is_higher(book, page, way.rests, highest)
   prove every spot: Spot {
     if comes_last(book, laid, story)
         and book.ways[story].has(way)
@@ -89,26 +91,6 @@ pub fn lead_row(blocks: [Block], story: Int) -> Int? {
 // Whether a block starts at the top row if it leads its page, and otherwise no higher.
 pub fn keeps_to(top_row: Int, others: [Block], block: Block) -> Bool {
   block.row == top_row or (block.row > top_row and others.any(other => other.story < block.story))
-}
-
-// Returns the highest row where the notices leave room for any of the shapes.
-fn highest_row(book: Book, page: Int, shapes: [Shape]) -> Int? {
-  claim every shape in shapes {
-    not has_place(book, page, [], shape, 0, result else max_measure)
-  }
-
-  claim if result is some(row) {
-    0 <= row < max_measure and any shape in shapes { has_place(book, page, [], shape, 0, row + 1) }
-  }
-
-  var highest = book.pages[page].rows
-  for shape in shapes {
-    room = book.pages[page].highest_room(shape.columns, shape.rows) else continue
-    proof shape_has_place(book, page, [], 0, shape, room)
-    highest = min(highest, room.row)
-  }
-
-  if highest < book.pages[page].rows { highest } else { none }
 }
 
 // Whether the rest of a story has room after a page, among the more important stories.

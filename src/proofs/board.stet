@@ -94,6 +94,31 @@ pub proof fn has_shape_for(page: Page, story: Story, shapes: [Shape], spot: Spot
   }
 }
 
+// The highest row for a story's shapes is the highest where it could run in any way at all.
+proof fn shapes_find_the_top(page: Page, story: Story, shapes: [Shape], highest: Int?) {
+  require is_valid_page(page) and is_valid_story(story) and are_shapes_of(shapes, story, page)
+  require is_highest_row(page, shapes, highest)
+  claim if highest is some(row) {
+    row >= 0 and is_highest_start(page, story, row)
+  } else {
+    not has_a_spot(page, story)
+  }
+
+  prove every shape in shapes {
+    every room: Rect {
+      if is_room_for(page, shape, room) {
+        could_run_alone(page, story, Spot { setting: shape.setting(), block: room })
+      }
+    }
+  }
+
+  prove every spot: Spot {
+    if could_run_alone(page, story, spot) { spot.block.row >= (highest else page.rows) }
+  } by {
+    has_shape_for(page, story, shapes, spot)
+  }
+}
+
 // A finished page starts with the lead, which can't have been left without room.
 pub proof fn lead_is_first(board: Board, blocks: [Block]) {
   require board.is_sound(blocks) and board.is_full(blocks, board.stories.size)

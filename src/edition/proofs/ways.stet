@@ -5,6 +5,7 @@ import ../../held { Spot }
 import ../../rect { Rect, cells_show_contact, max_measure, overlap }
 import ../../rules { is_in_free_space }
 import ../../shape { Shape }
+import ../../sheet { is_highest_row, is_room_for }
 import ../book { Book, Way }
 import ../course { Course, could_land_alone, could_run_by_itself, has_a_course, lands_no_higher }
 import ../run { Leg, Run, blocks_on }
@@ -153,7 +154,7 @@ pub proof fn ways_are_enough_to_lead(book: Book, ahead: [Run], laid: [List<Block
 }
 
 // A shape that goes inside an open block has room at its corner.
-pub proof fn shape_has_place(
+proof fn shape_has_place(
   book: Book,
   page: Int,
   others: [Block],
@@ -175,6 +176,30 @@ pub proof fn shape_has_place(
   prove every other in others { not book.sheet(page, 0).clash(other, block) } by {
     cells_show_contact(other.rect(), rect)
     cells_show_contact(other.headline(), block.headline())
+  }
+}
+
+// On a blank page, the highest row for some shapes is the highest where one of them has a place.
+pub proof fn no_place_is_higher(book: Book, page: Int, shapes: [Shape], highest: Int?) {
+  require 0 <= page < book.pages.size and is_highest_row(book.pages[page], shapes, highest)
+  claim every shape in shapes {
+    not has_place(book, page, [], shape, 0, highest else max_measure)
+  }
+
+  claim if highest is some(row) {
+    0 <= row < max_measure and any shape in shapes { has_place(book, page, [], shape, 0, row + 1) }
+  }
+
+  prove every shape in shapes {
+    every room: Rect {
+      if is_room_for(book.pages[page], shape, room) {
+        has_place(book, page, [], shape, 0, room.row + 1)
+      }
+    }
+  } by {
+    if is_room_for(book.pages[page], shape, room) {
+      shape_has_place(book, page, [], 0, shape, room)
+    }
   }
 }
 
