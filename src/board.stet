@@ -115,7 +115,7 @@ pub spec fn Board.has_no_room_to_grow(self, blocks: [Block], block: Block) -> Bo
 // Whether the story has no shape that runs this much and could join the others.
 pub spec fn Board.has_no_room(self, others: [Block], story: Int, least: Least) -> Bool {
   0 <= story < @shapes.size and every shape in @shapes[story] {
-    if shape.runs(least) { @has_no_room_left_of(others, story, shape, @page.columns) }
+    if shape.runs(least) { @has_no_room_for(others, story, shape) }
   }
 }
 

@@ -42,6 +42,7 @@ fn frames_of(story: Story, page: Page) -> List<Frame> {
   claim every setting: Setting { have_frame_for(result, story, page, setting) }
 
   var frames = List<Frame>()
+  frames.reserve(story.spans.size)
   for index, span in story.spans {
     if span.columns > page.columns { continue }
     for option, picture in story.pictures {

@@ -3,7 +3,7 @@
 import ./board { Block, Board }
 import ./page { Page }
 import ./shape { Least }
-import ./sheet { highest_is_enough }
+import ./sheet { Request }
 import ./story { Story }
 
 // For covering the whole page. Ink counts twice as much at the top as at the bottom, which makes
@@ -71,55 +71,12 @@ pub fn best_block(board: Board, others: [Block], story: Int, least: Least = Leas
     board.has_no_room(others, story, least)
   }
 
-  // In this order, a block gets past a whole stack of others in one sweep.
+  shapes = board.shapes[story].filter(shape => shape.runs(least))
+  request = Request { story, shapes, leads: story == board.lead }
   from_the_top = others.sorted_by(other => other.row)
-  var best: Block? = none, best_merit = -F64.infinity(), column = 0
-  while column < board.page.columns {
-    invariant column >= 0
-    invariant if best is none and 0 <= story < board.stories.size {
-      every shape in board.shapes[story] {
-        if shape.runs(least) { board.has_no_room_left_of(others, story, shape, column) }
-      }
-    }
-
-    next = board.sheet().next_column(others, column)
-    for at, shape in board.shapes[story] {
-      invariant if best is none {
-        (every each in board.shapes[story] {
-          if each.runs(least) { board.has_no_room_left_of(others, story, each, column) }
-        })
-          and every tried in board.shapes[story][..at] {
-            if tried.runs(least) { board.has_no_room_left_of(others, story, tried, next) }
-          }
-      }
-
-      if shape.columns > board.page.columns - column { continue }
-      if not shape.runs(least) { continue }
-      block = board.sheet().highest_block(from_the_top, story, shape, column)
-
-      // No block that's skipped could be taken unless this one can.
-      prove every across in column..next {
-        every row in 0..board.page.rows {
-          if board.could_take(others, Block { story, shape, column: across, row }) {
-            board.could_take(others, block)
-          }
-        }
-      } by {
-        highest_is_enough(board.sheet(), others, block, next, Block {
-          story,
-          shape,
-          column: across,
-          row,
-        })
-      }
-
-      if not board.allows(others, block) { continue }
-      score = merit(board, block)
-      if best is none or score > best_merit { (best, best_merit) = (block, score) }
-    }
-
-    column = next
+  prove every block: Block {
+    board.sheet().is_open(from_the_top, block) == board.sheet().is_open(others, block)
   }
 
-  best
+  board.sheet().best_block(from_the_top, request, block => merit(board, block))
 }

@@ -53,6 +53,73 @@ pub fn Sheet.has_room(self, others: [Block], block: Block) -> Bool {
     and others.all(other => @row_clear_of(other, block) == block.row)
 }
 
+// A block that's wanted for a story, in any of some shapes. If it `leads` the page, it has to start
+// at the top row.
+pub data Request { story: Int, shapes: [Shape], leads: Bool }
+
+// Returns the block that rates highest, of those that leave the others where they are. A tie goes
+// to the one furthest left, and then to the earlier shape. It's quickest if the others are in order
+// from the top, since a block then gets past a whole stack of them in one pass.
+pub inline fn Sheet.best_block(
+  self,
+  others: [Block],
+  request: Request,
+  rate: fn(Block) -> F64,
+) -> Block? {
+  claim if result is some(block) {
+    block.story == request.story
+      and request.shapes.has(block.shape)
+      and @could_take(others, block, request.leads)
+  }
+
+  claim if result is none and @top_row >= 0 {
+    every shape in request.shapes { @has_no_room_left_of(others, request, shape, @page.columns) }
+  }
+
+  Request { story, shapes, leads } = request
+  narrowest = try shapes.min_by(shape => shape.columns)
+  var best: Block? = none, best_rating = -F64.infinity(), column = 0
+  while column <= @page.columns - narrowest.columns {
+    invariant column >= 0
+    invariant if best is none and @top_row >= 0 {
+      every shape in shapes { @has_no_room_left_of(others, request, shape, column) }
+    }
+
+    next = @next_column(others, column)
+    for at, shape in shapes {
+      invariant if best is none and @top_row >= 0 {
+        (every each in shapes { @has_no_room_left_of(others, request, each, column) })
+          and every tried in shapes[..at] { @has_no_room_left_of(others, request, tried, next) }
+      }
+
+      if shape.columns > @page.columns - column { continue }
+      block = @highest_block(others, story, shape, column)
+
+      // No block that's skipped could be taken unless this one can.
+      prove every across in column..next {
+        every row in 0..@page.rows {
+          if @top_row >= 0
+              and @could_take(others, Block { story, shape, column: across, row }, leads) {
+            @could_take(others, block, leads)
+          }
+        }
+      } by {
+        if @top_row >= 0 {
+          highest_is_enough(self, others, block, next, Block { story, shape, column: across, row })
+        }
+      }
+
+      if not @page.holds(block.rect()) or (leads and block.row != @top_row) { continue }
+      rating = rate(block)
+      if best is none or rating > best_rating { (best, best_rating) = (block, rating) }
+    }
+
+    column = next
+  }
+
+  best
+}
+
 // Returns the block at the highest row of a column where nothing is in its way. It may hang off the
 // bottom of the page.
 pub fn Sheet.highest_block(self, others: [Block], story: Int, shape: Shape, column: Int) -> Block {
@@ -121,6 +188,25 @@ pub spec fn Sheet.is_open(self, others: [Block], block: Block) -> Bool {
   is_on_page(@page, block.rect()) and block.row >= @top_row and @is_clear(others, block)
 }
 
+// The block is open, and if it has to lead, it's at the top row.
+pub spec fn Sheet.could_take(self, others: [Block], block: Block, leads: Bool) -> Bool {
+  @is_open(others, block) and if leads { block.row == @top_row }
+}
+
+pub spec fn Sheet.has_no_room_left_of(
+  self,
+  others: [Block],
+  request: Request,
+  shape: Shape,
+  limit: Int,
+) -> Bool {
+  every column in 0..limit {
+    every row in 0..@page.rows {
+      not @could_take(others, Block { story: request.story, shape, column, row }, request.leads)
+    }
+  }
+}
+
 spec fn Sheet.is_clear(self, others: [Block], block: Block) -> Bool {
   (every notice in @page.notices { not overlap(notice, block.rect()) })
     and every other in others { not @clash(other, block) }
@@ -144,13 +230,7 @@ spec fn Sheet.has_no_edge_between(self, others: [Block], column: Int, next: Int)
 
 // A block that's open anywhere before the next column to try is open at this one too, and no higher
 // than the highest block there.
-pub proof fn highest_is_enough(
-  sheet: Sheet,
-  others: [Block],
-  highest: Block,
-  next: Int,
-  block: Block,
-) {
+proof fn highest_is_enough(sheet: Sheet, others: [Block], highest: Block, next: Int, block: Block) {
   require sheet.is_clear(others, highest) and sheet.is_blocked_above(others, highest)
   require sheet.has_no_edge_between(others, highest.column, next) and highest.column >= 0
   require sheet.top_row >= 0

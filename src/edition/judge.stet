@@ -2,7 +2,7 @@
 import ../board { Block }
 import ../shape { Shape }
 import ./book { Book }
-import ./lead { has_to_lead, keeps_to, landing_row, start_row }
+import ./lead { has_to_lead, landing_row, start_row }
 import ./proofs/ways { can_lead_front, comes_last, is_as_high, ways_are_enough_to_lead }
 import ./run { Leg, Run, by_page }
 import ./sound { are_ahead, is_clear, leads_rightly, may_join, tells_its_story }
@@ -68,4 +68,9 @@ fn keeps_rule_2(book: Book, laid: [List<Block>], run: Run) -> Bool {
 
   top_row = start_row(book, laid, story, run.start.page) else return false
   keeps_to(top_row, laid[run.start.page], run.start.block)
+}
+
+// Whether a block starts at the top row if it leads its page, and otherwise no higher.
+fn keeps_to(top_row: Int, others: [Block], block: Block) -> Bool {
+  block.row == top_row or (block.row > top_row and others.any(other => other.story < block.story))
 }

@@ -88,11 +88,6 @@ pub fn lead_row(blocks: [Block], story: Int) -> Int? {
   if lead.story < story { lead.row } else { none }
 }
 
-// Whether a block starts at the top row if it leads its page, and otherwise no higher.
-pub fn keeps_to(top_row: Int, others: [Block], block: Block) -> Bool {
-  block.row == top_row or (block.row > top_row and others.any(other => other.story < block.story))
-}
-
 // Whether the rest of a story has room after a page, among the more important stories.
 fn could_land(book: Book, laid: [List<Block>], story: Int, way: Way, from: Int) -> Bool {
   claim if comes_last(book, laid, story) and book.ways[story].has(way) {

@@ -1,21 +1,15 @@
 // Why trying a few columns, and the highest row in each, finds room if there is any.
 part of board
 
-pub spec fn Board.has_no_room_left_of(
-  self,
-  others: [Block],
-  story: Int,
-  shape: Shape,
-  limit: Int,
-) -> Bool {
-  every column in 0..limit {
+pub spec fn Board.has_no_room_for(self, others: [Block], story: Int, shape: Shape) -> Bool {
+  every column in 0..@page.columns {
     every row in 0..@page.rows { not @could_take(others, Block { story, shape, column, row }) }
   }
 }
 
 // The block is open, and it's at the top row if it's the lead's.
 pub spec fn Board.could_take(self, others: [Block], block: Block) -> Bool {
-  @sheet().is_open(others, block) and if block.story == @lead { block.row == @top_row }
+  @sheet().could_take(others, block, block.story == @lead)
 }
 
 // With one block in a longer shape, and those below it moved down as far, nothing is in the way of
