@@ -1,5 +1,6 @@
 // Where a story's block may go, given the notices and the other blocks.
 import ./held { Spot, could_run_alone, fits_no_higher, has_a_spot }
+import ./make_way { has_room_to_grow, never_clash }
 import ./page { Page }
 import ./rect { Rect, adjoin, cells_show_contact, overlap }
 import ./room { Setting }
@@ -108,7 +109,7 @@ pub spec fn Board.has_no_hole_for_more(self, blocks: [Block], block: Block) -> B
 
 pub spec fn Board.has_no_room_to_grow(self, blocks: [Block], block: Block) -> Bool {
   0 <= block.story < @shapes.size and every shape in @shapes[block.story] {
-    if shape.is_longer_than(block.shape) { not @could_grow(blocks, block, shape) }
+    if shape.is_longer_than(block.shape) { not has_room_to_grow(@sheet(), blocks, block, shape) }
   }
 }
 

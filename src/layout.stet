@@ -5,6 +5,7 @@ import ./held {
   is_rightly_held, is_rightly_led,
 }
 import ./inside { holds_paragraphs }
+import ./make_way { has_room_to_grow, lowered }
 import ./rect { Rect, cells_show_contact, overlap }
 import ./rules {
   are_the_holes, is_fairly_cut, is_held_over, is_in_free_space, is_running, never_side_by_side,

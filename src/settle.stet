@@ -1,8 +1,9 @@
 // Finishes what a search proposes, by taking each improvement that needs no search. This is what
 // keeps the package's promises when the budget runs out.
-import ./board { Block, Board, sorted_stay_apart }
+import ./board { Block, Board, sound_blocks_never_clash }
+import ./make_way { make_way }
 import ./merit { best_block, merit }
-import ./shape { Least, Shape }
+import ./shape { Least }
 
 // Returns the blocks in order of rank. The loop ends because a round that changes anything either
 // places a more important story than any that it removes, or runs more paragraphs of the same ones,
@@ -86,43 +87,13 @@ fn lengthen(board: Board, blocks: [Block], block: Block) -> List<Block>? {
     board.has_no_room_to_grow(blocks, block)
   }
 
+  proof if board.is_sound(blocks) { sound_blocks_never_clash(board, blocks) }
   for shape in board.shapes[block.story] {
     if not shape.is_longer_than(block.shape) { continue }
-    if make_way(board, blocks, block, shape) is some(laid) { return laid }
+    if make_way(board.sheet(), blocks, block, shape, :as_needed) is some(laid) { return laid }
   }
 
   none
-}
-
-// Returns the blocks with one in a longer shape. None of the others moves sideways, or down by more
-// than that one has grown.
-fn make_way(board: Board, blocks: [Block], block: Block, longer: Shape) -> List<Block>? {
-  spec has_room = board.is_sound(blocks)
-    and blocks.has(block)
-    and longer.suits(board.stories[block.story])
-    and board.could_grow(blocks, block, longer)
-  claim if has_room { result is not none }
-
-  foot = block.rect().bottom()
-  var laid = blocks.filter(other => other.story != block.story and other.row < foot)
-  grown = Block { ..block, shape: longer }
-  if not board.allows(laid, grown) { return none }
-  laid.push(grown)
-
-  growth = longer.rows - block.shape.rows
-  lower = blocks.filter(other => other.row >= foot).sorted_by(other => other.row)
-  prove if has_room { board.are_from_the_top(lower) } by { sorted_stay_apart(board, blocks, foot) }
-  for at, below in lower {
-    invariant if has_room {
-      every waiting in lower[at..] { board.sheet().is_open(laid, waiting.lowered(growth)) }
-    }
-
-    moved = board.sheet().highest_block(laid, below.story, below.shape, below.column)
-    if moved.row > below.row + growth or not board.page.holds(moved.rect()) { return none }
-    laid.push(moved)
-  }
-
-  laid
 }
 
 // Builds the page again from the most important story down. A story keeps its proposed block if

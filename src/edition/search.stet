@@ -1,5 +1,8 @@
 // Chooses the stories for an edition, and proposes a run for each. It then promotes each story in
 // turn (promote.stet), and last arranges each page (polish.stet).
+//
+// ../search.stet has other stages, since a single page weighs pictures against cuts by merit, where
+// an edition ranks them strictly, as a Standing.
 import random { Rng }
 import ../budget { Fund }
 import ../plan { place }

@@ -1,6 +1,11 @@
 // Finishes the edition that a search proposes, by taking each improvement that needs no search.
 // This is what keeps the rules when the budget runs out.
+//
+// It has the same stages as ../settle.stet, but can't share them. On a single page the lead and its
+// row are known from the start. Here, moving one story can change who has to lead another page, or
+// from what row, so each change is judged by rule 2 afterward.
 import ../board { Block }
+import ../make_way { Push, make_way }
 import ../shape { Least, Shape }
 import ./book { Book }
 import ./judge { allows, misled_story }
@@ -156,18 +161,17 @@ fn runs_more(before: [Run], after: [Run]) -> Bool {
     > before.map(run => (-run.story(), run.paragraphs()))
 }
 
-// How far the blocks below a story go down when it grows. Either may break rule 2 where the other
-// doesn't, by opening a place for another story's jump to land.
-type Push = as_needed | by_its_growth
-
 // Returns the edition with one story running more from the same corners, at the same spans. Its
 // jump may come at another paragraph, or not be needed.
+//
+// A single page needs only one kind of push. Here either may break rule 2 where the other doesn't,
+// by opening a place for another story's jump to land, so both are tried.
 fn lengthen(book: Book, runs: [Run], run: Run) -> List<Run>? {
   for grown in longer_runs(book, run) {
     for push in Push.all {
       var others = runs.filter(other => other.story() != run.story())
-      if not make_way(book, edit others, run.start, grown.start, push) { continue }
-      if grown.rest is some(rest) and not make_way(book, edit others, run.last(), rest, push) {
+      if not make_way_for(book, edit others, run.start, grown.start, push) { continue }
+      if grown.rest is some(rest) and not make_way_for(book, edit others, run.last(), rest, push) {
         continue
       }
 
@@ -205,26 +209,12 @@ fn reshaped(leg: Leg, shapes: [Shape]) -> List<Leg> {
 }
 
 // Moves the blocks below a leg down so that it can grow. Returns whether they all still have room.
-fn make_way(book: Book, edit others: [Run], leg: Leg, grown: Leg, push: Push) -> Bool {
-  from_the_top = others.filter_map(other => other.block_on(leg.page)).sorted_by(block => block.row)
+fn make_way_for(book: Book, edit others: [Run], leg: Leg, grown: Leg, push: Push) -> Bool {
+  // A single page has one top row, but here it depends on the other pages. Any block that stays
+  // below the top of this one is low enough.
   sheet = book.sheet(leg.page, leg.block.row)
-  foot = leg.block.rect().bottom()
-  var laid = from_the_top.filter(other => other.row < foot)
-  if not sheet.has_room(laid, grown.block) { return false }
-  laid.push(grown.block)
-
-  growth = grown.block.shape.rows - leg.block.shape.rows
-  if growth <= 0 { return true }
-  for below in from_the_top.filter(other => other.row >= foot) {
-    moved = match push {
-      :as_needed => sheet.highest_block(laid, below.story, below.shape, below.column)
-      :by_its_growth => Block { ..below, row: below.row + growth }
-    }
-
-    if moved.row > below.row + growth or not sheet.has_room(laid, moved) { return false }
-    laid.push(moved)
-  }
-
+  blocks = others.filter_map(other => other.block_on(leg.page))
+  laid = make_way(sheet, blocks, leg.block, grown.block.shape, push) else return false
   move_blocks(edit others, leg.page, laid)
   true
 }

@@ -12,38 +12,9 @@ pub spec fn Board.could_take(self, others: [Block], block: Block) -> Bool {
   @sheet().could_take(others, block, block.story == @lead)
 }
 
-// With one block in a longer shape, and those below it moved down as far, nothing is in the way of
-// any that changed.
-pub spec fn Board.could_grow(self, blocks: [Block], block: Block, longer: Shape) -> Bool {
-  grown = Block { ..block, shape: longer }
-  foot = block.row + block.shape.rows
-  upper = blocks.filter(other => other.story != block.story and other.row < foot)
-  @sheet().is_open(upper, grown) and every other in blocks {
-    if other.row >= foot {
-      @sheet().is_open(upper + [grown], other.lowered(longer.rows - block.shape.rows))
-    }
-  }
-}
-
-// A row that an Int can't count is off the page.
-pub spec fn Block.lowered(self, rows: Int) -> Block {
-  Block { ..self, row: Int.of(@row + rows) else -1 }
-}
-
-// Each block is clear of those before it, and starts no higher.
-pub spec fn Board.are_from_the_top(self, blocks: [Block]) -> Bool {
-  every at, block in blocks {
-    every earlier in blocks[..at] {
-      earlier.row <= block.row and not @sheet().clash(earlier, block)
-    }
-  }
-}
-
-pub proof fn sorted_stay_apart(board: Board, blocks: [Block], foot: Int) {
+pub proof fn sound_blocks_never_clash(board: Board, blocks: [Block]) {
   require board.is_sound(blocks)
-  claim board.are_from_the_top(
-    blocks.filter(other => other.row >= foot).sorted_by(other => other.row)
-  )
+  claim never_clash(board.sheet(), blocks)
 
   prove blocks.all_distinct(block => block.story)
   prove every a in blocks {

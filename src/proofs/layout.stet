@@ -150,7 +150,7 @@ proof fn blocks_could_grow(
     placements,
     board.keeps_headlines_apart,
   )
-  claim board.could_grow(blocks, blocks[at], longer)
+  claim has_room_to_grow(board.sheet(), blocks, blocks[at], longer)
 
   block = blocks[at]
   prove every i in 0..blocks.size {
@@ -193,7 +193,7 @@ spec fn after_growth(other: Block, block: Block, longer: Shape) -> Block {
   if other.row < block.row + block.shape.rows {
     other
   } else {
-    other.lowered(longer.rows - block.shape.rows)
+    lowered(other, longer.rows - block.shape.rows)
   }
 }
 
