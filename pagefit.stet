@@ -314,7 +314,7 @@ pub fn fit_edition(pages: [Page], stories: [Story], options: Options = Options {
   // and with or without a jump, even in place of all the less important ones.
   claim if succeeds {
     every held in result.held_over {
-      course.is_rightly_held(
+      course.is_rightly_held_from_edition(
         pages,
         stories[held.story],
         held,

@@ -31,6 +31,6 @@ pub fn Fund.share(self) -> Int { max((@pool - @spent) / parts_of_pool, @least_sh
 pub fn Fund.spend(edit self, steps: Int) { @spent += steps }
 
 // No more is spent than this many shares could add up to.
-pub spec fn Fund.is_within(self, shares: Int) -> Bool {
+pub spec fn Fund.has_paid_at_most(self, shares: Int) -> Bool {
   0 <= @spent <= max(@pool, 0) + shares * max(@least_share, 0)
 }

@@ -17,7 +17,7 @@ pub fn openings_of(story: Story, paragraphs: Int, page: Page) -> List<Shape> {
   shapes.reserve(frames.size)
   for at, frame in frames {
     invariant every setting: Setting {
-      if setting.paragraphs == paragraphs and (any done in frames[..at] { done.is_for(setting) }) {
+      if setting.paragraphs == paragraphs and (any done in frames[..at] { done.matches(setting) }) {
         stand_for(shapes, story, page, setting)
       }
     }

@@ -127,7 +127,7 @@ internal fn Page.holes(self, blocks: [Rect]) -> List<Rect> {
 
     top = edges[at - 1]
     band = Rect { column: 0, row: top, columns: @columns, rows: edges[at] - top }
-    found = gaps(band, taken)
+    found = free_slices(band, taken)
     spec before = holes
     for done, gap in found {
       invariant every hole in holes { is_on_page(self, hole) }
@@ -165,7 +165,7 @@ spec fn are_edges(page: Page, taken: [Rect], rows: [Int]) -> Bool {
 
 // Returns the free parts of a band of rows in which nothing starts or ends. `taken` is in order
 // from the left.
-fn gaps(band: Rect, taken: [Rect]) -> List<Rect> {
+fn free_slices(band: Rect, taken: [Rect]) -> List<Rect> {
   proved require band.column == 0 and band.rows >= 1
   proved require every at, rect in taken {
     0 <= rect.column < rect.column + rect.columns <= band.columns

@@ -54,7 +54,7 @@ fn Search.choose_stories(edit self, budget: Int) -> List<Block> {
   var blocks = List<Block>(), cells_left = board.page.free_cells()
   var fund = Fund.for_stories(budget, board.stories.size)
   for story, shapes in tightest {
-    invariant place.calls.size <= @steps and @steps == fund.spent and fund.is_within(story)
+    invariant place.calls.size <= @steps and @steps == fund.spent and fund.has_paid_at_most(story)
 
     smallest = shapes.min_by(shape => shape.area()) else continue
     if smallest.area() > cells_left { continue }

@@ -114,7 +114,7 @@ pub fn shapes_of(story: Story, page: Page) -> List<Shape> {
   var shapes = List<Shape>()
   for at, frame in frames {
     invariant every setting: Setting {
-      if (any done in frames[..at] { done.is_for(setting) }) {
+      if (any done in frames[..at] { done.matches(setting) }) {
         stand_for(shapes, story, page, setting)
       }
     }
@@ -130,7 +130,7 @@ fn depths_of(story: Story, frame: Frame, page: Page) -> List<Shape> {
   proved require is_valid_story(story) and frame.may_start(story)
   claim every shape in result { shape.suits(story) }
   claim every setting: Setting {
-    if frame.is_for(setting) { stand_for(result, story, page, setting) }
+    if frame.matches(setting) { stand_for(result, story, page, setting) }
   }
 
   span = story.spans[frame.span]
@@ -138,7 +138,7 @@ fn depths_of(story: Story, frame: Frame, page: Page) -> List<Shape> {
   for paragraphs in 1..=story.paragraph_count() {
     invariant text_lines == span.paragraph_lines[..paragraphs - 1].sum() and text_lines >= 0
     invariant every fewer: Setting {
-      if frame.is_for(fewer) and fewer.paragraphs < paragraphs {
+      if frame.matches(fewer) and fewer.paragraphs < paragraphs {
         stand_for(shapes, story, page, fewer)
       }
     }
@@ -151,7 +151,7 @@ fn depths_of(story: Story, frame: Frame, page: Page) -> List<Shape> {
     // More paragraphs never take fewer rows, so stopping at the page's depth misses nothing.
     prove every more: Setting {
       every depth in 0..=page.rows {
-        if frame.is_for(more) and more.paragraphs >= paragraphs and fits_in(story, more, depth) {
+        if frame.matches(more) and more.paragraphs >= paragraphs and fits_in(story, more, depth) {
           frame.has_room_for(lines, depth)
         }
       }

@@ -29,7 +29,8 @@ pub spec fn has_no_claim_to_lead(
   keeps_headlines_apart: Bool,
 ) -> Bool {
   every course: Course {
-    if course.page == 0 and could_run(pages, story, rank, course, laid, keeps_headlines_apart) {
+    if course.page == 0
+        and could_take_course(pages, story, rank, course, laid, keeps_headlines_apart) {
       any placed in blocks_at(laid, 0) { placed.story <= rank }
     }
   }
@@ -53,7 +54,7 @@ pub spec fn is_led_from_the_top(
 
   every course: Course {
     if course.page == page
-        and could_run(pages, story, lead.story, course, laid, keeps_headlines_apart) {
+        and could_take_course(pages, story, lead.story, course, laid, keeps_headlines_apart) {
       course.spot.block.row >= lead.block.row
     }
   }
@@ -67,7 +68,7 @@ pub spec fn lands_no_higher(page: Page, story: Story, first: Int, row: Int) -> B
 
 // The story could run nowhere, and its reason is the right one. Only the more important stories
 // count as being in the way.
-pub spec fn is_rightly_held(
+pub spec fn is_rightly_held_from_edition(
   pages: [Page],
   story: Story,
   held: HeldOver,
@@ -75,7 +76,7 @@ pub spec fn is_rightly_held(
   keeps_headlines_apart: Bool,
 ) -> Bool {
   (every course: Course {
-    not could_run(pages, story, held.story, course, laid, keeps_headlines_apart)
+    not could_take_course(pages, story, held.story, course, laid, keeps_headlines_apart)
   }) and (held.reason == :no_room) == has_a_course(pages, story)
 }
 
@@ -84,7 +85,7 @@ pub spec fn has_a_course(pages: [Page], story: Story) -> Bool {
 }
 
 // Whether the story could take a course along with those ahead of it, and break no rule.
-pub spec fn could_run(
+pub spec fn could_take_course(
   pages: [Page],
   story: Story,
   rank: Int,

@@ -6,8 +6,8 @@ import ../rect { Rect }
 import ../shape { PlacedPicture, Placement, TextColumn, typeset, typeset_rest }
 import ./book { Book }
 import ./course {
-  Course, blocks_at, could_run, has_a_course, has_no_claim_to_lead, is_led_from_the_top,
-  is_rightly_held,
+  Course, blocks_at, could_take_course, has_a_course, has_no_claim_to_lead, is_led_from_the_top,
+  is_rightly_held_from_edition,
 }
 import ./rules {
   are_in_offered_order, as_placement, has_every_fixed_page, has_no_page_to_spare,
@@ -71,10 +71,10 @@ pub type EditionFate = placed(Int) | trimmed | held_over
 pub fn describe(book: Book, runs: [Run], steps: Int) -> Edition {
   proved require is_sound(book, runs) and is_full(book, runs, book.stories.size)
   proved require every run in runs { leads_rightly(book, runs, run) }
-  claim is_rightly_led(book, result.pages)
+  claim is_every_page_rightly_led(book, result.pages)
   claim every held in result.held_over {
     0 <= held.story < book.stories.size
-      and is_rightly_held(
+      and is_rightly_held_from_edition(
         book.pages,
         book.stories[held.story],
         held,

@@ -5,7 +5,7 @@ import ./book { Book }
 import ./lead { has_to_lead, landing_row, start_row }
 import ./proofs/ways { can_lead_front, comes_last, is_as_high, ways_are_enough_to_lead }
 import ./run { Leg, Run, by_page }
-import ./sound { are_ahead, is_clear, leads_rightly, may_join, tells_its_story }
+import ./sound { are_ahead, keeps_apart, leads_rightly, may_join, tells_its_story }
 
 // Whether a run may join those of the more important stories.
 pub fn allows(book: Book, ahead: [Run], run: Run) -> Bool {
@@ -18,19 +18,19 @@ pub fn allows(book: Book, ahead: [Run], run: Run) -> Bool {
   way = book.way(run.story(), run.jump_after()) else return false
   if run.rest is some(rest) {
     if rest.block.story != run.story() or rest.page <= run.start.page { return false }
-    if not has_room(book, laid, rest, way.rests) { return false }
+    if not leg_fits(book, laid, rest, way.rests) { return false }
   }
 
   book.stories[run.story()].may_start_on(run.start.page)
-    and has_room(book, laid, run.start, way.starts)
+    and leg_fits(book, laid, run.start, way.starts)
     and keeps_rule_2(book, laid, run)
 }
 
-fn has_room(book: Book, laid: [List<Block>], leg: Leg, shapes: [Shape]) -> Bool {
+fn leg_fits(book: Book, laid: [List<Block>], leg: Leg, shapes: [Shape]) -> Bool {
   claim if result {
     shapes.has(leg.block.shape)
       and 0 <= leg.page < laid.size
-      and is_clear(book, leg.page, laid[leg.page], leg.block)
+      and keeps_apart(book, leg.page, laid[leg.page], leg.block)
   }
 
   shapes.has(leg.block.shape) and book.sheet(leg.page, 0).has_room(laid[leg.page], leg.block)

@@ -46,7 +46,7 @@ pub fn start_row(book: Book, laid: [List<Block>], story: Int, page: Int) -> Int?
     proof no_place_is_higher(book, page, way.starts, own)
     row = own else continue
     if highest is some(other) and other <= row { continue }
-    if way.jump_after is none or could_land(book, laid, story, way, page) { highest = row }
+    if way.jump_after is none or finds_a_landing(book, laid, story, way, page) { highest = row }
   }
 
   highest
@@ -89,7 +89,7 @@ pub fn lead_row(blocks: [Block], story: Int) -> Int? {
 }
 
 // Whether the rest of a story has room after a page, among the more important stories.
-fn could_land(book: Book, laid: [List<Block>], story: Int, way: Way, from: Int) -> Bool {
+fn finds_a_landing(book: Book, laid: [List<Block>], story: Int, way: Way, from: Int) -> Bool {
   claim if comes_last(book, laid, story) and book.ways[story].has(way) {
     result == can_land(book, laid, way, from)
   }

@@ -57,7 +57,7 @@ fn Search.choose_stories(edit self, budget: Int) {
   var cells_left = total_free_cells(book)
   for story in 0..book.stories.size {
     invariant place.calls.size <= @steps and @steps == fund.spent + jump_fund.spent
-    invariant fund.is_within(story) and jump_fund.is_within(story)
+    invariant fund.has_paid_at_most(story) and jump_fund.has_paid_at_most(story)
 
     cells = fewest_cells(book, story, Standing {}) else continue
     if cells > cells_left { continue }

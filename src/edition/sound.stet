@@ -30,13 +30,13 @@ pub spec fn tells_its_story(book: Book, run: Run) -> Bool {
 
 pub spec fn are_sound_blocks(book: Book, page: Int, blocks: [Block]) -> Bool {
   every at, block in blocks {
-    is_clear(book, page, blocks[..at], block)
+    keeps_apart(book, page, blocks[..at], block)
       and block.row >= blocks[0].row
       and every earlier in blocks[..at] { earlier.story < block.story }
   }
 }
 
-pub spec fn is_clear(book: Book, page: Int, others: [Block], block: Block) -> Bool {
+pub spec fn keeps_apart(book: Book, page: Int, others: [Block], block: Block) -> Bool {
   0 <= page < book.pages.size
     and is_in_free_space(book.pages[page], block.rect())
     and every other in others {
@@ -53,7 +53,7 @@ pub spec fn may_join(book: Book, others: [Run], run: Run) -> Bool {
 }
 
 pub spec fn may_join_page(book: Book, others: [Block], leg: Leg) -> Bool {
-  is_clear(book, leg.page, others, leg.block)
+  keeps_apart(book, leg.page, others, leg.block)
     and is_no_higher_than_lead(others, leg.block.story, leg.block.row)
 }
 
@@ -107,7 +107,7 @@ pub spec fn would_lead(runs: [Run], page: Int, story: Int) -> Bool {
   every block in blocks_on(runs, page) { block.story >= story }
 }
 
-// These two are `could_run` and `could_join`, for runs that haven't been typeset.
+// These two are `could_take_course` and `could_join`, for runs that haven't been typeset.
 pub spec fn is_open_course(book: Book, runs: [Run], rank: Int, course: Course) -> Bool {
   story = book.stories.get(rank) else return false
   could_run_by_itself(book.pages, story, course)

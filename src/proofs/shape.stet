@@ -17,13 +17,13 @@ spec fn Frame.may_start(self, story: Story) -> Bool {
   })
 }
 
-spec fn Frame.is_for(self, setting: Setting) -> Bool {
+spec fn Frame.matches(self, setting: Setting) -> Bool {
   @span == setting.span and @picture == setting.picture
 }
 
 spec fn have_frame_for(frames: [Frame], story: Story, page: Page, setting: Setting) -> Bool {
   if is_allowed(story, setting) and story.spans[setting.span].columns <= page.columns {
-    any frame in frames { frame.is_for(setting) }
+    any frame in frames { frame.matches(setting) }
   }
 }
 

@@ -288,14 +288,14 @@ proof fn same_room(book: Book, runs: [Run], pages: [EditionPage]) {
   require are_as_fitted(book, runs, pages)
   claim every rank, story in book.stories {
     every course: Course {
-      if could_run(book.pages, story, rank, course, pages, book.keeps_headlines_apart) {
+      if could_take_course(book.pages, story, rank, course, pages, book.keeps_headlines_apart) {
         is_open_course(book, runs, rank, course)
       }
     }
   }
 }
 
-spec fn is_rightly_led(book: Book, pages: [EditionPage]) -> Bool {
+spec fn is_every_page_rightly_led(book: Book, pages: [EditionPage]) -> Bool {
   (every rank, story in book.stories {
     has_no_claim_to_lead(book.pages, story, rank, pages, book.keeps_headlines_apart)
   })
@@ -308,7 +308,7 @@ proof fn same_leads(book: Book, runs: [Run], pages: [EditionPage]) {
   require is_sound(book, runs) and is_full(book, runs, book.stories.size)
   require every run in runs { leads_rightly(book, runs, run) }
   require are_as_fitted(book, runs, pages)
-  claim is_rightly_led(book, pages)
+  claim is_every_page_rightly_led(book, pages)
 
   prove every rank, story in book.stories {
     has_no_claim_to_lead(book.pages, story, rank, pages, book.keeps_headlines_apart)

@@ -10,7 +10,7 @@ import ../book { Book, Way }
 import ../course { Course, could_land_alone, could_run_by_itself, has_a_course, lands_no_higher }
 import ../run { Leg, Run, blocks_on }
 import ../sound {
-  is_clear, is_led_by_first, is_open_block, is_open_course, leads_rightly, may_join,
+  keeps_apart, is_led_by_first, is_open_block, is_open_course, leads_rightly, may_join,
   tells_its_story,
 }
 
@@ -70,7 +70,7 @@ pub spec fn is_placed_as_asked(
     and leg.block.story == story
     and leg.block.row >= top_row
     and (others.size > 0 or leg.block.row == top_row)
-    and is_clear(book, page, others, leg.block)
+    and keeps_apart(book, page, others, leg.block)
     and book.sheet(page, 0).is_open(others, leg.block)
 }
 
