@@ -3,24 +3,31 @@
 pub module
 
 import ./src/board { Board }
+import ./src/claims/cells { are_the_holes, is_in_free_space, never_side_by_side, share_no_cell }
+import ./src/claims/cuts { is_as_long_as_it_can_be, is_rightly_cut }
+import ./src/claims/edition/held_stories { is_rightly_held_from_edition }
+import ./src/claims/edition/page_leads { has_no_claim_to_lead, is_led_from_the_top }
+import ./src/claims/edition/pages {
+  are_in_offered_order, has_every_fixed_page, has_no_page_to_spare, is_sound_page,
+}
+import ./src/claims/edition/paragraphs { holds_its_paragraphs, is_accounted_for, is_linked }
+import ./src/claims/fates { accounts_for }
+import ./src/claims/held_over { is_rightly_held }
+import ./src/claims/input { has_valid_jump_headlines, is_valid_page, is_valid_story }
+import ./src/claims/leading { is_rightly_led }
+import ./src/claims/typesetting { holds_paragraphs }
 import ./src/edition/book { Book }
 import ./src/edition/edition as editions
-import ./src/edition/course
-import ./src/edition/rules as edition_rules
 import ./src/edition/search as edition_search
 import ./src/edition/settle as edition_settle
-import ./src/held { is_as_long_as_it_can_be, is_rightly_cut, is_rightly_held, is_rightly_led }
-import ./src/inside { holds_paragraphs }
 import ./src/layout as layouts
 import ./src/page as page_types
 import ./src/plan
 import ./src/rect as rects
-import ./src/rules
 import ./src/search
 import ./src/settle { settle }
 import ./src/shape as shapes
 import ./src/story as story_types
-import ./src/valid { has_valid_jump_headlines, is_valid_page, is_valid_story }
 
 // What goes in.
 pub type Rect = rects.Rect
@@ -76,7 +83,7 @@ pub fn fit(page: Page, stories: [Story], options: Options = Options {}) -> Layou
 
   // No block is off the page or over a notice.
   claim if succeeds {
-    every placed in result.placements { rules.is_in_free_space(page, placed.block) }
+    every placed in result.placements { is_in_free_space(page, placed.block) }
   }
 
   // Placements are in order of rank, no two overlap, and their headlines are kept apart.
@@ -84,9 +91,9 @@ pub fn fit(page: Page, stories: [Story], options: Options = Options {}) -> Layou
     every i, later in result.placements {
       every earlier in result.placements[..i] {
         earlier.story < later.story
-          and rules.share_no_cell(earlier.block, later.block)
+          and share_no_cell(earlier.block, later.block)
           and (options.allow_side_by_side_headlines
-            or rules.never_side_by_side(earlier.headline, later.headline))
+            or never_side_by_side(earlier.headline, later.headline))
       }
     }
   }
@@ -97,7 +104,7 @@ pub fn fit(page: Page, stories: [Story], options: Options = Options {}) -> Layou
 
   // Every paragraph is accounted for, and none is cut unless its editor allowed that.
   claim if succeeds {
-    layouts.accounts_for(stories, result.placements, result.held_over, result.paragraphs)
+    accounts_for(stories, result.placements, result.held_over, result.paragraphs)
   }
 
   // Each block has room for its headline, its picture and every line of its placed paragraphs.
@@ -156,7 +163,7 @@ pub fn fit(page: Page, stories: [Story], options: Options = Options {}) -> Layou
 
   // The holes are exactly the space that's left.
   claim if succeeds {
-    rules.are_the_holes(page, result.placements.map(placed => placed.block), result.holes)
+    are_the_holes(page, result.placements.map(placed => placed.block), result.holes)
   }
 
   // The search stays within its budget, and lays no block in a trial layout without counting it.
@@ -219,20 +226,14 @@ pub fn fit_edition(pages: [Page], stories: [Story], options: Options = Options {
 
   // The pages keep their order, and only spare ones are left out, as many as can be. None of those
   // had any part of a story, since the claims below find every paragraph on a page that's printed.
-  claim if succeeds { edition_rules.are_in_offered_order(pages, result.pages) }
-  claim if succeeds { edition_rules.has_every_fixed_page(pages, result.pages) }
-  claim if succeeds {
-    edition_rules.has_no_page_to_spare(pages, stories, result.pages)
-  }
+  claim if succeeds { are_in_offered_order(pages, result.pages) }
+  claim if succeeds { has_every_fixed_page(pages, result.pages) }
+  claim if succeeds { has_no_page_to_spare(pages, stories, result.pages) }
 
   // On each page, nothing overlaps or starts above the lead, and the holes are what's left.
   claim if succeeds {
     every laid in result.pages {
-      edition_rules.is_sound_page(
-        pages[laid.position],
-        laid,
-        not options.allow_side_by_side_headlines,
-      )
+      is_sound_page(pages[laid.position], laid, not options.allow_side_by_side_headlines)
     }
   }
 
@@ -240,14 +241,14 @@ pub fn fit_edition(pages: [Page], stories: [Story], options: Options = Options {
   // whole story.
   claim if succeeds {
     result.paragraphs.size == stories.size
-      and every rank, story in stories { edition_rules.is_accounted_for(story, rank, result) }
+      and every rank, story in stories { is_accounted_for(story, rank, result) }
   }
 
   claim if succeeds {
     every index, laid in result.pages {
       every placed in laid.blocks {
         0 <= placed.story < stories.size
-          and edition_rules.holds_its_paragraphs(
+          and holds_its_paragraphs(
             stories[placed.story],
             result.paragraphs[placed.story],
             index,
@@ -268,7 +269,7 @@ pub fn fit_edition(pages: [Page], stories: [Story], options: Options = Options {
   claim if succeeds {
     every index, laid in result.pages {
       every placed in laid.blocks {
-        edition_rules.is_linked(result.pages, result.paragraphs[placed.story], index, placed)
+        is_linked(result.pages, result.paragraphs[placed.story], index, placed)
       }
     }
   }
@@ -288,7 +289,7 @@ pub fn fit_edition(pages: [Page], stories: [Story], options: Options = Options {
   // starts as high as the notices let it.
   claim if succeeds {
     every rank, story in stories {
-      course.has_no_claim_to_lead(
+      has_no_claim_to_lead(
         pages,
         story,
         rank,
@@ -300,7 +301,7 @@ pub fn fit_edition(pages: [Page], stories: [Story], options: Options = Options {
 
   claim if succeeds {
     every index in 0..pages.size {
-      course.is_led_from_the_top(
+      is_led_from_the_top(
         pages,
         stories,
         index,
@@ -314,7 +315,7 @@ pub fn fit_edition(pages: [Page], stories: [Story], options: Options = Options {
   // and with or without a jump, even in place of all the less important ones.
   claim if succeeds {
     every held in result.held_over {
-      course.is_rightly_held_from_edition(
+      is_rightly_held_from_edition(
         pages,
         stories[held.story],
         held,

@@ -1,14 +1,15 @@
 // Where a story's block may go, given the notices and the other blocks.
-import ./held { Spot, could_run_alone, fits_no_higher, has_a_spot }
+import ./claims/cells { is_in_free_space, is_on_page, never_side_by_side, share_no_cell }
+import ./claims/depth { Setting }
+import ./claims/input { is_valid_page, is_valid_story }
+import ./claims/leading { fits_no_higher }
+import ./claims/spots { Spot, could_run_alone, has_a_spot }
 import ./make_way { has_room_to_grow, never_clash }
 import ./page { Page }
 import ./rect { Rect, adjoin, cells_show_contact, overlap }
-import ./room { Setting }
-import ./rules { is_in_free_space, is_on_page, never_side_by_side, share_no_cell }
 import ./shape { Least, Shape, shapes_of, stand_for }
 import ./sheet { Sheet, highest_row, is_highest_row, is_room_for }
 import ./story { Story }
-import ./valid { is_valid_page, is_valid_story }
 
 part proofs/board
 

@@ -1,19 +1,17 @@
 // The finished page, as a caller sees it.
 import ./board { Block, Board, has_shape_for, lead_is_first }
-import ./held {
-  Spot, could_run, could_grow, could_run_among, is_as_long_as_it_can_be, once_grown, is_rightly_cut,
-  is_rightly_held, is_rightly_led,
-}
-import ./inside { holds_paragraphs }
+import ./claims/cells { are_the_holes, is_in_free_space }
+import ./claims/cuts { could_grow, is_as_long_as_it_can_be, is_rightly_cut, once_grown }
+import ./claims/depth { Setting, fits_in, is_allowed }
+import ./claims/fates { accounts_for }
+import ./claims/held_over { could_run, is_rightly_held }
+import ./claims/input { is_valid_story }
+import ./claims/leading { is_rightly_led }
+import ./claims/spots { Spot, could_run_among }
+import ./claims/typesetting { holds_paragraphs }
 import ./make_way { has_room_to_grow, lowered }
 import ./rect { Rect, cells_show_contact, overlap }
-import ./rules {
-  are_the_holes, is_fairly_cut, is_held_over, is_in_free_space, is_running, never_side_by_side,
-  share_no_cell,
-}
 import ./shape { Least, Placement, Shape, typeset }
-import ./room { Setting, fits_in, is_allowed }
-import ./valid { is_valid_story }
 import ./story { Fate, Story }
 
 part proofs/layout
@@ -166,26 +164,4 @@ spec fn is_placement_of(placed: Placement, block: Block) -> Bool {
     and placed.block == block.rect()
     and placed.headline == block.headline()
     and placed.picture?.option == block.shape.picture
-}
-
-// Each story is listed once, as placed or as held over, and its paragraphs' fates agree with that.
-pub spec fn accounts_for(
-  stories: [Story],
-  placements: [Placement],
-  held_over: [HeldOver],
-  paragraphs: [List<Fate>],
-) -> Bool {
-  paragraphs.size == stories.size
-    and placements.size + held_over.size == stories.size
-    and (every placed in placements {
-      0 <= placed.story < stories.size and is_running(paragraphs[placed.story])
-    })
-    and (every held in held_over {
-      0 <= held.story < stories.size and is_held_over(paragraphs[held.story])
-    })
-    and every rank, story in stories {
-      is_fairly_cut(story, paragraphs[rank])
-        and ((any placed in placements { placed.story == rank })
-          or any held in held_over { held.story == rank })
-    }
 }

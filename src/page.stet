@@ -1,9 +1,9 @@
 // The page, its fixed notices, and the space that's free around them.
-import ./rect { Rect, max_measure, overlap }
-import ./rules {
+import ./claims/cells {
   are_the_holes, covers, is_covered, is_in_free_space, is_on_page, is_under_notice, layers,
 }
-import ./valid { is_valid_page }
+import ./claims/input { is_valid_page }
+import ./rect { Rect, max_measure, overlap }
 
 pub data Page {
   columns: Int,

@@ -1,5 +1,5 @@
 // Rectangles on the page's grid.
-import ./rules { covers, never_side_by_side, share_no_cell }
+import ./claims/cells { covers, never_side_by_side, share_no_cell }
 
 // No measurement may be larger than this, so that an area, or the sum of two, fits in an Int.
 pub const max_measure = 1_000_000_000

@@ -2,15 +2,15 @@
 //
 // The headline runs across the top of the block. A picture hangs below it at the right, and the
 // text runs in columns from the left, below the picture where it has to.
-import ./inside { holds_lines, is_rest_typeset, is_typeset }
-import ./page { Page }
-import ./rect { Rect }
-import ./room {
+import ./claims/cells { share_no_cell }
+import ./claims/depth {
   Setting, fits_in, is_allowed, lines_to_set, needs_jump_line, picture_size, rest_fits_in,
 }
-import ./rules { share_no_cell }
+import ./claims/input { has_valid_jump_headlines, is_valid_span, is_valid_story }
+import ./claims/typesetting { holds_lines, is_rest_typeset, is_typeset }
+import ./page { Page }
+import ./rect { Rect }
 import ./story { Picture, Span, Story }
-import ./valid { has_valid_jump_headlines, is_valid_span, is_valid_story }
 
 part frame, jump, proofs/shape
 

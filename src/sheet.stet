@@ -1,10 +1,10 @@
 // Where a block may go on one page, whatever story it's for.
 import ./board { Block }
+import ./claims/cells { is_in_free_space, is_on_page }
+import ./claims/input { is_valid_page }
 import ./page { Page }
 import ./rect { Rect, adjoin, overlap }
-import ./rules { is_in_free_space, is_on_page }
 import ./shape { Shape }
-import ./valid { is_valid_page }
 
 pub data Sheet {
   page: read Page,

@@ -1,8 +1,8 @@
 // A story as its editor measured it, and the ways in which it may be cut.
+import ./claims/depth { needs_jump_line }
+import ./claims/fates { is_fairly_cut, is_held_over, is_running }
+import ./claims/input { has_valid_jump_headlines, is_valid_span, is_valid_story }
 import ./rect { max_measure }
-import ./room { needs_jump_line }
-import ./rules { is_fairly_cut, is_held_over, is_running }
-import ./valid { has_valid_jump_headlines, is_valid_span, is_valid_story }
 
 // A layout lists each of a block's text columns, so this bounds the memory that a block takes.
 const max_text_columns = 1_000

@@ -1,12 +1,12 @@
 // An edition's pages and stories, and the ways in which each story can run.
-import ../held { Spot }
+import ../claims/depth { Setting, fits_in, needs_jump_line, rest_fits_in }
+import ../claims/edition/courses { Course, could_land_alone, could_run_by_itself }
+import ../claims/input { has_valid_jump_headlines, is_valid_page, is_valid_story }
+import ../claims/spots { Spot }
 import ../page { Page }
-import ../room { Setting, fits_in, needs_jump_line, rest_fits_in }
 import ../shape { Least, Shape, continuations_of, openings_of, shapes_of, stand_for_rest }
 import ../sheet { Sheet }
 import ../story { Story }
-import ../valid { has_valid_jump_headlines, is_valid_page, is_valid_story }
-import ./course { Course, could_land_alone, could_run_by_itself }
 
 part proofs/book
 

@@ -1,25 +1,26 @@
 // The finished edition, as a caller sees it.
 import ../board { Block }
-import ../inside { is_rest_typeset, is_typeset }
+import ../claims/edition/courses { Course, blocks_at, could_take_course, has_a_course }
+import ../claims/edition/held_stories { is_rightly_held_from_edition }
+import ../claims/edition/page_leads { has_no_claim_to_lead, is_led_from_the_top }
+import ../claims/edition/pages {
+  are_in_offered_order, has_every_fixed_page, has_no_page_to_spare, is_sound_page,
+  starts_a_tied_story,
+}
+import ../claims/edition/paragraphs {
+  as_placement, holds_its_paragraphs, is_accounted_for, is_linked, is_placed_on, paragraphs_on,
+}
+import ../claims/typesetting { is_rest_typeset, is_typeset }
 import ../layout { HeldOver, HoldReason }
 import ../rect { Rect }
 import ../shape { PlacedPicture, Placement, TextColumn, typeset, typeset_rest }
 import ./book { Book }
-import ./course {
-  Course, blocks_at, could_take_course, has_a_course, has_no_claim_to_lead, is_led_from_the_top,
-  is_rightly_held_from_edition,
-}
-import ./rules {
-  are_in_offered_order, as_placement, has_every_fixed_page, has_no_page_to_spare,
-  starts_a_tied_story, holds_its_paragraphs, is_accounted_for, is_linked, is_placed_on,
-  is_sound_page, paragraphs_on,
-}
-import ./run { Leg, Run, blocks_on }
-import ./seat { fits_alone }
-import ./sound {
+import ./proofs/sound {
   are_sound_blocks, has_no_room, is_full, is_open_course, is_sound, leads_rightly, tells_its_story,
   would_lead,
 }
+import ./run { Leg, Run, blocks_on }
+import ./seat { fits_alone }
 import ./spare {
   are_pages_to_print, are_renumberings, is_needed_by, is_renumbering, is_rising, is_to_print,
   pages_to_print, renumbered, same_blocks, still_tells_its_story,

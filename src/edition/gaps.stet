@@ -1,9 +1,9 @@
 // The deepest gap that a page has left at each of a story's spans. On a full page, that rules out
 // nearly all of a long story's shapes, for much less work than trying them.
 import ../board { Block }
+import ../claims/cells { is_on_page }
 import ../page { Page }
 import ../rect { Rect, overlap }
-import ../rules { is_on_page }
 import ../shape { Shape }
 import ./book { Book }
 

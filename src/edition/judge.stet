@@ -3,9 +3,9 @@ import ../board { Block }
 import ../shape { Shape }
 import ./book { Book }
 import ./lead { has_to_lead, landing_row, start_row }
+import ./proofs/sound { are_ahead, keeps_apart, leads_rightly, may_join, tells_its_story }
 import ./proofs/ways { can_lead_front, comes_last, is_as_high, ways_are_enough_to_lead }
 import ./run { Leg, Run, by_page }
-import ./sound { are_ahead, keeps_apart, leads_rightly, may_join, tells_its_story }
 
 // Whether a run may join those of the more important stories.
 pub fn allows(book: Book, ahead: [Run], run: Run) -> Bool {

@@ -2,15 +2,16 @@
 // starts. What it asks of a story depends only on the more important ones, so an edition can be
 // built from the top rank down.
 import ../board { Block }
-import ../held { Spot }
+import ../claims/edition/courses { could_land_alone }
+import ../claims/edition/page_leads { lands_no_higher }
+import ../claims/spots { Spot }
 import ../rect { max_measure }
 import ../sheet { highest_row }
 import ./book { Book, Way }
-import ./course { could_land_alone, lands_no_higher }
+import ./proofs/sound { is_led_by_first }
 import ./proofs/ways {
   can_land, can_lead_front, can_start, can_take, comes_last, landing_has_shape, no_place_is_higher,
 }
-import ./sound { is_led_by_first }
 import ./survey { Survey }
 
 // Whether a story can start on the front page, and no more important one does.

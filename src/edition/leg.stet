@@ -5,9 +5,9 @@ import ../shape { Shape }
 import ../sheet { Request }
 import ./book { Book }
 import ./lead { lead_row }
+import ./proofs/sound { is_led_by_first }
 import ./proofs/ways { has_no_place, is_placed_as_asked }
 import ./run { Leg }
-import ./sound { is_led_by_first }
 
 // Returns a story's best block on a page whose lead starts at `top_row`: one with a picture, then
 // the one with the most paragraphs, and then the one with the most merit.

@@ -2,20 +2,20 @@
 //
 // A step that's marked as a shortcut only saves time. Without it, the answers would be the same.
 import ../board { Block }
+import ../claims/edition/courses { Course, has_a_course }
 import ../rect { max_measure }
 import ../shape { Least }
 import ./book { Book, Jumps, Way }
-import ./course { Course, has_a_course }
 import ./lead { has_to_lead, landing_row, start_row }
+import ./proofs/sound {
+  are_ahead, has_no_room, is_led_by_first, is_open_course, leads_rightly, may_join, may_join_page,
+  tells_its_story,
+}
 import ./proofs/ways {
   can_land, can_start, can_take, comes_last, course_has_way, is_as_high, limit_on, run_has_course,
   ways_are_enough_to_lead,
 }
 import ./run { Run, Standing, by_page }
-import ./sound {
-  are_ahead, has_no_room, is_no_higher_than_lead, is_led_by_first, is_open_course, leads_rightly,
-  may_join, may_join_page, tells_its_story,
-}
 import ./survey { Survey }
 
 part proofs/seat

@@ -10,12 +10,12 @@ import ../shape { Least, Shape }
 import ./book { Book }
 import ./judge { allows, misled_story }
 import ./leg { merit_on }
-import ./run { Leg, Run, blocks_on, by_page, move_blocks }
-import ./seat { best_run, run_on_pages }
-import ./sound {
+import ./proofs/sound {
   are_ahead, are_sound_blocks, is_full, is_sound, leads_rightly, lesser_is_no_obstacle, may_join,
   page_stays_sound,
 }
+import ./run { Leg, Run, blocks_on, by_page, move_blocks }
+import ./seat { best_run, run_on_pages }
 
 // Returns the runs in order of rank. The loop ends because each round runs more paragraphs of some
 // story and as many of all those ahead of it, or else raises some standings or merits and lowers

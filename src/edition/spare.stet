@@ -1,8 +1,8 @@
 // Which of the offered pages are printed, and their numbers once they've closed up. Nothing looks
 // at a page's spare mark until the stories are fitted.
 import ./book { Book }
+import ./proofs/sound { tells_its_story }
 import ./run { Leg, Run, blocks_on }
-import ./sound { tells_its_story }
 
 part proofs/spare
 

@@ -1,15 +1,15 @@
 // The room that an edition's blocks leave for one story, and its best block on any page.
 import ../board { Block }
+import ../claims/edition/page_leads { lands_no_higher }
 import ../rect { max_measure }
 import ../shape { Least, Shape }
 import ./book { Book, Way }
-import ./course { lands_no_higher }
 import ./gaps { Gap, are_gaps_of, gaps_for, rule_out }
 import ./lead { landing_row }
 import ./leg { best_leg }
+import ./proofs/sound { is_led_by_first, may_join_page }
 import ./proofs/ways { can_land, comes_last, fits_above, has_no_place, is_placed_as_asked }
 import ./run { Leg }
-import ./sound { is_led_by_first, may_join_page }
 
 pub type Survey {
   pub readonly book: read Book,

@@ -1,16 +1,17 @@
 // Why `best_run` finds room among the more important stories if there is any, and starts a lead as
 // high as it can.
 import ../../board { Block }
-import ../../held { Spot }
+import ../../claims/cells { is_in_free_space }
+import ../../claims/edition/courses { Course, could_land_alone, could_run_by_itself, has_a_course }
+import ../../claims/edition/page_leads { lands_no_higher }
+import ../../claims/spots { Spot }
 import ../../rect { Rect, cells_show_contact, max_measure, overlap }
-import ../../rules { is_in_free_space }
 import ../../shape { Shape }
 import ../../sheet { is_highest_row, is_room_for }
 import ../book { Book, Way }
-import ../course { Course, could_land_alone, could_run_by_itself, has_a_course, lands_no_higher }
 import ../run { Leg, Run, blocks_on }
-import ../sound {
-  keeps_apart, is_led_by_first, is_open_block, is_open_course, leads_rightly, may_join,
+import ./sound {
+  is_led_by_first, is_open_block, is_open_course, keeps_apart, leads_rightly, may_join,
   tells_its_story,
 }
 

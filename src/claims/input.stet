@@ -1,8 +1,7 @@
-// The input that `fit` has to accept. Like the words in rules.stet, these call none of the code
-// that they judge, and the limits are the README's.
-import ./page { Page }
-import ./rules { is_on_page }
-import ./story { Span, Story }
+// The input that has to be accepted. The limits are the README's.
+import ../page { Page }
+import ../story { Span, Story }
+import ./cells { is_on_page }
 
 pub spec fn is_valid_page(page: Page) -> Bool {
   is_size(page.columns)

@@ -1,6 +1,5 @@
-// The room that a story needs. Like the words in rules.stet, these call none of the code that they
-// judge.
-import ./story { Picture, Span, Story }
+// How deep a block has to be, for each way to run a story.
+import ../story { Picture, Span, Story }
 
 // How to run a story. `span` and `picture` are positions in its lists, and `paragraphs` is how many
 // are placed.

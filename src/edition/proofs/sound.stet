@@ -1,11 +1,12 @@
 // What the proofs know of the runs in a finished edition.
-import ../board { Block }
-import ../rect { Rect }
-import ../room { needs_jump_line }
-import ../rules { is_in_free_space, never_side_by_side, share_no_cell }
-import ./book { Book }
-import ./course { Course, could_run_by_itself, headline_of, jump_headline_of, lands_no_higher }
-import ./run { Leg, Run, blocks_on }
+import ../../board { Block }
+import ../../claims/cells { is_in_free_space, never_side_by_side, share_no_cell }
+import ../../claims/depth { needs_jump_line }
+import ../../claims/edition/courses { Course, could_run_by_itself, headline_of, jump_headline_of }
+import ../../claims/edition/page_leads { lands_no_higher }
+import ../../rect { Rect }
+import ../book { Book }
+import ../run { Leg, Run, blocks_on }
 
 pub spec fn is_sound(book: Book, runs: [Run]) -> Bool {
   (every at, run in runs {

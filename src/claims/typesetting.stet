@@ -1,10 +1,9 @@
-// What a placement has to hold. Like the words in rules.stet, these call none of the code that they
-// judge.
-import ./rect { Rect }
-import ./room { Setting, fits_in, needs_jump_line, rest_fits_in }
-import ./rules { share_no_cell }
-import ./shape { Placement, TextColumn }
-import ./story { Fate, Story }
+// Rules 4 and 9: what has to be inside a block.
+import ../rect { Rect }
+import ../shape { Placement, TextColumn }
+import ../story { Fate, Story }
+import ./cells { share_no_cell }
+import ./depth { Setting, fits_in, needs_jump_line, rest_fits_in }
 
 // Every paragraph that's marked as placed is set in the block, and there's a jump line just if any
 // is marked as continued.

@@ -1,8 +1,6 @@
-// The words that the package's claims are written in. They speak of single cells and paragraphs,
-// and call none of the code that they judge.
-import ./page { Page }
-import ./rect { Rect }
-import ./story { Fate, Story }
+// Rules 1, 5 and 7, in words that speak of single cells.
+import ../page { Page }
+import ../rect { Rect }
 
 pub spec fn covers(rect: Rect, column: Int, row: Int) -> Bool {
   rect.column <= column < rect.column + rect.columns and rect.row <= row < rect.row + rect.rows
@@ -55,24 +53,4 @@ pub spec fn is_covered(rects: [Rect], column: Int, row: Int) -> Bool {
 // How many of the rectangles cover a cell.
 pub spec fn layers(rects: [Rect], column: Int, row: Int) -> Int {
   rects.count(rect => covers(rect, column, row))
-}
-
-// Each paragraph has one fate. Only optional ones are trimmed, only from the end and never the
-// first, and nothing is continued sooner than the editor allowed.
-pub spec fn is_fairly_cut(story: Story, fates: [Fate]) -> Bool {
-  fates.size == story.spans[0].paragraph_lines.size and every at, fate in fates {
-    (if fate == :trimmed { at > 0 and at >= fates.size - story.optional_paragraphs })
-      and (if fate == :continued { story.continue_after is some(fewest) and at >= fewest })
-      and if fate != :placed {
-        every later in at..fates.size { fates[later] == fate }
-      }
-  }
-}
-
-pub spec fn is_running(fates: [Fate]) -> Bool {
-  fates.size > 0 and fates[0] == :placed and every fate in fates { fate != :held_over }
-}
-
-pub spec fn is_held_over(fates: [Fate]) -> Bool {
-  every fate in fates { fate == :held_over }
 }
