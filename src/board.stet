@@ -84,67 +84,3 @@ pub fn Board.fits_alone(self, story: Int) -> Bool {
   proof shapes_find_the_top(@page, @stories[story], @shapes[story], highest)
   highest is not none
 }
-
-// Each of the first `count` stories has a block, or else no room among the more important ones that
-// do.
-pub spec fn Board.is_full(self, blocks: [Block], count: Int) -> Bool {
-  every story in 0..count {
-    (any block in blocks { block.story == story })
-      or @has_no_room(blocks.filter(block => block.story < story), story, Least {})
-  }
-}
-
-// The block's story has no room to run more of itself, anywhere while the rest of the blocks stay
-// put, or where it stands while those below it move down.
-pub spec fn Board.runs_all_it_can(self, blocks: [Block], block: Block) -> Bool {
-  @has_no_hole_for_more(blocks, block) and @has_no_room_to_grow(blocks, block)
-}
-
-pub spec fn Board.has_no_hole_for_more(self, blocks: [Block], block: Block) -> Bool {
-  @has_no_room(
-    blocks.filter(other => other.story != block.story),
-    block.story,
-    block.shape.and_more(),
-  )
-}
-
-pub spec fn Board.has_no_room_to_grow(self, blocks: [Block], block: Block) -> Bool {
-  0 <= block.story < @shapes.size and every shape in @shapes[block.story] {
-    if shape.is_longer_than(block.shape) { not has_room_to_grow(@sheet(), blocks, block, shape) }
-  }
-}
-
-// Whether the story has no shape that runs this much and could join the others.
-pub spec fn Board.has_no_room(self, others: [Block], story: Int, least: Least) -> Bool {
-  0 <= story < @shapes.size and every shape in @shapes[story] {
-    if shape.runs(least) { @has_no_room_for(others, story, shape) }
-  }
-}
-
-// What `allows` guarantees of a block that has one of its story's shapes.
-pub spec fn Board.may_join(self, others: [Block], block: Block) -> Bool {
-  @is_sound_alone(block) and every other in others { @are_sound_together(other, block) }
-}
-
-// What holds of a finished page's blocks.
-pub spec fn Board.is_sound(self, blocks: [Block]) -> Bool {
-  (every block in blocks { @is_sound_alone(block) }) and every i in 0..blocks.size {
-    every j in 0..i {
-      blocks[j].story < blocks[i].story and @are_sound_together(blocks[j], blocks[i])
-    }
-  }
-}
-
-spec fn Board.is_sound_alone(self, block: Block) -> Bool {
-  0 <= block.story < @stories.size
-    and @stories[block.story].may_stop_after(block.shape.paragraphs)
-    and block.shape.suits(@stories[block.story])
-    and is_in_free_space(@page, block.rect())
-    and block.row >= @top_row
-    and if block.story == @lead { block.row == @top_row }
-}
-
-pub spec fn Board.are_sound_together(self, a: Block, b: Block) -> Bool {
-  share_no_cell(a.rect(), b.rect())
-    and if @keeps_headlines_apart { never_side_by_side(a.headline(), b.headline()) }
-}

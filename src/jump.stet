@@ -31,33 +31,6 @@ pub fn openings_of(story: Story, paragraphs: Int, page: Page) -> List<Shape> {
   shapes
 }
 
-// Whether this is a way to continue the story at paragraph `first`, with no row to spare.
-pub spec fn Shape.continues(self, story: Story, first: Int) -> Bool {
-  rest_fits_in(story, @span, first, @paragraphs, @rows)
-    and not rest_fits_in(story, @span, first, @paragraphs, @rows - 1)
-    and @picture is none
-    and @columns == story.spans[@span].columns
-    and @headline_rows
-      == (story.spans[@span].jump_headline_rows else story.spans[@span].headline_rows)
-}
-
-// For any block on the page that has room for the story continued this way, one of the shapes is as
-// wide and no deeper.
-pub spec fn stand_for_rest(
-  shapes: [Shape],
-  story: Story,
-  first: Int,
-  page: Page,
-  setting: Setting,
-) -> Bool {
-  every rows in 0..=page.rows {
-    if rest_fits_in(story, setting.span, first, setting.paragraphs, rows)
-        and story.spans[setting.span].columns <= page.columns {
-      any shape in shapes { shape.span == setting.span and shape.rows <= rows }
-    }
-  }
-}
-
 // Returns each shape that's no larger than the page and finishes the story from paragraph `first`.
 // Its `paragraphs` include those before the jump. Of two that are as deep, only the longer is kept.
 pub fn continuations_of(story: Story, first: Int, page: Page) -> List<Shape> {

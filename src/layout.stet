@@ -152,16 +152,3 @@ pub fn describe(board: Board, blocks: [Block], steps: Int) -> Layout {
   holes = board.page.holes(placements.map(placed => placed.block))
   Layout { placements, held_over, holes, paragraphs, steps }
 }
-
-spec fn are_placements_of(placements: [Placement], blocks: [Block]) -> Bool {
-  placements.size <= blocks.size
-    and every at, placed in placements { is_placement_of(placed, blocks[at]) }
-}
-
-spec fn is_placement_of(placed: Placement, block: Block) -> Bool {
-  placed.story == block.story
-    and placed.span == block.shape.span
-    and placed.block == block.rect()
-    and placed.headline == block.headline()
-    and placed.picture?.option == block.shape.picture
-}

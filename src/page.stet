@@ -5,6 +5,8 @@ import ./claims/cells {
 import ./claims/input { is_valid_page }
 import ./rect { Rect, max_measure, overlap }
 
+part proofs/page
+
 pub data Page {
   columns: Int,
   rows: Int,
@@ -76,19 +78,6 @@ internal fn Page.highest_room(self, columns: Int, rows: Int) -> Rect? {
   none
 }
 
-pub spec fn Page.has_no_room_above(self, columns: Int, rows: Int, limit: Int) -> Bool {
-  every row in 0..limit {
-    every column in 0..@columns {
-      rect = Rect { column, row, columns, rows }
-      if is_on_page(self, rect) { @is_blocked(rect) }
-    }
-  }
-}
-
-spec fn Page.is_blocked(self, rect: Rect) -> Bool {
-  any notice in @notices { overlap(notice, rect) }
-}
-
 // How many cells the notices leave. They may overlap, so their areas can't just be added up.
 internal fn Page.free_cells(self) -> Int {
   proved require is_valid_page(self)
@@ -155,14 +144,6 @@ internal fn Page.holes(self, blocks: [Rect]) -> List<Rect> {
   holes
 }
 
-// The rows include the top and bottom of the page and of each rectangle, and none is off the page.
-spec fn are_edges(page: Page, taken: [Rect], rows: [Int]) -> Bool {
-  rows.has(0)
-    and rows.has(page.rows)
-    and (every row in rows { 0 <= row <= page.rows })
-    and every rect in taken { rows.has(rect.row) and rows.has(rect.row + rect.rows) }
-}
-
 // Returns the free parts of a band of rows in which nothing starts or ends. `taken` is in order
 // from the left.
 fn free_slices(band: Rect, taken: [Rect]) -> List<Rect> {
@@ -216,10 +197,4 @@ fn free_slices(band: Rect, taken: [Rect]) -> List<Rect> {
 
 fn is_stacked_on(upper: Rect, lower: Rect) -> Bool {
   upper.bottom() == lower.row and upper.column == lower.column and upper.columns == lower.columns
-}
-
-spec fn is_slice_of(gap: Rect, band: Rect) -> Bool {
-  gap.row == band.row
-    and gap.rows == band.rows
-    and 0 <= gap.column < gap.column + gap.columns <= band.columns
 }

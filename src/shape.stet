@@ -57,18 +57,6 @@ pub fn shallowest_at_each_span(shapes: [Shape]) -> List<Shape> {
   found
 }
 
-pub spec fn Shape.setting(self) -> Setting {
-  Setting { span: @span, picture: @picture, paragraphs: @paragraphs }
-}
-
-// Whether this is a way to run the story, with enough rows and none to spare.
-pub spec fn Shape.suits(self, story: Story) -> Bool {
-  fits_in(story, @setting(), @rows)
-    and not fits_in(story, @setting(), @rows - 1)
-    and @columns == story.spans[@span].columns
-    and @headline_rows == story.spans[@span].headline_rows
-}
-
 // A story's block and all that's in it. Every rectangle is in the page's coordinates.
 pub data Placement {
   // These are positions in the list of stories, and in that story's spans.
@@ -88,20 +76,6 @@ pub data PlacedPicture { option: Int, rect: Rect }
 
 // Holds `rect.rows` lines of the story's text, from `first_line` on, counting from 0.
 pub data TextColumn { rect: Rect, first_line: Int }
-
-// For any block on the page that has room for the story run this way, one of the shapes runs as
-// much, and is as wide and no deeper.
-pub spec fn stand_for(shapes: [Shape], story: Story, page: Page, setting: Setting) -> Bool {
-  every rows in 0..=page.rows {
-    if fits_in(story, setting, rows) and story.spans[setting.span].columns <= page.columns {
-      any shape in shapes { shape.stands_for(setting) and shape.rows <= rows }
-    }
-  }
-}
-
-pub spec fn Shape.stands_for(self, setting: Setting) -> Bool {
-  @span == setting.span and @picture == setting.picture and @paragraphs >= setting.paragraphs
-}
 
 // Returns each shape of the story that's no larger than the page. Of those that differ only in
 // their paragraphs and not in their depth, only the one with the most is worth having.

@@ -1,11 +1,13 @@
 // The deepest gap that a page has left at each of a story's spans. On a full page, that rules out
-// nearly all of a long story's shapes, for much less work than trying them.
+// nearly all of a long story's shapes, for much less work than trying them. They only save time.
 import ../board { Block }
 import ../claims/cells { is_on_page }
 import ../page { Page }
 import ../rect { Rect, overlap }
 import ../shape { Shape }
 import ./book { Book }
+
+part proofs/gaps
 
 // No block that's this wide has room for more than these rows.
 pub data Gap { columns: Int, rows: Int }
@@ -68,25 +70,4 @@ fn deepest_gap(page: Page, taken: [Rect], columns: Int) -> Gap {
   }
 
   Gap { columns, rows }
-}
-
-spec fn is_free(page: Page, taken: [Rect], room: Rect) -> Bool {
-  is_on_page(page, room) and every rect in taken { rect.rows >= 1 and not overlap(rect, room) }
-}
-
-pub spec fn are_gaps_of(book: Book, laid: [List<Block>], gaps: [List<Gap>]) -> Bool {
-  gaps.size == laid.size
-    and every page, blocks in laid { are_gaps_on(book, page, blocks, gaps[page]) }
-}
-
-pub spec fn are_gaps_on(book: Book, page: Int, blocks: [Block], gaps: [Gap]) -> Bool {
-  every gap in gaps {
-    every block: Block {
-      if 0 <= page < book.pages.size
-          and block.shape.columns == gap.columns
-          and book.sheet(page, 0).is_open(blocks, block) {
-        block.shape.rows <= gap.rows
-      }
-    }
-  }
 }

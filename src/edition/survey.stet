@@ -44,6 +44,7 @@ pub fn Survey.best_leg_on(self, page: Int, top_row: Int, shapes: [Shape], least:
     }
   }
 
+  // Shortcut: a shape that's deeper than the page's gap has no place there.
   gaps = @gaps[page]
   worth_trying = shapes.filter(shape => not rule_out(gaps, shape) and shape.runs(least))
   prove every shape in shapes {
@@ -91,6 +92,8 @@ pub fn Survey.best_landing(self, way: Way, from: Int, paragraphs: Int) -> Leg? {
 
     top_row = landing_row(@book, @laid, @story, way, page) else continue
     leg = @best_leg_on(page, top_row, way.rests, least) else continue
+
+    // Shortcut: no later page could take more than all of it.
     if leg.block.shape.paragraphs == @book.stories[@story].paragraph_count() { return leg }
     (best, least) = (leg, leg.block.shape.and_more())
   }

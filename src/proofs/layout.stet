@@ -1,6 +1,19 @@
 // Why a story whose shapes have no room is rightly held over, or rightly cut.
 part of layout
 
+spec fn are_placements_of(placements: [Placement], blocks: [Block]) -> Bool {
+  placements.size <= blocks.size
+    and every at, placed in placements { is_placement_of(placed, blocks[at]) }
+}
+
+spec fn is_placement_of(placed: Placement, block: Block) -> Bool {
+  placed.story == block.story
+    and placed.span == block.shape.span
+    and placed.block == block.rect()
+    and placed.headline == block.headline()
+    and placed.picture?.option == block.shape.picture
+}
+
 // If none of a story's shapes that run this much has room, then it couldn't run as much in any spot
 // at a row where it may start.
 proof fn shapes_are_enough(

@@ -1,6 +1,59 @@
 // Why a shape is exactly as deep as its story needs, and its text columns stay in their room.
 part of shape
 
+pub spec fn Shape.setting(self) -> Setting {
+  Setting { span: @span, picture: @picture, paragraphs: @paragraphs }
+}
+
+// Whether this is a way to run the story, with enough rows and none to spare.
+pub spec fn Shape.suits(self, story: Story) -> Bool {
+  fits_in(story, @setting(), @rows)
+    and not fits_in(story, @setting(), @rows - 1)
+    and @columns == story.spans[@span].columns
+    and @headline_rows == story.spans[@span].headline_rows
+}
+
+// For any block on the page that has room for the story run this way, one of the shapes runs as
+// much, and is as wide and no deeper.
+pub spec fn stand_for(shapes: [Shape], story: Story, page: Page, setting: Setting) -> Bool {
+  every rows in 0..=page.rows {
+    if fits_in(story, setting, rows) and story.spans[setting.span].columns <= page.columns {
+      any shape in shapes { shape.stands_for(setting) and shape.rows <= rows }
+    }
+  }
+}
+
+pub spec fn Shape.stands_for(self, setting: Setting) -> Bool {
+  @span == setting.span and @picture == setting.picture and @paragraphs >= setting.paragraphs
+}
+
+// Whether this is a way to continue the story at paragraph `first`, with no row to spare.
+pub spec fn Shape.continues(self, story: Story, first: Int) -> Bool {
+  rest_fits_in(story, @span, first, @paragraphs, @rows)
+    and not rest_fits_in(story, @span, first, @paragraphs, @rows - 1)
+    and @picture is none
+    and @columns == story.spans[@span].columns
+    and @headline_rows
+      == (story.spans[@span].jump_headline_rows else story.spans[@span].headline_rows)
+}
+
+// For any block on the page that has room for the story continued this way, one of the shapes is as
+// wide and no deeper.
+pub spec fn stand_for_rest(
+  shapes: [Shape],
+  story: Story,
+  first: Int,
+  page: Page,
+  setting: Setting,
+) -> Bool {
+  every rows in 0..=page.rows {
+    if rest_fits_in(story, setting.span, first, setting.paragraphs, rows)
+        and story.spans[setting.span].columns <= page.columns {
+      any shape in shapes { shape.span == setting.span and shape.rows <= rows }
+    }
+  }
+}
+
 // The frame has the width of one of the story's spans, and its body has that of its picture.
 spec fn Frame.is_of(self, story: Story) -> Bool {
   span = story.spans.get(@span) else return false
