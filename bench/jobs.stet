@@ -1,6 +1,7 @@
 // What the benchmark lays out. The scripts in test/ and slow/ time some of it too.
 import pagefit { Options, Page, Picture, Rect, Span, Story }
 import random { Rng }
+import ../tests/stories { story_of, up_to }
 
 pub data Job { name: Text, pages: List<Page>, stories: List<Story> }
 
@@ -64,14 +65,10 @@ pub fn time_allowed() -> Duration {
   max(newspaper(128, 6, 100, 1_000).measure(Options {}).time, 12s) * 3
 }
 
-pub fn spans_up_to(widest: Size, headline_rows: Int, lines: [Int]) -> List<Span> {
-  List.filled_by(widest, at => Span { columns: at + 1, headline_rows, paragraph_lines: lines })
-}
-
 // Twice as many as fit, each with over a thousand ways to run.
 pub fn long_stories() -> Job {
   story = Story {
-    spans: spans_up_to(6, 3, List.filled(30, 6)),
+    ..story_of(up_to(6), List.filled(30, 6), headline_rows: 3),
     optional_paragraphs: 10,
     pictures: photos,
     continue_after: 2,
@@ -89,6 +86,6 @@ pub fn small_ads() -> Job {
   Job {
     name: "4 pages of small ads",
     pages: List.filled(4, Page { columns: 10, rows: 160 }),
-    stories: List.filled(1_500, Story { spans: spans_up_to(2, 1, [2, 2]), optional_paragraphs: 1 }),
+    stories: List.filled(1_500, Story { ..story_of(up_to(2), [2, 2]), optional_paragraphs: 1 }),
   }
 }

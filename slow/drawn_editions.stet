@@ -2,13 +2,18 @@
 // `stet build slow/drawn_editions.stet -o tmp/drawn && tmp/drawn`.
 import pagefit { Options, Story }
 import random { Rng }
-import ../bench/jobs { Job, newspaper, photos, spans_up_to, time_allowed }
+import ../bench/jobs { Job, newspaper, photos, time_allowed }
+import ../tests/stories { story_of, up_to }
 
 // Many pages, and stories with many ways to run, of which only some have room.
 fn drawn_long_stories(edit rng: Rng) -> Job {
   var job = newspaper(128, 4 + rng.below(3), 70 + rng.below(70), 0)
   job.stories = List.filled_by(1_000, _ => Story {
-    spans: spans_up_to(6, 3, List.filled_by(15 + rng.below(16), _ => 3 + rng.below(7))),
+    ..story_of(
+      up_to(6),
+      List.filled_by(15 + rng.below(16), _ => 3 + rng.below(7)),
+      headline_rows: 3,
+    ),
     optional_paragraphs: rng.below(11),
     pictures: photos,
     needs_picture: rng.chance(0.1),
@@ -23,7 +28,7 @@ fn drawn_small_ads(edit rng: Rng) -> Job {
   var job = newspaper(3 + rng.below(3), 8 + rng.below(5), 140 + rng.below(60), 0)
   (widest, may_jump) = (1 + rng.below(3), rng.chance(0.5))
   job.stories = List.filled_by(1_500, _ => Story {
-    spans: spans_up_to(widest, 1, List.filled_by(2 + rng.below(2), _ => 1 + rng.below(2))),
+    ..story_of(up_to(widest), List.filled_by(2 + rng.below(2), _ => 1 + rng.below(2))),
     optional_paragraphs: rng.below(2),
     continue_after: if may_jump { some(1) } else { none },
   })

@@ -1,6 +1,4 @@
-fn at(column: Int, row: Int, columns: Int, rows: Int) -> Rect {
-  Rect { column, row, columns, rows }
-}
+import ../tests/helpers { at }
 
 fn page_with(take notices: List<Rect>) -> Page { Page { columns: 4, rows: 10, notices } }
 

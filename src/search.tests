@@ -1,12 +1,8 @@
+import ../tests/stories { headless }
 import ./page { Page }
-import ./story { Span, Story }
-
-fn story_of(take paragraph_lines: List<Int>, optional_paragraphs: Int = 0) -> Story {
-  Story { spans: [Span { columns: 1, headline_rows: 0, paragraph_lines }], optional_paragraphs }
-}
 
 test "a waiting story that takes a hole keeps it when cuts are given back" {
-  stories = [story_of([2, 6], 1), story_of([9]), story_of([5]), story_of([4])]
+  stories = [headless([2, 6], 1), headless([9]), headless([5]), headless([4])]
   board = Board(Page { columns: 1, rows: 10 }, stories, true)
   var blocks: List<Block> = [Block { story: 0, shape: board.shapes[0][0], column: 0, row: 0 }]
   fill_holes(board, edit blocks)

@@ -1,14 +1,11 @@
 // Which stories are cut, and how far.
 import pagefit { Layout, Options, Page, Picture, Rect, Story, fit, fit_edition }
-import ./helpers { at, story_of }
-
-fn trimmable(lines: [Int], optional_paragraphs: Int = 1) -> Story {
-  Story { ..story_of([1], lines), optional_paragraphs }
-}
+import ./helpers { at }
+import ./stories { continuable, plain, story_of }
 
 test "a story isn't trimmed to fit above a notice when a hole below could take it whole" {
   page = Page { columns: 1, rows: 100, notices: [at(0, 15, 1, 60)] }
-  stories = [story_of([1], [7]), trimmable([5, 4])]
+  stories = [plain([7]), plain([5, 4], 1)]
   layout = fit(page, stories, each(Options {}, Options { budget: 0 }))
   expect layout.paragraphs[1] == [:placed, :placed]
   expect layout.placements[1].block == at(0, 75, 1, 10)
@@ -31,19 +28,19 @@ test "a story isn't continued when a hole could take more of it at another span,
 // The wide story can move down past both notices, but not to anywhere between them.
 const notched = Page { columns: 2, rows: 12, notices: [at(0, 4, 1, 1), at(0, 7, 1, 3)] }
 const all_whole: List<Rect> = [at(0, 0, 1, 4), at(0, 10, 2, 2), at(1, 1, 1, 8)]
-const budgets: List<Options> = [Options { budget: 0 }, Options { budget: 10 }, Options {}]
+const small_and_default: List<Options> = [Options { budget: 0 }, Options { budget: 10 }, Options {}]
 
 test "a story isn't trimmed if two more paragraphs would fit where one wouldn't" {
-  stories = [story_of([1], [3]), story_of([2], [2]), trimmable([2, 3, 2], 2)]
-  options = each(budgets)
+  stories = [plain([3]), story_of([2], [2]), plain([2, 3, 2], 2)]
+  options = each(small_and_default)
   expect fit(notched, stories, options).placements.map(placed => placed.block) == all_whole
   expect fit_edition([notched], stories, options).pages[0].blocks.map(placed => placed.block)
     == all_whole
 }
 
 test "a story isn't continued if two more paragraphs would fit where one wouldn't" {
-  continuable = Story { ..story_of([1], [1, 4, 2]), continue_after: 1 }
-  layout = fit(notched, [story_of([1], [3]), story_of([2], [2]), continuable], each(budgets))
+  lesser = continuable(plain([1, 4, 2]))
+  layout = fit(notched, [plain([3]), story_of([2], [2]), lesser], each(small_and_default))
   expect layout.placements.map(placed => placed.block) == all_whole
   expect layout.paragraphs[2] == [:placed, :placed, :placed]
 }
@@ -53,39 +50,39 @@ fn kept(layout: Layout) -> List<Int> {
 }
 
 test "of three stories that are alike, the last is trimmed" {
-  layout = fit(Page { columns: 1, rows: 25 }, List.filled(3, trimmable([4, 5])))
+  layout = fit(Page { columns: 1, rows: 25 }, List.filled(3, plain([4, 5], 1)))
   expect layout.paragraphs == [[:placed, :placed], [:placed, :placed], [:placed, :trimmed]]
 }
 
 test "of ten stories that are alike, the last five are trimmed" {
   set_time_limit(120s)
-  layout = fit(Page { columns: 1, rows: 75 }, List.filled(10, trimmable([4, 5])))
+  layout = fit(Page { columns: 1, rows: 75 }, List.filled(10, plain([4, 5], 1)))
   expect kept(layout) == [2, 2, 2, 2, 2, 1, 1, 1, 1, 1]
 }
 
 test "a lesser story loses several short paragraphs sooner than a better one loses a long one" {
-  stories = [story_of([1], [1]), trimmable([2, 3]), trimmable([2, 1, 1, 1], 3)]
+  stories = [plain([1]), plain([2, 3], 1), plain([2, 1, 1, 1], 3)]
   expect fit(Page { columns: 1, rows: 11 }, stories).paragraphs[1..]
     == [[:placed, :placed], [:placed, :trimmed, :trimmed, :trimmed]]
 }
 
 test "a story is still trimmed so that a lesser one needn't be continued" {
-  continuable = Story { ..story_of([1], [3, 3]), continue_after: 1 }
-  stories = [story_of([1], [1]), trimmable([3, 2]), continuable]
+  lesser = continuable(plain([3, 3]))
+  stories = [plain([1]), plain([3, 2], 1), lesser]
   expect fit(Page { columns: 1, rows: 13 }, stories).paragraphs[1..]
     == [[:placed, :trimmed], [:placed, :placed]]
 }
 
 test "any number of paragraphs is trimmed sooner than a lesser story is continued" {
-  continuable = Story { ..story_of([1], [3, 9]), continue_after: 1 }
-  stories = [trimmable(List.filled(9, 1), 8), continuable]
+  lesser = continuable(plain([3, 9]))
+  stories = [plain(List.filled(9, 1), 8), lesser]
   expect kept(fit(Page { columns: 1, rows: 15 }, stories, Options { budget: 20_000 })) == [1, 2]
 }
 
 test "any number of a story's paragraphs is trimmed sooner than its picture is dropped" {
-  story = Story { ..trimmable(List.filled(9, 1), 8), pictures: [Picture { columns: 1, rows: 8 }] }
+  story = Story { ..plain(List.filled(9, 1), 8), pictures: [Picture { columns: 1, rows: 8 }] }
   ahead = each(0, 1, 12)
-  stories = List.filled(ahead, story_of([1], [1])) + [story]
+  stories = List.filled(ahead, plain([1])) + [story]
   layout =
     fit(Page { columns: 1, rows: 2 * ahead + 10 }, stories, Options { budget: each(0, 20_000) })
   expect kept(layout)[ahead] == 1 and layout.placements[ahead].picture is not none
@@ -93,7 +90,7 @@ test "any number of a story's paragraphs is trimmed sooner than its picture is d
 
 test "a page of 60 stories is cut from the lowest rank up" {
   set_time_limit(120s)
-  stories = List.filled(60, trimmable([4, 5]))
+  stories = List.filled(60, plain([4, 5], 1))
   layout = fit(Page { columns: 1, rows: 450 }, stories, Options { budget: 100_000 })
   expect kept(layout) == List.filled(30, 2) + List.filled(30, 1)
 }

@@ -1,25 +1,10 @@
 // The owner's cases for an edition.
 import pagefit {
-  Edition, EditionBlock, EditionError, HeldOver, JumpLine, Options, Page, Picture, PlacedPicture,
-  Span, Story, TextColumn, fit, fit_edition,
+  EditionBlock, EditionError, JumpLine, Options, Page, Picture, PlacedPicture, Span, Story,
+  TextColumn, fit, fit_edition,
 }
-import ./helpers { at, blocks_by_page, rows_by_page, story_of, strips }
-
-fn plain(lines: [Int]) -> Story { story_of([1], lines) }
-
-fn jumper() -> Story { Story { ..plain([4, 4, 4]), continue_after: 1 } }
-
-fn tied(take story: Story, page: Int) -> Story { Story { ..story, start_page: page } }
-
-fn with_jump_headline(story: Story, rows: Int) -> Story {
-  Story { ..story, spans: story.spans.map(span => Span { ..span, jump_headline_rows: rows }) }
-}
-
-fn held(edition: Edition) -> List<Text> {
-  edition.held_over.map(each => "{each.story} {each.reason}")
-}
-
-const budgets: List<Options> = [Options {}, Options { budget: 0 }]
+import ./helpers { at, blocks_by_page, budgets, held, rows_by_page, strips }
+import ./stories { continuable, jumper, plain, story_of, tied, with_jump_headline }
 
 test "a jump lands on the next page, and each end names the other" {
   edition = fit_edition(strips([10, 10]), [jumper(), plain([3])], each(budgets))
@@ -71,7 +56,7 @@ test "a story isn't cut to bring lesser ones forward, but is to let them run" {
 }
 
 test "a story runs whole on a later page sooner than it's trimmed" {
-  stories = [plain([5]), Story { ..plain([3, 3]), optional_paragraphs: 1 }]
+  stories = [plain([5]), plain([3, 3], 1)]
   expect rows_by_page(fit_edition(strips([10, 10]), stories, each(budgets))) == ["0: 0-5", "1: 0-6"]
 }
 
@@ -83,7 +68,7 @@ test "a story jumps so as to start on an earlier page" {
 }
 
 test "cuts go from the lowest rank up, across the pages" {
-  story = Story { ..plain([4, 5]), optional_paragraphs: 1 }
+  story = plain([4, 5], 1)
   expect rows_by_page(fit_edition(strips([15, 15]), List.filled(4, story)))
     == ["0: 0-9, 2: 10-14", "1: 0-9, 3: 10-14"]
 
@@ -123,7 +108,7 @@ test "a continuation passes a full page, takes another span, and keeps headlines
 
 test "the lead jumps to start above a notice, if the rest can land" {
   front = Page { columns: 1, rows: 20, notices: [at(0, 4, 1, 2)] }
-  stories = [Story { ..plain([2, 8]), continue_after: 1 }]
+  stories = [continuable(plain([2, 8]))]
   options = each(budgets)
   expect rows_by_page(fit_edition([front] + strips([10]), stories, options)) == ["0: 0-3", "0: 0-9"]
   expect rows_by_page(fit_edition([front] + strips([9]), stories, options)) == ["0: 6-16", ""]
@@ -169,7 +154,7 @@ test "the one-page call ignores ties and jump headlines, even bad ones" {
 
 test "a story that fits whole jumps to let another run, if there's a budget to find that" {
   pages = strips([11, 11])
-  stories = [Story { ..plain([3, 3]), continue_after: 1 }, plain([5]), plain([5])]
+  stories = [continuable(plain([3, 3])), plain([5]), plain([5])]
   expect rows_by_page(fit_edition(pages, stories)) == ["0: 0-4, 1: 5-10", "0: 0-4, 2: 5-10"]
 
   unsearched = fit_edition(pages, stories, Options { budget: 0 })
@@ -211,7 +196,7 @@ test "a jump line may have a wide text column to itself, at either end of the ju
 
 test "no headline runs beside a jump headline, unless that's allowed or it has no rows" {
   pages = [Page { columns: 1, rows: 6 }, Page { columns: 2, rows: 6 }]
-  (lead, brief) = (Story { ..plain([4, 4]), continue_after: 1 }, tied(plain([5]), 1))
+  (lead, brief) = (continuable(plain([4, 4])), tied(plain([5]), 1))
   apart = fit_edition(pages, [lead, brief])
   expect blocks_by_page(apart) == [[at(0, 0, 1, 6)], [at(0, 0, 1, 6)]]
   expect held(apart) == ["1 no_room"]

@@ -1,8 +1,8 @@
 import pagefit { Options, Page, fit_edition }
 import random
+import ./drawn { random_edition_stories, random_pages }
 import ./edition_audit { audit_edition, parts_of }
 import ./edition_model { Model }
-import ./helpers { random_edition_stories, random_pages }
 
 test "every edition keeps the rules, whatever the budget" (
   seed: u32,

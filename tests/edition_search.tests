@@ -1,9 +1,9 @@
 // How good an edition's search is. Nothing guarantees these results, so the seeds are fixed.
 import pagefit { Options, fit_edition }
 import random
+import ./drawn { random_edition_stories, random_pages }
 import ./edition_audit { parts_of }
 import ./edition_model { Model, Part }
-import ./helpers { random_edition_stories, random_pages }
 
 // What the search aims for, in order, for one story. More is better in each: a picture, paragraphs,
 // an early start, paragraphs before the jump, and a near landing.

@@ -1,9 +1,8 @@
-import pagefit { HeldOver, InputError, Layout, Options, Page, Rect, Story, fit }
-import ./helpers { at, story_of }
+import pagefit { HeldOver, InputError, Layout, Options, Page, Story, fit }
+import ./helpers { at, blocks }
+import ./stories { plain, story_of }
 
 const small = Page { columns: 2, rows: 10 }
-
-fn blocks(layout: Layout) -> List<Rect> { layout.placements.map(placed => placed.block) }
 
 test "a page with no stories is one hole" {
   expect fit(small, [])
@@ -23,20 +22,20 @@ test "a story narrows to get past a notice" {
 }
 
 test "only as much is trimmed as has to be" {
-  layout = fit(small, [Story { ..story_of([1], [5, 3, 3, 1]), optional_paragraphs: 3 }])
+  layout = fit(small, [plain([5, 3, 3, 1], 3)])
   expect layout.paragraphs == [[:placed, :placed, :trimmed, :trimmed]]
 }
 
 test "the lead isn't cut just to lift the stories below it, when they all fit whole" {
-  lead = story_of([1], [5, 150])
+  lead = plain([5, 150])
   cuttable = each(Story { ..lead, optional_paragraphs: 1 }, Story { ..lead, continue_after: 1 })
-  stories = [cuttable] + List.filled(60, story_of([1], [1]))
+  stories = [cuttable] + List.filled(60, plain([1]))
   layout = fit(Page { columns: 1, rows: 280 }, stories, Options { budget: 20_000 })
   expect layout.paragraphs[0] == [:placed, :placed] and layout.holes == [at(0, 276, 1, 4)]
 }
 
 test "a story that's too long is continued if it may be, and otherwise held over" {
-  long = Story { ..story_of([1], [5, 3, 3, 1]), optional_paragraphs: 1 }
+  long = plain([5, 3, 3, 1], 1)
   layout = fit(small, [long, Story { ..long, continue_after: 1 }])
   expect layout.paragraphs[0].all(fate => fate == :held_over)
   expect layout.paragraphs[1] == [:placed, :placed, :continued, :continued]
@@ -45,7 +44,7 @@ test "a story that's too long is continued if it may be, and otherwise held over
 }
 
 test "headlines run side by side only if that's allowed" {
-  stories = [story_of([1], [9]), story_of([1], [9])]
+  stories = [plain([9]), plain([9])]
   expect fit(small, stories).held_over == [HeldOver { story: 1, reason: :no_room }]
   expect blocks(fit(small, stories, Options { allow_side_by_side_headlines: true }))
     == [at(0, 0, 1, 10), at(1, 0, 1, 10)]
@@ -54,7 +53,7 @@ test "headlines run side by side only if that's allowed" {
 test "a story may start beside a notice, unless that's above the lead" {
   page = Page { ..small, notices: [at(0, 0, 1, 3)] }
   wide = story_of([2], [4])
-  narrow = story_of([1], [2])
+  narrow = plain([2])
   expect blocks(fit(page, [narrow, wide])) == [at(1, 0, 1, 3), at(0, 3, 2, 3)]
   expect blocks(fit(page, [wide, narrow])) == [at(0, 3, 2, 3), at(0, 6, 1, 3)]
 
@@ -69,20 +68,20 @@ test "the lead starts at the same row whether or not a gap that it can't use is 
 }
 
 test "a story that would fit in a hole is held over only if its headline can't clear another's" {
-  lead = story_of([1], [9])
-  expect fit(small, [lead, story_of([1], [9])]).holes == [at(1, 0, 1, 10)]
-  expect blocks(fit(small, [lead, story_of([1], [8])])) == [at(0, 0, 1, 10), at(1, 1, 1, 9)]
+  lead = plain([9])
+  expect fit(small, [lead, plain([9])]).holes == [at(1, 0, 1, 10)]
+  expect blocks(fit(small, [lead, plain([8])])) == [at(0, 0, 1, 10), at(1, 1, 1, 9)]
 }
 
 test "a page that's all notice holds everything over" {
-  layout = fit(Page { ..small, notices: [at(0, 0, 2, 10)] }, [story_of([1], [1])])
+  layout = fit(Page { ..small, notices: [at(0, 0, 2, 10)] }, [plain([1])])
   expect layout.held_over == [HeldOver { story: 0, reason: :too_large }] and layout.holes == []
 }
 
 test "input that makes no sense is refused, with a message that says where" {
   expect fit(small, [], Options { budget: -1 }) fails :negative_budget
   expect fit(Page { columns: 0, rows: 1 }, []) fails :bad_page(:bad_size)
-  expect fit(small, [story_of([1], [1]), story_of([1], [0])]) fails :bad_story(1, :bad_paragraph)
+  expect fit(small, [plain([1]), plain([0])]) fails :bad_story(1, :bad_paragraph)
   expect "{InputError.bad_page(:bad_notice(2))}"
     == "the page isn't valid: notice 2 is empty or isn't wholly on the page"
 
@@ -98,7 +97,7 @@ test "the lead is trimmed to make room for another story, if there's a budget to
 
 test "the lead trades width for depth to make room for another story" {
   page = Page { columns: 3, rows: 10 }
-  layout = fit(page, [story_of([2, 3], [18]), story_of([1], [8])])
+  layout = fit(page, [story_of([2, 3], [18]), plain([8])])
   expect blocks(layout) == [at(0, 0, 2, 10), at(2, 1, 1, 9)]
 }
 

@@ -1,9 +1,11 @@
 import pagefit { Options, Page, Picture, Rect, Span, Story, fit, fit_edition }
 import random { Rng }
 import ./audit { audit }
+import ./drawn { random_edition_stories, random_page, random_story }
 import ./edition_audit { audit_edition }
 import ./edition_model { Model }
-import ./helpers { at, random_edition_stories, random_page, random_story, story_of }
+import ./helpers { at }
+import ./stories { plain, story_of }
 
 const billion = 1_000_000_000
 
@@ -26,7 +28,7 @@ test "the largest measurements neither overflow nor take long" {
     Story { spans: [huge], pictures: [Picture { columns: billion, rows: billion }] },
     Story { spans: [wide], optional_paragraphs: 1 },
     Story { spans: [finest(billion / 2, [3])] },
-    story_of([1], [billion / 2 - 8]),
+    plain([billion / 2 - 8]),
     Story { spans: [finest(billion, [1])] },
   ]
 
@@ -36,14 +38,13 @@ test "the largest measurements neither overflow nor take long" {
 }
 
 test "the largest budget isn't spent when there's nothing to search for" {
-  layout =
-    fit(Page { columns: 1, rows: 2 }, [story_of([1], [1])], Options { budget: Int.max_value() })
+  layout = fit(Page { columns: 1, rows: 2 }, [plain([1])], Options { budget: Int.max_value() })
   expect layout.steps == 0 and layout.holes == []
 }
 
 test "a page of 300 identical briefs is filled exactly" {
   options = Options { budget: 2_000, allow_side_by_side_headlines: true }
-  layout = fit(Page { columns: 6, rows: 150 }, List.filled(310, story_of([1], [2])), options)
+  layout = fit(Page { columns: 6, rows: 150 }, List.filled(310, plain([2])), options)
   expect layout.placements.size == 300 and layout.holes == []
 }
 
@@ -144,7 +145,7 @@ test "an edition may have more cells than an Int can count" {
 }
 
 test "the largest budget isn't spent on an edition with nothing to search for" {
-  stories = List.filled(each(0, 1), story_of([1], [1]))
+  stories = List.filled(each(0, 1), plain([1]))
   expect fit_edition([Page { columns: 1, rows: 2 }], stories, Options {
     budget: Int.max_value(),
   }).steps == 0

@@ -1,7 +1,8 @@
 import pagefit { Options, Page, Story, fit }
 import random
 import ./audit { audit }
-import ./helpers { random_page, random_story, story_of }
+import ./drawn { random_page, random_story }
+import ./stories { story_of }
 
 test "every layout keeps the rules, whatever the budget" (
   seed: u32,

@@ -1,8 +1,9 @@
 // How good the search is. Nothing guarantees these results, so the seeds are fixed.
 import pagefit { Layout, Options, Page, Story, fit }
 import random
-import ./helpers { random_page, random_story, story_of }
+import ./drawn { random_page, random_story }
 import ./model { Spot, can_add, lead_spots, spots, spots_with }
+import ./stories { plain, story_of }
 
 // Whether each remaining story can be given one of its spots.
 fn can_place(page: Page, placed: [Spot], remaining: [List<Spot>]) -> Bool {
@@ -97,7 +98,7 @@ test "a story that fits once the lead is trimmed runs, however many ahead of it 
   lead = Story { ..story_of([3], [30, 21]), optional_paragraphs: 1 }
 
   // There are enough cells for one of these below the trimmed lead, but not enough rows.
-  misfits = List.filled(each(0, 40, 200), story_of([1], [14]))
+  misfits = List.filled(each(0, 40, 200), plain([14]))
   stories = [lead] + misfits + [story_of([3], [12])]
   layout = fit(Page { columns: 3, rows: 20 }, stories, Options { budget: 100_000 })
   expect layout.placements.map(placed => placed.story) == [0, stories.size - 1]

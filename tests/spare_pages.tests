@@ -1,12 +1,7 @@
 // Pages that an edition may leave out. The owner's cases come first.
-import pagefit { Edition, EditionError, HeldOver, Options, Page, Story, fit, fit_edition }
-import ./helpers { at, rows_by_page, story_of, strips }
-
-fn plain(lines: [Int]) -> Story { story_of([1], lines) }
-
-fn jumper() -> Story { Story { ..plain([4, 4, 4]), continue_after: 1 } }
-
-fn tied(take story: Story, page: Int) -> Story { Story { ..story, start_page: page } }
+import pagefit { Edition, EditionError, HeldOver, Page, Story, fit, fit_edition }
+import ./helpers { at, budgets, rows_by_page, strips }
+import ./stories { jumper, plain, tied }
 
 fn spare(take page: Page) -> Page { Page { ..page, is_spare: true } }
 
@@ -16,8 +11,6 @@ fn with_spares(depths: [Int]) -> List<Page> {
 }
 
 fn positions(edition: Edition) -> List<Int> { edition.pages.map(page => page.position) }
-
-const budgets: List<Options> = [Options {}, Options { budget: 0 }]
 
 test "blank pages are left out only if they're spare" {
   (stories, options) = ([plain([5]), plain([5])], each(budgets))

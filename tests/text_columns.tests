@@ -2,7 +2,8 @@
 import pagefit {
   EditionError, HeldOver, InputError, Page, Span, Story, TextColumn, fit, fit_edition,
 }
-import ./helpers { at, story_of }
+import ./helpers { at }
+import ./stories { plain, story_of }
 
 const banner = Page { columns: 1_000, rows: 2 }
 
@@ -29,7 +30,7 @@ test "a span of 1,000 text columns that's wider than the page is only too large"
 
 test "a story is refused if any span has over 1,000 text columns, even one wider than the page" {
   wide = each(span_of(1_001, 1, 1), span_of(2_002, 2, 1))
-  stories = [story_of([1], [1]), Story { spans: [span_of(1, 1, 1), wide] }]
+  stories = [plain([1]), Story { spans: [span_of(1, 1, 1), wide] }]
   expect fit(banner, stories) fails :bad_story(1, :too_many_text_columns)
   expect fit_edition([banner], stories) fails :bad_story(1, :too_many_text_columns)
 }

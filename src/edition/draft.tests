@@ -1,12 +1,10 @@
+import ../../tests/helpers { strips }
+import ../../tests/stories { continuable, headless }
 import ../page { Page }
-import ../story { Span, Story }
+import ../story { Story }
 import ./settle { seat_by_rank }
 
-fn story_of(take paragraph_lines: List<Int>) -> Story {
-  Story { spans: [Span { columns: 1, headline_rows: 0, paragraph_lines }], continue_after: 1 }
-}
-
-const two_pages: List<Page> = List.filled(2, Page { columns: 1, rows: 10 })
+const two_pages: List<Page> = strips([10, 10])
 
 // Each story's pages, once room is found for the last, which has none as things stand.
 fn pages_after_housing(stories: [Story], first_movable: Int = 0) -> List<List<Int>>? {
@@ -23,13 +21,15 @@ fn pages_after_housing(stories: [Story], first_movable: Int = 0) -> List<List<In
 }
 
 test "stories change pages to make room for another, unless they have to stay" {
-  stories = [4, 4, 6, 6].map(lines => story_of([lines]))
+  stories = [4, 4, 6, 6].map(lines => continuable(headless([lines])))
   expect (pages_after_housing(stories) else []).first_items(2) == [[0], [1]]
   expect pages_after_housing(stories, 2) is none
 }
 
 test "a story jumps to make room for another" {
-  expect (pages_after_housing([story_of([3, 3]), story_of([6]), story_of([6])])
-      else []).first_items(1)
-    == [[0, 1]]
+  expect (pages_after_housing([
+    continuable(headless([3, 3])),
+    continuable(headless([6])),
+    continuable(headless([6])),
+  ]) else []).first_items(1) == [[0, 1]]
 }

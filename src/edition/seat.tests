@@ -1,16 +1,8 @@
+import ../../tests/helpers { strips }
+import ../../tests/stories { continuable, plain, tied, with_picture }
 import ../page { Page }
 import ../rect { Rect }
-import ../story { Picture, Span, Story }
-
-fn story_of(take paragraph_lines: List<Int>, optional_paragraphs: Int = 0) -> Story {
-  Story {
-    spans: [Span { columns: 1, headline_rows: 1, paragraph_lines }],
-    optional_paragraphs,
-    continue_after: 1,
-  }
-}
-
-fn strips(depths: [Int]) -> List<Page> { depths.map(rows => Page { columns: 1, rows }) }
+import ../story { Story }
 
 // The page, first row and depth of each block, if the last story runs after those before it.
 fn last_run(pages: [Page], stories: [Story]) -> List<(Int, Int, Int)> {
@@ -22,26 +14,27 @@ fn last_run(pages: [Page], stories: [Story]) -> List<(Int, Int, Int)> {
 }
 
 test "a story runs all it can before the jump, and lands on the nearest page with room" {
-  expect last_run(strips([10, 5, 6, 20]), [story_of([4, 4, 4])]) == [(0, 0, 10), (2, 0, 6)]
+  expect last_run(strips([10, 5, 6, 20]), [continuable(plain([4, 4, 4]))])
+    == [(0, 0, 10), (2, 0, 6)]
 }
 
 test "a story lands further on sooner than it's trimmed" {
-  expect last_run(strips([6, 6, 10]), [story_of([4, 4, 4], 1)]) == [(0, 0, 6), (2, 0, 10)]
+  expect last_run(strips([6, 6, 10]), [continuable(plain([4, 4, 4], 1))]) == [(0, 0, 6), (2, 0, 10)]
 }
 
 test "a story jumps sooner than it's trimmed to the same depth" {
-  expect last_run(strips([5, 8]), [story_of([3, 1, 5], 1)]) == [(0, 0, 5), (1, 0, 8)]
+  expect last_run(strips([5, 8]), [continuable(plain([3, 1, 5], 1))]) == [(0, 0, 5), (1, 0, 8)]
 }
 
 test "a story starts later to keep its picture, unless it has to lead the front page" {
-  pictured = Story { ..story_of([2]), pictures: [Picture { columns: 1, rows: 5 }] }
-  expect last_run(strips([6, 8]), [story_of([1]), pictured]) == [(1, 0, 8)]
+  pictured = with_picture(continuable(plain([2])), 5)
+  expect last_run(strips([6, 8]), [continuable(plain([1])), pictured]) == [(1, 0, 8)]
   expect last_run(strips([6, 8]), [pictured]) == [(0, 0, 3)]
 }
 
 test "a tied story starts on its page or nowhere" {
-  expect last_run(strips([9, 9]), [Story { ..story_of([4]), start_page: 1 }]) == [(1, 0, 5)]
-  expect last_run(strips([9, 4]), [Story { ..story_of([4]), start_page: 1 }]) == []
+  expect last_run(strips([9, 9]), [tied(continuable(plain([4])), 1)]) == [(1, 0, 5)]
+  expect last_run(strips([9, 4]), [tied(continuable(plain([4])), 1)]) == []
 }
 
 const split = Page {
@@ -52,12 +45,12 @@ const split = Page {
 
 test "a cut lifts a page's lead only if the rest could land among the more important stories" {
   pages = [split] + strips([12])
-  lead = story_of([2, 8])
-  expect last_run(pages, [Story { ..story_of([1]), start_page: 1 }, lead])
-    == [(0, 0, 4), (1, 2, 10)]
-  expect last_run(pages, [Story { ..story_of([2]), start_page: 1 }, lead]) == [(0, 6, 11)]
+  lead = continuable(plain([2, 8]))
+  expect last_run(pages, [tied(continuable(plain([1])), 1), lead]) == [(0, 0, 4), (1, 2, 10)]
+  expect last_run(pages, [tied(continuable(plain([2])), 1), lead]) == [(0, 6, 11)]
 }
 
 test "a continuation that leads its page is trimmed if that lets it start higher" {
-  expect last_run(strips([4]) + [split], [story_of([2, 2, 3], 1)]) == [(0, 0, 4), (1, 0, 4)]
+  expect last_run(strips([4]) + [split], [continuable(plain([2, 2, 3], 1))])
+    == [(0, 0, 4), (1, 0, 4)]
 }

@@ -1,14 +1,8 @@
+import ../../tests/helpers { strips }
+import ../../tests/stories { continuable, headless, tied }
 import ../page { Page }
 import ../rect { Rect }
 import ../story { Span, Story }
-
-fn story_of(take paragraph_lines: List<Int>, optional_paragraphs: Int = 0) -> Story {
-  Story { spans: [Span { columns: 1, headline_rows: 0, paragraph_lines }], optional_paragraphs }
-}
-
-fn tied(lines: Int, page: Int) -> Story { Story { ..story_of([lines]), start_page: page } }
-
-fn strips(depths: [Int]) -> List<Page> { depths.map(rows => Page { columns: 1, rows }) }
 
 fn leg_of(story: Int, shape: Shape, page: Int, row: Int) -> Leg {
   Leg { page, block: Block { story, shape, column: 0, row } }
@@ -30,7 +24,7 @@ fn summary(runs: [Run]) -> List<List<(Int, Int, Int)>> {
 }
 
 test "a trimmed story moves to a hole on another page to run whole" {
-  (pages, stories) = (strips([10, 10]), [story_of([6]), story_of([3, 3], 1)])
+  (pages, stories) = (strips([10, 10]), [headless([6]), headless([3, 3], 1)])
   book = Book(pages, stories, true)
   expect summary(settle(book, [shortest(book, 0, 0, 0), shortest(book, 1, 0, 6)]))
     == [[(0, 0, 6)], [(1, 0, 6)]]
@@ -38,7 +32,7 @@ test "a trimmed story moves to a hole on another page to run whole" {
 
 test "blocks move down so that a continuation gets back what was trimmed" {
   pages = strips([3, 8])
-  stories = [Story { ..story_of([2, 2, 3], 1), continue_after: 1 }, story_of([2])]
+  stories = [continuable(headless([2, 2, 3], 1)), headless([2])]
   book = Book(pages, stories, true)
   expect summary(settle(book, [jumping(book, 1), shortest(book, 1, 1, 3)]))
     == [[(0, 0, 3)], [(0, 0, 6), (1, 6, 2)]]
@@ -46,7 +40,7 @@ test "blocks move down so that a continuation gets back what was trimmed" {
 
 test "blocks move down so that a later jump leaves the continuation room for more" {
   pages = strips([8, 6])
-  stories = [Story { ..story_of([2, 3, 2, 3], 1), continue_after: 1 }, tied(2, 0)]
+  stories = [continuable(headless([2, 3, 2, 3], 1)), tied(headless([2]), 0)]
   book = Book(pages, stories, true)
   expect summary(settle(book, [jumping(book, 1), shortest(book, 1, 0, 3)]))
     == [[(0, 0, 6), (1, 6, 2)], [(0, 0, 6)]]
@@ -55,7 +49,7 @@ test "blocks move down so that a later jump leaves the continuation room for mor
 test "a story gets back two paragraphs if that pushes the next block past a notice" {
   pages = [Page { columns: 2, rows: 8, notices: [Rect { column: 1, row: 2, columns: 1, rows: 3 }] }]
   wide = Story { spans: [Span { columns: 2, headline_rows: 0, paragraph_lines: [2] }] }
-  stories = [story_of([1, 1, 3], 2), wide]
+  stories = [headless([1, 1, 3], 2), wide]
   book = Book(pages, stories, true)
   expect summary(settle(book, [shortest(book, 0, 0, 0), shortest(book, 1, 0, 1)]))
     == [[(0, 0, 5), (1, 5, 1)], []]
@@ -65,10 +59,10 @@ test "a story that a page needs as its lead runs more by landing there" {
   split = Page { columns: 1, rows: 12, notices: [Rect { column: 0, row: 5, columns: 1, rows: 1 }] }
   pages = strips([3]) + [split] + strips([20])
   stories = [
-    story_of([1]),
-    Story { ..story_of([1, 1, 1, 9], 2), continue_after: 1 },
-    tied(6, 1),
-    tied(2, 1),
+    headless([1]),
+    continuable(headless([1, 1, 1, 9], 2)),
+    tied(headless([6]), 1),
+    tied(headless([2]), 1),
   ]
   book = Book(pages, stories, true)
   trimmed = shortest(book, 1, 1, 0)
@@ -78,21 +72,21 @@ test "a story that a page needs as its lead runs more by landing there" {
 }
 
 test "a story takes the place of a less important one on any page" {
-  (pages, stories) = (strips([5, 5]), [story_of([5]), story_of([4]), story_of([3])])
+  (pages, stories) = (strips([5, 5]), [headless([5]), headless([4]), headless([3])])
   book = Book(pages, stories, true)
   expect summary(settle(book, [shortest(book, 0, 0, 0), shortest(book, 2, 1, 0)]))
     == [[(0, 0, 5)], [(1, 0, 4)]]
 }
 
 test "a waiting story takes a hole on a later page sooner than it puts a lesser one out" {
-  (pages, stories) = (strips([8, 4]), [story_of([4]), story_of([4]), tied(3, 0)])
+  (pages, stories) = (strips([8, 4]), [headless([4]), headless([4]), tied(headless([3]), 0)])
   book = Book(pages, stories, true)
   expect summary(settle(book, [shortest(book, 0, 0, 0), shortest(book, 2, 0, 4)]))
     == [[(0, 0, 4), (2, 4, 3)], [(1, 0, 4)]]
 }
 
 test "a proposal that breaks the rules doesn't get through" {
-  (pages, stories) = (strips([10, 10]), [story_of([4]), tied(5, 1)])
+  (pages, stories) = (strips([10, 10]), [headless([4]), tied(headless([5]), 1)])
   book = Book(pages, stories, true)
   proposal = [
     shortest(book, 0, each(0, 1), each(0, 1)),
@@ -102,7 +96,7 @@ test "a proposal that breaks the rules doesn't get through" {
 }
 
 test "a proposed jump that doesn't land at the next paragraph doesn't get through" {
-  (pages, stories) = (strips([6, 6]), [Story { ..story_of([2, 3, 2]), continue_after: 1 }])
+  (pages, stories) = (strips([6, 6]), [continuable(headless([2, 3, 2]))])
   book = Book(pages, stories, true)
   good = jumping(book, 2)
   expect seat_by_rank(book, [Run { ..good, rest: each(none, jumping(book, 1).rest) }]) == [good]
