@@ -1,7 +1,20 @@
-// Which stories are cut, and how far.
-import pagefit { Layout, Options, Page, Picture, Rect, Story, fit, fit_edition }
-import ./helpers { at }
+// Which stories are cut on one page, and how far (rules 3 and 8).
+import pagefit { Options, Page, Picture, Rect, Story, fit, fit_edition }
+import ./helpers { at, kept, quick_page, strip, two_by_ten }
 import ./stories { continuable, plain, story_of }
+
+test "only as much is trimmed as has to be" {
+  layout = fit(two_by_ten, [plain([5, 3, 3, 1], 3)])
+  expect layout.paragraphs == [[:placed, :placed, :trimmed, :trimmed]]
+}
+
+test "the lead isn't cut just to lift the stories below it, when they all fit whole" {
+  lead = plain([5, 150])
+  cuttable = each(Story { ..lead, optional_paragraphs: 1 }, Story { ..lead, continue_after: 1 })
+  stories = [cuttable] + List.filled(60, plain([1]))
+  layout = fit(Page { columns: 1, rows: 280 }, stories, Options { budget: 20_000 })
+  expect layout.paragraphs[0] == [:placed, :placed] and layout.holes == [at(0, 276, 1, 4)]
+}
 
 test "a story isn't trimmed to fit above a notice when a hole below could take it whole" {
   page = Page { columns: 1, rows: 100, notices: [at(0, 15, 1, 60)] }
@@ -45,8 +58,10 @@ test "a story isn't continued if two more paragraphs would fit where one wouldn'
   expect layout.paragraphs[2] == [:placed, :placed, :placed]
 }
 
-fn kept(layout: Layout) -> List<Int> {
-  layout.paragraphs.map(fates => fates.count(fate => fate == :placed))
+test "of two stories that are alike, the less important one is trimmed" {
+  story = plain([2, 3], 1)
+  expect fit(strip(60), [plain([50]), story, story], quick_page).paragraphs[1..]
+    == [[:placed, :placed], [:placed, :trimmed]]
 }
 
 test "of three stories that are alike, the last is trimmed" {
@@ -60,10 +75,30 @@ test "of ten stories that are alike, the last five are trimmed" {
   expect kept(layout) == [2, 2, 2, 2, 2, 1, 1, 1, 1, 1]
 }
 
-test "a lesser story loses several short paragraphs sooner than a better one loses a long one" {
-  stories = [plain([1]), plain([2, 3], 1), plain([2, 1, 1, 1], 3)]
-  expect fit(Page { columns: 1, rows: 11 }, stories).paragraphs[1..]
+test "a page of 60 stories is cut from the lowest rank up" {
+  set_time_limit(120s)
+  stories = List.filled(60, plain([4, 5], 1))
+  layout = fit(Page { columns: 1, rows: 450 }, stories, Options { budget: 100_000 })
+  expect kept(layout) == List.filled(30, 2) + List.filled(30, 1)
+}
+
+test "the lesser story is trimmed, whether that takes one long paragraph or several short ones" {
+  long = plain([2, 3], 1)
+  short = plain([2, 1, 1, 1], 3)
+  expect fit(strip(11), [plain([1]), short, long], quick_page).paragraphs[1..]
+    == [[:placed, :placed, :placed, :placed], [:placed, :trimmed]]
+
+  expect fit(strip(11), [plain([1]), long, short], each(quick_page, Options {})).paragraphs[1..]
     == [[:placed, :placed], [:placed, :trimmed, :trimmed, :trimmed]]
+}
+
+test "a story is trimmed sooner than a less important one is continued" {
+  (to_trim, to_continue) = (plain([3, 2], 1), continuable(plain([3, 3])))
+  expect fit(strip(13), [plain([1]), to_continue, to_trim], quick_page).paragraphs[1..]
+    == [[:placed, :placed], [:placed, :trimmed]]
+
+  expect fit(strip(53), [plain([41]), to_trim, to_continue], quick_page).paragraphs[1..]
+    == [[:placed, :trimmed], [:placed, :placed]]
 }
 
 test "a story is still trimmed so that a lesser one needn't be continued" {
@@ -77,20 +112,4 @@ test "any number of paragraphs is trimmed sooner than a lesser story is continue
   lesser = continuable(plain([3, 9]))
   stories = [plain(List.filled(9, 1), 8), lesser]
   expect kept(fit(Page { columns: 1, rows: 15 }, stories, Options { budget: 20_000 })) == [1, 2]
-}
-
-test "any number of a story's paragraphs is trimmed sooner than its picture is dropped" {
-  story = Story { ..plain(List.filled(9, 1), 8), pictures: [Picture { columns: 1, rows: 8 }] }
-  ahead = each(0, 1, 12)
-  stories = List.filled(ahead, plain([1])) + [story]
-  layout =
-    fit(Page { columns: 1, rows: 2 * ahead + 10 }, stories, Options { budget: each(0, 20_000) })
-  expect kept(layout)[ahead] == 1 and layout.placements[ahead].picture is not none
-}
-
-test "a page of 60 stories is cut from the lowest rank up" {
-  set_time_limit(120s)
-  stories = List.filled(60, plain([4, 5], 1))
-  layout = fit(Page { columns: 1, rows: 450 }, stories, Options { budget: 100_000 })
-  expect kept(layout) == List.filled(30, 2) + List.filled(30, 1)
 }

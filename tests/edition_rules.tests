@@ -1,3 +1,4 @@
+// Drawn editions, checked against every rule by edition_audit.tests.
 import pagefit { Options, Page, fit_edition }
 import random
 import ./drawn { random_edition_stories, random_pages }

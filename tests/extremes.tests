@@ -1,3 +1,4 @@
+// The largest measurements, budgets and crowds.
 import pagefit { Options, Page, Picture, Rect, Span, Story, fit, fit_edition }
 import random { Rng }
 import ./audit { audit }

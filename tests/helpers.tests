@@ -8,6 +8,8 @@ pub const budgets: List<Options> = [Options {}, Options { budget: 0 }]
 pub const quick_page = Options { budget: 20_000 }
 pub const quick_edition = Options { budget: 40_000 }
 
+pub const two_by_ten = Page { columns: 2, rows: 10 }
+
 pub fn at(column: Int, row: Int, columns: Int, rows: Int) -> Rect {
   Rect { column, row, columns, rows }
 }
@@ -30,7 +32,21 @@ pub fn blocks_by_page(edition: Edition) -> List<List<Rect>> {
 
 pub fn blocks(layout: Layout) -> List<Rect> { layout.placements.map(placed => placed.block) }
 
+// How many paragraphs each story runs.
+pub fn kept(layout: Layout) -> List<Int> {
+  layout.paragraphs.map(fates => fates.count(fate => fate == :placed))
+}
+
 // Each story that's held over with its reason, such as "2 no_room".
 pub fn held(edition: Edition) -> List<Text> {
   edition.held_over.map(each => "{each.story} {each.reason}")
 }
+
+pub fn spare(take page: Page) -> Page { Page { ..page, is_spare: true } }
+
+// Pages of one column, all but the first of which are spare.
+pub fn with_spares(depths: [Int]) -> List<Page> {
+  strips(depths[..1]) + strips(depths[1..]).map(page => spare(page))
+}
+
+pub fn positions(edition: Edition) -> List<Int> { edition.pages.map(page => page.position) }

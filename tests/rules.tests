@@ -1,3 +1,4 @@
+// Drawn pages, checked against every rule by audit.tests.
 import pagefit { Options, Page, Story, fit }
 import random
 import ./audit { audit }

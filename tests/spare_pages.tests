@@ -1,16 +1,7 @@
-// Pages that an edition may leave out. The owner's cases come first.
-import pagefit { Edition, EditionError, HeldOver, Page, Story, fit, fit_edition }
-import ./helpers { at, budgets, rows_by_page, strips }
-import ./stories { jumper, plain, tied }
-
-fn spare(take page: Page) -> Page { Page { ..page, is_spare: true } }
-
-// Pages of one column, all but the first of which are spare.
-fn with_spares(depths: [Int]) -> List<Page> {
-  strips(depths[..1]) + strips(depths[1..]).map(page => spare(page))
-}
-
-fn positions(edition: Edition) -> List<Int> { edition.pages.map(page => page.position) }
+// Pages that an edition may leave out (rules 12 and 13). ties.tests has those that a tie keeps.
+import pagefit { EditionError, HeldOver, Page, fit, fit_edition }
+import ./helpers { at, budgets, positions, rows_by_page, spare, strips, with_spares }
+import ./stories { jumper, plain }
 
 test "blank pages are left out only if they're spare" {
   (stories, options) = ([plain([5]), plain([5])], each(budgets))
@@ -44,17 +35,6 @@ test "a continuation keeps a spare page" {
   expect positions(edition) == [0, 1] and rows_by_page(edition) == ["0: 0-9", "0: 0-5"]
 }
 
-test "a story is continued sooner than trimmed, but never with only its optional paragraphs" {
-  (pages, options) = (with_spares([10, 10]), each(budgets))
-  continued = fit_edition(pages, [Story { ..jumper(), optional_paragraphs: 1 }], options)
-  expect rows_by_page(continued) == ["0: 0-5", "0: 0-9"]
-  expect continued.paragraphs == [[:placed(0), :placed(1), :placed(1)]]
-
-  trimmed = fit_edition(pages, [Story { ..jumper(), optional_paragraphs: 2 }], options)
-  expect rows_by_page(trimmed) == ["0: 0-8"]
-  expect trimmed.paragraphs == [[:placed(0), :placed(0), :trimmed]]
-}
-
 test "the front page stays even if it's blank" {
   edition = fit_edition(with_spares([10, 10, 10]), [plain([12])])
   expect edition.held_over == [HeldOver { story: 0, reason: :too_large }]
@@ -81,21 +61,4 @@ test "both ends of a jump give printed numbers" {
   expect edition.pages[1].blocks[0].continued_on?.page == 2
   expect edition.pages[2].blocks[0].continued_from?.page == 1
   expect edition.paragraphs == [[:placed(1), :placed(1), :placed(2)]]
-}
-
-test "a blank spare page stays if a tied story would start on another page without it" {
-  stories = [plain([5]), tied(plain([5]), 2)]
-  edition = fit_edition(with_spares([10, 10, 10, 10]), stories, each(budgets))
-  expect positions(edition) == [0, 1, 2] and rows_by_page(edition) == ["0: 0-5", "", "1: 0-5"]
-  expect edition.paragraphs[1] == [:placed(2)]
-}
-
-test "a tied story that's held over keeps no page" {
-  edition = fit_edition(with_spares([10, 10, 10]), [tied(plain([12]), 2)], each(budgets))
-  expect positions(edition) == [0]
-}
-
-test "a blank spare page is left out between a tied story and its continuation" {
-  edition = fit_edition(with_spares([10, 10, 2, 10]), [tied(jumper(), 1)], each(budgets))
-  expect positions(edition) == [0, 1, 3] and edition.pages[1].blocks[0].continued_on?.page == 2
 }

@@ -26,6 +26,15 @@ pub fn jumper() -> Story { continuable(plain([4, 4, 4])) }
 
 pub fn tied(take story: Story, page: Int) -> Story { Story { ..story, start_page: page } }
 
+pub fn all_tied(stories: [Story], page: Int) -> List<Story> {
+  stories.map(story => tied(story, page))
+}
+
+// Four stories for three pages, around a third that the test chooses.
+pub fn with_ties(take third: Story) -> List<Story> {
+  [tied(plain([5]), 2), plain([3]), third, tied(jumper(), 2)]
+}
+
 pub fn with_picture(take story: Story, rows: Int) -> Story {
   Story { ..story, pictures: [Picture { columns: 1, rows }] }
 }

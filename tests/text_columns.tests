@@ -1,4 +1,4 @@
-// The limit on a span's text columns.
+// The limit on a span's text columns (rule 9).
 import pagefit {
   EditionError, HeldOver, InputError, Page, Span, Story, TextColumn, fit, fit_edition,
 }
