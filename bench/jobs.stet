@@ -1,25 +1,54 @@
 // What the benchmark lays out. The scripts in test/ and slow/ time some of it too.
-import pagefit { Options, Page, Picture, Rect, Span, Story }
+import pagefit { Options, Page, Picture, Rect, Span, Story, fit, fit_edition }
 import random { Rng }
 import ../tests/stories { story_of, up_to }
 
-pub data Job { name: Text, pages: List<Page>, stories: List<Story> }
+// `call` says whether it's laid out by `fit`, which takes only the first page, or by `fit_edition`.
+pub data Job { name: Text, pages: List<Page>, stories: List<Story>, call: Call = :edition }
 
-pub data Outcome { placed: Int, trimmed: Int, time: Duration }
+pub type Call = one_page | edition
 
-// Lays out the edition, and prints how that went.
+pub data Outcome { placed: Int, jumps: Int, trimmed: Int, hole_cells: Int, time: Duration }
+
+// Lays out the job, and prints how that went.
 pub fn Job.measure(self, options: Options) -> Outcome {
+  outcome = match @call {
+    :one_page => @fit_page(options)
+    :edition => @fit_edition(options)
+  }
+
+  Outcome { placed, jumps, trimmed, hole_cells, time } = outcome
+  empty = 100 * hole_cells / @pages.sum(page => page.columns * page.rows)
+  counts = "{placed} of {@stories.size} placed, {jumps} jumps, {trimmed} paragraphs trimmed"
+  Console.print("{@name}, budget {options.budget}: {counts}, {empty}% holes, {time.ms()} ms")
+  outcome
+}
+
+fn Job.fit_page(self, options: Options) -> Outcome {
   start = Clock.monotonic()
-  edition = pagefit.fit_edition(@pages, @stories, options)
+  layout = fit(@pages[0], @stories, options)
+  time = Clock.monotonic() - start
+  Outcome {
+    placed: layout.placements.size,
+    jumps: layout.placements.count(placed => placed.jump_line is not none),
+    trimmed: layout.paragraphs.sum(fates => fates.count(fate => fate == :trimmed)),
+    hole_cells: layout.holes.sum(hole => hole.area()),
+    time,
+  }
+}
+
+fn Job.fit_edition(self, options: Options) -> Outcome {
+  start = Clock.monotonic()
+  edition = fit_edition(@pages, @stories, options)
   time = Clock.monotonic() - start
   placed = @stories.size - edition.held_over.size
-  jumps = edition.pages.sum(page => page.blocks.size) - placed
-  empty = 100 * edition.pages.sum(page => page.holes.sum(hole => hole.area()))
-    / @pages.sum(page => page.columns * page.rows)
-  trimmed = edition.paragraphs.sum(fates => fates.count(fate => fate == :trimmed))
-  outcome = "{placed} of {@stories.size} placed, {jumps} jumps, {trimmed} paragraphs trimmed"
-  Console.print("{@name}, budget {options.budget}: {outcome}, {empty}% holes, {time.ms()} ms")
-  Outcome { placed, trimmed, time }
+  Outcome {
+    placed,
+    jumps: edition.pages.sum(page => page.blocks.size) - placed,
+    trimmed: edition.paragraphs.sum(fates => fates.count(fate => fate == :trimmed)),
+    hole_cells: edition.pages.sum(page => page.holes.sum(hole => hole.area())),
+    time,
+  }
 }
 
 pub const photos: List<Picture> = [
@@ -28,7 +57,7 @@ pub const photos: List<Picture> = [
 ]
 
 // The more important a story is, the longer it tends to be.
-pub fn made_up_story(edit rng: Rng, rank: Int) -> Story {
+fn made_up_story(edit rng: Rng, rank: Int) -> Story {
   paragraphs = 2 + rng.below(4) + 14 / (rank + 1)
   paragraph_lines = List.filled_by(paragraphs, _ => 4 + rng.below(7))
   widths: List<Int> = if paragraphs > 9 { [2, 3, 4, 5, 6] } else { [1, 2, 3] }
@@ -40,15 +69,30 @@ pub fn made_up_story(edit rng: Rng, rank: Int) -> Story {
   }
 }
 
+fn masthead(columns: Int) -> Rect { Rect { column: 0, row: 0, columns, rows: 8 } }
+
+fn advert(columns: Int, rows: Int) -> Rect {
+  Rect { column: columns - 2, row: rows - 20, columns: 2, rows: 20 }
+}
+
+// It has both a masthead and an advert.
+pub fn single_page(name: Str, columns: Int, rows: Int, story_count: Size) -> Job {
+  var rng = random.new(1)
+  Job {
+    name,
+    pages: [Page { columns, rows, notices: [masthead(columns), advert(columns, rows)] }],
+    stories: List.filled_by(story_count, rank => made_up_story(edit rng, rank)),
+    call: :one_page,
+  }
+}
+
 // The front page has a masthead, and every other page an advert.
 pub fn newspaper(page_count: Size, columns: Int, rows: Int, story_count: Size) -> Job {
   var rng = random.new(1)
-  masthead = Rect { column: 0, row: 0, columns, rows: 8 }
-  advert = Rect { column: columns - 2, row: rows - 20, columns: 2, rows: 20 }
   pages = List.filled_by(page_count, at => Page {
     columns,
     rows,
-    notices: [if at == 0 { masthead } else { advert }],
+    notices: [if at == 0 { masthead(columns) } else { advert(columns, rows) }],
   })
 
   stories = List.filled_by(story_count, rank => Story {
