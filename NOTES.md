@@ -24,21 +24,34 @@ An edition has four more:
 13. The pages that remain are in the order that they were offered, each once.
 
 ## Other rules
+### Blocks
 - Two headlines are side by side if their blocks touch and the headlines share a row. One column between them, even an empty one, keeps them apart on any grid.
-- Stories are cut only between paragraphs, and a story's first paragraph is never trimmed, even if it's marked optional.
-- A story is continued only if a paragraph that isn't optional is left over. Its optional paragraphs then go with it. The one-page call trims none of them, but an edition may trim them from the continuation.
-- The "continued on" line takes one line of a text column, after the last line of text.
 - Text columns end level. If the last row isn't full, it's filled from the left.
-- Blank space inside a block, such as below a short column, isn't a hole.
+- The "continued on" line takes one line of a text column, after the last line of text.
+- The "continued from" line is the top line of a continuation's first text column, and counts when the columns are leveled. If that column has no other line, it's left out of `text_columns`.
 - A picture may be narrower than its block. A text column that it covers any of starts below it.
+- Blank space inside a block, such as below a short column, isn't a hole.
+
+### Cuts
+- Stories are cut only between paragraphs, and a story's first paragraph is never trimmed, even if it's marked optional.
+- A story is continued only if a paragraph that isn't optional is left over. Its optional paragraphs then go with it. `fit` trims none of them, but an edition may trim them from the continuation. So a story may jump early to save its optional paragraphs, but never with those alone.
+- Rule 8 doesn't make a story leave a page that it leads, if the blocks left there would break rule 2. It stays trimmed if leaving would get another story held over.
+
+### Ties and spare pages
+- A tie only fixes where a story starts. It gives no call on that page's room ahead of a more important story, and it keeps no spare page between the story and its continuation. A tied story that's held over keeps no page.
+- A spare page's notices don't keep it, and no story is cut or moved to empty one.
+
+### Input
 - A span that's wider than the page, or a picture that's wider than a span, is passed over and isn't an error. A span of more than 1,000 text columns is an error even then.
 - Notices may overlap each other, but have to be wholly on the page.
-- The "continued from" line is the top line of a continuation's first text column, and counts when the columns are leveled. If that column has no other line, it's left out of `text_columns`.
-- A tie only fixes where a story starts. It gives no call on that page's room ahead of a more important story.
-- In an edition, a story that has to be cut wherever it goes starts on the earliest page where it keeps the most.
-- Rule 8 doesn't make a story leave a page that it leads, if the blocks left there would break rule 2. It stays trimmed if leaving would get another story held over.
-- In an edition, a lesser story loses its picture before a better one is trimmed. The one-page call weighs the two.
-- In an edition, a story is continued sooner than trimmed, but its continuation always has a paragraph that isn't optional. So it may jump early to save its optional paragraphs, but never with those alone.
-- Every blank spare page is left out, with its notices and holes, unless rule 11 keeps it. A tied story that's held over keeps no page, and the tie doesn't reach a continuation's page.
-- Jump lines and fates give printed page numbers, from 0. Errors count pages as I offered them.
-- An edition whose front page is spare is refused. If any page also has a bad size or notice, that's the error.
+- `fit` ignores a spare mark and `jump_headline_rows`, even a bad one. An edition is refused for no pages, a spare front page, a tie to a missing page or a jump headline's depth that's out of range.
+- Of several faults, the error is for a negative budget, then a page's size or notices, then a spare front page, and then the first story with any fault. Errors count pages as they were offered.
+
+### What the search aims for
+None of these is promised.
+- Each story gets some of the budget to look for room, however many ahead of it don't fit. On one page, nearly all of the budget is spent whenever two or more stories run. Fitting one story at a time among the others isn't counted against it.
+- On one page, of two layouts that run the same stories with the same pictures, and continue the same ones, the better runs more paragraphs of the most important story where they differ. That's so however many the lesser stories lose, and however high anything sits.
+- On one page, a story is trimmed sooner than it loses its picture, and sooner than a lesser one is continued. Otherwise pictures are weighed against cuts, by rank, so a story may be trimmed to keep a lesser one's picture.
+- Height is weighed against leaving the holes low, so minor stories may not run down a page in order of rank.
+- In an edition, room for a story is sought with no new jump before it's sought with one. So over many editions, allowing jumps runs a better set at least as often as a worse one, though one edition can come out worse.
+- Each story of an edition in turn then gets as much as it can of these, in this order: a picture, its paragraphs, an early page, paragraphs before the jump, and a near landing. A lesser story may be moved, cut or lose its picture for any of them. So a story is continued sooner than it's trimmed or starts later, and a roomy edition has many jumps and blank pages at the back.

@@ -1,7 +1,18 @@
 # pagefit
-A Stet package that fits ranked stories to a page of a newsletter or digest. It gives each story a rectangular block on a column grid, around fixed notices, trading width against depth and trimming or continuing stories where you allow that. You measure the text and draw the page, and it decides what goes where. `fit` lays out one page, and [`fit_edition`](#a-whole-edition) lays out several, with jumps that land.
+pagefit is a Stet package that lays out the stories of a newsletter or digest. You give it a page, which is a grid of columns and rows with fixed notices such as a masthead or adverts, and a list of stories with the most important first. It gives each story a rectangular block, and tells you what it had to trim or leave out. You measure the text and draw the page, and it decides what goes where.
 
-Add it to your project with `stet add PATH/TO/THIS/FOLDER local/pagefit`.
+It has two calls. `fit` lays out one page, and `fit_edition` lays out several. The same input always gives the same answer.
+
+## Lay out a page
+Make a project and add the package to it:
+
+```sh
+stet new newsletter tool empty
+cd newsletter
+stet add PATH/TO/THIS/FOLDER local/pagefit
+```
+
+Put this program in src/main.stet, and run it with `stet run src/main.stet`. It offers three stories for a page of 3 columns by 24 rows, where a row is one line of body text. Each `Span` is a width that a story may run at, with its measurements at that width.
 
 ```stet
 import local/pagefit { Page, Rect, Span, Story }
@@ -9,7 +20,7 @@ import local/pagefit { Page, Rect, Span, Story }
 fn main() {
   masthead = Rect { column: 0, row: 0, columns: 3, rows: 4 }
   page = Page { columns: 3, rows: 24, notices: [masthead] }
-  lead = Story {
+  feature = Story {
     spans: [
       Span { columns: 2, headline_rows: 4, paragraph_lines: [14, 12, 6, 5] },
       Span { columns: 3, headline_rows: 3, paragraph_lines: [14, 12, 6, 5] },
@@ -20,7 +31,7 @@ fn main() {
   brief = Story { spans: [Span { columns: 1, headline_rows: 2, paragraph_lines: [8, 5] }] }
 
   // The most important story comes first.
-  layout = pagefit.fit(page, [lead, brief, brief])
+  layout = pagefit.fit(page, [feature, brief, brief])
   for placed in layout.placements {
     Console.print("story {placed.story}: {placed.block}, {layout.paragraphs[placed.story]}")
   }
@@ -34,44 +45,35 @@ story 1: Rect { column: 2, row: 8, columns: 1, rows: 15 }, [placed, placed]
 story 2 is held over: no_room
 ```
 
-demo/main.stet draws a whole front page in text. To see it, run `stet build demo/main.stet -o tmp/demo && tmp/demo`.
+The first story lost its last paragraph, which was optional, so that the second could run. There was no room for the third, so it's *held over*. Stories, paragraphs, pages, columns and rows all count from 0.
 
-## What you give it
-Widths are in the grid's columns and depths in rows, where a row is one line of body text. Positions count from 0. A measurement may be up to 1,000,000,000, and no span may have more than 1,000 text columns, even one that's wider than the page. `fit` fails with an `InputError` if the input is past those limits or makes no sense, but a story that merely doesn't fit is held over.
+To see a whole front page drawn in text, run `stet build demo/main.stet -o tmp/demo && tmp/demo` in this folder.
 
+### What you give it
 | Field of `Story` | Meaning |
 |-|-|
-| `spans` | The widths that it may run at, each with its headline's depth and the lines in each paragraph. Text runs in columns one grid column wide, or `text_width` wide. Put any space between stories in `headline_rows`. |
-| `optional_paragraphs` | How many closing paragraphs may be trimmed. The default is none. |
-| `pictures` | Sizes to choose from. At most one is used, below the headline at the right. |
-| `needs_picture` | Never run it without a picture. |
-| `continue_after` | It may be continued on another page, after at least this many paragraphs. |
-| `start_page` | In an edition, the page that it has to start on. It starts there or is held over. `fit` ignores it. |
+| `spans` | These are the widths that it may run at, each with its headline's depth and the lines in each paragraph. Text runs in columns that are one grid column wide, or `text_width` wide. Put any space between stories in `headline_rows`. |
+| `optional_paragraphs` | This many closing paragraphs may be trimmed. The default is none. |
+| `pictures` | These are sizes to choose from. At most one is used, below the headline at the right. |
+| `needs_picture` | If it's true, the story never runs without a picture. |
+| `continue_after` | The story may be continued on another page, after at least this many paragraphs. A story is *cut* if it's trimmed or continued. |
+| `start_page` | This *ties* the story to a page of an edition, so that it starts there or is held over. `fit` ignores it. |
 
-A third argument, such as `Options { budget: 50_000, allow_side_by_side_headlines: true }`, sets the search's budget, or lets the headlines of neighboring blocks touch.
+Either call takes `Options` as a third argument. Its `budget` is the most steps that the search may take, and the default is 1,000,000. Headlines are kept from touching side by side, unless you set `allow_side_by_side_headlines`.
 
-## What you get
+A measurement may be up to 1,000,000,000, and a span may have up to 1,000 text columns. If the input is past those limits or makes no sense, `fit` fails with an `InputError` that says what's wrong. A story that merely doesn't fit is held over.
+
+### What you get
 | Field of `Layout` | Meaning |
 |-|-|
-| `placements` | Each placed story's block, the span that was chosen, and rectangles for its headline, picture, text columns and "continued on" line. Each text column says which line it starts at. |
-| `held_over` | The other stories, each with a reason: `too_large` if it fits nowhere among the notices, or else `no_room`. |
-| `holes` | The space that's left, as rectangles. |
-| `paragraphs` | For each paragraph of each story, `placed`, `trimmed`, `continued` or `held_over`. |
-| `steps` | How much of the budget was spent. |
+| `placements` | Each story that runs has its block, the span that was chosen, and rectangles for its headline, picture, text columns and any "continued on" line. Each text column says which line it starts at. |
+| `held_over` | Each other story has a reason, which is `too_large` if it fits nowhere among the notices, and otherwise `no_room`. |
+| `holes` | These rectangles are the space that's left. |
+| `paragraphs` | Each paragraph of each story is `placed`, `trimmed`, `continued` or `held_over`. |
+| `steps` | This much of the budget was spent. |
 
-## How it chooses
-It first takes the stories in order of rank, and runs each one that it finds room for among the more important ones, cutting those as far as you allowed. A quarter of the budget is split evenly among the stories for that, so those that don't fit can't use it all up. So offer it about as many as you want on the page, and set `needs_picture` where a picture matters more than another story.
-
-Cuts go from the lowest rank up. Of two layouts that run the same stories, with the same pictures, and continue the same ones, the better is the one that runs more paragraphs of the most important story where they differ. That's so however many paragraphs the lesser stories lose, and however high anything sits. A story is still trimmed sooner than it loses its picture, and sooner than a less important one is continued. This is what the search aims for within its budget, so it isn't promised. Otherwise it weighs pictures against cuts, by rank, so a story may be trimmed to keep a lesser one's picture.
-
-With the cuts settled, it looks for the arrangement that puts important stories high and leaves its holes at the bottom. Those are preferences that it weighs against each other, so minor stories may not run down the page in order of rank.
-
-The lead is the most important story that fits anywhere among the notices. It starts at the highest row where they leave room for it, even if it has to be narrow, cut or without its picture there. No story starts above it, so a gap beside the masthead that the lead can't use is a hole. If such a gap is meant to stay blank whatever the lead, cover it with a notice too.
-
-The same input always gives the same layout, but it may not be the best possible. The budget counts the blocks laid in trial layouts, and nearly all of it is spent whenever two or more stories are placed. The default of 1,000,000 takes about half a second for a page of 12 stories, and 3 seconds for one of 100 (bench/main.stet). The passes that fit one story at a time among the others run outside the budget, so even 0 gives a page that keeps every rule. They take longer the more stories you offer, so offering 10,000 for a page that holds 160 adds about 10 seconds.
-
-## A whole edition
-`fit_edition` takes pages in order, each with its own grid and notices, one ranked list of stories, and the same options. The budget is for the whole edition, and pages count from 0.
+## Lay out an edition
+`fit_edition` takes pages in order, each with its own grid and notices, and one list of stories. A story that may be continued can *jump*, which means that it starts on one page and finishes on a later one. The second block is its *continuation*. This program runs in the same way as the first:
 
 ```stet
 import local/pagefit { Page, Span, Story }
@@ -96,88 +98,36 @@ page 1: story 0, from paragraph 2
   continued from page 0
 ```
 
-A story is continued at most once, and only if the rest runs on a later page. The continuation has its own block, at any of the story's spans, with no picture, and it may lose optional paragraphs. It has a jump headline, and then a "continued from" line before its text. The jump headline is as deep as the span's headline unless the span sets `jump_headline_rows`, which `fit` ignores.
+A story jumps at most once. Its continuation may take any of its spans, and has no picture. It starts with a *jump headline*, which is as deep as the span's headline unless you set `jump_headline_rows`, and then a "continued from" line.
 
-| Field of `Edition` | Meaning |
-|-|-|
-| `pages` | The pages to print. Each has its `position` in the list that you offered, its `blocks`, in order of rank, and its `holes`. A block is like a `Placement`, but its text columns count their lines from its `first_paragraph`. Its `continued_on` or `continued_from` has that line's rectangle and the other block's page. |
-| `held_over` | The other stories, each with a reason: `too_large` if it couldn't run with the edition to itself, or else `no_room`. |
-| `paragraphs` | For each paragraph of each story, `placed(page)`, `trimmed` or `held_over`. |
-| `steps` | How much of the budget was spent. |
+An `Edition` is like a `Layout`, but each of its `pages` has its own `blocks` and `holes`, and a placed paragraph names its page. A block's text columns count their lines from its `first_paragraph`. Its `continued_on` or `continued_from` has that line's rectangle and the other block's page. Bad input fails with an `EditionError`, which names the page or story.
 
-It fails with an `EditionError`, which names the page or story, for what `fit` refuses, and for no pages, a spare front page, a tie to a missing page or a jump headline's depth that's out of range.
+If you don't know how many pages you need, offer a few too many, and set `is_spare: true` on any but the first. A spare page that stays blank is left out, unless a tied story starts on a later one. The rest close up, and the answer gives their printed numbers, which are their indexes in `edition.pages`. Each page's `position` is its index in the list that you offered.
 
-Which stories run is settled first, by rank, so here too any story may be cut to let a lesser one run. The search looks for room for each story with no new jump before it tries with one, so allowing jumps should run a better set at least as often as a worse one. That's an aim over many editions, and one edition can still come out worse.
+## How it chooses
+It takes the stories in order of rank, and runs each one that it finds room for. It will cut a story or drop its picture to let a lesser one run. So offer about as many as you want printed, and set `needs_picture` where a picture matters more than another story. It then aims to cut the least important stories first, to put important ones high, and to leave the holes at the bottom. The answer may not be the best possible, and a larger budget tends to help.
 
-Then each story in turn, from the most important down, gets as much as it can of these, in this order: a picture, its paragraphs, an early page, paragraphs before the jump, and a near landing. A lesser story may be moved or cut for any of them. So a story is continued sooner than it's trimmed or starts later, and an edition with room to spare has many jumps and blank pages at the back. Last, each page is arranged as a single page is. These are aims, and aren't promised. In a crowded edition the search can leave a story cut while a lesser one is whole, and more budget helps.
+The most important story on a page is its *lead*. The lead starts at the highest row where the notices leave room for it, even if it has to be narrow or cut there, and no story starts above it. If a gap beside the masthead is meant to stay blank, cover it with a notice too.
 
-These times are from bench/main.stet:
+At the default budget, a page of 12 stories takes about half a second, and an edition of 128 pages and 1,000 stories takes 4 to 7 seconds. Hundreds of small ads on a page take longer. The budget doesn't limit the time, which also grows with the number of stories and notices. bench/main.stet times these cases on your machine.
 
-| Edition | Default budget | Budget of 0 |
-|-|-|-|
-| 16 pages, 120 stories | 0.7 s | 0.01 s |
-| 16 pages, 10,000 stories | 3 s | 0.5 s |
-| 128 pages, 1,000 stories | 4 s | 0.2 s |
-| 128 pages, 1,000 stories of 30 paragraphs, six spans and two pictures, which may be continued | 7 s | 0.6 s |
-| 4 pages, 1,500 small ads | 9 s | 0.4 s |
+## What's proved and what's only tested
+The compiler proves these of every answer from either call, at any budget, even 0. The exact claims are on the two calls in pagefit.stet.
+- No block overlaps another or a notice, or runs off its page, and the holes are exactly what's left. Headlines don't touch side by side unless you allowed that.
+- No paragraph goes missing, and a story is cut only as you allowed. A block holds exactly the lines of its paragraphs, in at most 1,000 text columns. Its parts have the sizes that you gave and don't overlap, and it has no row to spare.
+- The most important story that can start on the front page leads it. Each page's lead starts as high as the notices let it, and nothing starts above it. In an edition, a start that needs a jump counts only if the more important stories leave room for the rest, and a continuation is judged from the paragraph that it starts at.
+- A story is held over only if the more important ones, as they stand, leave it no room that keeps these rules. Its reason is right.
+- In an edition, every jump lands on a later page at the next paragraph, and each end names the other. A tied story starts on no other page. The pages keep their order, and just the blank spare ones that no tie needs are left out.
+- The search stays within its budget, and just the input that's past the limits or makes no sense is refused.
 
-### Spare pages
-If you don't know how many pages you need, offer a few too many and mark them, as in `Page { columns: 3, rows: 24, is_spare: true }`. A spare page with no story or continuation on it is left out, with its notices and holes. The mark doesn't change how stories are fitted, so no story is cut or moved to empty a page. `fit` ignores it.
-
-The pages that remain close up, and jump lines and fates give their printed numbers, which are their indexes in `edition.pages`. To draw one's grid and notices, look it up as `pages[page.position]`. Errors count pages as you offered them.
-
-A tied story keeps its page number, so no page before the one that it starts on is left out, even a blank spare one. If the story is held over, it keeps no page.
-
-## What's proved and what's tested
-The proved rules hold at any budget. Their claims are on `fit` and `fit_edition` in pagefit.stet, in words that call none of the code that they judge. Three limits apply to both calls:
-- The proofs cover calls that return. That a call finishes and doesn't panic is only tested.
-- Where a rule says that a story has no room, it takes the other blocks as they stand. Moving or cutting those might make room. The search tries that within its budget, and can miss it.
-- The budget doesn't limit the time. A step takes longer with more stories or notices, and fitting one story at a time among the others isn't counted.
-
-### One page
-These are proved of every layout that `fit` returns:
-- No block overlaps another or a notice, or runs off the page.
-- If any story fits among the notices, the most important such story runs. It starts at the highest row where they leave room for it, in any span, picture and cut that you allowed, and no story starts above it.
-- No two headlines touch side by side, unless you allowed that.
-- Each story is listed once, as placed or held over, and each of its paragraphs has one fate.
-- Only optional paragraphs are marked as trimmed, from the end, and a story is continued only as you allowed.
-- A block's text columns hold exactly the lines of its placed paragraphs, in order from the left. It has a "continued on" line just if the story is continued, and a picture if it needs one. Those parts and the headline have the sizes that you gave, and are inside the block without overlapping. With one row less, they wouldn't fit.
-- No block has more than 1,000 text columns.
-- A story is held over only if the more important ones leave it no room that keeps the first three rules, at any span, picture or cut that you allowed. Its reason is right.
-- A story is trimmed or continued only if its own block and the holes have no room for more of it that keeps the first three rules. That covers every span, with the picture that it has.
-- Nor could such a story run more where it stands, by any number of paragraphs, if everything below it moved down as far as it grew.
-- Each cell that no notice or block covers is in exactly one hole, and no other cell is in any.
-- `steps` is no more than the budget, and counts every block that the search lays while rearranging a page.
-- Only a negative budget, or a page or story that's past the limits or makes no sense, is refused, and those always are. src/valid.stet defines them.
+One more rule is proved for `fit`, and only tested for `fit_edition`. A story isn't left cut if it could run more, with the picture that it has, in the holes or by moving everything below it down as far as it grows. Room that would break a rule above doesn't count.
 
 These are only tested:
-- `fit` finishes and doesn't panic, on generated pages with measurements from 0 to 1,000,000,000, and up to 1,000 text columns in a span.
-- An error names the right story or notice, and what's wrong with it.
-- No block could move up, short of passing the lead's row, and no cut story could run more where it stands by moving each block below it only as far as it has to go, which is never more than the story grows. That's tested on generated pages, against a model that looks at each cell.
-- Holes and held-over stories are listed in order.
-- Text columns end level, a picture is at the top right of the text, and the "continued on" line follows the last line.
-- On 300 small pages, it runs the same stories as trying every layout does. On 300 more, it makes the same cuts. On a crowded page, or a grid of many thousands of columns, it can miss an arrangement that has room for another story or paragraph.
-- Its preferences, on fixed pages in tests/preferences.tests and tests/cuts.tests: it keeps pictures, trims sooner than it continues, cuts from the lowest rank up, puts important stories high and leaves holes low.
+- A call finishes and doesn't panic, with measurements of up to 1,000,000,000. The largest editions in the benchmark finish in time.
+- An error names the right page, notice or story, and holes and held-over stories are listed in order.
+- Text columns end level, and the picture and the "continued on" line are in the right places. On one page, no block could move straight up.
+- Marking pages as spare doesn't change how stories are fitted.
+- The search chooses well. On several hundred small pages and editions, it does as well as trying every layout. It can still miss a better one, above all on a crowded page.
 
-### An edition
-These are proved of every edition that `fit_edition` returns:
-- Every jump lands. A continued story has exactly one continuation, on a later page, starting at its next paragraph, and each names the other's page.
-- Each paragraph is printed once, in order, on the page that its fate names, or is optional and trimmed from the end, or is held over with its whole story. A story is continued only as you allowed.
-- A tied story never starts on another page, whether you count them as printed or as offered.
-- A page that isn't spare, or that has any part of a story on it, is never left out. The pages that remain are in the order that you gave, each once. A blank spare page stays only if a tied story starts on a later page.
-- No block overlaps another or a notice, or runs off its page. No two headlines or jump headlines touch side by side, unless you allowed that. The holes are exactly what's left.
-- A block holds exactly the lines of its paragraphs. Its parts have the sizes that you gave, and are inside it without overlapping, with no row to spare. A continuation has no picture, and its "continued from" line is at the top left, below its jump headline.
-- No block has more than 1,000 text columns.
-- The front page is led by the most important story that can start there, even cut. On each page, the most important story starts as high as the notices let it, and nothing starts above it. A start that needs a jump counts only if the more important stories leave room for the rest. A continuation is as high as it can be, given the paragraph that it starts at.
-- A story is held over only if the more important ones leave it no room that keeps those rules, on any page that it may start on, with or without a jump. Its reason is right. Here and in the rule above, spare pages that were left out count as room.
-- `steps` is no more than the budget, and counts every block that the search lays while rearranging a page.
-- Just the input that's past the limits or makes no sense is refused.
-
-These are only tested:
-- `fit_edition` finishes and doesn't panic, with measurements from 0 to 1,000,000,000. An error names the right page or story, and holes and held-over stories are listed in order.
-- A story is trimmed only if it has no room for more, with the picture that it has, in the holes of any pages or by moving the blocks below it down. Unlike on one page, none of this is proved. It's tested on generated editions, against a model that looks at each cell. Room doesn't count if using it would break a rule above, so a story that leads a page can stay trimmed while a later page is blank or left out.
-- Marking pages as spare doesn't change how stories are fitted. That's tested on generated editions, against the same ones unmarked.
-- On 200 small editions, it runs the same stories as trying every edition does, and does as well by each of them in turn. On about one small edition in 5,000 it does worse, even at the default budget.
-- On 30 overfull editions, at each of three budgets, allowing jumps runs a better set of stories at least as often as a worse one.
-- The benchmark's long stories and small ads each take at most 36 seconds, or on a slow machine three times as long as its other edition of 128 pages (test/large_editions.sh). So do drawn editions of both kinds, in slow/drawn_editions.stet, which is run by hand.
-- Its other preferences, on fixed editions in tests/edition_examples.tests and tests/edition_preferences.tests.
+## Working on the package
+[NOTES.md](NOTES.md) has the rules in full, and the search's finer points. [src/README.md](src/README.md) is a guide to the code. To check a change, run `stet prove --thorough` and then `stet test --thorough --scripts`.
