@@ -28,6 +28,15 @@ pub fn Fund.for_jumps(budget: Int) -> Fund { Fund { pool: budget / 4, least_shar
 // The steps that the next search for room may take.
 pub fn Fund.share(self) -> Int { max((@pool - @spent) / parts_of_pool, @least_share) }
 
+// Whether this is what's left of another fund, once it has paid these steps out of one share.
+pub spec fn Fund.has_paid(self, before: Fund, steps: Int) -> Bool {
+  @pool == before.pool
+    and @least_share == before.least_share
+    and @spent == before.spent + steps
+    and steps >= 0
+    and (steps <= max(@least_share, 0) or @spent <= @pool)
+}
+
 pub fn Fund.spend(edit self, steps: Int) { @spent += steps }
 
 // No more is spent than this many shares could add up to.

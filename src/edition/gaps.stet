@@ -5,6 +5,7 @@ import ../claims/cells { is_on_page }
 import ../page { Page }
 import ../rect { Rect, overlap }
 import ../shape { Shape }
+import ../sheet { Sheet }
 import ./book { Book }
 
 part proofs/gaps

@@ -54,10 +54,13 @@ fn Search.choose_stories(edit self, budget: Int) {
   book = @book
   has_jumps = book.ways.any(ways => ways.size > 1)
   var fund = Fund.for_stories(budget, book.stories.size), jump_fund = Fund.for_jumps(budget)
+  spec opening = fund
   var cells_left = total_free_cells(book)
   for story in 0..book.stories.size {
     invariant place.calls.size <= @steps and @steps == fund.spent + jump_fund.spent
-    invariant fund.has_paid_at_most(story) and jump_fund.has_paid_at_most(story)
+    invariant fund.pool == opening.pool and fund.least_share == opening.least_share
+    invariant jump_fund.pool == budget / 4 and jump_fund.least_share == 0
+    invariant fund.has_paid_at_most(story) and jump_fund.has_paid_at_most(0)
 
     cells = fewest_cells(book, story, Standing {}) else continue
     if cells > cells_left { continue }
@@ -74,8 +77,7 @@ fn Search.no_new_jumps(self) -> Jumps {
 
 // Looks for room for one more story, with a share of the fund. Returns whether it found any.
 fn Search.admit(edit self, story: Int, jumps: Jumps, edit fund: Fund) -> Bool {
-  claim place.calls.size <= @steps - old @steps <= max((old fund).share(), 0)
-  claim fund.spent - old fund.spent == @steps - old @steps
+  claim place.calls.size <= @steps - old @steps and fund.has_paid(old fund, @steps - old @steps)
 
   if best_run(@book, @runs, story, jumps: jumps) is some(run) {
     @runs.push(run)
@@ -92,8 +94,7 @@ fn Search.admit(edit self, story: Int, jumps: Jumps, edit fund: Fund) -> Bool {
 // This has a fund of its own, and leaves the random numbers as it found them. So until it succeeds,
 // the search goes just as it would if no story could be continued.
 fn Search.admit_with_jumps(edit self, story: Int, edit fund: Fund) -> Bool {
-  claim place.calls.size <= @steps - old @steps <= max((old fund).share(), 0)
-  claim fund.spent - old fund.spent == @steps - old @steps
+  claim place.calls.size <= @steps - old @steps and fund.has_paid(old fund, @steps - old @steps)
 
   rng = copy @rng
   is_in = @admit(story, :for_any, edit fund)

@@ -2,18 +2,17 @@
 //
 // A step that's marked as a shortcut only saves time. Without it, the answers would be the same.
 import ../board { Block }
-import ../claims/edition/courses { Course, has_a_course }
+import ../claims/edition/courses { has_a_course }
 import ../rect { max_measure }
 import ../shape { Least }
 import ./book { Book, Jumps, Way }
 import ./lead { has_to_lead, landing_row, start_row }
 import ./proofs/sound {
-  are_ahead, has_no_room, is_led_by_first, is_open_course, leads_rightly, may_join, may_join_page,
-  tells_its_story,
+  are_ahead, has_no_room, is_led_by_first, leads_rightly, may_join, may_join_page, tells_its_story,
 }
 import ./proofs/ways {
-  can_land, can_start, can_take, comes_last, course_has_way, is_as_high, limit_on, run_has_course,
-  ways_are_enough_to_lead,
+  can_land, can_start, can_take, comes_last, is_as_high, limit_on, no_start_means_no_room,
+  run_has_course, ways_are_enough_to_lead,
 }
 import ./run { Run, Standing, by_page }
 import ./survey { Survey }
@@ -57,16 +56,7 @@ pub fn best_run(
   }
 
   prove if best is none and takes_any_run { has_no_room(book, others, story) } by {
-    prove comes_last(book, laid, story)
-    prove every page in 0..book.pages.size {
-      if book.stories[story].may_start_on(page) {
-        not can_start(book, laid, story, page, max_measure)
-      }
-    }
-
-    prove every course: Course { not is_open_course(book, others, story, course) } by {
-      course_has_way(book, others, laid, story, course)
-    }
+    no_start_means_no_room(book, others, laid, story)
   }
 
   best

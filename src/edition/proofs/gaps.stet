@@ -15,7 +15,11 @@ pub spec fn are_gaps_on(book: Book, page: Int, blocks: [Block], gaps: [Gap]) -> 
     every block: Block {
       if 0 <= page < book.pages.size
           and block.shape.columns == gap.columns
-          and book.sheet(page, 0).is_open(blocks, block) {
+          and Sheet {
+            page: book.pages[page],
+            top_row: 0,
+            keeps_headlines_apart: book.keeps_headlines_apart,
+          }.is_open(blocks, block) {
         block.shape.rows <= gap.rows
       }
     }

@@ -11,7 +11,7 @@ import ../../sheet { is_highest_row, is_room_for }
 import ../book { Book, Way }
 import ../run { Leg, Run, blocks_on }
 import ./sound {
-  is_led_by_first, is_open_block, is_open_course, keeps_apart, leads_rightly, may_join,
+  has_no_room, is_led_by_first, is_open_block, is_open_course, keeps_apart, leads_rightly, may_join,
   tells_its_story,
 }
 
@@ -205,13 +205,7 @@ pub proof fn no_place_is_higher(book: Book, page: Int, shapes: [Shape], highest:
 }
 
 // If a course is open to a story, then so is one of its ways, from as high on the same page.
-pub proof fn course_has_way(
-  book: Book,
-  ahead: [Run],
-  laid: [List<Block>],
-  story: Int,
-  course: Course,
-) {
+proof fn course_has_way(book: Book, ahead: [Run], laid: [List<Block>], story: Int, course: Course) {
   require comes_last(book, laid, story)
     and every page, blocks in laid { blocks == blocks_on(ahead, page) }
   claim if is_open_course(book, ahead, story, course) {
@@ -232,6 +226,25 @@ pub proof fn course_has_way(
   ) else return
   shape_has_place(book, landing_page, laid[landing_page], story, rest, landing.block)
   prove fits_above(book, laid, landing_page, way.rests, max_measure)
+}
+
+pub proof fn no_start_means_no_room(book: Book, ahead: [Run], laid: [List<Block>], story: Int) {
+  require comes_last(book, laid, story)
+    and every page, blocks in laid { blocks == blocks_on(ahead, page) }
+  require every page in 0..book.pages.size {
+    if (book.stories[story].start_page else page) == page {
+      not can_start(book, laid, story, page, max_measure)
+    }
+  }
+
+  claim has_no_room(book, ahead, story)
+
+  prove every course: Course { not is_open_course(book, ahead, story, course) } by {
+    course_has_way(book, ahead, laid, story, course)
+    prove if is_open_course(book, ahead, story, course) {
+      can_start(book, laid, story, course.page, max_measure)
+    }
+  }
 }
 
 // If a continuation could start at a row of a blank page, then so can one of its way's shapes.
