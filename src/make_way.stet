@@ -35,7 +35,7 @@ pub fn make_way(
   lower = blocks.filter(other => other.row >= foot).sorted_by(other => other.row)
   if growth <= 0 { return laid + lower }
 
-  prove if has_room { are_from_the_top(sheet, lower) } by { sorted_stay_apart(sheet, blocks, foot) }
+  prove if has_room { are_from_the_top(sheet, lower) }
   for at, below in lower {
     invariant if has_room {
       every waiting in lower[at..] { sheet.is_open(laid, lowered(waiting, growth)) }

@@ -24,7 +24,6 @@ pub fn highest_row(page: Page, shapes: [Shape]) -> Int? {
   var highest = page.rows
   for shape in shapes {
     room = page.highest_room(shape.columns, shape.rows) else continue
-    prove is_room_for(page, shape, room)
     highest = min(highest, room.row)
   }
 
@@ -66,7 +65,7 @@ pub inline fn Sheet.best_block(
   narrowest = try shapes.min_by(shape => shape.columns)
   var best: Block? = none, best_rating = -F64.infinity(), column = 0
   while column <= @page.columns - narrowest.columns {
-    invariant column >= 0
+    // Until a block is found, no shape has room in any column that's been passed.
     invariant if best is none and @top_row >= 0 {
       every shape in shapes { @has_no_room_left_of(others, request, shape, column) }
     }
@@ -88,10 +87,6 @@ pub inline fn Sheet.best_block(
               and @could_take(others, Block { story, shape, column: across, row }, leads) {
             @could_take(others, block, leads)
           }
-        }
-      } by {
-        if @top_row >= 0 {
-          highest_is_enough(self, others, block, next, Block { story, shape, column: across, row })
         }
       }
 

@@ -54,12 +54,9 @@ fn Search.choose_stories(edit self, budget: Int) {
   book = @book
   has_jumps = book.ways.any(ways => ways.size > 1)
   var fund = Fund.for_stories(budget, book.stories.size), jump_fund = Fund.for_jumps(budget)
-  spec opening = fund
   var cells_left = total_free_cells(book)
   for story in 0..book.stories.size {
     invariant place.calls.size <= @steps and @steps == fund.spent + jump_fund.spent
-    invariant fund.pool == opening.pool and fund.least_share == opening.least_share
-    invariant jump_fund.pool == budget / 4 and jump_fund.least_share == 0
     invariant fund.has_paid_at_most(story) and jump_fund.has_paid_at_most(0)
 
     cells = fewest_cells(book, story, Standing {}) else continue

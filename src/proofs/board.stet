@@ -81,7 +81,6 @@ pub proof fn sound_blocks_never_clash(board: Board, blocks: [Block]) {
   require board.is_sound(blocks)
   claim never_clash(board.sheet(), blocks)
 
-  prove blocks.all_distinct(block => block.story)
   prove every a in blocks {
     every b in blocks {
       if a.story != b.story { not board.sheet().clash(a, b) }

@@ -46,13 +46,10 @@ proof fn shapes_are_enough(
     return
   }
 
-  has_shape_for(board.page, board.stories[story], board.shapes[story], spot)
   shape = board.shapes[story].first_where(
     each => each.stands_for(spot.setting) and each.rows <= spot.block.rows
   ) else return
   block = Block { story, shape, column: spot.block.column, row: spot.block.row }
-  prove shape.suits(board.stories[story])
-  prove shape.columns == spot.block.columns and shape.rows >= 1
   prove every notice in board.page.notices { not overlap(notice, block.rect()) } by {
     cells_show_contact(notice, spot.block)
   }

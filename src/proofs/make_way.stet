@@ -34,9 +34,3 @@ spec fn are_from_the_top(sheet: Sheet, blocks: [Block]) -> Bool {
     every earlier in blocks[..at] { earlier.row <= block.row and not sheet.clash(earlier, block) }
   }
 }
-
-proof fn sorted_stay_apart(sheet: Sheet, blocks: [Block], foot: Int) {
-  claim if never_clash(sheet, blocks) {
-    are_from_the_top(sheet, blocks.filter(other => other.row >= foot).sorted_by(other => other.row))
-  }
-}

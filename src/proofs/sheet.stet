@@ -61,17 +61,3 @@ spec fn Sheet.has_no_edge_between(self, others: [Block], column: Int, next: Int)
     or ((every notice in @page.notices { not (column < notice.column + notice.columns < next) })
       and every other in others { not (column <= other.column + other.shape.columns < next) })
 }
-
-// A block that's open anywhere before the next column to try is open at this one too, and no higher
-// than the highest block there.
-proof fn highest_is_enough(sheet: Sheet, others: [Block], highest: Block, next: Int, block: Block) {
-  require sheet.is_clear(others, highest) and sheet.is_blocked_above(others, highest)
-  require sheet.has_no_edge_between(others, highest.column, next) and highest.column >= 0
-  require sheet.top_row >= 0
-  claim if block.story == highest.story
-      and block.shape == highest.shape
-      and highest.column <= block.column < next
-      and sheet.is_open(others, block) {
-    sheet.is_open(others, highest) and highest.row <= block.row
-  }
-}

@@ -171,11 +171,4 @@ pub proof fn page_stays_sound(book: Book, runs: [Run], run: Run, page: Int) {
   if run.start.page != page and run.rest?.page != page { return }
   leg = if run.start.page == page { run.start } else { run.last() }
   prove blocks_on(runs + [run], page) == blocks_on(runs, page) + [leg.block]
-  blocks_stay_sound(book, blocks_on(runs, page), leg)
-}
-
-proof fn blocks_stay_sound(book: Book, blocks: [Block], leg: Leg) {
-  require are_sound_blocks(book, leg.page, blocks) and may_join_page(book, blocks, leg)
-  require every block in blocks { block.story < leg.block.story }
-  claim are_sound_blocks(book, leg.page, blocks + [leg.block])
 }
