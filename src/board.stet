@@ -6,7 +6,7 @@ import ./claims/leading { fits_no_higher }
 import ./claims/spots { Spot, could_run_alone, has_a_spot }
 import ./make_way { has_room_to_grow, never_clash }
 import ./page { Page }
-import ./rect { Rect, adjoin, cells_show_contact, overlap }
+import ./rect { Rect, cells_show_contact, overlap }
 import ./shape { Least, Shape, shapes_of, stand_for }
 import ./sheet { Sheet, highest_row, is_highest_row, is_room_for }
 import ./story { Story }

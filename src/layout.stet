@@ -1,5 +1,5 @@
 // The finished page, as a caller sees it.
-import ./board { Block, Board, has_shape_for, lead_is_first }
+import ./board { Block, Board, lead_is_first }
 import ./claims/cells { are_the_holes, is_in_free_space }
 import ./claims/cuts { could_grow, is_as_long_as_it_can_be, is_rightly_cut, once_grown }
 import ./claims/depth { Setting, fits_in, is_allowed }

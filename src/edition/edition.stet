@@ -22,8 +22,8 @@ import ./proofs/sound {
 import ./run { Leg, Run, blocks_on }
 import ./seat { fits_alone }
 import ./spare {
-  are_pages_to_print, are_renumberings, is_needed_by, is_renumbering, is_rising, is_to_print,
-  pages_to_print, renumbered, same_blocks, still_tells_its_story,
+  are_pages_to_print, are_renumberings, is_needed_by, pages_to_print, renumbered, same_blocks,
+  still_tells_its_story,
 }
 
 part proofs/edition
